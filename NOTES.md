@@ -1,0 +1,38 @@
+# Notes
+
+## Open questions
+The brief is silent on these. Each says what the app does today.
+- **When is a portion promised?** When both people have agreed on the shares. Asking holds nothing, so several people may ask for the last portion, and the first agreement gets it.
+- **Is pollen good on its use-by date?** Yes, through the end of that day in Singapore.
+- **What is an odd seedling when the shares aren't half and half?** The donor's share is rounded down to a whole seedling, and the grower of the mother plant gets the rest. Shares are whole percentages, so a third is 33%.
+- **Can an agreed cross be called off?** Yes, by either of the two, until the pollen is recorded as handed over. The portion is then free again, and the shares stay on record as they were.
+- **Who may join?** Anyone who confirms their email address. A society that wants only its own members can switch to invitations in share/joining.stet.
+
+## Rules that must always hold
+The *donor* is the member whose pollen it is. The *grower* is the member who has the mother plant.
+
+### Matching
+- Pollen is never suggested if it expires before the flower opens, or has expired already.
+- I'm suggested all the pollen that suits my plant and no other: it's someone else's, it's still listed, it's of a kind that I want, it has a portion left, and my flower isn't over.
+- The pollen that expires soonest comes first.
+- Nobody can agree to a cross whose pollen expires before the flower opens, or has expired already.
+
+### Portions
+- No more portions are promised than the donor has, so the last one is promised only once.
+- Each agreed cross takes exactly one portion, and only calling it off gives that back.
+
+### Shares
+- Nothing is agreed until one of the two has offered shares and the other has accepted those very shares.
+- Shares never change after both have agreed.
+- The two people and the two parents of a cross never change, and no cross is ever erased.
+- Every seedling that's counted goes to one of the two, and any odd one goes to the grower.
+- Only the grower counts the seedlings. Once the donor has confirmed getting theirs, the count is final.
+
+### Who may see and do what
+- A visitor sees only the welcome page, where they can sign in or join.
+- A member sees the list of kinds, the pollen and plants that are listed, and their owners' names. They never see anyone's email address.
+- Only I can list or edit my pollen and my plants.
+- Only the two people in a cross can see it, act on it, or read and write its messages. The secretary and admins can't.
+- A cross's history is never rewritten.
+- Only the secretary or an admin can change the list of kinds. They also invite members and disable them.
+- Only an admin can make someone the secretary.
