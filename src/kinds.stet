@@ -1,0 +1,84 @@
+// The kinds of orchid that members choose from. The society's secretary keeps the list.
+import calls { Edit }
+import unicode
+import server/backend { Staff, Tx, User }
+import ./access
+import ./state { Color, KindName, State }
+
+pub data KindDetails { name: KindName, color: Color = :magenta }
+pub data Kind { key id: Text, name: KindName, color: Color, is_retired: Bool }
+
+// Gives every kind in alphabetical order, including the retired ones.
+export query list(_user: User, db: State) -> List<Kind> {
+  db.kinds.all_by(it => it.name).map(row => shown(row.key(), row.value()))
+}
+
+fn shown(id: Str, saved: state.Kind) -> Kind {
+  Kind { id, name: saved.name, color: saved.color, is_retired: saved.is_retired }
+}
+
+export mutation add(_staff: Staff, edit db: State, edit tx: Tx, details: KindDetails) -> Text {
+  id = tx.new_id()
+  check_name_is_free(db, details.name, id)
+  db.kinds.insert(id, state.Kind { name: details.name, color: details.color })
+  id
+}
+
+export mutation update(
+  staff: Staff,
+  edit db: State,
+  id: Text,
+  change: Edit<KindDetails>,
+) -> KindDetails {
+  saved = access.kind_to_change(db, staff, id)
+  details = change.over(KindDetails { name: saved.name, color: saved.color })
+  check_name_is_free(db, details.name, id)
+  db.kinds.put(id, state.Kind { ..saved, name: details.name, color: details.color })
+  details
+}
+
+export mutation set_retired(staff: Staff, edit db: State, id: Text, is_retired: Bool) {
+  db.kinds.put(id, state.Kind { ..access.kind_to_change(db, staff, id), is_retired })
+}
+
+// Gives a new society's secretary something to start from. A kind that's there already is skipped.
+export mutation add_favorites(_staff: Staff, edit db: State, edit tx: Tx) {
+  for (name, color) in favorites {
+    if id_named(db, name) is none { db.kinds.insert(tx.new_id(), state.Kind { name, color }) }
+  }
+}
+
+fn id_named(db: State, name: Str) -> Text? {
+  (id, _) = try db.kinds.find(it => it.name, unicode.name_key(name))
+  id
+}
+
+fn check_name_is_free(db: State, name: Str, own_id: Str) {
+  if id_named(db, name) is some(id) and id != own_id {
+    fail calls.invalid("That kind is already on the list.", field: "name")
+  }
+}
+
+// These all grow well in Singapore's lowland heat.
+const favorites: List<(KindName, Color)> = [
+  ("Aerides odorata", :pink),
+  ("Arachnis hookeriana", :white),
+  ("Bulbophyllum medusae", :white),
+  ("Coelogyne pandurata", :green),
+  ("Cymbidium finlaysonianum", :yellow),
+  ("Dendrobium antennatum", :green),
+  ("Dendrobium bigibbum", :magenta),
+  ("Dendrobium lasianthera", :red),
+  ("Grammatophyllum speciosum", :yellow),
+  ("Papilionanthe Miss Joaquim", :pink),
+  ("Papilionanthe teres", :pink),
+  ("Phalaenopsis amabilis", :white),
+  ("Phalaenopsis bellina", :magenta),
+  ("Phalaenopsis violacea", :violet),
+  ("Renanthera storiei", :red),
+  ("Rhynchostylis coelestis", :blue),
+  ("Vanda curvifolia", :orange),
+  ("Vanda dearei", :yellow),
+  ("Vanda sanderiana", :pink),
+  ("Vanda tessellata", :violet),
+]

@@ -1,0 +1,58 @@
+import test_tabs { css }
+import server/scenarios { anonymous }
+import ./account { joined }
+import ./main { play }
+import ./people { invited }
+
+with scenarios
+
+test "the secretary adds, renames and retires kinds, and members see the list" with test_tabs {
+  play(() => {
+    tab = invited("sec", :secretary).0.open_tab("/kinds")
+    for name in ["Vanda dearie", "aerides odorata"] {
+      tab.click("Add a kind")
+      tab.type("Name", name)
+      tab.click("Save")
+    }
+
+    tab.click("Edit Vanda dearie")
+    tab.type("Name", "Vanda dearei")
+    tab.click("Save")
+    expect tab.texts(css(".kinds .kind-name")) == ["aerides odorata", "Vanda dearei"]
+
+    members_tab = joined("ann").open_tab("/kinds")
+    tab.click("Retire aerides odorata")
+    members_tab.reload()
+    expect members_tab.texts(css(".kinds .kind-name")) == ["Vanda dearei"]
+    expect not members_tab.is_visible("Add a kind")
+    tab.click("Bring back aerides odorata")
+    expect not tab.is_visible("Retired")
+  })
+}
+
+test "a kind can't be listed twice, however it's capitalized" with test_tabs {
+  play(() => {
+    (secretary, _) = invited("sec", :secretary)
+    tab = secretary.open_tab("/kinds")
+    tab.click("Start with Singapore favourites")
+    tab.click("Add a kind")
+    tab.type("Name", " vanda DEAREI ")
+    tab.click("Save")
+    expect tab.is_visible("That kind is already on the list.")
+    secretary.send(Server.kinds.add_favorites())
+    expect secretary.send(Server.kinds.list()).size == 20
+  })
+}
+
+test "a member can't change the list, and a visitor can't read it" {
+  play(() => {
+    details = KindDetails { name: "Vanda dearei" }
+    (id, ann) = (invited("sec", :secretary).0.send(Server.kinds.add(details)), joined("ann"))
+    renaming = Edit.of(details, KindDetails { name: "Weed" })
+    expect ann.send(Server.kinds.add(KindDetails { name: "Weed" })) fails e and e.kind is :forbidden
+    expect ann.send(Server.kinds.update(id, renaming)) fails e and e.kind is :forbidden
+    expect ann.send(Server.kinds.set_retired(id, true)) fails e and e.kind is :forbidden
+    expect ann.send(Server.kinds.add_favorites()) fails e and e.kind is :forbidden
+    expect anonymous().send(Server.kinds.list()) fails e and e.kind is :signed_out
+  })
+}
