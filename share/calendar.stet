@@ -1,0 +1,32 @@
+// Dates as they're kept and written in Singapore, wherever the server or the reader may be.
+import time { Date }
+
+// Singapore is eight hours ahead of UTC all year round.
+pub fn day_of(moment: Moment) -> Date { time.date(moment + 8h) }
+
+// As in "5 Mar 2027".
+pub fn written(day: Date) -> Text { "{day_and_month(day)} {day.year}" }
+
+// As in "5 Mar".
+pub fn day_and_month(day: Date) -> Text {
+  "{day.day} {time.month_names[day.month - 1].first_bytes(3)}"
+}
+
+// As in "5 to 19 Mar 2027", which doesn't repeat what the two days share.
+pub fn written_span(first: Date, last: Date) -> Text {
+  if first == last { return written(last) }
+  if first.year != last.year { return "{written(first)} to {written(last)}" }
+  if first.month != last.month { return "{day_and_month(first)} to {written(last)}" }
+  "{first.day} to {written(last)}"
+}
+
+// As in "tomorrow" or "in 12 days", for a day that hasn't passed.
+pub fn how_soon(day: Date, today: Date) -> Text {
+  match time.days_between(today, day) {
+    0 => "today"
+    1 => "tomorrow"
+    days if days < 60 => "in {days} days"
+    days if days < 730 => "in {days * 12 / 360} months"
+    days => "in {days / 365} years"
+  }
+}
