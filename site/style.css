@@ -21,3 +21,25 @@
 .sign-in-again > .row { order: -1 }
 .sign-in-again::backdrop { background: var(--background) }
 fieldset[name=code] { display: contents }
+
+.long-form { max-width: 40rem }
+.field-pair { display: grid; grid-template-columns: repeat(auto-fit, minmax(13rem, 1fr)); gap: 1rem; align-items: start }
+
+.listing-header { --bloom-size: 4rem }
+.listing-header hgroup { flex: 1 1 13rem; overflow-wrap: anywhere }
+h1 .kind-name { font-size: 1em }
+
+.facts { display: flex; flex-wrap: wrap; gap: 1rem 3rem }
+.facts dt { font-size: .875rem; color: var(--muted-foreground) }
+.facts dd { margin: .15rem 0 0; font-weight: 500; overflow-wrap: anywhere }
+.facts .notes { flex-basis: 100% }
+.facts .notes dd { font-weight: normal; white-space: pre-line }
+
+.tiles { display: grid; grid-template-columns: repeat(auto-fill, minmax(min(20rem, 100%), 1fr)); gap: .9rem; padding: 0; list-style: none }
+.tile { position: relative; display: flex; gap: 1rem; align-items: center; margin: 0; overflow-wrap: anywhere; --bloom-size: 3.5rem }
+.tile:hover { border-color: var(--primary) }
+.badges { margin-top: .45rem; --gap: .4rem }
+
+/* A link that makes the whole of its card or row clickable. */
+.covering { color: inherit; font-weight: 600; text-decoration: none }
+.covering::after { content: ""; position: absolute; inset: 0 }

@@ -1,11 +1,23 @@
 // Who may see and do what. Queries and mutations get their rows from these functions, and don't
 // test the user themselves.
 import calls
-import server/backend { Staff }
+import server/backend { Staff, User }
+import ./listings { Pollen }
 import ./state { Kind, State }
 
 // ## Kinds
 
 pub fn kind_to_change(db: State, _staff: Staff, id: Str) -> Kind {
   db.kinds.get(id) else fail calls.not_found("That kind isn't on the list.")
+}
+
+// ## Pollen
+
+pub fn own_pollen(db: State, user: User, id: Str) -> Pollen {
+  if db.pollen.get(id) is some(pollen) and pollen.donor_id == user.id { return pollen }
+  fail calls.not_found("That isn't on your list of pollen.")
+}
+
+pub fn all_own_pollen(db: State, user: User) -> List<(Text, Pollen)> {
+  db.pollen.all_with_key(it => it.donor, user.id).to_list()
 }

@@ -1,9 +1,13 @@
 import server/access_test { Customer }
 import server/scenarios { anonymous }
 import server/two_worlds
+import ../share/calendar { date }
 import ./account { joined, signed_in }
+import ./kinds
+import ./listings { PollenDetails }
 import ./main { play }
 import ./people { invited }
+import ./pollen
 
 // This fails if a user can see or change what's another's, or use what's only for staff. It finds
 // each export by itself. What's listed here is meant for every member.
@@ -13,6 +17,7 @@ test "each route keeps users apart" with scenarios {
     :shared("/_calls/account/join"),
     :shared("/_calls/reset/*"),
     :shared("/_calls/kinds/list"),
+    :shared_input("POST /_calls/pollen/add", "kind_id"),
   ])
 }
 
@@ -44,6 +49,11 @@ fn set_up_users(name: Str) -> Customer {
   expect signed_out.post("/_calls/sign_out", "").status() == 204
   ((clerk, _), (leaver, leaver_id)) =
     (invited("clerk-{name}", :secretary), invited("left-{name}", :secretary))
+  admin.send(Server.kinds.add_favorites())
+  kind_id = copy user.send(Server.kinds.list())[0].id
+  _ = user.send(
+    Server.pollen.add(PollenDetails { label: "{name}", use_by: date("2027-04-01") }, kind_id)
+  )
   Customer {
     people: [user],
     staff: [copy admin, copy clerk],  // They may see every user's data.

@@ -8,6 +8,22 @@ import ./state { Color, KindName, State }
 pub data KindDetails { name: KindName, color: Color = :magenta }
 pub data Kind { key id: Text, name: KindName, color: Color, is_retired: Bool }
 
+// How a plant is named on the page: by its kind, and then its owner's label, which may be empty.
+pub data Orchid { kind: Text, color: Color, label: Text }
+
+pub fn orchid(db: State, kind_id: Str, label: Str) -> Orchid {
+  kind = db.kinds.get(kind_id) else panic("a kind is never removed")
+  Orchid { kind: kind.name, color: kind.color, label }
+}
+
+// Refuses a kind that can't be chosen now. `field` is where the form shows that.
+pub fn check_offered(db: State, id: Str, field: Str) {
+  kind = db.kinds.get(id) else fail calls.invalid("Choose a kind from the list.", field: field)
+  if kind.is_retired {
+    fail calls.invalid("{kind.name} has been retired from the list.", field: field)
+  }
+}
+
 // Gives every kind in alphabetical order, including the retired ones.
 export query list(_user: User, db: State) -> List<Kind> {
   db.kinds.all_by(it => it.name).map(row => shown(row.key(), row.value()))

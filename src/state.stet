@@ -4,7 +4,9 @@ import unicode
 import server/members
 import server/saved_state
 import server/store
+import ./listings { Pollen }
 import ./roles { Role }
+import ./rules
 
 // A form shows the message that follows each `where`.
 pub type UserName = Text
@@ -26,11 +28,18 @@ pub KindIndexes is store.Indexes<Text, Kind> {
   fn add_keys(edit self, _id: Text, kind: Kind) { @name.add_unique(unicode.name_key(kind.name)) }
 }
 
+pub data PollenIndexes { donor: store.Index<Text> }
+
+pub PollenIndexes is store.Indexes<Text, Pollen> {
+  fn add_keys(edit self, _id: Text, pollen: Pollen) { @donor.add(pollen.donor_id) }
+}
+
 // Each table's key is its rows' id.
 pub type State {
   // By user id. Show these to others, and not email addresses.
   pub names: store.Table<Text, UserName> = store.Table(),
   pub kinds: store.Table<Text, Kind, store.InMemory, KindIndexes> = store.Table(),
+  pub pollen: store.Table<Text, Pollen, store.InMemory, PollenIndexes> = store.Table(),
 }
 
 pub State is store.Tables
@@ -56,7 +65,7 @@ pub State is saved_state.Stored {
   // This runs after every change, whichever mutation, job or sign-up made it. If a rule is broken,
   // nothing is saved. `stet prove` shows that no mutation breaks one that has a `proved require`.
   fn rules(before: State, after: State, edit tx: saved_state.Tx) {
-    State { names, kinds } = after
+    State { names, kinds, pollen } = after
     is_staff = tx.role >= Role.secretary.rank()
 
     only_own_name = names.all_changes(before.names, (member_id, _, _) => member_id == tx.user_id)
@@ -65,5 +74,12 @@ pub State is saved_state.Stored {
     kinds_kept = kinds.all_changes(before.kinds, (_, _, kind) => is_staff and kind is not none)
     kept_kinds = tx.keeps_rule("only staff change the kinds, and none is removed", kinds_kept)
     proved require kept_kinds
+
+    own_pollen = pollen.all_changes(before.pollen, (_, was, is_now) => {
+      rules.may_change_pollen(was, is_now, tx.user_id)
+    })
+
+    kept_pollen = tx.keeps_rule("only its donor lists or edits pollen", own_pollen)
+    proved require kept_pollen
   }
 }

@@ -1,9 +1,11 @@
 // These tests break each rule on purpose. The mutations never do, so nothing else would notice if
 // a rule were weakened or removed.
+import ./matching { bos_pollen }
 
 fn sample_state() -> State {
   var sample = State {}
   sample.kinds.insert("vanda", Kind { name: "Vanda dearei", color: :yellow })
+  sample.pollen.insert("pollen", bos_pollen())
   sample
 }
 
@@ -27,4 +29,21 @@ test "only staff change the kinds, and none is removed" {
   expect is_allowed("sec", :secretary, db => db.kinds.put(id, kind))
   expect not is_allowed("ann", db => db.kinds.put(id, kind))
   expect not is_allowed("sec", :secretary, db => db.kinds.remove("vanda"))
+}
+
+test "only its donor lists or edits pollen" {
+  (id, later) = (each("pollen", "new"), bos_pollen("2027-05-01"))
+  expect is_allowed("bo", db => db.pollen.put(id, later))
+  expect not is_allowed("ann", each(:member, :admin), db => db.pollen.put(id, later))
+}
+
+test "pollen keeps its donor and its kind, and is never removed" {
+  taken = Pollen { ..bos_pollen(), donor_id: "ann" }
+  expect not is_allowed(each("ann", "bo"), db => db.pollen.put("pollen", taken))
+  expect not is_allowed("bo", db => db.pollen.put("pollen", Pollen {
+    ..bos_pollen(),
+    kind_id: "aerides",
+  }))
+
+  expect not is_allowed("bo", db => db.pollen.remove("pollen"))
 }

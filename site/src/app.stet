@@ -6,6 +6,8 @@ import ./account_screen
 import ./home_screen
 import ./kinds_screen
 import ./people_screen
+import ./pollen_forms
+import ./pollen_screens
 import ./reset_screens
 import ./welcome { Welcome }
 

@@ -18,6 +18,9 @@ pub view Shell(children: view()) in Layout {
       <Brand/>
       <nav>
         <a href="/" aria-current={current("")}><Icon name={icons.house}/>"Home"</a>
+        <a href="/pollen" aria-current={current("pollen")}>
+          <Icon name={icons.test_tube}/>"My pollen"
+        </a>
       </nav>
       <div class="row"><AccountMenu name={@name} is_staff={@is_staff}/></div>
     </header>

@@ -1,0 +1,65 @@
+// The pieces that show an orchid, whether it's listed for its pollen or its flower.
+import widgets/combobox { Option }
+import ../../src/kinds { Kind, Orchid }
+import ./bloom { Bloom }
+
+pub fn full_name(orchid: Orchid) -> Text {
+  if orchid.label.is_blank() { orchid.kind } else { "{orchid.kind} ‘{orchid.label}’" }
+}
+
+pub view OrchidName(orchid: Orchid) {
+  <span class="kind-name">{orchid.kind}</span>
+  if not orchid.label.is_blank() { " ‘{orchid.label}’" }
+}
+
+// The top of a listing's own screen, with its buttons as children.
+pub view ListingHeader(orchid: Orchid, subtitle: Str, children: view()) {
+  <title>{full_name(orchid)}</title>
+  <header class="listing-header">
+    <Bloom color={orchid.color}/>
+    <hgroup>
+      <h1><OrchidName orchid={orchid}/></h1>
+      <p>{subtitle}</p>
+    </hgroup>
+    <div class="row">children()</div>
+  </header>
+}
+
+// A card that links to a listing, with its badges as children.
+pub view Tile(orchid: Orchid, when: Str, link: Href, children: view()) {
+  <li class="card tile">
+    <Bloom color={orchid.color}/>
+    <div>
+      <a class="covering" href={link}><OrchidName orchid={orchid}/></a>
+      <p class="when muted">{when}</p>
+      <div class="row badges">children()</div>
+    </div>
+  </li>
+}
+
+pub view WithdrawButton(is_withdrawn: Bool, on.change: Bool) {
+  <button class="ghost" on.click={await on.change(not is_withdrawn)}>
+    if is_withdrawn { "Put back on the list" } else { "Take off the list" }
+  </button>
+}
+
+pub fn kind_options(kinds: [Kind]) -> List<Option> {
+  kinds.filter(kind => not kind.is_retired).map(kind => Option { value: kind.id, label: kind.name })
+}
+
+pub view KindField(kinds: [Kind]) {
+  <div>
+    <label>
+      "Kind"
+      <combobox.SearchableSelect
+        name="kind_id"
+        options={kind_options(kinds)}
+        placeholder="Type to search"
+        no_options="That isn't on the list."
+        not_an_option="Choose a kind from the list."
+        required
+      />
+    </label>
+    <small class="hint">"If it's missing, ask the secretary to add it."</small>
+  </div>
+}
