@@ -2,7 +2,7 @@
 // test the user themselves.
 import calls
 import server/backend { Staff, User }
-import ./listings { Pollen }
+import ./listings { Plant, Pollen }
 import ./state { Kind, State }
 
 // ## Kinds
@@ -20,4 +20,15 @@ pub fn own_pollen(db: State, user: User, id: Str) -> Pollen {
 
 pub fn all_own_pollen(db: State, user: User) -> List<(Text, Pollen)> {
   db.pollen.all_with_key(it => it.donor, user.id).to_list()
+}
+
+// ## Plants
+
+pub fn own_plant(db: State, user: User, id: Str) -> Plant {
+  if db.plants.get(id) is some(plant) and plant.grower_id == user.id { return plant }
+  fail calls.not_found("That isn't one of your plants.")
+}
+
+pub fn all_own_plants(db: State, user: User) -> List<(Text, Plant)> {
+  db.plants.all_with_key(it => it.grower, user.id).to_list()
 }

@@ -1,13 +1,14 @@
 import server/access_test { Customer }
-import server/scenarios { anonymous }
+import server/scenarios { TestClient, anonymous }
 import server/two_worlds
 import ../share/calendar { date }
 import ./account { joined, signed_in }
 import ./kinds
-import ./listings { PollenDetails }
+import ./listings { Label, PlantDetails, PollenDetails }
 import ./main { play }
 import ./people { invited }
 import ./pollen
+import ./plants
 
 // This fails if a user can see or change what's another's, or use what's only for staff. It finds
 // each export by itself. What's listed here is meant for every member.
@@ -18,6 +19,7 @@ test "each route keeps users apart" with scenarios {
     :shared("/_calls/reset/*"),
     :shared("/_calls/kinds/list"),
     :shared_input("POST /_calls/pollen/add", "kind_id"),
+    :shared_input("POST /_calls/plants/add", "kind_id"),
   ])
 }
 
@@ -50,10 +52,7 @@ fn set_up_users(name: Str) -> Customer {
   ((clerk, _), (leaver, leaver_id)) =
     (invited("clerk-{name}", :secretary), invited("left-{name}", :secretary))
   admin.send(Server.kinds.add_favorites())
-  kind_id = copy user.send(Server.kinds.list())[0].id
-  _ = user.send(
-    Server.pollen.add(PollenDetails { label: "{name}", use_by: date("2027-04-01") }, kind_id)
-  )
+  add_listings(user, name)
   Customer {
     people: [user],
     staff: [copy admin, copy clerk],  // They may see every user's data.
@@ -61,4 +60,13 @@ fn set_up_users(name: Str) -> Customer {
     refused: [(signed_out, "/_calls/account/my_name"), (clerk, only_for_admins)],
     leavers: [(leaver, admin.new_call(Server.people.set_disabled(leaver_id, true)))],
   }
+}
+
+fn add_listings(user: TestClient, name: Str) {
+  wanted = user.send(Server.kinds.list())[..2].map(kind => kind.id)
+  kind_id = copy wanted[0]
+  (label, day) = (Label.of("{name}") else panic("too long"), date("2027-04-01"))
+  _ = user.send(Server.pollen.add(PollenDetails { label, use_by: day }, kind_id))
+  plant = PlantDetails { label, opens: day, closes: day, wanted }
+  _ = user.send(Server.plants.add(plant, kind_id))
 }

@@ -5,6 +5,7 @@ import ./account
 import ./account_mail
 import ./kinds
 import ./people
+import ./plants
 import ./pollen
 import ./reset
 import ./society
@@ -22,6 +23,7 @@ pub fn add(edit router: backend.Router) {
   account.add_routes(edit router)
   kinds.add_routes(edit router)
   people.add_routes(edit router)
+  plants.add_routes(edit router)
   pollen.add_routes(edit router)
   reset.add_routes(edit router)
   society.add_routes(edit router)

@@ -4,7 +4,7 @@ import unicode
 import server/members
 import server/saved_state
 import server/store
-import ./listings { Pollen }
+import ./listings { Plant, Pollen }
 import ./roles { Role }
 import ./rules
 
@@ -34,12 +34,19 @@ pub PollenIndexes is store.Indexes<Text, Pollen> {
   fn add_keys(edit self, _id: Text, pollen: Pollen) { @donor.add(pollen.donor_id) }
 }
 
+pub data PlantIndexes { grower: store.Index<Text> }
+
+pub PlantIndexes is store.Indexes<Text, Plant> {
+  fn add_keys(edit self, _id: Text, plant: Plant) { @grower.add(plant.grower_id) }
+}
+
 // Each table's key is its rows' id.
 pub type State {
   // By user id. Show these to others, and not email addresses.
   pub names: store.Table<Text, UserName> = store.Table(),
   pub kinds: store.Table<Text, Kind, store.InMemory, KindIndexes> = store.Table(),
   pub pollen: store.Table<Text, Pollen, store.InMemory, PollenIndexes> = store.Table(),
+  pub plants: store.Table<Text, Plant, store.InMemory, PlantIndexes> = store.Table(),
 }
 
 pub State is store.Tables
@@ -65,7 +72,7 @@ pub State is saved_state.Stored {
   // This runs after every change, whichever mutation, job or sign-up made it. If a rule is broken,
   // nothing is saved. `stet prove` shows that no mutation breaks one that has a `proved require`.
   fn rules(before: State, after: State, edit tx: saved_state.Tx) {
-    State { names, kinds, pollen } = after
+    State { names, kinds, pollen, plants } = after
     is_staff = tx.role >= Role.secretary.rank()
 
     only_own_name = names.all_changes(before.names, (member_id, _, _) => member_id == tx.user_id)
@@ -81,5 +88,12 @@ pub State is saved_state.Stored {
 
     kept_pollen = tx.keeps_rule("only its donor lists or edits pollen", own_pollen)
     proved require kept_pollen
+
+    own_plants = plants.all_changes(before.plants, (_, was, is_now) => {
+      rules.may_change_plant(was, is_now, tx.user_id)
+    })
+
+    kept_plants = tx.keeps_rule("only its grower posts or edits a plant", own_plants)
+    proved require kept_plants
   }
 }

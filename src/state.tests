@@ -1,11 +1,12 @@
 // These tests break each rule on purpose. The mutations never do, so nothing else would notice if
 // a rule were weakened or removed.
-import ./matching { bos_pollen }
+import ./matching { anns_plant, bos_pollen }
 
 fn sample_state() -> State {
   var sample = State {}
   sample.kinds.insert("vanda", Kind { name: "Vanda dearei", color: :yellow })
   sample.pollen.insert("pollen", bos_pollen())
+  sample.plants.insert("plant", anns_plant())
   sample
 }
 
@@ -46,4 +47,20 @@ test "pollen keeps its donor and its kind, and is never removed" {
   }))
 
   expect not is_allowed("bo", db => db.pollen.remove("pollen"))
+}
+
+test "only its grower posts or edits a plant" {
+  var plant = anns_plant()
+  plant.details.label = "Star"
+  id = each("plant", "new")
+  expect is_allowed("ann", db => db.plants.put(id, plant))
+  expect not is_allowed("bo", each(:member, :admin), db => db.plants.put(id, plant))
+}
+
+test "a plant keeps its grower and its kind, and is never removed" {
+  (taken, swapped) =
+    (Plant { ..anns_plant(), grower_id: "bo" }, Plant { ..anns_plant(), kind_id: "vanda" })
+  expect not is_allowed(each("ann", "bo"), db => db.plants.put("plant", taken))
+  expect not is_allowed("ann", db => db.plants.put("plant", swapped))
+  expect not is_allowed("ann", db => db.plants.remove("plant"))
 }

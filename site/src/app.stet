@@ -6,6 +6,8 @@ import ./account_screen
 import ./home_screen
 import ./kinds_screen
 import ./people_screen
+import ./plant_forms
+import ./plant_screens
 import ./pollen_forms
 import ./pollen_screens
 import ./reset_screens

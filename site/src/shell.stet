@@ -18,6 +18,9 @@ pub view Shell(children: view()) in Layout {
       <Brand/>
       <nav>
         <a href="/" aria-current={current("")}><Icon name={icons.house}/>"Home"</a>
+        <a href="/plants" aria-current={current("plants")}>
+          <Icon name={icons.flower_2}/>"My plants"
+        </a>
         <a href="/pollen" aria-current={current("pollen")}>
           <Icon name={icons.test_tube}/>"My pollen"
         </a>
