@@ -1,6 +1,7 @@
 // Who may see and do what. Queries and mutations get their rows from these functions, and don't
 // test the user themselves.
 import calls
+import time { Date }
 import server/backend { Staff, User }
 import ./listings { Plant, Pollen }
 import ./state { Kind, State }
@@ -22,6 +23,12 @@ pub fn all_own_pollen(db: State, user: User) -> List<(Text, Pollen)> {
   db.pollen.all_with_key(it => it.donor, user.id).to_list()
 }
 
+// Every member may see the pollen that's available. Any that expires on the same day is in the
+// order that it was listed in.
+pub fn listed_pollen(db: State, _user: User, today: Date) -> List<(Text, Pollen)> {
+  db.pollen.all_by(it => it.use_by).from(today).to_list().filter(it => it.1.is_available(today))
+}
+
 // ## Plants
 
 pub fn own_plant(db: State, user: User, id: Str) -> Plant {
@@ -31,4 +38,9 @@ pub fn own_plant(db: State, user: User, id: Str) -> Plant {
 
 pub fn all_own_plants(db: State, user: User) -> List<(Text, Plant)> {
   db.plants.all_with_key(it => it.grower, user.id).to_list()
+}
+
+// Every member may see the plants that are looking for pollen.
+pub fn listed_plants(db: State, _user: User, today: Date) -> List<(Text, Plant)> {
+  db.plants.all_by(it => it.closes).from(today).to_list().filter(it => it.1.is_looking(today))
 }

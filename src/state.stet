@@ -1,5 +1,6 @@
 // What the server saves, and the rules that it follows. Rows are held in memory, and each change is
 // synced to a log on disk before the reply is sent.
+import time { Date }
 import unicode
 import server/members
 import server/saved_state
@@ -28,16 +29,22 @@ pub KindIndexes is store.Indexes<Text, Kind> {
   fn add_keys(edit self, _id: Text, kind: Kind) { @name.add_unique(unicode.name_key(kind.name)) }
 }
 
-pub data PollenIndexes { donor: store.Index<Text> }
+pub data PollenIndexes { donor: store.Index<Text>, use_by: store.Index<Date> }
 
 pub PollenIndexes is store.Indexes<Text, Pollen> {
-  fn add_keys(edit self, _id: Text, pollen: Pollen) { @donor.add(pollen.donor_id) }
+  fn add_keys(edit self, _id: Text, pollen: Pollen) {
+    @donor.add(pollen.donor_id)
+    @use_by.add(pollen.details.use_by)
+  }
 }
 
-pub data PlantIndexes { grower: store.Index<Text> }
+pub data PlantIndexes { grower: store.Index<Text>, closes: store.Index<Date> }
 
 pub PlantIndexes is store.Indexes<Text, Plant> {
-  fn add_keys(edit self, _id: Text, plant: Plant) { @grower.add(plant.grower_id) }
+  fn add_keys(edit self, _id: Text, plant: Plant) {
+    @grower.add(plant.grower_id)
+    @closes.add(plant.details.closes)
+  }
 }
 
 // Each table's key is its rows' id.

@@ -37,6 +37,12 @@ pub view Tile(orchid: Orchid, when: Str, link: Href, children: view()) {
   </li>
 }
 
+pub view MatchCount(count: Int) {
+  if count > 0 {
+    <span class="badge primary matches">{count.with_noun("match", "matches")}</span>
+  }
+}
+
 pub view WithdrawButton(is_withdrawn: Bool, on.change: Bool) {
   <button class="ghost" on.click={await on.change(not is_withdrawn)}>
     if is_withdrawn { "Put back on the list" } else { "Take off the list" }

@@ -5,8 +5,10 @@ import time { Date }
 import ../../share/calendar
 import ../../src/plants { ListedPlant }
 import ../../src/society
-import ./orchid { ListingHeader, Tile, WithdrawButton }
+import ../../src/suggestions
+import ./orchid { ListingHeader, MatchCount, Tile, WithdrawButton }
 import ./shell { Shell }
+import ./suggestion_lists { SuggestedDonors }
 
 pub fn is_looking(listed: ListedPlant) -> Bool { listed.status is :in_bud | :in_flower }
 
@@ -36,10 +38,13 @@ view MyPlantsScreen() at "/plants" in Shell {
 }
 
 pub view PlantTiles(plants: [ListedPlant], today: Date) {
+  live counts = Server.suggestions.counts()
+
   <ul class="tiles">
     for listed in plants {
       <Tile orchid={listed.orchid} when={flowering(listed)} link="/plants/{listed.id}">
         <PlantBadge listed={listed} today={today}/>
+        <MatchCount count={@counts?.get(listed.id) else 0}/>
       </Tile>
     }
   </ul>
@@ -56,6 +61,7 @@ pub view PlantBadge(listed: ListedPlant, today: Date) {
 
 view PlantScreen(id: Text) at "/plants/{id}" in Shell {
   live listed = await Server.plants.one(id)
+  live found = await Server.suggestions.for_plant(id)
   live today = await Server.society.today()
 
   <ListingHeader orchid={@listed.orchid} subtitle="Your plant">
@@ -73,4 +79,5 @@ view PlantScreen(id: Text) at "/plants/{id}" in Shell {
       <div class="notes"><dt>"Notes"</dt><dd>{@listed.details.notes}</dd></div>
     }
   </dl>
+  if is_looking(@listed) { <SuggestedDonors found={@found} today={@today}/> }
 }

@@ -5,8 +5,10 @@ import ../../share/calendar
 import ../../src/listings { Storage }
 import ../../src/pollen { ListedPollen }
 import ../../src/society
-import ./orchid { ListingHeader, Tile, WithdrawButton }
+import ../../src/suggestions
+import ./orchid { ListingHeader, MatchCount, Tile, WithdrawButton }
 import ./shell { Shell }
+import ./suggestion_lists { SuggestedPlants }
 
 pub table storage_name(storage: Storage) -> Str {
   :fridge  => "Fridge"
@@ -35,6 +37,8 @@ view MyPollenScreen() at "/pollen" in Shell {
 }
 
 pub view PollenTiles(pollen: [ListedPollen]) {
+  live counts = Server.suggestions.counts()
+
   <ul class="tiles">
     for listed in pollen {
       <Tile
@@ -43,6 +47,7 @@ pub view PollenTiles(pollen: [ListedPollen]) {
         link="/pollen/{listed.id}"
       >
         <PollenBadge listed={listed}/>
+        <MatchCount count={@counts?.get(listed.id) else 0}/>
       </Tile>
     }
   </ul>
@@ -61,6 +66,7 @@ pub view PollenBadge(listed: ListedPollen) {
 
 view PollenScreen(id: Text) at "/pollen/{id}" in Shell {
   live listed = await Server.pollen.one(id)
+  live found = await Server.suggestions.for_pollen(id)
   live today = await Server.society.today()
 
   <ListingHeader orchid={@listed.orchid} subtitle="Your pollen">
@@ -72,6 +78,7 @@ view PollenScreen(id: Text) at "/pollen/{id}" in Shell {
     <a class="button" href="/pollen/{id}/edit">"Edit"</a>
   </ListingHeader>
   <PollenFacts listed={@listed} today={@today}/>
+  if @listed.status is :available { <SuggestedPlants found={@found} today={@today}/> }
 }
 
 view PollenFacts(listed: ListedPollen, today: Date) {

@@ -1,0 +1,70 @@
+// The donors that are suggested for a member's plants, and the plants that could use their pollen.
+import time { Date }
+import server/backend { Now, User }
+import ../share/calendar
+import ./access
+import ./listings { Plant, Pollen }
+import ./matching
+import ./plants { ListedPlant }
+import ./pollen { ListedPollen }
+import ./state { State }
+
+pub data Suggestion { pollen: ListedPollen, plant: ListedPlant }
+
+// Gives the pollen that expires soonest first.
+export query for_plant(user: User, db: State, now: Now, plant_id: Text) -> List<Suggestion> {
+  // These are about what the page is sent, so they cover the copying as well as the matching.
+  claim if succeeds {
+    every it in result {
+      it.plant.details.opens <= it.pollen.details.use_by and it.pollen.portions_left > 0
+    }
+  }
+
+  claim if succeeds {
+    every i in 1..result.size {
+      result[i - 1].pollen.details.use_by <= result[i].pollen.details.use_by
+    }
+  }
+
+  (plant, today) = (access.own_plant(db, user, plant_id), calendar.day_of(now))
+  matching.suggest(access.listed_pollen(db, user, today), plant, today)
+    .map(it => suggestion(db, it, (copy plant_id, copy plant), today))
+}
+
+// Gives the plant that opens soonest first.
+export query for_pollen(user: User, db: State, now: Now, pollen_id: Text) -> List<Suggestion> {
+  claim if succeeds {
+    every it in result {
+      it.plant.details.opens <= it.pollen.details.use_by and it.pollen.portions_left > 0
+    }
+  }
+
+  (saved, today) = (access.own_pollen(db, user, pollen_id), calendar.day_of(now))
+  access.listed_plants(db, user, today)
+    .filter(it => matching.obstacle(saved, it.1, today) is none)
+    .sorted_by(it => it.1.details.opens)
+    .map(it => suggestion(db, (copy pollen_id, copy saved), it, today))
+}
+
+// Gives the number of suggestions for each of the member's plants and lots of pollen, by its id.
+export query counts(user: User, db: State, now: Now) -> Map<Text, Int> {
+  today = calendar.day_of(now)
+  (stock, flowers) = (access.listed_pollen(db, user, today), access.listed_plants(db, user, today))
+  var found = Map<Text, Int>()
+  for (id, plant) in access.all_own_plants(db, user) {
+    found[id] = stock.count(it => matching.obstacle(it.1, plant, today) is none)
+  }
+
+  for (id, saved) in access.all_own_pollen(db, user) {
+    found[id] = flowers.count(it => matching.obstacle(saved, it.1, today) is none)
+  }
+
+  found
+}
+
+fn suggestion(db: State, father: (Text, Pollen), mother: (Text, Plant), today: Date) -> Suggestion {
+  Suggestion {
+    pollen: pollen.shown(db, father.0, father.1, today),
+    plant: plants.shown(db, mother.0, mother.1, today),
+  }
+}
