@@ -1,0 +1,139 @@
+// A cross, and the stages that it goes through from the first offer to the sharing of seedlings.
+import calls
+import time { Date }
+import ../share/shares { Percent, Seedlings }
+
+// The grower has the mother plant, and the donor has the pollen.
+pub type Side = grower | donor
+
+pub type Stage =
+  | offered(by: Side)
+  | dropped  // before they had agreed
+  | agreed
+  | called_off  // after they had agreed
+  | handed_over
+  | pollinated
+  | failed
+  | counted(Seedlings)
+  | settled(Seedlings)
+
+pub fn Stage.was_agreed(self) -> Bool { self is not :offered(_) | :dropped }
+
+pub fn Stage.takes_portion(self) -> Bool { self is not :offered(_) | :dropped | :called_off }
+
+// Whether the flower is still to be pollinated, or the pod is still growing.
+pub fn Stage.is_under_way(self) -> Bool {
+  self is :offered(_) | :agreed | :handed_over | :pollinated
+}
+
+// One of the two parents, as it was named when the first offer was made, and whose it is.
+pub data Parent { listing_id: Text, owner_id: Text, kind_id: Text, label: Text }
+
+pub data Cross {
+  mother: Parent,
+  father: Parent,
+  began_on: Date,
+  donor_percent: Percent,
+  stage: Stage,
+  pollinated_on: Date? = none,
+}
+
+// Returns none for anyone but the two people in this cross.
+pub fn Cross.side_of(self, user_id: Str) -> Side? {
+  claim (result == some(:grower)) == (user_id == @mother.owner_id)
+  claim (result is none) == (user_id != @mother.owner_id and user_id != @father.owner_id)
+
+  if user_id == @mother.owner_id { return :grower }
+  if user_id == @father.owner_id { :donor } else { none }
+}
+
+// What one of the two can do, with what they entered.
+pub type Move =
+  | offer(donor_percent: Percent)
+  | agree
+  | drop
+  | call_off
+  | hand_over
+  | pollinate(on: Date)
+  | give_up
+  | count(Seedlings)
+  | settle
+
+// A move without what was entered. The page has a button for each.
+pub type Action = offer | agree | drop | call_off | hand_over | pollinate | give_up | count | settle
+
+table action_of(move: Move) -> Action {
+  :offer(_)     => :offer
+  :agree        => :agree
+  :drop         => :drop
+  :call_off     => :call_off
+  :hand_over    => :hand_over
+  :pollinate(_) => :pollinate
+  :give_up      => :give_up
+  :count(_)     => :count
+  :settle       => :settle
+}
+
+// Returns why this side can't do that now, or none if they can. The first row that matches wins.
+pub table refusal(action: Action, side: Side, stage: Stage) -> Str? {
+  _                         | _       | :dropped or :called_off               => "This cross isn't going ahead."
+  :offer or :drop           | _       | :offered(_)                           => none
+  :agree                    | :donor  | :offered(:grower)                     => none
+  :agree                    | :grower | :offered(:donor)                      => none
+  :agree                    | _       | :offered(_)                           => "You can't accept your own offer."
+  _                         | _       | :offered(_)                           => "You haven't agreed on the shares yet."
+  :offer or :agree or :drop | _       | _                                     => "You've both agreed, so the shares can't change."
+  _                         | _       | :settled(_)                           => "The seedlings have been shared, so this is final."
+  :call_off or :hand_over   | _       | :agreed                               => none
+  :call_off or :hand_over   | _       | _                                     => "The pollen has already been handed over."
+  :settle                   | :donor  | :counted(_)                           => none
+  :settle                   | :donor  | _                                     => "The seedlings haven't been counted."
+  :settle                   | :grower | _                                     => "Only the donor can confirm getting their share."
+  _                         | :donor  | _                                     => "Only the grower can record that."
+  :pollinate                | _       | :agreed or :handed_over               => none
+  :pollinate                | _       | _                                     => "It's too late to record a pollination."
+  :give_up                  | _       | :handed_over or :pollinated or :counted(_) => none
+  :count                    | _       | :pollinated or :failed or :counted(_) => none
+  _                         | _       | :failed                               => "That's already recorded."
+  _                         | _       | _                                     => "The flower hasn't been pollinated yet."
+}
+
+// Returns the cross as it is after the move, or fails with the reason that it's refused.
+pub fn Cross.after(self, side: Side, move: Move, today: Date) -> Cross {
+  claim if succeeds and @stage.was_agreed() {
+    result.stage.was_agreed() and result.donor_percent == @donor_percent
+  }
+
+  if refusal(action_of(move), side, @stage) is some(reason) { fail calls.invalid(reason) }
+  var next = copy self
+  match move {
+    :offer(donor_percent) => {
+      next.stage = :offered(side)
+      next.donor_percent = donor_percent
+    }
+    :agree => next.stage = :agreed
+    :drop => next.stage = :dropped
+    :call_off => next.stage = :called_off
+    :hand_over => next.stage = :handed_over
+    :pollinate(day) => {
+      @check_pollination(day, today)
+      next.stage = :pollinated
+      next.pollinated_on = day
+    }
+    :give_up => next.stage = :failed
+    :count(seedlings) => next.stage = :counted(seedlings)
+    :settle => if @stage is :counted(seedlings) { next.stage = :settled(seedlings) }
+  }
+
+  next
+}
+
+fn Cross.check_pollination(self, day: Date, today: Date) {
+  if day > today {
+    fail calls.invalid("That day hasn't come yet.", field: "day")
+  }
+
+  if day < @began_on {
+    fail calls.invalid("That's before the first offer was made.", field: "day")
+  }
+}

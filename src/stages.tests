@@ -1,0 +1,54 @@
+import ../share/calendar { date }
+
+// Ann's plant and Bo's pollen, with 30% for Bo.
+pub fn cross_at(stage: Stage) -> Cross {
+  Cross {
+    mother: Parent { listing_id: "plant", owner_id: "ann", kind_id: "aerides", label: "" },
+    father: Parent { listing_id: "pollen", owner_id: "bo", kind_id: "vanda", label: "" },
+    began_on: date("2027-03-01"),
+    donor_percent: 30,
+    stage,
+  }
+}
+
+fn allowed(side: Side, stage: Stage) -> Text {
+  Action.all.filter(action => refusal(action, side, stage) is none).map(it => it.name).join(" ")
+}
+
+test "at each stage, each side may do just these things" {
+  cases: List<(Stage, Text, Text)> = [
+    (:offered(:grower), "offer drop", "offer agree drop"),
+    (:offered(:donor), "offer agree drop", "offer drop"),
+    (:dropped, "", ""),
+    (:agreed, "call_off hand_over pollinate", "call_off hand_over"),
+    (:called_off, "", ""),
+    (:handed_over, "pollinate give_up", ""),
+    (:pollinated, "give_up count", ""),
+    (:failed, "count", ""),
+    (:counted(9), "give_up count", "settle"),
+    (:settled(9), "", ""),
+  ]
+
+  for (stage, growers, donors) in cases {
+    expect (allowed(:grower, stage), allowed(:donor, stage)) == (growers, donors)
+  }
+}
+
+test "the shares that are agreed are the last that were offered, whatever follows" (
+  moves: List<(Side, Move)>,
+) {
+  var cross = cross_at(:offered(:grower)), last_offer = 30, has_agreed = false
+  for (side, move) in moves {
+    cross = cross.after(side, move, date("2027-03-15")) catch _ { continue }
+    if move is :offer(percent) and not has_agreed { last_offer = percent }
+    if move is :agree { has_agreed = true }
+    expect cross.donor_percent == last_offer and cross.stage.was_agreed() == has_agreed
+  }
+}
+
+test "a pollination is dated between the first offer and today" {
+  (cross, today) = (cross_at(:agreed), date("2027-03-15"))
+  day = date(each("2027-03-01", "2027-03-15"))
+  expect cross.after(:grower, :pollinate(day), today).pollinated_on == day
+  expect cross.after(:grower, :pollinate(date(each("2027-02-28", "2027-03-16"))), today) fails _
+}
