@@ -4,6 +4,7 @@ import calls
 import time { Date }
 import server/backend { Staff, User }
 import ./listings { Plant, Pollen }
+import ./stages { Cross, Side }
 import ./state { Kind, State }
 
 // ## Kinds
@@ -43,4 +44,36 @@ pub fn all_own_plants(db: State, user: User) -> List<(Text, Plant)> {
 // Every member may see the plants that are looking for pollen.
 pub fn listed_plants(db: State, _user: User, today: Date) -> List<(Text, Plant)> {
   db.plants.all_by(it => it.closes).from(today).to_list().filter(it => it.1.is_looking(today))
+}
+
+// ## Crosses
+
+// Returns the two listings that the user wants to cross, and which of them is theirs.
+pub fn parents(db: State, user: User, plant_id: Str, pollen_id: Str) -> (Plant, Pollen, Side) {
+  plant = db.plants.get(plant_id) else fail calls.not_found()
+  pollen = db.pollen.get(pollen_id) else fail calls.not_found()
+  if plant.grower_id == user.id { return (plant, pollen, :grower) }
+  if pollen.donor_id == user.id { return (plant, pollen, :donor) }
+  fail calls.not_found()
+}
+
+// Returns the cross and the user's side in it. Nobody else can tell that it exists, even staff.
+pub fn cross(db: State, user: User, id: Str) -> (Cross, Side) {
+  claim succeeds == is_in_cross(db, user, id)
+
+  if db.crosses.get(id) is some(found) and found.side_of(user.id) is some(side) {
+    return (found, side)
+  }
+
+  fail calls.not_found("That isn't one of your crosses.")
+}
+
+spec fn is_in_cross(db: State, user: User, id: Str) -> Bool {
+  db.crosses.row(id) is some(it)
+    and (it.mother.owner_id == user.id or it.father.owner_id == user.id)
+}
+
+// Gives the oldest first.
+pub fn own_cross_ids(db: State, user: User) -> List<Text> {
+  db.crosses.all_with_key(it => it.member, user.id).keys()
 }

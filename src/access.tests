@@ -3,7 +3,9 @@ import server/scenarios { TestClient, anonymous }
 import server/two_worlds
 import ../share/calendar { date }
 import ./account { joined, signed_in }
-import ./kinds
+import ./growers { ask, make_move, move_call, new_society }
+import ./kinds { KindDetails }
+import ./state { KindName }
 import ./listings { Label, PlantDetails, PollenDetails }
 import ./main { play }
 import ./people { invited }
@@ -21,6 +23,7 @@ test "each route keeps users apart" with scenarios {
     :shared_reply("/_calls/suggestions/*"),
     :shared_input("POST /_calls/pollen/add", "kind_id"),
     :shared_input("POST /_calls/plants/add", "kind_id"),
+    :shared_input("POST /_calls/plants/*", "wanted"),
   ])
 }
 
@@ -29,13 +32,34 @@ test "each route keeps users apart" with scenarios {
 test "only staff can tell what a member's email address is" with scenarios {
   set_time_limit(5m)
   two_worlds.run(play, worlds => {
-    (admin, (bo, _)) = (signed_in("admin"), invited("bo"))
+    society = new_society()
+    admin = copy society.admin
     _ = worlds.secretly_either(
       owner: admin,
-      outsiders: [bo, anonymous()],
-      () => admin.post_call(Server.people.invite("Ann", "ann@example.com", :member)),
-      () => admin.post_call(Server.people.invite("Ann", "amy@example.com", :member)),
+      outsiders: [society.ann, anonymous()],
+      () => admin.post_call(Server.people.invite("Di", "di@example.com", :member)),
+      () => admin.post_call(Server.people.invite("Di", "diana@example.com", :member)),
     )
+
+    _ = society.offered_cross()
+  })
+}
+
+test "nobody else can tell what shares two people have agreed on, even an admin" with scenarios {
+  set_time_limit(5m)
+  two_worlds.run(play, worlds => {
+    society = new_society()
+    (id, admin, cy) = (society.offered_cross(), copy society.admin, copy society.cy)
+    _ = worlds.secretly_either(
+      owner: society.bo,
+      outsiders: [cy, admin],
+      () => society.bo.post_call(move_call(society.bo, id, :offer(20))),
+      () => society.bo.post_call(move_call(society.bo, id, :offer(80))),
+    )
+
+    make_move(society.ann, id, :agree)
+    _ = society.list_pollen(society.bo)
+    for outsider in [cy, admin] { _ = ask(outsider, society.post_plant(outsider)) }
   })
 }
 
@@ -52,10 +76,10 @@ fn set_up_users(name: Str) -> Customer {
   expect signed_out.post("/_calls/sign_out", "").status() == 204
   ((clerk, _), (leaver, leaver_id)) =
     (invited("clerk-{name}", :secretary), invited("left-{name}", :secretary))
-  admin.send(Server.kinds.add_favorites())
-  add_listings(user, name)
+  donor = joined("donor-{name}")
+  start_cross(admin, user, donor, name)
   Customer {
-    people: [user],
+    people: [user, donor],
     staff: [copy admin, copy clerk],  // They may see every user's data.
     staff_only: ["/_calls/people/*", "/_calls/kinds/* except /_calls/kinds/list"],
     refused: [(signed_out, "/_calls/account/my_name"), (clerk, only_for_admins)],
@@ -63,11 +87,24 @@ fn set_up_users(name: Str) -> Customer {
   }
 }
 
-fn add_listings(user: TestClient, name: Str) {
-  wanted = user.send(Server.kinds.list())[..2].map(kind => kind.id)
-  kind_id = copy wanted[0]
+// Each customer has kinds of their own, so that they aren't suggested to each other. The donor has
+// two lots of pollen: the grower has asked for one, and can still ask for the other.
+fn start_cross(admin: TestClient, grower: TestClient, donor: TestClient, name: Str) {
+  species: List<KindName> = if name == access_test.names[0] {
+    ["Vanda dearei", "Vanda tessellata"]
+  } else {
+    ["Aerides odorata", "Aerides rosea"]
+  }
+
+  wanted = species.map(kind => admin.send(Server.kinds.add(KindDetails { name: kind })))
   (label, day) = (Label.of("{name}") else panic("too long"), date("2027-04-01"))
-  _ = user.send(Server.pollen.add(PollenDetails { label, use_by: day }, kind_id))
+  for kind_id in wanted {
+    _ = donor.send(Server.pollen.add(PollenDetails { label, use_by: day }, kind_id))
+  }
+
   plant = PlantDetails { label, opens: day, closes: day, wanted }
-  _ = user.send(Server.plants.add(plant, kind_id))
+  id = ask(grower, grower.send(Server.plants.add(plant, wanted[0])), donor_percent: 50)
+
+  // The test needs a move that it can repeat, and this one changes nothing.
+  make_move(grower, id, :offer(50))
 }

@@ -1,13 +1,18 @@
 // The people and listings that scenes start from. Every scene begins on 1 March 2027, at about
 // 17:00 in Singapore.
-import calls { Edit }
+import calls { Edit, ExportCall, Seen }
 import server/scenarios { TestClient }
 import ../share/calendar { date }
+import ../share/shares { Percent }
 import ./account { joined, signed_in }
 import ./kinds { KindDetails }
 import ./listings { PlantDetails, PollenDetails, Portions }
+import ./stages { Move, Stage }
 import ./pollen
 import ./plants
+import ./suggestions
+import ./moves
+import ./crosses
 
 // Three members, and the ids of the kinds on the list.
 pub data Society {
@@ -59,4 +64,35 @@ pub fn Society.move_flowering(self, plant_id: Str, opens: Str) {
   details = @ann.send(Server.plants.one(plant_id)).details
   moved = PlantDetails { ..details, opens: date(opens) }
   _ = @ann.send(Server.plants.update(plant_id, Edit.of(details, moved)))
+}
+
+// The grower asks for the first pollen that's suggested for their plant. Returns the cross's id.
+pub fn ask(grower: TestClient, plant_id: Str, donor_percent: Percent = 50) -> Text {
+  pairing = copy grower.send(Server.suggestions.for_plant(plant_id))[0].pairing
+  grower.send(Server.moves.propose(Seen.of(pairing), donor_percent))
+}
+
+// The call for a move, from a screen that's up to date now.
+pub fn move_call(member: TestClient, cross_id: Str, move: Move) -> ExportCall<()> {
+  Server.moves.make(Seen.of(member.send(Server.crosses.one(cross_id)).terms), move)
+}
+
+pub fn make_move(member: TestClient, cross_id: Str, move: Move) {
+  member.send(move_call(member, cross_id, move))
+}
+
+pub fn stage_of(member: TestClient, cross_id: Str) -> Stage {
+  member.send(Server.crosses.one(cross_id)).terms.stage
+}
+
+// Ann asks for Bo's only portion. Returns the cross's id.
+pub fn Society.offered_cross(self, donor_percent: Percent = 50) -> Text {
+  _ = @list_pollen(@bo)
+  ask(@ann, @post_plant(@ann), donor_percent)
+}
+
+pub fn Society.agreed_cross(self, donor_percent: Percent = 50) -> Text {
+  id = @offered_cross(donor_percent)
+  make_move(@bo, id, :agree)
+  id
 }

@@ -31,12 +31,16 @@ pub fn obstacle(pollen: Pollen, plant: Plant, today: Date) -> Obstacle? {
 
   if pollen.donor_id == plant.grower_id { return :same_owner }
   if plant.is_withdrawn { return :plant_withdrawn }
-  if plant.details.closes < today { return :flower_over }
   if pollen.is_withdrawn { return :pollen_withdrawn }
   if not plant.details.wanted.has(pollen.kind_id) { return :not_wanted }
+  if pollen.portions_left() == 0 { return :all_promised }
+  timing_obstacle(pollen, plant, today)
+}
+
+pub fn timing_obstacle(pollen: Pollen, plant: Plant, today: Date) -> Obstacle? {
+  if plant.details.closes < today { return :flower_over }
   if pollen.details.use_by < today { return :expired }
   if pollen.details.use_by < plant.details.opens { return :expires_too_soon }
-  if pollen.portions_left() == 0 { return :all_promised }
   none
 }
 

@@ -3,7 +3,9 @@ import server/backend
 import server/http
 import ./account
 import ./account_mail
+import ./crosses
 import ./kinds
+import ./moves
 import ./people
 import ./plants
 import ./pollen
@@ -22,7 +24,9 @@ pub fn config() -> http.Config {
 // A file's add_routes serves its queries and mutations.
 pub fn add(edit router: backend.Router) {
   account.add_routes(edit router)
+  crosses.add_routes(edit router)
   kinds.add_routes(edit router)
+  moves.add_routes(edit router)
   people.add_routes(edit router)
   plants.add_routes(edit router)
   pollen.add_routes(edit router)

@@ -1,16 +1,78 @@
 // How a saved row may change. `State.rules` asks these about each row that a change has touched. A
 // row is none before it's added, and after it's removed.
+import time { Date }
 import ./listings { Plant, Pollen }
+import ./stages { Cross }
+import ./state { State }
+
+// ## Listings
 
 // A listing is never removed, and keeps its owner and its kind, since crosses refer to it.
 pub fn may_change_pollen(before: Pollen?, after: Pollen?, user_id: Str) -> Bool {
   new = after else return false
   was = before else return new.donor_id == user_id
-  new.donor_id == was.donor_id and new.kind_id == was.kind_id and was.donor_id == user_id
+  if new.donor_id != was.donor_id or new.kind_id != was.kind_id { return false }
+
+  // A grower who agrees or calls off changes `promised`, which `State.invariants` looks after.
+  was.donor_id == user_id or (new.details == was.details and new.is_withdrawn == was.is_withdrawn)
 }
 
 pub fn may_change_plant(before: Plant?, after: Plant?, user_id: Str) -> Bool {
   new = after else return false
   was = before else return new.grower_id == user_id
   new.grower_id == was.grower_id and new.kind_id == was.kind_id and was.grower_id == user_id
+}
+
+// ## Crosses
+
+// A cross is never removed, and keeps its two people and its two parents.
+pub fn may_change_cross(before: Cross?, after: Cross?, user_id: Str) -> Bool {
+  new = after else return false
+  if before is some(was) and (new.mother != was.mother or new.father != was.father) { return false }
+  user_id == new.mother.owner_id or user_id == new.father.owner_id
+}
+
+pub fn has_real_parents(db: State, cross: Cross) -> Bool {
+  plant = db.plants.get(cross.mother.listing_id) else return false
+  pollen = db.pollen.get(cross.father.listing_id) else return false
+  plant.grower_id == cross.mother.owner_id
+    and pollen.donor_id == cross.father.owner_id
+    and plant.grower_id != pollen.donor_id
+}
+
+// An offer is in the name of whoever made it, and only the other person can accept it, as it is.
+pub fn has_consent(before: Cross?, after: Cross?, user_id: Str) -> Bool {
+  new = after else return true
+  if new.stage is :offered(by) { return new.side_of(user_id) == some(by) }
+  was = before else return false
+  if was.stage.was_agreed() or not new.stage.was_agreed() { return true }
+  was.stage is :offered(by)
+    and was.side_of(user_id) is some(side)
+    and side != by
+    and new.donor_percent == was.donor_percent
+}
+
+// Going back to an offer would be a way round this, so that's refused too.
+pub fn keeps_agreed_shares(before: Cross?, after: Cross?) -> Bool {
+  was = before else return true
+  if not was.stage.was_agreed() { return true }
+  after is some(new) and new.stage.was_agreed() and new.donor_percent == was.donor_percent
+}
+
+pub fn is_agreed_in_time(db: State, before: Cross?, after: Cross?, today: Date) -> Bool {
+  new = after else return true
+  if not new.stage.was_agreed() or (before is some(was) and was.stage.was_agreed()) { return true }
+  plant = db.plants.get(new.mother.listing_id) else return false
+  pollen = db.pollen.get(new.father.listing_id) else return false
+  pollen.details.use_by >= plant.details.opens and pollen.details.use_by >= today
+}
+
+pub fn is_fair_count(before: Cross?, after: Cross?, user_id: Str) -> Bool {
+  new = after else return true
+  if before?.stage is some(:settled(_)) { return before == after }
+  match new.stage {
+    :counted(_) => user_id == new.mother.owner_id
+    :settled(count) => user_id == new.father.owner_id and before?.stage == some(:counted(count))
+    else => true
+  }
 }

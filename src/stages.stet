@@ -1,7 +1,7 @@
 // A cross, and the stages that it goes through from the first offer to the sharing of seedlings.
 import calls
 import time { Date }
-import ../share/shares { Percent, Seedlings }
+import ../share/shares { Division, Percent, Seedlings }
 
 // The grower has the mother plant, and the donor has the pollen.
 pub type Side = grower | donor
@@ -18,8 +18,6 @@ pub type Stage =
   | settled(Seedlings)
 
 pub fn Stage.was_agreed(self) -> Bool { self is not :offered(_) | :dropped }
-
-pub fn Stage.takes_portion(self) -> Bool { self is not :offered(_) | :dropped | :called_off }
 
 // Whether the flower is still to be pollinated, or the pod is still growing.
 pub fn Stage.is_under_way(self) -> Bool {
@@ -47,6 +45,23 @@ pub fn Cross.side_of(self, user_id: Str) -> Side? {
   if user_id == @father.owner_id { :donor } else { none }
 }
 
+pub fn Cross.partner_of(self, side: Side) -> Text {
+  if side is :grower { @father.owner_id } else { @mother.owner_id }
+}
+
+// How many of the donor's portions this cross has taken.
+pub fn Cross.portions(self) -> Int {
+  if @stage is :offered(_) | :dropped | :called_off { 0 } else { 1 }
+}
+
+// Returns none until the seedlings have been counted.
+pub fn Cross.division(self) -> Division? {
+  match @stage {
+    :counted(seedlings) | :settled(seedlings) => shares.divide(seedlings, @donor_percent)
+    else => none
+  }
+}
+
 // What one of the two can do, with what they entered.
 pub type Move =
   | offer(donor_percent: Percent)
@@ -62,7 +77,9 @@ pub type Move =
 // A move without what was entered. The page has a button for each.
 pub type Action = offer | agree | drop | call_off | hand_over | pollinate | give_up | count | settle
 
-table action_of(move: Move) -> Action {
+pub fn Action.needs_suitable_pollen(self) -> Bool { self is :offer | :agree }
+
+pub table action_of(move: Move) -> Action {
   :offer(_)     => :offer
   :agree        => :agree
   :drop         => :drop

@@ -5,9 +5,11 @@ import unicode
 import server/members
 import server/saved_state
 import server/store
+import ../share/calendar
 import ./listings { Plant, Pollen }
 import ./roles { Role }
 import ./rules
+import ./stages { Cross }
 
 // A form shows the message that follows each `where`.
 pub type UserName = Text
@@ -47,6 +49,19 @@ pub PlantIndexes is store.Indexes<Text, Plant> {
   }
 }
 
+// `under_way` is by the plant and the pollen, which have only one such cross at a time.
+pub data CrossIndexes { member: store.Index<Text>, under_way: store.Index<(Text, Text)> }
+
+pub CrossIndexes is store.Indexes<Text, Cross> {
+  fn add_keys(edit self, _id: Text, cross: Cross) {
+    @member.add(cross.mother.owner_id)
+    @member.add(cross.father.owner_id)
+    if cross.stage.is_under_way() {
+      @under_way.add_unique((cross.mother.listing_id, cross.father.listing_id))
+    }
+  }
+}
+
 // Each table's key is its rows' id.
 pub type State {
   // By user id. Show these to others, and not email addresses.
@@ -54,9 +69,23 @@ pub type State {
   pub kinds: store.Table<Text, Kind, store.InMemory, KindIndexes> = store.Table(),
   pub pollen: store.Table<Text, Pollen, store.InMemory, PollenIndexes> = store.Table(),
   pub plants: store.Table<Text, Plant, store.InMemory, PlantIndexes> = store.Table(),
+  pub crosses: store.Table<Text, Cross, store.InMemory, CrossIndexes> = store.Table(),
 }
 
 pub State is store.Tables
+
+pub fn State.plant_of(self, cross: Cross) -> Plant {
+  @plants.get(cross.mother.listing_id) else panic("a plant is never removed")
+}
+
+pub fn State.pollen_of(self, cross: Cross) -> Pollen {
+  @pollen.get(cross.father.listing_id) else panic("pollen is never removed")
+}
+
+pub fn State.cross_under_way(self, plant_id: Str, pollen_id: Str) -> Text? {
+  (id, _) = try @crosses.find(it => it.under_way, (plant_id, pollen_id))
+  id
+}
 
 pub const database = saved_state.Database<State>.new()
 
@@ -79,7 +108,7 @@ pub State is saved_state.Stored {
   // This runs after every change, whichever mutation, job or sign-up made it. If a rule is broken,
   // nothing is saved. `stet prove` shows that no mutation breaks one that has a `proved require`.
   fn rules(before: State, after: State, edit tx: saved_state.Tx) {
-    State { names, kinds, pollen, plants } = after
+    State { names, kinds, pollen, plants, crosses } = after
     is_staff = tx.role >= Role.secretary.rank()
 
     only_own_name = names.all_changes(before.names, (member_id, _, _) => member_id == tx.user_id)
@@ -102,5 +131,61 @@ pub State is saved_state.Stored {
 
     kept_plants = tx.keeps_rule("only its grower posts or edits a plant", own_plants)
     proved require kept_plants
+
+    own_crosses = crosses.all_changes(before.crosses, (_, was, is_now) => {
+      rules.may_change_cross(was, is_now, tx.user_id)
+    })
+
+    kept_crosses = tx.keeps_rule("only its two people change a cross", own_crosses)
+    proved require kept_crosses
+
+    real_parents = crosses.all_changes(before.crosses, (_, was, is_now) => {
+      was is not none or (is_now is some(cross) and rules.has_real_parents(after, cross))
+    })
+
+    kept_parents = tx.keeps_rule("a cross is between its listings' owners", real_parents)
+    proved require kept_parents
+
+    has_consent = crosses.all_changes(before.crosses, (_, was, is_now) => {
+      rules.has_consent(was, is_now, tx.user_id)
+    })
+
+    kept_consent = tx.keeps_rule("it takes both people to agree on shares", has_consent)
+    proved require kept_consent
+
+    same_shares = crosses.all_changes(before.crosses, (_, was, is_now) => {
+      rules.keeps_agreed_shares(was, is_now)
+    })
+
+    kept_shares = tx.keeps_rule("shares can't change after both agree", same_shares)
+    proved require kept_shares
+
+    is_in_time = crosses.all_changes(before.crosses, (_, was, is_now) => {
+      rules.is_agreed_in_time(after, was, is_now, calendar.day_of(tx.now))
+    })
+
+    kept_in_time = tx.keeps_rule("nobody agrees on pollen that won't last", is_in_time)
+    proved require kept_in_time
+
+    is_fair_count = crosses.all_changes(before.crosses, (_, was, is_now) => {
+      rules.is_fair_count(was, is_now, tx.user_id)
+    })
+
+    kept_count = tx.keeps_rule("the grower counts, and the donor makes it final", is_fair_count)
+    proved require kept_count
+  }
+
+  // Pollen's own type keeps `promised` within its portions. With this, that limits the crosses.
+  fn invariants(before: State, after: State, edit checks: saved_state.Checks) {
+    promises_add_up = after.crosses.totals_match(
+      before.crosses,
+      key: cross => cross.father.listing_id,
+      amount: cross => cross.portions(),
+      totals: after.pollen,
+      totals_before: before.pollen,
+      total: pollen => pollen.promised,
+    )
+    kept_promises = checks.keeps_rule("each agreed cross takes one portion", promises_add_up)
+    proved require kept_promises
   }
 }

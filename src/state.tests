@@ -1,6 +1,7 @@
 // These tests break each rule on purpose. The mutations never do, so nothing else would notice if
 // a rule were weakened or removed.
 import ./matching { anns_plant, bos_pollen }
+import ./stages { Stage, cross_at }
 
 fn sample_state() -> State {
   var sample = State {}
@@ -12,11 +13,15 @@ fn sample_state() -> State {
 
 // Returns whether the rules let `user_id` make this edit to the sample.
 fn is_allowed(user_id: Str, role: Role = :member, make_edit: fn(edit State)) -> Bool {
-  before = sample_state()
-  var after = copy before, tx = saved_state.fake_tx(user_id, Moment.epoch(), role.rank())
+  broken_rule(sample_state(), user_id, role, make_edit) is none
+}
+
+fn broken_rule(before: State, user_id: Str, role: Role, make_edit: fn(edit State)) -> Text? {
+  now = calendar.date("2027-03-01").start_of_day()
+  var after = copy before, tx = saved_state.fake_tx(user_id, now, role.rank())
   make_edit(edit after)
   saved_state.run_rules(before, after, edit tx)
-  tx.broken_rule is none
+  tx.broken_rule.map(error => Text(error.text()))
 }
 
 test "only staff can set someone else's name" {
@@ -63,4 +68,88 @@ test "a plant keeps its grower and its kind, and is never removed" {
   expect not is_allowed(each("ann", "bo"), db => db.plants.put("plant", taken))
   expect not is_allowed("ann", db => db.plants.put("plant", swapped))
   expect not is_allowed("ann", db => db.plants.remove("plant"))
+}
+
+// ## Crosses
+
+// Saves the cross with none of a mutation's checks, and keeps its pollen's count in step.
+fn force(edit db: State, cross: Cross) {
+  db.crosses.put("cross", cross)
+  _ = db.pollen.update("pollen", pollen => { pollen.promised = cross.portions() })
+}
+
+fn state_at(stage: Stage) -> State {
+  var db = sample_state()
+  force(edit db, cross_at(stage))
+  db
+}
+
+// Returns the name of the rule that stops this person from turning a cross at `stage` into `next`.
+fn stops(user_id: Str, stage: Stage, next: Cross) -> Text? {
+  broken_rule(state_at(stage), user_id, :admin, db => force(edit db, next))
+}
+
+test "only its two people change a cross, and its parents stay" {
+  rule = "only its two people change a cross"
+  expect stops(each("ann", "bo"), :agreed, cross_at(:handed_over)) is none
+  expect stops("cy", :agreed, cross_at(:handed_over)) == rule
+  var swapped = cross_at(:agreed)
+  if each(true, false) { swapped.mother.owner_id = "cy" } else { swapped.father.label = "Another" }
+  expect stops("bo", :agreed, swapped) == rule
+  expect broken_rule(state_at(:dropped), "ann", :member, db => db.crosses.remove("cross")) == rule
+}
+
+test "a cross is between its listings' owners" {
+  var cross = cross_at(:offered(:grower))
+  expect is_allowed("ann", db => force(edit db, cross))
+  cross.father.owner_id = each("ann", "cy")
+  expect not is_allowed("ann", db => force(edit db, cross))
+}
+
+test "it takes both people to agree on shares" {
+  (rule, asked) = ("it takes both people to agree on shares", Stage.offered(:grower))
+  expect stops("bo", asked, cross_at(:agreed)) is none
+  expect stops("ann", asked, cross_at(each(:agreed, :pollinated))) == rule
+  expect stops("bo", asked, Cross { ..cross_at(:agreed), donor_percent: 90 }) == rule
+  expect stops("bo", asked, Cross { ..cross_at(asked), donor_percent: 90 }) == rule
+  expect stops("bo", :dropped, cross_at(:agreed)) == rule
+  expect not is_allowed("ann", db => force(edit db, cross_at(:agreed)))
+}
+
+test "shares can't change after both agree" {
+  rule = "shares can't change after both agree"
+  stage: Stage = each(:agreed, :called_off, :handed_over, :pollinated, :failed, :counted(5))
+  expect stops("ann", stage, Cross { ..cross_at(stage), donor_percent: 29 }) == rule
+  expect stops("ann", stage, cross_at(each(:offered(:grower), :dropped))) == rule
+}
+
+test "nobody agrees on pollen that won't last" {
+  var before = state_at(:offered(:grower))
+  (opens, use_by) = each(("2027-03-10", "2027-03-09"), ("2027-02-20", "2027-02-28"))
+  before.pollen.put("pollen", bos_pollen(use_by))
+  _ = before.plants.update("plant", plant => { plant.details.opens = calendar.date(opens) })
+  expect broken_rule(before, "bo", :member, db => force(edit db, cross_at(:agreed)))
+    == "nobody agrees on pollen that won't last"
+}
+
+test "the grower counts, and the donor makes it final" {
+  rule = "the grower counts, and the donor makes it final"
+  expect stops("ann", :counted(5), cross_at(:counted(6))) is none
+  expect stops("bo", :counted(5), cross_at(:settled(5))) is none
+  expect stops("bo", :counted(5), cross_at(each(:counted(6), :settled(6)))) == rule
+  expect stops("ann", :counted(5), cross_at(:settled(5))) == rule
+  expect stops("ann", :settled(5), cross_at(each(:counted(4), :failed))) == rule
+}
+
+test "each agreed cross takes one portion" {
+  rule = "each agreed cross takes one portion"
+  agree = cross_at(:agreed)
+  expect broken_rule(
+    state_at(:offered(:grower)),
+    "bo",
+    :member,
+    db => db.crosses.put("cross", agree),
+  ) == rule
+  expect broken_rule(state_at(:agreed), "bo", :member, db => db.pollen.put("pollen", bos_pollen()))
+    == rule
 }

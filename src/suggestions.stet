@@ -9,7 +9,19 @@ import ./plants { ListedPlant }
 import ./pollen { ListedPollen }
 import ./state { State }
 
-pub data Suggestion { pollen: ListedPollen, plant: ListedPlant }
+// What a first offer depends on. The offer is refused if any of it has changed since it was shown.
+pub data Pairing {
+  plant_id: Text,
+  pollen_id: Text,
+  mother_label: Text,
+  father_label: Text,
+  opens: Date,
+  closes: Date,
+  use_by: Date,
+}
+
+// `cross_id` is there if these two already have a cross under way.
+pub data Suggestion { pairing: Pairing, pollen: ListedPollen, plant: ListedPlant, cross_id: Text? }
 
 // Gives the pollen that expires soonest first.
 export query for_plant(user: User, db: State, now: Now, plant_id: Text) -> List<Suggestion> {
@@ -64,7 +76,21 @@ export query counts(user: User, db: State, now: Now) -> Map<Text, Int> {
 
 fn suggestion(db: State, father: (Text, Pollen), mother: (Text, Plant), today: Date) -> Suggestion {
   Suggestion {
+    pairing: pairing_of(father, mother),
     pollen: pollen.shown(db, father.0, father.1, today),
     plant: plants.shown(db, mother.0, mother.1, today),
+    cross_id: db.cross_under_way(mother.0, father.0),
+  }
+}
+
+pub fn pairing_of(father: (Text, Pollen), mother: (Text, Plant)) -> Pairing {
+  Pairing {
+    plant_id: mother.0,
+    pollen_id: father.0,
+    mother_label: mother.1.details.label,
+    father_label: father.1.details.label,
+    opens: mother.1.details.opens,
+    closes: mother.1.details.closes,
+    use_by: father.1.details.use_by,
   }
 }

@@ -1,0 +1,90 @@
+// A member's crosses, as they see them. moves.stet changes them.
+import time { Date }
+import server/backend { Now, User }
+import ../share/calendar
+import ../share/shares { Division, Percent }
+import ./access
+import ./account
+import ./kinds { Orchid }
+import ./matching { Obstacle }
+import ./stages { Action, Cross, Side, Stage }
+import ./state { State }
+
+// All that a move depends on. The page sends it back with the move, which is refused if any of it
+// has changed, so nobody agrees to shares or dates that they haven't seen.
+pub data Terms {
+  key id: Text,
+  stage: Stage,
+  donor_percent: Percent,
+  opens: Date,
+  closes: Date,
+  use_by: Date,
+}
+
+// `side` is the member's own, `partner` is the other person's name, and `actions` are what the
+// member can do now.
+pub data ShownCross {
+  terms: Terms,
+  side: Side,
+  partner: Text,
+  plant_id: Text,
+  pollen_id: Text,
+  mother: Orchid,
+  father: Orchid,
+  pollinated_on: Date?,
+  division: Division?,
+  warning: Text?,
+  actions: List<Action>,
+}
+
+// Gives the newest first.
+export query mine(user: User, db: State, now: Now) -> List<ShownCross> {
+  access.own_cross_ids(db, user).reversed().map(id => shown(db, user, id, calendar.day_of(now)))
+}
+
+export query one(user: User, db: State, now: Now, id: Text) -> ShownCross {
+  shown(db, user, id, calendar.day_of(now))
+}
+
+fn shown(db: State, user: User, id: Str, today: Date) -> ShownCross {
+  (cross, side) = access.cross(db, user, id)
+  (mother, father, obstacle) = (cross.mother, cross.father, obstacle_to(db, cross, today))
+  ShownCross {
+    terms: terms_of(db, id, cross),
+    side,
+    partner: account.name_of(db, cross.partner_of(side)),
+    plant_id: mother.listing_id,
+    pollen_id: father.listing_id,
+    mother: kinds.orchid(db, mother.kind_id, mother.label),
+    father: kinds.orchid(db, father.kind_id, father.label),
+    pollinated_on: cross.pollinated_on,
+    division: cross.division(),
+    warning: obstacle.map(it => Text(it.message)),
+    actions: Action.all.filter(action => {
+      stages.refusal(action, side, cross.stage) is none
+        and (obstacle is none or not action.needs_suitable_pollen())
+    }),
+  }
+}
+
+pub fn terms_of(db: State, id: Str, cross: Cross) -> Terms {
+  (plant, pollen) = (db.plant_of(cross), db.pollen_of(cross))
+  Terms {
+    id,
+    stage: cross.stage,
+    donor_percent: cross.donor_percent,
+    opens: plant.details.opens,
+    closes: plant.details.closes,
+    use_by: pollen.details.use_by,
+  }
+}
+
+// Once they've agreed, the portion is theirs, and only the dates can still go wrong.
+fn obstacle_to(db: State, cross: Cross, today: Date) -> Obstacle? {
+  (plant, pollen) = (db.plant_of(cross), db.pollen_of(cross))
+  match cross.stage {
+    :offered(_) => matching.obstacle(pollen, plant, today)
+    :agreed | :handed_over => matching.timing_obstacle(pollen, plant, today)
+    else => none
+  }
+}

@@ -1,0 +1,76 @@
+// Starting a cross, and moving it on.
+import calls { Seen }
+import time { Date }
+import server/backend { Tx, User }
+import ../share/calendar
+import ../share/shares { Percent }
+import ./access
+import ./crosses { Terms }
+import ./listings { Plant, Pollen }
+import ./matching
+import ./stages { Cross, Move, Parent }
+import ./state { State }
+import ./suggestions { Pairing }
+
+// Makes the first offer, as either the grower or the donor, and returns the new cross's id.
+export mutation propose(
+  user: User,
+  edit db: State,
+  edit tx: Tx,
+  seen: Seen<Pairing>,
+  donor_percent: Percent,
+) -> Text {
+  (plant_id, pollen_id, today) =
+    (seen.value.plant_id, seen.value.pollen_id, calendar.day_of(tx.now))
+  (plant, pollen, side) = access.parents(db, user, plant_id, pollen_id)
+  check_suitable(pollen, plant, today)
+  seen.check_unchanged(
+    suggestions.pairing_of((copy pollen_id, copy pollen), (copy plant_id, copy plant))
+  )
+  if db.cross_under_way(plant_id, pollen_id) is not none {
+    fail calls.invalid("You two already have a cross under way for this plant and pollen.")
+  }
+
+  id = tx.new_id()
+  db.crosses.insert(id, Cross {
+    mother: Parent {
+      listing_id: plant_id,
+      owner_id: plant.grower_id,
+      kind_id: plant.kind_id,
+      label: plant.details.label,
+    },
+    father: Parent {
+      listing_id: pollen_id,
+      owner_id: pollen.donor_id,
+      kind_id: pollen.kind_id,
+      label: pollen.details.label,
+    },
+    began_on: today,
+    donor_percent,
+    stage: :offered(side),
+  })
+
+  id
+}
+
+export mutation make(user: User, edit db: State, edit tx: Tx, seen: Seen<Terms>, move: Move) {
+  (id, today) = (seen.value.id, calendar.day_of(tx.now))
+  (cross, side) = access.cross(db, user, id)
+  seen.check_unchanged(crosses.terms_of(db, id, cross))
+  next = cross.after(side, move, today)
+  if stages.action_of(move).needs_suitable_pollen() {
+    check_suitable(db.pollen_of(cross), db.plant_of(cross), today)
+  }
+
+  if next.portions() != cross.portions() {
+    var pollen = db.pollen_of(cross)
+    pollen.promised += next.portions() - cross.portions()
+    db.pollen.put(cross.father.listing_id, pollen)
+  }
+
+  db.crosses.put(id, next)
+}
+
+fn check_suitable(pollen: Pollen, plant: Plant, today: Date) {
+  if matching.obstacle(pollen, plant, today) is some(it) { fail calls.invalid(it.message) }
+}
