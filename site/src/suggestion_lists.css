@@ -10,5 +10,5 @@
 
 @media (max-width: 50rem) {
   .suggestion { grid-template-columns: auto minmax(0, 1fr) }
-  .suggestion > :nth-child(n + 3) { grid-column: 1 / -1 }
+  .days, .suggestion > button, .suggestion > a { grid-column: 1 / -1 }
 }

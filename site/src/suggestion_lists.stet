@@ -1,12 +1,16 @@
 // The suggestions on a plant's screen, and on a screen of pollen.
+import calls
+import router
 import time { Date }
 import ../../share/calendar
-import ../../src/kinds { Orchid }
+import ../../src/moves
+import ../../src/stages { Side }
 import ../../src/suggestions { Suggestion }
 import ./bloom { Bloom }
-import ./orchid { OrchidName }
+import ./orchid { OrchidName, full_name }
 import ./plant_screens { flowering }
 import ./pollen_screens { storage_name }
+import ./share_views { OfferDialog }
 import ./timeline { Axis, Timeline, TimelineKey }
 
 pub view SuggestedDonors(found: [Suggestion], today: Date) {
@@ -21,7 +25,7 @@ pub view SuggestedDonors(found: [Suggestion], today: Date) {
       place = if details.area.is_blank() { "" } else { ", {details.area}" }
       <SuggestionRow
         suggestion={it}
-        orchid={it.pollen.orchid}
+        side={:grower}
         axis={Axis(today, it.plant.details.closes)}
       >
         <p class="when">
@@ -49,7 +53,7 @@ pub view SuggestedPlants(found: [Suggestion], today: Date) {
     when_empty="Nobody wants this kind for a flower that opens by its use-by date, so far."
   >
     for it in found key it.plant.id {
-      <SuggestionRow suggestion={it} orchid={it.plant.orchid} axis={@axis}>
+      <SuggestionRow suggestion={it} side={:donor} axis={@axis}>
         <p class="when">"In flower {flowering(it.plant)}"</p>
         <p class="who muted">{it.plant.grower}</p>
         if not it.plant.details.notes.is_blank() {
@@ -74,12 +78,14 @@ view Suggestions(title: Str, subtitle: Str, is_empty: Bool, when_empty: Str, chi
   </section>
 }
 
-// `orchid` is the other member's, and the children describe it.
-view SuggestionRow(suggestion: Suggestion, orchid: Orchid, axis: Axis, children: view()) {
+// `side` is the member's own, and the children describe the other person's listing.
+view SuggestionRow(suggestion: Suggestion, side: Side, axis: Axis, children: view()) {
+  live orchid = if side is :grower { suggestion.pollen.orchid } else { suggestion.plant.orchid }
+
   <li class="card suggestion">
-    <Bloom color={orchid.color}/>
+    <Bloom color={@orchid.color}/>
     <div class="about">
-      <h3><OrchidName orchid={orchid}/></h3>
+      <h3><OrchidName orchid={@orchid}/></h3>
       children()
     </div>
     <div class="days">
@@ -90,5 +96,37 @@ view SuggestionRow(suggestion: Suggestion, orchid: Orchid, axis: Axis, children:
         use_by={suggestion.pollen.details.use_by}
       />
     </div>
+    if suggestion.cross_id is some(id) {
+      <a class="button ghost" href="/crosses/{id}">"See your cross"</a>
+    } else {
+      <FirstOffer suggestion={suggestion} side={side}/>
+    }
   </li>
+}
+
+view FirstOffer(suggestion: Suggestion, side: Side) {
+  live decision = calls.deciding_on(suggestion.pairing)
+  live partner = if side is :grower { suggestion.pollen.donor } else { suggestion.plant.grower }
+  live title = match side {
+    :grower => "Ask {@partner} for {full_name(suggestion.pollen.orchid)}"
+    :donor => "Offer {@partner} pollen for {full_name(suggestion.plant.orchid)}"
+  }
+  var is_open = false
+
+  <button on.click={@is_open = true}>
+    if side is :grower { "Ask for it" } else { "Offer pollen" }
+  </button>
+  if @is_open {
+    <OfferDialog
+      title={@title}
+      side={side}
+      partner={@partner}
+      donor_percent={50}
+      on.offer={
+        id = await Server.moves.propose(@decision.seen, value)
+        router.push("/crosses/{id}")
+      }
+      on.close={@is_open = false}
+    />
+  }
 }

@@ -1,0 +1,101 @@
+// One cross, as either of its two people sees it.
+import icons { Icon }
+import ../../share/calendar
+import ../../src/crosses { ShownCross }
+import ../../src/society
+import ../../src/stages { Stage }
+import ./bloom { Bloom }
+import ./cross_words { cross_name, whose }
+import ./next_step { NextStep }
+import ./orchid { OrchidName }
+import ./share_views { Example, SeedlingShares, ShareBar }
+import ./shell { Shell }
+
+view CrossScreen(id: Text) at "/crosses/{id}" in Shell {
+  live cross = await Server.crosses.one(id)
+  live today = await Server.society.today()
+
+  <title>{cross_name(@cross)}</title>
+  <header class="listing-header">
+    <Parents cross={@cross}/>
+    <hgroup>
+      <h1><CrossName cross={@cross}/></h1>
+      <p>{whose(@cross)}</p>
+    </hgroup>
+  </header>
+  if steps_done(@cross.terms.stage) is some(done) { <Progress done={done}/> }
+  <div class="cross-columns">
+    <div class="stack">
+      <NextStep cross={@cross} today={@today}/>
+      <Shares cross={@cross}/>
+      <Dates cross={@cross}/>
+    </div>
+  </div>
+}
+
+pub view Parents(cross: ShownCross) {
+  <div class="parents"><Bloom color={cross.mother.color}/><Bloom color={cross.father.color}/></div>
+}
+
+pub view CrossName(cross: ShownCross) {
+  <OrchidName orchid={cross.mother}/>
+  " × "
+  <OrchidName orchid={cross.father}/>
+}
+
+const steps: List<Text> = ["Offered", "Agreed", "Handed over", "Pollinated", "Counted", "Shared"]
+
+// It's none for a cross that has stopped short.
+table steps_done(stage: Stage) -> Int? {
+  :offered(_) => 1
+  :agreed => 2
+  :handed_over => 3
+  :pollinated => 4
+  :counted(_) => 5
+  :settled(_) => 6
+  :dropped or :called_off or :failed => none
+}
+
+view Progress(done: Int) {
+  <ol class="progress" aria-label="Progress">
+    for i, step in steps key i {
+      <li class.done={i < done} aria-current={if i + 1 == done { "step" }}>{step}</li>
+    }
+  </ol>
+}
+
+view Shares(cross: ShownCross) {
+  live percent = cross.terms.donor_percent
+  live is_agreed = cross.terms.stage is not :offered(_) | :dropped
+
+  <div class="card stack">
+    <div class="row">
+      <h2>"Shares"</h2>
+      if @is_agreed {
+        <span class="badge success end"><Icon name={icons.lock}/>"Agreed and fixed"</span>
+      } else {
+        <span class="badge end">"Not agreed"</span>
+      }
+    </div>
+    <ShareBar side={cross.side} partner={cross.partner} donor_percent={@percent}/>
+    if cross.division is some(division) {
+      <h3>"{(division.grower + division.donor).with_noun("seedling", "seedlings")} counted"</h3>
+      <SeedlingShares side={cross.side} partner={cross.partner} division={division}/>
+    } else if steps_done(cross.terms.stage) is not none {
+      <Example side={cross.side} partner={cross.partner} donor_percent={@percent}/>
+    }
+  </div>
+}
+
+view Dates(cross: ShownCross) {
+  <dl class="card facts">
+    <div>
+      <dt>"In flower"</dt>
+      <dd>{calendar.written_span(cross.terms.opens, cross.terms.closes)}</dd>
+    </div>
+    <div><dt>"Use the pollen by"</dt><dd>{calendar.written(cross.terms.use_by)}</dd></div>
+    if cross.pollinated_on is some(day) {
+      <div><dt>"Pollinated"</dt><dd>{calendar.written(day)}</dd></div>
+    }
+  </dl>
+}

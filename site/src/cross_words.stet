@@ -1,0 +1,52 @@
+// How a cross is described to one of the two people in it.
+import ../../src/crosses { ShownCross }
+import ./orchid { full_name }
+
+// By custom, the mother plant is named first.
+pub fn cross_name(cross: ShownCross) -> Text {
+  "{full_name(cross.mother)} × {full_name(cross.father)}"
+}
+
+pub fn whose(cross: ShownCross) -> Text {
+  match cross.side {
+    :grower => "Your plant, with {cross.partner}'s pollen"
+    :donor => "Your pollen, on {cross.partner}'s plant"
+  }
+}
+
+// Where the cross has got to, in a few words.
+pub fn headline(cross: ShownCross) -> Text {
+  (partner, is_grower) = (copy cross.partner, cross.side is :grower)
+  match cross.terms.stage {
+    :offered(_) if cross.warning is not none => "This can't be agreed now"
+    :offered(by) if by == cross.side => "Waiting for {partner} to answer"
+    :offered(_) => "{partner} has made you an offer"
+    :dropped => "No agreement was made"
+    :agreed => "Arrange the hand-over"
+    :called_off => "Called off"
+    :handed_over if is_grower => "Pollinate the flower when it opens"
+    :handed_over => "Waiting for {partner} to pollinate"
+    :pollinated => "Waiting for seedlings"
+    :failed => "No seedlings came of it"
+    :counted(_) if is_grower => "Waiting for {partner} to confirm"
+    :counted(_) => "Your share is ready"
+    :settled(_) => "The seedlings have been shared"
+  }
+}
+
+// What happens next, if anything does.
+pub fn advice(cross: ShownCross) -> Str {
+  match (cross.terms.stage, cross.side) {
+    (:offered(_), _) => "The portion isn't promised until you both agree. After that, the shares can't change."
+    (:dropped, _) => "No pollen was promised."
+    (:agreed, _) => "One portion is promised to this cross. Choose a time and a place to meet."
+    (:called_off, _) => "The portion went back to its donor's stock."
+    (:handed_over, _) => "Keep the pollen cool and dry until then."
+    (:pollinated, :grower) => "When the seedlings are ready to share, count them, and they'll be divided as you agreed."
+    (:pollinated, :donor) => "Once they've been counted, you'll see your share here."
+    (:failed, _) => "If some come up after all, they can still be counted and shared."
+    (:counted(_), :grower) => "Give them their share. You can correct the count until they confirm it."
+    (:counted(_), :donor) => "Confirm when you have your seedlings, which makes the count final."
+    (:settled(_), _) => "Happy growing!"
+  }
+}

@@ -1,0 +1,173 @@
+// Two people take a cross through its stages, each on their own page.
+import test_tabs { BrowserTab, css }
+import server/scenarios { becomes_true, wait }
+import ../share/calendar { date }
+import ./growers { ask, make_move, new_society, stage_of }
+import ./main { play }
+
+with scenarios, test_tabs
+
+fn shows_headline(tab: BrowserTab, text: Str) -> Bool {
+  becomes_true(20s, () => tab.texts(css(".next-step > hgroup h2")) == [Text(text)])
+}
+
+fn shares_on(tab: BrowserTab) -> List<Text> { tab.texts(css(".card > .shares .share")) }
+
+test "a grower asks, the donor offers other shares, and they agree" {
+  play(() => {
+    society = new_society()
+    _ = society.list_pollen(society.bo)
+    ann = society.ann.open_tab("/plants/{society.post_plant(society.ann)}")
+    ann.click("Ask for it")
+    ann.type("Your share", "70")
+    expect ann.has_text(css(".example"), "Of 25 seedlings, you'd get 18 and bo 7.")
+    ann.click("Send offer")
+    expect shows_headline(ann, "Waiting for bo to answer") and not ann.is_visible("Accept")
+    expect ann.texts(css("h1")) == ["Aerides odorata × Vanda dearei"]
+    expect ann.texts(css(".facts dd")) == ["10 to 20 Mar 2027", "1 Apr 2027"]
+
+    bo = society.bo.open_tab(ann.address())
+    expect shares_on(bo) == ["30% for you", "70% for ann"]
+    bo.click("Offer other shares")
+    bo.type("Your share", "40")
+    bo.click("Send offer")
+
+    expect shows_headline(ann, "bo has made you an offer")
+    expect shares_on(ann) == ["60% for you", "40% for bo"]
+    expect (ann.attribute(css(".bar div"), "style") else "").contains("width: 60%")
+    ann.click("Accept")
+    expect ann.has_text(css("dialog"), "You get 60% of the seedlings, and bo gets 40%.")
+    ann.click("Agree")
+    expect shows_headline(bo, "Arrange the hand-over") and bo.is_visible("Agreed and fixed")
+    expect not bo.is_visible("Offer other shares")
+  })
+}
+
+test "a donor offers pollen, and can withdraw the offer" {
+  play(() => {
+    society = new_society()
+    plant = society.post_plant(society.ann)
+    bo = society.bo.open_tab("/pollen/{society.list_pollen(society.bo)}")
+    bo.click("Offer pollen")
+    bo.type("Your share", "0")
+    bo.click("Send offer")
+    ann = society.ann.open_tab("/plants/{plant}")
+    ann.click("See your cross")
+    expect shares_on(ann) == ["100% for you", "0% for bo"] and ann.is_visible("Decline")
+    bo.click("Withdraw")
+    bo.click("End it")
+    expect shows_headline(ann, "No agreement was made")
+  })
+}
+
+test "the seedlings are counted, corrected and divided, with the odd one for the grower" {
+  play(() => {
+    society = new_society()
+    id = society.agreed_cross(donor_percent: 50)
+    (ann, bo) = (society.ann.open_tab("/crosses/{id}"), society.bo.open_tab("/crosses/{id}"))
+    ann.click("Pollen handed over")
+    ann.click("Yes, it has")
+    ann.type("Pollinated on", "2027-03-02")
+    ann.click("Record pollination")
+    expect ann.is_visible("That day hasn't come yet.")
+    ann.type("Pollinated on", "2027-03-01")
+    ann.click("Record pollination")
+    expect ann.texts(css("[aria-current=step]")) == ["Pollinated"]
+
+    ann.type("Number of seedlings", "0")
+    ann.click("Count and divide")
+    expect ann.is_visible("Enter a number from 1 to 1,000,000.")
+    ann.type("Number of seedlings", "2400")
+    ann.click("Count and divide")
+    expect ann.texts(css(".tray")) == ["1,200 for you", "1,200 for bo"]
+    ann.type("Number of seedlings", "25")
+    ann.click("Correct the count")
+    expect ann.texts(css(".count")) == ["13 for you", "12 for bo"]
+    expect ann.count(css(".tray:first-child svg")) == 13 and ann.count(css(".tray svg")) == 25
+
+    bo.reload()
+    expect bo.texts(css(".count")) == ["12 for you", "13 for ann"]
+      and bo.is_visible("25 seedlings counted")
+    expect bo.texts(css(".tray:last-child small")) == ["That includes the odd one."]
+    bo.click("I have my share")
+    bo.click("Yes, I do")
+    expect shows_headline(ann, "The seedlings have been shared")
+    expect not ann.is_visible("Correct the count")
+  })
+}
+
+test "shares that change while someone is deciding aren't agreed unseen" {
+  play(() => {
+    society = new_society()
+    id = society.offered_cross(donor_percent: 50)
+    bo = society.bo.open_tab("/crosses/{id}")
+    bo.click("Accept")
+    make_move(society.ann, id, :offer(5))
+    wait(each(0s, 20s))
+    bo.click("Agree")
+    expect bo.has_text(css("body"), "has changed since")
+    expect stage_of(society.bo, id) == :offered(:grower)
+    expect shares_on(bo) == ["5% for you", "95% for ann"]
+  })
+}
+
+test "whoever accepts second is told that the last portion has gone" {
+  play(() => {
+    society = new_society()
+    anns = society.offered_cross()
+    cys = ask(society.cy, society.post_plant(society.cy))
+    for id in [copy anns, copy cys] { make_move(society.bo, id, :offer(40)) }
+    cy = society.cy.open_tab("/crosses/{cys}")
+    cy.click("Accept")
+    cy.set_network(:late_request(2s))
+    cy.click("Agree")
+    make_move(society.ann, anns, :agree)
+    expect shows_headline(cy, "This can't be agreed now") and not cy.is_visible("Accept")
+    expect cy.texts(css(".alert")) == ["The last portion of this pollen has been promised."]
+  })
+}
+
+test "an offer is made once, whatever the network does" {
+  play(() => {
+    society = new_society()
+    _ = society.list_pollen(society.bo)
+    ann = society.ann.open_tab("/plants/{society.post_plant(society.ann)}")
+    ann.click("Ask for it")
+    ann.set_network(each(:lost_request(1), :lost_reply(1), :repeat(5s)))
+    ann.click("Send offer")
+    wait(45s)
+    expect society.ann.send(Server.crosses.mine()).size == 1
+    expect ann.address().starts_with("/crosses/")
+  })
+}
+
+test "both are warned if the flower is put off past the pollen's date, and can call it off" {
+  play(() => {
+    society = new_society()
+    _ = society.list_pollen(society.bo, "2027-03-12")
+    plant = society.post_plant(society.ann)
+    id = ask(society.ann, plant)
+    make_move(society.bo, id, :agree)
+    society.move_flowering(plant, "2027-03-13")
+    tab = each(society.ann, society.bo).open_tab("/crosses/{id}")
+    expect tab.texts(css(".alert")) == ["The pollen expires before the flower opens."]
+    tab.click("Call it off")
+    tab.click("Call off")
+    expect shows_headline(tab, "Called off")
+  })
+}
+
+test "seedlings that come up after the grower gave up are still shared" {
+  play(() => {
+    society = new_society()
+    id = society.agreed_cross(donor_percent: 75)
+    make_move(society.ann, id, :pollinate(date("2027-03-01")))
+    ann = society.ann.open_tab("/crosses/{id}")
+    ann.click("No seedlings came")
+    ann.click("Record it")
+    expect shows_headline(ann, "No seedlings came of it")
+    ann.type("Number of seedlings", "5")
+    ann.click("Count and divide")
+    expect ann.texts(css(".count")) == ["2 for you", "3 for bo"]
+  })
+}
