@@ -1,16 +1,22 @@
 // Dates as they're kept and written in Singapore, wherever the server or the reader may be.
 import time { Date }
 
-// Singapore is eight hours ahead of UTC all year round.
-pub fn day_of(moment: Moment) -> Date { time.date(moment + 8h) }
+// Singapore has no summer time.
+const ahead_of_utc = 8h
+
+pub fn day_of(moment: Moment) -> Date { time.date(moment + ahead_of_utc) }
 
 // As in "5 Mar 2027".
 pub fn written(day: Date) -> Text { "{day_and_month(day)} {day.year}" }
 
-// As in "5 Mar".
-pub fn day_and_month(day: Date) -> Text {
-  "{day.day} {time.month_names[day.month - 1].first_bytes(3)}"
+// As in "5 Mar 2027, 14:30".
+pub fn written_moment(moment: Moment) -> Text {
+  clock = time.time_of_day(moment + ahead_of_utc)
+  "{written(day_of(moment))}, {clock.hour.zero_pad(2)}:{clock.minute.zero_pad(2)}"
 }
+
+// As in "5 Mar".
+fn day_and_month(day: Date) -> Text { "{day.day} {time.month_names[day.month - 1].first_bytes(3)}" }
 
 // As in "5 to 19 Mar 2027", which doesn't repeat what the two days share.
 pub fn written_span(first: Date, last: Date) -> Text {

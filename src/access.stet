@@ -3,9 +3,10 @@
 import calls
 import time { Date }
 import server/backend { Staff, User }
+import server/private_rows
 import ./listings { Plant, Pollen }
 import ./stages { Cross, Side }
-import ./state { Kind, State }
+import ./state { Entry, Kind, State }
 
 // ## Kinds
 
@@ -76,4 +77,16 @@ spec fn is_in_cross(db: State, user: User, id: Str) -> Bool {
 // Gives the oldest first.
 pub fn own_cross_ids(db: State, user: User) -> List<Text> {
   db.crosses.all_with_key(it => it.member, user.id).keys()
+}
+
+// Gives a cross's entries by their ids, oldest first. Nothing else can look inside one.
+pub fn history(db: State, user: User, cross_id: Str) -> List<(Text, Entry)> {
+  claim if succeeds { is_in_cross(db, user, cross_id) }
+  claim before private_rows.read_as(owner) { owner == cross_id }
+
+  _ = cross(db, user, cross_id)
+  reader = private_rows.read_as(cross_id)
+  db.history.all().under(cross_id).to_list().map(((key, stored)) => {
+    (key.1, stored.read(reader) else panic("an entry is owned by its cross"))
+  })
 }

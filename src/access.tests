@@ -5,12 +5,13 @@ import ../share/calendar { date }
 import ./account { joined, signed_in }
 import ./growers { ask, make_move, move_call, new_society }
 import ./kinds { KindDetails }
-import ./state { KindName }
+import ./state { KindName, Message }
 import ./listings { Label, PlantDetails, PollenDetails }
 import ./main { play }
 import ./people { invited }
 import ./pollen
 import ./plants
+import ./history
 
 // This fails if a user can see or change what's another's, or use what's only for staff. It finds
 // each export by itself. What's listed here is meant for every member.
@@ -104,6 +105,8 @@ fn start_cross(admin: TestClient, grower: TestClient, donor: TestClient, name: S
 
   plant = PlantDetails { label, opens: day, closes: day, wanted }
   id = ask(grower, grower.send(Server.plants.add(plant, wanted[0])), donor_percent: 50)
+
+  grower.send(Server.history.say(id, Message.of("This is {name}.") else panic("too long")))
 
   // The test needs a move that it can repeat, and this one changes nothing.
   make_move(grower, id, :offer(50))

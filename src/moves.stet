@@ -6,6 +6,7 @@ import ../share/calendar
 import ../share/shares { Percent }
 import ./access
 import ./crosses { Terms }
+import ./history
 import ./listings { Plant, Pollen }
 import ./matching
 import ./stages { Cross, Move, Parent }
@@ -50,6 +51,7 @@ export mutation propose(
     stage: :offered(side),
   })
 
+  history.record(edit db, edit tx, id, :moved(:offer(donor_percent)))
   id
 }
 
@@ -69,6 +71,7 @@ export mutation make(user: User, edit db: State, edit tx: Tx, seen: Seen<Terms>,
   }
 
   db.crosses.put(id, next)
+  history.record(edit db, edit tx, id, :moved(move))
 }
 
 fn check_suitable(pollen: Pollen, plant: Plant, today: Date) {

@@ -4,6 +4,7 @@ import server/http
 import ./account
 import ./account_mail
 import ./crosses
+import ./history
 import ./kinds
 import ./moves
 import ./people
@@ -25,6 +26,7 @@ pub fn config() -> http.Config {
 pub fn add(edit router: backend.Router) {
   account.add_routes(edit router)
   crosses.add_routes(edit router)
+  history.add_routes(edit router)
   kinds.add_routes(edit router)
   moves.add_routes(edit router)
   people.add_routes(edit router)

@@ -3,13 +3,14 @@
 import time { Date }
 import unicode
 import server/members
+import server/private_rows { Private }
 import server/saved_state
 import server/store
 import ../share/calendar
 import ./listings { Plant, Pollen }
 import ./roles { Role }
 import ./rules
-import ./stages { Cross }
+import ./stages { Cross, Move }
 
 // A form shows the message that follows each `where`.
 pub type UserName = Text
@@ -62,7 +63,15 @@ pub CrossIndexes is store.Indexes<Text, Cross> {
   }
 }
 
-// Each table's key is its rows' id.
+pub type Message = Text
+  where not it.is_blank() and it.char_count() <= 1_000, "Write a message of up to 1,000 characters."
+
+pub type Happening = said(Message) | moved(Move)
+
+// A line in a cross's history.
+pub data Entry { author_id: Text, at: Moment, what: Happening }
+
+// Each table's key is its rows' id, unless it says otherwise.
 pub type State {
   // By user id. Show these to others, and not email addresses.
   pub names: store.Table<Text, UserName> = store.Table(),
@@ -70,6 +79,8 @@ pub type State {
   pub pollen: store.Table<Text, Pollen, store.InMemory, PollenIndexes> = store.Table(),
   pub plants: store.Table<Text, Plant, store.InMemory, PlantIndexes> = store.Table(),
   pub crosses: store.Table<Text, Cross, store.InMemory, CrossIndexes> = store.Table(),
+  // By the cross's id and then the entry's. Each is owned by its cross.
+  pub history: store.Table<(Text, Text), Private<Entry>> = store.Table(),
 }
 
 pub State is store.Tables
@@ -108,7 +119,7 @@ pub State is saved_state.Stored {
   // This runs after every change, whichever mutation, job or sign-up made it. If a rule is broken,
   // nothing is saved. `stet prove` shows that no mutation breaks one that has a `proved require`.
   fn rules(before: State, after: State, edit tx: saved_state.Tx) {
-    State { names, kinds, pollen, plants, crosses } = after
+    State { names, kinds, pollen, plants, crosses, history } = after
     is_staff = tx.role >= Role.secretary.rank()
 
     only_own_name = names.all_changes(before.names, (member_id, _, _) => member_id == tx.user_id)
@@ -173,6 +184,13 @@ pub State is saved_state.Stored {
 
     kept_count = tx.keeps_rule("the grower counts, and the donor makes it final", is_fair_count)
     proved require kept_count
+
+    is_only_added_to = history.all_changes(before.history, (key, was, is_now) => {
+      was is none and is_now?.owner == key.0 and crosses.get(key.0)?.side_of(tx.user_id) is not none
+    })
+
+    kept_history = tx.keeps_rule("only its two people add to a cross's history", is_only_added_to)
+    proved require kept_history
   }
 
   // Pollen's own type keeps `promised` within its portions. With this, that limits the crosses.

@@ -153,3 +153,15 @@ test "each agreed cross takes one portion" {
   expect broken_rule(state_at(:agreed), "bo", :member, db => db.pollen.put("pollen", bos_pollen()))
     == rule
 }
+
+test "only its two people add to a cross's history" {
+  var before = state_at(:agreed)
+  entry = Entry { author_id: "ann", at: Moment.epoch(), what: :said("Saturday?") }
+  before.history.insert(("cross", "1"), Private("cross", entry))
+  later = Private("cross", Entry { ..entry, what: :said("Sunday?") })
+  expect broken_rule(before, "ann", :member, db => db.history.put(("cross", "2"), later)) is none
+  expect broken_rule(before, "cy", :admin, db => db.history.put(("cross", "2"), later)) is not none
+  expect broken_rule(before, "ann", :member, db => db.history.put(("cross", "1"), later))
+    is not none
+  expect broken_rule(before, "ann", :member, db => db.history.remove(("cross", "1"))) is not none
+}

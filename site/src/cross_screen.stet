@@ -2,9 +2,11 @@
 import icons { Icon }
 import ../../share/calendar
 import ../../src/crosses { ShownCross }
+import ../../src/history
 import ../../src/society
 import ../../src/stages { Stage }
 import ./bloom { Bloom }
+import ./conversation { Conversation }
 import ./cross_words { cross_name, whose }
 import ./next_step { NextStep }
 import ./orchid { OrchidName }
@@ -13,6 +15,7 @@ import ./shell { Shell }
 
 view CrossScreen(id: Text) at "/crosses/{id}" in Shell {
   live cross = await Server.crosses.one(id)
+  live entries = await Server.history.list(id)
   live today = await Server.society.today()
 
   <title>{cross_name(@cross)}</title>
@@ -30,6 +33,7 @@ view CrossScreen(id: Text) at "/crosses/{id}" in Shell {
       <Shares cross={@cross}/>
       <Dates cross={@cross}/>
     </div>
+    <Conversation cross={@cross} entries={@entries}/>
   </div>
 }
 
@@ -47,19 +51,21 @@ const steps: List<Text> = ["Offered", "Agreed", "Handed over", "Pollinated", "Co
 
 // It's none for a cross that has stopped short.
 table steps_done(stage: Stage) -> Int? {
-  :offered(_) => 1
-  :agreed => 2
-  :handed_over => 3
-  :pollinated => 4
-  :counted(_) => 5
-  :settled(_) => 6
+  :offered(_)                        => 1
+  :agreed                            => 2
+  :handed_over                       => 3
+  :pollinated                        => 4
+  :counted(_)                        => 5
+  :settled(_)                        => 6
   :dropped or :called_off or :failed => none
 }
 
 view Progress(done: Int) {
   <ol class="progress" aria-label="Progress">
     for i, step in steps key i {
-      <li class.done={i < done} aria-current={if i + 1 == done { "step" }}>{step}</li>
+      <li class.done={i < done} aria-current={if i + 1 == done { "step" }}>
+        {step}
+      </li>
     }
   </ol>
 }

@@ -37,15 +37,18 @@ pub fn headline(cross: ShownCross) -> Text {
 // What happens next, if anything does.
 pub fn advice(cross: ShownCross) -> Str {
   match (cross.terms.stage, cross.side) {
-    (:offered(_), _) => "The portion isn't promised until you both agree. After that, the shares can't change."
+    (:offered(_), _) =>
+      "The portion isn't promised until you both agree. After that, the shares can't change."
     (:dropped, _) => "No pollen was promised."
     (:agreed, _) => "One portion is promised to this cross. Choose a time and a place to meet."
     (:called_off, _) => "The portion went back to its donor's stock."
     (:handed_over, _) => "Keep the pollen cool and dry until then."
-    (:pollinated, :grower) => "When the seedlings are ready to share, count them, and they'll be divided as you agreed."
+    (:pollinated, :grower) =>
+      "When the seedlings are ready to share, count them, and they'll be divided as you agreed."
     (:pollinated, :donor) => "Once they've been counted, you'll see your share here."
     (:failed, _) => "If some come up after all, they can still be counted and shared."
-    (:counted(_), :grower) => "Give them their share. You can correct the count until they confirm it."
+    (:counted(_), :grower) =>
+      "Give them their share. You can correct the count until they confirm it."
     (:counted(_), :donor) => "Confirm when you have your seedlings, which makes the count final."
     (:settled(_), _) => "Happy growing!"
   }

@@ -71,8 +71,18 @@ pub view SeedlingShares(side: Side, partner: Str, division: Division) {
   live is_drawn = division.grower + division.donor <= most_drawn
 
   <div class="trays">
-    <Tray count={@counts.0} owner="you" is_drawn={@is_drawn} has_odd_one={division.has_odd_one and side is :grower}/>
-    <Tray count={@counts.1} owner={partner} is_drawn={@is_drawn} has_odd_one={division.has_odd_one and side is :donor}/>
+    <Tray
+      count={@counts.0}
+      owner="you"
+      is_drawn={@is_drawn}
+      has_odd_one={division.has_odd_one and side is :grower}
+    />
+    <Tray
+      count={@counts.1}
+      owner={partner}
+      is_drawn={@is_drawn}
+      has_odd_one={division.has_odd_one and side is :donor}
+    />
   </div>
 }
 
@@ -81,7 +91,9 @@ view Tray(count: Int, owner: Str, is_drawn: Bool, has_odd_one: Bool) {
     <p class="count"><b>{count.with_commas()}</b>" for {owner}"</p>
     if is_drawn {
       <div class="sprouts" aria-hidden="true">
-        for i in 1..=count { <Icon name={icons.sprout} class.odd-one={has_odd_one and i == count}/> }
+        for i in 1..=count {
+          <Icon name={icons.sprout} class.odd-one={has_odd_one and i == count}/>
+        }
       </div>
     }
     if has_odd_one { <small>"That includes the odd one."</small> }

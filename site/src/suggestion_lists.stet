@@ -23,11 +23,7 @@ pub view SuggestedDonors(found: [Suggestion], today: Date) {
     for it in found key it.pollen.id {
       details = it.pollen.details
       place = if details.area.is_blank() { "" } else { ", {details.area}" }
-      <SuggestionRow
-        suggestion={it}
-        side={:grower}
-        axis={Axis(today, it.plant.details.closes)}
-      >
+      <SuggestionRow suggestion={it} side={:grower} axis={Axis(today, it.plant.details.closes)}>
         <p class="when">
           <span class="use-by">"Use by {calendar.written(details.use_by)}"</span>
           if it.pollen.portions_left == 1 {
@@ -111,6 +107,7 @@ view FirstOffer(suggestion: Suggestion, side: Side) {
     :grower => "Ask {@partner} for {full_name(suggestion.pollen.orchid)}"
     :donor => "Offer {@partner} pollen for {full_name(suggestion.plant.orchid)}"
   }
+
   var is_open = false
 
   <button on.click={@is_open = true}>

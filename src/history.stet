@@ -1,0 +1,28 @@
+// What the two people in a cross have said and done. It's where they swap phone numbers and
+// addresses, so its rows are private.
+import server/backend { Tx, User }
+import server/private_rows { Private }
+import ./access
+import ./state { Entry, Happening, Message, State }
+
+pub data ShownEntry { key id: Text, is_mine: Bool, at: Moment, what: Happening }
+
+// Gives the oldest first.
+export query list(user: User, db: State, cross_id: Text) -> List<ShownEntry> {
+  access.history(db, user, cross_id).map(((id, entry)) => ShownEntry {
+    id,
+    is_mine: entry.author_id == user.id,
+    at: entry.at,
+    what: entry.what,
+  })
+}
+
+export mutation say(user: User, edit db: State, edit tx: Tx, cross_id: Text, message: Message) {
+  _ = access.cross(db, user, cross_id)
+  record(edit db, edit tx, cross_id, :said(message))
+}
+
+pub fn record(edit db: State, edit tx: Tx, cross_id: Str, take what: Happening) {
+  entry = Entry { author_id: tx.user_id, at: tx.now, what }
+  db.history.insert((cross_id, tx.new_id()), Private(cross_id, entry))
+}
