@@ -4,6 +4,9 @@ import server/scenarios { becomes_true, wait }
 import ../share/calendar { date }
 import ./growers { ask, make_move, new_society, stage_of }
 import ./main { play }
+import ./plants
+import ./pollen
+import ./stages { Move }
 
 with scenarios, test_tabs
 
@@ -169,5 +172,69 @@ test "seedlings that come up after the grower gave up are still shared" {
     ann.type("Number of seedlings", "5")
     ann.click("Count and divide")
     expect ann.texts(css(".count")) == ["2 for you", "3 for bo"]
+  })
+}
+
+// ## Lists
+
+fn headlines_under(tab: BrowserTab, title: Str) -> List<Text> {
+  tab.texts(css("section[aria-label='{title}'] .cross .badge"))
+}
+
+test "each person's crosses are sorted by whose move it is" {
+  play(() => {
+    society = new_society()
+    (ann, bo) = (copy society.ann, copy society.bo)
+    counted = society.agreed_cross(donor_percent: 30)
+    for move in [Move.pollinate(date("2027-03-01")), Move.count(11)] {
+      make_move(ann, counted, move)
+    }
+
+    make_move(ann, society.agreed_cross(), :hand_over)
+    make_move(ann, society.agreed_cross(), :call_off)
+    _ = ask(ann, society.post_plant(ann), donor_percent: 10)
+
+    tab = bo.open_tab("/crosses")
+    expect headlines_under(tab, "Your move") == ["ann has made you an offer", "Your share is ready"]
+    expect headlines_under(tab, "Under way") == ["Waiting for ann to pollinate"]
+    expect headlines_under(tab, "Finished") == ["Called off"]
+    expect tab.texts(css("section[aria-label='Your move'] .cross p")) == [
+      "Your pollen, on ann's plant · 10% for you",
+      "Your pollen, on ann's plant · 3 seedlings for you",
+    ]
+    expect tab.texts(css("nav .waiting")) == ["2"]
+
+    home = ann.open_tab("/")
+    expect headlines_under(home, "Your move") == ["Pollinate the flower when it opens"]
+    expect home.is_visible("One cross is waiting for you.")
+    expect society.cy.open_tab("/crosses").count(css(".cross, nav .waiting")) == 0
+  })
+}
+
+test "a listing's screen has just its own crosses" {
+  play(() => {
+    society = new_society()
+    first = society.ann.send(Server.crosses.one(society.agreed_cross()))
+    _ = society.offered_cross()
+    ann = society.ann.open_tab("/plants/{first.plant_id}")
+    expect headlines_under(ann, "Its crosses") == ["Arrange the hand-over"]
+    bo = society.bo.open_tab("/pollen/{first.pollen_id}")
+    expect headlines_under(bo, "Its crosses") == ["Arrange the hand-over"]
+    expect bo.is_visible("All promised") and bo.is_visible("0 of 1")
+  })
+}
+
+test "the home screen has the listings that are still current" {
+  play(() => {
+    society = new_society()
+    ann = copy society.ann
+    tab = ann.open_tab("/")
+    expect tab.is_visible("How it works")
+    ann.send(Server.plants.set_withdrawn(society.post_plant(ann, "2027-03-05"), true))
+    ann.send(Server.pollen.set_withdrawn(society.list_pollen(ann, "2027-03-05"), true))
+    _ = (society.post_plant(ann), society.list_pollen(ann))
+    tab.reload()
+    expect tab.texts(css(".tile .when")) == ["10 to 20 Mar 2027", "Use by 1 Apr 2027"]
+    expect not tab.is_visible("How it works")
   })
 }

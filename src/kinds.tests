@@ -33,7 +33,8 @@ test "the secretary adds, renames and retires kinds, and members see the list" w
 test "a kind can't be listed twice, however it's capitalized" with test_tabs {
   play(() => {
     (secretary, _) = invited("sec", :secretary)
-    tab = secretary.open_tab("/kinds")
+    tab = secretary.open_tab("/")
+    tab.click("kinds of orchid")
     tab.click("Start with Singapore favourites")
     tab.click("Add a kind")
     tab.type("Name", " vanda DEAREI ")

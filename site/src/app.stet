@@ -3,6 +3,7 @@ import calls { CallError }
 import site
 import ./layout { Layout }
 import ./account_screen
+import ./cross_list
 import ./cross_screen
 import ./home_screen
 import ./kinds_screen

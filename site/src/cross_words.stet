@@ -14,6 +14,21 @@ pub fn whose(cross: ShownCross) -> Text {
   }
 }
 
+// Whether the cross is waiting for this member, and not for the other person or the plant.
+pub fn is_my_move(cross: ShownCross) -> Bool {
+  match cross.terms.stage {
+    :offered(_) => cross.actions.has(:agree)
+    :agreed => true
+    :handed_over => cross.side is :grower
+    :counted(_) => cross.side is :donor
+    else => false
+  }
+}
+
+pub fn is_finished(cross: ShownCross) -> Bool {
+  cross.terms.stage is :dropped | :called_off | :failed | :settled(_)
+}
+
 // Where the cross has got to, in a few words.
 pub fn headline(cross: ShownCross) -> Text {
   (partner, is_grower) = (copy cross.partner, cross.side is :grower)

@@ -3,9 +3,11 @@ import icons { Icon }
 import locale
 import time { Date }
 import ../../share/calendar
+import ../../src/crosses
 import ../../src/plants { ListedPlant }
 import ../../src/society
 import ../../src/suggestions
+import ./cross_list { CrossList }
 import ./orchid { ListingHeader, MatchCount, Tile, WithdrawButton }
 import ./shell { Shell }
 import ./suggestion_lists { SuggestedDonors }
@@ -61,6 +63,7 @@ pub view PlantBadge(listed: ListedPlant, today: Date) {
 
 view PlantScreen(id: Text) at "/plants/{id}" in Shell {
   live listed = await Server.plants.one(id)
+  live my_crosses = await Server.crosses.mine()
   live found = await Server.suggestions.for_plant(id)
   live today = await Server.society.today()
 
@@ -79,5 +82,6 @@ view PlantScreen(id: Text) at "/plants/{id}" in Shell {
       <div class="notes"><dt>"Notes"</dt><dd>{@listed.details.notes}</dd></div>
     }
   </dl>
+  <CrossList title="Its crosses" crosses={@my_crosses.filter(cross => cross.plant_id == id)}/>
   if is_looking(@listed) { <SuggestedDonors found={@found} today={@today}/> }
 }

@@ -2,10 +2,12 @@
 import icons { Icon }
 import time { Date }
 import ../../share/calendar
+import ../../src/crosses
 import ../../src/listings { Storage }
 import ../../src/pollen { ListedPollen }
 import ../../src/society
 import ../../src/suggestions
+import ./cross_list { CrossList }
 import ./orchid { ListingHeader, MatchCount, Tile, WithdrawButton }
 import ./shell { Shell }
 import ./suggestion_lists { SuggestedPlants }
@@ -66,6 +68,7 @@ pub view PollenBadge(listed: ListedPollen) {
 
 view PollenScreen(id: Text) at "/pollen/{id}" in Shell {
   live listed = await Server.pollen.one(id)
+  live my_crosses = await Server.crosses.mine()
   live found = await Server.suggestions.for_pollen(id)
   live today = await Server.society.today()
 
@@ -78,6 +81,7 @@ view PollenScreen(id: Text) at "/pollen/{id}" in Shell {
     <a class="button" href="/pollen/{id}/edit">"Edit"</a>
   </ListingHeader>
   <PollenFacts listed={@listed} today={@today}/>
+  <CrossList title="Its crosses" crosses={@my_crosses.filter(cross => cross.pollen_id == id)}/>
   if @listed.status is :available { <SuggestedPlants found={@found} today={@today}/> }
 }
 

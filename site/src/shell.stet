@@ -4,11 +4,15 @@ import icons { Icon }
 import router
 import widgets/menus
 import ../../src/account
+import ../../src/crosses
+import ./cross_words { is_my_move }
 import ./layout { Brand, Layout }
 
 pub view Shell(children: view()) in Layout {
   live name = await Server.account.my_name()
   live is_staff = await Server.account.is_staff()
+  live my_crosses = await Server.crosses.mine()
+  live waiting = @my_crosses.count(cross => is_my_move(cross))
 
   // Pollen can be promised to someone else at any moment, so every screen keeps itself up to date.
   task live { await Server.follow_changes() }
@@ -23,6 +27,13 @@ pub view Shell(children: view()) in Layout {
         </a>
         <a href="/pollen" aria-current={current("pollen")}>
           <Icon name={icons.test_tube}/>"My pollen"
+        </a>
+        <a href="/crosses" aria-current={current("crosses")}>
+          <Icon name={icons.sprout}/>
+          "Crosses"
+          if @waiting > 0 {
+            <span class="waiting" title="Waiting for you">"{@waiting}"</span>
+          }
         </a>
       </nav>
       <div class="row"><AccountMenu name={@name} is_staff={@is_staff}/></div>
