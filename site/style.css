@@ -9,8 +9,14 @@
   --font-heading: "Iowan Old Style", "Palatino Linotype", Palatino, Georgia, serif;
 }
 
+p { margin-block: 0 }
+hgroup > p { margin-top: .25rem }
+.flow > section { border-top: 1px solid var(--border); padding-top: 1.25rem }
+
 .brand { display: flex; align-items: center; gap: .5rem; font-family: var(--font-heading); --bloom-size: 1.9rem }
-.kind-name { font-family: var(--font-heading); font-style: italic; font-size: 1.08em }
+.orchid-name, .kind-name { font-family: var(--font-heading) }
+.orchid-name { font-size: 1.12em }
+.kind-name { font-style: italic }
 .short-form { max-width: 30rem }
 .hint { display: block; margin-top: .3rem; color: var(--muted-foreground) }
 
@@ -23,16 +29,18 @@
 fieldset[name=code] { display: contents }
 
 .long-form { max-width: 40rem }
+.long-form label [role=combobox] { width: 100% }
+.long-form label[for] { margin-bottom: .4rem }
 .field-pair { display: grid; grid-template-columns: repeat(auto-fit, minmax(13rem, 1fr)); gap: 1rem; align-items: start }
 
-.listing-header { --bloom-size: 4rem }
+.listing-header { gap: .75rem 1rem; --bloom-size: 4rem }
 .listing-header hgroup { flex: 1 1 13rem; overflow-wrap: anywhere }
-h1 .kind-name { font-size: 1em }
+h1 .orchid-name { font-size: 1em }
 
 .facts { display: flex; flex-wrap: wrap; gap: 1rem 3rem }
 .facts dt { font-size: .875rem; color: var(--muted-foreground) }
 .facts dd { margin: .15rem 0 0; font-weight: 500; overflow-wrap: anywhere }
-.facts .notes { flex-basis: 100% }
+.facts .notes { flex: 1 1 18rem }
 .facts .notes dd { font-weight: normal; white-space: pre-line }
 
 .tiles { display: grid; grid-template-columns: repeat(auto-fill, minmax(min(20rem, 100%), 1fr)); gap: .9rem; padding: 0; list-style: none }

@@ -32,7 +32,7 @@ test "a grower asks, the donor offers other shares, and they agree" {
     bo = society.bo.open_tab(ann.address())
     expect shares_on(bo) == ["30% for you", "70% for ann"]
     bo.click("Offer other shares")
-    bo.type("Your share", "40")
+    bo.click("40/60")
     bo.click("Send offer")
 
     expect shows_headline(ann, "bo has made you an offer")

@@ -2,7 +2,7 @@
 .scroller { display: flex; flex-direction: column-reverse; max-height: 26rem; overflow-y: auto }
 .entries { display: grid; gap: .7rem; padding: 0; list-style: none; overflow-wrap: anywhere }
 li { margin: 0 }
-small { display: block; color: var(--muted-foreground); font-size: .78rem }
+small { display: block; margin-top: .15rem; color: var(--muted-foreground); font-size: .78rem }
 
 .event { padding-inline-start: .7rem; border-inline-start: 2px solid var(--border); font-size: .9rem }
 
@@ -12,5 +12,5 @@ small { display: block; color: var(--muted-foreground); font-size: .78rem }
 .mine p { background: var(--selected) }
 .mine small { text-align: end }
 
-form { display: grid; grid-template-columns: minmax(0, 1fr) auto; gap: .5rem; align-items: end }
+form { display: grid; grid-template-columns: minmax(0, 1fr) auto; gap: .5rem; align-items: start }
 textarea { width: 100% }

@@ -25,6 +25,10 @@ view CrossScreen(id: Text) at "/crosses/{id}" in Shell {
       <h1><CrossName cross={@cross}/></h1>
       <p>{whose(@cross)}</p>
     </hgroup>
+    match @cross.side {
+      :grower => <a class="button" href="/plants/{@cross.plant_id}">"Your plant"</a>
+      :donor => <a class="button" href="/pollen/{@cross.pollen_id}">"Your pollen"</a>
+    }
   </header>
   if steps_done(@cross.terms.stage) is some(done) { <Progress done={done}/> }
   <div class="cross-columns">

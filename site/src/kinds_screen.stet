@@ -50,7 +50,7 @@ view KindRow(kind: Kind, may_change: Bool) {
 
   <li>
     <Bloom color={kind.color}/>
-    <div><span class="kind-name">{kind.name}</span></div>
+    <div><span class="orchid-name kind-name">{kind.name}</span></div>
     if kind.is_retired { <span class="badge">"Retired"</span> }
     if may_change {
       <button class="ghost small" aria-label="Edit {kind.name}" on.click={@is_editing = true}>

@@ -40,6 +40,7 @@ pub view NextStep(cross: ShownCross, today: Date) {
     </hgroup>
     if cross.warning is some(warning) { <p class="alert warning" role="status">{warning}</p> }
     if cross.actions.has(:pollinate) {
+      // allow(unchecked-edit): today's date is only a suggestion, and replaces nothing.
       <form class="entry" on.submit={await pollinate(form)}>
         <Field label="Pollinated on" name="day" type="date" value={today} required/>
         <button class.primary={cross.terms.stage is :handed_over}>"Record pollination"</button>
@@ -74,15 +75,15 @@ pub view NextStep(cross: ShownCross, today: Date) {
           <button class="primary" on.click={await make(:settle)}>"I have my share"</button>
         }
         if cross.actions.has(:drop) {
-          <button class="ghost" on.click={await make(:drop)}>
+          <button on.click={await make(:drop)}>
             if cross.terms.stage == :offered(cross.side) { "Withdraw" } else { "Decline" }
           </button>
         }
         if cross.actions.has(:call_off) {
-          <button class="ghost" on.click={await make(:call_off)}>"Call it off"</button>
+          <button on.click={await make(:call_off)}>"Call it off"</button>
         }
         if cross.actions.has(:give_up) {
-          <button class="ghost" on.click={await make(:give_up)}>"No seedlings came"</button>
+          <button on.click={await make(:give_up)}>"No seedlings came"</button>
         }
       </div>
     }

@@ -8,18 +8,20 @@ pub fn full_name(orchid: Orchid) -> Text {
 }
 
 pub view OrchidName(orchid: Orchid) {
-  <span class="kind-name">{orchid.kind}</span>
-  if not orchid.label.is_blank() { " ‘{orchid.label}’" }
+  <span class="orchid-name">
+    <span class="kind-name">{orchid.kind}</span>
+    if not orchid.label.is_blank() { " ‘{orchid.label}’" }
+  </span>
 }
 
 // The top of a listing's own screen, with its buttons as children.
-pub view ListingHeader(orchid: Orchid, subtitle: Str, children: view()) {
+pub view ListingHeader(orchid: Orchid, subtitle: view(), children: view()) {
   <title>{full_name(orchid)}</title>
   <header class="listing-header">
     <Bloom color={orchid.color}/>
     <hgroup>
       <h1><OrchidName orchid={orchid}/></h1>
-      <p>{subtitle}</p>
+      <p class="row">subtitle()</p>
     </hgroup>
     <div class="row">children()</div>
   </header>
@@ -44,7 +46,7 @@ pub view MatchCount(count: Int) {
 }
 
 pub view WithdrawButton(is_withdrawn: Bool, on.change: Bool) {
-  <button class="ghost" on.click={await on.change(not is_withdrawn)}>
+  <button on.click={await on.change(not is_withdrawn)}>
     if is_withdrawn { "Put back on the list" } else { "Take off the list" }
   </button>
 }

@@ -67,8 +67,8 @@ view PlantScreen(id: Text) at "/plants/{id}" in Shell {
   live found = await Server.suggestions.for_plant(id)
   live today = await Server.society.today()
 
-  <ListingHeader orchid={@listed.orchid} subtitle="Your plant">
-    <PlantBadge listed={@listed} today={@today}/>
+  <ListingHeader orchid={@listed.orchid}>
+    view subtitle() { "Your plant" <PlantBadge listed={@listed} today={@today}/> }
     <WithdrawButton
       is_withdrawn={@listed.status is :withdrawn}
       on.change={await Server.plants.set_withdrawn(id, value)}

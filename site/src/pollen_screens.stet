@@ -72,8 +72,8 @@ view PollenScreen(id: Text) at "/pollen/{id}" in Shell {
   live found = await Server.suggestions.for_pollen(id)
   live today = await Server.society.today()
 
-  <ListingHeader orchid={@listed.orchid} subtitle="Your pollen">
-    if @listed.status is not :available { <PollenBadge listed={@listed}/> }
+  <ListingHeader orchid={@listed.orchid}>
+    view subtitle() { "Your pollen" <PollenBadge listed={@listed}/> }
     <WithdrawButton
       is_withdrawn={@listed.status is :withdrawn}
       on.change={await Server.pollen.set_withdrawn(id, value)}

@@ -1,7 +1,9 @@
 .shares { display: grid; grid-template-columns: 1fr 1fr; gap: .4rem 1rem; overflow-wrap: anywhere }
 .share:nth-child(2) { text-align: end }
 b { font-family: var(--font-heading); font-size: 1.7rem; line-height: 1.1 }
-.bar { grid-column: 1 / -1; height: .8rem; border-radius: 1rem; overflow: hidden; background: var(--accent) }
+.segmented button { padding-inline: .55rem }
+.segmented { justify-self: center; align-self: center }
+.bar { margin-top: -.5rem; height: .8rem; border-radius: 1rem; overflow: hidden; background: var(--accent) }
 .bar div { height: 100%; background: var(--primary) }
 .example { font-size: .9rem }
 

@@ -14,14 +14,18 @@ pub fn own_first(side: Side, division: Division) -> (Int, Int) {
   if side is :donor { (division.donor, division.grower) } else { (division.grower, division.donor) }
 }
 
-pub view ShareBar(side: Side, partner: Str, donor_percent: Percent) {
+view ShareFigures(side: Side, partner: Str, donor_percent: Percent) {
   live own = own_percent(side, donor_percent)
 
   <div class="shares">
     <p class="share"><b>"{@own}%"</b>" for you"</p>
     <p class="share"><b>"{100 - @own}%"</b>" for {partner}"</p>
-    <div class="bar" aria-hidden="true"><div style.width="{@own}%"></div></div>
   </div>
+}
+
+pub view ShareBar(side: Side, partner: Str, donor_percent: Percent) {
+  <ShareFigures side={side} partner={partner} donor_percent={donor_percent}/>
+  <div class="bar" aria-hidden="true"><div style.width="{own_percent(side, donor_percent)}%"></div></div>
 }
 
 // An odd number, so that the example shows where an odd seedling goes.
@@ -35,6 +39,8 @@ pub view Example(side: Side, partner: Str, donor_percent: Percent) {
     "Any odd one goes to {if side is :grower { "you" } else { partner }}, for growing the mother plant."
   </p>
 }
+
+const usual_shares: List<Percent> = [30, 40, 50, 60, 70]
 
 // `on.offer` is given the donor's share.
 pub view OfferDialog(
@@ -52,8 +58,13 @@ pub view OfferDialog(
     <form on.submit={await on.offer(@offered)}>
       <h2>{title}</h2>
       <p>"How would you like to share the seedlings?"</p>
-      <ShareBar side={side} partner={partner} donor_percent={@offered}/>
+      <ShareFigures side={side} partner={partner} donor_percent={@offered}/>
       <input type="range" aria-label="Your share" min="0" max="100" value={edit @own}/>
+      <div class="segmented" role="group" aria-label="Usual shares">
+        for usual in usual_shares {
+          <button type="button" aria-pressed={@own == usual} on.click={@own = usual}>"{usual}/{100 - usual}"</button>
+        }
+      </div>
       <Example side={side} partner={partner} donor_percent={@offered}/>
       <footer>
         <button type="button" on.click={on.close()}>"Cancel"</button>

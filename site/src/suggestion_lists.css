@@ -6,6 +6,7 @@
 .about { display: grid; gap: .2rem; overflow-wrap: anywhere }
 .when { display: flex; flex-wrap: wrap; align-items: center; gap: .2rem .6rem }
 .who, .notes { font-size: .9rem }
+.started { text-align: center }
 .notes { white-space: pre-line }
 
 @media (max-width: 50rem) {

@@ -93,7 +93,7 @@ view SuggestionRow(suggestion: Suggestion, side: Side, axis: Axis, children: vie
       />
     </div>
     if suggestion.cross_id is some(id) {
-      <a class="button ghost" href="/crosses/{id}">"See your cross"</a>
+      <a class="started" href="/crosses/{id}">"See your cross"</a>
     } else {
       <FirstOffer suggestion={suggestion} side={side}/>
     }
