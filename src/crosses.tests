@@ -72,9 +72,11 @@ test "the seedlings are counted, corrected and divided, with the odd one for the
     ann.click("Yes, it has")
     ann.type("Pollinated on", "2027-03-02")
     ann.click("Record pollination")
+    ann.click("Yes, I did")
     expect ann.is_visible("That day hasn't come yet.")
     ann.type("Pollinated on", "2027-03-01")
     ann.click("Record pollination")
+    ann.click("Yes, I did")
     expect ann.texts(css("[aria-current=step]")) == ["Pollinated"]
 
     ann.type("Number of seedlings", "0")
@@ -164,6 +166,7 @@ test "seedlings that come up after the grower gave up are still shared" {
   play(() => {
     society = new_society()
     id = society.agreed_cross(donor_percent: 75)
+    make_move(society.bo, id, :hand_over)
     make_move(society.ann, id, :pollinate(date("2027-03-01")))
     ann = society.ann.open_tab("/crosses/{id}")
     ann.click("No seedlings came")
@@ -186,7 +189,7 @@ test "each person's crosses are sorted by whose move it is" {
     society = new_society()
     (ann, bo) = (copy society.ann, copy society.bo)
     counted = society.agreed_cross(donor_percent: 30)
-    for move in [Move.pollinate(date("2027-03-01")), Move.count(11)] {
+    for move in [Move.hand_over, Move.pollinate(date("2027-03-01")), Move.count(11)] {
       make_move(ann, counted, move)
     }
 

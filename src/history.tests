@@ -32,7 +32,13 @@ test "every offer and every count stays on record" with test_tabs {
     society = new_society()
     id = society.offered_cross(donor_percent: 20)
     make_move(society.bo, id, :offer(45))
-    for move in [Move.agree, Move.pollinate(date("2027-03-01")), Move.count(40), Move.count(1)] {
+    for move in [
+      Move.agree,
+      Move.hand_over,
+      Move.pollinate(date("2027-03-01")),
+      Move.count(40),
+      Move.count(1),
+    ] {
       make_move(society.ann, id, move)
     }
 
@@ -40,6 +46,7 @@ test "every offer and every count stays on record" with test_tabs {
       "ann offered 20% for you and 80% for ann.",
       "You offered 45% for you and 55% for ann.",
       "ann agreed to the shares.",
+      "ann recorded the hand-over.",
       "ann pollinated the flower on 1 Mar 2027.",
       "ann counted 40 seedlings.",
       "ann counted 1 seedling.",

@@ -107,7 +107,8 @@ pub table refusal(action: Action, side: Side, stage: Stage) -> Str? {
   :settle                   | :donor  | _                                     => "The seedlings haven't been counted."
   :settle                   | :grower | _                                     => "Only the donor can confirm getting their share."
   _                         | :donor  | _                                     => "Only the grower can record that."
-  :pollinate                | _       | :agreed or :handed_over               => none
+  :pollinate                | _       | :handed_over                          => none
+  :pollinate                | _       | :agreed                               => "Record the hand-over first."
   :pollinate                | _       | _                                     => "It's too late to record a pollination."
   :give_up                  | _       | :handed_over or :pollinated or :counted(_) => none
   :count                    | _       | :pollinated or :failed or :counted(_) => none

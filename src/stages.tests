@@ -20,7 +20,7 @@ test "at each stage, each side may do just these things" {
     (:offered(:grower), "offer drop", "offer agree drop"),
     (:offered(:donor), "offer agree drop", "offer drop"),
     (:dropped, "", ""),
-    (:agreed, "call_off hand_over pollinate", "call_off hand_over"),
+    (:agreed, "call_off hand_over", "call_off hand_over"),
     (:called_off, "", ""),
     (:handed_over, "pollinate give_up", ""),
     (:pollinated, "give_up count", ""),
@@ -47,7 +47,7 @@ test "the shares that are agreed are the last that were offered, whatever follow
 }
 
 test "a pollination is dated between the first offer and today" {
-  (cross, today) = (cross_at(:agreed), date("2027-03-15"))
+  (cross, today) = (cross_at(:handed_over), date("2027-03-15"))
   day = date(each("2027-03-01", "2027-03-15"))
   expect cross.after(:grower, :pollinate(day), today).pollinated_on == day
   expect cross.after(:grower, :pollinate(date(each("2027-02-28", "2027-03-16"))), today) fails _

@@ -2,6 +2,7 @@
 import calls
 import time { Date }
 import widgets/dialog
+import ../../share/calendar
 import ../../share/shares { Seedlings }
 import ../../src/crosses { ShownCross }
 import ../../src/moves
@@ -43,7 +44,7 @@ pub view NextStep(cross: ShownCross, today: Date) {
       // allow(unchecked-edit): today's date is only a suggestion, and replaces nothing.
       <form class="entry" on.submit={await pollinate(form)}>
         <Field label="Pollinated on" name="day" type="date" value={today} required/>
-        <button class.primary={cross.terms.stage is :handed_over}>"Record pollination"</button>
+        <button class="primary">"Record pollination"</button>
       </form>
     }
     if cross.actions.has(:count) {
@@ -129,6 +130,11 @@ fn question(cross: ShownCross, move: Move) -> Question? {
       detail: "After that, the cross can't be called off.",
       accept: "Yes, it has",
     }
+    :pollinate(day) => Question {
+      title: "Did you pollinate it on {calendar.written(day)}?",
+      detail: "That date goes on the cross's record.",
+      accept: "Yes, I did",
+    }
     :give_up => Question {
       title: "Record that there are no seedlings?",
       detail: "The portion stays used, and the shares still apply to any that come up later.",
@@ -139,6 +145,6 @@ fn question(cross: ShownCross, move: Move) -> Question? {
       detail: "That makes the count final.",
       accept: "Yes, I do",
     }
-    :offer(_) | :pollinate(_) | :count(_) => none
+    :offer(_) | :count(_) => none
   }
 }
