@@ -21,6 +21,7 @@ test "each route keeps users apart" with scenarios {
     :shared("/_calls/account/join"),
     :shared("/_calls/reset/*"),
     :shared("/_calls/kinds/list"),
+    :shared_reply("/_calls/society/*"),
     :shared_reply("/_calls/suggestions/*"),
     :shared_input("POST /_calls/pollen/add", "kind_id"),
     :shared_input("POST /_calls/plants/add", "kind_id"),

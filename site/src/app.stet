@@ -13,6 +13,7 @@ import ./plant_screens
 import ./pollen_forms
 import ./pollen_screens
 import ./reset_screens
+import ./society_screen
 import ./welcome { Welcome }
 
 const config = site.Config {}

@@ -68,7 +68,9 @@ view PlantScreen(id: Text) at "/plants/{id}" in Shell {
   live today = await Server.society.today()
 
   <ListingHeader orchid={@listed.orchid}>
-    view subtitle() { "Your plant" <PlantBadge listed={@listed} today={@today}/> }
+    view subtitle() {
+      "Your plant" <PlantBadge listed={@listed} today={@today}/>
+    }
     <WithdrawButton
       is_withdrawn={@listed.status is :withdrawn}
       on.change={await Server.plants.set_withdrawn(id, value)}

@@ -25,7 +25,9 @@ view ShareFigures(side: Side, partner: Str, donor_percent: Percent) {
 
 pub view ShareBar(side: Side, partner: Str, donor_percent: Percent) {
   <ShareFigures side={side} partner={partner} donor_percent={donor_percent}/>
-  <div class="bar" aria-hidden="true"><div style.width="{own_percent(side, donor_percent)}%"></div></div>
+  <div class="bar" aria-hidden="true">
+    <div style.width="{own_percent(side, donor_percent)}%"></div>
+  </div>
 }
 
 // An odd number, so that the example shows where an odd seedling goes.
@@ -62,7 +64,9 @@ pub view OfferDialog(
       <input type="range" aria-label="Your share" min="0" max="100" value={edit @own}/>
       <div class="segmented" role="group" aria-label="Usual shares">
         for usual in usual_shares {
-          <button type="button" aria-pressed={@own == usual} on.click={@own = usual}>"{usual}/{100 - usual}"</button>
+          <button type="button" aria-pressed={@own == usual} on.click={@own = usual}>
+            "{usual}/{100 - usual}"
+          </button>
         }
       </div>
       <Example side={side} partner={partner} donor_percent={@offered}/>

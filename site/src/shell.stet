@@ -35,6 +35,7 @@ pub view Shell(children: view()) in Layout {
             <span class="waiting" title="Waiting for you">"{@waiting}"</span>
           }
         </a>
+        <a href="/society" aria-current={current("society")}><Icon name={icons.users}/>"Society"</a>
       </nav>
       <div class="row"><AccountMenu name={@name} is_staff={@is_staff}/></div>
     </header>
