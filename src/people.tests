@@ -1,10 +1,12 @@
 import test_tabs { open_tab }
 import server/scenarios { TestClient, anonymous, checkpoint }
 import ./account { mailed_code, signed_in }
+import ./growers { make_move, new_society }
 import ./main { play }
 import ./people
 import ./reset
 import ./roles { Role }
+import ./society
 
 // Returns someone whom the admin has invited, and their account's id.
 pub fn invited(name: Str, role: Role = :member) -> (TestClient, Text) {
@@ -14,7 +16,7 @@ pub fn invited(name: Str, role: Role = :member) -> (TestClient, Text) {
   (signed_in(name), id_of(admin, name))
 }
 
-fn id_of(staff: TestClient, name: Str) -> Text {
+pub fn id_of(staff: TestClient, name: Str) -> Text {
   everyone = staff.send(Server.people.list())
   copy (everyone.first_where(it => it.email == "{name}@example.com") else panic("not listed")).id
 }
@@ -33,9 +35,12 @@ test "an admin invites someone as secretary, demotes them, and disables them"
 
     ann = signed_in("ann")
     expect ann.send(Server.people.list()).size == 2
-    office.click("Make ann@example.com member")
+    office.click("Change ann@example.com")
+    office.click("Make member")
     expect ann.send(Server.people.list()) fails e and e.kind is :forbidden
-    office.click("Disable ann@example.com")
+    office.click("Change ann@example.com")
+    office.click("Disable")
+    office.click("Disable them")
     expect ann.send(Server.people.list()) fails e and e.kind is :signed_out
   })
 }
@@ -57,5 +62,18 @@ test "an admin can disable another, even the first, but not themselves" with sce
     ann.send(Server.people.set_disabled(id_of(ann, "admin"), true))
     expect first.send(Server.people.list()) fails e and e.kind is :signed_out
     expect ann.send(Server.people.set_disabled(ann_id, true)) fails e and e.kind is :forbidden
+  })
+}
+
+test "disabling someone takes their listings off the list, and their offers can't be accepted"
+    with scenarios {
+  play(() => {
+    society = new_society()
+    cross = society.offered_cross()
+    _ = (society.list_pollen(society.ann), society.post_plant(society.cy))
+    society.admin.send(Server.people.set_disabled(id_of(society.admin, "ann"), true))
+    expect society.cy.send(Server.society.pollen_bank()).map(it => it.donor) == ["bo"]
+    expect society.cy.send(Server.society.flowering()).map(it => it.grower) == ["cy"]
+    expect make_move(society.bo, cross, :agree) fails e and e.message.contains("taken off the list")
   })
 }

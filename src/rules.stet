@@ -6,21 +6,25 @@ import ./stages { Cross }
 import ./state { State }
 
 // ## Listings
+// A listing is never removed, and keeps its owner and its kind, since crosses refer to it. Staff
+// can take it off the list, as they do when its owner leaves.
 
-// A listing is never removed, and keeps its owner and its kind, since crosses refer to it.
-pub fn may_change_pollen(before: Pollen?, after: Pollen?, user_id: Str) -> Bool {
+pub fn may_change_pollen(before: Pollen?, after: Pollen?, user_id: Str, is_staff: Bool) -> Bool {
   new = after else return false
   was = before else return new.donor_id == user_id
   if new.donor_id != was.donor_id or new.kind_id != was.kind_id { return false }
+  if was.donor_id == user_id { return true }
 
   // A grower who agrees or calls off changes `promised`, which `State.invariants` looks after.
-  was.donor_id == user_id or (new.details == was.details and new.is_withdrawn == was.is_withdrawn)
+  new.details == was.details
+    and (new.is_withdrawn == was.is_withdrawn or (is_staff and new.is_withdrawn))
 }
 
-pub fn may_change_plant(before: Plant?, after: Plant?, user_id: Str) -> Bool {
+pub fn may_change_plant(before: Plant?, after: Plant?, user_id: Str, is_staff: Bool) -> Bool {
   new = after else return false
   was = before else return new.grower_id == user_id
-  new.grower_id == was.grower_id and new.kind_id == was.kind_id and was.grower_id == user_id
+  if new.grower_id != was.grower_id or new.kind_id != was.kind_id { return false }
+  was.grower_id == user_id or (is_staff and new.is_withdrawn and new.details == was.details)
 }
 
 // ## Crosses

@@ -130,14 +130,14 @@ pub State is saved_state.Stored {
     proved require kept_kinds
 
     own_pollen = pollen.all_changes(before.pollen, (_, was, is_now) => {
-      rules.may_change_pollen(was, is_now, tx.user_id)
+      rules.may_change_pollen(was, is_now, tx.user_id, is_staff)
     })
 
     kept_pollen = tx.keeps_rule("only its donor lists or edits pollen", own_pollen)
     proved require kept_pollen
 
     own_plants = plants.all_changes(before.plants, (_, was, is_now) => {
-      rules.may_change_plant(was, is_now, tx.user_id)
+      rules.may_change_plant(was, is_now, tx.user_id, is_staff)
     })
 
     kept_plants = tx.keeps_rule("only its grower posts or edits a plant", own_plants)

@@ -70,6 +70,14 @@ test "a plant keeps its grower and its kind, and is never removed" {
   expect not is_allowed("ann", db => db.plants.remove("plant"))
 }
 
+test "staff can take a listing off the list, and other members can't" {
+  role: Role = each(:member, :secretary)
+  (pollen, plant) =
+    (Pollen { ..bos_pollen(), is_withdrawn: true }, Plant { ..anns_plant(), is_withdrawn: true })
+  expect is_allowed("cy", role, db => db.pollen.put("pollen", pollen)) == (role is :secretary)
+  expect is_allowed("cy", role, db => db.plants.put("plant", plant)) == (role is :secretary)
+}
+
 // ## Crosses
 
 // Saves the cross with none of a mutation's checks, and keeps its pollen's count in step.
