@@ -3,6 +3,7 @@
 import server/backend { Tx, User }
 import server/private_rows { Private }
 import ./access
+import ./news
 import ./state { Entry, Happening, Message, State }
 
 pub data ShownEntry { key id: Text, is_mine: Bool, at: Moment, what: Happening }
@@ -18,11 +19,13 @@ export query list(user: User, db: State, cross_id: Text) -> List<ShownEntry> {
 }
 
 export mutation say(user: User, edit db: State, edit tx: Tx, cross_id: Text, message: Message) {
-  _ = access.cross(db, user, cross_id)
-  record(edit db, edit tx, cross_id, :said(message))
+  record(edit db, edit tx, user, cross_id, :said(message))
 }
 
-pub fn record(edit db: State, edit tx: Tx, cross_id: Str, take what: Happening) {
-  entry = Entry { author_id: tx.user_id, at: tx.now, what }
+// Adds an entry, and tells the other person.
+pub fn record(edit db: State, edit tx: Tx, user: User, cross_id: Str, take what: Happening) {
+  (cross, side) = access.cross(db, user, cross_id)
+  entry = Entry { author_id: user.id, at: tx.now, what }
   db.history.insert((cross_id, tx.new_id()), Private(cross_id, entry))
+  news.tell(edit db, cross.partner_of(side), :cross(cross_id), tx.now)
 }

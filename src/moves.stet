@@ -51,7 +51,7 @@ export mutation propose(
     stage: :offered(side),
   })
 
-  history.record(edit db, edit tx, id, :moved(:offer(donor_percent)))
+  history.record(edit db, edit tx, user, id, :moved(:offer(donor_percent)))
   id
 }
 
@@ -71,7 +71,7 @@ export mutation make(user: User, edit db: State, edit tx: Tx, seen: Seen<Terms>,
   }
 
   db.crosses.put(id, next)
-  history.record(edit db, edit tx, id, :moved(move))
+  history.record(edit db, edit tx, user, id, :moved(move))
 }
 
 fn check_suitable(pollen: Pollen, plant: Plant, today: Date) {

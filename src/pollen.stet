@@ -7,6 +7,7 @@ import ./access
 import ./account
 import ./kinds { Orchid }
 import ./listings { Pollen, PollenDetails }
+import ./news
 import ./state { State }
 
 pub type PollenStatus = available | all_promised | expired | withdrawn
@@ -57,8 +58,9 @@ export mutation add(
 ) -> Text {
   kinds.check_offered(db, kind_id, field: "kind_id")
   check_use_by(details.use_by, tx.now)
-  id = tx.new_id()
-  db.pollen.insert(id, Pollen { donor_id: user.id, kind_id, details })
+  (id, listed) = (tx.new_id(), Pollen { donor_id: user.id, kind_id, details })
+  db.pollen.insert(id, listed)
+  news.announce(edit db, id, listed, tx.now)
   id
 }
 

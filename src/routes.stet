@@ -7,6 +7,7 @@ import ./crosses
 import ./history
 import ./kinds
 import ./moves
+import ./news
 import ./people
 import ./plants
 import ./pollen
@@ -29,6 +30,7 @@ pub fn add(edit router: backend.Router) {
   history.add_routes(edit router)
   kinds.add_routes(edit router)
   moves.add_routes(edit router)
+  news.add_routes(edit router)
   people.add_routes(edit router)
   plants.add_routes(edit router)
   pollen.add_routes(edit router)
@@ -38,6 +40,8 @@ pub fn add(edit router: backend.Router) {
   backend.add_sign_out(edit router, database)
   router.background(() => account_mail.send_codes(database))
   router.background(() => account_mail.send_links(database))
+  router.background(() => news.write_letters())
+  router.background(() => news.send_letters())
 }
 
 // Says who sent each request.

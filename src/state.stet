@@ -71,6 +71,17 @@ pub type Happening = said(Message) | moved(Move)
 // A line in a cross's history.
 pub data Entry { author_id: Text, at: Moment, what: Happening }
 
+pub type News = cross(id: Text) | new_pollen(plant_id: Text, pollen_id: Text)
+
+// What a member is to be told in their next mail.
+pub data Digest { due: Moment, news: List<News> = [] }
+
+pub data DigestIndexes { due: store.Due }
+
+pub DigestIndexes is store.Indexes<Text, Digest> {
+  fn add_keys(edit self, _member_id: Text, digest: Digest) { @due.add(digest.due) }
+}
+
 // Each table's key is its rows' id, unless it says otherwise.
 pub type State {
   // By user id. Show these to others, and not email addresses.
@@ -81,6 +92,9 @@ pub type State {
   pub crosses: store.Table<Text, Cross, store.InMemory, CrossIndexes> = store.Table(),
   // By the cross's id and then the entry's. Each is owned by its cross.
   pub history: store.Table<(Text, Text), Private<Entry>> = store.Table(),
+  // These two are by user id.
+  pub digests: store.Table<Text, Digest, store.InMemory, DigestIndexes> = store.Table(),
+  pub wants_no_mail: store.Table<Text, Bool> = store.Table(),
 }
 
 pub State is store.Tables
@@ -119,11 +133,15 @@ pub State is saved_state.Stored {
   // This runs after every change, whichever mutation, job or sign-up made it. If a rule is broken,
   // nothing is saved. `stet prove` shows that no mutation breaks one that has a `proved require`.
   fn rules(before: State, after: State, edit tx: saved_state.Tx) {
-    State { names, kinds, pollen, plants, crosses, history } = after
+    State { names, kinds, pollen, plants, crosses, history, digests: _, wants_no_mail } = after
     is_staff = tx.role >= Role.secretary.rank()
 
     only_own_name = names.all_changes(before.names, (member_id, _, _) => member_id == tx.user_id)
     tx.guard_rule("only staff can set someone else's name", only_own_name or is_staff)
+
+    own_choice = wants_no_mail.all_changes(before.wants_no_mail, (id, _, _) => id == tx.user_id)
+    kept_choice = tx.keeps_rule("each member chooses whether they get mail", own_choice)
+    proved require kept_choice
 
     kinds_kept = kinds.all_changes(before.kinds, (_, _, kind) => is_staff and kind is not none)
     kept_kinds = tx.keeps_rule("only staff change the kinds, and none is removed", kinds_kept)

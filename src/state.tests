@@ -30,6 +30,11 @@ test "only staff can set someone else's name" {
   expect is_allowed("bo", :secretary, db => db.names.put("ann", "Ann"))
 }
 
+test "each member chooses whether they get mail" {
+  expect is_allowed("ann", db => db.wants_no_mail.put("ann", true))
+  expect not is_allowed("bo", :admin, db => db.wants_no_mail.put("ann", true))
+}
+
 test "only staff change the kinds, and none is removed" {
   (id, kind) = (each("vanda", "new"), Kind { name: "Vanda tessellata", color: :violet })
   expect is_allowed("sec", :secretary, db => db.kinds.put(id, kind))

@@ -1,0 +1,127 @@
+// Telling members by email that something needs them, since pollen won't wait until they next look.
+// Their news is gathered for a while and sent as one mail, which has links but no shares or
+// messages.
+import json { Json }
+import smtp
+import server/backend { Tx, User }
+import server/jobs
+import server/mail
+import ../share/calendar
+import ./account
+import ./account_mail
+import ./listings { Pollen }
+import ./mail_settings { Mailer }
+import ./matching
+import ./state { Digest, News, State, database }
+
+const gathering_time = 15m
+
+export query is_wanted(user: User, db: State) -> Bool { not db.wants_no_mail.has(user.id) }
+
+export mutation set_wanted(user: User, edit db: State, is_wanted: Bool) {
+  if is_wanted { db.wants_no_mail.remove(user.id) } else { db.wants_no_mail.put(user.id, true) }
+}
+
+// ## Gathering
+
+pub fn tell(edit db: State, member_id: Str, news: News, now: Moment) {
+  var digest = db.digests.get(member_id) else Digest { due: now + gathering_time }
+  if not digest.news.has(news) { digest.news.push(news) }
+  db.digests.put(member_id, digest)
+}
+
+// Tells the growers of the plants that some new pollen suits.
+pub fn announce(edit db: State, pollen_id: Str, pollen: Pollen, now: Moment) {
+  today = calendar.day_of(now)
+  for (plant_id, plant) in db.plants.all_by(it => it.closes).from(today).to_list() {
+    if matching.obstacle(pollen, plant, today) is none {
+      tell(edit db, plant.grower_id, :new_pollen(plant_id, pollen_id), now)
+    }
+  }
+}
+
+// ## Sending
+
+// A line links to the screen at /SECTION/ID.
+data Line { text: Text, section: Text, id: Text }
+
+data Letter { member_id: Text, lines: List<Line> }
+
+Line is Json { is_saved = true }
+Letter is Json { is_saved = true }
+
+data Letters {}
+
+Letters is jobs.Queue {
+  name = "news"
+  Value = Letter
+}
+
+// Turns each digest into a letter when it's due, until the server stops.
+pub fn write_letters() {
+  jobs.when_due(database, db => db.digests.times(it => it.due), write_letter)
+}
+
+fn write_letter(edit db: State, edit tx: Tx, member_id: Str) {
+  digest = db.digests.get(member_id) else panic("a digest that's due is there")
+  db.digests.remove(member_id)
+  var lines = List<Line>()
+  for news in digest.news {
+    if line_for(db, member_id, news, tx.now) is some(line) and not lines.has(line) {
+      lines.push(line)
+    }
+  }
+
+  if lines.is_empty() or db.wants_no_mail.has(member_id) { return }
+  Letters {}.add(edit tx, member_id, Letter { member_id, lines })
+}
+
+// Returns none for news that has gone stale.
+fn line_for(db: State, member_id: Str, news: News, now: Moment) -> Line? {
+  match news {
+    :cross(id) => {
+      cross = try db.crosses.get(id)
+      partner = account.name_of(db, cross.partner_of(try cross.side_of(member_id)))
+      Line { text: "There's news from {partner} about a cross.", section: "crosses", id }
+    }
+    :new_pollen(plant_id, pollen_id) => {
+      (plant, pollen) = (try db.plants.get(plant_id), try db.pollen.get(pollen_id))
+      if matching.obstacle(pollen, plant, calendar.day_of(now)) is not none { return none }
+      kind = try db.kinds.get(plant.kind_id)
+      Line { text: "There's new pollen for your {kind.name}.", section: "plants", id: plant_id }
+    }
+  }
+}
+
+// Sends the letters until the server stops. account_mail logs what's wrong with the settings.
+pub fn send_letters() {
+  (mailer, site_url) = account_mail.read_settings() catch _ { return }
+  Letters {}.run_calls(database, :one_peer, job => send(mailer, site_url, job))
+}
+
+fn send(mailer: Mailer, site_url: Href, job: jobs.Job<Letter>) {
+  member = database.members().get(job.value.member_id) else return
+  if member.disabled { return }
+  address = smtp.Address.parse_international(member.name) else return
+  letter = smtp.Mail {
+    sender: smtp.Mailbox { name: "Pollen for My Orchid", address: mailer.sender },
+    to: [smtp.Mailbox { name: "", address }],
+    subject: "News about your orchids",
+    text: text_of(job.value, site_url),
+  }
+
+  with mail.Transport = mailer.relay {
+    jobs.require_sent(mail.try_send(job.idempotency_key, letter))
+  }
+}
+
+fn text_of(letter: Letter, site_url: Href) -> Text {
+  var text = ""
+  for line in letter.lines {
+    link: Href = "{site_url}/{line.section}/{line.id}"
+    text.add("{line.text}\n{link}\n\n")
+  }
+
+  settings_link: Href = "{site_url}/account"
+  "{text}You can stop these emails at {settings_link}\n"
+}
