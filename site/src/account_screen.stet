@@ -1,36 +1,68 @@
 // A user's own account.
-import ../../src/account
+import editing { Draft }
+import widgets/toasts
+import ../../src/account { UserName }
 import ../../src/news
 import ./layout { Field }
 import ./shell { Shell }
 
 view AccountScreen() at "/account" in Shell {
-  live saved_choice = await Server.news.is_wanted()
-
-  // The switch shows what's being saved until the server replies.
-  live wants_mail = Server.news.set_wanted.pending.last()?.args.is_wanted else @saved_choice
-  var is_changed = false
+  live name = await Server.account.my_name()
+  live wants_mail = await Server.news.is_wanted()
 
   <title>"Your account"</title>
   <h1>"Your account"</h1>
+  <NameForm name={@name}/>
+  <MailSwitch saved={@wants_mail}/>
+  <PasswordForm/>
+}
+
+view NameForm(name: UserName) {
+  var draft = Draft.of(name)
+
+  <form
+    class="card short-form"
+    edits={edit @draft}
+    key={1}
+    on.submit={
+      await Server.account.rename(form)
+      toasts.show("Your name has been saved.", kind: :success)
+    }
+  >
+    <Field
+      label="Your name"
+      hint="Other members see this, and not your email address."
+      value={edit @draft}
+      required
+    />
+    <button>"Save name"</button>
+  </form>
+}
+
+view MailSwitch(saved: Bool) {
+  // The switch shows what's being saved until the server replies.
+  live is_on = Server.news.set_wanted.pending.last()?.args.is_wanted else saved
+
   <div class="card short-form">
     <label>
       <input
         type="checkbox"
         role="switch"
-        checked={@wants_mail}
+        checked={@is_on}
         on.change={Server.news.set_wanted(checked)}
       />
       "Email me about my crosses, and new pollen for my plants"
     </label>
   </div>
+}
+
+view PasswordForm() {
   <form
     class="card short-form"
     on.submit={
-      @is_changed = false
       await Server.account.change_password(form)
       form.reset()
-      @is_changed = true
+      toasts.show("Your password has been changed.", kind: :success)
     }
   >
     <Field
@@ -47,9 +79,6 @@ view AccountScreen() at "/account" in Shell {
       required
       autocomplete="new-password"
     />
-    <button class="primary">"Change password"</button>
-    <p role="status">
-      if @is_changed { "Your password has been changed." }
-    </p>
+    <button>"Change password"</button>
   </form>
 }
