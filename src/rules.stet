@@ -63,6 +63,12 @@ pub fn keeps_agreed_shares(before: Cross?, after: Cross?) -> Bool {
   after is some(new) and new.stage.was_agreed() and new.donor_percent == was.donor_percent
 }
 
+// Its portion would otherwise go back into stock, to be promised a second time.
+pub fn stays_handed_over(before: Cross?, after: Cross?) -> Bool {
+  was = before else return true
+  not was.stage.was_handed_over() or (after is some(new) and new.stage.was_handed_over())
+}
+
 pub fn is_agreed_in_time(db: State, before: Cross?, after: Cross?, today: Date) -> Bool {
   new = after else return true
   if not new.stage.was_agreed() or (before is some(was) and was.stage.was_agreed()) { return true }

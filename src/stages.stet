@@ -17,7 +17,17 @@ pub type Stage =
   | counted(Seedlings)
   | settled(Seedlings)
 
-pub fn Stage.was_agreed(self) -> Bool { self is not :offered(_) | :dropped }
+// The rules and the code both rely on this and on `Cross.portions`, so each has a claim that
+// lists the other cases.
+pub fn Stage.was_agreed(self) -> Bool {
+  claim result == (self is :agreed | :called_off or @was_handed_over())
+
+  self is not :offered(_) | :dropped
+}
+
+pub fn Stage.was_handed_over(self) -> Bool {
+  self is :handed_over | :pollinated | :failed | :counted(_) | :settled(_)
+}
 
 // Whether the flower is still to be pollinated, or the pod is still growing.
 pub fn Stage.is_under_way(self) -> Bool {
@@ -51,11 +61,19 @@ pub fn Cross.partner_of(self, side: Side) -> Text {
 
 // How many of the donor's portions this cross has taken.
 pub fn Cross.portions(self) -> Int {
+  claim result == (if @stage is :agreed or @stage.was_handed_over() { 1 } else { 0 })
+
   if @stage is :offered(_) | :dropped | :called_off { 0 } else { 1 }
 }
 
 // Returns none until the seedlings have been counted.
 pub fn Cross.division(self) -> Division? {
+  claim if @stage is :counted(count) | :settled(count) {
+    result is some(it)
+      and it.grower + it.donor == count
+      and it.donor == count * @donor_percent / 100
+  }
+
   match @stage {
     :counted(seedlings) | :settled(seedlings) => shares.divide(seedlings, @donor_percent)
     else => none

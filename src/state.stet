@@ -189,6 +189,13 @@ pub State is saved_state.Stored {
     kept_shares = tx.keeps_rule("shares can't change after both agree", same_shares)
     proved require kept_shares
 
+    stays_given = crosses.all_changes(before.crosses, (_, was, is_now) => {
+      rules.stays_handed_over(was, is_now)
+    })
+
+    kept_given = tx.keeps_rule("a portion that's been handed over stays used", stays_given)
+    proved require kept_given
+
     is_in_time = crosses.all_changes(before.crosses, (_, was, is_now) => {
       rules.is_agreed_in_time(after, was, is_now, calendar.day_of(tx.now))
     })

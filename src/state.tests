@@ -136,6 +136,12 @@ test "shares can't change after both agree" {
   expect stops("ann", stage, cross_at(each(:offered(:grower), :dropped))) == rule
 }
 
+test "a portion that's been handed over stays used" {
+  expect stops("ann", :agreed, cross_at(:called_off)) is none
+  expect stops("ann", each(:handed_over, :failed), cross_at(each(:agreed, :called_off)))
+    == "a portion that's been handed over stays used"
+}
+
 test "nobody agrees on pollen that won't last" {
   var before = state_at(:offered(:grower))
   (opens, use_by) = each(("2027-03-10", "2027-03-09"), ("2027-02-20", "2027-02-28"))
