@@ -31,6 +31,8 @@ pub data ShownCross {
   pollen_id: Text,
   mother: Orchid,
   father: Orchid,
+  area: Text,
+  partners_notes: Text,
   pollinated_on: Date?,
   division: Division?,
   warning: Text?,
@@ -49,6 +51,7 @@ export query one(user: User, db: State, now: Now, id: Text) -> ShownCross {
 fn shown(db: State, user: User, id: Str, today: Date) -> ShownCross {
   (cross, side) = access.cross(db, user, id)
   (mother, father, obstacle) = (cross.mother, cross.father, obstacle_to(db, cross, today))
+  (plant, pollen) = (db.plant_of(cross), db.pollen_of(cross))
   ShownCross {
     terms: terms_of(db, id, cross),
     side,
@@ -57,6 +60,8 @@ fn shown(db: State, user: User, id: Str, today: Date) -> ShownCross {
     pollen_id: father.listing_id,
     mother: kinds.orchid(db, mother.kind_id, mother.label),
     father: kinds.orchid(db, father.kind_id, father.label),
+    area: pollen.details.area,
+    partners_notes: if side is :grower { pollen.details.notes } else { plant.details.notes },
     pollinated_on: cross.pollinated_on,
     division: cross.division(),
     warning: obstacle.map(it => Text(it.message)),

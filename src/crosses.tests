@@ -3,6 +3,7 @@ import test_tabs { BrowserTab, css }
 import server/scenarios { becomes_true, wait }
 import ../share/calendar { date }
 import ./growers { ask, make_move, new_society, stage_of }
+import ./listings { PollenDetails }
 import ./main { play }
 import ./plants
 import ./pollen
@@ -113,6 +114,9 @@ test "shares that change while someone is deciding aren't agreed unseen" {
     expect bo.has_text(css("body"), "has changed since")
     expect stage_of(society.bo, id) == :offered(:grower)
     expect shares_on(bo) == ["5% for you", "95% for ann"]
+    bo.click("Accept")
+    bo.click("Agree")
+    expect stage_of(society.bo, id) == :agreed
   })
 }
 
@@ -175,6 +179,27 @@ test "seedlings that come up after the grower gave up are still shared" {
     ann.type("Number of seedlings", "5")
     ann.click("Count and divide")
     expect ann.texts(css(".count")) == ["2 for you", "3 for bo"]
+  })
+}
+
+test "a cross shows where to collect the pollen, and the other person's notes" {
+  play(() => {
+    society = new_society()
+    details = PollenDetails { use_by: date("2027-04-01"), area: "Bedok", notes: "Scented" }
+    _ = society.bo.send(Server.pollen.add(details, society.vanda))
+    address = "/crosses/{ask(society.ann, society.post_plant(society.ann))}"
+    expect society.ann.open_tab(address).texts(css(".facts dd"))[2..] == ["Bedok", "Scented"]
+    expect society.bo.open_tab(address).texts(css(".facts dd"))[2..] == ["Bedok"]
+  })
+}
+
+test "clicking about at random never breaks a screen" {
+  set_time_limit(3m)
+  play(() => {
+    society = new_society()
+    id = society.offered_cross()
+    tab = each(society.ann, society.bo, society.admin).open_tab("/crosses/{id}")
+    tab.run_random_steps(60)
   })
 }
 

@@ -35,7 +35,7 @@ view CrossScreen(id: Text) at "/crosses/{id}" in Shell {
     <div class="stack">
       <NextStep cross={@cross} today={@today}/>
       <Shares cross={@cross}/>
-      <Dates cross={@cross}/>
+      <Facts cross={@cross}/>
     </div>
     <Conversation cross={@cross} entries={@entries}/>
   </div>
@@ -97,7 +97,7 @@ view Shares(cross: ShownCross) {
   </div>
 }
 
-view Dates(cross: ShownCross) {
+view Facts(cross: ShownCross) {
   <dl class="card facts">
     <div>
       <dt>"In flower"</dt>
@@ -106,6 +106,10 @@ view Dates(cross: ShownCross) {
     <div><dt>"Use the pollen by"</dt><dd>{calendar.written(cross.terms.use_by)}</dd></div>
     if cross.pollinated_on is some(day) {
       <div><dt>"Pollinated"</dt><dd>{calendar.written(day)}</dd></div>
+    }
+    if not cross.area.is_blank() { <div><dt>"Collect from"</dt><dd>{cross.area}</dd></div> }
+    if not cross.partners_notes.is_blank() {
+      <div class="notes"><dt>"{cross.partner}'s notes"</dt><dd>{cross.partners_notes}</dd></div>
     }
   </dl>
 }

@@ -16,6 +16,8 @@ pub view NextStep(cross: ShownCross, today: Date) {
   var is_offering = false
 
   fn make(move: Move) {
+    // This is taken before asking, so that what's sent is exactly what the question described.
+    seen = copy @decision.seen
     if question(cross, move) is some(asked) {
       is_sure = await dialog.confirm(
         asked.title,
@@ -28,7 +30,7 @@ pub view NextStep(cross: ShownCross, today: Date) {
       if not is_sure { return }
     }
 
-    await Server.moves.make(@decision.seen, move)
+    await Server.moves.make(seen, move)
   }
 
   fn pollinate(day: Date) { await make(:pollinate(day)) }
