@@ -6,6 +6,7 @@ The brief is silent on these. Each says what the app does today.
 - **Is pollen good on its use-by date?** Yes, through the end of that day in Singapore.
 - **What is an odd seedling when the shares aren't half and half?** The donor's share is rounded down to a whole seedling, and the grower of the mother plant gets the rest. Shares are whole percentages, so a third is 33%.
 - **Can an agreed cross be called off?** Yes, by either of the two, until the pollen is recorded as handed over. The portion is then free again, and the shares stay on record as they were.
+- **What if the dates change after both have agreed?** The agreement stands, and both are warned if the pollen will no longer last.
 - **Who may join?** Anyone who confirms their email address. A society that wants only its own members can switch to invitations in share/joining.stet.
 
 ## Rules that must always hold
@@ -19,7 +20,7 @@ The *donor* is the member whose pollen it is. The *grower* is the member who has
 
 ### Portions
 - No more portions are promised than the donor has, so the last one is promised only once.
-- Each agreed cross takes exactly one portion, and only calling it off gives that back.
+- Each agreed cross takes exactly one portion. Only calling it off gives that back, and never after the hand-over.
 
 ### Shares
 - Nothing is agreed until one of the two has offered shares and the other has accepted those very shares.
@@ -31,8 +32,20 @@ The *donor* is the member whose pollen it is. The *grower* is the member who has
 ### Who may see and do what
 - A visitor sees only the welcome page, where they can sign in or join.
 - A member sees the list of kinds, the pollen and plants that are listed, and their owners' names. They never see anyone's email address.
-- Only I can list or edit my pollen and my plants.
+- Only I can list or edit my pollen and my plants. Disabling me takes them off the list.
 - Only the two people in a cross can see it, act on it, or read and write its messages. The secretary and admins can't.
 - A cross's history is never rewritten.
 - Only the secretary or an admin can change the list of kinds. They also invite members and disable them.
 - Only an admin can make someone the secretary.
+
+## Other rules
+- Either the grower or the donor can make the first offer. Until they agree, either can offer other shares or end it.
+- A plant and a lot of pollen have one cross under way at a time. A plant can have crosses with several donors.
+- Either person can record the hand-over. The grower then records the pollination, on a day from the first offer to today.
+- The grower can correct the count, or record that no seedlings came, until the donor confirms. Seedlings that come up late are still shared as agreed.
+- A listing's kind can't be edited, and a listing is never deleted. Its owner can take it off the list and put it back, and crosses that were agreed go on.
+- A cross keeps the names that its two plants had at the first offer.
+- A use-by date or a flower's last day can't be set to a day that has passed.
+- Pollen that expires on the same day is suggested in the order that it was listed.
+- Two kinds can't have the same name, whatever its capitals. A retired kind can't be chosen, but listings that have it still match.
+- A member's news is gathered for 15 minutes and sent as one email, which has links but no shares or messages. They can turn that off.
