@@ -19,7 +19,7 @@ Open http://127.0.0.1:8081 and sign in as that admin. Under your name, **Kinds o
 These take the word of Stet's store that it saves and finds rows correctly.
 
 For every change that the server can make, which also checks them each time that it saves:
-- No more portions are promised than a donor has listed. Each agreed cross takes one, and a portion that's recorded as handed over stays used.
+- A portion is only promised while there's one left. That a donor can't then list fewer than they've promised is checked on every call. Each agreed cross takes one portion, and a portion that's recorded as handed over stays used.
 - Shares are agreed only when one person accepts the other's offer as it stands, and they never change after that.
 - Nobody agrees on pollen that, as listed at that moment, has expired or expires before the flower opens.
 - Only the grower counts the seedlings. Only the donor confirms the count, which is then final.

@@ -4,14 +4,14 @@ import server/two_worlds
 import ../share/calendar { date }
 import ./account { joined, signed_in }
 import ./growers { ask, make_move, move_call, new_society }
+import ./history
 import ./kinds { KindDetails }
-import ./state { KindName, Message }
 import ./listings { Label, PlantDetails, PollenDetails }
 import ./main { play }
 import ./people { invited }
-import ./pollen
 import ./plants
-import ./history
+import ./pollen
+import ./state { KindName, Message }
 
 // This fails if a user can see or change what's another's, or use what's only for staff. It finds
 // each export by itself. What's listed here is meant for every member.
@@ -82,7 +82,7 @@ fn set_up_users(name: Str) -> Customer {
   start_cross(admin, user, donor, name)
   Customer {
     people: [user, donor],
-    staff: [copy admin, copy clerk],  // They may see every user's data.
+    staff: [copy admin, copy clerk],  // Scenes test that they can't see crosses.
     staff_only: ["/_calls/people/*", "/_calls/kinds/* except /_calls/kinds/list"],
     refused: [(signed_out, "/_calls/account/my_name"), (clerk, only_for_admins)],
     leavers: [(leaver, admin.new_call(Server.people.set_disabled(leaver_id, true)))],

@@ -44,6 +44,7 @@ test "a grower asks, the donor offers other shares, and they agree" {
     ann.click("Agree")
     expect shows_headline(bo, "Arrange the hand-over") and bo.is_visible("Agreed and fixed")
     expect not bo.is_visible("Offer other shares")
+    expect not ann.received_text().contains("bo@") and not bo.received_text().contains("ann@")
   })
 }
 

@@ -5,14 +5,14 @@ import server/scenarios { TestClient }
 import ../share/calendar { date }
 import ../share/shares { Percent }
 import ./account { joined, signed_in }
+import ./crosses
 import ./kinds { KindDetails }
 import ./listings { PlantDetails, PollenDetails, Portions }
-import ./stages { Move, Stage }
-import ./pollen
-import ./plants
-import ./suggestions
 import ./moves
-import ./crosses
+import ./plants
+import ./pollen
+import ./stages { Move, Stage }
+import ./suggestions
 
 // Three members, and the ids of the kinds on the list.
 pub data Society {

@@ -21,31 +21,19 @@ export mutation propose(
   seen: Seen<Pairing>,
   donor_percent: Percent,
 ) -> Text {
-  (plant_id, pollen_id, today) =
-    (seen.value.plant_id, seen.value.pollen_id, calendar.day_of(tx.now))
+  Pairing { plant_id, pollen_id, .. } = seen.value
+  today = calendar.day_of(tx.now)
   (plant, pollen, side) = access.parents(db, user, plant_id, pollen_id)
   check_suitable(pollen, plant, today)
-  seen.check_unchanged(
-    suggestions.pairing_of((copy pollen_id, copy pollen), (copy plant_id, copy plant))
-  )
+  seen.check_unchanged(Pairing(plant_id, plant, pollen_id, pollen))
   if db.cross_under_way(plant_id, pollen_id) is not none {
     fail calls.invalid("You two already have a cross under way for this plant and pollen.")
   }
 
   id = tx.new_id()
   db.crosses.insert(id, Cross {
-    mother: Parent {
-      listing_id: plant_id,
-      owner_id: plant.grower_id,
-      kind_id: plant.kind_id,
-      label: plant.details.label,
-    },
-    father: Parent {
-      listing_id: pollen_id,
-      owner_id: pollen.donor_id,
-      kind_id: pollen.kind_id,
-      label: pollen.details.label,
-    },
+    mother: mother(plant_id, plant),
+    father: father(pollen_id, pollen),
     began_on: today,
     donor_percent,
     stage: :offered(side),
@@ -53,6 +41,24 @@ export mutation propose(
 
   history.record(edit db, edit tx, user, id, :moved(:offer(donor_percent)))
   id
+}
+
+fn mother(listing_id: Str, plant: Plant) -> Parent {
+  Parent {
+    listing_id,
+    owner_id: plant.grower_id,
+    kind_id: plant.kind_id,
+    label: plant.details.label,
+  }
+}
+
+fn father(listing_id: Str, pollen: Pollen) -> Parent {
+  Parent {
+    listing_id,
+    owner_id: pollen.donor_id,
+    kind_id: pollen.kind_id,
+    label: pollen.details.label,
+  }
 }
 
 export mutation make(user: User, edit db: State, edit tx: Tx, seen: Seen<Terms>, move: Move) {
@@ -64,14 +70,26 @@ export mutation make(user: User, edit db: State, edit tx: Tx, seen: Seen<Terms>,
     check_suitable(db.pollen_of(cross), db.plant_of(cross), today)
   }
 
-  if next.portions() != cross.portions() {
-    var pollen = db.pollen_of(cross)
-    pollen.promised += next.portions() - cross.portions()
-    db.pollen.put(cross.father.listing_id, pollen)
-  }
-
+  if next.portions() > cross.portions() { take_portion(edit db, cross) }
+  if next.portions() < cross.portions() { return_portion(edit db, cross) }
   db.crosses.put(id, next)
   history.record(edit db, edit tx, user, id, :moved(move))
+}
+
+fn take_portion(edit db: State, cross: Cross) {
+  // Pollen's type would stop the request if there were none left. This shows that it never has to.
+  proved require db.pollen.row(cross.father.listing_id) is some(it)
+    and it.promised < it.details.portions
+
+  var pollen = db.pollen_of(cross)
+  pollen.promised += 1
+  db.pollen.put(cross.father.listing_id, pollen)
+}
+
+fn return_portion(edit db: State, cross: Cross) {
+  var pollen = db.pollen_of(cross)
+  pollen.promised -= 1
+  db.pollen.put(cross.father.listing_id, pollen)
 }
 
 fn check_suitable(pollen: Pollen, plant: Plant, today: Date) {

@@ -13,8 +13,8 @@ import ./plants
 import ./pollen
 import ./reset
 import ./society
-import ./suggestions
 import ./state { database }
+import ./suggestions
 
 // To keep one user from filling the server, add `calls_per_tenant` (`stet doc OVERLOAD`).
 pub fn config() -> http.Config {

@@ -20,6 +20,18 @@ pub data Pairing {
   use_by: Date,
 }
 
+pub fn Pairing.new(plant_id: Str, plant: Plant, pollen_id: Str, saved: Pollen) -> Pairing {
+  Pairing {
+    plant_id,
+    pollen_id,
+    mother_label: plant.details.label,
+    father_label: saved.details.label,
+    opens: plant.details.opens,
+    closes: plant.details.closes,
+    use_by: saved.details.use_by,
+  }
+}
+
 // `cross_id` is there if these two already have a cross under way.
 pub data Suggestion { pairing: Pairing, pollen: ListedPollen, plant: ListedPlant, cross_id: Text? }
 
@@ -40,7 +52,7 @@ export query for_plant(user: User, db: State, now: Now, plant_id: Text) -> List<
 
   (plant, today) = (access.own_plant(db, user, plant_id), calendar.day_of(now))
   matching.suggest(access.listed_pollen(db, user, today), plant, today)
-    .map(it => suggestion(db, it, (copy plant_id, copy plant), today))
+    .map(((pollen_id, saved)) => suggestion(db, plant_id, plant, pollen_id, saved, today))
 }
 
 // Gives the plant that opens soonest first.
@@ -55,7 +67,7 @@ export query for_pollen(user: User, db: State, now: Now, pollen_id: Text) -> Lis
   access.listed_plants(db, user, today)
     .filter(it => matching.obstacle(saved, it.1, today) is none)
     .sorted_by(it => it.1.details.opens)
-    .map(it => suggestion(db, (copy pollen_id, copy saved), it, today))
+    .map(((plant_id, plant)) => suggestion(db, plant_id, plant, pollen_id, saved, today))
 }
 
 // Gives the number of suggestions for each of the member's plants and lots of pollen, by its id.
@@ -74,23 +86,18 @@ export query counts(user: User, db: State, now: Now) -> Map<Text, Int> {
   found
 }
 
-fn suggestion(db: State, father: (Text, Pollen), mother: (Text, Plant), today: Date) -> Suggestion {
+fn suggestion(
+  db: State,
+  plant_id: Str,
+  plant: Plant,
+  pollen_id: Str,
+  saved: Pollen,
+  today: Date,
+) -> Suggestion {
   Suggestion {
-    pairing: pairing_of(father, mother),
-    pollen: pollen.shown(db, father.0, father.1, today),
-    plant: plants.shown(db, mother.0, mother.1, today),
-    cross_id: db.cross_under_way(mother.0, father.0),
-  }
-}
-
-pub fn pairing_of(father: (Text, Pollen), mother: (Text, Plant)) -> Pairing {
-  Pairing {
-    plant_id: mother.0,
-    pollen_id: father.0,
-    mother_label: mother.1.details.label,
-    father_label: father.1.details.label,
-    opens: mother.1.details.opens,
-    closes: mother.1.details.closes,
-    use_by: father.1.details.use_by,
+    pairing: Pairing(plant_id, plant, pollen_id, saved),
+    pollen: pollen.shown(db, pollen_id, saved, today),
+    plant: plants.shown(db, plant_id, plant, today),
+    cross_id: db.cross_under_way(plant_id, pollen_id),
   }
 }
