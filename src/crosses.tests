@@ -92,6 +92,10 @@ test "the seedlings are counted, corrected and divided, with the odd one for the
     expect ann.texts(css(".count")) == ["13 for you", "12 for bo"]
     expect ann.count(css(".tray:first-child svg")) == 13 and ann.count(css(".tray svg")) == 25
 
+    expect ann.texts(css(".tray:first-child small")) == ["That includes the odd one."]
+    expect ann.count(css(".odd-one")) == 1
+    expect ann.texts(css(".facts dd")) == ["10 to 20 Mar 2027", "1 Apr 2027", "1 Mar 2027"]
+
     bo.reload()
     expect bo.texts(css(".count")) == ["12 for you", "13 for ann"]
       and bo.is_visible("25 seedlings counted")

@@ -1,7 +1,7 @@
 import test_tabs { BrowserTab, css }
 import server/scenarios { becomes_true, wait }
 import ../share/calendar { date }
-import ./growers { new_society }
+import ./growers { ask, make_move, new_society }
 import ./listings { PollenDetails }
 import ./main { play }
 
@@ -88,5 +88,21 @@ test "pollen is suggested until midnight in Singapore on its use-by date" {
     expect society.ann.send(Server.suggestions.for_plant(plant)).size == 1
     wait(10m)
     expect society.ann.send(Server.suggestions.for_plant(plant)).is_empty()
+  })
+}
+
+test "a promised portion is left out wherever portions are counted" with test_tabs {
+  play(() => {
+    society = new_society()
+    id = society.list_pollen(society.bo, portions: 4)
+    make_move(society.bo, ask(society.cy, society.post_plant(society.cy)), :agree)
+    ann = society.ann.open_tab("/plants/{society.post_plant(society.ann)}")
+    expect ann.texts(css(".suggestion .badge")) == ["3 portions left"]
+    bo = society.bo.open_tab("/pollen")
+    expect bo.is_visible("3 portions left")
+    bo.visit("/pollen/{id}")
+    expect bo.is_visible("3 of 4")
+    bo.click("Edit")
+    expect bo.is_visible("Include the 1 that you've promised.")
   })
 }
