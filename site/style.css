@@ -13,10 +13,11 @@ p { margin-block: 0 }
 hgroup > p { margin-top: .25rem }
 .flow > section { border-top: 1px solid var(--border); padding-top: 1.25rem }
 
-.brand { display: flex; align-items: center; gap: .5rem; font-family: var(--font-heading); --bloom-size: 1.9rem }
+.brand { display: flex; white-space: nowrap; align-items: center; gap: .5rem; font-family: var(--font-heading); --bloom-size: 1.9rem }
 .orchid-name, .kind-name { font-family: var(--font-heading) }
 .orchid-name { font-size: 1.12em }
 .kind-name { font-style: italic }
+.list > li { align-items: center; column-gap: .75rem }
 .short-form { max-width: 30rem }
 .hint { display: block; margin-top: .3rem; color: var(--muted-foreground) }
 

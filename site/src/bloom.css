@@ -14,4 +14,4 @@
 .bloom-orange { --petal: #f59a48; --lip: #b8421a }
 .bloom-yellow { --petal: #f3d04e; --lip: #a8561c }
 .bloom-green { --petal: #b2d26a; --lip: #3f5528 }
-.bloom-white { --petal: #fffaf3; --lip: #c98a2e }
+.bloom-white { --petal: #fff; --lip: #a9701c }

@@ -68,6 +68,8 @@ pub view KindField(kinds: [Kind]) {
         required
       />
     </label>
-    <small class="hint">"If it's missing, ask the secretary to add it."</small>
+    <small class="hint">
+      "This can't be changed later. If yours is missing, ask the secretary."
+    </small>
   </div>
 }

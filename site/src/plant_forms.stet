@@ -80,7 +80,11 @@ view PlantFields(edit details: Draft<PlantDetails>, kinds: [Kind]) {
     />
   </div>
   <WantedField wanted={edit @details.wanted} kinds={kinds}/>
-  <label>"Notes" <textarea value={edit @details.notes}></textarea></label>
+  <label>
+    "Notes"
+    <textarea value={edit @details.notes}></textarea>
+    <small>"Other members can read these."</small>
+  </label>
 }
 
 view WantedField(edit wanted: Draft<List<Text>>, kinds: [Kind]) {

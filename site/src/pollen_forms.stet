@@ -102,5 +102,9 @@ view PollenFields(edit details: Draft<PollenDetails>, promised: Int) {
       value={edit @details.area}
     />
   </div>
-  <label>"Notes" <textarea value={edit @details.notes}></textarea></label>
+  <label>
+    "Notes"
+    <textarea value={edit @details.notes}></textarea>
+    <small>"Other members can read these."</small>
+  </label>
 }

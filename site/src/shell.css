@@ -5,6 +5,16 @@ nav a { position: relative }
   background: var(--primary); color: var(--primary-foreground);
 }
 
+.member-name { max-width: 11rem; overflow: hidden; text-overflow: ellipsis; white-space: nowrap }
+
+/* On a tablet there's only room for the words. */
+@media (max-width: 68rem) {
+  .member-name { display: none }
+}
+@media (48rem < width <= 68rem) {
+  nav :global(svg) { display: none }
+}
+
 /* On a phone the links are along the bottom, with each icon above its words. */
 @media (max-width: 48rem) {
   .waiting { position: absolute; top: .2rem; inset-inline-start: 55% }

@@ -50,7 +50,7 @@ fn current(section: Str) -> Str? {
 view AccountMenu(name: Str, is_staff: Bool) {
   <menus.Menu class="ghost" aria-label="Menu for {name}">
     view label() {
-      <Avatar name={name}/><span class="wide-only">{name}</span>
+      <Avatar name={name}/><span class="member-name">{name}</span>
     }
     <menus.MenuLink href="/account">"Your account"</menus.MenuLink>
     <menus.MenuLink href="/kinds">"Kinds of orchid"</menus.MenuLink>
