@@ -5,11 +5,11 @@ A web app for orchid growers in Singapore. Members list the pollen that they've 
 [SPEC.md](SPEC.md) is the brief, and [NOTES.md](NOTES.md) has the rules and the open questions.
 
 ## Starting it
-It's written in Stet. The tests and `--watch` need Node 22.15 or later, and one test needs Chromium.
+It's written in Stet. The tests and `--watch` need Node 22.15 or later, one test needs Chromium, and one script needs Python.
 
     ADMIN_EMAIL=you@example.com ADMIN_PASSWORD=a-long-password stet run --watch
 
-Open http://127.0.0.1:8081 and sign in as that admin. Under your name, **Kinds of orchid** starts the society's list, and **People** is where you make someone its secretary. Anyone else can join with a code that's mailed to them, which `stet run` prints. The server also starts with no settings, but nothing can be listed until an admin or a secretary has added a kind. Admins can demote or disable each other.
+Open http://127.0.0.1:8081 and sign in as that admin. Under your name, **Kinds of orchid** starts the society's list, and **People** is where you make someone its secretary. Anyone else can join with a code that's mailed to them, which `stet run` prints. The built server also starts with no settings, but nobody can join until it can send mail, and nothing can be listed until an admin or a secretary has added a kind. Admins can demote or disable each other.
 
     stet prove --thorough
     stet test --thorough --scripts
@@ -38,6 +38,7 @@ For the code that works out an answer:
 - That a day ends at midnight in Singapore.
 - That nobody else can learn a cross's shares, and that members can't learn each other's email addresses.
 - Accounts, roles and mail, several people acting at once, lost replies, crashes and restarts.
+- The built server's suggestions with 2,000 lots of pollen and 200 plants. Lists are sent whole, which suits one society.
 
 ## Finding your way
 - src/state.stet has the tables and names each rule, src/rules.stet spells those out, and src/access.stet says who may see what.

@@ -26,16 +26,17 @@ export mutation set_wanted(user: User, edit db: State, is_wanted: Bool) {
 
 pub fn tell(edit db: State, member_id: Str, news: News, now: Moment) {
   var digest = db.digests.get(member_id) else Digest { due: now + gathering_time }
-  if not digest.news.has(news) { digest.news.push(news) }
+  if digest.news.has(news) { return }
+  digest.news.push(news)
   db.digests.put(member_id, digest)
 }
 
 // Tells the growers of the plants that some new pollen suits.
-pub fn announce(edit db: State, pollen_id: Str, pollen: Pollen, now: Moment) {
+pub fn announce(edit db: State, pollen: Pollen, now: Moment) {
   today = calendar.day_of(now)
   for (plant_id, plant) in db.plants.all_by(it => it.closes).from(today).to_list() {
     if matching.obstacle(pollen, plant, today) is none {
-      tell(edit db, plant.grower_id, :new_pollen(plant_id, pollen_id), now)
+      tell(edit db, plant.grower_id, :new_pollen(plant_id), now)
     }
   }
 }
@@ -65,13 +66,7 @@ pub fn write_letters() {
 fn write_letter(edit db: State, edit tx: Tx, member_id: Str) {
   digest = db.digests.get(member_id) else panic("a digest that's due is there")
   db.digests.remove(member_id)
-  var lines = List<Line>()
-  for news in digest.news {
-    if line_for(db, member_id, news, tx.now) is some(line) and not lines.has(line) {
-      lines.push(line)
-    }
-  }
-
+  lines = digest.news.filter_map(news => line_for(db, member_id, news, tx.now))
   if lines.is_empty() or db.wants_no_mail.has(member_id) { return }
   Letters {}.add(edit tx, member_id, Letter { member_id, lines })
 }
@@ -84,11 +79,12 @@ fn line_for(db: State, member_id: Str, news: News, now: Moment) -> Line? {
       partner = account.name_of(db, cross.partner_of(try cross.side_of(member_id)))
       Line { text: "There's news from {partner} about a cross.", section: "crosses", id }
     }
-    :new_pollen(plant_id, pollen_id) => {
-      (plant, pollen) = (try db.plants.get(plant_id), try db.pollen.get(pollen_id))
-      if matching.obstacle(pollen, plant, calendar.day_of(now)) is not none { return none }
+    :new_pollen(plant_id) => {
+      (plant, today) = (try db.plants.get(plant_id), calendar.day_of(now))
+      stock = db.pollen.all_by(it => it.use_by).from(today).values()
+      if not stock.any(pollen => matching.obstacle(pollen, plant, today) is none) { return none }
       kind = try db.kinds.get(plant.kind_id)
-      Line { text: "There's new pollen for your {kind.name}.", section: "plants", id: plant_id }
+      Line { text: "There's pollen for your {kind.name}.", section: "plants", id: plant_id }
     }
   }
 }

@@ -50,7 +50,7 @@ test "a grower is told of new pollen, unless it expires too soon or has gone by 
     wait(16m)
     expect mail_count("ann", since) == 1
     expect last_mail("ann", since).lines()[..4] == [
-      "There's new pollen for your Aerides odorata.",
+      "There's pollen for your Aerides odorata.",
       "https://app.example/plants/{plant}",
       "",
       "You can stop these emails at https://app.example/account",

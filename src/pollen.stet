@@ -60,7 +60,7 @@ export mutation add(
   check_use_by(details.use_by, tx.now)
   (id, listed) = (tx.new_id(), Pollen { donor_id: user.id, kind_id, details })
   db.pollen.insert(id, listed)
-  news.announce(edit db, id, listed, tx.now)
+  news.announce(edit db, listed, tx.now)
   id
 }
 

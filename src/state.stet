@@ -71,7 +71,7 @@ pub type Happening = said(Message) | moved(Move)
 // A line in a cross's history.
 pub data Entry { author_id: Text, at: Moment, what: Happening }
 
-pub type News = cross(id: Text) | new_pollen(plant_id: Text, pollen_id: Text)
+pub type News = cross(id: Text) | new_pollen(plant_id: Text)
 
 // What a member is to be told in their next mail.
 pub data Digest { due: Moment, news: List<News> = [] }
