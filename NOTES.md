@@ -35,7 +35,7 @@ The *donor* is the member whose pollen it is. The *grower* is the member who has
 - Only I can list or edit my pollen and my plants. Disabling me takes them off the list.
 - Only the two people in a cross can see it, act on it, or read and write its messages. The secretary and admins can't.
 - A cross's history is never rewritten.
-- Only the secretary or an admin can change the list of kinds. They also invite members and disable them.
+- Only the secretary or an admin can change the list of kinds. They also invite members and disable them, and can see their email addresses.
 - Only an admin can make someone the secretary.
 
 ## Other rules
