@@ -20,14 +20,15 @@ The *donor* is the member whose pollen it is. The *grower* is the member who has
 
 ### Portions
 - No more portions are promised than the donor has, so the last one is promised only once.
-- Each agreed cross takes exactly one portion. Only calling it off gives that back, and never after the hand-over.
+- Each agreed cross takes exactly one portion, at the moment that it's agreed. Only calling it off gives that back, and never after the hand-over.
 
 ### Shares
 - Nothing is agreed until one of the two has offered shares and the other has accepted those very shares.
 - Shares never change after both have agreed.
 - The two people and the two parents of a cross never change, and no cross is ever erased.
 - Every seedling that's counted goes to one of the two, and any odd one goes to the grower.
-- Only the grower counts the seedlings. Once the donor has confirmed getting theirs, the count is final.
+- A cross that was dropped or called off never comes back, and no cross goes back to an earlier stage.
+- Only the grower records the pollination, counts the seedlings, or records that none came. Once the donor has confirmed getting theirs, the count is final.
 
 ### Who may see and do what
 - A visitor sees only the welcome page, where they can sign in or join.

@@ -2,7 +2,7 @@
 // row is none before it's added, and after it's removed.
 import time { Date }
 import ./listings { Plant, Pollen }
-import ./stages { Cross }
+import ./stages { Cross, Stage }
 import ./state { State }
 
 // ## Listings
@@ -49,11 +49,19 @@ pub fn has_consent(before: Cross?, after: Cross?, user_id: Str) -> Bool {
   new = after else return true
   if new.stage is :offered(by) { return new.side_of(user_id) == some(by) }
   was = before else return false
-  if was.stage.was_agreed() or not new.stage.was_agreed() { return true }
+  if not needs_agreement(was, new) { return true }
   was.stage is :offered(by)
     and was.side_of(user_id) is some(side)
     and side != by
+    and new.stage is :agreed
     and new.donor_percent == was.donor_percent
+}
+
+// Whether a change fixes the shares or takes a portion. An agreement that was called off doesn't
+// cover taking one again.
+fn needs_agreement(before: Cross?, after: Cross) -> Bool {
+  was = before else return after.stage.was_agreed()
+  (after.stage.was_agreed() and not was.stage.was_agreed()) or after.portions() > was.portions()
 }
 
 // Going back to an offer would be a way round this, so that's refused too.
@@ -71,7 +79,7 @@ pub fn stays_handed_over(before: Cross?, after: Cross?) -> Bool {
 
 pub fn is_agreed_in_time(db: State, before: Cross?, after: Cross?, today: Date) -> Bool {
   new = after else return true
-  if not new.stage.was_agreed() or (before is some(was) and was.stage.was_agreed()) { return true }
+  if not needs_agreement(before, new) { return true }
   plant = db.plants.get(new.mother.listing_id) else return false
   pollen = db.pollen.get(new.father.listing_id) else return false
   pollen.details.use_by >= plant.details.opens and pollen.details.use_by >= today
@@ -85,4 +93,32 @@ pub fn is_fair_count(before: Cross?, after: Cross?, user_id: Str) -> Bool {
     :settled(count) => user_id == new.father.owner_id and before?.stage == some(:counted(count))
     else => true
   }
+}
+
+// To try again, the two start a new cross.
+pub fn stays_ended(before: Cross?, after: Cross?) -> Bool {
+  before?.stage is not some(:dropped | :called_off) or after == before
+}
+
+pub fn never_goes_back(before: Cross?, after: Cross?) -> Bool {
+  (some(was), some(new)) = (before, after) else return true
+  progress(new.stage) >= progress(was.stage)
+}
+
+// The grower can correct a count to no seedlings and back, so those two are level.
+table progress(stage: Stage) -> Int {
+  :offered(_)                 => 0
+  :dropped or :agreed         => 1
+  :called_off or :handed_over => 2
+  :pollinated                 => 3
+  :failed or :counted(_)      => 4
+  :settled(_)                 => 5
+}
+
+// After the hand-over, all that the donor may do is confirm the count, so they can't wipe it.
+pub fn is_growers_record(before: Cross?, after: Cross?, user_id: Str) -> Bool {
+  new = after else return true
+  if user_id == new.mother.owner_id { return true }
+  new.pollinated_on == before?.pollinated_on
+    and new.stage is not :pollinated | :failed | :counted(_)
 }

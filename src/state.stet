@@ -210,6 +210,26 @@ pub State is saved_state.Stored {
     kept_count = tx.keeps_rule("the grower counts, and the donor makes it final", is_fair_count)
     proved require kept_count
 
+    stays_ended =
+      crosses.all_changes(before.crosses, (_, was, is_now) => { rules.stays_ended(was, is_now) })
+
+    kept_ended = tx.keeps_rule("a cross that has ended stays as it is", stays_ended)
+    proved require kept_ended
+
+    goes_forward = crosses.all_changes(before.crosses, (_, was, is_now) => {
+      rules.never_goes_back(was, is_now)
+    })
+
+    kept_order = tx.keeps_rule("a cross never goes back to an earlier stage", goes_forward)
+    proved require kept_order
+
+    by_grower = crosses.all_changes(before.crosses, (_, was, is_now) => {
+      rules.is_growers_record(was, is_now, tx.user_id)
+    })
+
+    kept_record = tx.keeps_rule("only the grower records what comes of the pollen", by_grower)
+    proved require kept_record
+
     is_only_added_to = history.all_changes(before.history, (key, was, is_now) => {
       was is none and is_now?.owner == key.0 and crosses.get(key.0)?.side_of(tx.user_id) is not none
     })

@@ -160,6 +160,86 @@ test "the grower counts, and the donor makes it final" {
   expect stops("ann", :settled(5), cross_at(each(:counted(4), :failed))) == rule
 }
 
+test "a cross that was called off isn't agreed again on one person's word" {
+  next = cross_at(each(:agreed, :handed_over))
+  expect stops(each("ann", "bo"), :called_off, next) == "it takes both people to agree on shares"
+
+  // The rule about dates doesn't count on that one.
+  (db, too_late) = (state_at(:called_off), calendar.date("2027-04-02"))
+  expect not rules.is_agreed_in_time(db, cross_at(:called_off), next, too_late)
+}
+
+test "a cross that has ended stays as it is" {
+  rule = "a cross that has ended stays as it is"
+  expect stops("ann", :dropped, cross_at(:offered(:grower))) == rule
+  expect stops("bo", :dropped, Cross { ..cross_at(:dropped), donor_percent: 90 }) == rule
+  backdated = Cross { ..cross_at(:called_off), pollinated_on: calendar.date("2027-03-01") }
+  expect stops("ann", :called_off, backdated) == rule
+}
+
+test "a cross never goes back to an earlier stage" {
+  rule = "a cross never goes back to an earlier stage"
+  expect stops(each("ann", "bo"), :pollinated, cross_at(:handed_over)) == rule
+  expect stops("ann", each(:failed, :counted(5)), cross_at(each(:handed_over, :pollinated))) == rule
+}
+
+test "only the grower records what comes of the pollen" {
+  rule = "only the grower records what comes of the pollen"
+  expect stops("ann", :counted(5), cross_at(:failed)) is none
+  expect stops("bo", :counted(5), cross_at(:failed)) == rule
+  expect stops("bo", :handed_over, cross_at(each(:pollinated, :failed))) == rule
+  redated = Cross { ..cross_at(:settled(5)), pollinated_on: calendar.date("2027-03-01") }
+  expect stops("bo", :counted(5), redated) == rule
+}
+
+const named_stages: List<(Text, Stage)> = [
+  ("asked", :offered(:grower)),
+  ("offered", :offered(:donor)),
+  ("dropped", :dropped),
+  ("agreed", :agreed),
+  ("called_off", :called_off),
+  ("handed_over", :handed_over),
+  ("pollinated", :pollinated),
+  ("failed", :failed),
+  ("counted_5", :counted(5)),
+  ("counted_6", :counted(6)),
+  ("settled_5", :settled(5)),
+  ("settled_6", :settled(6)),
+]
+
+fn reachable(user_id: Str, from: Stage) -> Text {
+  named_stages
+    .filter(it => it.1 != from and stops(user_id, from, cross_at(it.1)) is none)
+    .map(it => it.0)
+    .join(" ")
+}
+
+// The tests above each try a few bad changes. This tries every pair of stages, so it also finds
+// one that slips between two rules.
+test "together, the rules let each person move a cross to just these stages" {
+  cases: List<(Stage, Text, Text)> = [
+    (:offered(:grower), "dropped", "offered dropped agreed"),
+    (:offered(:donor), "asked dropped agreed", "dropped"),
+    (:dropped, "", ""),
+    (
+      :agreed,
+      "called_off handed_over pollinated failed counted_5 counted_6",
+      "called_off handed_over",
+    ),
+    (:called_off, "", ""),
+    (:handed_over, "pollinated failed counted_5 counted_6", ""),
+    (:pollinated, "failed counted_5 counted_6", ""),
+    (:failed, "counted_5 counted_6", ""),
+    (:counted(5), "failed counted_6", "settled_5"),
+    (:settled(5), "", ""),
+  ]
+
+  for (stage, growers, donors) in cases {
+    expect (reachable("ann", stage), reachable("bo", stage)) == (growers, donors)
+    expect reachable("cy", stage) == ""
+  }
+}
+
 test "each agreed cross takes one portion" {
   rule = "each agreed cross takes one portion"
   agree = cross_at(:agreed)
