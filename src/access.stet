@@ -28,7 +28,13 @@ pub fn all_own_pollen(db: State, user: User) -> List<(Text, Pollen)> {
 // Every member may see the pollen that's available. Any that expires on the same day is in the
 // order that it was listed in.
 pub fn listed_pollen(db: State, _user: User, today: Date) -> List<(Text, Pollen)> {
-  db.pollen.all_by(it => it.use_by).from(today).to_list().filter(it => it.1.is_available(today))
+  claim every (id, pollen) in result { db.pollen.row(id) == pollen and pollen.is_available(today) }
+  claim every id: Text {
+    if db.pollen.row(id) is some(pollen) and pollen.is_available(today) { result.has((id, pollen)) }
+  }
+
+  unexpired = db.pollen.all_by(it => it.use_by).from(today.day_number()).to_list()
+  unexpired.filter(it => it.1.is_available(today))
 }
 
 // ## Plants
@@ -44,7 +50,13 @@ pub fn all_own_plants(db: State, user: User) -> List<(Text, Plant)> {
 
 // Every member may see the plants that are looking for pollen.
 pub fn listed_plants(db: State, _user: User, today: Date) -> List<(Text, Plant)> {
-  db.plants.all_by(it => it.closes).from(today).to_list().filter(it => it.1.is_looking(today))
+  claim every (id, plant) in result { db.plants.row(id) == plant and plant.is_looking(today) }
+  claim every id: Text {
+    if db.plants.row(id) is some(plant) and plant.is_looking(today) { result.has((id, plant)) }
+  }
+
+  not_over = db.plants.all_by(it => it.closes).from(today.day_number()).to_list()
+  not_over.filter(it => it.1.is_looking(today))
 }
 
 // ## Crosses

@@ -34,7 +34,7 @@ pub fn tell(edit db: State, member_id: Str, news: News, now: Moment) {
 // Tells the growers of the plants that some new pollen suits.
 pub fn announce(edit db: State, pollen: Pollen, now: Moment) {
   today = calendar.day_of(now)
-  for (plant_id, plant) in db.plants.all_by(it => it.closes).from(today).to_list() {
+  for (plant_id, plant) in db.plants.all_by(it => it.closes).from(today.day_number()).to_list() {
     if matching.obstacle(pollen, plant, today) is none {
       tell(edit db, plant.grower_id, :new_pollen(plant_id), now)
     }
@@ -81,7 +81,7 @@ fn line_for(db: State, member_id: Str, news: News, now: Moment) -> Line? {
     }
     :new_pollen(plant_id) => {
       (plant, today) = (try db.plants.get(plant_id), calendar.day_of(now))
-      stock = db.pollen.all_by(it => it.use_by).from(today).values()
+      stock = db.pollen.all_by(it => it.use_by).from(today.day_number()).values()
       if not stock.any(pollen => matching.obstacle(pollen, plant, today) is none) { return none }
       kind = try db.kinds.get(plant.kind_id)
       Line { text: "There's pollen for your {kind.name}.", section: "plants", id: plant_id }

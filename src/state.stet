@@ -1,6 +1,5 @@
 // What the server saves, and the rules that it follows. Rows are held in memory, and each change is
 // synced to a log on disk before the reply is sent.
-import time { Date }
 import unicode
 import server/members
 import server/private_rows { Private }
@@ -32,21 +31,23 @@ pub KindIndexes is store.Indexes<Text, Kind> {
   fn add_keys(edit self, _id: Text, kind: Kind) { @name.add_unique(unicode.name_key(kind.name)) }
 }
 
-pub data PollenIndexes { donor: store.Index<Text>, use_by: store.Index<Date> }
+// Dates are indexed by their day numbers, since a proof can then tell that a walk from today misses
+// no row.
+pub data PollenIndexes { donor: store.Index<Text>, use_by: store.Index<Int> }
 
 pub PollenIndexes is store.Indexes<Text, Pollen> {
   fn add_keys(edit self, _id: Text, pollen: Pollen) {
     @donor.add(pollen.donor_id)
-    @use_by.add(pollen.details.use_by)
+    @use_by.add(pollen.details.use_by.day_number())
   }
 }
 
-pub data PlantIndexes { grower: store.Index<Text>, closes: store.Index<Date> }
+pub data PlantIndexes { grower: store.Index<Text>, closes: store.Index<Int> }
 
 pub PlantIndexes is store.Indexes<Text, Plant> {
   fn add_keys(edit self, _id: Text, plant: Plant) {
     @grower.add(plant.grower_id)
-    @closes.add(plant.details.closes)
+    @closes.add(plant.details.closes.day_number())
   }
 }
 

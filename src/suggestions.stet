@@ -37,7 +37,22 @@ pub data Suggestion { pairing: Pairing, pollen: ListedPollen, plant: ListedPlant
 
 // Gives the pollen that expires soonest first.
 export query for_plant(user: User, db: State, now: Now, plant_id: Text) -> List<Suggestion> {
-  // These are about what the page is sent, so they cover the copying as well as the matching.
+  // These are about what the page is sent, so they cover the gathering and the copying as well as
+  // the matching.
+  spec day = calendar.day_of(now)
+  claim succeeds == (db.plants.row(plant_id)?.grower_id == user.id)
+  claim if succeeds {
+    every it in result { it.plant.id == plant_id and is_true_match(db, it, day) }
+  }
+
+  claim if succeeds {
+    every id: Text {
+      if suits(db, id, plant_id, day) {
+        any it in result { it.pollen.id == id }
+      }
+    }
+  }
+
   claim if succeeds {
     every it in result {
       it.plant.details.opens <= it.pollen.details.use_by and it.pollen.portions_left > 0
@@ -57,6 +72,26 @@ export query for_plant(user: User, db: State, now: Now, plant_id: Text) -> List<
 
 // Gives the plant that opens soonest first.
 export query for_pollen(user: User, db: State, now: Now, pollen_id: Text) -> List<Suggestion> {
+  spec day = calendar.day_of(now)
+  claim succeeds == (db.pollen.row(pollen_id)?.donor_id == user.id)
+  claim if succeeds {
+    every it in result { it.pollen.id == pollen_id and is_true_match(db, it, day) }
+  }
+
+  claim if succeeds {
+    every id: Text {
+      if suits(db, pollen_id, id, day) {
+        any it in result { it.plant.id == id }
+      }
+    }
+  }
+
+  claim if succeeds {
+    every i in 1..result.size {
+      result[i - 1].plant.details.opens <= result[i].plant.details.opens
+    }
+  }
+
   claim if succeeds {
     every it in result {
       it.plant.details.opens <= it.pollen.details.use_by and it.pollen.portions_left > 0
@@ -100,4 +135,21 @@ fn suggestion(
     plant: plants.shown(db, plant_id, plant, today),
     cross_id: db.cross_under_way(plant_id, pollen_id),
   }
+}
+
+// Whether the saved pollen with one id suits the saved plant with the other.
+spec fn suits(db: State, pollen_id: Str, plant_id: Str, today: Date) -> Bool {
+  db.pollen.row(pollen_id) is some(saved)
+    and db.plants.row(plant_id) is some(plant)
+    and matching.is_suitable(saved, plant, today)
+}
+
+// Whether a suggestion is of two listings that suit each other, and shows them as they're saved.
+spec fn is_true_match(db: State, it: Suggestion, today: Date) -> Bool {
+  suits(db, it.pollen.id, it.plant.id, today)
+    and db.plants.row(it.plant.id)?.details == it.plant.details
+    and db.pollen.row(it.pollen.id) is some(saved)
+    and saved.details == it.pollen.details
+    and it.pollen.portions_left == saved.details.portions - saved.promised
+    and (it.pairing.pollen_id, it.pairing.plant_id) == (it.pollen.id, it.plant.id)
 }
