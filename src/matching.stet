@@ -48,6 +48,7 @@ pub fn timing_obstacle(pollen: Pollen, plant: Plant, today: Date) -> Obstacle? {
 // in the order that it came in.
 pub fn suggest(stock: [(Text, Pollen)], plant: Plant, today: Date) -> List<(Text, Pollen)> {
   claim is_permutation(result, stock.filter(it => is_suitable(it.1, plant, today)))
+  claim result.size == stock.count(it => is_suitable(it.1, plant, today))
   claim every i in 1..result.size { result[i - 1].1.details.use_by <= result[i].1.details.use_by }
 
   // Nobody crosses the island for pollen that they can't use.

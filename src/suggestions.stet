@@ -59,6 +59,10 @@ export query for_plant(user: User, db: State, now: Now, plant_id: Text) -> List<
     }
   }
 
+  claim if succeeds and db.plants.row(plant_id) is some(own) {
+    result.size == pollen_count(db, user, own, day)
+  }
+
   claim if succeeds {
     every i in 1..result.size {
       result[i - 1].pollen.details.use_by <= result[i].pollen.details.use_by
@@ -86,6 +90,10 @@ export query for_pollen(user: User, db: State, now: Now, pollen_id: Text) -> Lis
     }
   }
 
+  claim if succeeds and db.pollen.row(pollen_id) is some(own) {
+    result.size == plant_count(db, user, own, day)
+  }
+
   claim if succeeds {
     every i in 1..result.size {
       result[i - 1].plant.details.opens <= result[i].plant.details.opens
@@ -99,22 +107,51 @@ export query for_pollen(user: User, db: State, now: Now, pollen_id: Text) -> Lis
   }
 
   (saved, today) = (access.own_pollen(db, user, pollen_id), calendar.day_of(now))
-  access.listed_plants(db, user, today)
-    .filter(it => matching.obstacle(saved, it.1, today) is none)
+  flowers = access.listed_plants(db, user, today)
+  suited = flowers.filter(it => matching.obstacle(saved, it.1, today) is none)
+  prove suited.size == flowers.count(it => matching.is_suitable(saved, it.1, today))
+  suited
     .sorted_by(it => it.1.details.opens)
     .map(((plant_id, plant)) => suggestion(db, plant_id, plant, pollen_id, saved, today))
 }
 
 // Gives the number of suggestions for each of the member's plants and lots of pollen, by its id.
 export query counts(user: User, db: State, now: Now) -> Map<Text, Int> {
+  spec day = calendar.day_of(now)
+  claim succeeds and every id: Text {
+    result.has(id)
+      == (db.plants.row(id)?.grower_id == user.id or db.pollen.row(id)?.donor_id == user.id)
+  }
+
+  // A plant and a lot of pollen never share an id, but a proof doesn't know that.
+  claim succeeds and every id, count in result {
+    if db.plants.row(id) is some(plant) and db.pollen.row(id) is none {
+      count == pollen_count(db, user, plant, day)
+    }
+  }
+
+  claim succeeds and every id, count in result {
+    if db.pollen.row(id) is some(saved) and db.plants.row(id) is none {
+      count == plant_count(db, user, saved, day)
+    }
+  }
+
   today = calendar.day_of(now)
   (stock, flowers) = (access.listed_pollen(db, user, today), access.listed_plants(db, user, today))
   var found = Map<Text, Int>()
-  for (id, plant) in access.all_own_plants(db, user) {
+  (own_plants, own_pollen) = (access.all_own_plants(db, user), access.all_own_pollen(db, user))
+  for done, (id, plant) in own_plants {
+    invariant every key: Text { found.has(key) == own_plants[..done].any(it => it.0 == key) }
+
     found[id] = stock.count(it => matching.obstacle(it.1, plant, today) is none)
   }
 
-  for (id, saved) in access.all_own_pollen(db, user) {
+  for done, (id, saved) in own_pollen {
+    invariant every key: Text {
+      found.has(key)
+        == (own_plants.any(it => it.0 == key) or own_pollen[..done].any(it => it.0 == key))
+    }
+
     found[id] = flowers.count(it => matching.obstacle(saved, it.1, today) is none)
   }
 
@@ -152,4 +189,13 @@ spec fn is_true_match(db: State, it: Suggestion, today: Date) -> Bool {
     and saved.details == it.pollen.details
     and it.pollen.portions_left == saved.details.portions - saved.promised
     and (it.pairing.pollen_id, it.pairing.plant_id) == (it.pollen.id, it.plant.id)
+}
+
+// These two tie the figures in `counts` to the lists that `for_plant` and `for_pollen` send.
+spec fn pollen_count(db: State, user: User, plant: Plant, today: Date) -> Int {
+  access.listed_pollen(db, user, today).count(it => matching.is_suitable(it.1, plant, today))
+}
+
+spec fn plant_count(db: State, user: User, saved: Pollen, today: Date) -> Int {
+  access.listed_plants(db, user, today).count(it => matching.is_suitable(saved, it.1, today))
 }

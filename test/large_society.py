@@ -71,7 +71,7 @@ def check_suggestions(donor, grower):
     began = time.monotonic()
     suggested = grower.call("suggestions/for_plant", plant_id=plants[0])
     assert [it["pollen"]["id"] for it in suggested] == [lot for _, _, lot in sorted(suitable)]
-    assert len(grower.call("suggestions/counts")) == PLANTS
+    assert grower.call("suggestions/counts") == {plant: len(suitable) for plant in plants}
     assert len(grower.call("society/pollen_bank")) == LOTS
     print(f"{len(suggested)} suggestions, and three queries in {time.monotonic() - began:.2f} s")
 
