@@ -4,7 +4,15 @@ import time { Date }
 // Singapore has no summer time.
 const ahead_of_utc = 8h
 
-pub fn day_of(moment: Moment) -> Date { time.date(moment + ahead_of_utc) }
+pub fn day_of(moment: Moment) -> Date {
+  // The rules about dates all rely on this. A day in Singapore begins at 16:00 UTC the day before.
+  spec micros_per_hour = 3_600_000_000
+  claim if 0 <= moment.micros() < 8_000 * 365 * 24 * micros_per_hour {
+    -8 * micros_per_hour <= moment.micros() - result.start_of_day().micros() < 16 * micros_per_hour
+  }
+
+  time.date(moment + ahead_of_utc)
+}
 
 // As in "5 Mar 2027".
 pub fn written(day: Date) -> Text { "{day_and_month(day)} {day.year}" }

@@ -81,7 +81,7 @@ pub fn cross(db: State, user: User, id: Str) -> (Cross, Side) {
   fail calls.not_found("That isn't one of your crosses.")
 }
 
-spec fn is_in_cross(db: State, user: User, id: Str) -> Bool {
+pub spec fn is_in_cross(db: State, user: User, id: Str) -> Bool {
   db.crosses.row(id) is some(it)
     and (it.mother.owner_id == user.id or it.father.owner_id == user.id)
 }

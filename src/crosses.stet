@@ -41,11 +41,38 @@ pub data ShownCross {
 
 // Gives the newest first.
 export query mine(user: User, db: State, now: Now) -> List<ShownCross> {
+  claim succeeds and every it in result { is_true_to_saved(db, user, it) }
+  claim succeeds and every id: Text {
+    if access.is_in_cross(db, user, id) {
+      any it in result { it.terms.id == id }
+    }
+  }
+
   access.own_cross_ids(db, user).reversed().map(id => shown(db, user, id, calendar.day_of(now)))
 }
 
 export query one(user: User, db: State, now: Now, id: Text) -> ShownCross {
+  claim succeeds == access.is_in_cross(db, user, id)
+  claim if succeeds { result.terms.id == id and is_true_to_saved(db, user, result) }
+
   shown(db, user, id, calendar.day_of(now))
+}
+
+// Whether it's one of the user's crosses, with their own side, the saved shares, and the division
+// that those give. This doesn't call the code that works any of that out.
+spec fn is_true_to_saved(db: State, user: User, sent: ShownCross) -> Bool {
+  cross = db.crosses.row(sent.terms.id) else return false
+  owner_id = if sent.side is :grower { cross.mother.owner_id } else { cross.father.owner_id }
+  owner_id == user.id
+    and sent.terms.stage == cross.stage
+    and sent.terms.donor_percent == cross.donor_percent
+    and match cross.stage {
+      :counted(count) | :settled(count) => sent.division is some(it)
+        and it.donor == count * cross.donor_percent / 100
+        and it.grower == count - it.donor
+        and it.has_odd_one == (count * cross.donor_percent % 100 != 0)
+      else => sent.division is none
+    }
 }
 
 fn shown(db: State, user: User, id: Str, today: Date) -> ShownCross {
