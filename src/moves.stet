@@ -21,6 +21,18 @@ export mutation propose(
   seen: Seen<Pairing>,
   donor_percent: Percent,
 ) -> Text {
+  // What's saved is an offer of the shares that were entered, for the listings that were shown.
+  claim if succeeds {
+    db.crosses.row(result) is some(it)
+      and it.stage is :offered(_)
+      and it.donor_percent == donor_percent
+      and it.mother.listing_id == seen.value.plant_id
+      and it.father.listing_id == seen.value.pollen_id
+      and can_go_ahead(old db, it, old tx.now)
+  }
+
+  claim if may_propose(old db, user.id, seen.value, old tx.now) { succeeds }
+
   Pairing { plant_id, pollen_id, .. } = seen.value
   today = calendar.day_of(tx.now)
   (plant, pollen, side) = access.parents(db, user, plant_id, pollen_id)
@@ -43,6 +55,17 @@ export mutation propose(
   id
 }
 
+// Whether the member owns one of two listings that suit each other, has seen them as they are, and
+// has no cross of them under way.
+spec fn may_propose(db: State, user_id: Str, seen: Pairing, now: Moment) -> Bool {
+  db.pollen.row(seen.pollen_id) is some(pollen)
+    and db.plants.row(seen.plant_id) is some(plant)
+    and (user_id == plant.grower_id or user_id == pollen.donor_id)
+    and matching.is_suitable(pollen, plant, calendar.day_of(now))
+    and seen == Pairing(seen.plant_id, plant, seen.pollen_id, pollen)
+    and db.cross_under_way(seen.plant_id, seen.pollen_id) is none
+}
+
 fn mother(listing_id: Str, plant: Plant) -> Parent {
   Parent {
     listing_id,
@@ -62,6 +85,35 @@ fn father(listing_id: Str, pollen: Pollen) -> Parent {
 }
 
 export mutation make(user: User, edit db: State, edit tx: Tx, seen: Seen<Terms>, move: Move) {
+  spec cross_id = seen.value.id
+  spec before = (old db).crosses.row(cross_id)
+
+  // Nobody agrees to shares or confirms a count that they haven't seen, and what they entered is
+  // what's saved.
+  claim if succeeds {
+    before is some(was)
+      and was.stage == seen.value.stage
+      and was.donor_percent == seen.value.donor_percent
+  }
+
+  claim if succeeds {
+    db.crosses.row(cross_id) is some(it) and is_outcome(it, seen.value, move)
+  }
+
+  claim if succeeds { db.crosses.differs_only_at(old db.crosses, cross_id) }
+
+  // An offer is only made or accepted while the pollen suits the plant.
+  claim if succeeds and move is :offer(_) | :agree {
+    before is some(was) and can_go_ahead(old db, was, old tx.now)
+  }
+
+  // A server that refused everything would keep all the other rules.
+  claim if before is some(was)
+      and seen.value == crosses.terms_of(old db, cross_id, was)
+      and is_due(old db, was, user.id, move, old tx.now) {
+    succeeds
+  }
+
   (id, today) = (seen.value.id, calendar.day_of(tx.now))
   (cross, side) = access.cross(db, user, id)
   seen.check_unchanged(crosses.terms_of(db, id, cross))
@@ -74,6 +126,43 @@ export mutation make(user: User, edit db: State, edit tx: Tx, seen: Seen<Terms>,
   if next.portions() < cross.portions() { return_portion(edit db, cross) }
   db.crosses.put(id, next)
   history.record(edit db, edit tx, user, id, :moved(move))
+}
+
+spec fn can_go_ahead(db: State, cross: Cross, now: Moment) -> Bool {
+  db.pollen.row(cross.father.listing_id) is some(pollen)
+    and db.plants.row(cross.mother.listing_id) is some(plant)
+    and matching.is_suitable(pollen, plant, calendar.day_of(now))
+}
+
+// Whether a cross is as someone would expect, who saw those terms and made that move.
+spec fn is_outcome(cross: Cross, seen: Terms, move: Move) -> Bool {
+  percent = if move is :offer(entered) { entered } else { seen.donor_percent }
+  cross.donor_percent == percent and match move {
+    :offer(_) => cross.stage is :offered(_)
+    :agree => cross.stage is :agreed
+    :drop => cross.stage is :dropped
+    :call_off => cross.stage is :called_off
+    :hand_over => cross.stage is :handed_over
+    :pollinate(day) => cross.stage is :pollinated and cross.pollinated_on == day
+    :give_up => cross.stage is :failed
+    :count(count) => cross.stage == :counted(count)
+    :settle => seen.stage is :counted(count) and cross.stage == :settled(count)
+  }
+}
+
+// Whether this is the next step from an offer to shared seedlings, and it's that member's to take.
+spec fn is_due(db: State, cross: Cross, user_id: Str, move: Move, now: Moment) -> Bool {
+  is_grower = user_id == cross.mother.owner_id
+  is_donor = user_id == cross.father.owner_id and not is_grower
+  match (cross.stage, move) {
+    (:offered(:grower), :agree) => is_donor and can_go_ahead(db, cross, now)
+    (:offered(:donor), :agree) => is_grower and can_go_ahead(db, cross, now)
+    (:agreed, :hand_over) => is_grower or is_donor
+    (:handed_over, :pollinate(day)) => is_grower and cross.began_on <= day <= calendar.day_of(now)
+    (:pollinated, :count(_)) => is_grower
+    (:counted(_), :settle) => is_donor
+    else => false
+  }
 }
 
 fn take_portion(edit db: State, cross: Cross) {
