@@ -10,15 +10,22 @@ import server/compression
 import server/config
 import server/earlier_pages
 import server/http
+import server/members
 import server/private_rows
 import server/saved_state
 import ./access
+import ./history
 import ./people
 import ./routes
 import ./state { database }
 
-// Only access.history can look inside a saved message. This doesn't cover a copy of its text.
+// Only access.history can look inside a saved message, and only history.list calls it. This doesn't
+// cover a copy of the text that's made as it's sent.
 claim never uses private_rows.read_as except [access.history]
+claim never uses access.history except [history.list]
+
+// Each of these two claims that it takes an admin to make someone more than a member.
+claim never uses members.set_role except [people.set_role, people.Invitation.save]
 
 fn main() {
   system.private_file_modes()  // so that this machine's other users can't read what it saves

@@ -61,6 +61,10 @@ data Invitation { name: UserName, email: Text, role: Role }
 
 Invitation is backend.Change {
   fn save(self, staff: Staff, edit db: State, edit tx: Tx) {
+    claim before members.set_role(_, _, rank, _, _) {
+      rank == Role.member.rank() or staff.role >= Role.admin.rank()
+    }
+
     if @role is not :member { roles.check_at_least(staff.role, :admin) }
     member = password_reset.invite(edit tx, @email, members.as_staff(staff), database)
     members.set_role(edit tx, member.id, @role.rank(), members.as_staff(staff), database)
@@ -75,6 +79,8 @@ export mutation withdraw(staff: Staff, edit db: State, edit tx: Tx, id: Text) {
 }
 
 export mutation set_role(staff: Staff, edit _db: State, edit tx: Tx, id: Text, role: Role) {
+  claim before members.set_role(_, _, _, _, _) { staff.role >= Role.admin.rank() }
+
   roles.check_at_least(staff.role, :admin)
   members.set_role(edit tx, id, role.rank(), members.as_staff(staff), database)
 }
@@ -87,6 +93,8 @@ export mutation set_disabled(
   id: Text,
   is_disabled: Bool,
 ) {
+  claim if succeeds and is_disabled { has_nothing_listed(db, id) }
+
   if is_disabled {
     members.disable(edit tx, id, members.as_staff(staff), database)
     withdraw_listings(edit db, id)
@@ -97,11 +105,34 @@ export mutation set_disabled(
 
 // So that nobody waits for an answer from someone who can't sign in.
 fn withdraw_listings(edit db: State, member_id: Str) {
-  for id in db.pollen.all_with_key(it => it.donor, member_id).keys() {
+  claim has_nothing_listed(db, member_id)
+
+  lots = db.pollen.all_with_key(it => it.donor, member_id).keys()
+  for done, id in lots {
+    invariant every key: Text {
+      if db.pollen.row(key) is some(it) and it.donor_id == member_id {
+        it.is_withdrawn or lots[done..].has(key)
+      }
+    }
+
     _ = db.pollen.update(id, pollen => { pollen.is_withdrawn = true })
   }
 
-  for id in db.plants.all_with_key(it => it.grower, member_id).keys() {
+  plants = db.plants.all_with_key(it => it.grower, member_id).keys()
+  for done, id in plants {
+    invariant every key: Text {
+      if db.plants.row(key) is some(it) and it.grower_id == member_id {
+        it.is_withdrawn or plants[done..].has(key)
+      }
+    }
+
     _ = db.plants.update(id, plant => { plant.is_withdrawn = true })
+  }
+}
+
+spec fn has_nothing_listed(db: State, member_id: Str) -> Bool {
+  every id: Text {
+    (if db.pollen.row(id) is some(it) and it.donor_id == member_id { it.is_withdrawn })
+      and (if db.plants.row(id) is some(it) and it.grower_id == member_id { it.is_withdrawn })
   }
 }

@@ -138,7 +138,8 @@ pub State is saved_state.Stored {
     is_staff = tx.role >= Role.secretary.rank()
 
     only_own_name = names.all_changes(before.names, (member_id, _, _) => member_id == tx.user_id)
-    tx.guard_rule("only staff can set someone else's name", only_own_name or is_staff)
+    kept_names = tx.keeps_rule("only staff can set someone else's name", only_own_name or is_staff)
+    proved require kept_names
 
     own_choice = wants_no_mail.all_changes(before.wants_no_mail, (id, _, _) => id == tx.user_id)
     kept_choice = tx.keeps_rule("each member chooses whether they get mail", own_choice)
