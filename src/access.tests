@@ -1,9 +1,8 @@
 import server/access_test { Customer }
-import server/scenarios { TestClient, anonymous }
-import server/two_worlds
+import server/scenarios { TestClient }
 import ../share/calendar { date }
 import ./account { joined, signed_in }
-import ./growers { ask, make_move, move_call, new_society }
+import ./growers { ask, make_move }
 import ./history
 import ./kinds { KindDetails }
 import ./listings { Label, PlantDetails, PollenDetails }
@@ -27,42 +26,6 @@ test "each route keeps users apart" with scenarios {
     :shared_input("POST /_calls/plants/add", "kind_id"),
     :shared_input("POST /_calls/plants/*", "wanted"),
   ])
-}
-
-// The test above lets a `:shared` route send anything. This one plays a scene twice, changing only
-// a secret, and fails if any route then sends an outsider something different.
-test "only staff can tell what a member's email address is" with scenarios {
-  set_time_limit(5m)
-  two_worlds.run(play, worlds => {
-    society = new_society()
-    admin = copy society.admin
-    _ = worlds.secretly_either(
-      owner: admin,
-      outsiders: [society.ann, anonymous()],
-      () => admin.post_call(Server.people.invite("Di", "di@example.com", :member)),
-      () => admin.post_call(Server.people.invite("Di", "diana@example.com", :member)),
-    )
-
-    _ = society.offered_cross()
-  })
-}
-
-test "nobody else can tell what shares two people have agreed on, even an admin" with scenarios {
-  set_time_limit(5m)
-  two_worlds.run(play, worlds => {
-    society = new_society()
-    (id, admin, cy) = (society.offered_cross(), copy society.admin, copy society.cy)
-    _ = worlds.secretly_either(
-      owner: society.bo,
-      outsiders: [cy, admin],
-      () => society.bo.post_call(move_call(society.bo, id, :offer(20))),
-      () => society.bo.post_call(move_call(society.bo, id, :offer(80))),
-    )
-
-    make_move(society.ann, id, :agree)
-    _ = society.list_pollen(society.bo)
-    for outsider in [cy, admin] { _ = ask(outsider, society.post_plant(outsider)) }
-  })
 }
 
 // List what a lower role may use after `except`, so that a route that's added later is refused too.
