@@ -98,7 +98,7 @@ pub fn history(db: State, user: User, cross_id: Str) -> List<(Text, Entry)> {
 
   _ = cross(db, user, cross_id)
   reader = private_rows.read_as(cross_id)
-  db.history.all().under(cross_id).to_list().map(((key, stored)) => {
+  db.history_of(cross_id).map(((key, stored)) => {
     (key.1, stored.read(reader) else panic("an entry is owned by its cross"))
   })
 }

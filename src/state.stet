@@ -109,8 +109,21 @@ pub fn State.pollen_of(self, cross: Cross) -> Pollen {
 }
 
 pub fn State.cross_under_way(self, plant_id: Str, pollen_id: Str) -> Text? {
+  claim every id: Text {
+    (result == id)
+      == (@crosses.row(id) is some(it)
+        and it.stage.is_under_way()
+        and it.mother.listing_id == plant_id
+        and it.father.listing_id == pollen_id)
+  }
+
   (id, _) = try @crosses.find(it => it.under_way, (plant_id, pollen_id))
   id
+}
+
+// Gives a cross's history, oldest first, which only access.history can look inside.
+pub fn State.history_of(self, cross_id: Str) -> List<((Text, Text), Private<Entry>)> {
+  @history.all().under(cross_id).to_list()
 }
 
 pub const database = saved_state.Database<State>.new()
