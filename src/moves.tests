@@ -1,13 +1,14 @@
 // These call the server directly, as anyone could. crosses.tests goes through the page.
 import calls { Edit }
 import tasks
-import server/scenarios { TestClient, anonymous, kill, start, wait }
+import server/scenarios { Reply, TestClient, anonymous, kill, start, wait }
 import ../share/calendar { date }
 import ./account { joined }
 import ./growers { ask, make_move, move_call, new_society, stage_of }
 import ./listings { PollenDetails }
 import ./main { play }
 import ./pollen
+import ./stages { Stage }
 
 with scenarios
 
@@ -64,6 +65,83 @@ test "if one accepts just as the other changes their offer, only one of those is
       expect replies.count(reply => reply.status() == 200) == 1
       terms = society.bo.send(Server.crosses.one(id)).terms
       expect (terms.stage, terms.donor_percent) is (:agreed, 50) | (:offered(:grower), 5)
+    })
+  })
+}
+
+// Sends two calls at once, and returns whether the first was saved. Just one of them may be.
+fn first_wins(members: [TestClient], send: concurrent fn(Int, TestClient) -> Reply) -> Bool {
+  statuses = tasks.map_index(2, i => send(i, members[i]).status())
+  expect statuses.count(status => status == 200) == 1 and statuses.all(status => status < 500)
+  statuses[0] == 200
+}
+
+test "if one calls off just as the other hands over, the portion is only freed if that came first" {
+  play(() => {
+    society = new_society()
+    (id, members) = (society.agreed_cross(), [copy society.ann, copy society.bo])
+    racing = [move_call(society.ann, id, :call_off), move_call(society.bo, id, :hand_over)]
+    simulate(only: [], () => {
+      is_off = first_wins(members, (i, member) => member.post_call(racing[i]))
+      expect (stage_of(society.bo, id), portions_left(society.bo))
+        == if is_off { (Stage.called_off, 1) } else { (Stage.handed_over, 0) }
+    })
+  })
+}
+
+test "if the count is corrected just as the donor confirms it, they confirm only what they saw" {
+  play(() => {
+    society = new_society()
+    (id, members) = (society.agreed_cross(), [copy society.ann, copy society.bo])
+    for move in [Move.hand_over, Move.pollinate(date("2027-03-01")), Move.count(40)] {
+      make_move(society.ann, id, move)
+    }
+
+    racing = [move_call(society.ann, id, :count(4)), move_call(society.bo, id, :settle)]
+    simulate(only: [], () => {
+      is_corrected = first_wins(members, (i, member) => member.post_call(racing[i]))
+      expect stage_of(society.bo, id) == if is_corrected { :counted(4) } else { :settled(40) }
+    })
+  })
+}
+
+test "if a donor lists one portion fewer just as it's accepted, it isn't both gone and promised" {
+  play(() => {
+    society = new_society()
+    lot = society.list_pollen(society.bo, portions: 2)
+    make_move(society.bo, ask(society.cy, society.post_plant(society.cy)), :agree)
+    id = ask(society.ann, society.post_plant(society.ann))
+    make_move(society.bo, id, :offer(60))
+    details = society.bo.send(Server.pollen.one(lot)).details
+    to_one = Server.pollen.update(lot, Edit.of(details, PollenDetails { ..details, portions: 1 }))
+    (members, agreeing) = ([copy society.ann, copy society.bo], move_call(society.ann, id, :agree))
+    simulate(only: [], () => {
+      is_agreed = first_wins(members, (i, member) => {
+        if i == 0 { member.post_call(agreeing) } else { member.post_call(to_one) }
+      })
+
+      listed = society.bo.send(Server.pollen.one(lot))
+      expect listed.details.portions == (if is_agreed { 2 } else { 1 })
+        and listed.portions_left == 0
+      expect (stage_of(society.ann, id) == :agreed) == is_agreed
+    })
+  })
+}
+
+test "if both make the first offer at once, there's one cross" {
+  play(() => {
+    society = new_society()
+    (_, plant) = (society.list_pollen(society.bo), society.post_plant(society.ann))
+    pairing = copy society.ann.send(Server.suggestions.for_plant(plant))[0].pairing
+    members = [copy society.ann, copy society.bo]
+    racing = [
+      Server.moves.propose(Seen.of(pairing), 20),
+      Server.moves.propose(Seen.of(pairing), 80),
+    ]
+    simulate(only: [], () => {
+      is_anns = first_wins(members, (i, member) => member.post_call(racing[i]))
+      expect society.bo.send(Server.crosses.mine()).map(it => it.terms.donor_percent)
+        == [if is_anns { 20 } else { 80 }]
     })
   })
 }

@@ -1,9 +1,13 @@
+import tasks
 import test_tabs { open_tab }
 import server/scenarios { TestClient, anonymous, checkpoint }
+import ../share/calendar { date }
 import ./account { mailed_code, signed_in }
 import ./growers { make_move, new_society }
+import ./listings { PollenDetails }
 import ./main { play }
 import ./people
+import ./pollen
 import ./reset
 import ./roles { Role }
 import ./society
@@ -75,5 +79,21 @@ test "disabling someone takes their listings off the list, and their offers can'
     expect society.cy.send(Server.society.pollen_bank()).map(it => it.donor) == ["bo"]
     expect society.cy.send(Server.society.flowering()).map(it => it.grower) == ["cy"]
     expect make_move(society.bo, cross, :agree) fails e and e.message.contains("taken off the list")
+  })
+}
+
+test "pollen that's listed just as its donor is disabled doesn't stay on the list" with scenarios {
+  play(() => {
+    society = new_society()
+    listing = Server.pollen.add(PollenDetails { use_by: date("2027-04-01") }, society.vanda)
+    disabling = Server.people.set_disabled(id_of(society.admin, "bo"), true)
+    simulate(only: [], () => {
+      replies = tasks.map_index(2, i => {
+        if i == 0 { society.admin.post_call(disabling) } else { society.bo.post_call(listing) }
+      })
+
+      expect replies[0].status() == 200 and replies[1].status() is 200 | 401
+      expect society.cy.send(Server.society.pollen_bank()).is_empty()
+    })
   })
 }
