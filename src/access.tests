@@ -10,6 +10,7 @@ import ./main { play }
 import ./people { invited }
 import ./plants
 import ./pollen
+import ./stages { Move }
 import ./state { KindName, Message }
 
 // This fails if a user can see or change what's another's, or use what's only for staff. It finds
@@ -64,14 +65,33 @@ fn start_cross(admin: TestClient, grower: TestClient, donor: TestClient, name: S
   wanted = species.map(kind => admin.send(Server.kinds.add(KindDetails { name: kind })))
   (label, day) = (Label.of("{name}") else panic("too long"), date("2027-04-01"))
   for kind_id in wanted {
-    _ = donor.send(Server.pollen.add(PollenDetails { label, use_by: day }, kind_id))
+    _ = donor.send(Server.pollen.add(PollenDetails { label, portions: 2, use_by: day }, kind_id))
   }
 
   plant = PlantDetails { label, opens: day, closes: day, wanted }
-  id = ask(grower, grower.send(Server.plants.add(plant, wanted[0])), donor_percent: 50)
+  plant_id = grower.send(Server.plants.add(plant, wanted[0]))
+  make_each_move(grower, donor, plant_id)
+  id = ask(grower, plant_id, donor_percent: 50)
 
   grower.send(Server.history.say(id, Message.of("This is {name}.") else panic("too long")))
 
   // The test needs a move that it can repeat, and this one changes nothing.
   make_move(grower, id, :offer(50))
+}
+
+// The test can't take a cross through its stages by itself, but tries any move that it has seen.
+fn make_each_move(grower: TestClient, donor: TestClient, plant_id: Str) {
+  make_move(grower, ask(grower, plant_id), :drop)
+  endings: List<List<Move>> = [
+    [:call_off],
+    [:hand_over, :pollinate(date("2027-03-01")), :give_up, :count(5), :settle],
+  ]
+
+  for ending in endings {
+    id = ask(grower, plant_id)
+    make_move(donor, id, :agree)
+    for move in ending {
+      make_move(if move is :settle { donor } else { grower }, id, move)
+    }
+  }
 }

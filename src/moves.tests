@@ -176,7 +176,7 @@ test "agreed shares survive a restart, and neither side can change them" {
   })
 }
 
-test "each move that the page doesn't offer is refused" {
+test "each move that the page doesn't offer is refused, and so is an outsider's" {
   play(() => {
     society = new_society()
     (id, today) = (society.offered_cross(), date("2027-03-01"))
@@ -207,6 +207,10 @@ test "each move that the page doesn't offer is refused" {
           if offered.has(stages.action_of(move)) { continue }
           expect make_move(member, id, move) fails e and e.kind is :invalid
         }
+      }
+
+      for other in [copy society.cy, copy society.admin] {
+        expect other.send(move_call(mover, id, step)) fails e and e.kind is :not_found
       }
 
       make_move(mover, id, step)
