@@ -16,32 +16,48 @@ Open http://127.0.0.1:8081 and sign in as that admin. Under your name, **Kinds o
     stet accept     # after a change to the saved types
 
 ## What's proved
-These take the word of Stet's store that it saves and finds rows correctly.
+These take the word of Stet's libraries that the store saves and finds rows correctly, and that they know who is signed in. They say nothing of a request that panics, which saves nothing.
 
-For every change that the server can make, which also checks them each time that it saves:
-- A portion is only promised while there's one left. That a donor can't then list fewer than they've promised is checked on every call. Each agreed cross takes one portion, and a portion that's recorded as handed over stays used.
-- Shares are agreed only when one person accepts the other's offer as it stands, and they never change after that.
+**For every change that the server can make,** which also checks them each time that it saves:
+- A portion is only promised while there's one left. Each agreed cross takes one, and a portion that's recorded as handed over stays used.
+- Shares are agreed, and a portion is taken, only when one person accepts the other's offer as it stands. The shares never change after that.
 - Nobody agrees on pollen that, as listed at that moment, has expired or expires before the flower opens.
-- Only the grower counts the seedlings. Only the donor confirms the count, which is then final.
-- Only its two people change a cross or add to its history, and neither is ever erased.
-- Only its owner edits a listing, though the secretary or an admin can take one off the list. Only they change the kinds.
+- A cross that was dropped or called off stays as it is, and no cross goes back to an earlier stage.
+- Only the grower records the pollination, the count, or that no seedlings came. Only the donor confirms the count, which is then final.
+- Only its two people change a cross or add to its history. Neither is ever erased, and its people and parents never change.
+- Only its owner edits a listing, though the secretary or an admin can take one off the list. Only they change the kinds, or someone else's name.
 
-For the code that works out an answer:
-- No suggestion that's sent to a grower or a donor has pollen that expires before the flower opens, or has no portion left. A grower's are in order of expiry.
-- Out of the pollen that it's given, the matcher picks all that suits a plant and nothing else. Gathering that pollen from the store is only tested.
-- Every counted seedling goes to one of the two. The donor gets their share rounded down, and the grower gets the rest.
+Those are about changes. Of the rows that another release saved, a start only checks that the portions add up.
+
+**For what a member is sent:**
+- A grower is suggested all the saved pollen that suits their plant and no other, soonest to expire first. To suit, it has to be someone else's, still listed, of a wanted kind, with a portion left, and good today and when the flower opens. The plant has to be listed, and its flower not over. A donor is suggested plants by the same rule, soonest to open first.
+- The number of matches for a listing is the length of that list, given that no two listings share an id.
+- Each of the two is sent their own side of a cross, its saved shares, and the division of its count. The donor gets their share rounded down, and the grower gets the rest.
+- "Today" is the date in Singapore, where a day ends at midnight.
+
+**For what a member asks for:**
+- An offer is only made or accepted while the pollen suits the plant. A move is only saved if its sender saw the shares and the stage as they are, and it saves the shares, the day or the count that they entered.
+- From an up-to-date screen, a fair first offer isn't refused, and nor is each next step: accepting, the hand-over, the pollination, the count and confirming it.
+- Disabling a member takes all their listings off the list. Apart from the admin in the settings, it takes an admin to make anyone more than a member.
+
+**For what's private:**
+- A cross's shares, stage, count and messages make no difference to the reply or the refusal that a query gives anyone else, even an admin. Everyone can see how many portions are left, though, and so can tell that one was promised. This covers the queries that src/privacy.stet names, which today is each one that's given the saved data, and leaves out the staff's list of people. It doesn't cover mutations, mail or timing.
 - One function reads saved messages, and it refuses anyone but the two people in the cross.
 
+## What's checked on every call
+- A donor can't list fewer portions than they've promised, and a flower can't finish before it opens.
+- A plant and a lot of pollen have one cross under way at a time, and two kinds can't have the same name.
+
 ## What's only tested
-- Everything on the page, including its figures, its lists and the timeline.
-- That the right moves are allowed at each stage, and that one from an out-of-date screen is refused.
-- That a day ends at midnight in Singapore.
-- That nobody else can learn a cross's shares, and that members can't learn each other's email addresses.
-- Accounts, roles and mail, several people acting at once, lost replies, crashes and restarts.
+- Everything on the page, including its figures, its lists, the timeline, and which share it calls yours.
+- That no suggestion comes twice, that a tie stays in the order that it was listed, and just which other moves are allowed at each stage. src/model.tests compares those with a plain model, on generated steps.
+- What the pollen bank, the plants in flower and a member's own listings have in them, and who is shown as a message's author.
+- That no mutation, including the password reset, tells an outsider of an offer, its shares, a message or a count, and that members can't learn each other's email addresses. src/secrets.tests plays each scene with two different secrets.
+- That a visitor is refused, the rest of accounts and roles, mail, several people acting at once, lost replies, crashes and restarts.
 - The built server's suggestions with 2,000 lots of pollen and 200 plants. Lists are sent whole, which suits one society.
 
 ## Finding your way
-- src/state.stet has the tables and names each rule, src/rules.stet spells those out, and src/access.stet says who may see what.
+- src/state.stet has the tables and names each rule, src/rules.stet spells those out, and src/access.stet says who may see what. When you add a query, add it to the proof in src/privacy.stet.
 - src/matching.stet, src/stages.stet and share/shares.stet are the heart of it, and are plain functions. Most other files in src/ export what the screens in site/src/ call.
 - The page uses Stet's look, data table, dialogs, menus, tabs, toasts and comboboxes. It leaves out widgets/range_slider, which has two thumbs where a share needs one. It leaves out uploads too, since photos would need shrinking, and this copy of Stet doesn't have the package for that. Each kind has a drawn flower instead.
 
