@@ -1,5 +1,6 @@
 #!/usr/bin/env python3
-"""Runs the built server with far more listings than a society has, and checks its suggestions."""
+"""Runs the built server with far more listings than a society has, and checks its suggestions.
+Then one member lists all that they can, and is disabled."""
 import datetime
 import http.cookiejar
 import json
@@ -9,6 +10,7 @@ import re
 import subprocess
 import tempfile
 import time
+import urllib.error
 import urllib.request
 import uuid
 
@@ -35,19 +37,20 @@ class Member:
             return json.loads(reply.read() or "null")
 
 
-def wait_for(pattern, log):
+def wait_for(pattern, log, since=0):
     for _ in range(300):
-        if found := re.search(pattern, log.read_text()):
+        if found := re.search(pattern, log.read_text()[since:]):
             return found
         time.sleep(0.1)
     raise SystemExit(f"The server never logged {pattern}:\n{log.read_text()}")
 
 
-def joined(log):
+def joined(name, log):
     """With SMTP=log, the server logs the code that it would have mailed."""
-    member, details = Member(), {"name": "Ann", "email": "ann@example.com", "password": PASSWORD}
+    member, since = Member(), len(log.read_text())
+    details = {"name": name, "email": f"{name}@example.com", "password": PASSWORD}
     member.call("account/join", **details)
-    member.call("account/join", code=wait_for(r"mail: +(\w+-\w+-\w+)", log)[1], **details)
+    member.call("account/join", code=wait_for(r"mail: +(\w+-\w+-\w+)", log, since)[1], **details)
     return member
 
 
@@ -76,6 +79,32 @@ def check_suggestions(donor, grower):
     print(f"{len(suggested)} suggestions, and three queries in {time.monotonic() - began:.2f} s")
 
 
+def is_saved(member, export, **arguments):
+    try:
+        member.call(export, **arguments)
+    except urllib.error.HTTPError as refusal:
+        assert refusal.code == 400, refusal
+        return False
+    return True
+
+
+def check_flood(admin, flooder):
+    kinds = [admin.call("kinds/add", details={"name": f"Hybrid {i}"}) for i in range(101)]
+    longest = {"label": "🌸" * 60, "notes": "🌸" * 600}
+    lot = longest | {"use_by": "9999-12-31"}
+    plant = longest | {"opens": in_days(1), "closes": "9999-12-31", "wanted": kinds[:100]}
+    for export, details in ("pollen/add", lot), ("plants/add", plant):
+        saved = sum(is_saved(flooder, export, kind_id=kinds[0], details=details) for _ in range(2005))
+        assert saved == 2000, (export, saved)
+    assert not is_saved(admin, "plants/add", kind_id=kinds[0], details=plant | {"wanted": kinds})
+    assert len(admin.call("society/flowering")) == PLANTS + 2000
+
+    eve = next(it for it in admin.call("people/list") if it["name"] == "eve")
+    admin.call("people/set_disabled", id=eve["id"], is_disabled=True)
+    assert len(admin.call("society/flowering")) == PLANTS
+    assert len(admin.call("society/pollen_bank")) == LOTS
+
+
 with tempfile.TemporaryDirectory() as folder:
     log = pathlib.Path(folder, "log")
     settings = {"ADMIN_EMAIL": "admin@example.com", "ADMIN_PASSWORD": PASSWORD, "SMTP": "log"}
@@ -87,7 +116,8 @@ with tempfile.TemporaryDirectory() as folder:
         wait_for("listening", log)
         admin = Member()
         admin.call("account/sign_in", email="admin@example.com", password=PASSWORD)
-        check_suggestions(donor=admin, grower=joined(log))
+        check_suggestions(donor=admin, grower=joined("ann", log))
+        check_flood(admin, flooder=joined("eve", log))
     finally:
         server.terminate()
         server.wait()

@@ -1,0 +1,40 @@
+// Anyone can join, and nothing that they add is ever erased. Each of these has one member add as
+// much as they can in a day, and looks at what that leaves on other people's screens.
+// test/large_society.py does the same with listings.
+import server/scenarios
+import ./crosses
+import ./growers { ask, make_move, new_society }
+import ./history
+import ./main { play }
+
+with scenarios
+
+// Returns how many tries worked before one was refused.
+fn flood<E>(tries: Int, add: fn(Int) fails E) -> Int {
+  for done in 0..tries {
+    add(done) catch _ { return done }
+  }
+
+  tries
+}
+
+test "one member can't bury another under offers" {
+  set_time_limit(2m)
+  play(() => {
+    society = new_society()
+    (ann, _) = (copy society.ann, society.list_pollen(society.bo))
+    plant = society.post_plant(ann)
+    _ = flood(210, _ => make_move(ann, ask(ann, plant), :drop))
+    expect society.bo.send(Server.crosses.mine()).size == 200
+  })
+}
+
+test "one member can't bury a cross under messages" {
+  set_time_limit(2m)
+  play(() => {
+    society = new_society()
+    id = society.offered_cross()
+    _ = flood(210, _ => society.bo.send(Server.history.say(id, "Hello")))
+    expect society.ann.send(Server.history.list(id)).size == 1 + 200
+  })
+}
