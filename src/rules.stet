@@ -105,6 +105,11 @@ pub fn never_goes_back(before: Cross?, after: Cross?) -> Bool {
   progress(new.stage) >= progress(was.stage)
 }
 
+pub fn moves_forward(before: Cross?, after: Cross?) -> Bool {
+  (some(was), some(new)) = (before, after) else return false
+  progress(new.stage) > progress(was.stage)
+}
+
 // The grower can correct a count to no seedlings and back, so those two are level.
 table progress(stage: Stage) -> Int {
   :offered(_)                 => 0
@@ -121,4 +126,39 @@ pub fn is_growers_record(before: Cross?, after: Cross?, user_id: Str) -> Bool {
   if user_id == new.mother.owner_id { return true }
   new.pollinated_on == before?.pollinated_on
     and new.stage is not :pollinated | :failed | :counted(_)
+}
+
+// ## Allowances
+// Anyone can join, other people are sent what they add, and it's never erased. These are far more
+// than a grower needs, and keep one account from making anyone's screens too large to open.
+
+// A member may have this many plants, and as many lots of pollen. Disabling them edits every one,
+// so those have to fit in one change.
+pub const most_listings = 2_000
+pub const most_wanted = 100
+pub const entries_per_day = 200
+
+// Other rules see that a new listing is the user's own. Whatever was saved before there were limits
+// may stay.
+pub fn has_room_for_listings(before: State, after: State, user_id: Str) -> Bool {
+  new_lots = after.pollen.size() - before.pollen.size()
+  new_plants = after.plants.size() - before.plants.size()
+  (new_lots == 0 or new_lots <= most_listings - before.pollen.count_by(it => it.donor, user_id))
+    and (new_plants == 0
+      or new_plants <= most_listings - before.plants.count_by(it => it.grower, user_id))
+}
+
+pub fn wants_few_enough(before: Plant?, after: Plant?) -> Bool {
+  new = after else return true
+  new.details.wanted.size <= max(most_wanted, before?.details.wanted.size else 0)
+}
+
+// Each entry goes on its author's tally, and so does a new cross that has none. A cross can only
+// move forward a few times, so the entry that records that is free.
+pub fn is_within_allowance(before: State, after: State, user_id: Str, today: Date) -> Bool {
+  is_step = not after.crosses.all_changes(before.crosses, (_, a, b) => not moves_forward(a, b))
+  entries = after.history.size() - before.history.size() - (if is_step { 1 } else { 0 })
+  crosses = after.crosses.size() - before.crosses.size()
+  (was, new) = (before.entries_sent(user_id, today), after.entries_sent(user_id, today))
+  new - was >= max(0, max(entries, crosses)) and (new == was or new <= entries_per_day)
 }

@@ -1,5 +1,6 @@
 // What the server saves, and the rules that it follows. Rows are held in memory, and each change is
 // synced to a log on disk before the reply is sent.
+import time { Date }
 import unicode
 import server/members
 import server/private_rows { Private }
@@ -83,6 +84,9 @@ pub DigestIndexes is store.Indexes<Text, Digest> {
   fn add_keys(edit self, _member_id: Text, digest: Digest) { @due.add(digest.due) }
 }
 
+// How many entries a member has added on one day, apart from those that moved a cross forward.
+pub data Tally { day: Date, entries: Size }
+
 // Each table's key is its rows' id, unless it says otherwise.
 pub type State {
   // By user id. Show these to others, and not email addresses.
@@ -93,9 +97,10 @@ pub type State {
   pub crosses: store.Table<Text, Cross, store.InMemory, CrossIndexes> = store.Table(),
   // By the cross's id and then the entry's. Each is owned by its cross.
   pub history: store.Table<(Text, Text), Private<Entry>> = store.Table(),
-  // These two are by user id.
+  // These three are by user id.
   pub digests: store.Table<Text, Digest, store.InMemory, DigestIndexes> = store.Table(),
   pub wants_no_mail: store.Table<Text, Bool> = store.Table(),
+  pub tallies: store.Table<Text, Tally> = store.Table(),
 }
 
 pub State is store.Tables
@@ -119,6 +124,10 @@ pub fn State.cross_under_way(self, plant_id: Str, pollen_id: Str) -> Text? {
 
   (id, _) = try @crosses.find(it => it.under_way, (plant_id, pollen_id))
   id
+}
+
+pub fn State.entries_sent(self, member_id: Str, day: Date) -> Size {
+  if @tallies.get(member_id) is some(tally) and tally.day == day { tally.entries } else { 0 }
 }
 
 // Gives a cross's history, oldest first, which only access.history can look inside.
@@ -147,8 +156,9 @@ pub State is saved_state.Stored {
   // This runs after every change, whichever mutation, job or sign-up made it. If a rule is broken,
   // nothing is saved. `stet prove` shows that no mutation breaks one that has a `proved require`.
   fn rules(before: State, after: State, edit tx: saved_state.Tx) {
-    State { names, kinds, pollen, plants, crosses, history, digests: _, wants_no_mail } = after
-    is_staff = tx.role >= Role.secretary.rank()
+    State { names, kinds, pollen, plants, crosses, history, digests: _, wants_no_mail, tallies } =
+      after
+    (is_staff, today) = (tx.role >= Role.secretary.rank(), calendar.day_of(tx.now))
 
     only_own_name = names.all_changes(before.names, (member_id, _, _) => member_id == tx.user_id)
     kept_names = tx.keeps_rule("only staff can set someone else's name", only_own_name or is_staff)
@@ -212,7 +222,7 @@ pub State is saved_state.Stored {
     proved require kept_given
 
     is_in_time = crosses.all_changes(before.crosses, (_, was, is_now) => {
-      rules.is_agreed_in_time(after, was, is_now, calendar.day_of(tx.now))
+      rules.is_agreed_in_time(after, was, is_now, today)
     })
 
     kept_in_time = tx.keeps_rule("nobody agrees on pollen that won't last", is_in_time)
@@ -251,6 +261,16 @@ pub State is saved_state.Stored {
 
     kept_history = tx.keeps_rule("only its two people add to a cross's history", is_only_added_to)
     proved require kept_history
+
+    has_room = rules.has_room_for_listings(before, after, tx.user_id)
+      and plants.all_changes(before.plants, (_, was, is_now) => rules.wants_few_enough(was, is_now))
+    kept_room = tx.keeps_rule("nobody lists more than their allowance", has_room)
+    proved require kept_room
+
+    is_allowed = tallies.all_changes(before.tallies, (id, _, _) => id == tx.user_id)
+      and rules.is_within_allowance(before, after, tx.user_id, today)
+    kept_allowance = tx.keeps_rule("nobody sends more in a day than their allowance", is_allowed)
+    proved require kept_allowance
   }
 
   // Pollen's own type keeps `promised` within its portions. With this, that limits the crosses.
