@@ -39,6 +39,10 @@ The *donor* is the member whose pollen it is. The *grower* is the member who has
 - Only the secretary or an admin can change the list of kinds. They also invite members and disable them, and can see their email addresses.
 - Only an admin can make someone the secretary.
 
+### Allowances
+- A member can have at most 2,000 plants and 2,000 lots of pollen, counting those that are off the list. A plant can want at most 100 kinds.
+- In one day, a member can send at most 200 offers, messages and corrections of a count. A step that moves a cross forward or ends it is never refused for that.
+
 ## Other rules
 - Either the grower or the donor can make the first offer. Until they agree, either can offer other shares or end it.
 - A plant and a lot of pollen have one cross under way at a time. A plant can have crosses with several donors.

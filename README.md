@@ -26,6 +26,7 @@ These take the word of Stet's libraries that the store saves and finds rows corr
 - Only the grower records the pollination, the count, or that no seedlings came. Only the donor confirms the count, which is then final.
 - Only its two people change a cross or add to its history. Neither is ever erased, and its people and parents never change.
 - Only its owner edits a listing, though the secretary or an admin can take one off the list. Only they change the kinds, or someone else's name.
+- Nobody adds more listings, offers or messages than the allowances in NOTES.md.
 
 Those are about changes. Of the rows that another release saved, a start only checks that the portions add up.
 
@@ -37,7 +38,7 @@ Those are about changes. Of the rows that another release saved, a start only ch
 
 **For what a member asks for:**
 - An offer is only made or accepted while the pollen suits the plant. A move is only saved if its sender saw the shares and the stage as they are, and it saves the shares, the day or the count that they entered.
-- From an up-to-date screen, a fair first offer isn't refused, and nor is each next step: accepting, the hand-over, the pollination, the count and confirming it.
+- From an up-to-date screen, a fair first offer isn't refused while the day's allowance lasts. Even once that's spent, nor is ending an offer, calling off, or each next step: accepting, the hand-over, the pollination, the count and confirming it.
 - Disabling a member takes all their listings off the list. Apart from the admin in the settings, it takes an admin to make anyone more than a member.
 
 **For what's private:**
@@ -54,7 +55,7 @@ Those are about changes. Of the rows that another release saved, a start only ch
 - What the pollen bank, the plants in flower and a member's own listings have in them, and who is shown as a message's author.
 - That no mutation, including the password reset, tells an outsider of an offer, its shares, a message or a count, and that members can't learn each other's email addresses. src/secrets.tests plays each scene with two different secrets.
 - That a visitor is refused, the rest of accounts and roles, mail, several people acting at once, lost replies, crashes and restarts.
-- The built server's suggestions with 2,000 lots of pollen and 200 plants. Lists are sent whole, which suits one society.
+- The built server's suggestions with 2,000 lots of pollen and 200 plants. Also that a member who has listed all that they can may still be disabled. Lists are sent whole, which suits one society.
 
 ## Finding your way
 - src/state.stet has the tables and names each rule, src/rules.stet spells those out, and src/access.stet says who may see what. When you add a query, add it to the proof in src/privacy.stet.

@@ -1,11 +1,13 @@
 // Anyone can join, and nothing that they add is ever erased. Each of these has one member add as
 // much as they can in a day, and looks at what that leaves on other people's screens.
 // test/large_society.py does the same with listings.
-import server/scenarios
+import server/scenarios { wait }
+import ../share/calendar { date }
 import ./crosses
 import ./growers { ask, make_move, new_society }
 import ./history
 import ./main { play }
+import ./stages { Move }
 
 with scenarios
 
@@ -36,5 +38,23 @@ test "one member can't bury a cross under messages" {
     id = society.offered_cross()
     _ = flood(210, _ => society.bo.send(Server.history.say(id, "Hello")))
     expect society.ann.send(Server.history.list(id)).size == 1 + 200
+  })
+}
+
+test "repeated offers and counts come out of the allowance, but a step forward never does" {
+  set_time_limit(2m)
+  play(() => {
+    society = new_society()
+    (id, ann) = (society.offered_cross(), copy society.ann)
+    expect flood(210, i => make_move(ann, id, :offer(if i % 2 == 0 { 40 } else { 60 }))) == 199
+    make_move(society.bo, id, :offer(50))
+    for move in [Move.agree, Move.hand_over, Move.pollinate(date("2027-03-01")), Move.count(9)] {
+      make_move(ann, id, move)
+    }
+
+    expect make_move(ann, id, :count(8)) fails e
+      and e.message == "You've sent 200 offers and messages today. You can send more tomorrow."
+    wait(7h)
+    make_move(ann, id, :count(8))
   })
 }

@@ -2,7 +2,9 @@
 // addresses, so its rows are private.
 import server/backend { Tx, User }
 import server/private_rows { Private }
+import ../share/calendar
 import ./access
+import ./allowance
 import ./news
 import ./state { Entry, Happening, Message, State }
 
@@ -20,6 +22,7 @@ export query list(user: User, db: State, cross_id: Text) -> List<ShownEntry> {
 
 export mutation say(user: User, edit db: State, edit tx: Tx, cross_id: Text, message: Message) {
   record(edit db, edit tx, user, cross_id, :said(message))
+  allowance.spend_entry(edit db, user.id, calendar.day_of(tx.now))
 }
 
 // Adds an entry, and tells the other person.

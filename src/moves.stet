@@ -5,10 +5,12 @@ import server/backend { Tx, User }
 import ../share/calendar
 import ../share/shares { Percent }
 import ./access
+import ./allowance
 import ./crosses { Terms }
 import ./history
 import ./listings { Plant, Pollen }
 import ./matching
+import ./rules
 import ./stages { Cross, Move, Parent }
 import ./state { State }
 import ./suggestions { Pairing }
@@ -42,6 +44,7 @@ export mutation propose(
     fail calls.invalid("You two already have a cross under way for this plant and pollen.")
   }
 
+  allowance.spend_entry(edit db, user.id, today)
   id = tx.new_id()
   db.crosses.insert(id, Cross {
     mother: mother(plant_id, plant),
@@ -55,8 +58,8 @@ export mutation propose(
   id
 }
 
-// Whether the member owns one of two listings that suit each other, has seen them as they are, and
-// has no cross of them under way.
+// Whether the member owns one of two listings that suit each other, has seen them as they are, has
+// no cross of them under way, and has some of the day's allowance left.
 spec fn may_propose(db: State, user_id: Str, seen: Pairing, now: Moment) -> Bool {
   db.pollen.row(seen.pollen_id) is some(pollen)
     and db.plants.row(seen.plant_id) is some(plant)
@@ -64,6 +67,7 @@ spec fn may_propose(db: State, user_id: Str, seen: Pairing, now: Moment) -> Bool
     and matching.is_suitable(pollen, plant, calendar.day_of(now))
     and seen == Pairing(seen.plant_id, plant, seen.pollen_id, pollen)
     and db.cross_under_way(seen.plant_id, seen.pollen_id) is none
+    and db.entries_sent(user_id, calendar.day_of(now)) < rules.entries_per_day
 }
 
 fn mother(listing_id: Str, plant: Plant) -> Parent {
@@ -122,6 +126,7 @@ export mutation make(user: User, edit db: State, edit tx: Tx, seen: Seen<Terms>,
     check_suitable(db.pollen_of(cross), db.plant_of(cross), today)
   }
 
+  if not rules.moves_forward(cross, next) { allowance.spend_entry(edit db, user.id, today) }
   if next.portions() > cross.portions() { take_portion(edit db, cross) }
   if next.portions() < cross.portions() { return_portion(edit db, cross) }
   db.crosses.put(id, next)
@@ -150,14 +155,15 @@ spec fn is_outcome(cross: Cross, seen: Terms, move: Move) -> Bool {
   }
 }
 
-// Whether this is the next step from an offer to shared seedlings, and it's that member's to take.
+// Whether this is the next step from an offer to shared seedlings, or a way out before the
+// hand-over, and it's that member's to take. A spent allowance doesn't stop these.
 spec fn is_due(db: State, cross: Cross, user_id: Str, move: Move, now: Moment) -> Bool {
   is_grower = user_id == cross.mother.owner_id
   is_donor = user_id == cross.father.owner_id and not is_grower
   match (cross.stage, move) {
     (:offered(:grower), :agree) => is_donor and can_go_ahead(db, cross, now)
     (:offered(:donor), :agree) => is_grower and can_go_ahead(db, cross, now)
-    (:agreed, :hand_over) => is_grower or is_donor
+    (:offered(_), :drop) | (:agreed, :hand_over | :call_off) => is_grower or is_donor
     (:handed_over, :pollinate(day)) => is_grower and cross.began_on <= day <= calendar.day_of(now)
     (:pollinated, :count(_)) => is_grower
     (:counted(_), :settle) => is_donor

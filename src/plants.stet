@@ -5,8 +5,10 @@ import server/backend { Now, Tx, User }
 import ../share/calendar
 import ./access
 import ./account
+import ./allowance
 import ./kinds { Orchid }
 import ./listings { Plant, PlantDetails }
+import ./rules { most_wanted }
 import ./state { State }
 
 pub type PlantStatus = in_bud | in_flower | over | withdrawn
@@ -59,6 +61,7 @@ export mutation add(
   kinds.check_offered(db, kind_id, field: "kind_id")
   check_not_over(details.closes, tx.now)
   check_wanted(db, details.wanted, already_wanted: [])
+  allowance.check_room(db.plants.count_by(it => it.grower, user.id))
   id = tx.new_id()
   db.plants.insert(id, plant_with(user.id, kind_id, details))
   id
@@ -102,6 +105,10 @@ fn check_not_over(closes: Date, now: Moment) {
 fn check_wanted(db: State, wanted: [Text], already_wanted: [Text]) {
   if wanted.is_empty() {
     fail calls.invalid("Choose at least one kind.", field: "wanted")
+  }
+
+  if wanted.size > max(most_wanted, already_wanted.size) {
+    fail calls.invalid("Choose at most {most_wanted} kinds.", field: "wanted")
   }
 
   if Set.of(wanted).size < wanted.size {

@@ -5,6 +5,7 @@ import server/backend { Now, Tx, User }
 import ../share/calendar
 import ./access
 import ./account
+import ./allowance
 import ./kinds { Orchid }
 import ./listings { Pollen, PollenDetails }
 import ./news
@@ -58,6 +59,7 @@ export mutation add(
 ) -> Text {
   kinds.check_offered(db, kind_id, field: "kind_id")
   check_use_by(details.use_by, tx.now)
+  allowance.check_room(db.pollen.count_by(it => it.donor, user.id))
   (id, listed) = (tx.new_id(), Pollen { donor_id: user.id, kind_id, details })
   db.pollen.insert(id, listed)
   news.announce(edit db, listed, tx.now)

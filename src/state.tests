@@ -20,6 +20,12 @@ fn broken_rule(before: State, user_id: Str, role: Role, make_edit: fn(edit State
   now = calendar.date("2027-03-01").start_of_day()
   var after = copy before, tx = saved_state.fake_tx(user_id, now, role.rank())
   make_edit(edit after)
+
+  // Unless the edit sees to the tally itself, this pays for one entry.
+  if after.tallies.size() == 0 {
+    after.tallies.put(user_id, Tally { day: calendar.day_of(now), entries: 1 })
+  }
+
   saved_state.run_rules(before, after, edit tx)
   tx.broken_rule.map(error => Text(error.text()))
 }
@@ -263,4 +269,46 @@ test "only its two people add to a cross's history" {
   expect broken_rule(before, "ann", :member, db => db.history.put(("cross", "1"), later))
     is not none
   expect broken_rule(before, "ann", :member, db => db.history.remove(("cross", "1"))) is not none
+}
+
+// ## Allowances
+
+test "nobody lists more than their allowance" {
+  rule = "nobody lists more than their allowance"
+  var full = sample_state()
+  for i in 1..2_000 {
+    full.pollen.insert("pollen {i}", bos_pollen())
+    full.plants.insert("plant {i}", anns_plant())
+  }
+
+  expect broken_rule(full, "bo", :member, db => db.pollen.put("new", bos_pollen())) == rule
+  expect broken_rule(full, "ann", :member, db => db.plants.put("new", anns_plant())) == rule
+  expect broken_rule(full, "bo", :member, db => db.pollen.put("pollen", bos_pollen("2027-05-01")))
+    is none
+
+  var plant = anns_plant()
+  plant.details.wanted = List.filled_by(each(100, 101), i => "kind {i}")
+  expect is_allowed("ann", db => db.plants.put("plant", plant))
+    == (plant.details.wanted.size == 100)
+}
+
+test "nobody sends more in a day than their allowance" {
+  rule = "nobody sends more in a day than their allowance"
+  day = calendar.date("2027-03-01")
+  entry = Entry { author_id: "bo", at: Moment.epoch(), what: :said("Saturday?") }
+  cases: List<(Size, Size, Bool)> = [
+    (0, 1, true), (199, 200, true), (200, 201, false), (5, 5, false), (5, 1, false),
+  ]
+  for (was, new, is_fair) in cases {
+    var before = state_at(:agreed)
+    before.tallies.put("bo", Tally { day, entries: was })
+    broken = broken_rule(before, "bo", :member, db => {
+      db.history.insert(("cross", "1"), Private("cross", entry))
+      db.tallies.put("bo", Tally { day, entries: new })
+    })
+
+    expect broken == if is_fair { none } else { some(rule) }
+  }
+
+  expect not is_allowed("ann", :admin, db => db.tallies.put("bo", Tally { day, entries: 200 }))
 }
