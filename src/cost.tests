@@ -2,10 +2,12 @@
 import tasks
 import server/backend { fake_user }
 import ../share/calendar { date }
-import ./listings { Notes, Plant, Pollen }
+import ./listings { Notes, Plant, PlantDetails, Pollen }
 import ./matching { anns_plant, bos_pollen }
+import ./news
 import ./society
 import ./state { Kind, State }
+import ./suggestions
 
 const now = date("2027-03-01").start_of_day()
 const long_notes = Notes.of("🌸".repeat(600)) else panic("too long")
@@ -43,4 +45,39 @@ test "a disabled member's listings don't weigh on the Society screen" {
     limits: one_megabyte,
     () => society.flowering(fake_user("bo"), db, now).size,
   ) == 1
+}
+
+type Work = pollen_bank | flowering | counts | for_plant | for_pollen | announce | write_letter
+
+// These are all the calls that go through other people's listings.
+fn run(db: State, work: Work) {
+  match work {
+    :pollen_bank => _ = society.pollen_bank(fake_user("ann"), db, now)
+    :flowering => _ = society.flowering(fake_user("bo"), db, now)
+    :counts => _ = suggestions.counts(fake_user("di"), db, now)
+    :for_plant => _ = suggestions.for_plant(fake_user("ann"), db, now, "plant")
+    :for_pollen => _ = suggestions.for_pollen(fake_user("bo"), db, now, "pollen")
+    :announce => {
+      var changed = copy db
+      news.announce(edit changed, bos_pollen(), now)
+    }
+    :write_letter => _ = news.lines_for(db, "ann", [:new_pollen("plant")], now)
+  }
+}
+
+test "no call pays for listings that are off the list or past their dates" (
+  work: Work,
+  is_withdrawn: Bool,
+) {
+  var db = small_society(), plant = anns_plant(), pollen = bos_pollen()
+  if is_withdrawn {
+    plant.is_withdrawn = true
+    pollen.is_withdrawn = true
+  } else {
+    plant.details = PlantDetails { opens: date("2027-02-01"), closes: date("2027-02-28") }
+    pollen.details.use_by = date("2027-02-28")
+  }
+
+  crowd(edit db, plant, pollen)
+  tasks.isolated(limits: one_megabyte, () => run(db, work))
 }

@@ -44,7 +44,7 @@ pub fn announce(edit db: State, pollen: Pollen, now: Moment) {
 // ## Sending
 
 // A line links to the screen at /SECTION/ID.
-data Line { text: Text, section: Text, id: Text }
+pub data Line { text: Text, section: Text, id: Text }
 
 data Letter { member_id: Text, lines: List<Line> }
 
@@ -66,9 +66,13 @@ pub fn write_letters() {
 fn write_letter(edit db: State, edit tx: Tx, member_id: Str) {
   digest = db.digests.get(member_id) else panic("a digest that's due is there")
   db.digests.remove(member_id)
-  lines = digest.news.filter_map(news => line_for(db, member_id, news, tx.now))
+  lines = lines_for(db, member_id, digest.news, tx.now)
   if lines.is_empty() or db.wants_no_mail.has(member_id) { return }
   Letters {}.add(edit tx, member_id, Letter { member_id, lines })
+}
+
+pub fn lines_for(db: State, member_id: Str, all_news: [News], now: Moment) -> List<Line> {
+  all_news.filter_map(news => line_for(db, member_id, news, now))
 }
 
 // Returns none for news that has gone stale.
