@@ -57,10 +57,7 @@ fn run(db: State, work: Work) {
     :counts => _ = suggestions.counts(fake_user("di"), db, now)
     :for_plant => _ = suggestions.for_plant(fake_user("ann"), db, now, "plant")
     :for_pollen => _ = suggestions.for_pollen(fake_user("bo"), db, now, "pollen")
-    :announce => {
-      var changed = copy db
-      news.announce(edit changed, bos_pollen(), now)
-    }
+    :announce => _ = news.plants_for(db, bos_pollen(), date("2027-03-01"))
     :write_letter => _ = news.lines_for(db, "ann", [:new_pollen("plant")], now)
   }
 }

@@ -3,13 +3,14 @@
 // messages.
 import json { Json }
 import smtp
+import time { Date }
 import server/backend { Tx, User }
 import server/jobs
 import server/mail
 import ../share/calendar
 import ./account
 import ./account_mail
-import ./listings { Pollen }
+import ./listings { Plant, Pollen }
 import ./mail_settings { Mailer }
 import ./matching
 import ./state { Digest, News, State, database }
@@ -33,12 +34,14 @@ pub fn tell(edit db: State, member_id: Str, news: News, now: Moment) {
 
 // Tells the growers of the plants that some new pollen suits.
 pub fn announce(edit db: State, pollen: Pollen, now: Moment) {
-  today = calendar.day_of(now)
-  for (plant_id, plant) in db.plants.all_by(it => it.closes).from(today.day_number()).to_list() {
-    if matching.obstacle(pollen, plant, today) is none {
-      tell(edit db, plant.grower_id, :new_pollen(plant_id), now)
-    }
+  for (plant_id, plant) in plants_for(db, pollen, calendar.day_of(now)) {
+    tell(edit db, plant.grower_id, :new_pollen(plant_id), now)
   }
+}
+
+pub fn plants_for(db: State, pollen: Pollen, today: Date) -> List<(Text, Plant)> {
+  not_over = db.plants.all_by(it => it.closes).from(today.day_number()).to_list()
+  not_over.filter(it => matching.obstacle(pollen, it.1, today) is none)
 }
 
 // ## Sending

@@ -33,13 +33,13 @@ pub KindIndexes is store.Indexes<Text, Kind> {
 }
 
 // Dates are indexed by their day numbers, since a proof can then tell that a walk from today misses
-// no row.
+// no row. A listing that's off the list is left out, so that it costs other members nothing.
 pub data PollenIndexes { donor: store.Index<Text>, use_by: store.Index<Int> }
 
 pub PollenIndexes is store.Indexes<Text, Pollen> {
   fn add_keys(edit self, _id: Text, pollen: Pollen) {
     @donor.add(pollen.donor_id)
-    @use_by.add(pollen.details.use_by.day_number())
+    if not pollen.is_withdrawn { @use_by.add(pollen.details.use_by.day_number()) }
   }
 }
 
@@ -48,7 +48,7 @@ pub data PlantIndexes { grower: store.Index<Text>, closes: store.Index<Int> }
 pub PlantIndexes is store.Indexes<Text, Plant> {
   fn add_keys(edit self, _id: Text, plant: Plant) {
     @grower.add(plant.grower_id)
-    @closes.add(plant.details.closes.day_number())
+    if not plant.is_withdrawn { @closes.add(plant.details.closes.day_number()) }
   }
 }
 
