@@ -6,7 +6,7 @@ import ./listings { Notes, Plant, PlantDetails, Pollen }
 import ./matching { anns_plant, bos_pollen }
 import ./news
 import ./society
-import ./state { Kind, State }
+import ./state { Kind, News, State }
 import ./suggestions
 
 const now = date("2027-03-01").start_of_day()
@@ -77,4 +77,16 @@ test "no call pays for listings that are off the list or past their dates" (
 
   crowd(edit db, plant, pollen)
   tasks.isolated(limits: one_megabyte, () => run(db, work))
+}
+
+// Every other save waits while a letter is written.
+test "a letter about many plants doesn't hold up the server" {
+  var db = small_society()
+  crowd(edit db, anns_plant(), Pollen { ..bos_pollen(), kind_id: "aerides" })
+  all_news = db.plants.all().keys().map(id => News.new_pollen(id))
+  lines = tasks.isolated(limits: tasks.Limits { cpu: :total(100ms) }, () => {
+    news.lines_for(db, "ann", all_news, now)
+  })
+
+  expect lines.size == 1_001
 }
