@@ -33,6 +33,7 @@ fn crowd(edit db: State, take plant: Plant, take pollen: Pollen) {
 }
 
 const one_megabyte = tasks.Limits { memory: 1 << 20 }
+const moment = tasks.Limits { cpu: :total(100ms) }  // A test counts this in steps, so it repeats.
 
 test "a disabled member's listings don't weigh on the Society screen" {
   var db = small_society()
@@ -49,16 +50,20 @@ test "a disabled member's listings don't weigh on the Society screen" {
 
 type Work = pollen_bank | flowering | counts | for_plant | for_pollen | announce | write_letter
 
+fn news_of_plants(db: State) -> List<News> {
+  db.plants.all_with_key(it => it.grower, "ann").keys().map(id => News.new_pollen(id))
+}
+
 // These are all the calls that go through other people's listings.
 fn run(db: State, work: Work) {
   match work {
     :pollen_bank => _ = society.pollen_bank(fake_user("ann"), db, now)
     :flowering => _ = society.flowering(fake_user("bo"), db, now)
-    :counts => _ = suggestions.counts(fake_user("di"), db, now)
+    :counts => _ = suggestions.counts(fake_user("ann"), db, now)
     :for_plant => _ = suggestions.for_plant(fake_user("ann"), db, now, "plant")
     :for_pollen => _ = suggestions.for_pollen(fake_user("bo"), db, now, "pollen")
     :announce => _ = news.plants_for(db, bos_pollen(), date("2027-03-01"))
-    :write_letter => _ = news.lines_for(db, "ann", [:new_pollen("plant")], now)
+    :write_letter => _ = news.lines_for(db, "ann", news_of_plants(db), now)
   }
 }
 
@@ -75,7 +80,7 @@ test "no call pays for listings that are off the list or past their dates" (
     pollen.details.use_by = date("2027-02-28")
   }
 
-  crowd(edit db, plant, pollen)
+  crowd(edit db, Plant { ..plant, grower_id: "eve" }, Pollen { ..pollen, donor_id: "eve" })
   tasks.isolated(limits: one_megabyte, () => run(db, work))
 }
 
@@ -83,10 +88,21 @@ test "no call pays for listings that are off the list or past their dates" (
 test "a letter about many plants doesn't hold up the server" {
   var db = small_society()
   crowd(edit db, anns_plant(), Pollen { ..bos_pollen(), kind_id: "aerides" })
-  all_news = db.plants.all().keys().map(id => News.new_pollen(id))
-  lines = tasks.isolated(limits: tasks.Limits { cpu: :total(100ms) }, () => {
-    news.lines_for(db, "ann", all_news, now)
-  })
+  lines =
+    tasks.isolated(limits: moment, () => { news.lines_for(db, "ann", news_of_plants(db), now) })
 
   expect lines.size == 1_001
+}
+
+test "no call takes long among a thousand plants and a thousand lots" (
+  work: Work,
+  is_wanted: Bool,
+) {
+  var db = small_society()
+  crowd(edit db, anns_plant(), Pollen {
+    ..bos_pollen(),
+    kind_id: if is_wanted { "vanda" } else { "aerides" },
+  })
+
+  tasks.isolated(limits: moment, () => run(db, work))
 }
