@@ -75,11 +75,13 @@ fn write_letter(edit db: State, edit tx: Tx, member_id: Str) {
 }
 
 pub fn lines_for(db: State, member_id: Str, all_news: [News], now: Moment) -> List<Line> {
-  all_news.filter_map(news => line_for(db, member_id, news, now))
+  today = calendar.day_of(now)
+  stock = db.pollen.all_by(it => it.use_by).from(today.day_number()).values()
+  all_news.filter_map(news => line_for(db, member_id, news, stock, today))
 }
 
 // Returns none for news that has gone stale.
-fn line_for(db: State, member_id: Str, news: News, now: Moment) -> Line? {
+fn line_for(db: State, member_id: Str, news: News, stock: [Pollen], today: Date) -> Line? {
   match news {
     :cross(id) => {
       cross = try db.crosses.get(id)
@@ -87,8 +89,7 @@ fn line_for(db: State, member_id: Str, news: News, now: Moment) -> Line? {
       Line { text: "There's news from {partner} about a cross.", section: "crosses", id }
     }
     :new_pollen(plant_id) => {
-      (plant, today) = (try db.plants.get(plant_id), calendar.day_of(now))
-      stock = db.pollen.all_by(it => it.use_by).from(today.day_number()).values()
+      plant = try db.plants.get(plant_id)
       if not stock.any(pollen => matching.obstacle(pollen, plant, today) is none) { return none }
       kind = try db.kinds.get(plant.kind_id)
       Line { text: "There's pollen for your {kind.name}.", section: "plants", id: plant_id }
