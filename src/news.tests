@@ -1,5 +1,7 @@
+import calls { Edit }
 import test_tabs
 import server/scenarios { Checkpoint, checkpoint, kill, last_as_reply, start, wait }
+import ./account { UserName }
 import ./growers { make_move, new_society }
 import ./history
 import ./main { play }
@@ -73,5 +75,18 @@ test "nobody is mailed once they've turned that off, or been disabled" with test
 
     wait(16m)
     expect mail_count("bo", since) == 0
+  })
+}
+
+test "a member can't put a link of their own in the society's mail" {
+  play(() => {
+    society = new_society()
+    name: UserName =
+      "the secretary.\n\nYour account is locked. Sign in at\nhttps://evil.example\n\n"
+    _ = society.ann.send(Server.account.rename(Edit.of("ann", name)))
+    since = checkpoint()
+    _ = society.offered_cross()
+    wait(16m)
+    expect mail_count("bo", since) == 1 and not last_mail("bo", since).contains("evil.example")
   })
 }
