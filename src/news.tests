@@ -1,12 +1,17 @@
 import calls { Edit }
 import test_tabs
 import server/scenarios { Checkpoint, checkpoint, kill, last_as_reply, start, wait }
+import ../share/calendar { date }
+import ../share/shares { Percent }
 import ./account { UserName }
-import ./growers { make_move, new_society }
+import ./growers { ask, make_move, new_society }
 import ./history
+import ./listings { Label, Notes, PlantDetails, PollenDetails }
 import ./main { play }
 import ./people { id_of }
+import ./plants
 import ./pollen
+import ./state { Message }
 
 with scenarios
 
@@ -88,5 +93,39 @@ test "a member can't put a link of their own in the society's mail" {
     _ = society.offered_cross()
     wait(16m)
     expect mail_count("bo", since) == 1 and not last_mail("bo", since).contains("evil.example")
+  })
+}
+
+// Anyone can join, so their words mustn't go out under the society's address. This also keeps
+// shares and messages out of the mail.
+test "a mail is the same whatever members have typed" (
+  name: UserName,
+  label: Label,
+  notes: Notes,
+  message: Message,
+  percent: Percent,
+) {
+  set_time_limit(2m)
+  play(() => {
+    society = new_society()
+    (ann, bo, day) = (copy society.ann, copy society.bo, date("2027-03-10"))
+    _ = bo.send(Server.account.rename(Edit.of("bo", name)))
+    flower = PlantDetails { label, opens: day, closes: day, wanted: [society.vanda], notes }
+    (plant, since) = (ann.send(Server.plants.add(flower, society.aerides)), checkpoint())
+    lot = PollenDetails { label, use_by: day, area: label, notes }
+    _ = bo.send(Server.pollen.add(lot, society.vanda))
+    id = ask(ann, plant)
+    make_move(bo, id, :offer(percent))
+    bo.send(Server.history.say(id, message))
+    wait(16m)
+    expect last_mail("ann", since).lines() == [
+      "There's pollen for your Aerides odorata.",
+      "https://app.example/plants/{plant}",
+      "",
+      "There's news about your cross of Aerides odorata with Vanda dearei.",
+      "https://app.example/crosses/{id}",
+      "",
+      "You can stop these emails at https://app.example/account",
+    ]
   })
 }
