@@ -63,7 +63,7 @@ fn run(db: State, work: Work) {
     :for_plant => _ = suggestions.for_plant(fake_user("ann"), db, now, "plant")
     :for_pollen => _ = suggestions.for_pollen(fake_user("bo"), db, now, "pollen")
     :announce => _ = news.plants_for(db, bos_pollen(), date("2027-03-01"))
-    :write_letter => _ = news.lines_for(db, "ann", news_of_plants(db), now)
+    :write_letter => _ = news.lines_for(db, news_of_plants(db), now)
   }
 }
 
@@ -88,8 +88,7 @@ test "no call pays for listings that are off the list or past their dates" (
 test "a letter about many plants doesn't hold up the server" {
   var db = small_society()
   crowd(edit db, anns_plant(), Pollen { ..bos_pollen(), kind_id: "aerides" })
-  lines =
-    tasks.isolated(limits: moment, () => { news.lines_for(db, "ann", news_of_plants(db), now) })
+  lines = tasks.isolated(limits: moment, () => { news.lines_for(db, news_of_plants(db), now) })
 
   expect lines.size == 1_001
 }

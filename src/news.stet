@@ -1,6 +1,6 @@
 // Telling members by email that something needs them, since pollen won't wait until they next look.
-// Their news is gathered for a while and sent as one mail, which has links but no shares or
-// messages.
+// Their news is gathered for a while and sent as one mail, which has links but nothing that a
+// member has typed, since it goes out under the society's address.
 import json { Json }
 import smtp
 import time { Date }
@@ -8,8 +8,8 @@ import server/backend { Tx, User }
 import server/jobs
 import server/mail
 import ../share/calendar
-import ./account
 import ./account_mail
+import ./kinds
 import ./listings { Plant, Pollen }
 import ./mail_settings { Mailer }
 import ./matching
@@ -69,33 +69,39 @@ pub fn write_letters() {
 fn write_letter(edit db: State, edit tx: Tx, member_id: Str) {
   digest = db.digests.get(member_id) else panic("a digest that's due is there")
   db.digests.remove(member_id)
-  lines = lines_for(db, member_id, digest.news, tx.now)
+  lines = lines_for(db, digest.news, tx.now)
   if lines.is_empty() or db.wants_no_mail.has(member_id) { return }
   Letters {}.add(edit tx, member_id, Letter { member_id, lines })
 }
 
-pub fn lines_for(db: State, member_id: Str, all_news: [News], now: Moment) -> List<Line> {
+pub fn lines_for(db: State, all_news: [News], now: Moment) -> List<Line> {
   today = calendar.day_of(now)
   stock = db.pollen.all_by(it => it.use_by).from(today.day_number()).values()
-  all_news.filter_map(news => line_for(db, member_id, news, stock, today))
+  all_news.filter_map(news => line_for(db, news, stock, today))
 }
 
 // Returns none for news that has gone stale.
-fn line_for(db: State, member_id: Str, news: News, stock: [Pollen], today: Date) -> Line? {
+fn line_for(db: State, news: News, stock: [Pollen], today: Date) -> Line? {
   match news {
     :cross(id) => {
       cross = try db.crosses.get(id)
-      partner = account.name_of(db, cross.partner_of(try cross.side_of(member_id)))
-      Line { text: "There's news from {partner} about a cross.", section: "crosses", id }
+      (mother, father) = (kind_name(db, cross.mother.kind_id), kind_name(db, cross.father.kind_id))
+      Line {
+        text: "There's news about your cross of {mother} with {father}.",
+        section: "crosses",
+        id,
+      }
     }
     :new_pollen(plant_id) => {
       plant = try db.plants.get(plant_id)
       if not stock.any(pollen => matching.obstacle(pollen, plant, today) is none) { return none }
-      kind = try db.kinds.get(plant.kind_id)
-      Line { text: "There's pollen for your {kind.name}.", section: "plants", id: plant_id }
+      kind = kind_name(db, plant.kind_id)
+      Line { text: "There's pollen for your {kind}.", section: "plants", id: plant_id }
     }
   }
 }
+
+fn kind_name(db: State, id: Str) -> Text { kinds.orchid(db, id, "").kind }
 
 // Sends the letters until the server stops. account_mail logs what's wrong with the settings.
 pub fn send_letters() {

@@ -33,8 +33,10 @@ test "an offer and its messages reach the other person as one mail, even after a
     start([])
     wait(16m)
     expect (mail_count("ann", since), mail_count("bo", since), mail_count("cy", since)) == (0, 1, 0)
-    expect last_mail("bo", since).lines()[..2]
-      == ["There's news from ann about a cross.", "https://app.example/crosses/{id}"]
+    expect last_mail("bo", since).lines()[..2] == [
+      "There's news about your cross of Aerides odorata with Vanda dearei.",
+      "https://app.example/crosses/{id}",
+    ]
     expect not last_mail("bo", since).contains("9123")
 
     make_move(society.bo, id, :agree)
