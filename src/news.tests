@@ -1,6 +1,6 @@
 import calls { Edit }
 import test_tabs
-import server/scenarios { Checkpoint, checkpoint, kill, last_as_reply, start, wait }
+import server/scenarios { Checkpoint, checkpoint, kill, last_as_reply, set_peer, start, wait }
 import ../share/calendar { date }
 import ../share/shares { Percent }
 import ./account { UserName }
@@ -129,5 +129,19 @@ test "a mail is the same whatever members have typed" (
       "",
       "You can stop these emails at https://app.example/account",
     ]
+  })
+}
+
+test "a mail that's waiting for the relay isn't sent once its member has turned mail off" {
+  play(() => {
+    society = new_society()
+    set_peer("smtp", :down)
+    _ = society.offered_cross()
+    wait(1h)
+    society.bo.send(Server.news.set_wanted(false))
+    since = checkpoint()
+    set_peer("smtp", :ok)
+    wait(1h)
+    expect mail_count("bo", since) == 0
   })
 }
