@@ -145,3 +145,26 @@ test "a mail that's waiting for the relay isn't sent once its member has turned 
     expect mail_count("bo", since) == 0
   })
 }
+
+type Wish = mail | no_mail | disabled
+
+test "a mail goes out only if it's wanted when the relay is back" {
+  set_time_limit(2m)
+  (wish, delay) = (each(Wish.mail, Wish.no_mail, Wish.disabled), each(1m, 16m, 48h))
+  play(() => {
+    society = new_society()
+    set_peer("smtp", :down, optional: true)
+    _ = society.offered_cross()
+    wait(delay)
+    match wish {
+      :mail => {}
+      :no_mail => society.bo.send(Server.news.set_wanted(false))
+      :disabled => society.admin.send(Server.people.set_disabled(id_of(society.admin, "bo"), true))
+    }
+
+    since = checkpoint()
+    set_peer("smtp", :ok, optional: true)
+    wait(1h)
+    expect mail_count("bo", since) == if wish is :mail { 1 } else { 0 }
+  })
+}
