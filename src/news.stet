@@ -111,7 +111,9 @@ pub fn send_letters() {
 
 fn send(mailer: Mailer, site_url: Href, job: jobs.Job<Letter>) {
   member = database.members().get(job.value.member_id) else return
-  if member.disabled { return }
+
+  // A letter may have waited days for the relay, so this is asked again at each try.
+  if member.disabled or database.state().wants_no_mail.has(member.id) { return }
   address = smtp.Address.parse_international(member.name) else return
   letter = smtp.Mail {
     sender: smtp.Mailbox { name: "Pollen for My Orchid", address: mailer.sender },
