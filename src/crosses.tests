@@ -1,4 +1,5 @@
 // Two people take a cross through its stages, each on their own page.
+import calls { Edit }
 import test_tabs { BrowserTab, css }
 import server/scenarios { becomes_true, wait }
 import ../share/calendar { date }
@@ -195,6 +196,20 @@ test "a cross shows where to collect the pollen, and the other person's notes" {
     address = "/crosses/{ask(society.ann, society.post_plant(society.ann))}"
     expect society.ann.open_tab(address).texts(css(".facts dd"))[2..] == ["Bedok", "Scented"]
     expect society.bo.open_tab(address).texts(css(".facts dd"))[2..] == ["Bedok"]
+  })
+}
+
+test "an offer that came to nothing doesn't show pollen that's been taken off the list" {
+  play(() => {
+    society = new_society()
+    (id, bo) = (society.offered_cross(), copy society.bo)
+    make_move(bo, id, :drop)
+    lot = copy bo.send(Server.pollen.mine())[0]
+    bo.send(Server.pollen.set_withdrawn(lot.id, true))
+    edited = PollenDetails { ..lot.details, area: "Bedok", notes: "Kept for Cy" }
+    _ = bo.send(Server.pollen.update(lot.id, Edit.of(lot.details, edited)))
+    shown = society.ann.send(Server.crosses.one(id))
+    expect (shown.area, shown.partners_notes) == ("", "")
   })
 }
 
