@@ -42,6 +42,7 @@ pub data ShownCross {
 // Gives the newest first.
 export query mine(user: User, db: State, now: Now) -> List<ShownCross> {
   claim succeeds and every it in result { is_true_to_saved(db, user, it) }
+  claim succeeds and every it in result { shows_only_what_it_may(db, it) }
   claim succeeds and every id: Text {
     if access.is_in_cross(db, user, id) {
       any it in result { it.terms.id == id }
@@ -54,6 +55,7 @@ export query mine(user: User, db: State, now: Now) -> List<ShownCross> {
 export query one(user: User, db: State, now: Now, id: Text) -> ShownCross {
   claim succeeds == access.is_in_cross(db, user, id)
   claim if succeeds { result.terms.id == id and is_true_to_saved(db, user, result) }
+  claim if succeeds { shows_only_what_it_may(db, result) }
 
   shown(db, user, id, calendar.day_of(now))
 }
@@ -73,6 +75,21 @@ spec fn is_true_to_saved(db: State, user: User, sent: ShownCross) -> Bool {
         and it.has_odd_one == (count * cross.donor_percent % 100 != 0)
       else => sent.division is none
     }
+}
+
+// Anyone can make an offer, so it takes an agreement to go on reading a listing that's off the
+// list.
+spec fn shows_only_what_it_may(db: State, sent: ShownCross) -> Bool {
+  plant = db.plants.row(sent.plant_id) else return false
+  pollen = db.pollen.row(sent.pollen_id) else return false
+  has_agreement = sent.terms.stage is not :offered(_) | :dropped | :called_off
+  match sent.side {
+    :grower if pollen.is_withdrawn and not has_agreement =>
+      sent.partners_notes == "" and sent.area == ""
+    :grower => sent.partners_notes == pollen.details.notes and sent.area == pollen.details.area
+    :donor if plant.is_withdrawn and not has_agreement => sent.partners_notes == ""
+    :donor => sent.partners_notes == plant.details.notes
+  }
 }
 
 fn shown(db: State, user: User, id: Str, today: Date) -> ShownCross {
