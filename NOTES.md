@@ -33,6 +33,7 @@ The *donor* is the member whose pollen it is. The *grower* is the member who has
 ### Who may see and do what
 - A visitor sees only the welcome page, where they can sign in or join.
 - A member sees the list of kinds, the pollen and plants that are listed, and their owners' names. They never see anyone's email address.
+- Once my listing is off the list, its notes and area are only shown to someone who has agreed on a cross with it that hasn't been called off. Its dates stay on every cross.
 - Only I can list or edit my pollen and my plants. Disabling me takes them off the list.
 - Only the two people in a cross can see it, act on it, or read and write its messages. The secretary and admins can't.
 - A cross's history is never rewritten.

@@ -96,6 +96,9 @@ fn shown(db: State, user: User, id: Str, today: Date) -> ShownCross {
   (cross, side) = access.cross(db, user, id)
   (mother, father, obstacle) = (cross.mother, cross.father, obstacle_to(db, cross, today))
   (plant, pollen) = (db.plant_of(cross), db.pollen_of(cross))
+  partners_listing_is_off = if side is :grower { pollen.is_withdrawn } else { plant.is_withdrawn }
+  may_read = cross.portions() > 0 or not partners_listing_is_off
+  partners_notes = if side is :grower { pollen.details.notes } else { plant.details.notes }
   ShownCross {
     terms: terms_of(db, id, cross),
     side,
@@ -104,8 +107,8 @@ fn shown(db: State, user: User, id: Str, today: Date) -> ShownCross {
     pollen_id: father.listing_id,
     mother: kinds.orchid(db, mother.kind_id, mother.label),
     father: kinds.orchid(db, father.kind_id, father.label),
-    area: pollen.details.area,
-    partners_notes: if side is :grower { pollen.details.notes } else { plant.details.notes },
+    area: if may_read or side is :donor { pollen.details.area } else { "" },
+    partners_notes: if may_read { partners_notes } else { "" },
     pollinated_on: cross.pollinated_on,
     division: cross.division(),
     warning: obstacle.map(it => Text(it.message)),
