@@ -45,6 +45,15 @@ test "a kind can't be listed twice, however it's capitalized" with test_tabs {
   })
 }
 
+test "a kind can't be listed twice by a slip of the space bar" {
+  play(() => {
+    (secretary, _) = invited("sec", :secretary)
+    secretary.send(Server.kinds.add_favorites())
+    expect secretary.send(Server.kinds.add(KindDetails { name: "Vanda  dearei" })) fails e
+      and e.message == "That kind is already on the list."
+  })
+}
+
 test "a member can't change the list, and a visitor can't read it" {
   play(() => {
     details = KindDetails { name: "Vanda dearei" }
