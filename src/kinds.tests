@@ -1,6 +1,6 @@
 import test_tabs { css }
 import server/scenarios { anonymous }
-import ./account { joined }
+import ./account { joined, signed_in }
 import ./main { play }
 import ./people { invited }
 
@@ -51,6 +51,24 @@ test "a kind can't be listed twice by a slip of the space bar" {
     secretary.send(Server.kinds.add_favorites())
     expect secretary.send(Server.kinds.add(KindDetails { name: "Vanda  dearei" })) fails e
       and e.message == "That kind is already on the list."
+  })
+}
+
+test "names that read alike are one kind, however they come onto the list" {
+  set_time_limit(2m)
+  gap = each("  ", "\t", "\n", "\u{a0}", "\u{3000}", " \u{200b}", "\u{200e} ", "\u{ad} ")
+  name = KindName.of("{each("Vanda", "ＶＡＮＤＡ")}{gap}dearei") else panic("not a name")
+  play(() => {
+    admin = signed_in("admin")
+    _ = admin.send(Server.kinds.add(KindDetails { name }))
+    admin.send(Server.kinds.add_favorites())
+    expect admin.send(Server.kinds.list()).size == 20
+
+    // Without its space, it's another name.
+    (other, plain) = (KindDetails { name: "Vandadearei" }, KindDetails { name: "Vanda dearei" })
+    id = admin.send(Server.kinds.add(other))
+    expect admin.send(Server.kinds.add(plain)) fails e and e.field == "name"
+    expect admin.send(Server.kinds.update(id, Edit.of(other, plain))) fails e and e.field == "name"
   })
 }
 
