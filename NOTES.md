@@ -53,5 +53,5 @@ The *donor* is the member whose pollen it is. The *grower* is the member who has
 - A cross keeps the names that its two plants had at the first offer.
 - A use-by date or a flower's last day can't be set to a day that has passed.
 - Pollen that expires on the same day is suggested in the order that it was listed.
-- Two kinds can't have the same name, whatever its capitals. A retired kind can't be chosen, but listings that have it still match.
+- Two kinds can't have the same name, whatever its capitals or spacing. A retired kind can't be chosen, but listings that have it still match.
 - A member's news is gathered for 15 minutes and sent as one email, which has links and the kinds' names, but nothing that a member has typed. They can turn that off.

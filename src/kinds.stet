@@ -60,19 +60,31 @@ export mutation set_retired(staff: Staff, edit db: State, id: Text, is_retired: 
 // Gives a new society's secretary something to start from. A kind that's there already is skipped.
 export mutation add_favorites(_staff: Staff, edit db: State, edit tx: Tx) {
   for (name, color) in favorites {
-    if id_named(db, name) is none { db.kinds.insert(tx.new_id(), state.Kind { name, color }) }
+    if ids_named(db, name).is_empty() { db.kinds.insert(tx.new_id(), state.Kind { name, color }) }
   }
-}
-
-fn id_named(db: State, name: Str) -> Text? {
-  (id, _) = try db.kinds.find(it => it.name, unicode.name_key(name))
-  id
 }
 
 fn check_name_is_free(db: State, name: Str, own_id: Str) {
-  if id_named(db, name) is some(id) and id != own_id {
+  if ids_named(db, name).any(id => id != own_id) {
     fail calls.invalid("That kind is already on the list.", field: "name")
   }
+}
+
+// Two kinds that look alike would keep pollen from the growers who want it. The index by name only
+// sees past capitals, and a stricter one might not open an older list.
+fn ids_named(db: State, name: Str) -> List<Text> {
+  wanted = as_read(name)
+  db.kinds.all().to_list().filter(it => as_read(it.1.name) == wanted).map(it => it.0)
+}
+
+// Leaves out what a reader wouldn't notice: capitals, spacing, width and invisible marks.
+fn as_read(name: Str) -> Text {
+  var visible = ""
+  for char in unicode.nfkc(name).chars {
+    if not unicode.is_default_ignorable(char) { visible.push_char(char) }
+  }
+
+  unicode.name_key(unicode.words(visible).join(" "))
 }
 
 // These all grow well in Singapore's lowland heat.
