@@ -42,7 +42,7 @@ Those are about changes. Of the rows that another release saved, a start only ch
 - Disabling a member takes all their listings off the list. Apart from the admin in the settings, it takes an admin to make anyone more than a member.
 
 **For what's private:**
-- A cross's shares, stage, count and messages make no difference to the reply or the refusal that a query gives anyone else, even an admin. Everyone can see how many portions are left, though, and so can tell that one was promised. This covers the queries that src/privacy.stet names, which today is each one that's given the saved data, and leaves out the staff's list of people. It doesn't cover mutations, mail or timing.
+- A cross's shares, stage, count and messages make no difference to the reply or the refusal that a query gives anyone else, even an admin. Everyone can see how many portions are left, though, and so can tell that one was promised. This covers the queries that src/privacy.stet names, and a script checks that it names each one that reads the saved data, apart from the staff's list of people. It doesn't cover mutations, mail or timing.
 - A cross only shows the notes or the area of the other person's unlisted listing if it was agreed and hasn't been called off.
 - One function reads saved messages, and it refuses anyone but the two people in the cross.
 
