@@ -38,6 +38,7 @@ Those are about changes. Of the rows that another release saved, a start only ch
 
 **For what a member asks for:**
 - An offer is only made or accepted while the pollen suits the plant. A move is only saved if its sender saw the shares and the stage as they are, and it saves the shares, the day or the count that they entered.
+- A first offer saves the kinds and the names that its two listings have.
 - From an up-to-date screen, a fair first offer isn't refused while the day's allowance lasts. Even once that's spent, nor is ending an offer, calling off, or each next step: accepting, the hand-over, the pollination, the count and confirming it.
 - Disabling a member takes all their listings off the list. Apart from the admin in the settings, it takes an admin to make anyone more than a member.
 

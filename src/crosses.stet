@@ -11,7 +11,8 @@ import ./stages { Action, Cross, Side, Stage }
 import ./state { State }
 
 // All that a move depends on. The page sends it back with the move, which is refused if any of it
-// has changed, so nobody agrees to shares or dates that they haven't seen.
+// has changed, so nobody accepts shares or dates that they haven't seen. An offer stands if the
+// dates are edited after it's made.
 pub data Terms {
   key id: Text,
   stage: Stage,

@@ -28,6 +28,9 @@ claim never uses access.history except [history.list]
 // Each of these two claims that it takes an admin to make someone more than a member.
 claim never uses members.set_role except [people.set_role, people.Invitation.save]
 
+// That one claims that it takes all of the member's listings off the list.
+claim never uses members.disable except [people.set_disabled]
+
 fn main() {
   system.private_file_modes()  // so that this machine's other users can't read what it saves
   host = settings.host("HOST") else "127.0.0.1"

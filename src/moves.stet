@@ -33,6 +33,10 @@ export mutation propose(
       and can_go_ahead(old db, it, old tx.now)
   }
 
+  claim if succeeds {
+    db.crosses.row(result) is some(it) and names_its_parents(old db, it)
+  }
+
   claim if may_propose(old db, user.id, seen.value, old tx.now) { succeeds }
 
   Pairing { plant_id, pollen_id, .. } = seen.value
@@ -68,6 +72,13 @@ spec fn may_propose(db: State, user_id: Str, seen: Pairing, now: Moment) -> Bool
     and seen == Pairing(seen.plant_id, plant, seen.pollen_id, pollen)
     and db.cross_under_way(seen.plant_id, seen.pollen_id) is none
     and db.entries_sent(user_id, calendar.day_of(now)) < rules.entries_per_day
+}
+
+spec fn names_its_parents(db: State, cross: Cross) -> Bool {
+  db.plants.row(cross.mother.listing_id) is some(plant)
+    and db.pollen.row(cross.father.listing_id) is some(pollen)
+    and (cross.mother.kind_id, cross.mother.label) == (plant.kind_id, plant.details.label)
+    and (cross.father.kind_id, cross.father.label) == (pollen.kind_id, pollen.details.label)
 }
 
 fn mother(listing_id: Str, plant: Plant) -> Parent {

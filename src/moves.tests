@@ -210,7 +210,9 @@ test "each move that the page doesn't offer is refused, and so is an outsider's"
       }
 
       for other in [copy society.cy, copy society.admin] {
-        expect other.send(move_call(mover, id, step)) fails e and e.kind is :not_found
+        for move in moves {
+          expect other.send(move_call(mover, id, move)) fails e and e.kind is :not_found
+        }
       }
 
       make_move(mover, id, step)
