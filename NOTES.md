@@ -2,11 +2,26 @@
 
 ## Open questions
 The brief is silent on these. Each says what the app does today.
+
+### To settle before a release
+Each of these lets one person wrong another, and breaks no rule below.
+- **Should an offer lapse if the other person edits their dates?** It stands. A grower can move the flowering from January to July, and then accept what the donor offered for January. The alternative is to have the offer made again.
+- **Should a hand-over need both people?** Either can record it alone, even just after accepting, and then the portion is used for good and neither can call off. And until it's recorded, a grower who has the pollen can call off and owe no seedlings. The alternative is that the other person confirms each.
+- **Can the donor dispute a count?** Only by not confirming it. Until then the grower can lower it, or record that none came. Every count stays in the history.
+- **May two members have the same name?** Yes, even "Admin", and a name is all that a member sees of a partner. So someone can pose as a known grower. The alternative is unique names, or names that staff approve.
+- **May a member stop someone from writing to them?** No. Messages go on after a cross has ended, and only staff can stop them, by disabling the sender.
+- **May the secretary rename a kind that's in use?** Yes, to anything, and the new name shows on agreed and finished crosses too. The alternative is that a cross keeps the name that its kinds had.
+- **Are the allowances below right?** They were chosen to be far above what a grower needs. They're for each account, and anyone can open several, so staff would have to disable each. What a flooder has sent stays on the other person's screens.
+
+### Others
 - **When is a portion promised?** When both people have agreed on the shares. Asking holds nothing, so several people may ask for the last portion, and the first agreement gets it.
 - **Is pollen good on its use-by date?** Yes, through the end of that day in Singapore.
 - **What is an odd seedling when the shares aren't half and half?** The donor's share is rounded down to a whole seedling, and the grower of the mother plant gets the rest. Shares are whole percentages, so a third is 33%.
 - **Can an agreed cross be called off?** Yes, by either of the two, until the pollen is recorded as handed over. The portion is then free again, and the shares stay on record as they were.
 - **What if the dates change after both have agreed?** The agreement stands, and both are warned if the pollen will no longer last.
+- **Which dates does a finished cross show?** Its listings' dates as they are now. If a grower reuses a listing next year, last year's cross shows the new flowering. The alternative is to keep the dates that it ended with.
+- **What becomes of an agreed cross when one of the two is disabled?** It stays as it is, and the other isn't told. They can still call it off before the hand-over.
+- **May others tell that a portion was promised?** Yes, from the number that's left, and if only one plant wants that kind they can guess to whom.
 - **Who may join?** Anyone who confirms their email address. A society that wants only its own members can switch to invitations in share/joining.stet.
 
 ## Rules that must always hold

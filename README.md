@@ -49,15 +49,18 @@ Those are about changes. Of the rows that another release saved, a start only ch
 
 ## What's checked on every call
 - A donor can't list fewer portions than they've promised, and a flower can't finish before it opens.
-- A plant and a lot of pollen have one cross under way at a time, and two kinds can't have the same name.
+- A plant and a lot of pollen have one cross under way at a time, and two kinds can't have the same name, whatever its capitals.
 
 ## What's only tested
 - Everything on the page, including its figures, its lists, the timeline, and which share it calls yours.
 - That no suggestion comes twice, that a tie stays in the order that it was listed, and just which other moves are allowed at each stage. src/model.tests compares those with a plain model, on generated steps.
-- What the pollen bank, the plants in flower and a member's own listings have in them, and who is shown as a message's author.
+- That a listing is saved as it was entered, and what the pollen bank, the plants in flower and a member's own listings have in them.
+- That each move and message is put in its cross's history, and who is shown as its author.
+- That mail has nothing in it that a member typed, and isn't sent once they've turned it off.
+- That kinds whose names only differ in spacing or invisible marks count as one, and that withdrawn listings cost other members no time or memory.
 - That no mutation, including the password reset, tells an outsider of an offer, its shares, a message or a count, and that members can't learn each other's email addresses. src/secrets.tests plays each scene with two different secrets.
 - That a visitor is refused, the rest of accounts and roles, mail, several people acting at once, lost replies, crashes and restarts.
-- The built server's suggestions with 2,000 lots of pollen and 200 plants. Also that a member who has listed all that they can may still be disabled. Lists are sent whole, which suits one society.
+- The built server's suggestions with 2,000 lots of pollen and 200 plants. A member who has listed all that they may can still be disabled. Lists are sent whole, which suits one society.
 
 ## Finding your way
 - src/state.stet has the tables and names each rule, src/rules.stet spells those out, and src/access.stet says who may see what. When you add a query, add it to the proof in src/privacy.stet.

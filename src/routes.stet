@@ -16,7 +16,7 @@ import ./society
 import ./state { database }
 import ./suggestions
 
-// To keep one user from filling the server, add `calls_per_tenant` (`stet doc OVERLOAD`).
+// allowance.stet limits what one member can save. To limit their calls too, add `calls_per_tenant`.
 pub fn config() -> http.Config {
   http.Config {
     logged_params: ["id"],  // The log shows each mutation's id, so it mustn't be a secret.
