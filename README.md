@@ -26,7 +26,7 @@ These take the word of Stet's libraries that the store saves and finds rows corr
 - Only the grower records the pollination, the count, or that no seedlings came. Only the donor confirms the count, which is then final.
 - Only its two people change a cross or add to its history. Neither is ever erased, and its people and parents never change.
 - Only its owner edits a listing, though the secretary or an admin can take one off the list. Only they change the kinds, or someone else's name.
-- Nobody adds more listings, offers or messages than the allowances in NOTES.md.
+- Nobody adds more listings, crosses or lines of history than the allowances in NOTES.md. A step that moves a cross forward may add one line free.
 
 Those are about changes. Of the rows that another release saved, a start only checks that the portions add up.
 
@@ -57,7 +57,7 @@ Those are about changes. Of the rows that another release saved, a start only ch
 - That a listing is saved as it was entered, and what the pollen bank, the plants in flower and a member's own listings have in them.
 - That each move and message is put in its cross's history, and who is shown as its author.
 - That mail has nothing in it that a member typed, and isn't sent once they've turned it off.
-- That kinds whose names only differ in spacing or invisible marks count as one, and that withdrawn listings cost other members no time or memory.
+- That kinds whose names only differ in spacing or invisible marks count as one, and that withdrawn listings take no memory in other members' requests.
 - That no mutation, including the password reset, tells an outsider of an offer, its shares, a message or a count, and that members can't learn each other's email addresses. src/secrets.tests plays each scene with two different secrets.
 - That a visitor is refused, the rest of accounts and roles, mail, several people acting at once, lost replies, crashes and restarts.
 - The built server's suggestions with 2,000 lots of pollen and 200 plants. A member who has listed all that they may can still be disabled. Lists are sent whole, which suits one society.

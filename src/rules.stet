@@ -130,7 +130,7 @@ pub fn is_growers_record(before: Cross?, after: Cross?, user_id: Str) -> Bool {
 
 // ## Allowances
 // Anyone can join, other people are sent what they add, and it's never erased. These are far more
-// than a grower needs, and keep one account from making anyone's screens too large to open.
+// than a grower needs, and give staff time to disable an account that's swamping people's screens.
 
 // A member may have this many plants, and as many lots of pollen. Disabling them edits every one,
 // so those have to fit in one change.
