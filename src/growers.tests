@@ -1,13 +1,13 @@
 // The people and listings that scenes start from. Every scene begins on 1 March 2027, at about
 // 17:00 in Singapore.
 import calls { Edit, ExportCall, Seen }
-import server/scenarios { TestClient }
+import server/scenarios { TestClient, move_clock }
 import ../share/calendar { date }
 import ../share/shares { Percent }
 import ./account { joined, signed_in }
 import ./crosses
 import ./kinds { KindDetails }
-import ./listings { PlantDetails, PollenDetails, Portions }
+import ./listings { Notes, PlantDetails, PollenDetails, Portions }
 import ./moves
 import ./plants
 import ./pollen
@@ -38,6 +38,16 @@ pub fn new_society() -> Society {
   }
 }
 
+// Sets the clock back to 9 January. Also returns the ids of Ann's plant, which flowers from the
+// 20th to the 27th, and of Bo's only portion, which is good until 31 December.
+pub fn society_in_january() -> (Society, Text, Text) {
+  move_clock(24h * -51)
+  society = new_society()
+  plant_id = society.post_plant(society.ann, "2027-01-20", "2027-01-27")
+  pollen_id = society.list_pollen(society.bo, "2027-12-31")
+  (society, plant_id, pollen_id)
+}
+
 // Lists some Vanda pollen, and returns its id.
 pub fn Society.list_pollen(
   self,
@@ -59,17 +69,32 @@ pub fn Society.post_plant(
   grower.send(Server.plants.add(details, @aerides))
 }
 
-// Changes the day that one of Ann's plants is expected to open.
-pub fn Society.move_flowering(self, plant_id: Str, opens: Str) {
+// Changes the days that one of Ann's plants is expected to be in flower.
+pub fn Society.move_flowering(self, plant_id: Str, opens: Str, closes: Str = "2027-03-20") {
   details = @ann.send(Server.plants.one(plant_id)).details
-  moved = PlantDetails { ..details, opens: date(opens) }
+  moved = PlantDetails { ..details, opens: date(opens), closes: date(closes) }
   _ = @ann.send(Server.plants.update(plant_id, Edit.of(details, moved)))
 }
+
+// Edits one of Bo's lots.
+pub fn Society.move_use_by(self, pollen_id: Str, use_by: Str, notes: Notes = "") {
+  details = @bo.send(Server.pollen.one(pollen_id)).details
+  moved = PollenDetails { ..details, use_by: date(use_by), notes }
+  _ = @bo.send(Server.pollen.update(pollen_id, Edit.of(details, moved)))
+}
+
+pub fn portions_left(donor: TestClient) -> Int { donor.send(Server.pollen.mine())[0].portions_left }
 
 // The grower asks for the first pollen that's suggested for their plant. Returns the cross's id.
 pub fn ask(grower: TestClient, plant_id: Str, donor_percent: Percent = 50) -> Text {
   pairing = copy grower.send(Server.suggestions.for_plant(plant_id))[0].pairing
   grower.send(Server.moves.propose(Seen.of(pairing), donor_percent))
+}
+
+// The donor offers their pollen for the first plant that's suggested. Returns the cross's id.
+pub fn offer(donor: TestClient, pollen_id: Str, donor_percent: Percent) -> Text {
+  pairing = copy donor.send(Server.suggestions.for_pollen(pollen_id))[0].pairing
+  donor.send(Server.moves.propose(Seen.of(pairing), donor_percent))
 }
 
 // The call for a move, from a screen that's up to date now.

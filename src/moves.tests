@@ -4,7 +4,7 @@ import tasks
 import server/scenarios { Reply, TestClient, anonymous, kill, start, wait }
 import ../share/calendar { date }
 import ./account { joined }
-import ./growers { ask, make_move, move_call, new_society, stage_of }
+import ./growers { ask, make_move, move_call, new_society, portions_left, stage_of }
 import ./listings { PollenDetails }
 import ./main { play }
 import ./pollen
@@ -13,8 +13,6 @@ import ./stages { Stage }
 with scenarios
 
 const last_portion_gone = "The last portion of this pollen has been promised."
-
-fn portions_left(donor: TestClient) -> Int { donor.send(Server.pollen.mine())[0].portions_left }
 
 test "asking holds nothing, agreeing takes a portion, and calling off gives it back" {
   play(() => {
