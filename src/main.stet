@@ -19,6 +19,7 @@ import ./people
 import ./privacy
 import ./routes
 import ./state { database }
+import ./upgrade
 
 // Only access.history can look inside a saved message, and only history.list calls it. This doesn't
 // cover a copy of the text that's made as it's sent.
@@ -40,6 +41,7 @@ fn main() {
   with saved_state.Store = database.open(state.store_options) {
     // After a deploy, a returning visitor then downloads only what has changed in the scripts.
     earlier_pages.remember(edit page, database.upload_folder().path)
+    upgrade.fill_in_older_data()
     people.add_first_admin()
 
     // Up to four cores serve requests. They share what's provided above, and each has its own

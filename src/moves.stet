@@ -11,7 +11,7 @@ import ./history
 import ./listings { Plant, Pollen }
 import ./matching
 import ./rules
-import ./stages { Cross, Move, Parent }
+import ./stages { Cross, Dates, Move, Parent }
 import ./state { State }
 import ./suggestions { Pairing }
 
@@ -39,7 +39,7 @@ export mutation propose(
 
   claim if may_propose(old db, user.id, seen.value, old tx.now) { succeeds }
 
-  Pairing { plant_id, pollen_id, .. } = seen.value
+  Pairing { plant_id, pollen_id, opens, closes, use_by, .. } = seen.value
   today = calendar.day_of(tx.now)
   (plant, pollen, side) = access.parents(db, user, plant_id, pollen_id)
   check_suitable(pollen, plant, today)
@@ -56,6 +56,7 @@ export mutation propose(
     began_on: today,
     donor_percent,
     stage: :offered(side),
+    dates: Dates { opens, closes, use_by },
   })
 
   history.record(edit db, edit tx, user, id, :moved(:offer(donor_percent)))
@@ -132,7 +133,8 @@ export mutation make(user: User, edit db: State, edit tx: Tx, seen: Seen<Terms>,
   (id, today) = (seen.value.id, calendar.day_of(tx.now))
   (cross, side) = access.cross(db, user, id)
   seen.check_unchanged(crosses.terms_of(db, id, cross))
-  next = cross.after(side, move, today)
+  var next = cross.after(side, move, today)
+  if move is :offer(_) { next.dates = db.listed_dates(cross) }
   if stages.action_of(move).needs_suitable_pollen() {
     check_suitable(db.pollen_of(cross), db.plant_of(cross), today)
   }

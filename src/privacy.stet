@@ -14,7 +14,7 @@ import ./news
 import ./plants
 import ./pollen
 import ./society
-import ./stages { Stage }
+import ./stages { Dates, Stage }
 import ./state { Entry, State }
 import ./suggestions
 
@@ -25,6 +25,7 @@ pub data Secret {
   donor_percent: Percent,
   stage: Stage,
   pollinated_on: Date?,
+  dates: Dates?,
   entry_id: Text,
   entry: Private<Entry>?,
 }
@@ -37,6 +38,7 @@ fn with_secret(db: State, user: User, secret: Secret) -> State? {
   cross.donor_percent = secret.donor_percent
   cross.stage = secret.stage
   cross.pollinated_on = secret.pollinated_on
+  cross.dates = secret.dates
 
   var other = copy db
   other.crosses.put(secret.cross_id, cross)

@@ -2,7 +2,7 @@
 // row is none before it's added, and after it's removed.
 import time { Date }
 import ./listings { Plant, Pollen }
-import ./stages { Cross, Stage }
+import ./stages { Cross, Dates, Stage }
 import ./state { State }
 
 // ## Listings
@@ -126,6 +126,21 @@ pub fn is_growers_record(before: Cross?, after: Cross?, user_id: Str) -> Bool {
   if user_id == new.mother.owner_id { return true }
   new.pollinated_on == before?.pollinated_on
     and new.stage is not :pollinated | :failed | :counted(_)
+}
+
+// ## A cross's dates
+
+// This doesn't call `State.listed_dates`, or a slip there would change the rules with the code.
+fn dates_as_listed(db: State, cross: Cross) -> Dates? {
+  plant = try db.plants.get(cross.mother.listing_id)
+  pollen = try db.pollen.get(cross.father.listing_id)
+  Dates { opens: plant.details.opens, closes: plant.details.closes, use_by: pollen.details.use_by }
+}
+
+// Whether a cross that had no dates is given those of its listings, and is otherwise left alone.
+pub fn only_gains_its_dates(db: State, before: Cross?, after: Cross?) -> Bool {
+  was = before else return false
+  was.dates is none and after == Cross { ..was, dates: dates_as_listed(db, was) }
 }
 
 // ## Allowances

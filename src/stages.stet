@@ -37,6 +37,11 @@ pub fn Stage.is_under_way(self) -> Bool {
 // One of the two parents, as it was named when the first offer was made, and whose it is.
 pub data Parent { listing_id: Text, owner_id: Text, kind_id: Text, label: Text }
 
+// The flower's first and last days, and the pollen's use-by date.
+pub data Dates { opens: Date, closes: Date, use_by: Date }
+
+// `dates` are those that the latest offer was made for. Only a cross from an earlier release has
+// none, and upgrade.stet fills those in before any request is served.
 pub data Cross {
   mother: Parent,
   father: Parent,
@@ -44,6 +49,7 @@ pub data Cross {
   donor_percent: Percent,
   stage: Stage,
   pollinated_on: Date? = none,
+  dates: Dates? = none,
 }
 
 // Returns none for anyone but the two people in this cross.

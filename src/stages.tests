@@ -8,6 +8,11 @@ pub fn cross_at(stage: Stage) -> Cross {
     began_on: date("2027-03-01"),
     donor_percent: 30,
     stage,
+    dates: Dates {
+      opens: date("2027-03-10"),
+      closes: date("2027-03-20"),
+      use_by: date("2027-04-01"),
+    },
   }
 }
 

@@ -10,7 +10,7 @@ import ../share/calendar
 import ./listings { Plant, Pollen }
 import ./roles { Role }
 import ./rules
-import ./stages { Cross, Move }
+import ./stages { Cross, Dates, Move }
 
 // A form shows the message that follows each `where`.
 pub type UserName = Text
@@ -113,6 +113,11 @@ pub fn State.pollen_of(self, cross: Cross) -> Pollen {
   @pollen.get(cross.father.listing_id) else panic("pollen is never removed")
 }
 
+pub fn State.listed_dates(self, cross: Cross) -> Dates {
+  (plant, pollen) = (@plant_of(cross), @pollen_of(cross))
+  Dates { opens: plant.details.opens, closes: plant.details.closes, use_by: pollen.details.use_by }
+}
+
 pub fn State.cross_under_way(self, plant_id: Str, pollen_id: Str) -> Text? {
   claim every id: Text {
     (result == id)
@@ -186,7 +191,12 @@ pub State is saved_state.Stored {
     kept_plants = tx.keeps_rule("only its grower posts or edits a plant", own_plants)
     proved require kept_plants
 
-    own_crosses = crosses.all_changes(before.crosses, (_, was, is_now) => {
+    // An upgrade is made by nobody, and gives dates even to crosses that have ended.
+    is_upgrade = crosses.all_changes(before.crosses, (_, was, is_now) => {
+      rules.only_gains_its_dates(before, was, is_now)
+    })
+
+    own_crosses = is_upgrade or crosses.all_changes(before.crosses, (_, was, is_now) => {
       rules.may_change_cross(was, is_now, tx.user_id)
     })
 
@@ -200,7 +210,7 @@ pub State is saved_state.Stored {
     kept_parents = tx.keeps_rule("a cross is between its listings' owners", real_parents)
     proved require kept_parents
 
-    has_consent = crosses.all_changes(before.crosses, (_, was, is_now) => {
+    has_consent = is_upgrade or crosses.all_changes(before.crosses, (_, was, is_now) => {
       rules.has_consent(was, is_now, tx.user_id)
     })
 
@@ -228,15 +238,15 @@ pub State is saved_state.Stored {
     kept_in_time = tx.keeps_rule("nobody agrees on pollen that won't last", is_in_time)
     proved require kept_in_time
 
-    is_fair_count = crosses.all_changes(before.crosses, (_, was, is_now) => {
+    is_fair_count = is_upgrade or crosses.all_changes(before.crosses, (_, was, is_now) => {
       rules.is_fair_count(was, is_now, tx.user_id)
     })
 
     kept_count = tx.keeps_rule("the grower counts, and the donor makes it final", is_fair_count)
     proved require kept_count
 
-    stays_ended =
-      crosses.all_changes(before.crosses, (_, was, is_now) => { rules.stays_ended(was, is_now) })
+    stays_ended = is_upgrade
+      or crosses.all_changes(before.crosses, (_, was, is_now) => { rules.stays_ended(was, is_now) })
 
     kept_ended = tx.keeps_rule("a cross that has ended stays as it is", stays_ended)
     proved require kept_ended
@@ -248,7 +258,7 @@ pub State is saved_state.Stored {
     kept_order = tx.keeps_rule("a cross never goes back to an earlier stage", goes_forward)
     proved require kept_order
 
-    by_grower = crosses.all_changes(before.crosses, (_, was, is_now) => {
+    by_grower = is_upgrade or crosses.all_changes(before.crosses, (_, was, is_now) => {
       rules.is_growers_record(was, is_now, tx.user_id)
     })
 

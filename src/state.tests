@@ -198,6 +198,20 @@ test "only the grower records what comes of the pollen" {
   expect stops("bo", :counted(5), redated) == rule
 }
 
+test "an upgrade may give an older cross its listings' dates, and do nothing else to it" {
+  cross = cross_at(each(:offered(:grower), :dropped, :agreed, :counted(5), :settled(5)))
+  var before = sample_state()
+  force(edit before, Cross { ..cross, dates: none })
+  expect broken_rule(before, "", :member, db => force(edit db, cross)) is none
+
+  day = calendar.date("2027-07-20")
+  redated = Cross { ..cross, dates: Dates { opens: day, closes: day, use_by: day } }
+  wrong = each(redated, Cross { ..cross, donor_percent: 90 })
+  expect broken_rule(before, "", :member, db => force(edit db, wrong)) is not none
+  force(edit before, redated)
+  expect broken_rule(before, "", :member, db => force(edit db, cross)) is not none
+}
+
 const named_stages: List<(Text, Stage)> = [
   ("asked", :offered(:grower)),
   ("offered", :offered(:donor)),

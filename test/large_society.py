@@ -2,56 +2,12 @@
 """Runs the built server with far more listings than a society has, and checks its suggestions.
 Then one member lists all that they can, and is disabled."""
 import datetime
-import http.cookiejar
-import json
-import os
-import pathlib
-import re
-import subprocess
 import tempfile
 import time
-import urllib.error
-import urllib.request
-import uuid
+
+from built_server import is_saved, joined, running, signed_in
 
 LOTS, PLANTS = 2000, 200
-PASSWORD = "a-long-password"
-
-
-class Member:
-    def __init__(self):
-        cookies = urllib.request.HTTPCookieProcessor(http.cookiejar.CookieJar())
-        self.opener = urllib.request.build_opener(cookies, urllib.request.ProxyHandler({}))
-
-    def call(self, export, **arguments):
-        url = os.environ["URL"]
-        headers = {
-            "Content-Type": "application/json",
-            "Idempotency-Key": str(uuid.uuid4()),
-            "Origin": url,
-        }
-        request = urllib.request.Request(
-            f"{url}/_calls/{export}", json.dumps(arguments).encode(), headers
-        )
-        with self.opener.open(request, timeout=30) as reply:
-            return json.loads(reply.read() or "null")
-
-
-def wait_for(pattern, log, since=0):
-    for _ in range(300):
-        if found := re.search(pattern, log.read_text()[since:]):
-            return found
-        time.sleep(0.1)
-    raise SystemExit(f"The server never logged {pattern}:\n{log.read_text()}")
-
-
-def joined(name, log):
-    """With SMTP=log, the server logs the code that it would have mailed."""
-    member, since = Member(), len(log.read_text())
-    details = {"name": name, "email": f"{name}@example.com", "password": PASSWORD}
-    member.call("account/join", **details)
-    member.call("account/join", code=wait_for(r"mail: +(\w+-\w+-\w+)", log, since)[1], **details)
-    return member
 
 
 def in_days(count):
@@ -79,15 +35,6 @@ def check_suggestions(donor, grower):
     print(f"{len(suggested)} suggestions, and three queries in {time.monotonic() - began:.2f} s")
 
 
-def is_saved(member, export, **arguments):
-    try:
-        member.call(export, **arguments)
-    except urllib.error.HTTPError as refusal:
-        assert refusal.code == 400, refusal
-        return False
-    return True
-
-
 def check_flood(admin, flooder):
     kinds = [admin.call("kinds/add", details={"name": f"Hybrid {i}"}) for i in range(101)]
     longest = {"label": "🌸" * 60, "notes": "🌸" * 600}
@@ -105,19 +52,7 @@ def check_flood(admin, flooder):
     assert len(admin.call("society/pollen_bank")) == LOTS
 
 
-with tempfile.TemporaryDirectory() as folder:
-    log = pathlib.Path(folder, "log")
-    settings = {"ADMIN_EMAIL": "admin@example.com", "ADMIN_PASSWORD": PASSWORD, "SMTP": "log"}
-    with log.open("w") as output:
-        server = subprocess.Popen(
-            [os.environ["PROGRAM"]], cwd=folder, env=os.environ | settings, stdout=output, stderr=output
-        )
-    try:
-        wait_for("listening", log)
-        admin = Member()
-        admin.call("account/sign_in", email="admin@example.com", password=PASSWORD)
-        check_suggestions(donor=admin, grower=joined("ann", log))
-        check_flood(admin, flooder=joined("eve", log))
-    finally:
-        server.terminate()
-        server.wait()
+with tempfile.TemporaryDirectory() as folder, running(folder) as log:
+    admin = signed_in("admin")
+    check_suggestions(donor=admin, grower=joined("ann", log))
+    check_flood(admin, flooder=joined("eve", log))

@@ -1,0 +1,37 @@
+#!/usr/bin/env python3
+"""Starts the built server on older_data.zip, which the build of commit 2a52b11 saved.
+
+Ann has five plants, each with one cross and named after its stage: "offered", "declined", "handed
+over" and "shared" with Bo, and "agreed" with Cy. The donors offered 40% for January 2097, and Ann
+recorded the hand-overs herself. She then moved every flowering to February. Cy has been disabled,
+and Di has renamed herself "Bo"."""
+import pathlib
+import shutil
+import tempfile
+
+from built_server import running, signed_in
+
+
+def crosses_of(member):
+    return {it["mother"]["label"]: it | it["terms"] for it in member.call("crosses/mine")}
+
+
+def check_stages(ann):
+    assert {label: it["stage"] for label, it in crosses_of(ann).items()} == {
+        "offered": {"offered": "donor"},
+        "declined": "dropped",
+        "handed over": "handed_over",
+        "shared": {"settled": 7},
+        "agreed": "agreed",
+    }
+
+
+with tempfile.TemporaryDirectory() as folder:
+    shutil.unpack_archive(pathlib.Path(__file__).with_suffix(".zip"), folder)
+    with running(folder):
+        signed_in("ann").move_all_flowerings("2097-07-20", "2097-07-27")
+
+    # Only the first start is the upgrade.
+    with running(folder):
+        ann = signed_in("ann")
+        check_stages(ann)
