@@ -27,6 +27,7 @@ type Step =
   | list(Member, use_by: Day, portions: Few, is_wanted: Bool)
   | post(Member, opens: Day, closes: Day)
   | edit_lot(Pick, use_by: Day, portions: Few)
+  | edit_flower(Pick, opens: Day, closes: Day)
   | toggle_lot(Pick)
   | toggle_flower(Pick)
   | propose(Member, flower: Pick, lot: Pick, Percent)
@@ -39,7 +40,17 @@ type Steps = List<Step> where it.size <= 24
 
 data Lot { id: Text, donor: Member, use_by: Int, portions: Int, is_wanted: Bool, is_listed: Bool }
 data Flower { id: Text, grower: Member, opens: Int, closes: Int, is_listed: Bool }
-data Deal { id: Text, flower: Int, lot: Int, percent: Int, stage: Stage, began: Int }
+data Days { flowering: (Int, Int), use_by: Int }
+
+data Deal {
+  id: Text,
+  flower: Int,
+  lot: Int,
+  percent: Int,
+  stage: Stage,
+  began: Int,
+  offered_for: Days,
+}
 
 data Model {
   today: Int = 0,
@@ -67,12 +78,24 @@ fn Model.suits(self, lot: Int, flower: Int) -> Bool {
     and plant.closes >= @today
 }
 
+fn Model.days(self, flower: Int, lot: Int) -> Days {
+  Days { flowering: (@flowers[flower].opens, @flowers[flower].closes), use_by: @lots[lot].use_by }
+}
+
 // Returns the stage that the move leads to, or none if it has to be refused.
 fn Model.stage_after(self, deal: Deal, member: Member, move: Move) -> Stage? {
   is_grower = member == @flowers[deal.flower].grower
   if not is_grower and member != @lots[deal.lot].donor { return none }
   side: stages.Side = if is_grower { :grower } else { :donor }
+  (listed, offered) = (@days(deal.flower, deal.lot), deal.offered_for)
+  has_moved = if is_grower {
+    listed.flowering != offered.flowering
+  } else {
+    listed.use_by != offered.use_by
+  }
+
   match (deal.stage, move) {
+    (_, :agree) if has_moved => none
     (:offered(_), :offer(_)) if @suits(deal.lot, deal.flower) => :offered(side)
     (:offered(by), :agree) if by != side and @suits(deal.lot, deal.flower) => :agreed
     (:offered(_), :drop) => :dropped
@@ -112,6 +135,9 @@ fn Model.take_step(edit self, society: Society, step: Step) {
       @flowers.push(Flower { id, grower, opens, closes, is_listed: true })
     }
     :edit_lot(pick, use_by, portions) => @edit_lot(society, pick % @lots.size, use_by, portions)
+    :edit_flower(pick, first, last) => {
+      @edit_flower(society, pick % @flowers.size, min(first, last), max(first, last))
+    }
     :toggle_lot(pick) => {
       edit lot = @lots[pick % @lots.size]
       client(society, lot.donor).send(Server.pollen.set_withdrawn(lot.id, lot.is_listed))
@@ -153,6 +179,19 @@ fn Model.edit_lot(edit self, society: Society, at: Int, use_by: Day, portions: F
   }
 }
 
+fn Model.edit_flower(edit self, society: Society, at: Int, opens: Int, closes: Int) {
+  flower = copy @flowers[at]
+  grower = client(society, flower.grower)
+  details = grower.send(Server.plants.one(flower.id)).details
+  change = Edit.of(details, PlantDetails { ..details, opens: on(opens), closes: on(closes) })
+  if closes >= @today or closes == flower.closes {
+    _ = grower.send(Server.plants.update(flower.id, change))
+    @flowers[at] = Flower { ..flower, opens, closes }
+  } else {
+    expect grower.send(Server.plants.update(flower.id, change)) fails e and e.kind is :invalid
+  }
+}
+
 fn Model.propose(
   edit self,
   society: Society,
@@ -182,7 +221,8 @@ fn Model.propose(
       and @suits(lot, flower)
       and not is_under_way {
     stage = Stage.offered(if member == plant.grower { :grower } else { :donor })
-    @deals.push(Deal { id: sender.send(call), flower, lot, percent, stage, began: @today })
+    (id, offered_for) = (sender.send(call), @days(flower, lot))
+    @deals.push(Deal { id, flower, lot, percent, stage, began: @today, offered_for })
   } else {
     expect sender.send(call) fails e and e.kind is :invalid | :not_found
   }
@@ -194,7 +234,10 @@ fn Model.try_move(edit self, society: Society, member: Member, at: Int, move: Mo
   if @stage_after(deal, member, move) is some(stage) {
     client(society, member).send(call)
     @deals[at].stage = stage
-    if move is :offer(percent) { @deals[at].percent = percent }
+    if move is :offer(percent) {
+      @deals[at].percent = percent
+      @deals[at].offered_for = @days(deal.flower, deal.lot)
+    }
   } else {
     expect client(society, member).send(call) fails e and e.kind is :invalid | :not_found
   }

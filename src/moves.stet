@@ -23,13 +23,16 @@ export mutation propose(
   seen: Seen<Pairing>,
   donor_percent: Percent,
 ) -> Text {
-  // What's saved is an offer of the shares that were entered, for the listings that were shown.
+  // What's saved is an offer of the shares that were entered, for the listings and the dates that
+  // were shown.
   claim if succeeds {
     db.crosses.row(result) is some(it)
       and it.stage is :offered(_)
       and it.donor_percent == donor_percent
       and it.mother.listing_id == seen.value.plant_id
       and it.father.listing_id == seen.value.pollen_id
+      and it.dates
+        == Dates { opens: seen.value.opens, closes: seen.value.closes, use_by: seen.value.use_by }
       and can_go_ahead(old db, it, old tx.now)
   }
 
@@ -157,6 +160,7 @@ spec fn is_outcome(cross: Cross, seen: Terms, move: Move) -> Bool {
   percent = if move is :offer(entered) { entered } else { seen.donor_percent }
   cross.donor_percent == percent and match move {
     :offer(_) => cross.stage is :offered(_)
+      and cross.dates == Dates { opens: seen.opens, closes: seen.closes, use_by: seen.use_by }
     :agree => cross.stage is :agreed
     :drop => cross.stage is :dropped
     :call_off => cross.stage is :called_off

@@ -137,6 +137,24 @@ fn dates_as_listed(db: State, cross: Cross) -> Dates? {
   Dates { opens: plant.details.opens, closes: plant.details.closes, use_by: pollen.details.use_by }
 }
 
+pub fn is_offered_for_listed_dates(db: State, after: Cross?) -> Bool {
+  new = after else return true
+  new.stage is not :offered(_) or new.dates == dates_as_listed(db, new)
+}
+
+// Whoever made the offer knows of their own edits, so only the accepting person's dates count.
+pub fn is_agreed_for_offered_dates(db: State, before: Cross?, after: Cross?, user_id: Str) -> Bool {
+  new = after else return true
+  if not needs_agreement(before, new) { return true }
+  offered = before?.dates else return false
+  listed = dates_as_listed(db, new) else return false
+  if user_id == new.mother.owner_id {
+    listed.opens == offered.opens and listed.closes == offered.closes
+  } else {
+    listed.use_by == offered.use_by
+  }
+}
+
 // Whether a cross that had no dates is given those of its listings, and is otherwise left alone.
 pub fn only_gains_its_dates(db: State, before: Cross?, after: Cross?) -> Bool {
   was = before else return false

@@ -265,6 +265,14 @@ pub State is saved_state.Stored {
     kept_record = tx.keeps_rule("only the grower records what comes of the pollen", by_grower)
     proved require kept_record
 
+    has_seen_dates = crosses.all_changes(before.crosses, (_, was, is_now) => {
+      rules.is_offered_for_listed_dates(before, is_now)
+        and rules.is_agreed_for_offered_dates(after, was, is_now, tx.user_id)
+    })
+
+    kept_offer = tx.keeps_rule("an offer is for the dates that its maker saw", has_seen_dates)
+    proved require kept_offer
+
     is_only_added_to = history.all_changes(before.history, (key, was, is_now) => {
       was is none and is_now?.owner == key.0 and crosses.get(key.0)?.side_of(tx.user_id) is not none
     })

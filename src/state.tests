@@ -1,7 +1,7 @@
 // These tests break each rule on purpose. The mutations never do, so nothing else would notice if
 // a rule were weakened or removed.
 import ./matching { anns_plant, bos_pollen }
-import ./stages { Stage, cross_at }
+import ./stages { Side, Stage, cross_at }
 
 fn sample_state() -> State {
   var sample = State {}
@@ -196,6 +196,26 @@ test "only the grower records what comes of the pollen" {
   expect stops("bo", :handed_over, cross_at(each(:pollinated, :failed))) == rule
   redated = Cross { ..cross_at(:settled(5)), pollinated_on: calendar.date("2027-03-01") }
   expect stops("bo", :counted(5), redated) == rule
+}
+
+test "an offer is for the dates that its maker saw" {
+  (rule, day) = ("an offer is for the dates that its maker saw", calendar.date("2027-03-15"))
+  (maker, other) = each((Side.grower, "bo"), (Side.donor, "ann"))
+  var before = state_at(:offered(maker)), plant = anns_plant(), pollen = bos_pollen()
+  (field, editor) = each(("opens", "ann"), ("closes", "ann"), ("use_by", "bo"))
+  match field {
+    "opens" => plant.details.opens = day
+    "closes" => plant.details.closes = day
+    else => pollen.details.use_by = day
+  }
+
+  before.plants.put("plant", plant)
+  before.pollen.put("pollen", pollen)
+  expect broken_rule(before, other, :member, db => force(edit db, cross_at(:agreed)))
+    == if editor == other { some(rule) } else { none }
+
+  for_old_dates = cross_at(:offered(if maker is :grower { :donor } else { :grower }))
+  expect broken_rule(before, other, :member, db => force(edit db, for_old_dates)) == rule
 }
 
 test "an upgrade may give an older cross its listings' dates, and do nothing else to it" {
