@@ -5,7 +5,6 @@ The brief is silent on these. Each says what the app does today.
 
 ### To settle before a release
 Each of these lets one person wrong another, and breaks no rule below.
-- **Should an offer lapse if the other person edits their dates?** It stands. A grower can move the flowering from January to July, and then accept what the donor offered for January. The alternative is to have the offer made again.
 - **Should a hand-over need both people?** Either can record it alone, even just after accepting, and then the portion is used for good and neither can call off. And until it's recorded, a grower who has the pollen can call off and owe no seedlings. The alternative is that the other person confirms each.
 - **Can the donor dispute a count?** Only by not confirming it. Until then the grower can lower it, or record that none came. Every count stays in the history.
 - **May two members have the same name?** Yes, even "Admin", and a name is all that a member sees of a partner. So someone can pose as a known grower. The alternative is unique names, or names that staff approve.
@@ -39,6 +38,7 @@ The *donor* is the member whose pollen it is. The *grower* is the member who has
 
 ### Shares
 - Nothing is agreed until one of the two has offered shares and the other has accepted those very shares.
+- Nobody can accept my offer for dates of theirs that I didn't see when I made it.
 - Shares never change after both have agreed.
 - The two people and the two parents of a cross never change, and no cross is ever erased.
 - Every seedling that's counted goes to one of the two, and any odd one goes to the grower.
@@ -61,6 +61,8 @@ The *donor* is the member whose pollen it is. The *grower* is the member who has
 
 ## Other rules
 - Either the grower or the donor can make the first offer. Until they agree, either can offer other shares or end it.
+- An offer can't be accepted while the accepting person's own dates (the flower's first or last day, or the use-by date) differ from those that it was made for. Both see why, and either can offer again, at the same shares too. Putting the dates back restores the offer. The maker's own edits don't have this effect.
+- An offer or a cross from a release that didn't save its dates takes those that its listings have at the upgrade.
 - A plant and a lot of pollen have one cross under way at a time. A plant can have crosses with several donors.
 - Either person can record the hand-over. The grower then records the pollination, on a day from the first offer to today.
 - The grower can correct the count, or record that no seedlings came, until the donor confirms. Seedlings that come up late are still shared as agreed.

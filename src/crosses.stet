@@ -7,12 +7,11 @@ import ./access
 import ./account
 import ./kinds { Orchid }
 import ./matching { Obstacle }
-import ./stages { Action, Cross, Side, Stage }
+import ./stages { Action, Cross, Dates, Side, Stage }
 import ./state { State }
 
 // All that a move depends on. The page sends it back with the move, which is refused if any of it
-// has changed, so nobody accepts shares or dates that they haven't seen. An offer stands if the
-// dates are edited after it's made.
+// has changed, so nobody accepts shares or dates that they haven't seen.
 pub data Terms {
   key id: Text,
   stage: Stage,
@@ -23,7 +22,8 @@ pub data Terms {
 }
 
 // `side` is the member's own, `partner` is the other person's name, and `actions` are what the
-// member can do now.
+// member can do now. If changed dates stop an offer from being accepted, `offered_for` has the ones
+// that it was made for.
 pub data ShownCross {
   terms: Terms,
   side: Side,
@@ -37,6 +37,7 @@ pub data ShownCross {
   pollinated_on: Date?,
   division: Division?,
   warning: Text?,
+  offered_for: Dates?,
   actions: List<Action>,
 }
 
@@ -100,6 +101,7 @@ fn shown(db: State, user: User, id: Str, today: Date) -> ShownCross {
   partners_listing_is_off = if side is :grower { pollen.is_withdrawn } else { plant.is_withdrawn }
   may_read = cross.portions() > 0 or not partners_listing_is_off
   partners_notes = if side is :grower { pollen.details.notes } else { plant.details.notes }
+  is_outdated = cross.is_outdated_offer(db.listed_dates(cross))
   ShownCross {
     terms: terms_of(db, id, cross),
     side,
@@ -113,9 +115,11 @@ fn shown(db: State, user: User, id: Str, today: Date) -> ShownCross {
     pollinated_on: cross.pollinated_on,
     division: cross.division(),
     warning: obstacle.map(it => Text(it.message)),
+    offered_for: if is_outdated { cross.dates } else { none },
     actions: Action.all.filter(action => {
       stages.refusal(action, side, cross.stage) is none
         and (obstacle is none or not action.needs_suitable_pollen())
+        and not (is_outdated and action is :agree)
     }),
   }
 }

@@ -12,7 +12,7 @@ import ./stages { Move }
 
 with scenarios, test_tabs
 
-fn shows_headline(tab: BrowserTab, text: Str) -> Bool {
+pub fn shows_headline(tab: BrowserTab, text: Str) -> Bool {
   becomes_true(20s, () => tab.texts(css(".next-step > hgroup h2")) == [Text(text)])
 }
 

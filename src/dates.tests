@@ -1,9 +1,25 @@
 // What becomes of a cross when its listings' dates are edited.
-import server/scenarios
-import ./growers { make_move, offer, portions_left, society_in_january }
+import calls { Edit }
+import tasks
+import test_tabs { BrowserTab, css }
+import server/scenarios { wait }
+import ../share/calendar { date }
+import ./crosses { shows_headline }
+import ./growers {
+  Society, ask, make_move, move_call, offer, portions_left, society_in_january, stage_of,
+}
+import ./listings { PlantDetails }
+import ./plants
 import ./main { play }
 
-with scenarios
+with scenarios, test_tabs
+
+// Opens the cross for Ann, and for Bo.
+fn Society.tabs_on(self, id: Str) -> List<BrowserTab> {
+  [@ann.open_tab("/crosses/{id}"), @bo.open_tab("/crosses/{id}")]
+}
+
+fn dates_on(tab: BrowserTab) -> List<Text> { tab.texts(css(".facts dd"))[..2] }
 
 test "an offer for January can't be accepted for July, until it's made again" {
   play(() => {
@@ -12,8 +28,81 @@ test "an offer for January can't be accepted for July, until it's made again" {
     society.move_flowering(plant, "2027-07-20", "2027-07-27")
     expect make_move(society.ann, id, :agree) fails e and e.message.contains("dates have changed")
     expect portions_left(society.bo) == 1
-    make_move(society.bo, id, :offer(40))
+    tabs = society.tabs_on(id)
+    for tab in tabs {
+      expect shows_headline(tab, "The dates have changed") and not tab.is_visible("Accept")
+      expect tab.texts(css(".alert")) == [
+        "This offer was for a flowering of 20 to 27 Jan 2027. That has changed, so it can't be accepted.",
+      ]
+      expect dates_on(tab) == ["20 to 27 Jul 2027", "31 Dec 2027"]
+    }
+
+    expect tabs.map(tab => tab.texts(css(".moves button")).join(", "))
+      == ["Offer again, Decline", "Offer again, Withdraw"]
+    tabs[1].click("Offer again")
+    tabs[1].click("Send offer")
+    expect society.ann.send(Server.crosses.one(id)).terms.donor_percent == 40
     make_move(society.ann, id, :agree)
     expect portions_left(society.bo) == 0
+  })
+}
+
+test "an offer stands once the dates are put back, whatever else is edited" {
+  play(() => {
+    (society, plant, lot) = society_in_january()
+    id = ask(society.ann, plant, 40)
+    society.move_use_by(lot, "2027-11-30")
+    expect make_move(society.bo, id, :agree) fails e and e.message.contains("dates have changed")
+    expect society.ann.open_tab("/crosses/{id}").texts(css(".alert")) == [
+      "This offer was for a use-by date of 31 Dec 2027. That has changed, so it can't be accepted.",
+    ]
+
+    society.move_use_by(lot, "2027-12-31", notes: "Scented")
+    society.move_flowering(plant, "2027-01-20", "2027-01-28")
+    bo = society.bo.open_tab("/crosses/{id}")
+    expect dates_on(bo) == ["20 to 28 Jan 2027", "31 Dec 2027"] and bo.count(css(".alert")) == 0
+    bo.click("Accept")
+    bo.click("Agree")
+    terms = society.ann.send(Server.crosses.one(id)).terms
+    expect (terms.stage, terms.donor_percent) is (:agreed, 40)
+  })
+}
+
+test "dates that change while someone is choosing shares aren't offered for unseen" {
+  play(() => {
+    (society, plant, lot) = society_in_january()
+    (address, button) = if each(true, false) {
+      ("/pollen/{lot}", "Offer pollen")
+    } else {
+      ("/crosses/{offer(society.bo, lot, 40)}", "Offer other shares")
+    }
+
+    bo = society.bo.open_tab(address)
+    bo.click(button)
+    society.move_flowering(plant, "2027-07-20", "2027-07-27")
+    wait(each(0s, 20s))
+    bo.click("Send offer")
+    expect bo.has_text(css("body"), "has changed since")
+    expect not society.ann.send(Server.crosses.mine()).any(it => it.actions.has(:agree))
+  })
+}
+
+test "a flowering that's moved just as an offer is sent doesn't become what was offered" {
+  play(() => {
+    (society, plant, _) = society_in_january()
+    id = ask(society.ann, plant)
+    details = society.ann.send(Server.plants.one(plant)).details
+    longer = PlantDetails { ..details, closes: date("2027-07-27") }
+    moving = Server.plants.update(plant, Edit.of(details, longer))
+    offering = move_call(society.bo, id, :offer(40))
+    simulate(only: [], () => {
+      replies = tasks.map_index(2, i => {
+        if i == 0 { society.ann.post_call(moving) } else { society.bo.post_call(offering) }
+      })
+
+      expect replies[0].status() == 200
+      expect (stage_of(society.ann, id) == :offered(:donor)) == (replies[1].status() == 200)
+      expect make_move(society.ann, id, :agree) fails e and e.kind is :invalid
+    })
   })
 }

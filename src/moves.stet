@@ -142,6 +142,10 @@ export mutation make(user: User, edit db: State, edit tx: Tx, seen: Seen<Terms>,
     check_suitable(db.pollen_of(cross), db.plant_of(cross), today)
   }
 
+  if move is :agree and cross.is_outdated_offer(db.listed_dates(cross)) {
+    fail calls.invalid("Your dates have changed since this offer, so it has to be made again.")
+  }
+
   if not rules.moves_forward(cross, next) { allowance.spend_entry(edit db, user.id, today) }
   if next.portions() > cross.portions() { take_portion(edit db, cross) }
   if next.portions() < cross.portions() { return_portion(edit db, cross) }
@@ -178,8 +182,13 @@ spec fn is_due(db: State, cross: Cross, user_id: Str, move: Move, now: Moment) -
   is_grower = user_id == cross.mother.owner_id
   is_donor = user_id == cross.father.owner_id and not is_grower
   match (cross.stage, move) {
-    (:offered(:grower), :agree) => is_donor and can_go_ahead(db, cross, now)
-    (:offered(:donor), :agree) => is_grower and can_go_ahead(db, cross, now)
+    (:offered(:grower), :agree) => is_donor
+      and can_go_ahead(db, cross, now)
+      and db.pollen.row(cross.father.listing_id)?.details.use_by == cross.dates?.use_by
+    (:offered(:donor), :agree) => is_grower
+      and can_go_ahead(db, cross, now)
+      and db.plants.row(cross.mother.listing_id)?.details.opens == cross.dates?.opens
+      and db.plants.row(cross.mother.listing_id)?.details.closes == cross.dates?.closes
     (:offered(_), :drop) | (:agreed, :hand_over | :call_off) => is_grower or is_donor
     (:handed_over, :pollinate(day)) => is_grower and cross.began_on <= day <= calendar.day_of(now)
     (:pollinated, :count(_)) => is_grower

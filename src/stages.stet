@@ -72,6 +72,19 @@ pub fn Cross.portions(self) -> Int {
   if @stage is :offered(_) | :dropped | :called_off { 0 } else { 1 }
 }
 
+pub fn Cross.saved_dates(self) -> Dates { @dates else panic("a start gives every cross its dates") }
+
+// Whether this is an offer, and the person who could accept it now has other dates than its maker
+// saw.
+pub fn Cross.is_outdated_offer(self, listed: Dates) -> Bool {
+  offered = @saved_dates()
+  match @stage {
+    :offered(:donor) => (listed.opens, listed.closes) != (offered.opens, offered.closes)
+    :offered(:grower) => listed.use_by != offered.use_by
+    else => false
+  }
+}
+
 // Returns none until the seedlings have been counted.
 pub fn Cross.division(self) -> Division? {
   claim if @stage is :counted(count) | :settled(count) {

@@ -26,6 +26,13 @@ def check_stages(ann):
     }
 
 
+def check_offer(ann):
+    offer = crosses_of(ann)["offered"]
+    assert not ann.move(offer["id"], "agree")
+    ann.move_all_flowerings("2097-02-20", "2097-02-27")
+    assert ann.move(offer["id"], "agree")
+
+
 with tempfile.TemporaryDirectory() as folder:
     shutil.unpack_archive(pathlib.Path(__file__).with_suffix(".zip"), folder)
     with running(folder):
@@ -35,3 +42,4 @@ with tempfile.TemporaryDirectory() as folder:
     with running(folder):
         ann = signed_in("ann")
         check_stages(ann)
+        check_offer(ann)

@@ -1,4 +1,5 @@
 // How a cross is described to one of the two people in it.
+import ../../share/calendar
 import ../../src/crosses { ShownCross }
 import ./orchid { full_name }
 
@@ -34,6 +35,7 @@ pub fn headline(cross: ShownCross) -> Text {
   (partner, is_grower) = (copy cross.partner, cross.side is :grower)
   match cross.terms.stage {
     :offered(_) if cross.warning is not none => "This can't be agreed now"
+    :offered(_) if cross.offered_for is not none => "The dates have changed"
     :offered(by) if by == cross.side => "Waiting for {partner} to answer"
     :offered(_) => "{partner} has made you an offer"
     :dropped => "No agreement was made"
@@ -52,6 +54,8 @@ pub fn headline(cross: ShownCross) -> Text {
 // What happens next, if anything does.
 pub fn advice(cross: ShownCross) -> Str {
   match (cross.terms.stage, cross.side) {
+    (:offered(_), _) if cross.offered_for is not none and cross.actions.has(:offer) =>
+      "Either of you can offer again for the new dates, at the same shares or others, or end it."
     (:offered(_), _) =>
       "The portion isn't promised until you both agree. After that, the shares can't change."
     (:dropped, _) => "No pollen was promised."
@@ -67,4 +71,21 @@ pub fn advice(cross: ShownCross) -> Str {
     (:counted(_), :donor) => "Confirm when you have your seedlings, which makes the count final."
     (:settled(_), _) => "Happy growing!"
   }
+}
+
+// All that's in the cross's way.
+pub fn warnings(cross: ShownCross) -> List<Text> {
+  var found = List<Text>()
+  if cross.warning is some(warning) { found.push(warning) }
+  if cross.offered_for is some(dates) {
+    was_for = if cross.terms.stage is :offered(:donor) {
+      "a flowering of {calendar.written_span(dates.opens, dates.closes)}"
+    } else {
+      "a use-by date of {calendar.written(dates.use_by)}"
+    }
+
+    found.push("This offer was for {was_for}. That has changed, so it can't be accepted.")
+  }
+
+  found
 }

@@ -7,12 +7,13 @@ import ../../share/shares { Seedlings }
 import ../../src/crosses { ShownCross }
 import ../../src/moves
 import ../../src/stages { Action, Move }
-import ./cross_words { advice, headline }
+import ./cross_words { advice, headline, warnings }
 import ./layout { Field }
 import ./share_views { OfferDialog, own_percent }
 
 pub view NextStep(cross: ShownCross, today: Date) {
   live decision = calls.deciding_on(cross.terms)
+  live offer_label = if cross.offered_for is none { "Offer other shares" } else { "Offer again" }
   var is_offering = false
 
   fn make(move: Move) {
@@ -41,7 +42,7 @@ pub view NextStep(cross: ShownCross, today: Date) {
       <h2>{headline(cross)}</h2>
       <p>{advice(cross)}</p>
     </hgroup>
-    if cross.warning is some(warning) { <p class="alert warning" role="status">{warning}</p> }
+    for warning in warnings(cross) { <p class="alert warning" role="status">{warning}</p> }
     if cross.actions.has(:pollinate) {
       // allow(unchecked-edit): today's date is only a suggestion, and replaces nothing.
       <form class="entry" on.submit={await pollinate(form)}>
@@ -69,7 +70,7 @@ pub view NextStep(cross: ShownCross, today: Date) {
           <button class="primary" on.click={await make(:agree)}>"Accept"</button>
         }
         if cross.actions.has(:offer) {
-          <button on.click={@is_offering = true}>"Offer other shares"</button>
+          <button on.click={@is_offering = true}>{@offer_label}</button>
         }
         if cross.actions.has(:hand_over) {
           <button class="primary" on.click={await make(:hand_over)}>"Pollen handed over"</button>
@@ -92,7 +93,7 @@ pub view NextStep(cross: ShownCross, today: Date) {
     }
     if @is_offering {
       <OfferDialog
-        title="Offer other shares"
+        title={@offer_label}
         side={cross.side}
         partner={cross.partner}
         donor_percent={cross.terms.donor_percent}
