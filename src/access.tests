@@ -91,7 +91,7 @@ fn make_each_move(grower: TestClient, donor: TestClient, plant_id: Str) {
     id = ask(grower, plant_id)
     make_move(donor, id, :agree)
     for move in ending {
-      make_move(if move is :settle { donor } else { grower }, id, move)
+      make_move(if move is :hand_over | :settle { donor } else { grower }, id, move)
     }
   }
 }

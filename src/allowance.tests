@@ -49,7 +49,7 @@ test "repeated offers and counts come out of the allowance, but a step forward n
     expect flood(210, i => make_move(ann, id, :offer(if i % 2 == 0 { 40 } else { 60 }))) == 199
     make_move(society.bo, id, :offer(50))
     for move in [Move.agree, Move.hand_over, Move.pollinate(date("2027-03-01")), Move.count(9)] {
-      make_move(ann, id, move)
+      make_move(if move is :hand_over { society.bo } else { ann }, id, move)
     }
 
     expect make_move(ann, id, :count(8)) fails e

@@ -71,8 +71,10 @@ test "the seedlings are counted, corrected and divided, with the odd one for the
     society = new_society()
     id = society.agreed_cross(donor_percent: 50)
     (ann, bo) = (society.ann.open_tab("/crosses/{id}"), society.bo.open_tab("/crosses/{id}"))
-    ann.click("Pollen handed over")
-    ann.click("Yes, it has")
+    bo.click("Pollen handed over")
+    bo.click("Yes, it has")
+    expect shows_headline(ann, "Pollinate the flower when it opens")
+    wait(1s)
     ann.type("Pollinated on", "2027-03-02")
     ann.click("Record pollination")
     ann.click("Yes, I did")
@@ -233,12 +235,12 @@ test "each person's crosses are sorted by whose move it is" {
   play(() => {
     society = new_society()
     (ann, bo) = (copy society.ann, copy society.bo)
-    counted = society.agreed_cross(donor_percent: 30)
-    for move in [Move.hand_over, Move.pollinate(date("2027-03-01")), Move.count(11)] {
+    counted = society.handed_over_cross(donor_percent: 30)
+    for move in [Move.pollinate(date("2027-03-01")), Move.count(11)] {
       make_move(ann, counted, move)
     }
 
-    make_move(ann, society.agreed_cross(), :hand_over)
+    _ = society.handed_over_cross()
     make_move(ann, society.agreed_cross(), :call_off)
     _ = ask(ann, society.post_plant(ann), donor_percent: 10)
 

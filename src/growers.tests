@@ -121,3 +121,9 @@ pub fn Society.agreed_cross(self, donor_percent: Percent = 50) -> Text {
   make_move(@bo, id, :agree)
   id
 }
+
+pub fn Society.handed_over_cross(self, donor_percent: Percent = 50) -> Text {
+  id = @agreed_cross(donor_percent)
+  make_move(@bo, id, :hand_over)
+  id
+}

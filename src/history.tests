@@ -39,14 +39,14 @@ test "every offer and every count stays on record" with test_tabs {
       Move.count(40),
       Move.count(1),
     ] {
-      make_move(society.ann, id, move)
+      make_move(if move is :hand_over { society.bo } else { society.ann }, id, move)
     }
 
     expect society.bo.open_tab("/crosses/{id}").texts(css(".event p")) == [
       "ann offered 20% for you and 80% for ann.",
       "You offered 45% for you and 55% for ann.",
       "ann agreed to the shares.",
-      "ann recorded the hand-over.",
+      "You recorded the hand-over.",
       "ann pollinated the flower on 1 Mar 2027.",
       "ann counted 40 seedlings.",
       "ann counted 1 seedling.",

@@ -100,7 +100,7 @@ fn Model.stage_after(self, deal: Deal, member: Member, move: Move) -> Stage? {
     (:offered(by), :agree) if by != side and @suits(deal.lot, deal.flower) => :agreed
     (:offered(_), :drop) => :dropped
     (:agreed, :call_off) => :called_off
-    (:agreed, :hand_over) => :handed_over
+    (:agreed, :hand_over) if not is_grower => :handed_over
     (:handed_over, :pollinate(day)) if is_grower and on(deal.began) <= day <= on(@today) =>
       :pollinated
     (:handed_over | :pollinated | :counted(_), :give_up) if is_grower => :failed

@@ -90,8 +90,8 @@ test "if one calls off just as the other hands over, the portion is only freed i
 test "if the count is corrected just as the donor confirms it, they confirm only what they saw" {
   play(() => {
     society = new_society()
-    (id, members) = (society.agreed_cross(), [copy society.ann, copy society.bo])
-    for move in [Move.hand_over, Move.pollinate(date("2027-03-01")), Move.count(40)] {
+    (id, members) = (society.handed_over_cross(), [copy society.ann, copy society.bo])
+    for move in [Move.pollinate(date("2027-03-01")), Move.count(40)] {
       make_move(society.ann, id, move)
     }
 

@@ -77,6 +77,13 @@ pub fn stays_handed_over(before: Cross?, after: Cross?) -> Bool {
   not was.stage.was_handed_over() or (after is some(new) and new.stage.was_handed_over())
 }
 
+// A portion is used for good at any stage from the hand-over on, however the cross gets there.
+pub fn is_given_by_donor(before: Cross?, after: Cross?, user_id: Str) -> Bool {
+  new = after else return true
+  if before is some(was) and was.stage.was_handed_over() { return true }
+  not new.stage.was_handed_over() or (user_id == new.father.owner_id and new.stage is :handed_over)
+}
+
 pub fn is_agreed_in_time(db: State, before: Cross?, after: Cross?, today: Date) -> Bool {
   new = after else return true
   if not needs_agreement(before, new) { return true }

@@ -10,7 +10,6 @@ import ./history
 import ./main { play }
 import ./people
 import ./reset
-import ./stages { Move }
 import ./suggestions
 import ./moves
 
@@ -158,8 +157,8 @@ test "nobody else can tell how many seedlings came, or whether any did, even an 
   set_time_limit(5m)
   two_worlds.run(play, worlds => {
     society = new_society()
-    (id, ann) = (society.agreed_cross(), copy society.ann)
-    for move in [Move.hand_over, Move.pollinate(date("2027-03-01"))] { make_move(ann, id, move) }
+    (id, ann) = (society.handed_over_cross(), copy society.ann)
+    make_move(ann, id, :pollinate(date("2027-03-01")))
     _ = worlds.secretly_either(
       owner: ann,
       outsiders: society.outsiders(),

@@ -265,6 +265,13 @@ pub State is saved_state.Stored {
     kept_record = tx.keeps_rule("only the grower records what comes of the pollen", by_grower)
     proved require kept_record
 
+    by_donor = crosses.all_changes(before.crosses, (_, was, is_now) => {
+      rules.is_given_by_donor(was, is_now, tx.user_id)
+    })
+
+    kept_portion = tx.keeps_rule("a portion is only used for good on its donor's word", by_donor)
+    proved require kept_portion
+
     has_seen_dates = crosses.all_changes(before.crosses, (_, was, is_now) => {
       rules.is_offered_for_listed_dates(before, is_now)
         and rules.is_agreed_for_offered_dates(after, was, is_now, tx.user_id)

@@ -110,8 +110,8 @@ fn stops(user_id: Str, stage: Stage, next: Cross) -> Text? {
 
 test "only its two people change a cross, and its parents stay" {
   rule = "only its two people change a cross"
-  expect stops(each("ann", "bo"), :agreed, cross_at(:handed_over)) is none
-  expect stops("cy", :agreed, cross_at(:handed_over)) == rule
+  expect stops(each("ann", "bo"), :agreed, cross_at(:called_off)) is none
+  expect stops("cy", :agreed, cross_at(each(:called_off, :handed_over))) == rule
   var swapped = cross_at(:agreed)
   if each(true, false) { swapped.mother.owner_id = "cy" } else { swapped.father.label = "Another" }
   expect stops("bo", :agreed, swapped) == rule
@@ -146,6 +146,12 @@ test "a portion that's been handed over stays used" {
   expect stops("ann", :agreed, cross_at(:called_off)) is none
   expect stops("ann", each(:handed_over, :failed), cross_at(each(:agreed, :called_off)))
     == "a portion that's been handed over stays used"
+}
+
+test "a portion is only used for good on its donor's word" {
+  expect stops("bo", :agreed, cross_at(:handed_over)) is none
+  expect stops("ann", :agreed, cross_at(each(:handed_over, :pollinated, :failed, :counted(5))))
+    == "a portion is only used for good on its donor's word"
 }
 
 test "nobody agrees on pollen that won't last" {
@@ -261,11 +267,7 @@ test "together, the rules let each person move a cross to just these stages" {
     (:offered(:grower), "dropped", "offered dropped agreed"),
     (:offered(:donor), "asked dropped agreed", "dropped"),
     (:dropped, "", ""),
-    (
-      :agreed,
-      "called_off handed_over pollinated failed counted_5 counted_6",
-      "called_off handed_over",
-    ),
+    (:agreed, "called_off", "called_off handed_over"),
     (:called_off, "", ""),
     (:handed_over, "pollinated failed counted_5 counted_6", ""),
     (:pollinated, "failed counted_5 counted_6", ""),
