@@ -5,7 +5,6 @@ The brief is silent on these. Each says what the app does today.
 
 ### To settle before a release
 Each of these lets one person wrong another, and breaks no rule below.
-- **Should a hand-over need both people?** Either can record it alone, even just after accepting, and then the portion is used for good and neither can call off. And until it's recorded, a grower who has the pollen can call off and owe no seedlings. The alternative is that the other person confirms each.
 - **Can the donor dispute a count?** Only by not confirming it. Until then the grower can lower it, or record that none came. Every count stays in the history.
 - **May two members have the same name?** Yes, even "Admin", and a name is all that a member sees of a partner. So someone can pose as a known grower. The alternative is unique names, or names that staff approve.
 - **May a member stop someone from writing to them?** No. Messages go on after a cross has ended, and only staff can stop them, by disabling the sender.
@@ -35,6 +34,7 @@ The *donor* is the member whose pollen it is. The *grower* is the member who has
 ### Portions
 - No more portions are promised than the donor has, so the last one is promised only once.
 - Each agreed cross takes exactly one portion, at the moment that it's agreed. Only calling it off gives that back, and never after the hand-over.
+- My portion is only used for good when I say that I've handed it over.
 
 ### Shares
 - Nothing is agreed until one of the two has offered shares and the other has accepted those very shares.
@@ -64,7 +64,7 @@ The *donor* is the member whose pollen it is. The *grower* is the member who has
 - An offer can't be accepted while the accepting person's own dates (the flower's first or last day, or the use-by date) differ from those that it was made for. Both see why, and either can offer again, at the same shares too. Putting the dates back restores the offer. The maker's own edits don't have this effect.
 - An offer or a cross from a release that didn't save its dates takes those that its listings have at the upgrade.
 - A plant and a lot of pollen have one cross under way at a time. A plant can have crosses with several donors.
-- Either person can record the hand-over. The grower then records the pollination, on a day from the first offer to today.
+- Only the donor records the hand-over, though one that a grower recorded in an earlier release stands. The grower then records the pollination, on a day from the first offer to today.
 - The grower can correct the count, or record that no seedlings came, until the donor confirms. Seedlings that come up late are still shared as agreed.
 - A listing's kind can't be edited, and a listing is never deleted. Its owner can take it off the list and put it back, and crosses that were agreed go on.
 - A cross keeps the names that its two plants had at the first offer.

@@ -267,7 +267,7 @@ test "a listing's screen has just its own crosses" {
     first = society.ann.send(Server.crosses.one(society.agreed_cross()))
     _ = society.offered_cross()
     ann = society.ann.open_tab("/plants/{first.plant_id}")
-    expect headlines_under(ann, "Its crosses") == ["Arrange the hand-over"]
+    expect headlines_under(ann, "Its crosses") == ["Waiting for bo to record the hand-over"]
     bo = society.bo.open_tab("/pollen/{first.pollen_id}")
     expect headlines_under(bo, "Its crosses") == ["Arrange the hand-over"]
     expect bo.is_visible("All promised") and bo.is_visible("0 of 1")

@@ -1,7 +1,8 @@
 // Who can use up a donor's portion.
+import test_tabs { css }
 import server/scenarios
 import ../share/calendar { date }
-import ./growers { make_move, offer, portions_left, society_in_january }
+import ./growers { make_move, new_society, offer, portions_left, society_in_january }
 import ./main { play }
 
 with scenarios
@@ -27,5 +28,22 @@ test "the grower can't record the hand-over, so the donor can call off until the
 
     make_move(ann, second, :pollinate(date("2027-01-09")))
     expect portions_left(bo) == 0
+  })
+}
+
+test "the grower waits for the hand-over, and the donor is told when to record it" with test_tabs {
+  play(() => {
+    society = new_society()
+    address = "/crosses/{society.agreed_cross()}"
+    (ann, bo) = (society.ann.open_tab(address), society.bo.open_tab(address))
+    expect ann.is_visible("Waiting for bo to record the hand-over")
+    expect ann.texts(css(".moves button")) == ["Call it off"]
+      and ann.count(css("nav .waiting")) == 0
+    expect bo.has_text(
+      css(".next-step"),
+      "Record the hand-over as the pollen changes hands, since either of you can call off until then.",
+    )
+    expect bo.texts(css(".moves button")) == ["Pollen handed over", "Call it off"]
+    expect bo.texts(css("nav .waiting")) == ["1"]
   })
 }

@@ -189,7 +189,8 @@ spec fn is_due(db: State, cross: Cross, user_id: Str, move: Move, now: Moment) -
       and can_go_ahead(db, cross, now)
       and db.plants.row(cross.mother.listing_id)?.details.opens == cross.dates?.opens
       and db.plants.row(cross.mother.listing_id)?.details.closes == cross.dates?.closes
-    (:offered(_), :drop) | (:agreed, :hand_over | :call_off) => is_grower or is_donor
+    (:offered(_), :drop) | (:agreed, :call_off) => is_grower or is_donor
+    (:agreed, :hand_over) => is_donor
     (:handed_over, :pollinate(day)) => is_grower and cross.began_on <= day <= calendar.day_of(now)
     (:pollinated, :count(_)) => is_grower
     (:counted(_), :settle) => is_donor

@@ -138,6 +138,7 @@ pub table refusal(action: Action, side: Side, stage: Stage) -> Str? {
   _                         | _       | :offered(_)                           => "You haven't agreed on the shares yet."
   :offer or :agree or :drop | _       | _                                     => "You've both agreed, so the shares can't change."
   _                         | _       | :settled(_)                           => "The seedlings have been shared, so this is final."
+  :hand_over                | :grower | :agreed                               => "Only the donor can record the hand-over."
   :call_off or :hand_over   | _       | :agreed                               => none
   :call_off or :hand_over   | _       | _                                     => "The pollen has already been handed over."
   :settle                   | :donor  | :counted(_)                           => none
@@ -145,7 +146,7 @@ pub table refusal(action: Action, side: Side, stage: Stage) -> Str? {
   :settle                   | :grower | _                                     => "Only the donor can confirm getting their share."
   _                         | :donor  | _                                     => "Only the grower can record that."
   :pollinate                | _       | :handed_over                          => none
-  :pollinate                | _       | :agreed                               => "Record the hand-over first."
+  :pollinate                | _       | :agreed                               => "The donor has to record the hand-over first."
   :pollinate                | _       | _                                     => "It's too late to record a pollination."
   :give_up                  | _       | :handed_over or :pollinated or :counted(_) => none
   :count                    | _       | :pollinated or :failed or :counted(_) => none

@@ -25,7 +25,7 @@ test "at each stage, each side may do just these things" {
     (:offered(:grower), "offer drop", "offer agree drop"),
     (:offered(:donor), "offer agree drop", "offer drop"),
     (:dropped, "", ""),
-    (:agreed, "call_off hand_over", "call_off hand_over"),
+    (:agreed, "call_off", "call_off hand_over"),
     (:called_off, "", ""),
     (:handed_over, "pollinate give_up", ""),
     (:pollinated, "give_up count", ""),

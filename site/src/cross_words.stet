@@ -19,9 +19,8 @@ pub fn whose(cross: ShownCross) -> Text {
 pub fn is_my_move(cross: ShownCross) -> Bool {
   match cross.terms.stage {
     :offered(_) => cross.actions.has(:agree)
-    :agreed => true
     :handed_over => cross.side is :grower
-    :counted(_) => cross.side is :donor
+    :agreed | :counted(_) => cross.side is :donor
     else => false
   }
 }
@@ -39,6 +38,7 @@ pub fn headline(cross: ShownCross) -> Text {
     :offered(by) if by == cross.side => "Waiting for {partner} to answer"
     :offered(_) => "{partner} has made you an offer"
     :dropped => "No agreement was made"
+    :agreed if is_grower => "Waiting for {partner} to record the hand-over"
     :agreed => "Arrange the hand-over"
     :called_off => "Called off"
     :handed_over if is_grower => "Pollinate the flower when it opens"
@@ -59,7 +59,9 @@ pub fn advice(cross: ShownCross) -> Str {
     (:offered(_), _) =>
       "The portion isn't promised until you both agree. After that, the shares can't change."
     (:dropped, _) => "No pollen was promised."
-    (:agreed, _) => "One portion is promised to this cross. Choose a time and a place to meet."
+    (:agreed, :grower) =>
+      "One portion is promised to this cross. Choose a time and a place to meet."
+    (:agreed, :donor) => "One portion is promised to this cross. Record the hand-over as the pollen changes hands, since either of you can call off until then."
     (:called_off, _) => "The portion went back to its donor's stock."
     (:handed_over, _) => "Keep the pollen cool and dry until then."
     (:pollinated, :grower) =>
