@@ -1,8 +1,8 @@
 // The kinds of orchid that members choose from. The society's secretary keeps the list.
 import calls { Edit }
-import unicode
 import server/backend { Staff, Tx, User }
 import ./access
+import ./names { as_read }
 import ./state { Color, KindName, State }
 
 pub data KindDetails { name: KindName, color: Color = :magenta }
@@ -75,16 +75,6 @@ fn check_name_is_free(db: State, name: Str, own_id: Str) {
 fn ids_named(db: State, name: Str) -> List<Text> {
   wanted = as_read(name)
   db.kinds.all().to_list().filter(it => as_read(it.1.name) == wanted).map(it => it.0)
-}
-
-// Leaves out what a reader wouldn't notice: capitals, spacing, width and invisible marks.
-fn as_read(name: Str) -> Text {
-  var visible = ""
-  for char in unicode.nfkc(name).chars {
-    if not unicode.is_default_ignorable(char) { visible.push_char(char) }
-  }
-
-  unicode.name_key(unicode.words(visible).join(" "))
 }
 
 // These all grow well in Singapore's lowland heat.

@@ -8,6 +8,7 @@ import server/saved_state
 import server/store
 import ../share/calendar
 import ./listings { Plant, Pollen }
+import ./names { as_read }
 import ./roles { Role }
 import ./rules
 import ./stages { Cross, Dates, Move }
@@ -15,6 +16,13 @@ import ./stages { Cross, Dates, Move }
 // A form shows the message that follows each `where`.
 pub type UserName = Text
   where not it.is_blank() and it.char_count() <= 100, "Enter a name of up to 100 characters."
+
+// This isn't unique, since accounts from an earlier release may share a name.
+pub data NameIndexes { reading: store.Index<Text> }
+
+pub NameIndexes is store.Indexes<Text, UserName> {
+  fn add_keys(edit self, _member_id: Text, name: UserName) { @reading.add(as_read(name)) }
+}
 
 pub type KindName = Text
   where not it.is_blank() and it.char_count() <= 80, "Enter a name of up to 80 characters."
@@ -90,7 +98,7 @@ pub data Tally { day: Date, entries: Size }
 // Each table's key is its rows' id, unless it says otherwise.
 pub type State {
   // By user id. Show these to others, and not email addresses.
-  pub names: store.Table<Text, UserName> = store.Table(),
+  pub names: store.Table<Text, UserName, store.InMemory, NameIndexes> = store.Table(),
   pub kinds: store.Table<Text, Kind, store.InMemory, KindIndexes> = store.Table(),
   pub pollen: store.Table<Text, Pollen, store.InMemory, PollenIndexes> = store.Table(),
   pub plants: store.Table<Text, Plant, store.InMemory, PlantIndexes> = store.Table(),
@@ -168,6 +176,15 @@ pub State is saved_state.Stored {
     only_own_name = names.all_changes(before.names, (member_id, _, _) => member_id == tx.user_id)
     kept_names = tx.keeps_rule("only staff can set someone else's name", only_own_name or is_staff)
     proved require kept_names
+
+    are_distinct = names.all_new_values(
+      before.names,
+      name => as_read(name),
+      reading => names.count_by(it => it.reading, reading) == 1,
+    )
+
+    kept_apart = tx.keeps_rule("nobody takes a name that reads like another's", are_distinct)
+    proved require kept_apart
 
     own_choice = wants_no_mail.all_changes(before.wants_no_mail, (id, _, _) => id == tx.user_id)
     kept_choice = tx.keeps_rule("each member chooses whether they get mail", own_choice)

@@ -36,6 +36,18 @@ test "only staff can set someone else's name" {
   expect is_allowed("bo", :secretary, db => db.names.put("ann", "Ann"))
 }
 
+test "nobody takes a name that reads like another's" {
+  var before = sample_state()
+  before.names.put("ann", "Ann Lim")
+  before.names.put("bo", "Bo")
+  before.names.put("namesake", "Bo")
+  (id, role) = (each("bo", "new"), each(Role.member, Role.admin))
+  expect broken_rule(before, id, role, db => db.names.put(id, " ann  LIM"))
+    == "nobody takes a name that reads like another's"
+  expect broken_rule(before, id, role, db => db.names.put(id, "Ann Lee")) is none
+  expect broken_rule(before, "bo", role, db => db.names.put("bo", "BO")) is none
+}
+
 test "each member chooses whether they get mail" {
   expect is_allowed("ann", db => db.wants_no_mail.put("ann", true))
   expect not is_allowed("bo", :admin, db => db.wants_no_mail.put("ann", true))
