@@ -6,7 +6,6 @@ The brief is silent on these. Each says what the app does today.
 ### To settle before a release
 Each of these lets one person wrong another, and breaks no rule below.
 - **Can the donor dispute a count?** Only by not confirming it. Until then the grower can lower it, or record that none came. Every count stays in the history.
-- **May two members have the same name?** Yes, even "Admin", and a name is all that a member sees of a partner. So someone can pose as a known grower. The alternative is unique names, or names that staff approve.
 - **May a member stop someone from writing to them?** No. Messages go on after a cross has ended, and only staff can stop them, by disabling the sender.
 - **May the secretary rename a kind that's in use?** Yes, to anything, and the new name shows on agreed and finished crosses too. The alternative is that a cross keeps the name that its kinds had.
 - **Are the allowances below right?** They were chosen to be far above what a grower needs. They're for each account, and anyone can open several, so staff would have to disable each. What a flooder has sent stays on the other person's screens.
@@ -48,6 +47,7 @@ The *donor* is the member whose pollen it is. The *grower* is the member who has
 ### Who may see and do what
 - A visitor sees only the welcome page, where they can sign in or join.
 - A member sees the list of kinds, the pollen and plants that are listed, and their owners' names. They never see anyone's email address.
+- Nobody can take a name that reads like another member's.
 - Once my listing is off the list, its notes and area are only shown to someone who has agreed on a cross with it that hasn't been called off. Its dates stay on every cross.
 - Only I can list or edit my pollen and my plants. Disabling me takes them off the list.
 - Only the two people in a cross can see it, act on it, or read and write its messages. The secretary and admins can't.
@@ -71,4 +71,8 @@ The *donor* is the member whose pollen it is. The *grower* is the member who has
 - A use-by date or a flower's last day can't be set to a day that has passed.
 - Pollen that expires on the same day is suggested in the order that it was listed.
 - Two kinds can't have the same name, whatever its capitals or spacing. A retired kind can't be chosen, but listings that have it still match.
+- Members' names are compared as kinds' are, without their capitals, spacing, width or invisible marks. Letters from different alphabets count as different, even if they look alike. Invited and disabled accounts hold their names, and a name is free again once its owner changes it.
+- Someone joining only hears that a name is taken once their mailed code is right, and can then choose another.
+- Accounts that shared a name in an earlier release keep it. Anyone can change their own name's capitals, and an invitation can be sent again.
+- An admin that the settings add is named "Admin", or if that's taken, "Admin 2" and so on.
 - A member's news is gathered for 15 minutes and sent as one email, which has links and the kinds' names, but nothing that a member has typed. They can turn that off.

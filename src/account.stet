@@ -1,14 +1,30 @@
 // Joining, signing in, and a user's own account.
 import calls { Edit }
+import error
 import server/backend { Password, Session, User }
 import ../share/joining { anyone_may_join }
 import ./account_mail
+import ./names { as_read }
 import ./roles { Role }
 import ./state { database, State }
 
 pub type UserName = state.UserName
 
 pub fn name_of(db: State, user_id: Str) -> Text { db.names.get(user_id) else "" }
+
+pub fn is_name_taken(db: State, name: Str) -> Bool {
+  db.names.count_by(it => it.reading, as_read(name)) > 0
+}
+
+// An account may always keep its own name, even one that it shares from an earlier release.
+pub fn save_name(edit db: State, user_id: Str, name: UserName) {
+  is_own = db.names.get(user_id) is some(own) and as_read(own) == as_read(name)
+  if is_name_taken(db, name) and not is_own {
+    fail error.with_field(error.bad_request("That name is taken. Choose another."), "name")
+  }
+
+  db.names.put(user_id, name)
+}
 
 export query my_name(user: User, db: State) -> UserName { own_name(db, user) }
 
@@ -18,7 +34,7 @@ fn own_name(db: State, user: User) -> UserName {
 
 export mutation rename(user: User, edit db: State, name: Edit<UserName>) -> UserName {
   new_name = name.over(own_name(db, user))
-  db.names.put(user.id, new_name)
+  save_name(edit db, user.id, new_name)
   new_name
 }
 
@@ -41,7 +57,7 @@ export mutation join(
   if not anyone_may_join { fail calls.forbidden("You need an invitation to join.") }
   account_mail.check_can_send()
   backend.sign_up_with_code(edit session, email, password, code, database, (draft, user) => {
-    draft.state.names.insert(user.id, name)
+    save_name(edit draft.state, user.id, name)
   })
 }
 

@@ -1,10 +1,11 @@
 import calls { Edit, ExportCall }
+import tasks
 import test_tabs { open_tab }
-import server/scenarios { TestClient, checkpoint }
-import ./account { UserName, mailed_code }
+import server/scenarios { TestClient, anonymous, checkpoint, kill, start }
+import ./account { UserName, mailed_code, signed_in }
 import ./growers { new_society }
 import ./main { play }
-import ./people { invited }
+import ./people { id_of, invited }
 
 with scenarios
 
@@ -52,5 +53,75 @@ test "a visitor only hears that a name is taken once their code is right, and ca
     tab.type("Name", "Bo Tan")
     tab.click("Join")
     expect tab.is_visible("Hello, Bo Tan")
+  })
+}
+
+test "a refusal shows at the name field" with test_tabs {
+  play(() => {
+    admin = copy new_society().admin
+    tab = admin.open_tab("/account")
+    tab.type("Your name", "Bo")
+    tab.click("Save name")
+    expect tab.is_visible(taken) and tab.attribute("Your name", "aria-invalid") == "true"
+    tab.type("Your name", "Di")
+    tab.click("Save name")
+    expect tab.is_visible("Your name has been saved.")
+
+    tab.visit("/people")
+    tab.type("Their name", "Bo")
+    tab.type("Their email", "new@example.com")
+    tab.click("Invite")
+    expect tab.is_visible(taken) and tab.attribute("Their name", "aria-invalid") == "true"
+  })
+}
+
+test "invited and disabled accounts hold their names, and an invitation can be sent again" {
+  play(() => {
+    society = new_society()
+    (admin, cy) = (copy society.admin, copy society.cy)
+    admin.send(Server.people.set_disabled(id_of(admin, "bo"), true))
+    for _ in 0..2 {
+      admin.send(Server.people.invite("Di Ong", "di@example.com", :member))
+    }
+
+    expect cy.send(renaming(cy, each("ＢＯ", "di\u{a0} ong"))) fails e and e.message == taken
+    expect admin.send(Server.people.invite("Cy", "di@example.com", :member)) fails e
+      and e.message == taken
+
+    admin.send(Server.people.withdraw(id_of(admin, "di")))
+    expect cy.send(renaming(cy, "Di Ong")) == "Di Ong"
+    expect admin.send(renaming(admin, "Cy")) == "Cy"
+  })
+}
+
+test "the settings can add an admin, whatever names are taken" {
+  play(() => {
+    cy = copy new_society().cy
+    _ = cy.send(renaming(cy, "admin 2"))
+    kill()
+    start(["ADMIN_EMAIL=rescue@example.com"])
+    rescuer = signed_in("rescue")
+    expect rescuer.send(Server.account.is_admin())
+    expect rescuer.send(Server.account.my_name()) == "Admin 3"
+  })
+}
+
+test "of four who ask for one name at once, just one gets it" {
+  play(() => {
+    (society, since) = (new_society(), checkpoint())
+    anonymous().send(Server.account.join("Di", "di@example.com", "a-password", none))
+    joining = Server.account.join("Di", "di@example.com", "a-password", mailed_code("di", since))
+    (anns, bos) = (renaming(society.ann, "di"), renaming(society.bo, "DI"))
+    simulate(only: [], () => {
+      replies = tasks.map_index(4, i => match i {
+        0 => anonymous().post_call(joining)
+        1 => society.admin.post_call(Server.people.invite(" Di", "ong@example.com", :member))
+        2 => society.ann.post_call(anns)
+        else => society.bo.post_call(bos)
+      })
+
+      expect replies.count(reply => reply.status() == 200) == 1
+      expect replies.count(reply => reply.contains(taken)) == 3
+    })
   })
 }

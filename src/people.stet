@@ -22,8 +22,21 @@ pub fn add_first_admin() {
     "ADMIN_PASSWORD",
     database,
     Role.admin.rank(),
-    (draft, admin) => { draft.state.names.insert(admin.id, "Admin") },
+    (draft, admin) => {
+      draft.state.names.insert(admin.id, name_for_admin(draft.state))
+    },
   )
+}
+
+// Gives the first of "Admin", "Admin 2" and so on that's free, so no member can keep an admin out.
+fn name_for_admin(db: State) -> UserName {
+  var name: UserName = "Admin", number = 1
+  while account.is_name_taken(db, name) {
+    number += 1
+    name = UserName.of("Admin {number}") else panic("that's short enough")
+  }
+
+  name
 }
 
 pub data Person {
@@ -68,7 +81,7 @@ Invitation is backend.Change {
     if @role is not :member { roles.check_at_least(staff.role, :admin) }
     member = password_reset.invite(edit tx, @email, members.as_staff(staff), database)
     members.set_role(edit tx, member.id, @role.rank(), members.as_staff(staff), database)
-    db.names.put(member.id, @name)
+    account.save_name(edit db, member.id, @name)
   }
 }
 

@@ -9,7 +9,7 @@ import pathlib
 import shutil
 import tempfile
 
-from built_server import running, signed_in
+from built_server import is_saved, running, signed_in
 
 
 def crosses_of(member):
@@ -33,6 +33,12 @@ def check_offer(ann):
     assert ann.move(offer["id"], "agree")
 
 
+def check_names(ann, di):
+    assert di.call("account/my_name") == "Bo"
+    assert is_saved(di, "account/rename", name={"was": "Bo", "now": "BO"})
+    assert not is_saved(ann, "account/rename", name={"was": "ann", "now": "Bo"})
+
+
 with tempfile.TemporaryDirectory() as folder:
     shutil.unpack_archive(pathlib.Path(__file__).with_suffix(".zip"), folder)
     with running(folder):
@@ -43,3 +49,4 @@ with tempfile.TemporaryDirectory() as folder:
         ann = signed_in("ann")
         check_stages(ann)
         check_offer(ann)
+        check_names(ann, signed_in("di"))

@@ -20,12 +20,21 @@ view AccountScreen() at "/account" in Shell {
 view NameForm(name: UserName) {
   var draft = Draft.of(name)
 
+  // The name is the whole draft, so Stet would show its refusal at the form's end.
+  var refusal: Text? = none
+
   <form
     class="card short-form"
     edits={edit @draft}
     key={1}
     on.submit={
-      await Server.account.rename(form)
+      @refusal = none
+      await Server.account.rename(form) catch error {
+        if error.field != "name" { fail error }
+        @refusal = error.message
+        return
+      }
+
       toasts.show("Your name has been saved.", kind: :success)
     }
   >
@@ -34,7 +43,10 @@ view NameForm(name: UserName) {
       hint="Other members see this, and not your email address."
       value={edit @draft}
       required
+      aria-invalid={@refusal is not none}
+      on.input={@refusal = none}
     />
+    if @refusal is some(reason) { <small class="field-error" role="alert">{reason}</small> }
     <button>"Save name"</button>
   </form>
 }
