@@ -2,7 +2,7 @@
 import calls { Edit }
 import tasks
 import test_tabs { BrowserTab, css }
-import server/scenarios { wait }
+import server/scenarios { move_clock, wait }
 import ../share/calendar { date }
 import ./crosses { shows_headline }
 import ./growers {
@@ -20,6 +20,8 @@ fn Society.tabs_on(self, id: Str) -> List<BrowserTab> {
 }
 
 fn dates_on(tab: BrowserTab) -> List<Text> { tab.texts(css(".facts dd"))[..2] }
+
+// ## Offers
 
 test "an offer for January can't be accepted for July, until it's made again" {
   play(() => {
@@ -104,5 +106,38 @@ test "a flowering that's moved just as an offer is sent doesn't become what was 
       expect (stage_of(society.ann, id) == :offered(:donor)) == (replies[1].status() == 200)
       expect make_move(society.ann, id, :agree) fails e and e.kind is :invalid
     })
+  })
+}
+
+// ## Past crosses
+
+test "last year's cross keeps its dates when its listings are used again" {
+  play(() => {
+    (society, plant, lot) = society_in_january()
+    id = offer(society.bo, lot, 40)
+    make_move(society.ann, id, :agree)
+    make_move(society.bo, id, :hand_over)
+    move_clock(24h * 12)
+    make_move(society.ann, id, :pollinate(date("2027-01-21")))
+    society.move_flowering(plant, "2028-01-20", "2028-01-27")
+    society.move_use_by(lot, "2028-06-30")
+    tabs = society.tabs_on(id)
+    for tab in tabs { expect dates_on(tab) == ["20 to 27 Jan 2027", "31 Dec 2027"] }
+
+    tabs[0].type("Number of seedlings", "7")
+    tabs[0].click("Count and divide")
+    expect tabs[0].texts(css(".count")) == ["5 for you", "2 for bo"]
+    expect dates_on(tabs[0]) == ["20 to 27 Jan 2027", "31 Dec 2027"]
+  })
+}
+
+test "a declined cross keeps its dates" {
+  play(() => {
+    (society, plant, lot) = society_in_january()
+    id = offer(society.bo, lot, 40)
+    make_move(society.ann, id, :drop)
+    society.ann.send(Server.plants.set_withdrawn(plant, true))
+    society.move_flowering(plant, "2027-07-20", "2027-07-27")
+    for tab in society.tabs_on(id) { expect dates_on(tab) == ["20 to 27 Jan 2027", "31 Dec 2027"] }
   })
 }
