@@ -45,6 +45,7 @@ pub data ShownCross {
 export query mine(user: User, db: State, now: Now) -> List<ShownCross> {
   claim succeeds and every it in result { is_true_to_saved(db, user, it) }
   claim succeeds and every it in result { shows_only_what_it_may(db, it) }
+  claim succeeds and every it in result { has_right_dates(db, it.terms) }
   claim succeeds and every id: Text {
     if access.is_in_cross(db, user, id) {
       any it in result { it.terms.id == id }
@@ -58,6 +59,7 @@ export query one(user: User, db: State, now: Now, id: Text) -> ShownCross {
   claim succeeds == access.is_in_cross(db, user, id)
   claim if succeeds { result.terms.id == id and is_true_to_saved(db, user, result) }
   claim if succeeds { shows_only_what_it_may(db, result) }
+  claim if succeeds { has_right_dates(db, result.terms) }
 
   shown(db, user, id, calendar.day_of(now))
 }
@@ -77,6 +79,18 @@ spec fn is_true_to_saved(db: State, user: User, sent: ShownCross) -> Bool {
         and it.has_odd_one == (count * cross.donor_percent % 100 != 0)
       else => sent.division is none
     }
+}
+
+// A cross has its listings' dates until it's pollinated or ends, and then those that it saved.
+spec fn has_right_dates(db: State, sent: Terms) -> Bool {
+  cross = db.crosses.row(sent.id) else return false
+  if cross.stage is not :offered(_) | :agreed | :handed_over {
+    return cross.dates == Dates { opens: sent.opens, closes: sent.closes, use_by: sent.use_by }
+  }
+
+  db.plants.row(cross.mother.listing_id) is some(plant)
+    and (sent.opens, sent.closes) == (plant.details.opens, plant.details.closes)
+    and db.pollen.row(cross.father.listing_id)?.details.use_by == sent.use_by
 }
 
 // Anyone can make an offer, so it takes an agreement to go on reading a listing that's off the

@@ -50,6 +50,7 @@ data Deal {
   stage: Stage,
   began: Int,
   offered_for: Days,
+  kept: Days? = none,
 }
 
 data Model {
@@ -234,6 +235,10 @@ fn Model.try_move(edit self, society: Society, member: Member, at: Int, move: Mo
   if @stage_after(deal, member, move) is some(stage) {
     client(society, member).send(call)
     @deals[at].stage = stage
+    if deal.kept is none and move is :pollinate(_) | :drop | :call_off | :give_up {
+      @deals[at].kept = @days(deal.flower, deal.lot)
+    }
+
     if move is :offer(percent) {
       @deals[at].percent = percent
       @deals[at].offered_for = @days(deal.flower, deal.lot)
@@ -283,6 +288,10 @@ fn Model.check_crosses(self, society: Society, member: Member) {
   expect sent.map(it => (it.terms.id, it.terms.stage, Int(it.terms.donor_percent)))
     == own.map(it => (it.id, it.stage, it.percent))
   expect sent.map(cross => cross.division.map(it => (it.grower, it.donor))) == own.map(divided)
+  expect sent.map(it => (it.terms.opens, it.terms.closes, it.terms.use_by)) == own.map(deal => {
+    days = deal.kept else @days(deal.flower, deal.lot)
+    (on(days.flowering.0), on(days.flowering.1), on(days.use_by))
+  })
 }
 
 fn divided(deal: Deal) -> (Int, Int)? {

@@ -162,6 +162,16 @@ pub fn is_agreed_for_offered_dates(db: State, before: Cross?, after: Cross?, use
   }
 }
 
+// A cross takes its listings' dates as it's pollinated, or as it ends without that.
+pub fn keeps_its_dates(db: State, before: Cross?, after: Cross?) -> Bool {
+  (some(was), some(new)) = (before, after) else return true
+  match (was.stage, new.stage) {
+    (_, :offered(_) | :agreed | :handed_over) => true
+    (:offered(_) | :agreed | :handed_over, _) => new.dates == dates_as_listed(db, was)
+    else => new.dates == was.dates
+  }
+}
+
 // Whether a cross that had no dates is given those of its listings, and is otherwise left alone.
 pub fn only_gains_its_dates(db: State, before: Cross?, after: Cross?) -> Bool {
   was = before else return false

@@ -297,6 +297,13 @@ pub State is saved_state.Stored {
     kept_offer = tx.keeps_rule("an offer is for the dates that its maker saw", has_seen_dates)
     proved require kept_offer
 
+    same_dates = is_upgrade or crosses.all_changes(before.crosses, (_, was, is_now) => {
+      rules.keeps_its_dates(before, was, is_now)
+    })
+
+    kept_dates = tx.keeps_rule("a cross that's pollinated or has ended keeps its dates", same_dates)
+    proved require kept_dates
+
     is_only_added_to = history.all_changes(before.history, (key, was, is_now) => {
       was is none and is_now?.owner == key.0 and crosses.get(key.0)?.side_of(tx.user_id) is not none
     })

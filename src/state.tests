@@ -236,6 +236,29 @@ test "an offer is for the dates that its maker saw" {
   expect broken_rule(before, other, :member, db => force(edit db, for_old_dates)) == rule
 }
 
+test "a cross that's pollinated or has ended keeps its dates" {
+  rule = "a cross that's pollinated or has ended keeps its dates"
+  cases: List<(Stage, Stage, Bool)> = [
+    (:offered(:donor), :dropped, true),
+    (:agreed, :called_off, true),
+    (:handed_over, :pollinated, true),
+    (:handed_over, :failed, true),
+    (:pollinated, :pollinated, false),
+    (:pollinated, :failed, false),
+    (:failed, :counted(5), false),
+  ]
+
+  for (from, to, takes_listed_dates) in cases {
+    var before = state_at(from)
+    _ = before.pollen.update("pollen", it => { it.details.use_by = calendar.date("2028-04-01") })
+    kept = cross_at(to)
+    redated = Cross { ..kept, dates: before.listed_dates(kept) }
+    (right, wrong) = if takes_listed_dates { (redated, kept) } else { (kept, redated) }
+    expect broken_rule(before, "ann", :member, db => force(edit db, right)) is none
+    expect broken_rule(before, "ann", :member, db => force(edit db, wrong)) == rule
+  }
+}
+
 test "an upgrade may give an older cross its listings' dates, and do nothing else to it" {
   cross = cross_at(each(:offered(:grower), :dropped, :agreed, :counted(5), :settled(5)))
   var before = sample_state()
