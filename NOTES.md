@@ -16,7 +16,6 @@ Each of these lets one person wrong another, and breaks no rule below.
 - **What is an odd seedling when the shares aren't half and half?** The donor's share is rounded down to a whole seedling, and the grower of the mother plant gets the rest. Shares are whole percentages, so a third is 33%.
 - **Can an agreed cross be called off?** Yes, by either of the two, until the pollen is recorded as handed over. The portion is then free again, and the shares stay on record as they were.
 - **What if the dates change after both have agreed?** The agreement stands, and both are warned if the pollen will no longer last.
-- **Which dates does a finished cross show?** Its listings' dates as they are now. If a grower reuses a listing next year, last year's cross shows the new flowering. The alternative is to keep the dates that it ended with.
 - **What becomes of an agreed cross when one of the two is disabled?** It stays as it is, and the other isn't told. They can still call it off before the hand-over.
 - **May others tell that a portion was promised?** Yes, from the number that's left, and if only one plant wants that kind they can guess to whom.
 - **Who may join?** Anyone who confirms their email address. A society that wants only its own members can switch to invitations in share/joining.stet.
@@ -62,6 +61,7 @@ The *donor* is the member whose pollen it is. The *grower* is the member who has
 ## Other rules
 - Either the grower or the donor can make the first offer. Until they agree, either can offer other shares or end it.
 - An offer can't be accepted while the accepting person's own dates (the flower's first or last day, or the use-by date) differ from those that it was made for. Both see why, and either can offer again, at the same shares too. Putting the dates back restores the offer. The maker's own edits don't have this effect.
+- A cross shows its listings' dates until it's pollinated, or ends without that. It then keeps the dates that it had at that moment.
 - An offer or a cross from a release that didn't save its dates takes those that its listings have at the upgrade.
 - A plant and a lot of pollen have one cross under way at a time. A plant can have crosses with several donors.
 - Only the donor records the hand-over, though one that a grower recorded in an earlier release stands. The grower then records the pollination, on a day from the first offer to today.

@@ -139,15 +139,8 @@ fn shown(db: State, user: User, id: Str, today: Date) -> ShownCross {
 }
 
 pub fn terms_of(db: State, id: Str, cross: Cross) -> Terms {
-  (plant, pollen) = (db.plant_of(cross), db.pollen_of(cross))
-  Terms {
-    id,
-    stage: cross.stage,
-    donor_percent: cross.donor_percent,
-    opens: plant.details.opens,
-    closes: plant.details.closes,
-    use_by: pollen.details.use_by,
-  }
+  Dates { opens, closes, use_by } = db.dates_of(cross)
+  Terms { id, stage: cross.stage, donor_percent: cross.donor_percent, opens, closes, use_by }
 }
 
 // Once they've agreed, the portion is theirs, and only the dates can still go wrong.

@@ -136,13 +136,13 @@ export mutation make(user: User, edit db: State, edit tx: Tx, seen: Seen<Terms>,
   (id, today) = (seen.value.id, calendar.day_of(tx.now))
   (cross, side) = access.cross(db, user, id)
   seen.check_unchanged(crosses.terms_of(db, id, cross))
-  var next = cross.after(side, move, today)
-  if move is :offer(_) { next.dates = db.listed_dates(cross) }
+  dates = db.dates_of(cross)
+  next = Cross { ..cross.after(side, move, today), dates }
   if stages.action_of(move).needs_suitable_pollen() {
     check_suitable(db.pollen_of(cross), db.plant_of(cross), today)
   }
 
-  if move is :agree and cross.is_outdated_offer(db.listed_dates(cross)) {
+  if move is :agree and cross.is_outdated_offer(dates) {
     fail calls.invalid("Your dates have changed since this offer, so it has to be made again.")
   }
 

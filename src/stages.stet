@@ -34,13 +34,16 @@ pub fn Stage.is_under_way(self) -> Bool {
   self is :offered(_) | :agreed | :handed_over | :pollinated
 }
 
+// Once a cross is pollinated or has ended, its listings may be used again with other dates.
+pub fn Stage.follows_listings(self) -> Bool { self is :offered(_) | :agreed | :handed_over }
+
 // One of the two parents, as it was named when the first offer was made, and whose it is.
 pub data Parent { listing_id: Text, owner_id: Text, kind_id: Text, label: Text }
 
 // The flower's first and last days, and the pollen's use-by date.
 pub data Dates { opens: Date, closes: Date, use_by: Date }
 
-// `dates` are those that the latest offer was made for. Only a cross from an earlier release has
+// `dates` are those that it showed at its latest move. Only a cross from an earlier release has
 // none, and upgrade.stet fills those in before any request is served.
 pub data Cross {
   mother: Parent,

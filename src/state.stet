@@ -126,6 +126,11 @@ pub fn State.listed_dates(self, cross: Cross) -> Dates {
   Dates { opens: plant.details.opens, closes: plant.details.closes, use_by: pollen.details.use_by }
 }
 
+// The dates that a cross shows.
+pub fn State.dates_of(self, cross: Cross) -> Dates {
+  if cross.stage.follows_listings() { @listed_dates(cross) } else { cross.saved_dates() }
+}
+
 pub fn State.cross_under_way(self, plant_id: Str, pollen_id: Str) -> Text? {
   claim every id: Text {
     (result == id)

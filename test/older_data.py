@@ -26,6 +26,16 @@ def check_stages(ann):
     }
 
 
+def check_dates(ann):
+    assert {label: it["opens"] for label, it in crosses_of(ann).items()} == {
+        "offered": "2097-07-20",
+        "declined": "2097-02-20",
+        "handed over": "2097-07-20",
+        "shared": "2097-02-20",
+        "agreed": "2097-07-20",
+    }
+
+
 def check_offer(ann):
     offer = crosses_of(ann)["offered"]
     assert not ann.move(offer["id"], "agree")
@@ -48,5 +58,6 @@ with tempfile.TemporaryDirectory() as folder:
     with running(folder):
         ann = signed_in("ann")
         check_stages(ann)
+        check_dates(ann)
         check_offer(ann)
         check_names(ann, signed_in("di"))
