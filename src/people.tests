@@ -1,6 +1,6 @@
 import tasks
-import test_tabs { open_tab }
-import server/scenarios { TestClient, anonymous, checkpoint }
+import test_tabs { css, open_tab }
+import server/scenarios { TestClient, anonymous, becomes_true, checkpoint, wait }
 import ../share/calendar { date }
 import ./account { mailed_code, signed_in }
 import ./growers { make_move, new_society }
@@ -95,5 +95,26 @@ test "pollen that's listed just as its donor is disabled doesn't stay on the lis
       expect replies[0].status() == 200 and replies[1].status() is 200 | 401
       expect society.cy.send(Server.society.pollen_bank()).is_empty()
     })
+  })
+}
+
+test "a member is told while their partner is disabled, and can still call off"
+    with scenarios, test_tabs {
+  play(() => {
+    society = new_society()
+    (ann, bo_id) =
+      (society.ann.open_tab("/crosses/{society.agreed_cross()}"), id_of(society.admin, "bo"))
+    for is_disabled in [true, false, true] {
+      society.admin.send(Server.people.set_disabled(bo_id, is_disabled))
+      expect becomes_true(
+        20s,
+        () => ann.is_visible("bo is no longer an active member.") == is_disabled,
+      )
+    }
+
+    wait(1s)
+    ann.click("Call it off")
+    ann.click("Call off")
+    expect ann.is_visible("Called off") and ann.count(css(".alert")) == 0
   })
 }
