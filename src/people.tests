@@ -11,6 +11,8 @@ import ./pollen
 import ./reset
 import ./roles { Role }
 import ./society
+import ./stages { Move }
+import ./crosses
 
 // Returns someone whom the admin has invited, and their account's id.
 pub fn invited(name: Str, role: Role = :member) -> (TestClient, Text) {
@@ -116,5 +118,50 @@ test "a member is told while their partner is disabled, and can still call off"
     ann.click("Call it off")
     ann.click("Call off")
     expect ann.is_visible("Called off") and ann.count(css(".alert")) == 0
+  })
+}
+
+const pollinate = Move.pollinate(date("2027-03-01"))
+
+// The moves that take an offer to each stage, and whether the cross is then unfinished.
+const ways_to_each_stage: List<(List<Move>, Bool)> = [
+  ([], true),
+  ([:drop], false),
+  ([:agree], true),
+  ([:agree, :call_off], false),
+  ([:agree, :hand_over], true),
+  ([:agree, :hand_over, :give_up], false),
+  ([:agree, :hand_over, pollinate], true),
+  ([:agree, :hand_over, pollinate, :count(7)], true),
+  ([:agree, :hand_over, pollinate, :count(7), :settle], false),
+]
+
+test "just the unfinished crosses tell of a disabled partner, on either side"
+    with scenarios, test_tabs {
+  set_time_limit(2m)
+  play(() => {
+    society = new_society()
+    (moves, is_unfinished) = copy ways_to_each_stage[each(0..ways_to_each_stage.size)]
+    id = society.offered_cross()
+    for move in moves {
+      make_move(
+        if move is :agree | :hand_over | :settle { society.bo } else { society.ann },
+        id,
+        move,
+      )
+    }
+
+    partner = each("ann", "bo")
+    member = if partner == "ann" { society.bo } else { society.ann }
+    actions = member.send(Server.crosses.one(id)).actions
+    society.admin.send(Server.people.set_disabled(id_of(society.admin, partner), true))
+    (tab, notice) = (member.open_tab("/crosses/{id}"), "{partner} is no longer an active member.")
+    expect tab.is_visible(notice) == is_unfinished
+    tab.visit("/crosses")
+    expect tab.is_visible(notice) == is_unfinished
+
+    // An offer can only be ended, since one of its listings is now off the list.
+    expect member.send(Server.crosses.one(id)).actions
+      == if moves.is_empty() { [:drop] } else { actions }
   })
 }
