@@ -16,7 +16,6 @@ Each of these lets one person wrong another, and breaks no rule below.
 - **What is an odd seedling when the shares aren't half and half?** The donor's share is rounded down to a whole seedling, and the grower of the mother plant gets the rest. Shares are whole percentages, so a third is 33%.
 - **Can an agreed cross be called off?** Yes, by either of the two, until the pollen is recorded as handed over. The portion is then free again, and the shares stay on record as they were.
 - **What if the dates change after both have agreed?** The agreement stands, and both are warned if the pollen will no longer last.
-- **What becomes of an agreed cross when one of the two is disabled?** It stays as it is, and the other isn't told. They can still call it off before the hand-over.
 - **May others tell that a portion was promised?** Yes, from the number that's left, and if only one plant wants that kind they can guess to whom.
 - **Who may join?** Anyone who confirms their email address. A society that wants only its own members can switch to invitations in share/joining.stet.
 
@@ -68,6 +67,7 @@ The *donor* is the member whose pollen it is. The *grower* is the member who has
 - The grower can correct the count, or record that no seedlings came, until the donor confirms. Seedlings that come up late are still shared as agreed.
 - A listing's kind can't be edited, and a listing is never deleted. Its owner can take it off the list and put it back, and crosses that were agreed go on.
 - A cross keeps the names that its two plants had at the first offer.
+- While my partner is disabled, each of our unfinished crosses says that they're no longer an active member, which changes nothing that I may do. A cross whose count is unconfirmed is unfinished, and one where no seedlings came is finished.
 - A use-by date or a flower's last day can't be set to a day that has passed.
 - Pollen that expires on the same day is suggested in the order that it was listed.
 - Two kinds can't have the same name, whatever its capitals or spacing. A retired kind can't be chosen, but listings that have it still match.

@@ -23,11 +23,12 @@ pub data Terms {
 
 // `side` is the member's own, `partner` is the other person's name, and `actions` are what the
 // member can do now. If changed dates stop an offer from being accepted, `offered_for` has the ones
-// that it was made for.
+// that it was made for. `has_lost_partner` says that it's unfinished, and the partner is disabled.
 pub data ShownCross {
   terms: Terms,
   side: Side,
   partner: Text,
+  has_lost_partner: Bool,
   plant_id: Text,
   pollen_id: Text,
   mother: Orchid,
@@ -46,6 +47,7 @@ export query mine(user: User, db: State, now: Now) -> List<ShownCross> {
   claim succeeds and every it in result { is_true_to_saved(db, user, it) }
   claim succeeds and every it in result { shows_only_what_it_may(db, it) }
   claim succeeds and every it in result { has_right_dates(db, it.terms) }
+  claim succeeds and every it in result { tells_of_disabled_partner(db, it) }
   claim succeeds and every id: Text {
     if access.is_in_cross(db, user, id) {
       any it in result { it.terms.id == id }
@@ -60,6 +62,7 @@ export query one(user: User, db: State, now: Now, id: Text) -> ShownCross {
   claim if succeeds { result.terms.id == id and is_true_to_saved(db, user, result) }
   claim if succeeds { shows_only_what_it_may(db, result) }
   claim if succeeds { has_right_dates(db, result.terms) }
+  claim if succeeds { tells_of_disabled_partner(db, result) }
 
   shown(db, user, id, calendar.day_of(now))
 }
@@ -93,6 +96,13 @@ spec fn has_right_dates(db: State, sent: Terms) -> Bool {
     and db.pollen.row(cross.father.listing_id)?.details.use_by == sent.use_by
 }
 
+spec fn tells_of_disabled_partner(db: State, sent: ShownCross) -> Bool {
+  cross = db.crosses.row(sent.terms.id) else return false
+  partner_id = if sent.side is :grower { cross.father.owner_id } else { cross.mother.owner_id }
+  is_unfinished = cross.stage is :offered(_) | :agreed | :handed_over | :pollinated | :counted(_)
+  sent.has_lost_partner == (is_unfinished and db.disabled.row(partner_id) is not none)
+}
+
 // Anyone can make an offer, so it takes an agreement to go on reading a listing that's off the
 // list.
 spec fn shows_only_what_it_may(db: State, sent: ShownCross) -> Bool {
@@ -120,6 +130,7 @@ fn shown(db: State, user: User, id: Str, today: Date) -> ShownCross {
     terms: terms_of(db, id, cross),
     side,
     partner: account.name_of(db, cross.partner_of(side)),
+    has_lost_partner: db.disabled.has(cross.partner_of(side)) and not cross.stage.is_finished(),
     plant_id: mother.listing_id,
     pollen_id: father.listing_id,
     mother: kinds.orchid(db, mother.kind_id, mother.label),

@@ -89,6 +89,7 @@ Invitation is backend.Change {
 export mutation withdraw(staff: Staff, edit db: State, edit tx: Tx, id: Text) {
   members.withdraw_invitation(edit tx, id, members.as_staff(staff), database)
   db.names.remove(id)
+  db.disabled.remove(id)
 }
 
 export mutation set_role(staff: Staff, edit _db: State, edit tx: Tx, id: Text, role: Role) {
@@ -107,12 +108,15 @@ export mutation set_disabled(
   is_disabled: Bool,
 ) {
   claim if succeeds and is_disabled { has_nothing_listed(db, id) }
+  claim if succeeds { (db.disabled.row(id) is not none) == is_disabled }
 
   if is_disabled {
     members.disable(edit tx, id, members.as_staff(staff), database)
+    db.disabled.put(id, true)
     withdraw_listings(edit db, id)
   } else {
     members.enable(edit tx, id, members.as_staff(staff), database)
+    db.disabled.remove(id)
   }
 }
 

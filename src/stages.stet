@@ -34,6 +34,8 @@ pub fn Stage.is_under_way(self) -> Bool {
   self is :offered(_) | :agreed | :handed_over | :pollinated
 }
 
+pub fn Stage.is_finished(self) -> Bool { self is :dropped | :called_off | :failed | :settled(_) }
+
 // Once a cross is pollinated or has ended, its listings may be used again with other dates.
 pub fn Stage.follows_listings(self) -> Bool { self is :offered(_) | :agreed | :handed_over }
 

@@ -109,6 +109,8 @@ pub type State {
   pub digests: store.Table<Text, Digest, store.InMemory, DigestIndexes> = store.Table(),
   pub wants_no_mail: store.Table<Text, Bool> = store.Table(),
   pub tallies: store.Table<Text, Tally> = store.Table(),
+  // The ids of disabled accounts, since a query that's given the State can't read the accounts.
+  pub disabled: store.Table<Text, Bool> = store.Table(),
 }
 
 pub State is store.Tables
@@ -174,8 +176,19 @@ pub State is saved_state.Stored {
   // This runs after every change, whichever mutation, job or sign-up made it. If a rule is broken,
   // nothing is saved. `stet prove` shows that no mutation breaks one that has a `proved require`.
   fn rules(before: State, after: State, edit tx: saved_state.Tx) {
-    State { names, kinds, pollen, plants, crosses, history, digests: _, wants_no_mail, tallies } =
-      after
+    State {
+      names,
+      kinds,
+      pollen,
+      plants,
+      crosses,
+      history,
+      digests: _,
+      wants_no_mail,
+      tallies,
+      disabled,
+    } = after
+
     (is_staff, today) = (tx.role >= Role.secretary.rank(), calendar.day_of(tx.now))
 
     only_own_name = names.all_changes(before.names, (member_id, _, _) => member_id == tx.user_id)
@@ -194,6 +207,12 @@ pub State is saved_state.Stored {
     own_choice = wants_no_mail.all_changes(before.wants_no_mail, (id, _, _) => id == tx.user_id)
     kept_choice = tx.keeps_rule("each member chooses whether they get mail", own_choice)
     proved require kept_choice
+
+    follows_accounts = disabled.all_changes(before.disabled, (id, _, mark) => {
+      (mark is not none) == (tx.members.get(id)?.disabled == true)
+    })
+
+    tx.guard_rule("a member is only marked or unmarked as their account is", follows_accounts)
 
     kinds_kept = kinds.all_changes(before.kinds, (_, _, kind) => is_staff and kind is not none)
     kept_kinds = tx.keeps_rule("only staff change the kinds, and none is removed", kinds_kept)

@@ -53,6 +53,10 @@ test "each member chooses whether they get mail" {
   expect not is_allowed("bo", :admin, db => db.wants_no_mail.put("ann", true))
 }
 
+test "a member is only marked or unmarked as their account is" {
+  expect not is_allowed("sec", :admin, db => db.disabled.put("ann", true))
+}
+
 test "only staff change the kinds, and none is removed" {
   (id, kind) = (each("vanda", "new"), Kind { name: "Vanda tessellata", color: :violet })
   expect is_allowed("sec", :secretary, db => db.kinds.put(id, kind))

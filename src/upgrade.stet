@@ -11,6 +11,12 @@ pub fn fill_in_older_data() {
   for ids in undated_crosses(database.state()).chunks(crosses_per_change) {
     database.change(rules.no_caller(), (db, _) => give_dates(edit db, ids))
   }
+
+  for member in database.members().list().items {
+    if member.disabled and not database.state().disabled.has(member.id) {
+      database.change(rules.no_caller(), (db, _) => db.disabled.put(member.id, true))
+    }
+  }
 }
 
 fn undated_crosses(db: State) -> List<Text> {

@@ -43,6 +43,10 @@ def check_offer(ann):
     assert ann.move(offer["id"], "agree")
 
 
+def check_disabled_partner(ann):
+    assert [label for label, it in crosses_of(ann).items() if it["has_lost_partner"]] == ["agreed"]
+
+
 def check_names(ann, di):
     assert di.call("account/my_name") == "Bo"
     assert is_saved(di, "account/rename", name={"was": "Bo", "now": "BO"})
@@ -60,4 +64,5 @@ with tempfile.TemporaryDirectory() as folder:
         check_stages(ann)
         check_dates(ann)
         check_offer(ann)
+        check_disabled_partner(ann)
         check_names(ann, signed_in("di"))

@@ -1,7 +1,7 @@
 // Lists of a member's crosses.
 import ../../src/crosses { ShownCross }
 import ./cross_screen { CrossName, Parents }
-import ./cross_words { headline, is_finished, is_my_move, whose }
+import ./cross_words { headline, is_finished, is_my_move, partner_notice, whose }
 import ./share_views { own_first, own_percent }
 import ./shell { Shell }
 
@@ -47,6 +47,7 @@ view CrossRow(cross: ShownCross) {
       <a class="covering" href="/crosses/{cross.terms.id}"><CrossName cross={cross}/></a>
       <p class="muted">"{whose(cross)} · {own_share(cross)}"</p>
     </div>
+    if partner_notice(cross) is some(notice) { <span class="badge warning">{notice}</span> }
     <span class="badge" class.primary={is_my_move(cross)}>{headline(cross)}</span>
   </li>
 }

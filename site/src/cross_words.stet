@@ -75,9 +75,14 @@ pub fn advice(cross: ShownCross) -> Str {
   }
 }
 
+pub fn partner_notice(cross: ShownCross) -> Text? {
+  if cross.has_lost_partner { "{cross.partner} is no longer an active member." } else { none }
+}
+
 // All that's in the cross's way.
 pub fn warnings(cross: ShownCross) -> List<Text> {
   var found = List<Text>()
+  if partner_notice(cross) is some(notice) { found.push(notice) }
   if cross.warning is some(warning) { found.push(warning) }
   if cross.offered_for is some(dates) {
     was_for = if cross.terms.stage is :offered(:donor) {
