@@ -212,7 +212,7 @@ pub State is saved_state.Stored {
       (mark is not none) == (tx.members.get(id)?.disabled == true)
     })
 
-    tx.guard_rule("a member is only marked or unmarked as their account is", follows_accounts)
+    tx.guard_rule("a mark of being disabled follows the account", follows_accounts)
 
     kinds_kept = kinds.all_changes(before.kinds, (_, _, kind) => is_staff and kind is not none)
     kept_kinds = tx.keeps_rule("only staff change the kinds, and none is removed", kinds_kept)

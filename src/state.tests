@@ -53,7 +53,7 @@ test "each member chooses whether they get mail" {
   expect not is_allowed("bo", :admin, db => db.wants_no_mail.put("ann", true))
 }
 
-test "a member is only marked or unmarked as their account is" {
+test "a mark of being disabled follows the account" {
   expect not is_allowed("sec", :admin, db => db.disabled.put("ann", true))
 }
 
