@@ -24,9 +24,16 @@ The *donor* is the member whose pollen it is. The *grower* is the member who has
 - Nobody can accept my offer for dates of theirs that I didn't see when I made it.
 - Shares never change after both have agreed.
 - The two people and the two parents of a cross never change, and no cross is ever erased.
-- Every seedling that's counted goes to one of the two, and any odd one goes to the grower. The donor's share is rounded down to a whole seedling, and the grower gets the rest.
-- A cross that was dropped or called off never comes back, and no cross goes back to an earlier stage.
-- Only the grower records the pollination, counts the seedlings, or records that none came. Once the donor has confirmed getting theirs, the count is final.
+- A cross that was dropped or called off never comes back. A late batch reopens any other finished cross. Apart from that, no cross goes back to an earlier stage, even when its only batch is removed.
+
+### The pod and the seedlings
+- Every seedling that's counted goes to one of the two, and any odd one in the total goes to the grower.
+- The donor's part of a batch is their share of all the seedlings up to and including it, rounded down, less their parts of the earlier batches. The grower gets the rest of that batch.
+- However the seedlings are split into batches, each of us gets in all exactly what one count of the total would give.
+- Once I've confirmed a batch, it and its two parts never change.
+- Only the donor confirms a batch, oldest first. Only the grower records the rest: the pollination, the pod's dates, the batches, and that none or no more are coming.
+- A removed batch counts for nothing, and its number isn't reused.
+- Pollination, harvest, sowing and today are in that order, and may share a day.
 
 ### Who may see and do what
 - A visitor sees only the welcome page, where they can sign in or join.
@@ -35,13 +42,15 @@ The *donor* is the member whose pollen it is. The *grower* is the member who has
 - Once my listing is off the list, its notes and area are only shown to someone who has agreed on a cross with it that hasn't been called off. Its dates stay on every cross.
 - Only I can list or edit my pollen and my plants. Disabling me takes them off the list.
 - Only the two people in a cross can see it, act on it, or read and write its messages. The secretary and admins can't.
+- Nobody but the two of us can learn of our pod or our batches.
 - A cross's history is never rewritten.
 - Only the secretary or an admin can change the list of kinds. They also invite members and disable them, and can see their email addresses.
 - Only an admin can make someone the secretary.
 
 ### Allowances
 - A member can have at most 2,000 plants and 2,000 lots of pollen, counting those that are off the list. A plant can want at most 100 kinds.
-- In one day, a member can send at most 200 offers, messages and corrections of a count. A step that moves a cross forward or ends it is never refused for that.
+- A batch has 1 to 1,000,000 seedlings. A cross can have 100 batches, counting removed ones.
+- In one day, a member can send at most 200 offers, messages, corrections, removals and batches after a cross's first. No other step is ever refused for that.
 - These are for each account. Staff have to disable each account that a flooder opens, and what was sent stays on the other person's screens.
 
 ## Other rules
@@ -51,17 +60,23 @@ The *donor* is the member whose pollen it is. The *grower* is the member who has
 - An offer can't be accepted while the accepting person's own dates (the flower's first or last day, or the use-by date) differ from those that it was made for. Both see why, and either can offer again, at the same shares too. Putting the dates back restores the offer. The maker's own edits don't have this effect.
 - A cross shows its listings' dates until it's pollinated, or ends without that. It then keeps the dates that it had at that moment.
 - An offer or a cross from a release that didn't save its dates takes those that its listings have at the upgrade.
-- A plant and a lot of pollen have one cross under way at a time. A plant can have crosses with several donors.
+- A plant and a lot of pollen have one cross under way at a time, though one that has had a batch never stops another. A plant can have crosses with several donors.
 - If the dates are edited after both have agreed, the agreement stands, and both are warned if the pollen will no longer last.
 - Either of the two can call off an agreed cross until the hand-over is recorded. The portion is then free again, and the shares stay on record as they were.
 - Others can tell from the number left that a portion was promised, and if only one plant wants that kind, they can guess to whom.
 - Only the donor records the hand-over, though one that a grower recorded in an earlier release stands. The grower then records the pollination, on a day from the first offer to today.
-- The grower can correct the count, or record that no seedlings came, until the donor confirms. Seedlings that come up late are still shared as agreed.
-- A donor disputes a count by not confirming it, and by message. Every count stays in the history.
+- While a pollinated cross is unfinished, the grower can record and correct the day of the pod's harvest and the day of its sowing. Either may be skipped, but one that's recorded can't be cleared. Until the first batch, the cross says how far it has got.
+- The grower can record a batch once the flower is pollinated, or after recording that no seedlings came. A cross with no recorded pollination has no pod dates.
+- The donor confirms each batch, even when their part is none, and it's their move while any is waiting. Until then the grower can correct or remove it, and the later ones are divided afresh.
+- With each batch, the grower says whether it's the last, and they can also say later that no more are coming. Only a further batch that isn't the last takes that back.
+- A cross is finished once no more are coming and no batch is waiting. If no batch stands, it says that no seedlings came.
+- A removal counts toward the day's allowance even if it finishes the cross, and so does a later batch that's the last.
+- A count from an earlier release is batch 1, and the last. It's confirmed if the count was.
+- A donor disputes a batch by not confirming it, and by message. Every batch, correction and removal stays in the history.
 - Messages go on after a cross has ended. Unwanted ones are for staff, who can disable the sender.
 - A listing's kind can't be edited, and a listing is never deleted. Its owner can take it off the list and put it back, and crosses that were agreed go on.
 - A cross keeps the names that its two plants had at the first offer.
-- While my partner is disabled, each of our unfinished crosses says that they're no longer an active member, which changes nothing that I may do. A cross whose count is unconfirmed is unfinished, and one where no seedlings came is finished.
+- While my partner is disabled, each of our unfinished crosses says that they're no longer an active member, which changes nothing that I may do.
 - A use-by date or a flower's last day can't be set to a day that has passed.
 - Pollen that expires on the same day is suggested in the order that it was listed.
 - Two kinds can't have the same name, whatever its capitals or spacing. A retired kind can't be chosen, but listings that have it still match.
