@@ -3,10 +3,13 @@
 pub type Percent = Int where 0 <= it <= 100, "Choose a share from 0% to 100%."
 pub type Seedlings = Int where 1 <= it <= 1_000_000, "Enter a number from 1 to 1,000,000."
 
+// A cross can have this many batches, counting those that were removed.
+pub const most_batches = 100
+
 // `has_odd_one` says that a seedling was left over, which is counted among the grower's.
 pub data Division { grower: Int, donor: Int, has_odd_one: Bool }
 
-pub fn divide(seedlings: Seedlings, donor_percent: Percent) -> Division {
+pub fn divide(seedlings: Size, donor_percent: Percent) -> Division {
   // Each gets the whole seedlings in their share, and the grower also gets any that's left over.
   spec growers_whole = seedlings * (100 - donor_percent) / 100
   claim result.donor * 100 <= seedlings * donor_percent < (result.donor + 1) * 100
