@@ -5,6 +5,7 @@ import ../share/calendar
 import ../share/shares { Division, Percent }
 import ./access
 import ./account
+import ./batches { DividedBatch }
 import ./kinds { Orchid }
 import ./matching { Obstacle }
 import ./stages { Action, Cross, Dates, Side, Stage }
@@ -24,10 +25,12 @@ pub data Terms {
 // `side` is the member's own, `partner` is the other person's name, and `actions` are what the
 // member can do now. If changed dates stop an offer from being accepted, `offered_for` has the ones
 // that it was made for. `has_lost_partner` says that it's unfinished, and the partner is disabled.
+// `division` is of all the batches together.
 pub data ShownCross {
   terms: Terms,
   side: Side,
   partner: Text,
+  is_finished: Bool,
   has_lost_partner: Bool,
   plant_id: Text,
   pollen_id: Text,
@@ -36,6 +39,7 @@ pub data ShownCross {
   area: Text,
   partners_notes: Text,
   pollinated_on: Date?,
+  batches: List<DividedBatch>,
   division: Division?,
   warning: Text?,
   offered_for: Dates?,
@@ -75,13 +79,24 @@ spec fn is_true_to_saved(db: State, user: User, sent: ShownCross) -> Bool {
   owner_id == user.id
     and sent.terms.stage == cross.stage
     and sent.terms.donor_percent == cross.donor_percent
+    and sent.is_finished == not is_unfinished(cross.stage)
     and match cross.stage {
-      :counted(count) | :settled(count) => sent.division is some(it)
-        and it.donor == count * cross.donor_percent / 100
-        and it.grower == count - it.donor
-        and it.has_odd_one == (count * cross.donor_percent % 100 != 0)
-      else => sent.division is none
+      :counted(batches) => divides_as_one_count(sent, batches.counts.sum(it => it else 0))
+      else => sent.division is none and sent.batches.is_empty()
     }
+}
+
+spec fn divides_as_one_count(sent: ShownCross, count: Int) -> Bool {
+  it = sent.division else return count == 0
+  it.donor == count * sent.terms.donor_percent / 100
+    and it.grower == count - it.donor
+    and it.has_odd_one == (count * sent.terms.donor_percent % 100 != 0)
+}
+
+spec fn is_unfinished(stage: Stage) -> Bool {
+  :counted(batches) = stage else return stage is :offered(_) | :agreed | :handed_over | :pollinated
+  batches.are_more_coming
+    or any at in batches.confirmed_through..batches.counts.size { batches.counts[at] is not none }
 }
 
 // A cross has its listings' dates until it's pollinated or ends, and then those that it saved.
@@ -99,8 +114,7 @@ spec fn has_right_dates(db: State, sent: Terms) -> Bool {
 spec fn tells_of_disabled_partner(db: State, sent: ShownCross) -> Bool {
   cross = db.crosses.row(sent.terms.id) else return false
   partner_id = if sent.side is :grower { cross.father.owner_id } else { cross.mother.owner_id }
-  is_unfinished = cross.stage is :offered(_) | :agreed | :handed_over | :pollinated | :counted(_)
-  sent.has_lost_partner == (is_unfinished and db.disabled.row(partner_id) is not none)
+  sent.has_lost_partner == (is_unfinished(cross.stage) and db.disabled.row(partner_id) is not none)
 }
 
 // Anyone can make an offer, so it takes an agreement to go on reading a listing that's off the
@@ -130,6 +144,7 @@ fn shown(db: State, user: User, id: Str, today: Date) -> ShownCross {
     terms: terms_of(db, id, cross),
     side,
     partner: account.name_of(db, cross.partner_of(side)),
+    is_finished: cross.stage.is_finished(),
     has_lost_partner: db.disabled.has(cross.partner_of(side)) and not cross.stage.is_finished(),
     plant_id: mother.listing_id,
     pollen_id: father.listing_id,
@@ -138,6 +153,7 @@ fn shown(db: State, user: User, id: Str, today: Date) -> ShownCross {
     area: if may_read or side is :donor { pollen.details.area } else { "" },
     partners_notes: if may_read { partners_notes } else { "" },
     pollinated_on: cross.pollinated_on,
+    batches: cross.stage.batches().divided(cross.donor_percent),
     division: cross.division(),
     warning: obstacle.map(it => Text(it.message)),
     offered_for: if is_outdated { cross.dates } else { none },

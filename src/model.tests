@@ -13,7 +13,7 @@ import ./main { play }
 import ./moves
 import ./plants
 import ./pollen
-import ./stages { Move, Stage }
+import ./stages { Move, Stage, counted, settled }
 import ./suggestions { Pairing }
 
 // There are few of everything, so that steps often meet. A Day counts from the scene's first, and a
@@ -96,6 +96,7 @@ fn Model.stage_after(self, deal: Deal, member: Member, move: Move) -> Stage? {
   }
 
   match (deal.stage, move) {
+    (:counted(batches), _) if batches.confirmed_through > 0 => none
     (_, :agree) if has_moved => none
     (:offered(_), :offer(_)) if @suits(deal.lot, deal.flower) => :offered(side)
     (:offered(by), :agree) if by != side and @suits(deal.lot, deal.flower) => :agreed
@@ -105,8 +106,8 @@ fn Model.stage_after(self, deal: Deal, member: Member, move: Move) -> Stage? {
     (:handed_over, :pollinate(day)) if is_grower and on(deal.began) <= day <= on(@today) =>
       :pollinated
     (:handed_over | :pollinated | :counted(_), :give_up) if is_grower => :failed
-    (:pollinated | :failed | :counted(_), :count(count)) if is_grower => :counted(count)
-    (:counted(count), :settle) if not is_grower => :settled(count)
+    (:pollinated | :failed | :counted(_), :count(count)) if is_grower => counted(count)
+    (:counted(batches), :settle) if not is_grower => settled(batches.total())
     else => none
   }
 }
@@ -295,7 +296,8 @@ fn Model.check_crosses(self, society: Society, member: Member) {
 }
 
 fn divided(deal: Deal) -> (Int, Int)? {
-  (:counted(count) | :settled(count)) = deal.stage else return none
+  :counted(batches) = deal.stage else return none
+  count = batches.total()
   (count - count * deal.percent / 100, count * deal.percent / 100)
 }
 

@@ -6,6 +6,7 @@ import ../share/calendar
 import ../share/shares { Percent }
 import ./access
 import ./allowance
+import ./batches { Batches }
 import ./crosses { Terms }
 import ./history
 import ./listings { Plant, Pollen }
@@ -171,8 +172,8 @@ spec fn is_outcome(cross: Cross, seen: Terms, move: Move) -> Bool {
     :hand_over => cross.stage is :handed_over
     :pollinate(day) => cross.stage is :pollinated and cross.pollinated_on == day
     :give_up => cross.stage is :failed
-    :count(count) => cross.stage == :counted(count)
-    :settle => seen.stage is :counted(count) and cross.stage == :settled(count)
+    :count(count) => cross.stage.batches().counts == [some(count)]
+    :settle => cross.stage == :counted(Batches { ..seen.stage.batches(), confirmed_through: 1 })
   }
 }
 
@@ -193,7 +194,7 @@ spec fn is_due(db: State, cross: Cross, user_id: Str, move: Move, now: Moment) -
     (:agreed, :hand_over) => is_donor
     (:handed_over, :pollinate(day)) => is_grower and cross.began_on <= day <= calendar.day_of(now)
     (:pollinated, :count(_)) => is_grower
-    (:counted(_), :settle) => is_donor
+    (:counted(batches), :settle) => is_donor and batches.confirmed_through == 0
     else => false
   }
 }

@@ -8,7 +8,7 @@ import ./growers { ask, make_move, move_call, new_society, portions_left, stage_
 import ./listings { PollenDetails }
 import ./main { play }
 import ./pollen
-import ./stages { Stage }
+import ./stages { Stage, counted, settled }
 
 with scenarios
 
@@ -98,7 +98,7 @@ test "if the count is corrected just as the donor confirms it, they confirm only
     racing = [move_call(society.ann, id, :count(4)), move_call(society.bo, id, :settle)]
     simulate(only: [], () => {
       is_corrected = first_wins(members, (i, member) => member.post_call(racing[i]))
-      expect stage_of(society.bo, id) == if is_corrected { :counted(4) } else { :settled(40) }
+      expect stage_of(society.bo, id) == if is_corrected { counted(4) } else { settled(40) }
     })
   })
 }
@@ -216,7 +216,7 @@ test "each move that the page doesn't offer is refused, and so is an outsider's"
       make_move(mover, id, step)
     }
 
-    expect stage_of(ann, id) == :settled(5) and portions_left(bo) == 0
+    expect stage_of(ann, id) == settled(5) and portions_left(bo) == 0
   })
 }
 

@@ -1,6 +1,7 @@
 // How a saved row may change. `State.rules` asks these about each row that a change has touched. A
 // row is none before it's added, and after it's removed.
 import time { Date }
+import ./batches { Batches }
 import ./listings { Plant, Pollen }
 import ./stages { Cross, Dates, Stage }
 import ./state { State }
@@ -94,12 +95,11 @@ pub fn is_agreed_in_time(db: State, before: Cross?, after: Cross?, today: Date) 
 
 pub fn is_fair_count(before: Cross?, after: Cross?, user_id: Str) -> Bool {
   new = after else return true
-  if before?.stage is some(:settled(_)) { return before == after }
-  match new.stage {
-    :counted(_) => user_id == new.mother.owner_id
-    :settled(count) => user_id == new.father.owner_id and before?.stage == some(:counted(count))
-    else => true
-  }
+  if before is some(was) and was.stage.batches().confirmed_through > 0 { return before == after }
+  :counted(batches) = new.stage else return true
+  if batches.confirmed_through == 0 { return user_id == new.mother.owner_id }
+  user_id == new.father.owner_id
+    and before?.stage == some(:counted(Batches { ..batches, confirmed_through: 0 }))
 }
 
 // To try again, the two start a new cross.
@@ -115,6 +115,7 @@ pub fn never_goes_back(before: Cross?, after: Cross?) -> Bool {
 pub fn moves_forward(before: Cross?, after: Cross?) -> Bool {
   (some(was), some(new)) = (before, after) else return false
   progress(new.stage) > progress(was.stage)
+    or new.stage.batches().confirmed_through > was.stage.batches().confirmed_through
 }
 
 // The grower can correct a count to no seedlings and back, so those two are level.
@@ -124,15 +125,13 @@ table progress(stage: Stage) -> Int {
   :called_off or :handed_over => 2
   :pollinated                 => 3
   :failed or :counted(_)      => 4
-  :settled(_)                 => 5
 }
 
 // After the hand-over, all that the donor may do is confirm the count, so they can't wipe it.
 pub fn is_growers_record(before: Cross?, after: Cross?, user_id: Str) -> Bool {
   new = after else return true
   if user_id == new.mother.owner_id { return true }
-  new.pollinated_on == before?.pollinated_on
-    and new.stage is not :pollinated | :failed | :counted(_)
+  new.pollinated_on == before?.pollinated_on and new.stage is not :pollinated | :failed
 }
 
 // ## A cross's dates

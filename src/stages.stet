@@ -1,7 +1,10 @@
 // A cross, and the stages that it goes through from the first offer to the sharing of seedlings.
 import calls
 import time { Date }
+import server/store
 import ../share/shares { Division, Percent, Seedlings }
+import ./batches { Batches }
+import ./older_crosses { CrossV1 }
 
 // The grower has the mother plant, and the donor has the pollen.
 pub type Side = grower | donor
@@ -13,9 +16,8 @@ pub type Stage =
   | called_off  // after they had agreed
   | handed_over
   | pollinated
-  | failed
-  | counted(Seedlings)
-  | settled(Seedlings)
+  | failed            // before it had a batch
+  | counted(Batches)  // for good, once it has had one
 
 // The rules and the code both rely on this and on `Cross.portions`, so each has a claim that
 // lists the other cases.
@@ -26,7 +28,7 @@ pub fn Stage.was_agreed(self) -> Bool {
 }
 
 pub fn Stage.was_handed_over(self) -> Bool {
-  self is :handed_over | :pollinated | :failed | :counted(_) | :settled(_)
+  self is :handed_over | :pollinated | :failed | :counted(_)
 }
 
 // Whether the flower is still to be pollinated, or the pod is still growing.
@@ -34,7 +36,14 @@ pub fn Stage.is_under_way(self) -> Bool {
   self is :offered(_) | :agreed | :handed_over | :pollinated
 }
 
-pub fn Stage.is_finished(self) -> Bool { self is :dropped | :called_off | :failed | :settled(_) }
+pub fn Stage.is_finished(self) -> Bool {
+  self is :dropped | :called_off | :failed or (self is :counted(batches) and batches.are_finished())
+}
+
+// It's empty until the first batch.
+pub fn Stage.batches(self) -> Batches {
+  if self is :counted(batches) { batches } else { Batches {} }
+}
 
 // Once a cross is pollinated or has ended, its listings may be used again with other dates.
 pub fn Stage.follows_listings(self) -> Bool { self is :offered(_) | :agreed | :handed_over }
@@ -55,6 +64,11 @@ pub data Cross {
   stage: Stage,
   pollinated_on: Date? = none,
   dates: Dates? = none,
+}
+
+pub Cross is store.Row {
+  version = 2
+  fn upgrade(take old: CrossV1) -> Cross { old.upgraded() }
 }
 
 // Returns none for anyone but the two people in this cross.
@@ -90,18 +104,10 @@ pub fn Cross.is_outdated_offer(self, listed: Dates) -> Bool {
   }
 }
 
-// Returns none until the seedlings have been counted.
+// Divides all the seedlings so far. Returns none while no batch stands.
 pub fn Cross.division(self) -> Division? {
-  claim if @stage is :counted(count) | :settled(count) {
-    result is some(it)
-      and it.grower + it.donor == count
-      and it.donor == count * @donor_percent / 100
-  }
-
-  match @stage {
-    :counted(seedlings) | :settled(seedlings) => shares.divide(seedlings, @donor_percent)
-    else => none
-  }
+  total = @stage.batches().total()
+  if total == 0 { none } else { shares.divide(total, @donor_percent) }
 }
 
 // What one of the two can do, with what they entered.
@@ -142,7 +148,7 @@ pub table refusal(action: Action, side: Side, stage: Stage) -> Str? {
   :agree                    | _       | :offered(_)                           => "You can't accept your own offer."
   _                         | _       | :offered(_)                           => "You haven't agreed on the shares yet."
   :offer or :agree or :drop | _       | _                                     => "You've both agreed, so the shares can't change."
-  _                         | _       | :settled(_)                           => "The seedlings have been shared, so this is final."
+  _                         | _       | :counted(Batches { confirmed_through: 1, .. }) => "The seedlings have been shared, so this is final."
   :hand_over                | :grower | :agreed                               => "Only the donor can record the hand-over."
   :call_off or :hand_over   | _       | :agreed                               => none
   :call_off or :hand_over   | _       | _                                     => "The pollen has already been handed over."
@@ -182,8 +188,9 @@ pub fn Cross.after(self, side: Side, move: Move, today: Date) -> Cross {
       next.pollinated_on = day
     }
     :give_up => next.stage = :failed
-    :count(seedlings) => next.stage = :counted(seedlings)
-    :settle => if @stage is :counted(seedlings) { next.stage = :settled(seedlings) }
+    :count(seedlings) =>
+      next.stage = :counted(Batches { counts: [seedlings], are_more_coming: false })
+    :settle => next.stage = :counted(Batches { ..@stage.batches(), confirmed_through: 1 })
   }
 
   next

@@ -16,6 +16,16 @@ pub fn cross_at(stage: Stage) -> Cross {
   }
 }
 
+// A cross that has had one batch, which is the last and is waiting.
+pub fn counted(seedlings: Seedlings) -> Stage {
+  :counted(Batches { counts: [seedlings], are_more_coming: false })
+}
+
+// The same, once the donor has confirmed it.
+pub fn settled(seedlings: Seedlings) -> Stage {
+  :counted(Batches { counts: [seedlings], confirmed_through: 1, are_more_coming: false })
+}
+
 fn allowed(side: Side, stage: Stage) -> Text {
   Action.all.filter(action => refusal(action, side, stage) is none).map(it => it.name).join(" ")
 }
@@ -30,8 +40,8 @@ test "at each stage, each side may do just these things" {
     (:handed_over, "pollinate give_up", ""),
     (:pollinated, "give_up count", ""),
     (:failed, "count", ""),
-    (:counted(9), "give_up count", "settle"),
-    (:settled(9), "", ""),
+    (counted(9), "give_up count", "settle"),
+    (settled(9), "", ""),
   ]
 
   for (stage, growers, donors) in cases {

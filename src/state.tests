@@ -1,7 +1,7 @@
 // These tests break each rule on purpose. The mutations never do, so nothing else would notice if
 // a rule were weakened or removed.
 import ./matching { anns_plant, bos_pollen }
-import ./stages { Side, Stage, cross_at }
+import ./stages { Side, Stage, counted, cross_at, settled }
 
 fn sample_state() -> State {
   var sample = State {}
@@ -153,7 +153,7 @@ test "it takes both people to agree on shares" {
 
 test "shares can't change after both agree" {
   rule = "shares can't change after both agree"
-  stage: Stage = each(:agreed, :called_off, :handed_over, :pollinated, :failed, :counted(5))
+  stage: Stage = each(:agreed, :called_off, :handed_over, :pollinated, :failed, counted(5))
   expect stops("ann", stage, Cross { ..cross_at(stage), donor_percent: 29 }) == rule
   expect stops("ann", stage, cross_at(each(:offered(:grower), :dropped))) == rule
 }
@@ -166,7 +166,7 @@ test "a portion that's been handed over stays used" {
 
 test "a portion is only used for good on its donor's word" {
   expect stops("bo", :agreed, cross_at(:handed_over)) is none
-  expect stops("ann", :agreed, cross_at(each(:handed_over, :pollinated, :failed, :counted(5))))
+  expect stops("ann", :agreed, cross_at(each(:handed_over, :pollinated, :failed, counted(5))))
     == "a portion is only used for good on its donor's word"
 }
 
@@ -181,11 +181,11 @@ test "nobody agrees on pollen that won't last" {
 
 test "the grower counts, and the donor makes it final" {
   rule = "the grower counts, and the donor makes it final"
-  expect stops("ann", :counted(5), cross_at(:counted(6))) is none
-  expect stops("bo", :counted(5), cross_at(:settled(5))) is none
-  expect stops("bo", :counted(5), cross_at(each(:counted(6), :settled(6)))) == rule
-  expect stops("ann", :counted(5), cross_at(:settled(5))) == rule
-  expect stops("ann", :settled(5), cross_at(each(:counted(4), :failed))) == rule
+  expect stops("ann", counted(5), cross_at(counted(6))) is none
+  expect stops("bo", counted(5), cross_at(settled(5))) is none
+  expect stops("bo", counted(5), cross_at(each(counted(6), settled(6)))) == rule
+  expect stops("ann", counted(5), cross_at(settled(5))) == rule
+  expect stops("ann", settled(5), cross_at(each(counted(4), :failed))) == rule
 }
 
 test "a cross that was called off isn't agreed again on one person's word" {
@@ -208,16 +208,16 @@ test "a cross that has ended stays as it is" {
 test "a cross never goes back to an earlier stage" {
   rule = "a cross never goes back to an earlier stage"
   expect stops(each("ann", "bo"), :pollinated, cross_at(:handed_over)) == rule
-  expect stops("ann", each(:failed, :counted(5)), cross_at(each(:handed_over, :pollinated))) == rule
+  expect stops("ann", each(:failed, counted(5)), cross_at(each(:handed_over, :pollinated))) == rule
 }
 
 test "only the grower records what comes of the pollen" {
   rule = "only the grower records what comes of the pollen"
-  expect stops("ann", :counted(5), cross_at(:failed)) is none
-  expect stops("bo", :counted(5), cross_at(:failed)) == rule
+  expect stops("ann", counted(5), cross_at(:failed)) is none
+  expect stops("bo", counted(5), cross_at(:failed)) == rule
   expect stops("bo", :handed_over, cross_at(each(:pollinated, :failed))) == rule
-  redated = Cross { ..cross_at(:settled(5)), pollinated_on: calendar.date("2027-03-01") }
-  expect stops("bo", :counted(5), redated) == rule
+  redated = Cross { ..cross_at(settled(5)), pollinated_on: calendar.date("2027-03-01") }
+  expect stops("bo", counted(5), redated) == rule
 }
 
 test "an offer is for the dates that its maker saw" {
@@ -249,7 +249,7 @@ test "a cross that's pollinated or has ended keeps its dates" {
     (:handed_over, :failed, true),
     (:pollinated, :pollinated, false),
     (:pollinated, :failed, false),
-    (:failed, :counted(5), false),
+    (:failed, counted(5), false),
   ]
 
   for (from, to, takes_listed_dates) in cases {
@@ -264,7 +264,7 @@ test "a cross that's pollinated or has ended keeps its dates" {
 }
 
 test "an upgrade may give an older cross its listings' dates, and do nothing else to it" {
-  cross = cross_at(each(:offered(:grower), :dropped, :agreed, :counted(5), :settled(5)))
+  cross = cross_at(each(:offered(:grower), :dropped, :agreed, counted(5), settled(5)))
   var before = sample_state()
   force(edit before, Cross { ..cross, dates: none })
   expect broken_rule(before, "", :member, db => force(edit db, cross)) is none
@@ -286,10 +286,10 @@ const named_stages: List<(Text, Stage)> = [
   ("handed_over", :handed_over),
   ("pollinated", :pollinated),
   ("failed", :failed),
-  ("counted_5", :counted(5)),
-  ("counted_6", :counted(6)),
-  ("settled_5", :settled(5)),
-  ("settled_6", :settled(6)),
+  ("counted_5", counted(5)),
+  ("counted_6", counted(6)),
+  ("settled_5", settled(5)),
+  ("settled_6", settled(6)),
 ]
 
 fn reachable(user_id: Str, from: Stage) -> Text {
@@ -311,8 +311,8 @@ test "together, the rules let each person move a cross to just these stages" {
     (:handed_over, "pollinated failed counted_5 counted_6", ""),
     (:pollinated, "failed counted_5 counted_6", ""),
     (:failed, "counted_5 counted_6", ""),
-    (:counted(5), "failed counted_6", "settled_5"),
-    (:settled(5), "", ""),
+    (counted(5), "failed counted_6", "settled_5"),
+    (settled(5), "", ""),
   ]
 
   for (stage, growers, donors) in cases {

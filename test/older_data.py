@@ -21,7 +21,7 @@ def check_stages(ann):
         "offered": {"offered": "donor"},
         "declined": "dropped",
         "handed over": "handed_over",
-        "shared": {"settled": 7},
+        "shared": {"counted": {"counts": [7], "confirmed_through": 1, "are_more_coming": False}},
         "agreed": "agreed",
     }
 

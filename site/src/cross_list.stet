@@ -1,7 +1,7 @@
 // Lists of a member's crosses.
 import ../../src/crosses { ShownCross }
 import ./cross_screen { CrossName, Parents }
-import ./cross_words { headline, is_finished, is_my_move, partner_notice, whose }
+import ./cross_words { headline, is_my_move, partner_notice, whose }
 import ./share_views { own_first, own_percent }
 import ./shell { Shell }
 
@@ -23,9 +23,9 @@ view CrossesScreen() at "/crosses" in Shell {
   <CrossList title="Your move" crosses={@mine.filter(cross => is_my_move(cross))}/>
   <CrossList
     title="Under way"
-    crosses={@mine.filter(cross => not is_my_move(cross) and not is_finished(cross))}
+    crosses={@mine.filter(cross => not is_my_move(cross) and not cross.is_finished)}
   />
-  <CrossList title="Finished" crosses={@mine.filter(cross => is_finished(cross))}/>
+  <CrossList title="Finished" crosses={@mine.filter(cross => cross.is_finished)}/>
 }
 
 // Draws nothing if there are no crosses.

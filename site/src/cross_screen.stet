@@ -4,7 +4,6 @@ import ../../share/calendar
 import ../../src/crosses { ShownCross }
 import ../../src/history
 import ../../src/society
-import ../../src/stages { Stage }
 import ./bloom { Bloom }
 import ./conversation { Conversation }
 import ./cross_words { cross_name, whose }
@@ -30,7 +29,7 @@ view CrossScreen(id: Text) at "/crosses/{id}" in Shell {
       :donor => <a class="button" href="/pollen/{@cross.pollen_id}">"Your pollen"</a>
     }
   </header>
-  if steps_done(@cross.terms.stage) is some(done) { <Progress done={done}/> }
+  if steps_done(@cross) is some(done) { <Progress done={done}/> }
   <div class="cross-columns">
     <div class="stack">
       <NextStep cross={@cross} today={@today}/>
@@ -54,14 +53,16 @@ pub view CrossName(cross: ShownCross) {
 const steps: List<Text> = ["Offered", "Agreed", "Handed over", "Pollinated", "Counted", "Shared"]
 
 // It's none for a cross that has stopped short.
-table steps_done(stage: Stage) -> Int? {
-  :offered(_)                        => 1
-  :agreed                            => 2
-  :handed_over                       => 3
-  :pollinated                        => 4
-  :counted(_)                        => 5
-  :settled(_)                        => 6
-  :dropped or :called_off or :failed => none
+fn steps_done(cross: ShownCross) -> Int? {
+  match cross.terms.stage {
+    :offered(_) => 1
+    :agreed => 2
+    :handed_over => 3
+    :pollinated => 4
+    :counted(_) if not cross.is_finished => 5
+    :counted(_) if cross.division is not none => 6
+    :dropped | :called_off | :failed | :counted(_) => none
+  }
 }
 
 view Progress(done: Int) {
@@ -91,7 +92,7 @@ view Shares(cross: ShownCross) {
     if cross.division is some(division) {
       <h3>"{(division.grower + division.donor).with_noun("seedling", "seedlings")} counted"</h3>
       <SeedlingShares side={cross.side} partner={cross.partner} division={division}/>
-    } else if steps_done(cross.terms.stage) is not none {
+    } else if steps_done(cross) is not none {
       <Example side={cross.side} partner={cross.partner} donor_percent={@percent}/>
     }
   </div>

@@ -20,13 +20,10 @@ pub fn is_my_move(cross: ShownCross) -> Bool {
   match cross.terms.stage {
     :offered(_) => cross.actions.has(:agree)
     :handed_over => cross.side is :grower
-    :agreed | :counted(_) => cross.side is :donor
+    :agreed => cross.side is :donor
+    :counted(_) => cross.actions.has(:settle)
     else => false
   }
-}
-
-pub fn is_finished(cross: ShownCross) -> Bool {
-  cross.terms.stage is :dropped | :called_off | :failed | :settled(_)
 }
 
 // Where the cross has got to, in a few words.
@@ -45,9 +42,9 @@ pub fn headline(cross: ShownCross) -> Text {
     :handed_over => "Waiting for {partner} to pollinate"
     :pollinated => "Waiting for seedlings"
     :failed => "No seedlings came of it"
+    :counted(_) if cross.is_finished => "The seedlings have been shared"
     :counted(_) if is_grower => "Waiting for {partner} to confirm"
     :counted(_) => "Your share is ready"
-    :settled(_) => "The seedlings have been shared"
   }
 }
 
@@ -68,10 +65,10 @@ pub fn advice(cross: ShownCross) -> Str {
       "When the seedlings are ready to share, count them, and they'll be divided as you agreed."
     (:pollinated, :donor) => "Once they've been counted, you'll see your share here."
     (:failed, _) => "If some come up after all, they can still be counted and shared."
+    (:counted(_), _) if cross.is_finished => "Happy growing!"
     (:counted(_), :grower) =>
       "Give them their share. You can correct the count until they confirm it."
     (:counted(_), :donor) => "Confirm when you have your seedlings, which makes the count final."
-    (:settled(_), _) => "Happy growing!"
   }
 }
 

@@ -1,0 +1,57 @@
+#!/usr/bin/env python3
+"""Starts the built server on older_counts.zip, which the build of commit f4b7d72 saved.
+
+Ann has four crosses with Bo, at 40% for him, and each plant is named after what became of it.
+"confirmed" had a count of 40, which she corrected to 37 before he confirmed it. "unconfirmed" has a
+count of 7. "none came" had a count of 2, which she took back. "pollinated" has had no count."""
+import pathlib
+import shutil
+import tempfile
+
+from built_server import running, signed_in
+
+
+def crosses_of(member):
+    return {it["mother"]["label"]: it for it in member.call("crosses/mine")}
+
+
+def summary(member):
+    """Whether each cross is finished, and each batch's number, Bo's part, Ann's part and status."""
+    return {
+        label: (
+            cross["is_finished"],
+            [(it["number"], it["donor"], it["grower"], it["status"]) for it in cross["batches"]],
+        )
+        for label, cross in crosses_of(member).items()
+    }
+
+
+def check_as_opened(member):
+    assert summary(member) == {
+        "confirmed": (True, [(1, 14, 23, "confirmed")]),
+        "unconfirmed": (False, [(1, 2, 5, "waiting")]),
+        "none came": (True, []),
+        "pollinated": (False, []),
+    }
+
+
+def check_history(member):
+    def after_pollination(cross):
+        entries = member.call("history/list", cross_id=cross["terms"]["id"])
+        return [it["what"]["moved"] for it in entries[4:]]
+
+    assert {label: after_pollination(cross) for label, cross in crosses_of(member).items()} == {
+        "confirmed": [{"count": 40}, {"count": 37}, "settle"],
+        "unconfirmed": [{"count": 7}],
+        "none came": [{"count": 2}, "give_up"],
+        "pollinated": [],
+    }
+
+
+with tempfile.TemporaryDirectory() as folder:
+    shutil.unpack_archive(pathlib.Path(__file__).with_suffix(".zip"), folder)
+    with running(folder):
+        ann, bo = signed_in("ann"), signed_in("bo")
+        for member in ann, bo:
+            check_as_opened(member)
+            check_history(member)
