@@ -250,7 +250,7 @@ test "each person's crosses are sorted by whose move it is" {
     expect headlines_under(tab, "Finished") == ["Called off"]
     expect tab.texts(css("section[aria-label='Your move'] .cross p")) == [
       "Your pollen, on ann's plant · 10% for you",
-      "Your pollen, on ann's plant · 3 seedlings for you",
+      "Your pollen, on ann's plant · 3 seedlings for you, 3 still to collect",
     ]
     expect tab.texts(css("nav .waiting")) == ["2"]
 

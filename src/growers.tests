@@ -127,3 +127,17 @@ pub fn Society.handed_over_cross(self, donor_percent: Percent = 50) -> Text {
   make_move(@bo, id, :hand_over)
   id
 }
+
+// Returns the id of a cross at 40% for Bo, which Ann pollinated on 21 January. It's then the
+// `days_later`th day after that, which unless you say otherwise is 1 December.
+pub fn pollinated_in_january(days_later: Int = 314, portions: Portions = 1) -> (Society, Text) {
+  move_clock(24h * -39)
+  society = new_society()
+  _ = society.list_pollen(society.bo, "2027-12-31", portions)
+  id = ask(society.ann, society.post_plant(society.ann, "2027-01-20", "2027-01-27"), 40)
+  make_move(society.bo, id, :agree)
+  make_move(society.bo, id, :hand_over)
+  make_move(society.ann, id, :pollinate(date("2027-01-21")))
+  move_clock(24h * days_later)
+  (Society { ..society, admin: signed_in("admin"), ann: signed_in("ann"), bo: signed_in("bo"), cy: signed_in("cy") }, id)
+}

@@ -1,7 +1,7 @@
 // Lists of a member's crosses.
 import ../../src/crosses { ShownCross }
 import ./cross_screen { CrossName, Parents }
-import ./cross_words { headline, is_my_move, partner_notice, whose }
+import ./cross_words { headline, is_my_move, partner_notice, to_collect, whose }
 import ./share_views { own_first, own_percent }
 import ./shell { Shell }
 
@@ -55,5 +55,9 @@ view CrossRow(cross: ShownCross) {
 fn own_share(cross: ShownCross) -> Text {
   division =
     cross.division else return "{own_percent(cross.side, cross.terms.donor_percent)}% for you"
-  "{own_first(cross.side, division).0.with_noun("seedling", "seedlings")} for you"
+  (own, _) = own_first(cross.side, division.grower, division.donor)
+  (total, left) = ("{own.with_noun("seedling", "seedlings")} for you", to_collect(cross))
+  if left == 0 { return total }
+  if cross.side is :donor { return "{total}, {left.with_commas()} still to collect" }
+  "{total} · {cross.partner} has {left.with_commas()} still to collect"
 }

@@ -9,7 +9,8 @@ import ./conversation { Conversation }
 import ./cross_words { cross_name, whose }
 import ./next_step { NextStep }
 import ./orchid { OrchidName }
-import ./share_views { Example, SeedlingShares, ShareBar }
+import ./seedlings { SeedlingsCard }
+import ./share_views { Example, ShareBar }
 import ./shell { Shell }
 
 view CrossScreen(id: Text) at "/crosses/{id}" in Shell {
@@ -33,6 +34,7 @@ view CrossScreen(id: Text) at "/crosses/{id}" in Shell {
   <div class="cross-columns">
     <div class="stack">
       <NextStep cross={@cross} today={@today}/>
+      if not @cross.batches.is_empty() { <SeedlingsCard cross={@cross}/> }
       <Shares cross={@cross}/>
       <Facts cross={@cross}/>
     </div>
@@ -89,10 +91,7 @@ view Shares(cross: ShownCross) {
       }
     </div>
     <ShareBar side={cross.side} partner={cross.partner} donor_percent={@percent}/>
-    if cross.division is some(division) {
-      <h3>"{(division.grower + division.donor).with_noun("seedling", "seedlings")} counted"</h3>
-      <SeedlingShares side={cross.side} partner={cross.partner} division={division}/>
-    } else if steps_done(cross) is not none {
+    if cross.division is none and steps_done(cross) is not none {
       <Example side={cross.side} partner={cross.partner} donor_percent={@percent}/>
     }
   </div>

@@ -26,6 +26,11 @@ pub fn is_my_move(cross: ShownCross) -> Bool {
   }
 }
 
+// The donor's parts of the batches that they haven't confirmed.
+pub fn to_collect(cross: ShownCross) -> Int {
+  cross.batches.sum(batch => if batch.status is :waiting { batch.donor } else { 0 })
+}
+
 // Where the cross has got to, in a few words.
 pub fn headline(cross: ShownCross) -> Text {
   (partner, is_grower) = (copy cross.partner, cross.side is :grower)

@@ -10,8 +10,8 @@ pub fn own_percent(side: Side, donor_percent: Percent) -> Percent {
 }
 
 // Returns this side's seedlings, and then the other's.
-pub fn own_first(side: Side, division: Division) -> (Int, Int) {
-  if side is :donor { (division.donor, division.grower) } else { (division.grower, division.donor) }
+pub fn own_first(side: Side, growers: Int, donors: Int) -> (Int, Int) {
+  if side is :donor { (donors, growers) } else { (growers, donors) }
 }
 
 view ShareFigures(side: Side, partner: Str, donor_percent: Percent) {
@@ -34,7 +34,8 @@ pub view ShareBar(side: Side, partner: Str, donor_percent: Percent) {
 const example_count = 25
 
 pub view Example(side: Side, partner: Str, donor_percent: Percent) {
-  live counts = own_first(side, shares.divide(example_count, donor_percent))
+  live division = shares.divide(example_count, donor_percent)
+  live counts = own_first(side, @division.grower, @division.donor)
 
   <p class="example muted">
     "Of {example_count} seedlings, you'd get {@counts.0} and {partner} {@counts.1}. "
@@ -82,7 +83,7 @@ pub view OfferDialog(
 const most_drawn = 120
 
 pub view SeedlingShares(side: Side, partner: Str, division: Division) {
-  live counts = own_first(side, division)
+  live counts = own_first(side, division.grower, division.donor)
   live is_drawn = division.grower + division.donor <= most_drawn
 
   <div class="trays">

@@ -1,0 +1,4 @@
+.seedlings { overflow-wrap: anywhere }
+b { font-weight: 600; white-space: nowrap }
+small { display: block; color: var(--muted-foreground) }
+.to-collect { font-weight: 500 }
