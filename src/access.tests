@@ -84,14 +84,17 @@ fn make_each_move(grower: TestClient, donor: TestClient, plant_id: Str) {
   make_move(grower, ask(grower, plant_id), :drop)
   endings: List<List<Move>> = [
     [:call_off],
-    [:hand_over, :pollinate(date("2027-03-01")), :give_up, :count(5), :settle],
+    [
+      :hand_over, :pollinate(date("2027-03-01")), :give_up, :add_batch(1, 5, false),
+      :correct_batch(1, 6), :end_batches, :confirm_batch(1),
+    ],
   ]
 
   for ending in endings {
     id = ask(grower, plant_id)
     make_move(donor, id, :agree)
     for move in ending {
-      make_move(if move is :hand_over | :settle { donor } else { grower }, id, move)
+      make_move(if move is :hand_over | :confirm_batch(_) { donor } else { grower }, id, move)
     }
   }
 }

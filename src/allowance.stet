@@ -17,7 +17,7 @@ pub fn spend_entry(edit db: State, member_id: Str, today: Date) {
   sent = db.entries_sent(member_id, today)
   if sent >= entries_per_day {
     fail calls.invalid(
-      "You've sent {entries_per_day} offers and messages today. You can send more tomorrow."
+      "You've sent {entries_per_day} offers, messages, batches and corrections today. You can send more tomorrow."
     )
   }
 

@@ -41,20 +41,26 @@ test "one member can't bury a cross under messages" {
   })
 }
 
-test "repeated offers and counts come out of the allowance, but a step forward never does" {
+test "repeated offers and corrections come out of the allowance, but a step forward never does" {
   set_time_limit(2m)
   play(() => {
     society = new_society()
     (id, ann) = (society.offered_cross(), copy society.ann)
     expect flood(210, i => make_move(ann, id, :offer(if i % 2 == 0 { 40 } else { 60 }))) == 199
     make_move(society.bo, id, :offer(50))
-    for move in [Move.agree, Move.hand_over, Move.pollinate(date("2027-03-01")), Move.count(9)] {
+    for move in [
+      Move.agree,
+      Move.hand_over,
+      Move.pollinate(date("2027-03-01")),
+      Move.add_batch(1, 9, true),
+    ] {
       make_move(if move is :hand_over { society.bo } else { ann }, id, move)
     }
 
-    expect make_move(ann, id, :count(8)) fails e
-      and e.message == "You've sent 200 offers and messages today. You can send more tomorrow."
+    expect make_move(ann, id, :correct_batch(1, 8)) fails e
+      and e.message
+        == "You've sent 200 offers, messages, batches and corrections today. You can send more tomorrow."
     wait(7h)
-    make_move(ann, id, :count(8))
+    make_move(ann, id, :correct_batch(1, 8))
   })
 }

@@ -1,5 +1,6 @@
 // A cross's seedlings, which come out of their flasks in batches. Each batch's parts are worked out
 // from the running total, so that rounding costs the donor no more than it would in one count.
+import calls
 import ../share/shares { Percent, Seedlings, most_batches }
 
 // Batch 1 is first in `counts`, where a batch that was removed is none. The donor confirms them
@@ -27,6 +28,46 @@ pub fn Batches.oldest_waiting(self) -> Int? {
 }
 
 pub fn Batches.are_finished(self) -> Bool { not @are_more_coming and @oldest_waiting() is none }
+
+// ## Changing them
+// Each of these returns the batches as they are afterwards, or fails with the reason that it can't.
+
+pub fn Batches.added(self, number: Int, seedlings: Seedlings, is_last: Bool) -> Batches {
+  require @counts.size < most_batches
+
+  if number != @counts.size + 1 {
+    fail calls.invalid("The next batch is number {@counts.size + 1}.")
+  }
+
+  var counts = copy @counts
+  counts.push(seedlings)
+  Batches { ..self, counts, are_more_coming: not is_last }
+}
+
+pub fn Batches.corrected(self, number: Int, seedlings: Seedlings) -> Batches {
+  @check_waiting(number)
+  var counts = copy @counts
+  counts[number - 1] = seedlings
+  Batches { ..self, counts }
+}
+
+pub fn Batches.confirmed(self, number: Int) -> Batches {
+  @check_waiting(number)
+  if @oldest_waiting() is some(oldest) and oldest != number {
+    fail calls.invalid("Confirm batch {oldest} first.")
+  }
+
+  Batches { ..self, confirmed_through: number }
+}
+
+fn Batches.check_waiting(self, number: Int) {
+  if @is_waiting(number) { return }
+  if not 1 <= number <= @counts.size { fail calls.invalid("There's no batch {number}.") }
+  if @status(number) is :removed { fail calls.invalid("Batch {number} has been removed.") }
+  fail calls.invalid("Batch {number} has been confirmed, so it's final.")
+}
+
+// ## Dividing them
 
 pub type Status = waiting | confirmed | removed
 

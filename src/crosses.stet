@@ -158,7 +158,7 @@ fn shown(db: State, user: User, id: Str, today: Date) -> ShownCross {
     warning: obstacle.map(it => Text(it.message)),
     offered_for: if is_outdated { cross.dates } else { none },
     actions: Action.all.filter(action => {
-      stages.refusal(action, side, cross.stage) is none
+      cross.refusal(action, side) is none
         and (obstacle is none or not action.needs_suitable_pollen())
         and not (is_outdated and action is :agree)
     }),

@@ -85,13 +85,15 @@ test "the seedlings are counted, corrected and divided, with the odd one for the
     expect ann.texts(css("[aria-current=step]")) == ["Pollinated"]
 
     ann.type("Number of seedlings", "0")
-    ann.click("Count and divide")
+    ann.click("Record batch 1")
     expect ann.is_visible("Enter a number from 1 to 1,000,000.")
     ann.type("Number of seedlings", "2400")
-    ann.click("Count and divide")
+    ann.click("This is the last batch")
+    ann.click("Record batch 1")
     expect ann.texts(css(".tray")) == ["1,200 for you", "1,200 for bo"]
-    ann.type("Number of seedlings", "25")
-    ann.click("Correct the count")
+    ann.click("Correct batch 1")
+    ann.type("Seedlings in batch 1", "25")
+    ann.click("Save correction")
     expect ann.texts(css(".count")) == ["13 for you", "12 for bo"]
     expect ann.count(css(".tray:first-child svg")) == 13 and ann.count(css(".tray svg")) == 25
 
@@ -103,10 +105,10 @@ test "the seedlings are counted, corrected and divided, with the odd one for the
     expect bo.texts(css(".count")) == ["12 for you", "13 for ann"]
       and bo.is_visible("25 seedlings counted")
     expect bo.texts(css(".tray:last-child small")) == ["That includes the odd one."]
-    bo.click("I have my share")
+    bo.click("Confirm batch 1")
     bo.click("Yes, I do")
     expect shows_headline(ann, "The seedlings have been shared")
-    expect not ann.is_visible("Correct the count")
+    expect not ann.is_visible("Correct batch 1")
   })
 }
 
@@ -185,7 +187,7 @@ test "seedlings that come up after the grower gave up are still shared" {
     ann.click("Record it")
     expect shows_headline(ann, "No seedlings came of it")
     ann.type("Number of seedlings", "5")
-    ann.click("Count and divide")
+    ann.click("Record batch 1")
     expect ann.texts(css(".count")) == ["2 for you", "3 for bo"]
   })
 }
@@ -236,7 +238,7 @@ test "each person's crosses are sorted by whose move it is" {
     society = new_society()
     (ann, bo) = (copy society.ann, copy society.bo)
     counted = society.handed_over_cross(donor_percent: 30)
-    for move in [Move.pollinate(date("2027-03-01")), Move.count(11)] {
+    for move in [Move.pollinate(date("2027-03-01")), Move.add_batch(1, 11, true)] {
       make_move(ann, counted, move)
     }
 
@@ -245,7 +247,7 @@ test "each person's crosses are sorted by whose move it is" {
     _ = ask(ann, society.post_plant(ann), donor_percent: 10)
 
     tab = bo.open_tab("/crosses")
-    expect headlines_under(tab, "Your move") == ["ann has made you an offer", "Your share is ready"]
+    expect headlines_under(tab, "Your move") == ["ann has made you an offer", "Batch 1 is ready"]
     expect headlines_under(tab, "Under way") == ["Waiting for ann to pollinate"]
     expect headlines_under(tab, "Finished") == ["Called off"]
     expect tab.texts(css("section[aria-label='Your move'] .cross p")) == [

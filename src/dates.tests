@@ -125,7 +125,7 @@ test "last year's cross keeps its dates when its listings are used again" {
     for tab in tabs { expect dates_on(tab) == ["20 to 27 Jan 2027", "31 Dec 2027"] }
 
     tabs[0].type("Number of seedlings", "7")
-    tabs[0].click("Count and divide")
+    tabs[0].click("Record batch 1")
     expect tabs[0].texts(css(".count")) == ["5 for you", "2 for bo"]
     expect dates_on(tabs[0]) == ["20 to 27 Jan 2027", "31 Dec 2027"]
   })

@@ -3,7 +3,7 @@
 import calls { Edit, ExportCall, Seen }
 import server/scenarios { TestClient, move_clock }
 import ../share/calendar { date }
-import ../share/shares { Percent }
+import ../share/shares { Percent, Seedlings }
 import ./account { joined, signed_in }
 import ./crosses
 import ./kinds { KindDetails }
@@ -106,6 +106,12 @@ pub fn make_move(member: TestClient, cross_id: Str, move: Move) {
   member.send(move_call(member, cross_id, move))
 }
 
+// The grower records the next batch.
+pub fn add_batch(grower: TestClient, cross_id: Str, seedlings: Seedlings, is_last: Bool = false) {
+  number = grower.send(Server.crosses.one(cross_id)).batches.size + 1
+  make_move(grower, cross_id, :add_batch(number, seedlings, is_last))
+}
+
 pub fn stage_of(member: TestClient, cross_id: Str) -> Stage {
   member.send(Server.crosses.one(cross_id)).terms.stage
 }
@@ -139,5 +145,14 @@ pub fn pollinated_in_january(days_later: Int = 314, portions: Portions = 1) -> (
   make_move(society.bo, id, :hand_over)
   make_move(society.ann, id, :pollinate(date("2027-01-21")))
   move_clock(24h * days_later)
-  (Society { ..society, admin: signed_in("admin"), ann: signed_in("ann"), bo: signed_in("bo"), cy: signed_in("cy") }, id)
+  (
+    Society {
+      ..society,
+      admin: signed_in("admin"),
+      ann: signed_in("ann"),
+      bo: signed_in("bo"),
+      cy: signed_in("cy"),
+    },
+    id,
+  )
 }

@@ -27,7 +27,7 @@ test "the two arrange the hand-over by message" with test_tabs {
   })
 }
 
-test "every offer and every count stays on record" with test_tabs {
+test "every offer and every batch stays on record" with test_tabs {
   play(() => {
     society = new_society()
     id = society.offered_cross(donor_percent: 20)
@@ -36,8 +36,8 @@ test "every offer and every count stays on record" with test_tabs {
       Move.agree,
       Move.hand_over,
       Move.pollinate(date("2027-03-01")),
-      Move.count(40),
-      Move.count(1),
+      Move.add_batch(1, 40, true),
+      Move.correct_batch(1, 1),
     ] {
       make_move(if move is :hand_over { society.bo } else { society.ann }, id, move)
     }
@@ -48,8 +48,8 @@ test "every offer and every count stays on record" with test_tabs {
       "ann agreed to the shares.",
       "You recorded the hand-over.",
       "ann pollinated the flower on 1 Mar 2027.",
-      "ann counted 40 seedlings.",
-      "ann counted 1 seedling.",
+      "ann recorded batch 1, of 40 seedlings, as the last.",
+      "ann corrected batch 1 to 1 seedling.",
     ]
   })
 }

@@ -6,6 +6,7 @@ import time { Date }
 import server/scenarios { TestClient, kill, start, wait }
 import ../share/calendar { date }
 import ../share/shares { Percent, Seedlings }
+import ./batches { Batches }
 import ./crosses
 import ./growers { Society, move_call, new_society }
 import ./listings { PlantDetails, PollenDetails }
@@ -13,7 +14,7 @@ import ./main { play }
 import ./moves
 import ./plants
 import ./pollen
-import ./stages { Move, Stage, counted, settled }
+import ./stages { Move, Stage }
 import ./suggestions { Pairing }
 
 // There are few of everything, so that steps often meet. A Day counts from the scene's first, and a
@@ -32,15 +33,20 @@ type Step =
   | toggle_flower(Pick)
   | propose(Member, flower: Pick, lot: Pick, Percent)
   | try_move(Member, Pick, Move)
-  | advance(Pick, times: Pick, Seedlings)  // Random moves would seldom get as far as a count.
+  | advance(Pick, times: Pick, Seedlings)     // Random moves would seldom get as far as a batch.
+  | tend(Pick, Chore, by_right_person: Bool)  // Nor would they often name a batch that's there.
   | next_day
   | crash
+
+type Chore = add(Seedlings, is_last: Bool) | correct(Pick, Seedlings) | confirm(Pick) | end
 
 type Steps = List<Step> where it.size <= 24
 
 data Lot { id: Text, donor: Member, use_by: Int, portions: Int, is_wanted: Bool, is_listed: Bool }
 data Flower { id: Text, grower: Member, opens: Int, closes: Int, is_listed: Bool }
 data Days { flowering: (Int, Int), use_by: Int }
+
+data Flask { seedlings: Seedlings, is_confirmed: Bool = false }
 
 data Deal {
   id: Text,
@@ -51,6 +57,8 @@ data Deal {
   began: Int,
   offered_for: Days,
   kept: Days? = none,
+  flasks: List<Flask> = [],
+  is_last_in: Bool = false,
 }
 
 data Model {
@@ -96,7 +104,6 @@ fn Model.stage_after(self, deal: Deal, member: Member, move: Move) -> Stage? {
   }
 
   match (deal.stage, move) {
-    (:counted(batches), _) if batches.confirmed_through > 0 => none
     (_, :agree) if has_moved => none
     (:offered(_), :offer(_)) if @suits(deal.lot, deal.flower) => :offered(side)
     (:offered(by), :agree) if by != side and @suits(deal.lot, deal.flower) => :agreed
@@ -105,11 +112,44 @@ fn Model.stage_after(self, deal: Deal, member: Member, move: Move) -> Stage? {
     (:agreed, :hand_over) if not is_grower => :handed_over
     (:handed_over, :pollinate(day)) if is_grower and on(deal.began) <= day <= on(@today) =>
       :pollinated
-    (:handed_over | :pollinated | :counted(_), :give_up) if is_grower => :failed
-    (:pollinated | :failed | :counted(_), :count(count)) if is_grower => counted(count)
-    (:counted(batches), :settle) if not is_grower => settled(batches.total())
+    (:handed_over | :pollinated, :give_up) if is_grower => :failed
+    (:pollinated | :failed | :counted(_), :add_batch(number, _, _))
+      if is_grower and number == deal.flasks.size + 1 => any_count
+    (_, :correct_batch(number, _)) if is_grower and deal.waiting().has(number) => any_count
+    (_, :confirm_batch(number)) if not is_grower and deal.waiting().first() == number => any_count
+    (:counted(_), :end_batches) if is_grower and not deal.is_last_in => any_count
     else => none
   }
+}
+
+// The model keeps its batches in `Deal.flasks`, and not in the stage.
+const any_count = Stage.counted(Batches {})
+
+fn Deal.waiting(self) -> List<Int> {
+  List.filled_by(@flasks.size, at => at + 1).filter(number => not @flasks[number - 1].is_confirmed)
+}
+
+fn Deal.is_finished(self) -> Bool {
+  @stage is :dropped | :called_off | :failed or (@is_last_in and @waiting().is_empty())
+}
+
+// Each batch's number, the grower's part, the donor's part and its status.
+fn Deal.parts(self) -> List<(Int, Int, Int, Text)> {
+  var parts = List<(Int, Int, Int, Text)>()
+  for at, flask in @flasks {
+    so_far = @flasks[..at + 1].sum(it => it.seedlings)
+    donors = so_far * @percent / 100 - parts.sum(it => it.2)
+    parts.push(
+      (
+        at + 1,
+        flask.seedlings - donors,
+        donors,
+        if flask.is_confirmed { "confirmed" } else { "waiting" },
+      )
+    )
+  }
+
+  parts
 }
 
 // ## Taking a step on both
@@ -157,6 +197,8 @@ fn Model.take_step(edit self, society: Society, step: Step) {
     :advance(pick, times, count) => for _ in 0..=times {
       @advance(society, pick % @deals.size, count)
     }
+    :tend(pick, chore, by_right_person) =>
+      @tend(society, pick % @deals.size, chore, by_right_person)
     :next_day => {
       wait(24h)
       @today += 1
@@ -244,9 +286,38 @@ fn Model.try_move(edit self, society: Society, member: Member, at: Int, move: Mo
       @deals[at].percent = percent
       @deals[at].offered_for = @days(deal.flower, deal.lot)
     }
+
+    @deals[at].note(move)
   } else {
     expect client(society, member).send(call) fails e and e.kind is :invalid | :not_found
   }
+}
+
+fn Deal.note(edit self, move: Move) {
+  match move {
+    :add_batch(_, seedlings, is_last) => {
+      @flasks.push(Flask { seedlings })
+      @is_last_in = is_last
+    }
+    :correct_batch(number, seedlings) => @flasks[number - 1].seedlings = seedlings
+    :confirm_batch(number) => @flasks[number - 1].is_confirmed = true
+    :end_batches => @is_last_in = true
+    else => {}
+  }
+}
+
+fn Model.tend(edit self, society: Society, at: Int, chore: Chore, by_right_person: Bool) {
+  deal = copy @deals[at]
+  move: Move = match chore {
+    :add(seedlings, is_last) => :add_batch(deal.flasks.size + 1, seedlings, is_last)
+    :correct(pick, seedlings) => :correct_batch(pick + 1, seedlings)
+    :confirm(pick) => :confirm_batch(pick + 1)
+    :end => :end_batches
+  }
+
+  is_donor = (chore is :confirm(_)) == by_right_person
+  member = if is_donor { @lots[deal.lot].donor } else { @flowers[deal.flower].grower }
+  @try_move(society, member, at, move)
 }
 
 fn Model.advance(edit self, society: Society, at: Int, count: Seedlings) {
@@ -256,8 +327,9 @@ fn Model.advance(edit self, society: Society, at: Int, count: Seedlings) {
     :offered(by) => @try_move(society, if by is :grower { donor } else { grower }, at, :agree)
     :agreed => @try_move(society, donor, at, :hand_over)
     :handed_over => @try_move(society, grower, at, :pollinate(on(@today)))
-    :counted(_) => @try_move(society, donor, at, :settle)
-    else => @try_move(society, grower, at, :count(count))
+    _ if deal.waiting().first() is some(number) =>
+      @try_move(society, donor, at, :confirm_batch(number))
+    else => @try_move(society, grower, at, :add_batch(deal.flasks.size + 1, count, true))
   }
 }
 
@@ -286,8 +358,13 @@ fn Model.check_suggestions(self, society: Society) {
 fn Model.check_crosses(self, society: Society, member: Member) {
   own = @deals.filter(it => member == @flowers[it.flower].grower or member == @lots[it.lot].donor)
   sent = client(society, member).send(Server.crosses.mine()).reversed()
-  expect sent.map(it => (it.terms.id, it.terms.stage, Int(it.terms.donor_percent)))
-    == own.map(it => (it.id, it.stage, it.percent))
+  expect sent.map(it => (it.terms.id, Int(it.terms.donor_percent), it.is_finished))
+    == own.map(it => (it.id, it.percent, it.is_finished()))
+  expect sent.map(it => if it.terms.stage is :counted(_) { any_count } else { it.terms.stage })
+    == own.map(it => it.stage)
+  expect sent.map(
+    cross => cross.batches.map(it => (it.number, it.grower, it.donor, Text(it.status.name)))
+  ) == own.map(it => it.parts())
   expect sent.map(cross => cross.division.map(it => (it.grower, it.donor))) == own.map(divided)
   expect sent.map(it => (it.terms.opens, it.terms.closes, it.terms.use_by)) == own.map(deal => {
     days = deal.kept else @days(deal.flower, deal.lot)
@@ -296,8 +373,8 @@ fn Model.check_crosses(self, society: Society, member: Member) {
 }
 
 fn divided(deal: Deal) -> (Int, Int)? {
-  :counted(batches) = deal.stage else return none
-  count = batches.total()
+  count = deal.flasks.sum(it => it.seedlings)
+  if count == 0 { return none }
   (count - count * deal.percent / 100, count * deal.percent / 100)
 }
 
@@ -320,6 +397,22 @@ test "the server agrees with a plain model of the rules" (steps: Steps) with sce
     for step in steps {
       model.take_step(society, step)
       model.check_suggestions(society)
+      for member in Member.all { model.check_crosses(society, member) }
+    }
+  })
+}
+
+type Chores = List<(Chore, Bool)> where it.size <= 24
+
+test "a pollinated cross agrees with the model" (chores: Chores) with scenarios {
+  set_time_limit(5m)
+  play(() => {
+    society = new_society()
+    var model = Model {}
+    for step in opening + [Step.advance(0, 2, 1)] { model.take_step(society, step) }
+    for (chore, by_right_person) in chores {
+      if not by_right_person { model.take_step(society, :tend(0, chore, false)) }
+      model.take_step(society, :tend(0, chore, true))
       for member in Member.all { model.check_crosses(society, member) }
     }
   })

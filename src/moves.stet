@@ -3,7 +3,7 @@ import calls { Seen }
 import time { Date }
 import server/backend { Tx, User }
 import ../share/calendar
-import ../share/shares { Percent }
+import ../share/shares { Percent, Seedlings }
 import ./access
 import ./allowance
 import ./batches { Batches }
@@ -108,7 +108,7 @@ export mutation make(user: User, edit db: State, edit tx: Tx, seen: Seen<Terms>,
   spec cross_id = seen.value.id
   spec before = (old db).crosses.row(cross_id)
 
-  // Nobody agrees to shares or confirms a count that they haven't seen, and what they entered is
+  // Nobody agrees to shares or confirms a batch that they haven't seen, and what they entered is
   // what's saved.
   claim if succeeds {
     before is some(was)
@@ -139,7 +139,7 @@ export mutation make(user: User, edit db: State, edit tx: Tx, seen: Seen<Terms>,
   seen.check_unchanged(crosses.terms_of(db, id, cross))
   dates = db.dates_of(cross)
   next = Cross { ..cross.after(side, move, today), dates }
-  if stages.action_of(move).needs_suitable_pollen() {
+  if stages.action_of(move) is some(action) and action.needs_suitable_pollen() {
     check_suitable(db.pollen_of(cross), db.plant_of(cross), today)
   }
 
@@ -172,9 +172,34 @@ spec fn is_outcome(cross: Cross, seen: Terms, move: Move) -> Bool {
     :hand_over => cross.stage is :handed_over
     :pollinate(day) => cross.stage is :pollinated and cross.pollinated_on == day
     :give_up => cross.stage is :failed
-    :count(count) => cross.stage.batches().counts == [some(count)]
-    :settle => cross.stage == :counted(Batches { ..seen.stage.batches(), confirmed_through: 1 })
+    :count(_) | :settle => false
+    else =>
+      cross.stage is :counted(batches) and is_batch_outcome(batches, seen.stage.batches(), move)
   }
+}
+
+spec fn is_batch_outcome(batches: Batches, seen: Batches, move: Move) -> Bool {
+  batches.confirmed_through
+      == (if move is :confirm_batch(number) { number } else { seen.confirmed_through })
+    and batches.are_more_coming == match move {
+      :add_batch(_, _, is_last) => not is_last
+      :end_batches => false
+      else => seen.are_more_coming
+    }
+    and match move {
+      :add_batch(number, count, _) =>
+        batches.counts == seen.counts + [some(count)] and number == batches.counts.size
+      :correct_batch(number, count) => has_one_change(batches, seen, number, count)
+      else => batches.counts == seen.counts
+    }
+}
+
+spec fn has_one_change(batches: Batches, seen: Batches, number: Int, count: Seedlings?) -> Bool {
+  batches.counts.size == seen.counts.size
+    and 1 <= number <= seen.counts.size
+    and every at, it in batches.counts {
+      it == if at + 1 == number { count } else { seen.counts[at] }
+    }
 }
 
 // Whether this is the next step from an offer to shared seedlings, or a way out before the
@@ -193,8 +218,12 @@ spec fn is_due(db: State, cross: Cross, user_id: Str, move: Move, now: Moment) -
     (:offered(_), :drop) | (:agreed, :call_off) => is_grower or is_donor
     (:agreed, :hand_over) => is_donor
     (:handed_over, :pollinate(day)) => is_grower and cross.began_on <= day <= calendar.day_of(now)
-    (:pollinated, :count(_)) => is_grower
-    (:counted(batches), :settle) => is_donor and batches.confirmed_through == 0
+    (:pollinated | :failed, :add_batch(number, _, _)) => is_grower and number == 1
+    (:counted(batches), :end_batches) => is_grower and batches.are_more_coming
+    (:counted(batches), :confirm_batch(number)) => is_donor
+      and batches.confirmed_through < number <= batches.counts.size
+      and batches.counts[number - 1] is not none
+      and every at in batches.confirmed_through..number - 1 { batches.counts[at] is none }
     else => false
   }
 }

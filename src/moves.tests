@@ -87,15 +87,18 @@ test "if one calls off just as the other hands over, the portion is only freed i
   })
 }
 
-test "if the count is corrected just as the donor confirms it, they confirm only what they saw" {
+test "if a batch is corrected just as the donor confirms it, they confirm only what they saw" {
   play(() => {
     society = new_society()
     (id, members) = (society.handed_over_cross(), [copy society.ann, copy society.bo])
-    for move in [Move.pollinate(date("2027-03-01")), Move.count(40)] {
+    for move in [Move.pollinate(date("2027-03-01")), Move.add_batch(1, 40, true)] {
       make_move(society.ann, id, move)
     }
 
-    racing = [move_call(society.ann, id, :count(4)), move_call(society.bo, id, :settle)]
+    racing = [
+      move_call(society.ann, id, :correct_batch(1, 4)),
+      move_call(society.bo, id, :confirm_batch(1)),
+    ]
     simulate(only: [], () => {
       is_corrected = first_wins(members, (i, member) => member.post_call(racing[i]))
       expect stage_of(society.bo, id) == if is_corrected { counted(4) } else { settled(40) }
@@ -188,6 +191,10 @@ test "each move that the page doesn't offer is refused, and so is an outsider's"
       :give_up,
       :count(3),
       :settle,
+      :add_batch(1, 3, true),
+      :correct_batch(1, 3),
+      :confirm_batch(1),
+      :end_batches,
     ]
     (ann, bo) = (copy society.ann, copy society.bo)
     path: List<(TestClient, Move)> = [
@@ -195,14 +202,15 @@ test "each move that the page doesn't offer is refused, and so is an outsider's"
       (bo, :hand_over),
       (ann, :pollinate(today)),
       (ann, :give_up),
-      (ann, :count(5)),
-      (bo, :settle),
+      (ann, :add_batch(1, 5, false)),
+      (ann, :end_batches),
+      (bo, :confirm_batch(1)),
     ]
     for (mover, step) in path {
       for member in [copy ann, copy bo] {
         offered = member.send(Server.crosses.one(id)).actions
         for move in moves {
-          if offered.has(stages.action_of(move)) { continue }
+          if stages.action_of(move) is some(action) and offered.has(action) { continue }
           expect make_move(member, id, move) fails e and e.kind is :invalid
         }
       }

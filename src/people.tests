@@ -143,8 +143,9 @@ const ways_to_each_stage: List<(List<Move>, Bool)> = [
   ([:agree, :hand_over], true),
   ([:agree, :hand_over, :give_up], false),
   ([:agree, :hand_over, pollinate], true),
-  ([:agree, :hand_over, pollinate, :count(7)], true),
-  ([:agree, :hand_over, pollinate, :count(7), :settle], false),
+  ([:agree, :hand_over, pollinate, :add_batch(1, 7, true)], true),
+  ([:agree, :hand_over, pollinate, :add_batch(1, 7, true), :confirm_batch(1)], false),
+  ([:agree, :hand_over, pollinate, :add_batch(1, 7, false), :confirm_batch(1)], true),
 ]
 
 test "just the unfinished crosses tell of a disabled partner, on either side"
@@ -156,7 +157,7 @@ test "just the unfinished crosses tell of a disabled partner, on either side"
     id = society.offered_cross()
     for move in moves {
       make_move(
-        if move is :agree | :hand_over | :settle { society.bo } else { society.ann },
+        if move is :agree | :hand_over | :confirm_batch(_) { society.bo } else { society.ann },
         id,
         move,
       )

@@ -93,15 +93,6 @@ pub fn is_agreed_in_time(db: State, before: Cross?, after: Cross?, today: Date) 
   pollen.details.use_by >= plant.details.opens and pollen.details.use_by >= today
 }
 
-pub fn is_fair_count(before: Cross?, after: Cross?, user_id: Str) -> Bool {
-  new = after else return true
-  if before is some(was) and was.stage.batches().confirmed_through > 0 { return before == after }
-  :counted(batches) = new.stage else return true
-  if batches.confirmed_through == 0 { return user_id == new.mother.owner_id }
-  user_id == new.father.owner_id
-    and before?.stage == some(:counted(Batches { ..batches, confirmed_through: 0 }))
-}
-
 // To try again, the two start a new cross.
 pub fn stays_ended(before: Cross?, after: Cross?) -> Bool {
   before?.stage is not some(:dropped | :called_off) or after == before
@@ -112,26 +103,70 @@ pub fn never_goes_back(before: Cross?, after: Cross?) -> Bool {
   progress(new.stage) >= progress(was.stage)
 }
 
+// Whether a change takes a step for the first time, and doesn't just add a further batch or correct
+// something.
 pub fn moves_forward(before: Cross?, after: Cross?) -> Bool {
   (some(was), some(new)) = (before, after) else return false
   progress(new.stage) > progress(was.stage)
-    or new.stage.batches().confirmed_through > was.stage.batches().confirmed_through
+    or batches_of(after).confirmed_through > batches_of(before).confirmed_through
+    or (batches_of(before).are_more_coming
+      and not batches_of(after).are_more_coming
+      and batches_of(after).counts == batches_of(before).counts)
 }
 
-// The grower can correct a count to no seedlings and back, so those two are level.
 table progress(stage: Stage) -> Int {
   :offered(_)                 => 0
   :dropped or :agreed         => 1
   :called_off or :handed_over => 2
   :pollinated                 => 3
-  :failed or :counted(_)      => 4
+  :failed                     => 4
+  :counted(_)                 => 5
 }
 
-// After the hand-over, all that the donor may do is confirm the count, so they can't wipe it.
+// After the hand-over, all that the donor may do is confirm batches.
 pub fn is_growers_record(before: Cross?, after: Cross?, user_id: Str) -> Bool {
   new = after else return true
   if user_id == new.mother.owner_id { return true }
-  new.pollinated_on == before?.pollinated_on and new.stage is not :pollinated | :failed
+  new.pollinated_on == before?.pollinated_on and match new.stage {
+    :pollinated | :failed => false
+    :counted(batches) => before?.stage is some(:counted(was))
+      and batches.counts == was.counts
+      and batches.are_more_coming == was.are_more_coming
+    else => true
+  }
+}
+
+// ## Batches
+
+fn batches_of(cross: Cross?) -> Batches {
+  if cross?.stage is some(:counted(batches)) { batches } else { Batches {} }
+}
+
+// A batch's parts depend on the batches before it, so those are fixed along with it.
+pub fn keeps_confirmed_batches(before: Cross?, after: Cross?) -> Bool {
+  (was, new) = (batches_of(before), batches_of(after))
+  new.confirmed_through >= was.confirmed_through
+    and every at in 0..was.confirmed_through { new.counts[at] == was.counts[at] }
+}
+
+// The donor confirms one batch at a time, as it stands, and passes over only those that were
+// removed.
+pub fn is_confirmed_by_donor(before: Cross?, after: Cross?, user_id: Str) -> Bool {
+  (was, new) = (batches_of(before), batches_of(after))
+  if new.confirmed_through <= was.confirmed_through { return true }
+  after?.father.owner_id == user_id
+    and new.counts == was.counts
+    and every at in was.confirmed_through..new.confirmed_through {
+      (new.counts[at] is not none) == (at + 1 == new.confirmed_through)
+    }
+}
+
+// Nor does anything else take back that no more are coming.
+pub fn reopens_only_for_a_batch(before: Cross?, after: Cross?) -> Bool {
+  (some(was), some(new)) = (before, after) else return true
+  if batches_of(after).counts.size > batches_of(before).counts.size { return true }
+  (new.stage.is_finished() or not was.stage.is_finished())
+    and (batches_of(before).are_more_coming or not batches_of(after).are_more_coming)
 }
 
 // ## A cross's dates
@@ -203,7 +238,7 @@ pub fn wants_few_enough(before: Plant?, after: Plant?) -> Bool {
 }
 
 // Each entry goes on its author's tally, and so does a new cross that has none. A cross can only
-// move forward a few times, so the entry that records that is free.
+// move forward a few times, and twice more for each batch, so the entry that records that is free.
 pub fn is_within_allowance(before: State, after: State, user_id: Str, today: Date) -> Bool {
   is_step = not after.crosses.all_changes(before.crosses, (_, a, b) => not moves_forward(a, b))
   entries = after.history.size() - before.history.size() - (if is_step { 1 } else { 0 })

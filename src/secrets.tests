@@ -162,7 +162,7 @@ test "nobody else can tell how many seedlings came, or whether any did, even an 
     _ = worlds.secretly_either(
       owner: ann,
       outsiders: society.outsiders(),
-      () => ann.post_call(move_call(ann, id, :count(25))),
+      () => ann.post_call(move_call(ann, id, :add_batch(1, 25, false))),
       () => ann.post_call(move_call(ann, id, :give_up)),
     )
 

@@ -1,7 +1,7 @@
 // Ann and Bo share seedlings in batches, at 40% for Bo. batches.tests has just the sums.
 import test_tabs { BrowserTab, css }
 import server/scenarios
-import ./growers { make_move, pollinated_in_january }
+import ./growers { add_batch, pollinated_in_january }
 import ./main { play }
 
 with scenarios, test_tabs
@@ -18,7 +18,7 @@ fn totals_on(tab: BrowserTab) -> List<Text> { tab.texts(css(".count, .tray small
 test "both see a batch's parts, the totals and what's left to collect" {
   play(() => {
     (society, id) = pollinated_in_january()
-    make_move(society.ann, id, :count(7))
+    add_batch(society.ann, id, 7)
     (ann, bo) = (society.ann.open_tab("/crosses/{id}"), society.bo.open_tab("/crosses/{id}"))
     expect batches_on(ann) == ["Batch 1 7 seedlings, 5, 2, Waiting"]
     expect batches_on(bo) == ["Batch 1 7 seedlings, 2, 5, Waiting"]

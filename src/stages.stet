@@ -2,7 +2,7 @@
 import calls
 import time { Date }
 import server/store
-import ../share/shares { Division, Percent, Seedlings }
+import ../share/shares { Division, Percent, Seedlings, most_batches }
 import ./batches { Batches }
 import ./older_crosses { CrossV1 }
 
@@ -31,7 +31,7 @@ pub fn Stage.was_handed_over(self) -> Bool {
   self is :handed_over | :pollinated | :failed | :counted(_)
 }
 
-// Whether the flower is still to be pollinated, or the pod is still growing.
+// Whether the flower is still to be pollinated, or the first batch is still to come.
 pub fn Stage.is_under_way(self) -> Bool {
   self is :offered(_) | :agreed | :handed_over | :pollinated
 }
@@ -119,50 +119,84 @@ pub type Move =
   | hand_over
   | pollinate(on: Date)
   | give_up
-  | count(Seedlings)
+  | count(Seedlings)  // This and `settle` are only in histories from before there were batches.
   | settle
+  | add_batch(number: Int, seedlings: Seedlings, is_last: Bool)
+  | correct_batch(number: Int, seedlings: Seedlings)
+  | confirm_batch(number: Int)
+  | end_batches
 
 // A move without what was entered. The page has a button for each.
-pub type Action = offer | agree | drop | call_off | hand_over | pollinate | give_up | count | settle
+pub type Action =
+  | offer
+  | agree
+  | drop
+  | call_off
+  | hand_over
+  | pollinate
+  | give_up
+  | add_batch
+  | correct_batch
+  | confirm_batch
+  | end_batches
 
 pub fn Action.needs_suitable_pollen(self) -> Bool { self is :offer | :agree }
 
-pub table action_of(move: Move) -> Action {
-  :offer(_)     => :offer
-  :agree        => :agree
-  :drop         => :drop
-  :call_off     => :call_off
-  :hand_over    => :hand_over
-  :pollinate(_) => :pollinate
-  :give_up      => :give_up
-  :count(_)     => :count
-  :settle       => :settle
+// It's none for a move that can no longer be made.
+pub table action_of(move: Move) -> Action? {
+  :offer(_)            => :offer
+  :agree               => :agree
+  :drop                => :drop
+  :call_off            => :call_off
+  :hand_over           => :hand_over
+  :pollinate(_)        => :pollinate
+  :give_up             => :give_up
+  :count(_) or :settle => none
+  :add_batch(_, _, _)  => :add_batch
+  :correct_batch(_, _) => :correct_batch
+  :confirm_batch(_)    => :confirm_batch
+  :end_batches         => :end_batches
 }
 
-// Returns why this side can't do that now, or none if they can. The first row that matches wins.
-pub table refusal(action: Action, side: Side, stage: Stage) -> Str? {
-  _                         | _       | :dropped or :called_off               => "This cross isn't going ahead."
-  :offer or :drop           | _       | :offered(_)                           => none
-  :agree                    | :donor  | :offered(:grower)                     => none
-  :agree                    | :grower | :offered(:donor)                      => none
-  :agree                    | _       | :offered(_)                           => "You can't accept your own offer."
-  _                         | _       | :offered(_)                           => "You haven't agreed on the shares yet."
-  :offer or :agree or :drop | _       | _                                     => "You've both agreed, so the shares can't change."
-  _                         | _       | :counted(Batches { confirmed_through: 1, .. }) => "The seedlings have been shared, so this is final."
-  :hand_over                | :grower | :agreed                               => "Only the donor can record the hand-over."
-  :call_off or :hand_over   | _       | :agreed                               => none
-  :call_off or :hand_over   | _       | _                                     => "The pollen has already been handed over."
-  :settle                   | :donor  | :counted(_)                           => none
-  :settle                   | :donor  | _                                     => "The seedlings haven't been counted."
-  :settle                   | :grower | _                                     => "Only the donor can confirm getting their share."
-  _                         | :donor  | _                                     => "Only the grower can record that."
-  :pollinate                | _       | :handed_over                          => none
-  :pollinate                | _       | :agreed                               => "The donor has to record the hand-over first."
-  :pollinate                | _       | _                                     => "It's too late to record a pollination."
-  :give_up                  | _       | :handed_over or :pollinated or :counted(_) => none
-  :count                    | _       | :pollinated or :failed or :counted(_) => none
-  _                         | _       | :failed                               => "That's already recorded."
-  _                         | _       | _                                     => "The flower hasn't been pollinated yet."
+// Returns why this side can't do that now, or none if they can.
+pub fn Cross.refusal(self, action: Action, side: Side) -> Text? {
+  if refusal_at(action, side, @stage) is some(reason) { return reason }
+  :counted(batches) = @stage else return none
+  match action {
+    :add_batch if batches.counts.size == most_batches =>
+      "A cross can have {most_batches} batches, counting any that were removed."
+    :correct_batch | :confirm_batch if batches.oldest_waiting() is none => "No batch is waiting."
+    :end_batches if not batches.are_more_coming => "That's already recorded."
+    else => none
+  }
+}
+
+// The same, as far as the kind of stage decides it. The first row that matches wins.
+table refusal_at(action: Action, side: Side, stage: Stage) -> Str? {
+  _                         | _       | :dropped or :called_off     => "This cross isn't going ahead."
+  :offer or :drop           | _       | :offered(_)                 => none
+  :agree                    | :donor  | :offered(:grower)           => none
+  :agree                    | :grower | :offered(:donor)            => none
+  :agree                    | _       | :offered(_)                 => "You can't accept your own offer."
+  _                         | _       | :offered(_)                 => "You haven't agreed on the shares yet."
+  :offer or :agree or :drop | _       | _                           => "You've both agreed, so the shares can't change."
+  :hand_over                | :grower | :agreed                     => "Only the donor can record the hand-over."
+  :call_off or :hand_over   | _       | :agreed                     => none
+  :call_off or :hand_over   | _       | _                           => "The pollen has already been handed over."
+  :confirm_batch            | :donor  | :counted(_)                 => none
+  :confirm_batch            | :donor  | _                           => "The seedlings haven't been counted."
+  :confirm_batch            | :grower | _                           => "Only the donor can confirm getting their share."
+  _                         | :donor  | _                           => "Only the grower can record that."
+  :pollinate                | _       | :handed_over                => none
+  :pollinate                | _       | :agreed                     => "The donor has to record the hand-over first."
+  :pollinate                | _       | _                           => "It's too late to record a pollination."
+  :give_up                  | _       | :handed_over or :pollinated => none
+  :give_up                  | _       | :counted(_)                 => "There has been a batch, so say that no more are coming."
+  :give_up                  | _       | :failed                     => "That's already recorded."
+  :add_batch                | _       | :pollinated or :failed      => none
+  _                         | _       | :counted(_)                 => none
+  _                         | _       | :pollinated or :failed      => "The seedlings haven't been counted."
+  _                         | _       | _                           => "The flower hasn't been pollinated yet."
 }
 
 // Returns the cross as it is after the move, or fails with the reason that it's refused.
@@ -171,7 +205,8 @@ pub fn Cross.after(self, side: Side, move: Move, today: Date) -> Cross {
     result.stage.was_agreed() and result.donor_percent == @donor_percent
   }
 
-  if refusal(action_of(move), side, @stage) is some(reason) { fail calls.invalid(reason) }
+  action = action_of(move) else fail calls.invalid("Seedlings are now recorded in batches.")
+  if @refusal(action, side) is some(reason) { fail calls.invalid(reason) }
   var next = copy self
   match move {
     :offer(donor_percent) => {
@@ -188,9 +223,13 @@ pub fn Cross.after(self, side: Side, move: Move, today: Date) -> Cross {
       next.pollinated_on = day
     }
     :give_up => next.stage = :failed
-    :count(seedlings) =>
-      next.stage = :counted(Batches { counts: [seedlings], are_more_coming: false })
-    :settle => next.stage = :counted(Batches { ..@stage.batches(), confirmed_through: 1 })
+    :count(_) | :settle => panic("it has no action, so it was refused")
+    :add_batch(number, seedlings, is_last) =>
+      next.stage = :counted(@stage.batches().added(number, seedlings, is_last))
+    :correct_batch(number, seedlings) =>
+      next.stage = :counted(@stage.batches().corrected(number, seedlings))
+    :confirm_batch(number) => next.stage = :counted(@stage.batches().confirmed(number))
+    :end_batches => next.stage = :counted(Batches { ..@stage.batches(), are_more_coming: false })
   }
 
   next

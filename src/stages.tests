@@ -27,7 +27,8 @@ pub fn settled(seedlings: Seedlings) -> Stage {
 }
 
 fn allowed(side: Side, stage: Stage) -> Text {
-  Action.all.filter(action => refusal(action, side, stage) is none).map(it => it.name).join(" ")
+  cross = cross_at(stage)
+  Action.all.filter(action => cross.refusal(action, side) is none).map(it => it.name).join(" ")
 }
 
 test "at each stage, each side may do just these things" {
@@ -38,10 +39,12 @@ test "at each stage, each side may do just these things" {
     (:agreed, "call_off", "call_off hand_over"),
     (:called_off, "", ""),
     (:handed_over, "pollinate give_up", ""),
-    (:pollinated, "give_up count", ""),
-    (:failed, "count", ""),
-    (counted(9), "give_up count", "settle"),
-    (settled(9), "", ""),
+    (:pollinated, "give_up add_batch", ""),
+    (:failed, "add_batch", ""),
+    (counted(9), "add_batch correct_batch", "confirm_batch"),
+    (settled(9), "add_batch", ""),
+    (:counted(Batches { counts: [9] }), "add_batch correct_batch end_batches", "confirm_batch"),
+    (:counted(Batches { counts: [9], confirmed_through: 1 }), "add_batch end_batches", ""),
   ]
 
   for (stage, growers, donors) in cases {

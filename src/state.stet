@@ -279,12 +279,19 @@ pub State is saved_state.Stored {
     kept_in_time = tx.keeps_rule("nobody agrees on pollen that won't last", is_in_time)
     proved require kept_in_time
 
-    is_fair_count = is_upgrade or crosses.all_changes(before.crosses, (_, was, is_now) => {
-      rules.is_fair_count(was, is_now, tx.user_id)
+    stay_confirmed = crosses.all_changes(before.crosses, (_, was, is_now) => {
+      rules.keeps_confirmed_batches(was, is_now)
     })
 
-    kept_count = tx.keeps_rule("the grower counts, and the donor makes it final", is_fair_count)
-    proved require kept_count
+    kept_confirmed = tx.keeps_rule("a confirmed batch never changes", stay_confirmed)
+    proved require kept_confirmed
+
+    donor_confirms = crosses.all_changes(before.crosses, (_, was, is_now) => {
+      rules.is_confirmed_by_donor(was, is_now, tx.user_id)
+    })
+
+    kept_turns = tx.keeps_rule("only the donor confirms batches, oldest first", donor_confirms)
+    proved require kept_turns
 
     stays_ended = is_upgrade
       or crosses.all_changes(before.crosses, (_, was, is_now) => { rules.stays_ended(was, is_now) })
@@ -298,6 +305,13 @@ pub State is saved_state.Stored {
 
     kept_order = tx.keeps_rule("a cross never goes back to an earlier stage", goes_forward)
     proved require kept_order
+
+    stays_finished = crosses.all_changes(before.crosses, (_, was, is_now) => {
+      rules.reopens_only_for_a_batch(was, is_now)
+    })
+
+    kept_finished = tx.keeps_rule("only a late batch reopens a cross", stays_finished)
+    proved require kept_finished
 
     by_grower = is_upgrade or crosses.all_changes(before.crosses, (_, was, is_now) => {
       rules.is_growers_record(was, is_now, tx.user_id)

@@ -1,5 +1,7 @@
 // These tests break each rule on purpose. The mutations never do, so nothing else would notice if
 // a rule were weakened or removed.
+import ../share/shares { Seedlings }
+import ./batches { Batches }
 import ./matching { anns_plant, bos_pollen }
 import ./stages { Side, Stage, counted, cross_at, settled }
 
@@ -179,13 +181,45 @@ test "nobody agrees on pollen that won't last" {
     == "nobody agrees on pollen that won't last"
 }
 
-test "the grower counts, and the donor makes it final" {
-  rule = "the grower counts, and the donor makes it final"
-  expect stops("ann", counted(5), cross_at(counted(6))) is none
-  expect stops("bo", counted(5), cross_at(settled(5))) is none
-  expect stops("bo", counted(5), cross_at(each(counted(6), settled(6)))) == rule
-  expect stops("ann", counted(5), cross_at(settled(5))) == rule
-  expect stops("ann", settled(5), cross_at(each(counted(4), :failed))) == rule
+// A cross that expects more batches than these, unless you say otherwise.
+fn with_batches(
+  counts: List<Seedlings?>,
+  confirmed_through: Size = 0,
+  are_more_coming: Bool = true,
+) -> Cross {
+  cross_at(:counted(Batches { counts, confirmed_through, are_more_coming }))
+}
+
+test "a confirmed batch never changes" {
+  (rule, stage) = ("a confirmed batch never changes", with_batches([none, 7, 4], 2).stage)
+  expect stops("ann", stage, with_batches([none, 7, 5, 9], 2)) is none
+  changed = each(
+    with_batches([none, 8, 4], 2),
+    with_batches([none, none, 4], 2),
+    with_batches([1, 7, 4], 2),
+    with_batches([none, 7, 4], 0),
+    cross_at(:failed),
+  )
+
+  expect stops(each("ann", "bo"), stage, changed) == rule
+}
+
+test "only the donor confirms batches, oldest first" {
+  (rule, stage) =
+    ("only the donor confirms batches, oldest first", with_batches([none, 7, 4]).stage)
+  expect stops("bo", stage, with_batches([none, 7, 4], 2)) is none
+  expect stops("ann", stage, with_batches([none, 7, 4], 2)) == rule
+  expect stops("bo", stage, with_batches([none, 7, 4], each(1, 3))) == rule
+  expect stops("bo", stage, with_batches([none, 8, 4], 2)) == rule
+  expect stops(each("ann", "bo"), :pollinated, cross_at(settled(5))) == rule
+}
+
+test "only a late batch reopens a cross" {
+  rule = "only a late batch reopens a cross"
+  expect stops("ann", settled(5), with_batches([5, 3], 1)) is none
+  expect stops("ann", settled(5), with_batches([5], 1)) == rule
+  expect stops("ann", counted(5), with_batches([6])) == rule
+  expect stops("ann", :failed, with_batches([])) == rule
 }
 
 test "a cross that was called off isn't agreed again on one person's word" {
@@ -209,12 +243,15 @@ test "a cross never goes back to an earlier stage" {
   rule = "a cross never goes back to an earlier stage"
   expect stops(each("ann", "bo"), :pollinated, cross_at(:handed_over)) == rule
   expect stops("ann", each(:failed, counted(5)), cross_at(each(:handed_over, :pollinated))) == rule
+  expect stops("ann", counted(5), cross_at(:failed)) == rule
 }
 
 test "only the grower records what comes of the pollen" {
   rule = "only the grower records what comes of the pollen"
-  expect stops("ann", counted(5), cross_at(:failed)) is none
-  expect stops("bo", counted(5), cross_at(:failed)) == rule
+  stage = with_batches([5]).stage
+  recorded = each(with_batches([6]), with_batches([5, 3]), cross_at(counted(5)))
+  expect stops("ann", stage, recorded) is none
+  expect stops("bo", stage, recorded) == rule
   expect stops("bo", :handed_over, cross_at(each(:pollinated, :failed))) == rule
   redated = Cross { ..cross_at(settled(5)), pollinated_on: calendar.date("2027-03-01") }
   expect stops("bo", counted(5), redated) == rule
@@ -311,7 +348,7 @@ test "together, the rules let each person move a cross to just these stages" {
     (:handed_over, "pollinated failed counted_5 counted_6", ""),
     (:pollinated, "failed counted_5 counted_6", ""),
     (:failed, "counted_5 counted_6", ""),
-    (counted(5), "failed counted_6", "settled_5"),
+    (counted(5), "counted_6", "settled_5"),
     (settled(5), "", ""),
   ]
 

@@ -63,7 +63,14 @@ fn deed(cross: ShownCross, move: Move) -> Text {
     :hand_over => "recorded the hand-over"
     :pollinate(day) => "pollinated the flower on {calendar.written(day)}"
     :give_up => "recorded that no seedlings came"
-    :count(seedlings) => "counted {seedlings.with_noun("seedling", "seedlings")}"
+    :count(seedlings) => "counted {written(seedlings)}"
     :settle => "confirmed the count and the share"
+    :add_batch(number, seedlings, is_last) =>
+      "recorded batch {number}, of {written(seedlings)}{if is_last { ", as the last" } else { "" }}"
+    :correct_batch(number, seedlings) => "corrected batch {number} to {written(seedlings)}"
+    :confirm_batch(number) => "confirmed batch {number}"
+    :end_batches => "said that no more seedlings are coming"
   }
 }
+
+fn written(seedlings: Int) -> Text { seedlings.with_noun("seedling", "seedlings") }

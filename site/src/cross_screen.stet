@@ -1,14 +1,18 @@
 // One cross, as either of its two people sees it.
+import calls
 import icons { Icon }
 import ../../share/calendar
 import ../../src/crosses { ShownCross }
 import ../../src/history
+import ../../src/moves
 import ../../src/society
+import ../../src/stages { Move }
 import ./bloom { Bloom }
 import ./conversation { Conversation }
 import ./cross_words { cross_name, whose }
 import ./next_step { NextStep }
 import ./orchid { OrchidName }
+import ./questions { is_sure }
 import ./seedlings { SeedlingsCard }
 import ./share_views { Example, ShareBar }
 import ./shell { Shell }
@@ -17,6 +21,13 @@ view CrossScreen(id: Text) at "/crosses/{id}" in Shell {
   live cross = await Server.crosses.one(id)
   live entries = await Server.history.list(id)
   live today = await Server.society.today()
+  live decision = calls.deciding_on(@cross.terms)
+
+  fn make(move: Move) {
+    // This is taken before asking, so that what's sent is exactly what the question described.
+    seen = copy @decision.seen
+    if await is_sure(@cross, move) { await Server.moves.make(seen, move) }
+  }
 
   <title>{cross_name(@cross)}</title>
   <header class="listing-header">
@@ -33,8 +44,10 @@ view CrossScreen(id: Text) at "/crosses/{id}" in Shell {
   if steps_done(@cross) is some(done) { <Progress done={done}/> }
   <div class="cross-columns">
     <div class="stack">
-      <NextStep cross={@cross} today={@today}/>
-      if not @cross.batches.is_empty() { <SeedlingsCard cross={@cross}/> }
+      <NextStep cross={@cross} today={@today} on.move={await make(value)}/>
+      if not @cross.batches.is_empty() {
+        <SeedlingsCard cross={@cross} on.move={await make(value)}/>
+      }
       <Shares cross={@cross}/>
       <Facts cross={@cross}/>
     </div>

@@ -1,5 +1,6 @@
 // How a cross is described to one of the two people in it.
 import ../../share/calendar
+import ../../src/batches { DividedBatch }
 import ../../src/crosses { ShownCross }
 import ./orchid { full_name }
 
@@ -21,15 +22,17 @@ pub fn is_my_move(cross: ShownCross) -> Bool {
     :offered(_) => cross.actions.has(:agree)
     :handed_over => cross.side is :grower
     :agreed => cross.side is :donor
-    :counted(_) => cross.actions.has(:settle)
+    :counted(_) => cross.actions.has(:confirm_batch)
     else => false
   }
 }
 
-// The donor's parts of the batches that they haven't confirmed.
-pub fn to_collect(cross: ShownCross) -> Int {
-  cross.batches.sum(batch => if batch.status is :waiting { batch.donor } else { 0 })
+// Gives the oldest first.
+pub fn waiting_batches(cross: ShownCross) -> List<DividedBatch> {
+  cross.batches.filter(batch => batch.status is :waiting)
 }
+
+pub fn to_collect(cross: ShownCross) -> Int { waiting_batches(cross).sum(batch => batch.donor) }
 
 // Where the cross has got to, in a few words.
 pub fn headline(cross: ShownCross) -> Text {
@@ -48,8 +51,12 @@ pub fn headline(cross: ShownCross) -> Text {
     :pollinated => "Waiting for seedlings"
     :failed => "No seedlings came of it"
     :counted(_) if cross.is_finished => "The seedlings have been shared"
-    :counted(_) if is_grower => "Waiting for {partner} to confirm"
-    :counted(_) => "Your share is ready"
+    :counted(_) => match waiting_batches(cross) {
+      [] => "Waiting for more seedlings"
+      _ if is_grower => "Waiting for {partner} to confirm"
+      [batch] => "Batch {batch.number} is ready"
+      several => "{several.size} batches are ready"
+    }
   }
 }
 
@@ -67,13 +74,17 @@ pub fn advice(cross: ShownCross) -> Str {
     (:called_off, _) => "The portion went back to its donor's stock."
     (:handed_over, _) => "Keep the pollen cool and dry until then."
     (:pollinated, :grower) =>
-      "When the seedlings are ready to share, count them, and they'll be divided as you agreed."
-    (:pollinated, :donor) => "Once they've been counted, you'll see your share here."
+      "Record each batch of seedlings when it's ready to share, and it'll be divided as you agreed."
+    (:pollinated, :donor) => "You'll see your part of each batch of seedlings here."
     (:failed, _) => "If some come up after all, they can still be counted and shared."
-    (:counted(_), _) if cross.is_finished => "Happy growing!"
+    (:counted(_), _) if cross.is_finished => "Happy growing! A late batch can still be shared."
+    (:counted(_), :grower) if cross.actions.has(:correct_batch) =>
+      "Give them their part. You can correct a batch until they confirm it."
     (:counted(_), :grower) =>
-      "Give them their share. You can correct the count until they confirm it."
-    (:counted(_), :donor) => "Confirm when you have your seedlings, which makes the count final."
+      "Record the next batch when it's ready, or say that no more are coming."
+    (:counted(_), :donor) if cross.actions.has(:confirm_batch) =>
+      "Confirm each batch when you have your part, even if that's none. That makes the batch final."
+    (:counted(_), :donor) => "You'll see your part of the next batch here."
   }
 }
 

@@ -1,29 +1,63 @@
 // A cross's batches, and what they add up to.
 import fields
 import extra/data_table { Query, column }
-import ../../share/shares { Division, most_batches }
-import ../../src/batches { Status }
+import widgets/dialog
+import ../../share/shares { Division, Seedlings, most_batches }
+import ../../src/batches { DividedBatch, Status }
 import ../../src/crosses { ShownCross }
+import ../../src/stages { Move }
 import ./cross_words { to_collect }
+import ./layout { Field }
 import ./share_views { SeedlingShares, own_first }
 
-pub view SeedlingsCard(cross: ShownCross) {
+pub view SeedlingsCard(cross: ShownCross, on.move: Move) {
+  var correcting: Int? = none  // The batch's number.
+
   <div class="card stack seedlings">
     <h2>"Seedlings"</h2>
-    <BatchTable cross={cross}/>
+    <BatchTable cross={cross} on.correct={@correcting = value}/>
     if cross.division is some(division) {
       <Totals cross={cross} division={division}/>
     } else {
       <p class="muted">"There are no seedlings, since every batch was removed."</p>
     }
+    if @correcting is some(number) {
+      <CorrectionDialog
+        batch={cross.batches[number - 1]}
+        on.correct={
+          await on.move(:correct_batch(number, value))
+          @correcting = none
+        }
+        on.close={@correcting = none}
+      />
+    }
   </div>
+}
+
+view CorrectionDialog(batch: DividedBatch, on.correct: Seedlings, on.close) {
+  fn correct(seedlings: Seedlings) { await on.correct(seedlings) }
+
+  <dialog.Dialog aria-label="Correct batch {batch.number}" on.close={on.close()}>
+    <form on.submit={await correct(form)}>
+      <h2>"Correct batch {batch.number}"</h2>
+      <p>
+        "It has {(batch.grower + batch.donor).with_noun("seedling", "seedlings")} now. "
+        "Any later batches will be divided afresh."
+      </p>
+      <Field label="Seedlings in batch {batch.number}" name="seedlings" type="number" required/>
+      <footer>
+        <button type="button" on.click={on.close()}>"Cancel"</button>
+        <button class="primary">"Save correction"</button>
+      </footer>
+    </form>
+  </dialog.Dialog>
 }
 
 data BatchRow { number: Int, own: Int, partners: Int, status: Status }
 
 BatchRow is fields.Fields
 
-view BatchTable(cross: ShownCross) {
+view BatchTable(cross: ShownCross, on.correct: Int) {
   live rows = cross.batches.map(batch => {
     (own, partners) = own_first(cross.side, batch.grower, batch.donor)
     BatchRow { number: batch.number, own, partners, status: batch.status }
@@ -35,14 +69,26 @@ view BatchTable(cross: ShownCross) {
     column("partners", cross.partner, sortable: false, numeric: true),
     column("status", "Status", sortable: false),
   ]
-  live table = data_table.table(@rows, row => "{row.number}", @columns, Query { page_size: most_batches })
+  live table =
+    data_table.table(@rows, row => "{row.number}", @columns, Query { page_size: most_batches })
 
   // A dozen cards would take several screens of a phone, so these stay rows.
   <data_table.Table table={@table} label="Batches" cards={false} class="batches">
     view cell(row, field) {
       match field {
         "number" => <BatchName row={row}/>
-        "status" => <StatusBadge status={row.status}/>
+        "status" => <div class="standing">
+          <StatusBadge status={row.status}/>
+          if row.status is :waiting and cross.actions.has(:correct_batch) {
+            <button
+              class="small"
+              aria-label="Correct batch {row.number}"
+              on.click={on.correct(row.number)}
+            >
+              "Correct"
+            </button>
+          }
+        </div>
         _ if row.status is :removed => "–"
         "own" => "{row.own.with_commas()}"
         else => "{row.partners.with_commas()}"
