@@ -86,7 +86,8 @@ fn make_each_move(grower: TestClient, donor: TestClient, plant_id: Str) {
     [:call_off],
     [
       :hand_over, :pollinate(date("2027-03-01")), :give_up, :add_batch(1, 5, false),
-      :correct_batch(1, 6), :end_batches, :confirm_batch(1),
+      :correct_batch(1, 6), :add_batch(2, 3, false), :remove_batch(2), :end_batches,
+      :confirm_batch(1),
     ],
   ]
 

@@ -44,7 +44,8 @@ pub fn Batches.added(self, number: Int, seedlings: Seedlings, is_last: Bool) -> 
   Batches { ..self, counts, are_more_coming: not is_last }
 }
 
-pub fn Batches.corrected(self, number: Int, seedlings: Seedlings) -> Batches {
+// To remove a batch, correct it to none.
+pub fn Batches.corrected(self, number: Int, seedlings: Seedlings?) -> Batches {
   @check_waiting(number)
   var counts = copy @counts
   counts[number - 1] = seedlings

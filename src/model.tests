@@ -38,7 +38,12 @@ type Step =
   | next_day
   | crash
 
-type Chore = add(Seedlings, is_last: Bool) | correct(Pick, Seedlings) | confirm(Pick) | end
+type Chore =
+  | add(Seedlings, is_last: Bool)
+  | correct(Pick, Seedlings)
+  | remove(Pick)
+  | confirm(Pick)
+  | end
 
 type Steps = List<Step> where it.size <= 24
 
@@ -46,7 +51,7 @@ data Lot { id: Text, donor: Member, use_by: Int, portions: Int, is_wanted: Bool,
 data Flower { id: Text, grower: Member, opens: Int, closes: Int, is_listed: Bool }
 data Days { flowering: (Int, Int), use_by: Int }
 
-data Flask { seedlings: Seedlings, is_confirmed: Bool = false }
+data Flask { seedlings: Int, status: Text = "waiting" }
 
 data Deal {
   id: Text,
@@ -115,7 +120,8 @@ fn Model.stage_after(self, deal: Deal, member: Member, move: Move) -> Stage? {
     (:handed_over | :pollinated, :give_up) if is_grower => :failed
     (:pollinated | :failed | :counted(_), :add_batch(number, _, _))
       if is_grower and number == deal.flasks.size + 1 => any_count
-    (_, :correct_batch(number, _)) if is_grower and deal.waiting().has(number) => any_count
+    (_, :correct_batch(number, _) | :remove_batch(number))
+      if is_grower and deal.waiting().has(number) => any_count
     (_, :confirm_batch(number)) if not is_grower and deal.waiting().first() == number => any_count
     (:counted(_), :end_batches) if is_grower and not deal.is_last_in => any_count
     else => none
@@ -126,7 +132,9 @@ fn Model.stage_after(self, deal: Deal, member: Member, move: Move) -> Stage? {
 const any_count = Stage.counted(Batches {})
 
 fn Deal.waiting(self) -> List<Int> {
-  List.filled_by(@flasks.size, at => at + 1).filter(number => not @flasks[number - 1].is_confirmed)
+  List
+    .filled_by(@flasks.size, at => at + 1)
+    .filter(number => @flasks[number - 1].status == "waiting")
 }
 
 fn Deal.is_finished(self) -> Bool {
@@ -139,14 +147,7 @@ fn Deal.parts(self) -> List<(Int, Int, Int, Text)> {
   for at, flask in @flasks {
     so_far = @flasks[..at + 1].sum(it => it.seedlings)
     donors = so_far * @percent / 100 - parts.sum(it => it.2)
-    parts.push(
-      (
-        at + 1,
-        flask.seedlings - donors,
-        donors,
-        if flask.is_confirmed { "confirmed" } else { "waiting" },
-      )
-    )
+    parts.push((at + 1, flask.seedlings - donors, donors, flask.status))
   }
 
   parts
@@ -300,7 +301,8 @@ fn Deal.note(edit self, move: Move) {
       @is_last_in = is_last
     }
     :correct_batch(number, seedlings) => @flasks[number - 1].seedlings = seedlings
-    :confirm_batch(number) => @flasks[number - 1].is_confirmed = true
+    :remove_batch(number) => @flasks[number - 1] = Flask { seedlings: 0, status: "removed" }
+    :confirm_batch(number) => @flasks[number - 1].status = "confirmed"
     :end_batches => @is_last_in = true
     else => {}
   }
@@ -311,6 +313,7 @@ fn Model.tend(edit self, society: Society, at: Int, chore: Chore, by_right_perso
   move: Move = match chore {
     :add(seedlings, is_last) => :add_batch(deal.flasks.size + 1, seedlings, is_last)
     :correct(pick, seedlings) => :correct_batch(pick + 1, seedlings)
+    :remove(pick) => :remove_batch(pick + 1)
     :confirm(pick) => :confirm_batch(pick + 1)
     :end => :end_batches
   }

@@ -190,6 +190,7 @@ spec fn is_batch_outcome(batches: Batches, seen: Batches, move: Move) -> Bool {
       :add_batch(number, count, _) =>
         batches.counts == seen.counts + [some(count)] and number == batches.counts.size
       :correct_batch(number, count) => has_one_change(batches, seen, number, count)
+      :remove_batch(number) => has_one_change(batches, seen, number, none)
       else => batches.counts == seen.counts
     }
 }

@@ -193,6 +193,7 @@ test "each move that the page doesn't offer is refused, and so is an outsider's"
       :settle,
       :add_batch(1, 3, true),
       :correct_batch(1, 3),
+      :remove_batch(1),
       :confirm_batch(1),
       :end_batches,
     ]

@@ -161,7 +161,14 @@ pub fn is_confirmed_by_donor(before: Cross?, after: Cross?, user_id: Str) -> Boo
     }
 }
 
-// Nor does anything else take back that no more are coming.
+// A batch keeps its number, and one that was removed stays so.
+pub fn keeps_batch_numbers(before: Cross?, after: Cross?) -> Bool {
+  (was, new) = (batches_of(before), batches_of(after))
+  new.counts.size >= was.counts.size
+    and every at, count in was.counts { count is not none or new.counts[at] is none }
+}
+
+// Nothing but a further batch reopens a cross, or takes back that no more are coming.
 pub fn reopens_only_for_a_batch(before: Cross?, after: Cross?) -> Bool {
   (some(was), some(new)) = (before, after) else return true
   if batches_of(after).counts.size > batches_of(before).counts.size { return true }

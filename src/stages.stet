@@ -123,6 +123,7 @@ pub type Move =
   | settle
   | add_batch(number: Int, seedlings: Seedlings, is_last: Bool)
   | correct_batch(number: Int, seedlings: Seedlings)
+  | remove_batch(number: Int)
   | confirm_batch(number: Int)
   | end_batches
 
@@ -137,6 +138,7 @@ pub type Action =
   | give_up
   | add_batch
   | correct_batch
+  | remove_batch
   | confirm_batch
   | end_batches
 
@@ -154,6 +156,7 @@ pub table action_of(move: Move) -> Action? {
   :count(_) or :settle => none
   :add_batch(_, _, _)  => :add_batch
   :correct_batch(_, _) => :correct_batch
+  :remove_batch(_)     => :remove_batch
   :confirm_batch(_)    => :confirm_batch
   :end_batches         => :end_batches
 }
@@ -165,7 +168,8 @@ pub fn Cross.refusal(self, action: Action, side: Side) -> Text? {
   match action {
     :add_batch if batches.counts.size == most_batches =>
       "A cross can have {most_batches} batches, counting any that were removed."
-    :correct_batch | :confirm_batch if batches.oldest_waiting() is none => "No batch is waiting."
+    :correct_batch | :remove_batch | :confirm_batch if batches.oldest_waiting() is none =>
+      "No batch is waiting."
     :end_batches if not batches.are_more_coming => "That's already recorded."
     else => none
   }
@@ -228,6 +232,7 @@ pub fn Cross.after(self, side: Side, move: Move, today: Date) -> Cross {
       next.stage = :counted(@stage.batches().added(number, seedlings, is_last))
     :correct_batch(number, seedlings) =>
       next.stage = :counted(@stage.batches().corrected(number, seedlings))
+    :remove_batch(number) => next.stage = :counted(@stage.batches().corrected(number, none))
     :confirm_batch(number) => next.stage = :counted(@stage.batches().confirmed(number))
     :end_batches => next.stage = :counted(Batches { ..@stage.batches(), are_more_coming: false })
   }

@@ -41,10 +41,15 @@ test "at each stage, each side may do just these things" {
     (:handed_over, "pollinate give_up", ""),
     (:pollinated, "give_up add_batch", ""),
     (:failed, "add_batch", ""),
-    (counted(9), "add_batch correct_batch", "confirm_batch"),
+    (counted(9), "add_batch correct_batch remove_batch", "confirm_batch"),
     (settled(9), "add_batch", ""),
-    (:counted(Batches { counts: [9] }), "add_batch correct_batch end_batches", "confirm_batch"),
+    (
+      :counted(Batches { counts: [9] }),
+      "add_batch correct_batch remove_batch end_batches",
+      "confirm_batch",
+    ),
     (:counted(Batches { counts: [9], confirmed_through: 1 }), "add_batch end_batches", ""),
+    (:counted(Batches { counts: [none] }), "add_batch end_batches", ""),
   ]
 
   for (stage, growers, donors) in cases {

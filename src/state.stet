@@ -306,6 +306,13 @@ pub State is saved_state.Stored {
     kept_order = tx.keeps_rule("a cross never goes back to an earlier stage", goes_forward)
     proved require kept_order
 
+    same_numbers = crosses.all_changes(before.crosses, (_, was, is_now) => {
+      rules.keeps_batch_numbers(was, is_now)
+    })
+
+    kept_numbers = tx.keeps_rule("a batch's number is never reused", same_numbers)
+    proved require kept_numbers
+
     stays_finished = crosses.all_changes(before.crosses, (_, was, is_now) => {
       rules.reopens_only_for_a_batch(was, is_now)
     })

@@ -214,6 +214,12 @@ test "only the donor confirms batches, oldest first" {
   expect stops(each("ann", "bo"), :pollinated, cross_at(settled(5))) == rule
 }
 
+test "a batch's number is never reused" {
+  (rule, stage) = ("a batch's number is never reused", with_batches([7, none, 4]).stage)
+  expect stops("ann", stage, with_batches([7, none, none, 2])) is none
+  expect stops("ann", stage, each(with_batches([7, none]), with_batches([7, 2, 4]))) == rule
+}
+
 test "only a late batch reopens a cross" {
   rule = "only a late batch reopens a cross"
   expect stops("ann", settled(5), with_batches([5, 3], 1)) is none
@@ -249,7 +255,8 @@ test "a cross never goes back to an earlier stage" {
 test "only the grower records what comes of the pollen" {
   rule = "only the grower records what comes of the pollen"
   stage = with_batches([5]).stage
-  recorded = each(with_batches([6]), with_batches([5, 3]), cross_at(counted(5)))
+  recorded =
+    each(with_batches([6]), with_batches([none]), with_batches([5, 3]), cross_at(counted(5)))
   expect stops("ann", stage, recorded) is none
   expect stops("bo", stage, recorded) == rule
   expect stops("bo", :handed_over, cross_at(each(:pollinated, :failed))) == rule

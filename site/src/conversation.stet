@@ -68,6 +68,7 @@ fn deed(cross: ShownCross, move: Move) -> Text {
     :add_batch(number, seedlings, is_last) =>
       "recorded batch {number}, of {written(seedlings)}{if is_last { ", as the last" } else { "" }}"
     :correct_batch(number, seedlings) => "corrected batch {number} to {written(seedlings)}"
+    :remove_batch(number) => "removed batch {number}"
     :confirm_batch(number) => "confirmed batch {number}"
     :end_batches => "said that no more seedlings are coming"
   }

@@ -50,7 +50,9 @@ pub fn headline(cross: ShownCross) -> Text {
     :handed_over => "Waiting for {partner} to pollinate"
     :pollinated => "Waiting for seedlings"
     :failed => "No seedlings came of it"
+    :counted(_) if cross.is_finished and cross.division is none => "No seedlings came of it"
     :counted(_) if cross.is_finished => "The seedlings have been shared"
+    :counted(_) if cross.division is none => "No seedlings so far"
     :counted(_) => match waiting_batches(cross) {
       [] => "Waiting for more seedlings"
       _ if is_grower => "Waiting for {partner} to confirm"
@@ -59,6 +61,8 @@ pub fn headline(cross: ShownCross) -> Text {
     }
   }
 }
+
+const none_came = "If some come up after all, they can still be counted and shared."
 
 // What happens next, if anything does.
 pub fn advice(cross: ShownCross) -> Str {
@@ -76,10 +80,12 @@ pub fn advice(cross: ShownCross) -> Str {
     (:pollinated, :grower) =>
       "Record each batch of seedlings when it's ready to share, and it'll be divided as you agreed."
     (:pollinated, :donor) => "You'll see your part of each batch of seedlings here."
-    (:failed, _) => "If some come up after all, they can still be counted and shared."
-    (:counted(_), _) if cross.is_finished => "Happy growing! A late batch can still be shared."
+    (:counted(_), _) if cross.is_finished and cross.division is not none =>
+      "Happy growing! A late batch can still be shared."
+    (:failed, _) => none_came
+    (:counted(_), _) if cross.is_finished => none_came
     (:counted(_), :grower) if cross.actions.has(:correct_batch) =>
-      "Give them their part. You can correct a batch until they confirm it."
+      "Give them their part. You can correct or remove a batch until they confirm it."
     (:counted(_), :grower) =>
       "Record the next batch when it's ready, or say that no more are coming."
     (:counted(_), :donor) if cross.actions.has(:confirm_batch) =>

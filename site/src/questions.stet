@@ -13,7 +13,7 @@ pub fn is_sure(cross: ShownCross, move: Move) -> Bool {
     detail: asked.detail,
     accept: asked.accept,
     decline: "Go back",
-    is_destructive: move is :drop | :call_off | :give_up,
+    is_destructive: move is :drop | :call_off | :give_up | :remove_batch(_),
   )
 }
 
@@ -52,6 +52,11 @@ fn question(cross: ShownCross, move: Move) -> Question? {
       title: "Record that there are no seedlings?",
       detail: "The portion stays used, and the shares still apply to any that come up later.",
       accept: "Record it",
+    }
+    :remove_batch(number) => Question {
+      title: "Remove batch {number}?",
+      detail: "It will count for nothing, and any later batches will be divided afresh.",
+      accept: "Remove it",
     }
     :confirm_batch(number) => question_about(cross.batches[number - 1], cross.partner)
     :end_batches => Question {

@@ -15,7 +15,11 @@ pub view SeedlingsCard(cross: ShownCross, on.move: Move) {
 
   <div class="card stack seedlings">
     <h2>"Seedlings"</h2>
-    <BatchTable cross={cross} on.correct={@correcting = value}/>
+    <BatchTable
+      cross={cross}
+      on.correct={@correcting = value}
+      on.remove={await on.move(:remove_batch(value))}
+    />
     if cross.division is some(division) {
       <Totals cross={cross} division={division}/>
     } else {
@@ -57,7 +61,7 @@ data BatchRow { number: Int, own: Int, partners: Int, status: Status }
 
 BatchRow is fields.Fields
 
-view BatchTable(cross: ShownCross, on.correct: Int) {
+view BatchTable(cross: ShownCross, on.correct: Int, on.remove: Int) {
   live rows = cross.batches.map(batch => {
     (own, partners) = own_first(cross.side, batch.grower, batch.donor)
     BatchRow { number: batch.number, own, partners, status: batch.status }
@@ -86,6 +90,15 @@ view BatchTable(cross: ShownCross, on.correct: Int) {
               on.click={on.correct(row.number)}
             >
               "Correct"
+            </button>
+          }
+          if row.status is :waiting and cross.actions.has(:remove_batch) {
+            <button
+              class="small"
+              aria-label="Remove batch {row.number}"
+              on.click={await on.remove(row.number)}
+            >
+              "Remove"
             </button>
           }
         </div>
