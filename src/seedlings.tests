@@ -1,10 +1,13 @@
 // Ann and Bo share seedlings in batches, at 40% for Bo. batches.tests has just the sums.
+import tasks
 import test_tabs { BrowserTab, css }
-import server/scenarios { TestClient }
+import server/scenarios { TestClient, wait }
 import ../share/calendar { date }
+import ./account { signed_in }
 import ./crosses { shows_headline }
-import ./growers { add_batch, ask, make_move, pollinated_in_january, portions_left }
+import ./growers { add_batch, ask, make_move, move_call, pollinated_in_january, portions_left }
 import ./main { play }
+import ./people { id_of }
 import ./stages { Move }
 
 with scenarios, test_tabs
@@ -139,5 +142,161 @@ test "correcting or removing the last batch doesn't take back that no more are c
     }
 
     expect lists_of(bo) == ["Finished"]
+  })
+}
+
+test "five small batches give what one count would, and it's under way until no more are coming" {
+  play(() => {
+    (society, id) = pollinated_in_january()
+    (ann, bo) = (society.ann.open_tab("/crosses/{id}"), copy society.bo)
+    for number in 1..=5 {
+      ann.type("Number of seedlings", "3")
+      ann.click("Record batch {number}")
+    }
+
+    bos = bo.open_tab("/crosses/{id}")
+    for number in 1..=5 {
+      bos.click("Confirm batch {number}")
+      bos.click("Yes, I do")
+    }
+
+    ann.reload()
+    expect batches_on(ann) == [
+      "Batch 1 3 seedlings, 2, 1, Confirmed",
+      "Batch 2 3 seedlings, 2, 1, Confirmed",
+      "Batch 3 3 seedlings, 2, 1, Confirmed",
+      "Batch 4 3 seedlings, 2, 1, Confirmed",
+      "Batch 5 3 seedlings, 1, 2, Confirmed",
+    ]
+    expect totals_on(ann) == ["9 for you", "6 for bo", "bo has none to collect."]
+    expect shows_headline(ann, "Waiting for more seedlings")
+    expect lists_of(society.ann) == ["Under way"] and lists_of(bo) == ["Under way"]
+    ann.click("No more are coming")
+    ann.click("Record it")
+    expect shows_headline(bos, "The seedlings have been shared")
+    expect lists_of(society.ann) == ["Finished"] and lists_of(bo) == ["Finished"]
+    expect bos.texts(css(".event p")).last() == "ann said that no more seedlings are coming."
+  })
+}
+
+test "a late batch reopens a finished cross, which then tells of a disabled partner" {
+  play(() => {
+    (society, id) = pollinated_in_january()
+    (ann, bo_id) = (copy society.ann, id_of(society.admin, "bo"))
+    add_batch(ann, id, 10, is_last: true)
+    expect donors_parts(ann, id) == [4]
+    make_move(society.bo, id, :confirm_batch(1))
+    society.admin.send(Server.people.set_disabled(bo_id, true))
+    tab = ann.open_tab("/crosses/{id}")
+    expect lists_of(ann) == ["Finished"] and tab.count(css(".alert")) == 0
+    tab.type("Number of seedlings", "5")
+    tab.click("Record batch 2")
+    expect batches_on(tab)[1] == "Batch 2 5 seedlings, 3, 2, Waiting"
+    expect tab.is_visible("bo is no longer an active member.") and lists_of(ann) == ["Under way"]
+
+    society.admin.send(Server.people.set_disabled(bo_id, false))
+    bo = signed_in("bo")
+    expect lists_of(bo) == ["Your move"]
+    make_move(bo, id, :confirm_batch(2))
+    expect lists_of(bo) == ["Under way"]
+    make_move(ann, id, :end_batches)
+    expect lists_of(bo) == ["Finished"]
+  })
+}
+
+test "the donor confirms a batch that has none for them" {
+  play(() => {
+    (society, id) = pollinated_in_january()
+    make_move(society.ann, id, :give_up)
+    add_batch(society.ann, id, 1, is_last: true)
+    bo = society.bo.open_tab("/crosses/{id}")
+    expect lists_of(society.bo) == ["Your move"] and bo.is_visible("You have none to collect.")
+    bo.click("Confirm batch 1")
+    expect bo.is_visible("Confirm batch 1, which has none for you?")
+    bo.click("Confirm it")
+    expect lists_of(society.bo) == ["Finished"]
+  })
+}
+
+// ## Screens that are out of date
+
+test "a batch that's corrected while the donor is looking isn't confirmed unseen" {
+  play(() => {
+    (society, id) = pollinated_in_january()
+    for seedlings in [7, 4] { add_batch(society.ann, id, seedlings) }
+    bo = society.bo.open_tab("/crosses/{id}")
+    make_move(society.ann, id, :correct_batch(1, 8))
+    wait(each(0s, 20s))
+    bo.click("Confirm batch 1")
+    bo.click("Yes, I do")
+    expect bo.has_text(css("body"), "has changed since")
+    expect batches_on(bo)
+      == ["Batch 1 8 seedlings, 3, 5, Waiting", "Batch 2 4 seedlings, 1, 3, Waiting"]
+    bo.click("Confirm batch 1")
+    expect bo.has_text(css("dialog"), "with 3 for you and 5 for ann.")
+    bo.click("Yes, I do")
+    expect batches_on(bo)[0] == "Batch 1 8 seedlings, 3, 5, Confirmed"
+  })
+}
+
+test "a batch that's sent from two screens is saved once" {
+  play(() => {
+    (society, id) = pollinated_in_january()
+    for seedlings in [7, 4] { add_batch(society.ann, id, seedlings) }
+    behind = society.ann.open_tab("/crosses/{id}")
+    behind.type("Number of seedlings", "5")
+    add_batch(society.ann, id, 5)
+    wait(each(0s, 20s))
+    behind.press_in("Number of seedlings", "enter")
+    expect behind.has_text(css("body"), "has changed since")
+    expect donors_parts(society.bo, id) == [2, 2, 2]
+  })
+}
+
+test "a screen from before a batch was added and removed is out of date" {
+  play(() => {
+    (society, id) = pollinated_in_january()
+    add_batch(society.ann, id, 7)
+    ending = move_call(society.ann, id, :end_batches)
+    add_batch(society.ann, id, 5)
+    make_move(society.ann, id, :remove_batch(2))
+    expect society.ann.send(ending) fails e and e.code == "changed_elsewhere"
+  })
+}
+
+test "the donor can't record a batch, and the grower can't confirm one" {
+  play(() => {
+    (society, id) = pollinated_in_january()
+    add_batch(society.ann, id, 7)
+    moves: List<Move> = [
+      :add_batch(2, 5, false), :correct_batch(1, 9), :remove_batch(1), :end_batches,
+    ]
+    for move in moves {
+      expect make_move(society.bo, id, move) fails e
+        and e.message == "Only the grower can record that."
+    }
+
+    expect make_move(society.ann, id, :confirm_batch(1)) fails e
+      and e.message == "Only the donor can confirm getting their share."
+  })
+}
+
+test "of four steps that are sent at once from the same screen, just one is saved" {
+  play(() => {
+    (society, id) = pollinated_in_january()
+    (ann, bo) = (copy society.ann, copy society.bo)
+    add_batch(ann, id, 7)
+    senders = [copy ann, copy ann, copy ann, copy bo]
+    moves: List<Move> = [
+      :add_batch(2, 5, false), :add_batch(2, 5, false), :remove_batch(1), :confirm_batch(1),
+    ]
+    outcomes: List<Text> = ["waiting waiting", "waiting waiting", "removed", "confirmed"]
+    racing = moves.map(move => move_call(ann, id, move))
+    simulate(only: [], () => {
+      statuses = tasks.map_index(4, i => senders[i].post_call(racing[i]).status())
+      expect statuses.count(it => it == 200) == 1 and statuses.all(it => it < 500)
+      expect bo.send(Server.crosses.one(id)).batches.map(it => it.status.name).join(" ")
+        == outcomes[statuses.find(200) else panic("one was saved")]
+    })
   })
 }

@@ -48,6 +48,29 @@ def check_history(member):
     }
 
 
+def add_batch(number, seedlings):
+    return {"add_batch": [number, seedlings, False]}
+
+
+def carry_on(ann, bo):
+    ids = {label: it["terms"]["id"] for label, it in crosses_of(ann).items()}
+    assert not ann.move(ids["confirmed"], {"remove_batch": 1})
+    assert ann.move(ids["confirmed"], add_batch(2, 3))
+    assert not bo.move(ids["unconfirmed"], "settle")
+    assert bo.move(ids["unconfirmed"], {"confirm_batch": 1})
+    assert ann.move(ids["none came"], add_batch(1, 1))
+    assert bo.move(ids["none came"], {"confirm_batch": 1})
+
+
+def check_as_left(member):
+    assert summary(member) == {
+        "confirmed": (False, [(1, 14, 23, "confirmed"), (2, 2, 1, "waiting")]),
+        "unconfirmed": (True, [(1, 2, 5, "confirmed")]),
+        "none came": (False, [(1, 0, 1, "confirmed")]),
+        "pollinated": (False, []),
+    }
+
+
 with tempfile.TemporaryDirectory() as folder:
     shutil.unpack_archive(pathlib.Path(__file__).with_suffix(".zip"), folder)
     with running(folder):
@@ -55,3 +78,7 @@ with tempfile.TemporaryDirectory() as folder:
         for member in ann, bo:
             check_as_opened(member)
             check_history(member)
+        carry_on(ann, bo)
+
+    with running(folder):
+        check_as_left(signed_in("bo"))
