@@ -1,3 +1,4 @@
+import calls { Edit }
 import server/access_test { Customer }
 import server/scenarios { TestClient }
 import ../share/calendar { date }
@@ -64,9 +65,16 @@ fn start_cross(admin: TestClient, grower: TestClient, donor: TestClient, name: S
 
   wanted = species.map(kind => admin.send(Server.kinds.add(KindDetails { name: kind })))
   (label, day) = (Label.of("{name}") else panic("too long"), date("2027-04-01"))
-  for kind_id in wanted {
-    _ = donor.send(Server.pollen.add(PollenDetails { label, portions: 2, use_by: day }, kind_id))
-  }
+  lot = PollenDetails { label, portions: 2, use_by: day }
+  lot_ids = wanted.map(kind_id => donor.send(Server.pollen.add(lot, kind_id)))
+
+  // The test doesn't always find an edit that works by itself.
+  kind = KindDetails { name: species[0] }
+  _ = admin.send(Server.kinds.update(wanted[0], Edit.of(kind, kind)))
+  _ = donor.send(Server.pollen.update(lot_ids[1], Edit.of(lot, PollenDetails {
+    ..lot,
+    portions: 3,
+  })))
 
   plant = PlantDetails { label, opens: day, closes: day, wanted }
   plant_id = grower.send(Server.plants.add(plant, wanted[0]))
@@ -82,11 +90,20 @@ fn start_cross(admin: TestClient, grower: TestClient, donor: TestClient, name: S
 // The test can't take a cross through its stages by itself, but tries any move that it has seen.
 fn make_each_move(grower: TestClient, donor: TestClient, plant_id: Str) {
   make_move(grower, ask(grower, plant_id), :drop)
+  today = date("2027-03-01")
   endings: List<List<Move>> = [
     [:call_off],
     [
-      :hand_over, :pollinate(date("2027-03-01")), :give_up, :add_batch(1, 5, false),
-      :correct_batch(1, 6), :add_batch(2, 3, false), :remove_batch(2), :end_batches,
+      :hand_over,
+      :pollinate(today),
+      :harvest(today),
+      :sow(today),
+      :give_up,
+      :add_batch(1, 5, false),
+      :correct_batch(1, 6),
+      :add_batch(2, 3, false),
+      :remove_batch(2),
+      :end_batches,
       :confirm_batch(1),
     ],
   ]

@@ -8,7 +8,7 @@ import ./account
 import ./batches { DividedBatch }
 import ./kinds { Orchid }
 import ./matching { Obstacle }
-import ./stages { Action, Cross, Dates, Side, Stage }
+import ./stages { Action, Cross, Dates, Pod, Side, Stage }
 import ./state { State }
 
 // All that a move depends on. The page sends it back with the move, which is refused if any of it
@@ -20,6 +20,7 @@ pub data Terms {
   opens: Date,
   closes: Date,
   use_by: Date,
+  pod: Pod,
 }
 
 // `side` is the member's own, `partner` is the other person's name, and `actions` are what the
@@ -79,6 +80,7 @@ spec fn is_true_to_saved(db: State, user: User, sent: ShownCross) -> Bool {
   owner_id == user.id
     and sent.terms.stage == cross.stage
     and sent.terms.donor_percent == cross.donor_percent
+    and (sent.pollinated_on, sent.terms.pod) == (cross.pollinated_on, cross.pod)
     and sent.is_finished == not is_unfinished(cross.stage)
     and match cross.stage {
       :counted(batches) => divides_as_one_count(sent, batches.counts.sum(it => it else 0))
@@ -93,7 +95,7 @@ spec fn divides_as_one_count(sent: ShownCross, count: Int) -> Bool {
     and it.has_odd_one == (count * sent.terms.donor_percent % 100 != 0)
 }
 
-spec fn is_unfinished(stage: Stage) -> Bool {
+pub spec fn is_unfinished(stage: Stage) -> Bool {
   :counted(batches) = stage else return stage is :offered(_) | :agreed | :handed_over | :pollinated
   batches.are_more_coming
     or any at in batches.confirmed_through..batches.counts.size { batches.counts[at] is not none }
@@ -167,7 +169,15 @@ fn shown(db: State, user: User, id: Str, today: Date) -> ShownCross {
 
 pub fn terms_of(db: State, id: Str, cross: Cross) -> Terms {
   Dates { opens, closes, use_by } = db.dates_of(cross)
-  Terms { id, stage: cross.stage, donor_percent: cross.donor_percent, opens, closes, use_by }
+  Terms {
+    id,
+    stage: cross.stage,
+    donor_percent: cross.donor_percent,
+    opens,
+    closes,
+    use_by,
+    pod: cross.pod,
+  }
 }
 
 // Once they've agreed, the portion is theirs, and only the dates can still go wrong.

@@ -39,6 +39,9 @@ type Step =
   | crash
 
 type Chore =
+  | harvest(Day)
+  | sow(Day)
+  | give_up
   | add(Seedlings, is_last: Bool)
   | correct(Pick, Seedlings)
   | remove(Pick)
@@ -62,6 +65,7 @@ data Deal {
   began: Int,
   offered_for: Days,
   kept: Days? = none,
+  pod_days: [Date?; 3] = [none; 3],  // The pollination, the harvest and the sowing.
   flasks: List<Flask> = [],
   is_last_in: Bool = false,
 }
@@ -117,6 +121,8 @@ fn Model.stage_after(self, deal: Deal, member: Member, move: Move) -> Stage? {
     (:agreed, :hand_over) if not is_grower => :handed_over
     (:handed_over, :pollinate(day)) if is_grower and on(deal.began) <= day <= on(@today) =>
       :pollinated
+    (_, :harvest(day)) if is_grower and deal.may_date(1, day, on(@today)) => deal.stage
+    (_, :sow(day)) if is_grower and deal.may_date(2, day, on(@today)) => deal.stage
     (:handed_over | :pollinated, :give_up) if is_grower => :failed
     (:pollinated | :failed | :counted(_), :add_batch(number, _, _))
       if is_grower and number == deal.flasks.size + 1 => any_count
@@ -139,6 +145,13 @@ fn Deal.waiting(self) -> List<Int> {
 
 fn Deal.is_finished(self) -> Bool {
   @stage is :dropped | :called_off | :failed or (@is_last_in and @waiting().is_empty())
+}
+
+fn Deal.may_date(self, at: Int, day: Date, today: Date) -> Bool {
+  var days = @pod_days
+  days[at] = day
+  known = days.filter_map(it => it) + [today]
+  days[0] is not none and not @is_finished() and known == known.sorted()
 }
 
 // Each batch's number, the grower's part, the donor's part and its status.
@@ -296,6 +309,9 @@ fn Model.try_move(edit self, society: Society, member: Member, at: Int, move: Mo
 
 fn Deal.note(edit self, move: Move) {
   match move {
+    :pollinate(day) => @pod_days[0] = day
+    :harvest(day) => @pod_days[1] = day
+    :sow(day) => @pod_days[2] = day
     :add_batch(_, seedlings, is_last) => {
       @flasks.push(Flask { seedlings })
       @is_last_in = is_last
@@ -311,6 +327,9 @@ fn Deal.note(edit self, move: Move) {
 fn Model.tend(edit self, society: Society, at: Int, chore: Chore, by_right_person: Bool) {
   deal = copy @deals[at]
   move: Move = match chore {
+    :harvest(day) => :harvest(on(day))
+    :sow(day) => :sow(on(day))
+    :give_up => :give_up
     :add(seedlings, is_last) => :add_batch(deal.flasks.size + 1, seedlings, is_last)
     :correct(pick, seedlings) => :correct_batch(pick + 1, seedlings)
     :remove(pick) => :remove_batch(pick + 1)
@@ -365,6 +384,8 @@ fn Model.check_crosses(self, society: Society, member: Member) {
     == own.map(it => (it.id, it.percent, it.is_finished()))
   expect sent.map(it => if it.terms.stage is :counted(_) { any_count } else { it.terms.stage })
     == own.map(it => it.stage)
+  expect sent.map(it => [it.pollinated_on, it.terms.pod.harvested_on, it.terms.pod.sown_on])
+    == own.map(it => it.pod_days)
   expect sent.map(
     cross => cross.batches.map(it => (it.number, it.grower, it.donor, Text(it.status.name)))
   ) == own.map(it => it.parts())
@@ -412,7 +433,12 @@ test "a pollinated cross agrees with the model" (chores: Chores) with scenarios 
   play(() => {
     society = new_society()
     var model = Model {}
-    for step in opening + [Step.advance(0, 2, 1)] { model.take_step(society, step) }
+
+    // It's pollinated on day 1, and today is day 2, so that a Day may be before or after those.
+    for step in opening + [Step.next_day, :advance(0, 2, 1), :next_day] {
+      model.take_step(society, step)
+    }
+
     for (chore, by_right_person) in chores {
       if not by_right_person { model.take_step(society, :tend(0, chore, false)) }
       model.take_step(society, :tend(0, chore, true))

@@ -12,7 +12,7 @@ import ./history
 import ./listings { Plant, Pollen }
 import ./matching
 import ./rules
-import ./stages { Cross, Dates, Move, Parent }
+import ./stages { Cross, Dates, Move, Parent, Pod }
 import ./state { State }
 import ./suggestions { Pairing }
 
@@ -114,6 +114,7 @@ export mutation make(user: User, edit db: State, edit tx: Tx, seen: Seen<Terms>,
     before is some(was)
       and was.stage == seen.value.stage
       and was.donor_percent == seen.value.donor_percent
+      and was.pod == seen.value.pod
   }
 
   claim if succeeds {
@@ -163,7 +164,13 @@ spec fn can_go_ahead(db: State, cross: Cross, now: Moment) -> Bool {
 // Whether a cross is as someone would expect, who saw those terms and made that move.
 spec fn is_outcome(cross: Cross, seen: Terms, move: Move) -> Bool {
   percent = if move is :offer(entered) { entered } else { seen.donor_percent }
-  cross.donor_percent == percent and match move {
+  pod = match move {
+    :harvest(day) => Pod { ..seen.pod, harvested_on: day }
+    :sow(day) => Pod { ..seen.pod, sown_on: day }
+    else => seen.pod
+  }
+
+  cross.donor_percent == percent and cross.pod == pod and match move {
     :offer(_) => cross.stage is :offered(_)
       and cross.dates == Dates { opens: seen.opens, closes: seen.closes, use_by: seen.use_by }
     :agree => cross.stage is :agreed
@@ -171,6 +178,7 @@ spec fn is_outcome(cross: Cross, seen: Terms, move: Move) -> Bool {
     :call_off => cross.stage is :called_off
     :hand_over => cross.stage is :handed_over
     :pollinate(day) => cross.stage is :pollinated and cross.pollinated_on == day
+    :harvest(_) | :sow(_) => cross.stage == seen.stage
     :give_up => cross.stage is :failed
     :count(_) | :settle => false
     else =>
@@ -219,6 +227,12 @@ spec fn is_due(db: State, cross: Cross, user_id: Str, move: Move, now: Moment) -
     (:offered(_), :drop) | (:agreed, :call_off) => is_grower or is_donor
     (:agreed, :hand_over) => is_donor
     (:handed_over, :pollinate(day)) => is_grower and cross.began_on <= day <= calendar.day_of(now)
+    (_, :harvest(day)) => is_grower
+      and cross.pod.harvested_on is none
+      and may_have_pod(cross, Pod { ..cross.pod, harvested_on: day }, calendar.day_of(now))
+    (_, :sow(day)) => is_grower
+      and cross.pod.sown_on is none
+      and may_have_pod(cross, Pod { ..cross.pod, sown_on: day }, calendar.day_of(now))
     (:pollinated | :failed, :add_batch(number, _, _)) => is_grower and number == 1
     (:counted(batches), :end_batches) => is_grower and batches.are_more_coming
     (:counted(batches), :confirm_batch(number)) => is_donor
@@ -227,6 +241,12 @@ spec fn is_due(db: State, cross: Cross, user_id: Str, move: Move, now: Moment) -
       and every at in batches.confirmed_through..number - 1 { batches.counts[at] is none }
     else => false
   }
+}
+
+spec fn may_have_pod(cross: Cross, pod: Pod, today: Date) -> Bool {
+  cross.stage is :pollinated | :counted(_)
+    and crosses.is_unfinished(cross.stage)
+    and rules.is_in_order(cross.pollinated_on, pod, today)
 }
 
 fn take_portion(edit db: State, cross: Cross) {

@@ -188,6 +188,8 @@ test "each move that the page doesn't offer is refused, and so is an outsider's"
       :call_off,
       :hand_over,
       :pollinate(today),
+      :harvest(today),
+      :sow(today),
       :give_up,
       :count(3),
       :settle,

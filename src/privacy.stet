@@ -14,11 +14,11 @@ import ./news
 import ./plants
 import ./pollen
 import ./society
-import ./stages { Dates, Stage }
+import ./stages { Dates, Pod, Stage }
 import ./state { Entry, State }
 import ./suggestions
 
-// Other values for all that's private to one cross. The stage has the count of seedlings, and an
+// Other values for all that's private to one cross. The stage has the batches of seedlings, and an
 // `entry` that's none takes that line out of its history.
 pub data Secret {
   cross_id: Text,
@@ -26,6 +26,7 @@ pub data Secret {
   stage: Stage,
   pollinated_on: Date?,
   dates: Dates?,
+  pod: Pod,
   entry_id: Text,
   entry: Private<Entry>?,
 }
@@ -39,6 +40,7 @@ fn with_secret(db: State, user: User, secret: Secret) -> State? {
   cross.stage = secret.stage
   cross.pollinated_on = secret.pollinated_on
   cross.dates = secret.dates
+  cross.pod = secret.pod
 
   var other = copy db
   other.crosses.put(secret.cross_id, cross)

@@ -3,7 +3,7 @@
 import time { Date }
 import ./batches { Batches }
 import ./listings { Plant, Pollen }
-import ./stages { Cross, Dates, Stage }
+import ./stages { Cross, Dates, Pod, Stage }
 import ./state { State }
 
 // ## Listings
@@ -101,6 +101,8 @@ pub fn stays_ended(before: Cross?, after: Cross?) -> Bool {
 pub fn never_goes_back(before: Cross?, after: Cross?) -> Bool {
   (some(was), some(new)) = (before, after) else return true
   progress(new.stage) >= progress(was.stage)
+    and (was.pod.harvested_on is none or new.pod.harvested_on is not none)
+    and (was.pod.sown_on is none or new.pod.sown_on is not none)
 }
 
 // Whether a change takes a step for the first time, and doesn't just add a further batch or correct
@@ -108,6 +110,8 @@ pub fn never_goes_back(before: Cross?, after: Cross?) -> Bool {
 pub fn moves_forward(before: Cross?, after: Cross?) -> Bool {
   (some(was), some(new)) = (before, after) else return false
   progress(new.stage) > progress(was.stage)
+    or (was.pod.harvested_on is none and new.pod.harvested_on is not none)
+    or (was.pod.sown_on is none and new.pod.sown_on is not none)
     or batches_of(after).confirmed_through > batches_of(before).confirmed_through
     or (batches_of(before).are_more_coming
       and not batches_of(after).are_more_coming
@@ -127,13 +131,32 @@ table progress(stage: Stage) -> Int {
 pub fn is_growers_record(before: Cross?, after: Cross?, user_id: Str) -> Bool {
   new = after else return true
   if user_id == new.mother.owner_id { return true }
-  new.pollinated_on == before?.pollinated_on and match new.stage {
-    :pollinated | :failed => false
-    :counted(batches) => before?.stage is some(:counted(was))
-      and batches.counts == was.counts
-      and batches.are_more_coming == was.are_more_coming
-    else => true
-  }
+  new.pollinated_on == before?.pollinated_on
+    and new.pod == (before?.pod else Pod {})
+    and match new.stage {
+      :pollinated | :failed => false
+      :counted(batches) => before?.stage is some(:counted(was))
+        and batches.counts == was.counts
+        and batches.are_more_coming == was.are_more_coming
+      else => true
+    }
+}
+
+// ## The pod
+
+pub fn has_pod_in_order(before: Cross?, after: Cross?, today: Date) -> Bool {
+  new = after else return true
+  if new.pod == (before?.pod else Pod {}) { return true }
+  before is some(was)
+    and not was.stage.is_finished()
+    and is_in_order(new.pollinated_on, new.pod, today)
+}
+
+// A day that was skipped is taken to be the one before it.
+pub fn is_in_order(pollinated_on: Date?, pod: Pod, today: Date) -> Bool {
+  pollinated = pollinated_on else return false
+  harvested = pod.harvested_on else pollinated
+  pollinated <= harvested <= (pod.sown_on else harvested) <= today
 }
 
 // ## Batches

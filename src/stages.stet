@@ -54,6 +54,9 @@ pub data Parent { listing_id: Text, owner_id: Text, kind_id: Text, label: Text }
 // The flower's first and last days, and the pollen's use-by date.
 pub data Dates { opens: Date, closes: Date, use_by: Date }
 
+// Either of these may be skipped.
+pub data Pod { harvested_on: Date? = none, sown_on: Date? = none }
+
 // `dates` are those that it showed at its latest move. Only a cross from an earlier release has
 // none, and upgrade.stet fills those in before any request is served.
 pub data Cross {
@@ -64,6 +67,7 @@ pub data Cross {
   stage: Stage,
   pollinated_on: Date? = none,
   dates: Dates? = none,
+  pod: Pod = Pod {},
 }
 
 pub Cross is store.Row {
@@ -118,6 +122,8 @@ pub type Move =
   | call_off
   | hand_over
   | pollinate(on: Date)
+  | harvest(on: Date)
+  | sow(on: Date)
   | give_up
   | count(Seedlings)  // This and `settle` are only in histories from before there were batches.
   | settle
@@ -135,6 +141,8 @@ pub type Action =
   | call_off
   | hand_over
   | pollinate
+  | harvest
+  | sow
   | give_up
   | add_batch
   | correct_batch
@@ -152,6 +160,8 @@ pub table action_of(move: Move) -> Action? {
   :call_off            => :call_off
   :hand_over           => :hand_over
   :pollinate(_)        => :pollinate
+  :harvest(_)          => :harvest
+  :sow(_)              => :sow
   :give_up             => :give_up
   :count(_) or :settle => none
   :add_batch(_, _, _)  => :add_batch
@@ -164,8 +174,10 @@ pub table action_of(move: Move) -> Action? {
 // Returns why this side can't do that now, or none if they can.
 pub fn Cross.refusal(self, action: Action, side: Side) -> Text? {
   if refusal_at(action, side, @stage) is some(reason) { return reason }
-  :counted(batches) = @stage else return none
+  batches = @stage.batches()
   match action {
+    :harvest | :sow if @pollinated_on is none => "No pollination was recorded."
+    :harvest | :sow if @stage.is_finished() => "This cross is finished."
     :add_batch if batches.counts.size == most_batches =>
       "A cross can have {most_batches} batches, counting any that were removed."
     :correct_batch | :remove_batch | :confirm_batch if batches.oldest_waiting() is none =>
@@ -177,30 +189,30 @@ pub fn Cross.refusal(self, action: Action, side: Side) -> Text? {
 
 // The same, as far as the kind of stage decides it. The first row that matches wins.
 table refusal_at(action: Action, side: Side, stage: Stage) -> Str? {
-  _                         | _       | :dropped or :called_off     => "This cross isn't going ahead."
-  :offer or :drop           | _       | :offered(_)                 => none
-  :agree                    | :donor  | :offered(:grower)           => none
-  :agree                    | :grower | :offered(:donor)            => none
-  :agree                    | _       | :offered(_)                 => "You can't accept your own offer."
-  _                         | _       | :offered(_)                 => "You haven't agreed on the shares yet."
-  :offer or :agree or :drop | _       | _                           => "You've both agreed, so the shares can't change."
-  :hand_over                | :grower | :agreed                     => "Only the donor can record the hand-over."
-  :call_off or :hand_over   | _       | :agreed                     => none
-  :call_off or :hand_over   | _       | _                           => "The pollen has already been handed over."
-  :confirm_batch            | :donor  | :counted(_)                 => none
-  :confirm_batch            | :donor  | _                           => "The seedlings haven't been counted."
-  :confirm_batch            | :grower | _                           => "Only the donor can confirm getting their share."
-  _                         | :donor  | _                           => "Only the grower can record that."
-  :pollinate                | _       | :handed_over                => none
-  :pollinate                | _       | :agreed                     => "The donor has to record the hand-over first."
-  :pollinate                | _       | _                           => "It's too late to record a pollination."
-  :give_up                  | _       | :handed_over or :pollinated => none
-  :give_up                  | _       | :counted(_)                 => "There has been a batch, so say that no more are coming."
-  :give_up                  | _       | :failed                     => "That's already recorded."
-  :add_batch                | _       | :pollinated or :failed      => none
-  _                         | _       | :counted(_)                 => none
-  _                         | _       | :pollinated or :failed      => "The seedlings haven't been counted."
-  _                         | _       | _                           => "The flower hasn't been pollinated yet."
+  _                              | _       | :dropped or :called_off     => "This cross isn't going ahead."
+  :offer or :drop                | _       | :offered(_)                 => none
+  :agree                         | :donor  | :offered(:grower)           => none
+  :agree                         | :grower | :offered(:donor)            => none
+  :agree                         | _       | :offered(_)                 => "You can't accept your own offer."
+  _                              | _       | :offered(_)                 => "You haven't agreed on the shares yet."
+  :offer or :agree or :drop      | _       | _                           => "You've both agreed, so the shares can't change."
+  :hand_over                     | :grower | :agreed                     => "Only the donor can record the hand-over."
+  :call_off or :hand_over        | _       | :agreed                     => none
+  :call_off or :hand_over        | _       | _                           => "The pollen has already been handed over."
+  :confirm_batch                 | :donor  | :counted(_)                 => none
+  :confirm_batch                 | :donor  | _                           => "The seedlings haven't been counted."
+  :confirm_batch                 | :grower | _                           => "Only the donor can confirm getting their share."
+  _                              | :donor  | _                           => "Only the grower can record that."
+  :pollinate                     | _       | :handed_over                => none
+  :pollinate                     | _       | :agreed                     => "The donor has to record the hand-over first."
+  :pollinate                     | _       | _                           => "It's too late to record a pollination."
+  :give_up                       | _       | :handed_over or :pollinated => none
+  :give_up                       | _       | :counted(_)                 => "There has been a batch, so say that no more are coming."
+  :give_up                       | _       | :failed                     => "That's already recorded."
+  :harvest or :sow or :add_batch | _       | :pollinated or :failed      => none
+  _                              | _       | :counted(_)                 => none
+  _                              | _       | :pollinated or :failed      => "The seedlings haven't been counted."
+  _                              | _       | _                           => "The flower hasn't been pollinated yet."
 }
 
 // Returns the cross as it is after the move, or fails with the reason that it's refused.
@@ -226,6 +238,14 @@ pub fn Cross.after(self, side: Side, move: Move, today: Date) -> Cross {
       next.stage = :pollinated
       next.pollinated_on = day
     }
+    :harvest(day) => {
+      next.pod.harvested_on = day
+      next.check_pod(today)
+    }
+    :sow(day) => {
+      next.pod.sown_on = day
+      next.check_pod(today)
+    }
     :give_up => next.stage = :failed
     :count(_) | :settle => panic("it has no action, so it was refused")
     :add_batch(number, seedlings, is_last) =>
@@ -247,5 +267,22 @@ fn Cross.check_pollination(self, day: Date, today: Date) {
 
   if day < @began_on {
     fail calls.invalid("That's before the first offer was made.", field: "day")
+  }
+}
+
+fn Cross.check_pod(self, today: Date) {
+  for recorded in [@pod.harvested_on, @pod.sown_on] {
+    day = recorded else continue
+    if day > today {
+      fail calls.invalid("That day hasn't come yet.", field: "day")
+    }
+
+    if @pollinated_on is some(pollinated) and day < pollinated {
+      fail calls.invalid("That's before the flower was pollinated.", field: "day")
+    }
+  }
+
+  if @pod.harvested_on is some(harvested) and @pod.sown_on is some(sown) and sown < harvested {
+    fail calls.invalid("The sowing can't come before the harvest.", field: "day")
   }
 }

@@ -27,7 +27,7 @@ pub fn settled(seedlings: Seedlings) -> Stage {
 }
 
 fn allowed(side: Side, stage: Stage) -> Text {
-  cross = cross_at(stage)
+  cross = Cross { ..cross_at(stage), pollinated_on: date("2027-03-10") }
   Action.all.filter(action => cross.refusal(action, side) is none).map(it => it.name).join(" ")
 }
 
@@ -39,17 +39,21 @@ test "at each stage, each side may do just these things" {
     (:agreed, "call_off", "call_off hand_over"),
     (:called_off, "", ""),
     (:handed_over, "pollinate give_up", ""),
-    (:pollinated, "give_up add_batch", ""),
+    (:pollinated, "harvest sow give_up add_batch", ""),
     (:failed, "add_batch", ""),
-    (counted(9), "add_batch correct_batch remove_batch", "confirm_batch"),
+    (counted(9), "harvest sow add_batch correct_batch remove_batch", "confirm_batch"),
     (settled(9), "add_batch", ""),
     (
       :counted(Batches { counts: [9] }),
-      "add_batch correct_batch remove_batch end_batches",
+      "harvest sow add_batch correct_batch remove_batch end_batches",
       "confirm_batch",
     ),
-    (:counted(Batches { counts: [9], confirmed_through: 1 }), "add_batch end_batches", ""),
-    (:counted(Batches { counts: [none] }), "add_batch end_batches", ""),
+    (
+      :counted(Batches { counts: [9], confirmed_through: 1 }),
+      "harvest sow add_batch end_batches",
+      "",
+    ),
+    (:counted(Batches { counts: [none] }), "harvest sow add_batch end_batches", ""),
   ]
 
   for (stage, growers, donors) in cases {

@@ -327,6 +327,13 @@ pub State is saved_state.Stored {
     kept_record = tx.keeps_rule("only the grower records what comes of the pollen", by_grower)
     proved require kept_record
 
+    is_in_order = crosses.all_changes(before.crosses, (_, was, is_now) => {
+      rules.has_pod_in_order(was, is_now, today)
+    })
+
+    kept_pod = tx.keeps_rule("a pod's dates are in order, on an unfinished cross", is_in_order)
+    proved require kept_pod
+
     by_donor = crosses.all_changes(before.crosses, (_, was, is_now) => {
       rules.is_given_by_donor(was, is_now, tx.user_id)
     })

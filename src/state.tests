@@ -3,7 +3,7 @@
 import ../share/shares { Seedlings }
 import ./batches { Batches }
 import ./matching { anns_plant, bos_pollen }
-import ./stages { Side, Stage, counted, cross_at, settled }
+import ./stages { Pod, Side, Stage, counted, cross_at, settled }
 
 fn sample_state() -> State {
   var sample = State {}
@@ -179,6 +179,54 @@ test "nobody agrees on pollen that won't last" {
   _ = before.plants.update("plant", plant => { plant.details.opens = calendar.date(opens) })
   expect broken_rule(before, "bo", :member, db => force(edit db, cross_at(:agreed)))
     == "nobody agrees on pollen that won't last"
+}
+
+// A cross that was pollinated on 10 February. The two days are in February too, unless they're 0.
+fn with_pod(stage: Stage, harvested: Int, sown: Int) -> Cross {
+  days = [10, harvested, sown].map(day => Date.parse("2027-02-{day.zero_pad(2)}"))
+  Cross {
+    ..cross_at(stage),
+    pollinated_on: days[0],
+    pod: Pod { harvested_on: days[1], sown_on: days[2] },
+  }
+}
+
+fn stops_change(user_id: Str, was: Cross, next: Cross) -> Text? {
+  var before = sample_state()
+  force(edit before, was)
+  broken_rule(before, user_id, :admin, db => force(edit db, next))
+}
+
+test "a pod's dates are in order, on an unfinished cross" {
+  rule = "a pod's dates are in order, on an unfinished cross"
+  bare = with_pod(:pollinated, 0, 0)
+  for (harvested, sown) in [(10, 10), (12, 0), (0, 12)] {
+    expect stops_change("ann", bare, with_pod(:pollinated, harvested, sown)) is none
+  }
+
+  for (harvested, sown) in [(9, 0), (0, 9), (13, 12)] {
+    expect stops_change("ann", bare, with_pod(:pollinated, harvested, sown)) == rule
+  }
+
+  tomorrow = calendar.date("2027-03-02")
+  for pod in [Pod { harvested_on: tomorrow }, Pod { sown_on: tomorrow }] {
+    expect stops_change("ann", bare, Cross { ..bare, pod }) == rule
+  }
+
+  for stage in [Stage.failed, settled(5)] {
+    expect stops_change("ann", with_pod(stage, 0, 0), with_pod(stage, 12, 0)) == rule
+  }
+
+  expect stops("ann", counted(5), Cross { ..with_pod(counted(5), 12, 0), pollinated_on: none })
+    == rule
+}
+
+test "the donor can't record a pod's date, and nobody can clear one" {
+  expect stops_change("bo", with_pod(counted(5), 0, 0), with_pod(counted(5), 12, 0))
+    == "only the grower records what comes of the pollen"
+  cleared = each(with_pod(:pollinated, 0, 13), with_pod(:pollinated, 12, 0))
+  expect stops_change("ann", with_pod(:pollinated, 12, 13), cleared)
+    == "a cross never goes back to an earlier stage"
 }
 
 // A cross that expects more batches than these, unless you say otherwise.

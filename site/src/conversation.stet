@@ -62,6 +62,8 @@ fn deed(cross: ShownCross, move: Move) -> Text {
     :call_off => "called off the cross"
     :hand_over => "recorded the hand-over"
     :pollinate(day) => "pollinated the flower on {calendar.written(day)}"
+    :harvest(day) => "recorded that the pod was harvested on {calendar.written(day)}"
+    :sow(day) => "recorded that the seed was sown on {calendar.written(day)}"
     :give_up => "recorded that no seedlings came"
     :count(seedlings) => "counted {written(seedlings)}"
     :settle => "confirmed the count and the share"

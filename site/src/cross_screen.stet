@@ -6,12 +6,13 @@ import ../../src/crosses { ShownCross }
 import ../../src/history
 import ../../src/moves
 import ../../src/society
-import ../../src/stages { Move }
+import ../../src/stages { Move, Pod }
 import ./bloom { Bloom }
 import ./conversation { Conversation }
 import ./cross_words { cross_name, whose }
 import ./next_step { NextStep }
 import ./orchid { OrchidName }
+import ./pod { PodCard }
 import ./questions { is_sure }
 import ./seedlings { SeedlingsCard }
 import ./share_views { Example, ShareBar }
@@ -47,6 +48,10 @@ view CrossScreen(id: Text) at "/crosses/{id}" in Shell {
       <NextStep cross={@cross} today={@today} on.move={await make(value)}/>
       if not @cross.batches.is_empty() {
         <SeedlingsCard cross={@cross} on.move={await make(value)}/>
+      }
+      if @cross.pollinated_on is some(day)
+          and (not @cross.is_finished or @cross.terms.pod != Pod {}) {
+        <PodCard cross={@cross} pollinated_on={day} today={@today} on.move={await make(value)}/>
       }
       <Shares cross={@cross}/>
       <Facts cross={@cross}/>

@@ -48,7 +48,9 @@ pub fn headline(cross: ShownCross) -> Text {
     :called_off => "Called off"
     :handed_over if is_grower => "Pollinate the flower when it opens"
     :handed_over => "Waiting for {partner} to pollinate"
-    :pollinated => "Waiting for seedlings"
+    :pollinated if cross.terms.pod.sown_on is not none => "The seed is sown"
+    :pollinated if cross.terms.pod.harvested_on is not none => "The pod is harvested"
+    :pollinated => "The flower is pollinated"
     :failed => "No seedlings came of it"
     :counted(_) if cross.is_finished and cross.division is none => "No seedlings came of it"
     :counted(_) if cross.is_finished => "The seedlings have been shared"

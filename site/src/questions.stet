@@ -64,7 +64,13 @@ fn question(cross: ShownCross, move: Move) -> Question? {
       detail: "The cross is finished once no batch is waiting. A late batch can still be shared.",
       accept: "Record it",
     }
-    :offer(_) | :count(_) | :settle | :add_batch(_, _, _) | :correct_batch(_, _) => none
+    :offer(_)
+      | :harvest(_)
+      | :sow(_)
+      | :count(_)
+      | :settle
+      | :add_batch(_, _, _)
+      | :correct_batch(_, _) => none
   }
 }
 
