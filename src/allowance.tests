@@ -1,10 +1,11 @@
 // Anyone can join, and nothing that they add is ever erased. Each of these has one member add as
 // much as they can in a day, and looks at what that leaves on other people's screens.
 // test/large_society.py does the same with listings.
-import server/scenarios { wait }
+import test_tabs { css }
+import server/scenarios { move_clock, wait }
 import ../share/calendar { date }
 import ./crosses
-import ./growers { ask, make_move, new_society }
+import ./growers { add_batch, ask, make_move, new_society, pollinated_in_january }
 import ./history
 import ./main { play }
 import ./stages { Move }
@@ -62,5 +63,64 @@ test "repeated offers and corrections come out of the allowance, but a step forw
         == "You've sent 200 offers, messages, batches and corrections today. You can send more tomorrow."
     wait(7h)
     make_move(ann, id, :correct_batch(1, 8))
+  })
+}
+
+test "only corrections, removals and later batches are refused once the allowance is spent" {
+  set_time_limit(2m)
+  play(() => {
+    (society, id) = pollinated_in_january()
+    (ann, bo) = (copy society.ann, copy society.bo)
+    for member in [copy ann, copy bo] {
+      expect flood(210, _ => member.send(Server.history.say(id, "Hello"))) == 200
+    }
+
+    day = date("2027-05-21")
+    for move in [Move.harvest(day), :sow(day), :add_batch(1, 6, false)] { make_move(ann, id, move) }
+    costly: List<Move> = [
+      :harvest(date("2027-05-20")),
+      :sow(date("2027-05-22")),
+      :correct_batch(1, 7),
+      :remove_batch(1),
+      :add_batch(2, 5, false),
+      :add_batch(2, 5, true),
+    ]
+
+    for move in costly {
+      expect make_move(ann, id, move) fails e and e.message.contains("You can send more tomorrow.")
+    }
+
+    make_move(ann, id, :end_batches)
+    make_move(bo, id, :confirm_batch(1))
+    cross = bo.send(Server.crosses.one(id))
+    expect cross.is_finished and cross.division?.donor == 2
+  })
+}
+
+test "a cross can have 100 batches, counting removed ones" with test_tabs {
+  set_time_limit(2m)
+  play(() => {
+    (society, id) = pollinated_in_january()
+    ann = copy society.ann
+    add_batch(ann, id, 6, is_last: true)
+    make_move(society.bo, id, :confirm_batch(1))
+    move_clock(24h)
+    tab = ann.open_tab("/crosses/{id}")
+    for typed in ["0", "1000001"] {
+      tab.type("Number of seedlings", typed)
+      tab.click("Record batch 2")
+      expect tab.is_visible("Enter a number from 1 to 1,000,000.")
+    }
+
+    tab.close()
+    expect flood(105, _ => add_batch(ann, id, 1_000_000)) == 99
+    full = ann.open_tab("/crosses/{id}")
+    expect full.texts(css(".count, .tray small"))
+      == ["59,400,004 for you", "That includes the odd one.", "39,600,002 for bo"]
+    expect full.count(css(".batches .badge")) == 100
+    expect full.is_visible("This cross has had 100 batches, which is the most.")
+    make_move(ann, id, :remove_batch(100))
+    expect add_batch(ann, id, 1) fails e
+      and e.message == "A cross can have 100 batches, counting any that were removed."
   })
 }

@@ -4,13 +4,14 @@ import server/scenarios { Checkpoint, checkpoint, kill, last_as_reply, set_peer,
 import ../share/calendar { date }
 import ../share/shares { Percent }
 import ./account { UserName }
-import ./growers { ask, make_move, new_society }
+import ./growers { ask, make_move, new_society, pollinated_in_january }
 import ./history
 import ./listings { Label, Notes, PlantDetails, PollenDetails }
 import ./main { play }
 import ./people { id_of }
 import ./plants
 import ./pollen
+import ./stages { Move }
 import ./state { Message }
 
 with scenarios
@@ -42,6 +43,31 @@ test "an offer and its messages reach the other person as one mail, even after a
     make_move(society.bo, id, :agree)
     wait(16m)
     expect (mail_count("ann", since), mail_count("bo", since)) == (1, 1)
+  })
+}
+
+test "each step with the pod or a batch is news for the other person" {
+  play(() => {
+    (society, id) = pollinated_in_january()
+    moves: List<Move> = [
+      :harvest(date("2027-05-21")),
+      :sow(date("2027-05-23")),
+      :add_batch(1, 7, false),
+      :correct_batch(1, 8),
+      :add_batch(2, 4, false),
+      :remove_batch(2),
+      :end_batches,
+      :confirm_batch(1),
+    ]
+
+    wait(16m)
+    for move in moves {
+      (since, is_bos) = (checkpoint(), move is :confirm_batch(_))
+      make_move(if is_bos { society.bo } else { society.ann }, id, move)
+      wait(16m)
+      expect (mail_count("ann", since), mail_count("bo", since))
+        == if is_bos { (1, 0) } else { (0, 1) }
+    }
   })
 }
 

@@ -10,6 +10,7 @@ import ./history
 import ./main { play }
 import ./people
 import ./reset
+import ./stages { Move }
 import ./suggestions
 import ./moves
 
@@ -165,6 +166,30 @@ test "nobody else can tell how many seedlings came, or whether any did, even an 
       () => ann.post_call(move_call(ann, id, :add_batch(1, 25, false))),
       () => ann.post_call(move_call(ann, id, :give_up)),
     )
+
+    society.pry()
+  })
+}
+
+test "nobody else can tell how far a pod has got, or that it had a batch, even an admin" {
+  set_time_limit(5m)
+  two_worlds.run(play, worlds => {
+    society = new_society()
+    (id, ann, today) = (society.handed_over_cross(), copy society.ann, date("2027-03-01"))
+    make_move(ann, id, :pollinate(today))
+    _ = worlds.secretly(owner: ann, outsiders: society.outsiders(), () => {
+      for move in [
+        Move.harvest(today),
+        :sow(today),
+        :add_batch(1, 7, false),
+        :add_batch(2, 4, true),
+      ] {
+        make_move(ann, id, move)
+      }
+
+      make_move(society.bo, id, :confirm_batch(1))
+      ann.post_call(move_call(ann, id, :remove_batch(2)))
+    })
 
     society.pry()
   })
