@@ -14,9 +14,9 @@ with scenarios, test_tabs
 
 // Each batch as it's shown: its name and size, the member's own part, the other's and its status.
 fn batches_on(tab: BrowserTab) -> List<Text> {
-  columns = [1, 2, 3].map(at => tab.texts(css(".batches tbody td:nth-child({at})")))
-  statuses = tab.texts(css(".batches .badge"))
-  List.filled_by(statuses.size, i => "{columns.map(it => it[i]).join(", ")}, {statuses[i]}")
+  parts: List<Text> = [".batch-name", "td:nth-child(2)", "td:nth-child(3)", ".badge"]
+  columns = parts.map(part => tab.texts(css(".batches {part}")))
+  List.filled_by(columns[0].size, i => columns.map(it => it[i]).join(", "))
 }
 
 fn totals_on(tab: BrowserTab) -> List<Text> { tab.texts(css(".count, .tray small, .to-collect")) }
@@ -28,7 +28,7 @@ test "both see a batch's parts, the totals and what's left to collect" {
     (ann, bo) = (society.ann.open_tab("/crosses/{id}"), society.bo.open_tab("/crosses/{id}"))
     expect batches_on(ann) == ["Batch 1 7 seedlings, 5, 2, Waiting"]
     expect batches_on(bo) == ["Batch 1 7 seedlings, 2, 5, Waiting"]
-    expect ann.texts(css(".batches th"))[..3] == ["Batch", "You", "bo"]
+    expect ann.texts(css(".batches th")) == ["Batch", "You", "bo"]
     expect totals_on(ann)
       == ["5 for you", "That includes the odd one.", "2 for bo", "bo has 2 to collect."]
     expect totals_on(bo)
@@ -170,6 +170,7 @@ test "five small batches give what one count would, and it's under way until no 
     ]
     expect totals_on(ann) == ["9 for you", "6 for bo", "bo has none to collect."]
     expect shows_headline(ann, "Waiting for more seedlings")
+      and ann.is_visible("More batches may follow.")
     expect lists_of(society.ann) == ["Under way"] and lists_of(bo) == ["Under way"]
     ann.click("No more are coming")
     ann.click("Record it")
@@ -211,6 +212,7 @@ test "the donor confirms a batch that has none for them" {
     add_batch(society.ann, id, 1, is_last: true)
     bo = society.bo.open_tab("/crosses/{id}")
     expect lists_of(society.bo) == ["Your move"] and bo.is_visible("You have none to collect.")
+    expect bo.is_visible("No more batches are coming.")
     bo.click("Confirm batch 1")
     expect bo.is_visible("Confirm batch 1, which has none for you?")
     bo.click("Confirm it")

@@ -80,7 +80,7 @@ pub fn advice(cross: ShownCross) -> Str {
     (:called_off, _) => "The portion went back to its donor's stock."
     (:handed_over, _) => "Keep the pollen cool and dry until then."
     (:pollinated, :grower) =>
-      "Record each batch of seedlings when it's ready to share, and it'll be divided as you agreed."
+      "Note the pod's dates below as they come. Record each batch of seedlings when it's ready, and it'll be divided as you agreed."
     (:pollinated, :donor) => "You'll see your part of each batch of seedlings here."
     (:counted(_), _) if cross.is_finished and cross.division is not none =>
       "Happy growing! A late batch can still be shared."

@@ -2,7 +2,7 @@
 .entry { display: flex; flex-flow: row wrap; align-items: start; gap: .6rem }
 .entry > button { margin-top: 1.75rem }
 .entry > :global(div) { width: 12rem }
-.is-last { margin-top: 2.2rem }
+.is-last { margin-top: 2.1rem }
 
 @media (max-width: 30rem) {
   .entry > :global(div) { flex-basis: 100% }

@@ -14,7 +14,12 @@ pub view SeedlingsCard(cross: ShownCross, on.move: Move) {
   var correcting: Int? = none  // The batch's number.
 
   <div class="card stack seedlings">
-    <h2>"Seedlings"</h2>
+    <hgroup>
+      <h2>"Seedlings"</h2>
+      if cross.terms.stage is :counted(batches) {
+        <p>if batches.are_more_coming { "More batches may follow." } else { "No more batches are coming." }</p>
+      }
+    </hgroup>
     <BatchTable
       cross={cross}
       on.correct={@correcting = value}
@@ -57,51 +62,33 @@ view CorrectionDialog(batch: DividedBatch, on.correct: Seedlings, on.close) {
   </dialog.Dialog>
 }
 
-data BatchRow { number: Int, own: Int, partners: Int, status: Status }
+data BatchRow { name: Text, number: Int, own: Int, partners: Int, status: Status }
 
 BatchRow is fields.Fields
 
 view BatchTable(cross: ShownCross, on.correct: Int, on.remove: Int) {
   live rows = cross.batches.map(batch => {
-    (own, partners) = own_first(cross.side, batch.grower, batch.donor)
-    BatchRow { number: batch.number, own, partners, status: batch.status }
+    (number, (own, partners)) = (batch.number, own_first(cross.side, batch.grower, batch.donor))
+    BatchRow { name: "Batch {number}", number, own, partners, status: batch.status }
   })
 
   live columns = [
-    column("number", "Batch", sortable: false),
+    column("name", "Batch", sortable: false),
     column("own", "You", sortable: false, numeric: true),
     column("partners", cross.partner, sortable: false, numeric: true),
-    column("status", "Status", sortable: false),
   ]
-  live table =
-    data_table.table(@rows, row => "{row.number}", @columns, Query { page_size: most_batches })
+  live table = data_table.table(@rows, row => row.name, @columns, Query { page_size: most_batches })
 
-  // A dozen cards would take several screens of a phone, so these stay rows.
+  // A dozen cards would take several screens of a phone, so these stay rows, of three columns.
   <data_table.Table table={@table} label="Batches" cards={false} class="batches">
     view cell(row, field) {
       match field {
-        "number" => <BatchName row={row}/>
-        "status" => <div class="standing">
-          <StatusBadge status={row.status}/>
-          if row.status is :waiting and cross.actions.has(:correct_batch) {
-            <button
-              class="small"
-              aria-label="Correct batch {row.number}"
-              on.click={on.correct(row.number)}
-            >
-              "Correct"
-            </button>
-          }
-          if row.status is :waiting and cross.actions.has(:remove_batch) {
-            <button
-              class="small"
-              aria-label="Remove batch {row.number}"
-              on.click={await on.remove(row.number)}
-            >
-              "Remove"
-            </button>
-          }
-        </div>
+        "name" => <BatchCell
+          row={row}
+          may_change={cross.actions.has(:correct_batch) and row.status is :waiting}
+          on.correct={on.correct(row.number)}
+          on.remove={await on.remove(row.number)}
+        />
         _ if row.status is :removed => "–"
         "own" => "{row.own.with_commas()}"
         else => "{row.partners.with_commas()}"
@@ -110,11 +97,22 @@ view BatchTable(cross: ShownCross, on.correct: Int, on.remove: Int) {
   </data_table.Table>
 }
 
-view BatchName(row: BatchRow) {
-  <b>"Batch {row.number}"</b>
-  if row.status is not :removed {
-    <small>{(row.own + row.partners).with_noun("seedling", "seedlings")}</small>
-  }
+view BatchCell(row: BatchRow, may_change: Bool, on.correct, on.remove) {
+  <div class="batch">
+    <div class="batch-name">
+      <b>{row.name}</b>
+      if row.status is not :removed {
+        <small>{(row.own + row.partners).with_noun("seedling", "seedlings")}</small>
+      }
+    </div>
+    <StatusBadge status={row.status}/>
+    if may_change {
+      <div class="changes">
+        <button class="small" aria-label="Correct batch {row.number}" on.click={on.correct()}>"Correct"</button>
+        <button class="small" aria-label="Remove batch {row.number}" on.click={await on.remove()}>"Remove"</button>
+      </div>
+    }
+  </div>
 }
 
 view StatusBadge(status: Status) {
