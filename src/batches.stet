@@ -20,6 +20,12 @@ pub fn Batches.is_waiting(self, number: Int) -> Bool {
 
 // Returns the number of the batch that the donor is to confirm next.
 pub fn Batches.oldest_waiting(self) -> Int? {
+  claim every number: Int {
+    if @is_waiting(number) { result is some(oldest) and oldest <= number }
+  }
+
+  claim if result is some(oldest) { @is_waiting(oldest) }
+
   for number in @confirmed_through + 1..=@counts.size {
     if @is_waiting(number) { return number }
   }
@@ -76,8 +82,22 @@ pub type Status = waiting | confirmed | removed
 pub data DividedBatch { key number: Int, grower: Int, donor: Int, status: Status }
 
 pub fn Batches.divided(self, donor_percent: Percent) -> List<DividedBatch> {
+  claim is_divided(self, donor_percent, result)
+
+  // However the seedlings are split, each gets in all what one count of them would give, and nobody
+  // ever has to give any back.
+  spec all = seedlings_in(@counts)
+  claim result.sum(it => it.donor) == all * donor_percent / 100
+  claim result.sum(it => it.grower) == all - all * donor_percent / 100
+  claim every it in result { it.donor >= 0 and it.grower >= 0 }
+
   var divided = List<DividedBatch>(), total = 0, donors_total = 0
   for at, count in @counts {
+    invariant total == seedlings_in(@counts[..at]) and donors_total == total * donor_percent / 100
+    invariant divided.size == at and every i, it in divided { is_part(self, donor_percent, i, it) }
+    invariant divided.sum(it => it.donor) == donors_total
+    invariant divided.sum(it => it.grower) == total - donors_total
+
     seedlings = count else 0
     total += seedlings
     donor = shares.divide(total, donor_percent).donor - donors_total
@@ -87,6 +107,24 @@ pub fn Batches.divided(self, donor_percent: Percent) -> List<DividedBatch> {
   }
 
   divided
+}
+
+pub spec fn seedlings_in(counts: [Seedlings?]) -> Int { counts.sum(count => count else 0) }
+
+// The rule as NOTES.md gives it. Only claims use this.
+pub spec fn is_divided(batches: Batches, donor_percent: Percent, divided: [DividedBatch]) -> Bool {
+  divided.size == batches.counts.size
+    and every at, it in divided { is_part(batches, donor_percent, at, it) }
+}
+
+spec fn is_part(batches: Batches, donor_percent: Percent, at: Int, it: DividedBatch) -> Bool {
+  (earlier, count) = (seedlings_in(batches.counts[..at]), batches.counts[at])
+  seedlings = count else 0
+  it.number == at + 1
+    and it.donor == (earlier + seedlings) * donor_percent / 100 - earlier * donor_percent / 100
+    and it.grower == seedlings - it.donor
+    and (it.status is :removed) == (count is none)
+    and (it.status is :confirmed) == (count is not none and at < batches.confirmed_through)
 }
 
 fn Batches.status(self, number: Int) -> Status {

@@ -83,7 +83,8 @@ spec fn is_true_to_saved(db: State, user: User, sent: ShownCross) -> Bool {
     and (sent.pollinated_on, sent.terms.pod) == (cross.pollinated_on, cross.pod)
     and sent.is_finished == not is_unfinished(cross.stage)
     and match cross.stage {
-      :counted(batches) => divides_as_one_count(sent, batches.counts.sum(it => it else 0))
+      :counted(saved) => batches.is_divided(saved, cross.donor_percent, sent.batches)
+        and divides_as_one_count(sent, batches.seedlings_in(saved.counts))
       else => sent.division is none and sent.batches.is_empty()
     }
 }
@@ -96,9 +97,9 @@ spec fn divides_as_one_count(sent: ShownCross, count: Int) -> Bool {
 }
 
 pub spec fn is_unfinished(stage: Stage) -> Bool {
-  :counted(batches) = stage else return stage is :offered(_) | :agreed | :handed_over | :pollinated
-  batches.are_more_coming
-    or any at in batches.confirmed_through..batches.counts.size { batches.counts[at] is not none }
+  :counted(saved) = stage else return stage is :offered(_) | :agreed | :handed_over | :pollinated
+  saved.are_more_coming
+    or any at in saved.confirmed_through..saved.counts.size { saved.counts[at] is not none }
 }
 
 // A cross has its listings' dates until it's pollinated or ends, and then those that it saved.

@@ -128,6 +128,12 @@ export mutation make(user: User, edit db: State, edit tx: Tx, seen: Seen<Terms>,
     before is some(was) and can_go_ahead(old db, was, old tx.now)
   }
 
+  // A correction, a removal and a batch after the first each take one from the day's allowance.
+  spec sent_on = calendar.day_of(old tx.now)
+  claim if succeeds and is_repeat(seen.value, move) {
+    db.entries_sent(user.id, sent_on) == (old db).entries_sent(user.id, sent_on) + 1
+  }
+
   // A server that refused everything would keep all the other rules.
   claim if before is some(was)
       and seen.value == crosses.terms_of(old db, cross_id, was)
@@ -153,6 +159,16 @@ export mutation make(user: User, edit db: State, edit tx: Tx, seen: Seen<Terms>,
   if next.portions() < cross.portions() { return_portion(edit db, cross) }
   db.crosses.put(id, next)
   history.record(edit db, edit tx, user, id, :moved(move))
+}
+
+spec fn is_repeat(seen: Terms, move: Move) -> Bool {
+  match move {
+    :harvest(_) => seen.pod.harvested_on is not none
+    :sow(_) => seen.pod.sown_on is not none
+    :add_batch(_, _, _) => seen.stage is :counted(_)
+    :correct_batch(_, _) | :remove_batch(_) => true
+    else => false
+  }
 }
 
 spec fn can_go_ahead(db: State, cross: Cross, now: Moment) -> Bool {

@@ -48,3 +48,7 @@ fn upgraded(stage: StageV1) -> Stage {
       :counted(Batches { counts: [count], confirmed_through: 1, are_more_coming: false })
   }
 }
+
+test "every stage keeps its name, apart from a confirmed count" (stage: StageV1) {
+  expect upgraded(stage).name == if stage is :settled(_) { "counted" } else { stage.name }
+}

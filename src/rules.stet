@@ -115,7 +115,7 @@ pub fn moves_forward(before: Cross?, after: Cross?) -> Bool {
     or batches_of(after).confirmed_through > batches_of(before).confirmed_through
     or (batches_of(before).are_more_coming
       and not batches_of(after).are_more_coming
-      and batches_of(after).counts == batches_of(before).counts)
+      and batches_of(after).counts.size == batches_of(before).counts.size)
 }
 
 table progress(stage: Stage) -> Int {
@@ -170,6 +170,17 @@ pub fn keeps_confirmed_batches(before: Cross?, after: Cross?) -> Bool {
   (was, new) = (batches_of(before), batches_of(after))
   new.confirmed_through >= was.confirmed_through
     and every at in 0..was.confirmed_through { new.counts[at] == was.counts[at] }
+}
+
+// What that's for: with the shares fixed too, no change alters how a confirmed batch is divided.
+pub proof fn confirmed_parts_stay(was: Cross, new: Cross) {
+  require keeps_confirmed_batches(was, new) and keeps_agreed_shares(was, new)
+
+  spec before = was.stage.batches().divided(was.donor_percent)
+  spec after = new.stage.batches().divided(new.donor_percent)
+  claim every at, batch in before {
+    if batch.status is :confirmed { after.get(at) == batch }
+  }
 }
 
 // The donor confirms one batch at a time, as it stands, and passes over only those that were
@@ -270,7 +281,10 @@ pub fn wants_few_enough(before: Plant?, after: Plant?) -> Bool {
 // Each entry goes on its author's tally, and so does a new cross that has none. A cross can only
 // move forward a few times, and twice more for each batch, so the entry that records that is free.
 pub fn is_within_allowance(before: State, after: State, user_id: Str, today: Date) -> Bool {
-  is_step = not after.crosses.all_changes(before.crosses, (_, a, b) => not moves_forward(a, b))
+  is_step = after.history.all_changes(before.history, (key, _, _) => {
+    moves_forward(before.crosses.get(key.0), after.crosses.get(key.0))
+  })
+
   entries = after.history.size() - before.history.size() - (if is_step { 1 } else { 0 })
   crosses = after.crosses.size() - before.crosses.size()
   (was, new) = (before.entries_sent(user_id, today), after.entries_sent(user_id, today))

@@ -479,3 +479,27 @@ test "nobody sends more in a day than their allowance" {
 
   expect not is_allowed("ann", :admin, db => db.tallies.put("bo", Tally { day, entries: 200 }))
 }
+
+test "a step forward adds its line for free, but a correction or a further batch doesn't" {
+  entry = Entry { author_id: "ann", at: Moment.epoch(), what: :moved(:end_batches) }
+  one_batch = with_batches([5]).stage
+  cases: List<(Stage, Cross, Bool)> = [
+    (:pollinated, with_batches([5]), true),
+    (one_batch, cross_at(counted(5)), true),
+    (one_batch, with_batches([6]), false),
+    (one_batch, with_batches([none]), false),
+    (one_batch, with_batches([5, 3], are_more_coming: false), false),
+  ]
+
+  for (stage, next, is_free) in cases {
+    var before = state_at(stage)
+    before.tallies.put("ann", Tally { day: calendar.date("2027-03-01"), entries: 200 })
+    broken = broken_rule(before, "ann", :member, db => {
+      force(edit db, next)
+      db.history.insert(("cross", "1"), Private("cross", entry))
+    })
+
+    expect broken
+      == if is_free { none } else { some("nobody sends more in a day than their allowance") }
+  }
+}

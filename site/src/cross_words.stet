@@ -79,8 +79,7 @@ pub fn advice(cross: ShownCross) -> Str {
     (:agreed, :donor) => "One portion is promised to this cross. Record the hand-over as the pollen changes hands, since either of you can call off until then."
     (:called_off, _) => "The portion went back to its donor's stock."
     (:handed_over, _) => "Keep the pollen cool and dry until then."
-    (:pollinated, :grower) =>
-      "Note the pod's dates below as they come. Record each batch of seedlings when it's ready, and it'll be divided as you agreed."
+    (:pollinated, :grower) => "Note the pod's dates below as they come. Record each batch of seedlings when it's ready, and it'll be divided as you agreed."
     (:pollinated, :donor) => "You'll see your part of each batch of seedlings here."
     (:counted(_), _) if cross.is_finished and cross.division is not none =>
       "Happy growing! A late batch can still be shared."

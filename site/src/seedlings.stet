@@ -17,7 +17,13 @@ pub view SeedlingsCard(cross: ShownCross, on.move: Move) {
     <hgroup>
       <h2>"Seedlings"</h2>
       if cross.terms.stage is :counted(batches) {
-        <p>if batches.are_more_coming { "More batches may follow." } else { "No more batches are coming." }</p>
+        <p>
+          if batches.are_more_coming {
+            "More batches may follow."
+          } else {
+            "No more batches are coming."
+          }
+        </p>
       }
     </hgroup>
     <BatchTable
@@ -35,7 +41,7 @@ pub view SeedlingsCard(cross: ShownCross, on.move: Move) {
         batch={cross.batches[number - 1]}
         on.correct={
           await on.move(:correct_batch(number, value))
-          @correcting = none
+          if @correcting == number { @correcting = none }
         }
         on.close={@correcting = none}
       />
@@ -108,8 +114,12 @@ view BatchCell(row: BatchRow, may_change: Bool, on.correct, on.remove) {
     <StatusBadge status={row.status}/>
     if may_change {
       <div class="changes">
-        <button class="small" aria-label="Correct batch {row.number}" on.click={on.correct()}>"Correct"</button>
-        <button class="small" aria-label="Remove batch {row.number}" on.click={await on.remove()}>"Remove"</button>
+        <button class="small" aria-label="Correct batch {row.number}" on.click={on.correct()}>
+          "Correct"
+        </button>
+        <button class="small" aria-label="Remove batch {row.number}" on.click={await on.remove()}>
+          "Remove"
+        </button>
       </div>
     }
   </div>
