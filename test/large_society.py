@@ -1,6 +1,6 @@
 #!/usr/bin/env python3
 """Runs the built server with far more listings than a society has, and checks its suggestions.
-Then one member lists all that they can, and is disabled."""
+Then one member lists all that they can, and is disabled, and a cross has all the batches that it may."""
 import datetime
 import tempfile
 import time
@@ -35,6 +35,24 @@ def check_suggestions(donor, grower):
     print(f"{len(suggested)} suggestions, and three queries in {time.monotonic() - began:.2f} s")
 
 
+def check_batches(donor, grower):
+    plant = grower.call("plants/mine")[0]["id"]
+    pairing = grower.call("suggestions/for_plant", plant_id=plant)[0]["pairing"]
+    cross = grower.call("moves/propose", seen=pairing, donor_percent=33)
+    assert donor.move(cross, "agree") and donor.move(cross, "hand_over")
+    assert grower.move(cross, {"pollinate": grower.call("society/today")})
+
+    began = time.monotonic()
+    added = [grower.move(cross, {"add_batch": [number, 1_000_000, True]}) for number in range(1, 102)]
+    assert added == [True] * 100 + [False]
+    assert grower.move(cross, {"correct_batch": [1, 999_999]})
+    assert all(donor.move(cross, {"confirm_batch": number}) for number in range(1, 101))
+    [shown] = donor.call("crosses/mine")
+    assert shown["division"] == {"donor": 32_999_999, "grower": 67_000_000, "has_odd_one": True}
+    assert sum(it["donor"] for it in shown["batches"]) == 32_999_999 and shown["is_finished"]
+    print(f"100 batches recorded and confirmed in {time.monotonic() - began:.2f} s")
+
+
 def check_flood(admin, flooder):
     kinds = [admin.call("kinds/add", details={"name": f"Hybrid {i}"}) for i in range(101)]
     longest = {"label": "🌸" * 60, "notes": "🌸" * 600}
@@ -53,6 +71,7 @@ def check_flood(admin, flooder):
 
 
 with tempfile.TemporaryDirectory() as folder, running(folder) as log:
-    admin = signed_in("admin")
-    check_suggestions(donor=admin, grower=joined("ann", log))
+    admin, ann = signed_in("admin"), joined("ann", log)
+    check_suggestions(donor=admin, grower=ann)
     check_flood(admin, flooder=joined("eve", log))
+    check_batches(donor=admin, grower=ann)
