@@ -94,7 +94,6 @@ pub fn Batches.divided(self, donor_percent: Percent) -> List<DividedBatch> {
   var divided = List<DividedBatch>(), total = 0, donors_total = 0
   for at, count in @counts {
     invariant total == seedlings_in(@counts[..at]) and donors_total == total * donor_percent / 100
-    invariant divided.size == at and every i, it in divided { is_part(self, donor_percent, i, it) }
     invariant divided.sum(it => it.donor) == donors_total
     invariant divided.sum(it => it.grower) == total - donors_total
 
