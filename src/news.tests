@@ -8,6 +8,7 @@ import ./growers { ask, make_move, new_society, pollinated_in_january }
 import ./history
 import ./listings { Label, Notes, PlantDetails, PollenDetails }
 import ./main { play }
+import ./names { as_read }
 import ./people { id_of }
 import ./plants
 import ./pollen
@@ -137,7 +138,14 @@ test "a mail is the same whatever members have typed" (
   play(() => {
     society = new_society()
     (ann, bo, day) = (copy society.ann, copy society.bo, date("2027-03-10"))
-    _ = bo.send(Server.account.rename(Edit.of("bo", name)))
+    new_name: UserName = each(name, "admin")
+    renaming = Server.account.rename(Edit.of("bo", new_name))
+    if as_read(new_name) is "admin" | "ann" | "cy" {
+      expect bo.send(renaming) fails e and e.message == "That name is taken. Choose another."
+    } else {
+      _ = bo.send(renaming)
+    }
+
     flower = PlantDetails { label, opens: day, closes: day, wanted: [society.vanda], notes }
     (plant, since) = (ann.send(Server.plants.add(flower, society.aerides)), checkpoint())
     lot = PollenDetails { label, use_by: day, area: label, notes }
