@@ -31,9 +31,10 @@ The *donor* is the member whose pollen it is. The *grower* is the member who has
 - The donor's part of a batch is their share of all the seedlings up to and including it, rounded down, less their parts of the earlier batches. The grower gets the rest of that batch.
 - However the seedlings are split into batches, each of us gets in all exactly what one count of the total would give.
 - Once I've confirmed a batch, it and its two parts never change.
-- Only the donor confirms a batch, oldest first. Only the grower records the rest: the pollination, the pod's dates, the batches, and that none or no more are coming.
+- Only the donor confirms a batch, oldest first. Only the grower records or corrects the rest: the pollination, the pod's dates, the batches, and that none or no more are coming.
 - A removed batch counts for nothing, and its number isn't reused.
 - Pollination, harvest, sowing and today are in that order, and may share a day.
+- Correcting the day of the pollination changes nothing else about the cross: not its stage, its shares, its other dates or its batches.
 
 ### Who may see and do what
 - A visitor sees only the welcome page, where they can sign in or join.
@@ -42,7 +43,7 @@ The *donor* is the member whose pollen it is. The *grower* is the member who has
 - Once my listing is off the list, its notes and area are only shown to someone who has agreed on a cross with it that hasn't been called off. Its dates stay on every cross.
 - Only I can list or edit my pollen and my plants. Disabling me takes them off the list.
 - Only the two people in a cross can see it, act on it, or read and write its messages. The secretary and admins can't.
-- Nobody but the two of us can learn of our pod or our batches.
+- Nobody but the two of us can learn of our pod, our batches or a correction to the day of the pollination.
 - A cross's history is never rewritten.
 - Only the secretary or an admin can change the list of kinds. They also invite members and disable them, and can see their email addresses.
 - Only an admin can make someone the secretary.
@@ -65,6 +66,8 @@ The *donor* is the member whose pollen it is. The *grower* is the member who has
 - Either of the two can call off an agreed cross until the hand-over is recorded. The portion is then free again, and the shares stay on record as they were.
 - Others can tell from the number left that a portion was promised, and if only one plant wants that kind, they can guess to whom.
 - Only the donor records the hand-over, though one that a grower recorded in an earlier release stands. The grower then records the pollination, on a day from the first offer to today.
+- While a cross is unfinished, the grower can correct its recorded pollination any number of times, to a day from the first offer to today, but can't clear it. A day after the recorded harvest or sowing is refused, so those have to be corrected first.
+- Both see the corrected day, and the days to harvest are counted from it. The history keeps its first line and gains one for each correction, even to the same day, and that's news for the donor.
 - While a pollinated cross is unfinished, the grower can record and correct the day of the pod's harvest and the day of its sowing. Either may be skipped, but one that's recorded can't be cleared. Until the first batch, the cross says how far it has got.
 - The grower can record a batch once the flower is pollinated, or after recording that no seedlings came. A cross with no recorded pollination has no pod dates.
 - The donor confirms each batch, even when their part is none, and it's their move while any is waiting. Until then the grower can correct or remove it, and the later ones are divided afresh.
