@@ -20,6 +20,7 @@ pub data Terms {
   opens: Date,
   closes: Date,
   use_by: Date,
+  pollinated_on: Date?,
   pod: Pod,
 }
 
@@ -39,7 +40,6 @@ pub data ShownCross {
   father: Orchid,
   area: Text,
   partners_notes: Text,
-  pollinated_on: Date?,
   batches: List<DividedBatch>,
   division: Division?,
   warning: Text?,
@@ -80,7 +80,7 @@ spec fn is_true_to_saved(db: State, user: User, sent: ShownCross) -> Bool {
   owner_id == user.id
     and sent.terms.stage == cross.stage
     and sent.terms.donor_percent == cross.donor_percent
-    and (sent.pollinated_on, sent.terms.pod) == (cross.pollinated_on, cross.pod)
+    and (sent.terms.pollinated_on, sent.terms.pod) == (cross.pollinated_on, cross.pod)
     and sent.is_finished == not is_unfinished(cross.stage)
     and match cross.stage {
       :counted(saved) => batches.is_divided(saved, cross.donor_percent, sent.batches)
@@ -155,7 +155,6 @@ fn shown(db: State, user: User, id: Str, today: Date) -> ShownCross {
     father: kinds.orchid(db, father.kind_id, father.label),
     area: if may_read or side is :donor { pollen.details.area } else { "" },
     partners_notes: if may_read { partners_notes } else { "" },
-    pollinated_on: cross.pollinated_on,
     batches: cross.stage.batches().divided(cross.donor_percent),
     division: cross.division(),
     warning: obstacle.map(it => Text(it.message)),
@@ -177,6 +176,7 @@ pub fn terms_of(db: State, id: Str, cross: Cross) -> Terms {
     opens,
     closes,
     use_by,
+    pollinated_on: cross.pollinated_on,
     pod: cross.pod,
   }
 }

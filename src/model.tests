@@ -384,7 +384,7 @@ fn Model.check_crosses(self, society: Society, member: Member) {
     == own.map(it => (it.id, it.percent, it.is_finished()))
   expect sent.map(it => if it.terms.stage is :counted(_) { any_count } else { it.terms.stage })
     == own.map(it => it.stage)
-  expect sent.map(it => [it.pollinated_on, it.terms.pod.harvested_on, it.terms.pod.sown_on])
+  expect sent.map(it => [it.terms.pollinated_on, it.terms.pod.harvested_on, it.terms.pod.sown_on])
     == own.map(it => it.pod_days)
   expect sent.map(
     cross => cross.batches.map(it => (it.number, it.grower, it.donor, Text(it.status.name)))

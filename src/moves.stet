@@ -114,6 +114,7 @@ export mutation make(user: User, edit db: State, edit tx: Tx, seen: Seen<Terms>,
     before is some(was)
       and was.stage == seen.value.stage
       and was.donor_percent == seen.value.donor_percent
+      and was.pollinated_on == seen.value.pollinated_on
       and was.pod == seen.value.pod
   }
 

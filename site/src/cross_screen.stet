@@ -49,7 +49,7 @@ view CrossScreen(id: Text) at "/crosses/{id}" in Shell {
       if not @cross.batches.is_empty() {
         <SeedlingsCard cross={@cross} on.move={await make(value)}/>
       }
-      if @cross.pollinated_on is some(day)
+      if @cross.terms.pollinated_on is some(day)
           and (not @cross.is_finished or @cross.terms.pod != Pod {}) {
         <PodCard cross={@cross} pollinated_on={day} today={@today} on.move={await make(value)}/>
       }
@@ -122,7 +122,7 @@ view Facts(cross: ShownCross) {
       <dd>{calendar.written_span(cross.terms.opens, cross.terms.closes)}</dd>
     </div>
     <div><dt>"Use the pollen by"</dt><dd>{calendar.written(cross.terms.use_by)}</dd></div>
-    if cross.pollinated_on is some(day) {
+    if cross.terms.pollinated_on is some(day) {
       <div><dt>"Pollinated"</dt><dd>{calendar.written(day)}</dd></div>
     }
     if not cross.area.is_blank() { <div><dt>"Collect from"</dt><dd>{cross.area}</dd></div> }
