@@ -96,6 +96,7 @@ fn make_each_move(grower: TestClient, donor: TestClient, plant_id: Str) {
     [
       :hand_over,
       :pollinate(today),
+      :correct_pollination(today),
       :harvest(today),
       :sow(today),
       :give_up,

@@ -78,6 +78,7 @@ test "only corrections, removals and later batches are refused once the allowanc
     day = date("2027-05-21")
     for move in [Move.harvest(day), :sow(day), :add_batch(1, 6, false)] { make_move(ann, id, move) }
     costly: List<Move> = [
+      :correct_pollination(date("2027-01-22")),
       :harvest(date("2027-05-20")),
       :sow(date("2027-05-22")),
       :correct_batch(1, 7),

@@ -39,6 +39,7 @@ type Step =
   | crash
 
 type Chore =
+  | correct_pollination(Day)
   | harvest(Day)
   | sow(Day)
   | give_up
@@ -121,6 +122,11 @@ fn Model.stage_after(self, deal: Deal, member: Member, move: Move) -> Stage? {
     (:agreed, :hand_over) if not is_grower => :handed_over
     (:handed_over, :pollinate(day)) if is_grower and on(deal.began) <= day <= on(@today) =>
       :pollinated
+    (_, :correct_pollination(day))
+      if is_grower
+        and deal.pod_days[0] is not none
+        and day >= on(deal.began)
+        and deal.may_date(0, day, on(@today)) => deal.stage
     (_, :harvest(day)) if is_grower and deal.may_date(1, day, on(@today)) => deal.stage
     (_, :sow(day)) if is_grower and deal.may_date(2, day, on(@today)) => deal.stage
     (:handed_over | :pollinated, :give_up) if is_grower => :failed
@@ -309,7 +315,7 @@ fn Model.try_move(edit self, society: Society, member: Member, at: Int, move: Mo
 
 fn Deal.note(edit self, move: Move) {
   match move {
-    :pollinate(day) => @pod_days[0] = day
+    :pollinate(day) | :correct_pollination(day) => @pod_days[0] = day
     :harvest(day) => @pod_days[1] = day
     :sow(day) => @pod_days[2] = day
     :add_batch(_, seedlings, is_last) => {
@@ -327,6 +333,7 @@ fn Deal.note(edit self, move: Move) {
 fn Model.tend(edit self, society: Society, at: Int, chore: Chore, by_right_person: Bool) {
   deal = copy @deals[at]
   move: Move = match chore {
+    :correct_pollination(day) => :correct_pollination(on(day))
     :harvest(day) => :harvest(on(day))
     :sow(day) => :sow(on(day))
     :give_up => :give_up

@@ -188,6 +188,7 @@ test "each move that the page doesn't offer is refused, and so is an outsider's"
       :call_off,
       :hand_over,
       :pollinate(today),
+      :correct_pollination(today),
       :harvest(today),
       :sow(today),
       :give_up,

@@ -51,6 +51,7 @@ test "each step with the pod or a batch is news for the other person" {
   play(() => {
     (society, id) = pollinated_in_january()
     moves: List<Move> = [
+      :correct_pollination(date("2027-01-22")),
       :harvest(date("2027-05-21")),
       :sow(date("2027-05-23")),
       :add_batch(1, 7, false),

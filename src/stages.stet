@@ -122,6 +122,7 @@ pub type Move =
   | call_off
   | hand_over
   | pollinate(on: Date)
+  | correct_pollination(to: Date)
   | harvest(on: Date)
   | sow(on: Date)
   | give_up
@@ -141,6 +142,7 @@ pub type Action =
   | call_off
   | hand_over
   | pollinate
+  | correct_pollination
   | harvest
   | sow
   | give_up
@@ -154,21 +156,22 @@ pub fn Action.needs_suitable_pollen(self) -> Bool { self is :offer | :agree }
 
 // It's none for a move that can no longer be made.
 pub table action_of(move: Move) -> Action? {
-  :offer(_)            => :offer
-  :agree               => :agree
-  :drop                => :drop
-  :call_off            => :call_off
-  :hand_over           => :hand_over
-  :pollinate(_)        => :pollinate
-  :harvest(_)          => :harvest
-  :sow(_)              => :sow
-  :give_up             => :give_up
-  :count(_) or :settle => none
-  :add_batch(_, _, _)  => :add_batch
-  :correct_batch(_, _) => :correct_batch
-  :remove_batch(_)     => :remove_batch
-  :confirm_batch(_)    => :confirm_batch
-  :end_batches         => :end_batches
+  :offer(_)               => :offer
+  :agree                  => :agree
+  :drop                   => :drop
+  :call_off               => :call_off
+  :hand_over              => :hand_over
+  :pollinate(_)           => :pollinate
+  :correct_pollination(_) => :correct_pollination
+  :harvest(_)             => :harvest
+  :sow(_)                 => :sow
+  :give_up                => :give_up
+  :count(_) or :settle    => none
+  :add_batch(_, _, _)     => :add_batch
+  :correct_batch(_, _)    => :correct_batch
+  :remove_batch(_)        => :remove_batch
+  :confirm_batch(_)       => :confirm_batch
+  :end_batches            => :end_batches
 }
 
 // Returns why this side can't do that now, or none if they can.
@@ -176,8 +179,9 @@ pub fn Cross.refusal(self, action: Action, side: Side) -> Text? {
   if refusal_at(action, side, @stage) is some(reason) { return reason }
   batches = @stage.batches()
   match action {
-    :harvest | :sow if @pollinated_on is none => "No pollination was recorded."
-    :harvest | :sow if @stage.is_finished() => "This cross is finished."
+    :correct_pollination | :harvest | :sow if @pollinated_on is none =>
+      "No pollination was recorded."
+    :correct_pollination | :harvest | :sow if @stage.is_finished() => "This cross is finished."
     :add_batch if batches.counts.size == most_batches =>
       "A cross can have {most_batches} batches, counting any that were removed."
     :correct_batch | :remove_batch | :confirm_batch if batches.oldest_waiting() is none =>
@@ -209,6 +213,7 @@ table refusal_at(action: Action, side: Side, stage: Stage) -> Str? {
   :give_up                       | _       | :handed_over or :pollinated => none
   :give_up                       | _       | :counted(_)                 => "There has been a batch, so say that no more are coming."
   :give_up                       | _       | :failed                     => "That's already recorded."
+  :correct_pollination           | _       | :pollinated or :failed      => none
   :harvest or :sow or :add_batch | _       | :pollinated or :failed      => none
   _                              | _       | :counted(_)                 => none
   _                              | _       | :pollinated or :failed      => "The seedlings haven't been counted."
@@ -236,6 +241,11 @@ pub fn Cross.after(self, side: Side, move: Move, today: Date) -> Cross {
     :pollinate(day) => {
       @check_pollination(day, today)
       next.stage = :pollinated
+      next.pollinated_on = day
+    }
+    :correct_pollination(day) => {
+      @check_pollination(day, today)
+      @check_not_after_pod(day)
       next.pollinated_on = day
     }
     :harvest(day) => {
@@ -267,6 +277,16 @@ fn Cross.check_pollination(self, day: Date, today: Date) {
 
   if day < @began_on {
     fail calls.invalid("That's before the first offer was made.", field: "day")
+  }
+}
+
+fn Cross.check_not_after_pod(self, day: Date) {
+  if @pod.harvested_on is some(harvested) and day > harvested {
+    fail calls.invalid("That's after the pod was harvested.", field: "day")
+  }
+
+  if @pod.sown_on is some(sown) and day > sown {
+    fail calls.invalid("That's after the seed was sown.", field: "day")
   }
 }
 

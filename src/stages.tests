@@ -39,21 +39,29 @@ test "at each stage, each side may do just these things" {
     (:agreed, "call_off", "call_off hand_over"),
     (:called_off, "", ""),
     (:handed_over, "pollinate give_up", ""),
-    (:pollinated, "harvest sow give_up add_batch", ""),
+    (:pollinated, "correct_pollination harvest sow give_up add_batch", ""),
     (:failed, "add_batch", ""),
-    (counted(9), "harvest sow add_batch correct_batch remove_batch", "confirm_batch"),
+    (
+      counted(9),
+      "correct_pollination harvest sow add_batch correct_batch remove_batch",
+      "confirm_batch",
+    ),
     (settled(9), "add_batch", ""),
     (
       :counted(Batches { counts: [9] }),
-      "harvest sow add_batch correct_batch remove_batch end_batches",
+      "correct_pollination harvest sow add_batch correct_batch remove_batch end_batches",
       "confirm_batch",
     ),
     (
       :counted(Batches { counts: [9], confirmed_through: 1 }),
-      "harvest sow add_batch end_batches",
+      "correct_pollination harvest sow add_batch end_batches",
       "",
     ),
-    (:counted(Batches { counts: [none] }), "harvest sow add_batch end_batches", ""),
+    (
+      :counted(Batches { counts: [none] }),
+      "correct_pollination harvest sow add_batch end_batches",
+      "",
+    ),
   ]
 
   for (stage, growers, donors) in cases {
@@ -78,4 +86,34 @@ test "a pollination is dated between the first offer and today" {
   day = date(each("2027-03-01", "2027-03-15"))
   expect cross.after(:grower, :pollinate(day), today).pollinated_on == day
   expect cross.after(:grower, :pollinate(date(each("2027-02-28", "2027-03-16"))), today) fails _
+}
+
+test "a correction is dated from the first offer to the pod's first date, or else to today" {
+  (twelfth, fourteenth, today) = (date("2027-03-12"), date("2027-03-14"), date("2027-03-15"))
+  (pod, latest, reason) = each(
+    (Pod {}, today, "That day hasn't come yet."),
+    (Pod { harvested_on: twelfth }, twelfth, "That's after the pod was harvested."),
+    (Pod { sown_on: fourteenth }, fourteenth, "That's after the seed was sown."),
+    (
+      Pod { harvested_on: twelfth, sown_on: fourteenth },
+      twelfth,
+      "That's after the pod was harvested.",
+    ),
+  )
+
+  cross = Cross {
+    ..cross_at(each(:pollinated, counted(9))),
+    pollinated_on: date("2027-03-10"),
+    pod,
+  }
+
+  for day in [date("2027-03-01"), date("2027-03-10"), latest] {
+    expect cross.after(:grower, :correct_pollination(day), today)
+      == Cross { ..cross, pollinated_on: day }
+  }
+
+  too_late = latest.plus_days(1) else panic("it's in March")
+  expect cross.after(:grower, :correct_pollination(too_late), today) fails e and e.message == reason
+  expect cross.after(:grower, :correct_pollination(date("2027-02-28")), today) fails e
+    and e.message == "That's before the first offer was made."
 }

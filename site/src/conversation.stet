@@ -62,6 +62,7 @@ fn deed(cross: ShownCross, move: Move) -> Text {
     :call_off => "called off the cross"
     :hand_over => "recorded the hand-over"
     :pollinate(day) => "pollinated the flower on {calendar.written(day)}"
+    :correct_pollination(day) => "corrected the day of the pollination to {calendar.written(day)}"
     :harvest(day) => "recorded that the pod was harvested on {calendar.written(day)}"
     :sow(day) => "recorded that the seed was sown on {calendar.written(day)}"
     :give_up => "recorded that no seedlings came"

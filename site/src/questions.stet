@@ -65,6 +65,7 @@ fn question(cross: ShownCross, move: Move) -> Question? {
       accept: "Record it",
     }
     :offer(_)
+      | :correct_pollination(_)
       | :harvest(_)
       | :sow(_)
       | :count(_)
