@@ -99,7 +99,8 @@ test "the seedlings are counted, corrected and divided, with the odd one for the
 
     expect ann.texts(css(".tray:first-child small")) == ["That includes the odd one."]
     expect ann.count(css(".odd-one")) == 1
-    expect ann.texts(css(".facts dd")) == ["10 to 20 Mar 2027", "1 Apr 2027", "1 Mar 2027"]
+    expect ann.texts(css(".facts dd"))
+      == ["10 to 20 Mar 2027", "1 Apr 2027", "1 Mar 2027 Correct pollination"]
 
     bo.reload()
     expect bo.texts(css(".count")) == ["12 for you", "13 for ann"]

@@ -144,15 +144,17 @@ pub fn pollinated_in_january(days_later: Int = 314, portions: Portions = 1) -> (
   make_move(society.bo, id, :agree)
   make_move(society.bo, id, :hand_over)
   make_move(society.ann, id, :pollinate(date("2027-01-21")))
-  move_clock(24h * days_later)
-  (
-    Society {
-      ..society,
-      admin: signed_in("admin"),
-      ann: signed_in("ann"),
-      bo: signed_in("bo"),
-      cy: signed_in("cy"),
-    },
-    id,
-  )
+  (society.after_days(days_later), id)
+}
+
+// Moves the clock on, and signs everyone in again.
+pub fn Society.after_days(self, days: Int) -> Society {
+  move_clock(24h * days)
+  Society {
+    ..self,
+    admin: signed_in("admin"),
+    ann: signed_in("ann"),
+    bo: signed_in("bo"),
+    cy: signed_in("cy"),
+  }
 }

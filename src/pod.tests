@@ -10,12 +10,12 @@ import ./history
 
 with scenarios, test_tabs
 
-fn save_day(tab: BrowserTab, label: Str, day: Str) {
+pub fn save_day(tab: BrowserTab, label: Str, day: Str) {
   tab.type(label, day)
   tab.click("Save date")
 }
 
-fn pod_on(tab: BrowserTab) -> List<Text> { tab.texts(css(".pod .day, .pod .note")) }
+pub fn pod_on(tab: BrowserTab) -> List<Text> { tab.texts(css(".pod .day, .pod .note")) }
 
 test "the harvest and the sowing are recorded and corrected, in order" {
   play(() => {

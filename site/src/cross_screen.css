@@ -9,6 +9,8 @@ h1 { font-size: clamp(1.25rem, 3vw, 1.7rem) }
 .progress .done { border-color: var(--primary) }
 .progress [aria-current] { color: var(--foreground); font-weight: 600 }
 
+.pollinated { display: flex; flex-wrap: wrap; align-items: baseline; gap: .25rem .75rem }
+
 @media (max-width: 50rem) {
   .cross-columns { grid-template-columns: minmax(0, 1fr) }
   .progress li { font-size: .68rem }

@@ -12,7 +12,7 @@ import ./conversation { Conversation }
 import ./cross_words { cross_name, whose }
 import ./next_step { NextStep }
 import ./orchid { OrchidName }
-import ./pod { PodCard }
+import ./pod { DayDialog, PodCard }
 import ./questions { is_sure }
 import ./seedlings { SeedlingsCard }
 import ./share_views { Example, ShareBar }
@@ -54,7 +54,7 @@ view CrossScreen(id: Text) at "/crosses/{id}" in Shell {
         <PodCard cross={@cross} pollinated_on={day} today={@today} on.move={await make(value)}/>
       }
       <Shares cross={@cross}/>
-      <Facts cross={@cross}/>
+      <Facts cross={@cross} on.move={await make(value)}/>
     </div>
     <Conversation cross={@cross} entries={@entries}/>
   </div>
@@ -115,7 +115,9 @@ view Shares(cross: ShownCross) {
   </div>
 }
 
-view Facts(cross: ShownCross) {
+view Facts(cross: ShownCross, on.move: Move) {
+  var is_correcting = false
+
   <dl class="card facts">
     <div>
       <dt>"In flower"</dt>
@@ -123,11 +125,31 @@ view Facts(cross: ShownCross) {
     </div>
     <div><dt>"Use the pollen by"</dt><dd>{calendar.written(cross.terms.use_by)}</dd></div>
     if cross.terms.pollinated_on is some(day) {
-      <div><dt>"Pollinated"</dt><dd>{calendar.written(day)}</dd></div>
+      <div>
+        <dt>"Pollinated"</dt>
+        <dd class="pollinated">
+          <span>{calendar.written(day)}</span>
+          if cross.actions.has(:correct_pollination) {
+            <button class="small" on.click={@is_correcting = true}>"Correct pollination"</button>
+          }
+        </dd>
+      </div>
     }
     if not cross.area.is_blank() { <div><dt>"Collect from"</dt><dd>{cross.area}</dd></div> }
     if not cross.partners_notes.is_blank() {
       <div class="notes"><dt>"{cross.partner}'s notes"</dt><dd>{cross.partners_notes}</dd></div>
     }
   </dl>
+  if @is_correcting and cross.terms.pollinated_on is some(day) {
+    <DayDialog
+      title="Correct pollination"
+      label="Pollinated on"
+      suggested={day}
+      on.save={
+        await on.move(:correct_pollination(value))
+        @is_correcting = false
+      }
+      on.close={@is_correcting = false}
+    />
+  }
 }

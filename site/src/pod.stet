@@ -75,11 +75,11 @@ view Milestone(
   </div>
 }
 
-view DayDialog(title: Str, label: Str, suggested: Date, on.save: Date, on.close) {
+pub view DayDialog(title: Str, label: Str, suggested: Date, on.save: Date, on.close) {
   fn save(day: Date) { await on.save(day) }
 
   <dialog.Dialog aria-label={title} on.close={on.close()}>
-    // allow(unchecked-edit): every move is sent with the pod as it was seen, and checked against that.
+    // allow(unchecked-edit): every move is sent with the days as they were seen, and checked against those.
     <form on.submit={await save(form)}>
       <h2>{title}</h2>
       <Field label={label} name="day" type="date" value={suggested} required/>
