@@ -1,6 +1,8 @@
 // Ann corrects the day that she pollinated her plant with Bo's pollen.
+import tasks
 import test_tabs { BrowserTab, css }
-import server/scenarios { TestClient }
+import time { Date }
+import server/scenarios { TestClient, wait }
 import ../share/calendar { date }
 import ./crosses { ShownCross, Terms }
 import ./growers { Society, add_batch, ask, make_move, move_call, new_society, society_in_january }
@@ -164,5 +166,56 @@ test "a correction changes nothing else, and is refused while the cross is finis
     anns = ann.open_tab("/crosses/{id}")
     correct(anns, "2027-01-23")
     expect pollination_on(anns) == ["23 Jan 2027"]
+  })
+}
+
+test "a correction from a screen that hasn't caught up is refused" {
+  play(() => {
+    (society, id) = misdated_cross()
+    (first, behind) = (society.ann.open_tab("/crosses/{id}"), society.ann.open_tab("/crosses/{id}"))
+    behind.click("Correct pollination")
+    call = move_call(society.ann, id, correction("2027-01-23"))
+    correct(first, "2027-01-22")
+    expect society.ann.send(call) fails e and e.code == "changed_elsewhere"
+
+    wait(each(0s, 20s))
+    save_day(behind, "Pollinated on", "2027-01-23")
+    expect behind.has_text(css("body"), "has changed since")
+    expect pollination_on(behind) == ["22 Jan 2027"] and events_on(behind).size == 2
+  })
+}
+
+test "of two corrections and a harvest that are sent at once, just one is saved" {
+  play(() => {
+    (society, id) = misdated_cross()
+    (recorded, harvested) = (date("2027-01-25"), date("2027-01-26"))
+    moves = [correction("2027-01-22"), correction("2027-01-27"), Move.harvest(harvested)]
+    outcomes: List<(Date?, Date?)> = [
+      (date("2027-01-22"), none),
+      (date("2027-01-27"), none),
+      (recorded, harvested),
+    ]
+    racing = moves.map(move => move_call(society.ann, id, move))
+    simulate(only: [], () => {
+      statuses = tasks.map_index(3, i => society.ann.post_call(racing[i]).status())
+      expect statuses.count(it => it == 200) == 1 and statuses.all(it => it < 500)
+      terms = society.bo.send(Server.crosses.one(id)).terms
+      expect (terms.pollinated_on, terms.pod.harvested_on)
+        == outcomes[statuses.find(200) else panic("one was saved")]
+    })
+  })
+}
+
+test "each correction takes one from the day's allowance" {
+  set_time_limit(2m)
+  play(() => {
+    (society, id) = misdated_cross()
+    ann = copy society.ann
+    for _ in 0..199 { ann.send(Server.history.say(id, "Hello")) }
+    make_move(ann, id, correction("2027-01-22"))
+    expect make_move(ann, id, correction("2027-01-23")) fails e
+      and e.message.contains("You can send more tomorrow.")
+    wait(7h)
+    make_move(ann, id, correction("2027-01-23"))
   })
 }

@@ -1,7 +1,7 @@
 // access.tests lets a `:shared` route send anything. Each of these plays a scene twice, changing
 // only a secret, and fails if any route then sends an outsider something different.
 import calls { Seen }
-import server/scenarios { Reply, TestClient, anonymous, as_user, checkpoint }
+import server/scenarios { Reply, TestClient, anonymous, as_user, checkpoint, wait }
 import server/two_worlds
 import ../share/calendar { date }
 import ./account { joined, mailed_code }
@@ -190,6 +190,23 @@ test "nobody else can tell how far a pod has got, or that it had a batch, even a
       make_move(society.bo, id, :confirm_batch(1))
       ann.post_call(move_call(ann, id, :remove_batch(2)))
     })
+
+    society.pry()
+  })
+}
+
+test "nobody else can tell that the day of a pollination was corrected, even an admin" {
+  set_time_limit(5m)
+  two_worlds.run(play, worlds => {
+    society = new_society()
+    (id, ann) = (society.handed_over_cross(), copy society.ann)
+    wait(7h)
+    make_move(ann, id, :pollinate(date("2027-03-02")))
+    _ = worlds.secretly(
+      owner: ann,
+      outsiders: society.outsiders(),
+      () => ann.post_call(move_call(ann, id, :correct_pollination(date("2027-03-01")))),
+    )
 
     society.pry()
   })
