@@ -142,6 +142,17 @@ export mutation make(user: User, edit db: State, edit tx: Tx, seen: Seen<Terms>,
     succeeds
   }
 
+  // From an up-to-date screen, the pollination is corrected just when it may be, and that's all
+  // that changes.
+  claim if move is :correct_pollination(day)
+      and before is some(was)
+      and seen.value == crosses.terms_of(old db, cross_id, was) {
+    succeeds == may_correct(old db, was, user.id, day, sent_on)
+      and if succeeds {
+        db.crosses.row(cross_id) == Cross { ..was, pollinated_on: day }
+      }
+  }
+
   (id, today) = (seen.value.id, calendar.day_of(tx.now))
   (cross, side) = access.cross(db, user, id)
   seen.check_unchanged(crosses.terms_of(db, id, cross))
@@ -167,7 +178,7 @@ spec fn is_repeat(seen: Terms, move: Move) -> Bool {
     :harvest(_) => seen.pod.harvested_on is not none
     :sow(_) => seen.pod.sown_on is not none
     :add_batch(_, _, _) => seen.stage is :counted(_)
-    :correct_batch(_, _) | :remove_batch(_) => true
+    :correct_pollination(_) | :correct_batch(_, _) | :remove_batch(_) => true
     else => false
   }
 }
@@ -187,20 +198,27 @@ spec fn is_outcome(cross: Cross, seen: Terms, move: Move) -> Bool {
     else => seen.pod
   }
 
-  cross.donor_percent == percent and cross.pod == pod and match move {
-    :offer(_) => cross.stage is :offered(_)
-      and cross.dates == Dates { opens: seen.opens, closes: seen.closes, use_by: seen.use_by }
-    :agree => cross.stage is :agreed
-    :drop => cross.stage is :dropped
-    :call_off => cross.stage is :called_off
-    :hand_over => cross.stage is :handed_over
-    :pollinate(day) => cross.stage is :pollinated and cross.pollinated_on == day
-    :harvest(_) | :sow(_) => cross.stage == seen.stage
-    :give_up => cross.stage is :failed
-    :count(_) | :settle => false
-    else =>
-      cross.stage is :counted(batches) and is_batch_outcome(batches, seen.stage.batches(), move)
+  pollinated_on = match move {
+    :pollinate(day) | :correct_pollination(day) => some(day)
+    else => seen.pollinated_on
   }
+
+  cross.donor_percent == percent
+    and (cross.pollinated_on, cross.pod) == (pollinated_on, pod)
+    and match move {
+      :offer(_) => cross.stage is :offered(_)
+        and cross.dates == Dates { opens: seen.opens, closes: seen.closes, use_by: seen.use_by }
+      :agree => cross.stage is :agreed
+      :drop => cross.stage is :dropped
+      :call_off => cross.stage is :called_off
+      :hand_over => cross.stage is :handed_over
+      :pollinate(_) => cross.stage is :pollinated
+      :correct_pollination(_) | :harvest(_) | :sow(_) => cross.stage == seen.stage
+      :give_up => cross.stage is :failed
+      :count(_) | :settle => false
+      else =>
+        cross.stage is :counted(batches) and is_batch_outcome(batches, seen.stage.batches(), move)
+    }
 }
 
 spec fn is_batch_outcome(batches: Batches, seen: Batches, move: Move) -> Bool {
@@ -258,6 +276,17 @@ spec fn is_due(db: State, cross: Cross, user_id: Str, move: Move, now: Moment) -
       and every at in batches.confirmed_through..number - 1 { batches.counts[at] is none }
     else => false
   }
+}
+
+spec fn may_correct(db: State, cross: Cross, user_id: Str, day: Date, today: Date) -> Bool {
+  user_id == cross.mother.owner_id
+    and cross.stage is :pollinated | :counted(_)
+    and crosses.is_unfinished(cross.stage)
+    and cross.pollinated_on is not none
+    and cross.began_on <= day <= today
+    and (if cross.pod.harvested_on is some(harvested) { day <= harvested })
+    and (if cross.pod.sown_on is some(sown) { day <= sown })
+    and db.entries_sent(user_id, today) < rules.entries_per_day
 }
 
 spec fn may_have_pod(cross: Cross, pod: Pod, today: Date) -> Bool {

@@ -142,7 +142,21 @@ pub fn is_growers_record(before: Cross?, after: Cross?, user_id: Str) -> Bool {
     }
 }
 
-// ## The pod
+// ## The pollination and the pod
+
+// Once the time to record a pollination has passed, its day only changes by a correction.
+pub fn is_fair_correction(before: Cross?, after: Cross?, today: Date) -> Bool {
+  (some(was), some(new)) = (before, after) else return true
+  if was.stage is :offered(_) | :agreed | :handed_over { return true }
+  if new.pollinated_on == was.pollinated_on { return true }
+  day = new.pollinated_on else return false
+  was.pollinated_on is not none
+    and not was.stage.is_finished()
+    and was.began_on <= day <= today
+    and day <= (was.pod.harvested_on else day)
+    and day <= (was.pod.sown_on else day)
+    and new == Cross { ..was, pollinated_on: day }
+}
 
 pub fn has_pod_in_order(before: Cross?, after: Cross?, today: Date) -> Bool {
   new = after else return true
@@ -157,6 +171,15 @@ pub fn is_in_order(pollinated_on: Date?, pod: Pod, today: Date) -> Bool {
   pollinated = pollinated_on else return false
   harvested = pod.harvested_on else pollinated
   pollinated <= harvested <= (pod.sown_on else harvested) <= today
+}
+
+// What those are for: whichever day is corrected, no pod is cut before its flower was pollinated.
+pub proof fn days_stay_in_order(was: Cross, new: Cross, today: Date) {
+  require is_fair_correction(was, new, today) and has_pod_in_order(was, new, today)
+  require was.stage is :pollinated | :failed | :counted(_)
+  require is_in_order(was.pollinated_on, was.pod, today)
+
+  claim is_in_order(new.pollinated_on, new.pod, today)
 }
 
 // ## Batches

@@ -334,6 +334,13 @@ pub State is saved_state.Stored {
     kept_pod = tx.keeps_rule("a pod's dates are in order, on an unfinished cross", is_in_order)
     proved require kept_pod
 
+    is_fair = crosses.all_changes(before.crosses, (_, was, is_now) => {
+      rules.is_fair_correction(was, is_now, today)
+    })
+
+    kept_day = tx.keeps_rule("a pollination's day is only corrected alone, and in order", is_fair)
+    proved require kept_day
+
     by_donor = crosses.all_changes(before.crosses, (_, was, is_now) => {
       rules.is_given_by_donor(was, is_now, tx.user_id)
     })

@@ -221,6 +221,43 @@ test "a pod's dates are in order, on an unfinished cross" {
     == rule
 }
 
+fn corrected(cross: Cross, day: Str) -> Cross {
+  Cross { ..cross, pollinated_on: calendar.date(day) }
+}
+
+test "a pollination's day is only corrected alone, and in order" {
+  rule = "a pollination's day is only corrected alone, and in order"
+  (harvested, sown, latest, too_late) = each(
+    (0, 0, "2027-03-01", "2027-03-02"),
+    (12, 14, "2027-02-12", "2027-02-13"),
+    (0, 14, "2027-02-14", "2027-02-15"),
+  )
+
+  was = Cross { ..with_pod(counted(5), harvested, sown), began_on: calendar.date("2027-02-05") }
+  for day in ["2027-02-05", latest] {
+    expect stops_change("ann", was, corrected(was, day)) is none
+    expect stops_change("bo", was, corrected(was, day))
+      == "only the grower records what comes of the pollen"
+  }
+
+  for next in [
+    corrected(was, "2027-02-04"),
+    corrected(was, too_late),
+    Cross { ..was, pollinated_on: none },
+    Cross { ..corrected(was, latest), stage: counted(6) },
+  ] {
+    expect stops_change("ann", was, next) == rule
+  }
+
+  for other in [
+    Cross { ..was, stage: :failed },
+    Cross { ..was, stage: settled(5) },
+    Cross { ..was, pollinated_on: none },
+  ] {
+    expect stops_change("ann", other, corrected(other, latest)) == rule
+  }
+}
+
 test "the donor can't record a pod's date, and nobody can clear one" {
   expect stops_change("bo", with_pod(counted(5), 0, 0), with_pod(counted(5), 12, 0))
     == "only the grower records what comes of the pollen"
