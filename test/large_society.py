@@ -46,6 +46,7 @@ def check_batches(donor, grower):
     added = [grower.move(cross, {"add_batch": [number, 1_000_000, True]}) for number in range(1, 102)]
     assert added == [True] * 100 + [False]
     assert grower.move(cross, {"correct_batch": [1, 999_999]})
+    assert grower.move(cross, {"correct_pollination": grower.call("society/today")})
     assert all(donor.move(cross, {"confirm_batch": number}) for number in range(1, 101))
     [shown] = donor.call("crosses/mine")
     assert shown["division"] == {"donor": 32_999_999, "grower": 67_000_000, "has_odd_one": True}

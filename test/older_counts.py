@@ -62,6 +62,18 @@ def carry_on(ann, bo):
     assert bo.move(ids["none came"], {"confirm_batch": 1})
 
 
+def correct_pollinations(ann):
+    """Returns the crosses that could be corrected."""
+    move = {"correct_pollination": ann.call("society/today")}
+    return {label for label, it in crosses_of(ann).items() if ann.move(it["terms"]["id"], move)}
+
+
+def check_correction(member):
+    terms = crosses_of(member)["pollinated"]["terms"]
+    first, last = [it["what"]["moved"] for it in member.call("history/list", cross_id=terms["id"])[3:]]
+    assert "pollinate" in first and last == {"correct_pollination": terms["pollinated_on"]}
+
+
 def check_as_left(member):
     assert summary(member) == {
         "confirmed": (False, [(1, 14, 23, "confirmed"), (2, 2, 1, "waiting")]),
@@ -78,7 +90,10 @@ with tempfile.TemporaryDirectory() as folder:
         for member in ann, bo:
             check_as_opened(member)
             check_history(member)
+        assert correct_pollinations(ann) == {"unconfirmed", "pollinated"}
         carry_on(ann, bo)
 
     with running(folder):
-        check_as_left(signed_in("bo"))
+        bo = signed_in("bo")
+        check_as_left(bo)
+        check_correction(bo)
