@@ -25,9 +25,10 @@ These take the word of Stet's libraries that the store saves and finds rows corr
 - A cross saves its listings' dates as it's pollinated, or ends without that, and those never change.
 - Nobody agrees on pollen that, as listed at that moment, has expired or expires before the flower opens.
 - A cross that was dropped or called off stays as it is. Only a further batch reopens any other finished cross, or takes back that no more are coming. Apart from that, no cross goes back to an earlier stage.
-- Only the grower records the pollination, the pod's dates, the batches, or that none or no more are coming.
+- Only the grower records or corrects the pollination, the pod's dates, the batches, or that none or no more are coming.
 - Only the donor confirms a batch, as it stands and oldest first. It and its two parts never change after that.
 - A batch's number is never reused, and a removed batch stays removed.
+- Once a cross is pollinated or has ended, the day of its pollination only changes if one was recorded and the cross is unfinished. The new day is from the first offer to today, and not after the harvest or the sowing. It's never cleared, and nothing else in the cross changes with it.
 - A pod's dates only change while a pollinated cross is unfinished, and then the pollination, the harvest, the sowing and today are in order.
 - Only its two people change a cross or add to its history. Neither is ever erased, and its people and parents never change.
 - Only its owner edits a listing, though the secretary or an admin can take one off the list. Only they change the kinds, or someone else's name.
@@ -39,20 +40,21 @@ Those have one exception: a start gives a cross that has no saved dates those of
 **For what a member is sent:**
 - A grower is suggested all the saved pollen that suits their plant and no other, soonest to expire first. To suit, it has to be someone else's, still listed, of a wanted kind, with a portion left, and good today and when the flower opens. The plant has to be listed, and its flower not over. A donor is suggested plants by the same rule, soonest to open first.
 - The number of matches for a listing is the length of that list, given that no two listings share an id.
-- Each of the two is sent their own side of a cross, its saved shares, its pod's dates, whether it's finished, and every batch with its status and its two parts. The donor's part is their share of the running total, rounded down, less their earlier parts, and the grower gets the rest.
+- Each of the two is sent their own side of a cross, its saved shares, the day of its pollination, its pod's dates, whether it's finished, and every batch with its status and its two parts. The donor's part is their share of the running total, rounded down, less their earlier parts, and the grower gets the rest.
 - However the seedlings are split into batches, each person's parts add up to just what one count of the total would give, which is the total that's sent. No part is negative.
 - A cross is sent with its listings' dates until it's pollinated or ends, and then with its saved ones. It says that the partner is no longer active just when it's unfinished and they're marked as disabled.
 - "Today" is the date in Singapore, where a day ends at midnight.
 
 **For what a member asks for:**
-- An offer is only made or accepted while the pollen suits the plant. A move is only saved if its sender saw the shares, the stage, the pod and the batches as they are, and it saves the shares, the day or the batch that they entered, leaving the other batches alone.
+- An offer is only made or accepted while the pollen suits the plant. A move is only saved if its sender saw the shares, the stage, the day of the pollination, the pod and the batches as they are, and it saves the shares, the day or the batch that they entered, leaving the other batches alone.
 - A first offer saves the kinds and the names that its two listings have. Every offer saves the dates that its sender's page says it showed.
 - From an up-to-date screen, a fair first offer isn't refused while the day's allowance lasts. Even once that's spent, nor is ending an offer, calling off, or each next step: accepting while the pollen suits and one's own dates are the offer's, the donor's hand-over, the pollination, a first harvest or sowing date that's in order, the first batch, confirming the oldest, and saying that no more are coming.
+- From an up-to-date screen, a correction of the pollination is accepted just when it's the grower's, the cross and the day are as described above, and some of the day's allowance is left.
 - Each correction of a date or a batch, each removal and each batch after the first takes one from the day's allowance.
 - Disabling a member takes all their listings off the list and marks them as disabled, and enabling them removes the mark. Apart from the admin in the settings, it takes an admin to make anyone more than a member.
 
 **For what's private:**
-- A cross's shares, stage, pod, batches and messages make no difference to the reply or the refusal that a query gives anyone else, even an admin. Everyone can see how many portions are left, though, and so can tell that one was promised. This covers the queries that src/privacy.stet names, and a script checks that it names each one that reads the saved data, apart from the staff's list of people. It doesn't cover mutations, mail or timing.
+- A cross's shares, stage, day of pollination, pod, batches and messages make no difference to the reply or the refusal that a query gives anyone else, even an admin. Everyone can see how many portions are left, though, and so can tell that one was promised. This covers the queries that src/privacy.stet names, and a script checks that it names each one that reads the saved data, apart from the staff's list of people. It doesn't cover mutations, mail or timing.
 - A cross only shows the notes or the area of the other person's unlisted listing if it was agreed and hasn't been called off.
 - One function reads saved messages, and it refuses anyone but the two people in the cross.
 
@@ -63,15 +65,15 @@ Those have one exception: a start gives a cross that has no saved dates those of
 - A member is only marked as disabled if their account is, and the mark is only removed if it isn't.
 
 ## What's only tested
-- Everything on the page, including its figures, what's left to collect, its lists, the timeline, and which share it calls yours.
-- That no suggestion comes twice, that a tie stays in the order that it was listed, and just which other moves are allowed at each stage, such as a correction, a removal or a late batch. src/model.tests compares those with a plain model, on generated steps.
+- Everything on the page, including its figures, the days to harvest, what's left to collect, its lists, the timeline, and which share it calls yours.
+- That no suggestion comes twice, that a tie stays in the order that it was listed, and just which other moves are allowed at each stage, such as a correction to a pod's date or a batch, a removal or a late batch. src/model.tests compares those with a plain model, on generated steps.
 - That a listing is saved as it was entered, and what the pollen bank, the plants in flower and a member's own listings have in them.
 - That each move and message is put in its cross's history and is news for the partner, and who is shown as its author.
 - That mail has nothing in it that a member typed, and isn't sent once they've turned it off.
 - That names which only differ in capitals, spacing, width or invisible marks read alike, for kinds and for members. Also that a free name is accepted, and that someone joining needs the right code to hear that theirs is taken.
-- That an earlier release's data opens, with dates for every cross and a mark on each disabled member. Also that its counts become batches, and its history reads as before. test/older_data.py and test/older_counts.py start on some.
+- That an earlier release's data opens, with dates for every cross and a mark on each disabled member. Also that its counts become batches, its history reads as before, and its pollinations can be corrected. test/older_data.py and test/older_counts.py start on some.
 - That withdrawn listings take no memory in other members' requests.
-- That no mutation, including the password reset, tells an outsider of an offer, its shares, a message, a pod or a batch, and that members can't learn each other's email addresses. src/secrets.tests plays each scene with two different secrets.
+- That no mutation, including the password reset, tells an outsider of an offer, its shares, a message, a corrected pollination, a pod or a batch, and that members can't learn each other's email addresses. src/secrets.tests plays each scene with two different secrets.
 - That a visitor is refused, the rest of accounts and roles, mail, several people acting at once, lost replies, crashes and restarts.
 - The built server's suggestions with 2,000 lots of pollen and 200 plants, and a cross with 100 of the largest batches. A member who has listed all that they may can still be disabled. Lists are sent whole, which suits one society.
 
