@@ -27,7 +27,7 @@ Each of these was tried. The rules allow them, but they could hurt someone.
 - **Others can guess who was promised a portion.** An outsider saw a lot of two portions with one left, while only Ann's plant wanted that kind.
 
 ### What was tried, and held
-- On the built server: a visitor, an outsider and an admin at someone else's cross; a repeated move; 16 acceptances at once for a last portion; a kill and a restart; a second server on the same data, and a data file cut short, both of which were refused; and a secretary acting on invited, disabled and higher accounts.
+- On the built server: a visitor, an outsider and an admin at someone else's cross; a repeated move; accepting an offer whose maker had since moved their dates; 16 acceptances at once for a last portion; a kill and a restart; a second server on the same data, and a data file cut short, both of which were refused; and a secretary acting on invited, disabled and higher accounts.
 - Odd input: dates in the years 0, 1 and 9999, the largest and smallest batch numbers, the retired `count` and `settle`, and HTML in a note.
 - Size: 2,000 plants that each want 100 kinds, with about 2,000 lots and the longest notes. No call took over 0.6 s.
 - On the page: pollen that expires at midnight on an open screen; lost replies to a correction and a batch; a correction, an offer and a listing's form left open while someone changed them; a reload and Escape with a day typed in; editing a plant that wants a retired kind; and a long name and 1,000,000 seedlings on a phone.
