@@ -16,46 +16,56 @@ Open http://127.0.0.1:8081 and sign in as that admin. Under your name, **Kinds o
     stet accept     # after a change to the saved types
 
 ## What's proved
-These take the word of Stet's libraries that the store saves and finds rows correctly, and that they know who is signed in. They say nothing of a request that panics, which saves nothing.
+These take the word of Stet's libraries that the store saves and finds rows correctly, and that they know who is signed in. They say nothing of a request that panics, which saves nothing. They're all about the server: that the page shows what it's sent, and sends back what it showed, is only tested.
 
-**For every change that the server can make,** which also checks them each time that it saves:
+**For every change that the server can make.** It also checks these each time that it saves.
 - A portion is only promised while there's one left. Each agreed cross takes one, which is only used for good when its donor records the hand-over, and then stays used.
 - Shares are agreed, and a portion is taken, only when one person accepts the other's offer as it stands. The shares never change after that.
-- An offer saves the dates that its listings have, and can't be accepted while the accepting person's own dates differ from those.
-- A cross saves its listings' dates as it's pollinated, or ends without that, and those never change.
+- An offer saves the flowering dates and the use-by date as they're listed. It can't be accepted while the accepting person's own dates differ from those.
+- When a cross is pollinated, or ends before that, it saves its flowering and use-by dates for good.
 - Nobody agrees on pollen that, as listed at that moment, has expired or expires before the flower opens.
-- A cross that was dropped or called off stays as it is. Only a further batch reopens any other finished cross, or takes back that no more are coming. Apart from that, no cross goes back to an earlier stage.
+- A cross that was dropped or called off stays as it is. Any other finished cross is only reopened by a late batch, and only a further batch undoes "no more are coming". Apart from that, no cross goes back to an earlier stage.
 - Only the grower records or corrects the pollination, the pod's dates, the batches, or that none or no more are coming.
 - Only the donor confirms a batch, as it stands and oldest first. It and its two parts never change after that.
 - A batch's number is never reused, and a removed batch stays removed.
-- Once a cross is pollinated or has ended, the day of its pollination only changes if one was recorded and the cross is unfinished. The new day is from the first offer to today, and not after the harvest or the sowing. It's never cleared, and nothing else in the cross changes with it.
+- The day of a pollination can only be corrected if one was recorded and the cross is unfinished. The new day is from the first offer to today, and not after the harvest or the sowing. It's never cleared, and nothing else in the cross changes with it.
 - A pod's dates only change while a pollinated cross is unfinished, and then the pollination, the harvest, the sowing and today are in order.
-- Only its two people change a cross or add to its history. Neither is ever erased, and its people and parents never change.
-- Only its owner edits a listing, though the secretary or an admin can take one off the list. Only they change the kinds, or someone else's name.
-- No account takes a name that reads like another's. Which spellings read alike is only tested.
-- Nobody adds more listings, crosses or lines of history than the allowances in NOTES.md. A step that moves a cross forward, such as its first batch or a confirmation, may add one line to that cross free.
+- Only its two people change a cross or add to its history. A cross is never erased, its history is never rewritten, and its people and parent plants never change.
+- Only its owner edits a listing, though the secretary or an admin can take one off the list. Only the secretary or an admin changes the kinds, or someone else's name.
+- No account takes a name that the app counts as the same as another's. Which names it counts as the same is only tested, and some that look just alike get through, as [REVIEWS.md](REVIEWS.md) shows.
+- Nobody adds more listings, crosses or lines of history than their allowance. A step that moves a cross forward, such as its first batch or a confirmation, may add one line without counting. That the allowances are the numbers in NOTES.md is only tested.
 
-Those have one exception: a start gives a cross that has no saved dates those of its listings, and changes nothing else in it. They're about changes, so of the rows that another release saved, a start only checks that the portions add up.
+There's one exception: when the server starts, it gives an older cross that has no saved dates those of its listings, and changes nothing else in it. These rules are about changes, so they don't vouch for what an earlier release saved. In that data, a start only checks that the portions add up.
 
 **For what a member is sent:**
 - A grower is suggested all the saved pollen that suits their plant and no other, soonest to expire first. To suit, it has to be someone else's, still listed, of a wanted kind, with a portion left, and good today and when the flower opens. The plant has to be listed, and its flower not over. A donor is suggested plants by the same rule, soonest to open first.
-- The number of matches for a listing is the length of that list, given that no two listings share an id.
+- A listing's number of matches is the number of its suggestions, given that no two listings share an id.
 - Each of the two is sent their own side of a cross, its saved shares, the day of its pollination, its pod's dates, whether it's finished, and every batch with its status and its two parts. The donor's part is their share of the running total, rounded down, less their earlier parts, and the grower gets the rest.
 - However the seedlings are split into batches, each person's parts add up to just what one count of the total would give, which is the total that's sent. No part is negative.
-- A cross is sent with its listings' dates until it's pollinated or ends, and then with its saved ones. It says that the partner is no longer active just when it's unfinished and they're marked as disabled.
+- A cross is sent with its listings' dates until it's pollinated or ends, and then with its saved ones.
+- A cross says that the partner is no longer active exactly when it's unfinished and they're marked as disabled.
 - "Today" is the date in Singapore, where a day ends at midnight.
 
+The names of people and kinds that are sent with these are only tested, and so are a cross's warnings and which buttons it offers.
+
 **For what a member asks for:**
-- An offer is only made or accepted while the pollen suits the plant. A move is only saved if its sender saw the shares, the stage, the day of the pollination, the pod and the batches as they are, and it saves the shares, the day or the batch that they entered, leaving the other batches alone.
-- A first offer saves the kinds and the names that its two listings have. Every offer saves the dates that its sender's page says it showed.
-- From an up-to-date screen, a fair first offer isn't refused while the day's allowance lasts. Even once that's spent, nor is ending an offer, calling off, or each next step: accepting while the pollen suits and one's own dates are the offer's, the donor's hand-over, the pollination, a first harvest or sowing date that's in order, the first batch, confirming the oldest, and saying that no more are coming.
-- From an up-to-date screen, a correction of the pollination is accepted just when it's the grower's, the cross and the day are as described above, and some of the day's allowance is left.
+- An offer is only made or accepted while the pollen suits the plant.
+- A step in a cross is refused if its sender's screen is out of date about the shares, the stage, the day of the pollination, the pod or the batches. That someone who accepts an offer has seen the other person's latest dates is checked on every call, but isn't proved.
+- A step saves the shares, the day or the batch that was entered, and leaves the other batches alone.
+- A first offer saves the two plants' kinds and names. Every offer saves the dates that were on its sender's screen.
+- From an up-to-date screen, these are never refused:
+  - A first offer by either owner, if the pollen suits the plant, the two listings have no cross under way, and some of the day's allowance is left.
+  - The grower's correction of the pollination, if it follows the rule above and some of the day's allowance is left. Any other correction of it is refused.
+  - Ending an offer, or calling off before the hand-over, even once the allowance is spent.
+  - Each next step, by the person whose turn it is, even once the allowance is spent. Those are accepting (while the pollen suits and their own dates are the offer's), the hand-over, the first recording of the pollination, harvest or sowing on a day that's in order, the first batch, confirming the oldest batch, and saying that no more are coming.
 - Each correction of a date or a batch, each removal and each batch after the first takes one from the day's allowance.
-- Disabling a member takes all their listings off the list and marks them as disabled, and enabling them removes the mark. Apart from the admin in the settings, it takes an admin to make anyone more than a member.
+- Disabling a member takes all their listings off the list and marks them as disabled, and enabling them removes the mark.
+- Apart from the admin in the settings, it takes an admin to make anyone more than a member.
 
 **For what's private:**
-- A cross's shares, stage, day of pollination, pod, batches and messages make no difference to the reply or the refusal that a query gives anyone else, even an admin. Everyone can see how many portions are left, though, and so can tell that one was promised. This covers the queries that src/privacy.stet names, and a script checks that it names each one that reads the saved data, apart from the staff's list of people. It doesn't cover mutations, mail or timing.
-- A cross only shows the notes or the area of the other person's unlisted listing if it was agreed and hasn't been called off.
+- Nothing that anyone else can look up, even an admin, depends on a cross's shares, stage, day of pollination, pod, batches or messages. Everyone can see how many portions are left, though, and so can tell that one was promised.
+- That proof covers the queries that src/privacy.stet names. A script checks that those are all that read the saved data, apart from the staff's list of people. It doesn't cover the reply to a change, mail or timing. That outsiders can't tell who has a cross with whom is only tested.
+- Once the other person's listing is off the list, a cross only shows its notes or its area if the cross was agreed and hasn't been called off.
 - One function reads saved messages, and it refuses anyone but the two people in the cross.
 
 ## What's checked on every call
@@ -70,7 +80,7 @@ Those have one exception: a start gives a cross that has no saved dates those of
 - That a listing is saved as it was entered, and what the pollen bank, the plants in flower and a member's own listings have in them.
 - That each move and message is put in its cross's history and is news for the partner, and who is shown as its author.
 - That mail has nothing in it that a member typed, and isn't sent once they've turned it off.
-- That names which only differ in capitals, spacing, width or invisible marks read alike, for kinds and for members. Also that a free name is accepted, and that someone joining needs the right code to hear that theirs is taken.
+- That names which only differ in capitals, extra spaces, width or most invisible marks count as the same, for kinds and for members. Also that a free name is accepted, and that someone joining needs the right code to hear that theirs is taken.
 - That an earlier release's data opens, with dates for every cross and a mark on each disabled member. Also that its counts become batches, its history reads as before, and its pollinations can be corrected. test/older_data.py and test/older_counts.py start on some.
 - That withdrawn listings take no memory in other members' requests.
 - That no mutation, including the password reset, tells an outsider of an offer, its shares, a message, a corrected pollination, a pod or a batch, and that members can't learn each other's email addresses. src/secrets.tests plays each scene with two different secrets.
