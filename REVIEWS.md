@@ -32,3 +32,33 @@ Each of these was tried. The rules allow them, but they could hurt someone.
 - Size: 2,000 plants that each want 100 kinds, with about 2,000 lots and the longest notes. No call took over 0.6 s.
 - On the page: pollen that expires at midnight on an open screen; lost replies to a correction and a batch; a correction, an offer and a listing's form left open while someone changed them; a reload and Escape with a day typed in; editing a plant that wants a retired kind; and a long name and 1,000,000 seedlings on a phone.
 - Not tried: a real mail relay, and data from earlier releases.
+
+## 9 January 2027, a second review, at commit b91b220
+This one looked where the first didn't: choosing kinds, the Society's tables, mail through a relay, data from earlier releases, invitations and sessions. It found one more bug. The program hasn't changed since the first review, so its two bugs are still open.
+
+### Bug
+It was seen in Chromium, on the built server.
+
+**1. "Type to search" doesn't search, so a grower who types a kind and presses Enter gets a different kind.**
+- Input: the list has the 20 Singapore favourites. Bo has listed Vanda sanderiana pollen and Aerides odorata pollen, both good until 1 April. Ann posts a plant for 10 to 20 March. In "Kinds to cross it with" she types `Vanda sanderiana` and presses Enter, and then clicks "Find pollen".
+- Right answer: the list narrows to Vanda sanderiana, Enter adds that, and she's suggested that pollen. The field says "Type to search", and SPEC.md has her post the kinds that she wants.
+- What it did: the list kept all 20 kinds, with the first highlighted, and Enter replaced her words with a chip for **Aerides odorata**. The plant was saved as wanting that. She was suggested the Aerides pollen, and not the Vanda.
+- On the form that edits a plant, `zzz` and Enter added Arachnis hookeriana, where it should say "That isn't on the list."
+- The "Kind" field doesn't narrow either, for a plant or for pollen. `Vanda san`, Down and Enter chose Aerides odorata, and a listing's kind can't be changed once it's saved. Typing the whole name does work in that field.
+- Clicking a kind works in both fields, but it has to be found by scrolling. With 520 kinds and `Vanda sanderiana` typed, that kind was the 519th in the list.
+
+### For the owner to decide
+Each of these was tried. The rules allow them, but they could hurt someone.
+- **The warning that agreed pollen won't last is easy to miss.** After they'd agreed, Bo moved his use-by date to 5 March, and Ann's flower opens on the 10th. She got no mail, her home screen said "Nothing is waiting for you today", and her lists said only "Waiting for bo to record the hand-over". She has to open the cross to see the warning, so she could miss her flower.
+- **Only newly listed pollen brings a mail.** Ann got none when Bo extended a use-by date so that his pollen suited her plant. Nor did she when the last portion, which she had asked for, went to Cy, or when Cy's cross was called off and it was free again.
+- **A wanted kind that's typed but not picked is left out with no message.** Ann typed `Vanda sanderiana` in "Kinds to cross it with", where it stayed on show, and clicked Save. The plant was saved with only the kind that it already had.
+- **Disabling an admin leaves their invitations working.** Cy invited a second address as an admin, and was then disabled. The link still worked, and made an admin. Whoever removes an admin has to look in People for such invitations too.
+- **One kind can be on the list twice by its punctuation.** "Vanda × Miss" and "Vanda x Miss" were both accepted, and so were "Vanda ‘Agnes’" and "Vanda 'Agnes'". Pollen of one isn't suggested for the other, and kinds can't be merged.
+- **A member's name can be invisible.** `<U+3164>` alone was accepted, and so was `<U+2800>`. This could be settled along with the first review's bugs.
+
+### What was tried, and held
+- Earlier releases: the builds of 831de6f, 2a52b11, f4b7d72 and 47e4ddf each saved hundreds of random steps by four members. Their data was opened by this build directly, and also through each release in turn. The listings, shares, stages, dates, divisions and histories were unchanged, and further random steps worked.
+- Mail, through a small SMTP relay on loopback: codes, invitations and resets; addresses with capitals, accents, a plus or an apostrophe; a line break in an address, which was refused; and a restart while news was gathering. One bounce, one slow recipient and ten full mailboxes held up nobody else, and a deferred mail came on its retry.
+- Accounts: joining with an invited, taken or disabled address; a link used twice, or after its account was disabled; two admins demoting each other at once; and ADMIN_EMAIL set to a member's address. A private message was gone from the page after someone else signed in, and after signing out and going back.
+- On the page: searching and sorting the pollen bank; 2,000 suggestions, drawn in under 2 s; double clicks; a batch that was corrected while its donor was confirming it; fractions and numbers out of range; a message that was sent offline, late or twice; a full disk; and long unbroken notes on a phone.
+- Not tried: a relay with TLS or a login, and a backup, since `stet deploy docker` needs a tool that this copy of Stet lacks.
