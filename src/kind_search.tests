@@ -1,5 +1,6 @@
 // Choosing kinds by typing, in "Kind" and in "Kinds to cross it with".
 import test_tabs { BrowserTab, css, role }
+import unicode
 import server/scenarios { TestClient }
 import ../share/calendar { date }
 import ./growers { Society, new_society }
@@ -8,6 +9,7 @@ import ./listings { PollenDetails }
 import ./main { play }
 import ./plants
 import ./pollen
+import ./state { KindName }
 
 with scenarios, test_tabs
 
@@ -96,5 +98,129 @@ test "a whole name comes first, and a retired kind is never offered" {
     tab.reload()
     tab.type(field, "vanda dearei")
     expect offered(tab) == ["Papilionanthe teres × Vanda dearei"]
+  })
+}
+
+// ## Any search
+
+// Some of these are inside others, and they're in the secretary's order.
+const current: List<Text> = [
+  "Aerides odorata",
+  "Aerides × Vanda",
+  "Renanthera storiei",
+  "Vanda",
+  "Vanda dearei",
+  "Vanda Émilie",
+]
+
+const retired = "Vanda retired"
+
+fn society_with_nested_names() -> Society {
+  society = new_society()
+  for name in [current[1], current[3], current[5], retired] {
+    details = KindDetails { name: KindName.of(name) else panic("too long") }
+    _ = society.admin.send(Server.kinds.add(details))
+  }
+
+  society.admin.send(Server.kinds.set_retired(kind_id(society.admin, retired), true))
+  society
+}
+
+type Position = Int where 0 <= it <= 20
+
+// A piece of some kind's name, which is the whole of it if both cuts are 0.
+data Search {
+  kind: Position,
+  cut_from_start: Position,
+  cut_from_end: Position,
+  is_capitals: Bool,
+  is_padded: Bool,
+}
+
+fn Search.text(self) -> Text {
+  name = (current + [retired, "zzz"])[@kind % (current.size + 2)]
+  var piece = ""
+  for at, char in name.chars.list() {
+    if @cut_from_start % 8 <= at < name.char_count() - @cut_from_end % 8 { piece.push_char(char) }
+  }
+
+  if @is_capitals { piece = unicode.upper(piece) }
+  if @is_padded { "  {piece} " } else { piece }
+}
+
+// What a field should offer, as NOTES.md gives it.
+fn matches_for(typed: Str) -> List<Text> {
+  sought = unicode.lower(typed.trim())
+  current.filter(name => unicode.lower(name) == sought)
+    + current.filter(name => unicode.lower(name) != sought and unicode.lower(name).contains(sought))
+}
+
+test "every field for kinds offers just those that match, and Enter picks the first" (
+  search: Search,
+) {
+  set_time_limit(2m)
+  play(() => {
+    society = society_with_nested_names()
+    (typed, expected) = (search.text(), matches_for(search.text()))
+    if typed.is_blank() { return }
+    for (address, field) in [
+      ("/pollen/new", "Kind"),
+      ("/plants/new", "Kind"),
+      ("/plants/new", wanted),
+    ] {
+      tab = society.ann.open_tab(address, browser: "{address} {field}")
+      tab.type(field, typed)
+      expect offered(tab) == expected and tab.is_visible(unlisted) == expected.is_empty()
+      tab.press("enter")
+      if field == wanted {
+        expect chips(tab) == expected[..min(1, expected.size)]
+      } else {
+        expect tab.value(field) == (expected.first() else typed)
+      }
+    }
+  })
+}
+
+fn chips(tab: BrowserTab) -> List<Text> {
+  tab.texts(css(".chip")).map(chip => Text(chip.strip_suffix("×")?.trim() else chip))
+}
+
+type Key = enter | down | escape
+type Step = search(Search) | press(Key) | leave | reload
+type Steps = List<Step> where it.size <= 8
+
+test "whatever is typed and pressed, a plant is saved with just the kinds that were picked" (
+  steps: Steps,
+) {
+  set_time_limit(2m)
+  play(() => {
+    society = society_with_nested_names()
+    id = society.post_plant(society.ann)
+    form = "/plants/{id}/edit"
+    tab = society.ann.open_tab(form)
+    for step in steps {
+      (typed, before) = (tab.value(wanted), chips(tab))
+      match step {
+        :search(search) => tab.type(wanted, search.text())
+        :press(key) => tab.press_in(wanted, key.name)
+        :leave => tab.click("Notes")
+        :reload => tab.reload()
+      }
+
+      // With the list closed, Enter sends the form.
+      if tab.address() != form {
+        expect typed.is_blank() and society.ann.send(Server.plants.one(id)).wanted == before
+        return
+      }
+
+      expect chips(tab).all(name => before.has(name) or matches_for(typed).has(name))
+      expect offered(tab).all(name => matches_for(tab.value(wanted)).has(name))
+    }
+
+    (left, picked) = (tab.value(wanted), chips(tab))
+    tab.click("Save")
+    expect tab.is_visible(unpicked) == not left.is_blank()
+    expect society.ann.send(Server.plants.one(id)).wanted
+      == if left.is_blank() { picked } else { ["Vanda dearei"] }
   })
 }
