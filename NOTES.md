@@ -12,6 +12,7 @@ The *donor* is the member whose pollen it is. The *grower* is the member who has
 - The pollen that expires soonest comes first.
 - Pollen is good through the end of its use-by day in Singapore.
 - Nobody can agree to a cross whose pollen expires before the flower opens, or has expired already.
+- A listing is saved with just the kinds that I chose, and a search never picks one that doesn't match what I typed.
 
 ### Portions
 - A portion is promised when both people have agreed on the shares. Asking holds nothing, so several people may ask for the last portion, and the first agreement gets it.
@@ -83,6 +84,8 @@ The *donor* is the member whose pollen it is. The *grower* is the member who has
 - A use-by date or a flower's last day can't be set to a day that has passed.
 - Pollen that expires on the same day is suggested in the order that it was listed.
 - Two kinds can't have the same name, whatever its capitals or spacing. A retired kind can't be chosen, but listings that have it still match.
+- A field for kinds offers those whose names contain what's typed, whatever its capitals or outer spaces. A whole name comes first, the rest keep their order, and Enter picks the highlighted one. With no match it says "That isn't on the list."
+- A form isn't saved while such a field has words that weren't picked. In "Kind", which holds just one, typing a whole name counts as picking it.
 - The secretary may rename a kind that's in use, since botanical names get revised. The new name shows on agreed and finished crosses too.
 - Members' names are compared as kinds' are, without their capitals, spacing, width or invisible marks. Letters from different alphabets count as different, even if they look alike. Invited and disabled accounts hold their names, and a name is free again once its owner changes it.
 - Someone joining only hears that a name is taken once their mailed code is right, and can then choose another.

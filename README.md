@@ -5,7 +5,7 @@ A web app for orchid growers in Singapore. Members list the pollen that they've 
 [SPEC.md](SPEC.md) is the brief, and [NOTES.md](NOTES.md) has the rules.
 
 ## Starting it
-It's written in Stet. The tests and `--watch` need Node 22.15 or later, one test needs Chromium, and three scripts need Python.
+It's written in Stet. The tests and `--watch` need Node 22.15 or later, a few tests need Chromium, and three scripts need Python.
 
     ADMIN_EMAIL=you@example.com ADMIN_PASSWORD=a-long-password stet run --watch
 
@@ -76,6 +76,7 @@ The names of people and kinds that are sent with these are only tested, and so a
 
 ## What's only tested
 - Everything on the page, including its figures, the days to harvest, what's left to collect, its lists, the timeline, and which share it calls yours.
+- That a search offers just the kinds that match, and that a listing is saved with just those that were picked. src/kind_search.tests tries generated searches and keys.
 - That no suggestion comes twice, that a tie stays in the order that it was listed, and just which other moves are allowed at each stage, such as a correction to a pod's date or a batch, a removal or a late batch. src/model.tests compares those with a plain model, on generated steps.
 - That a listing is saved as it was entered, and what the pollen bank, the plants in flower and a member's own listings have in them.
 - That each move and message is put in its cross's history and is news for the partner, and who is shown as its author.
@@ -91,7 +92,7 @@ The names of people and kinds that are sent with these are only tested, and so a
 - src/state.stet has the tables and names each rule, src/rules.stet spells those out, and src/access.stet says who may see what. When you add a query, add it to the proof in src/privacy.stet.
 - src/upgrade.stet fills in what earlier releases didn't save, and src/older_crosses.stet reads their counts as batches. They can't open the data after that, so take a backup before you upgrade.
 - src/matching.stet, src/stages.stet, src/batches.stet and share/shares.stet are the heart of it, and are plain functions. Most other files in src/ export what the screens in site/src/ call.
-- The page uses Stet's look, data table, dialogs, menus, tabs, toasts and comboboxes. It leaves out widgets/range_slider, which has two thumbs where a share needs one. It leaves out uploads too, since photos would need shrinking, and this copy of Stet doesn't have the package for that. Each kind has a drawn flower instead.
+- The page uses Stet's look, data table, dialogs, menus, tabs, toasts and comboboxes. It leaves out widgets/range_slider, which has two thumbs where a share needs one. "Kind" is a plain Combobox, since in a SearchableSelect, Enter sends the form once a whole name is typed. The page leaves out uploads too, since photos would need shrinking, and this copy of Stet doesn't have the package for that. Each kind has a drawn flower instead.
 
 ## Putting it online
 Stet's pages are experimental, and `stet doc KNOWN.pages` lists their known bugs.

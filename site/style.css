@@ -32,6 +32,7 @@ fieldset[name=code] { display: contents }
 .long-form { max-width: 40rem }
 .long-form label [role=combobox] { width: 100% }
 .long-form label[for] { margin-bottom: .4rem }
+.multi-select .field-error { flex-basis: 100% }
 .field-pair { display: grid; grid-template-columns: repeat(auto-fit, minmax(13rem, 1fr)); gap: 1rem; align-items: start }
 
 .listing-header { gap: .75rem 1rem; --bloom-size: 4rem }

@@ -86,6 +86,38 @@ test "a plant isn't saved while words that weren't picked are in the field" {
   })
 }
 
+test "a listing's kind has to be picked, or typed in full" {
+  play(() => {
+    bo = copy society_with_favorites().bo
+    tab = bo.open_tab("/pollen/new")
+    tab.type("Use by", "2027-04-01")
+    for (typed, refusal) in [
+      ("", "This is required."),
+      ("zzz", unlisted),
+      ("Vanda san", "Choose a kind from the list."),
+    ] {
+      tab.type("Kind", typed)
+      tab.press("tab")
+      tab.click("List it")
+      expect tab.texts(css(".field-error")) == [Text(refusal)]
+    }
+
+    expect bo.send(Server.pollen.mine()).is_empty()
+    tab.type("Kind", " vanda DEAREI")
+    tab.click("List it")
+    expect tab.texts(css("h1")) == ["Vanda dearei"]
+  })
+}
+
+test "a kind that's already chosen isn't said to be missing from the list" {
+  play(() => {
+    society = new_society()
+    tab = society.ann.open_tab("/plants/{society.post_plant(society.ann)}/edit")
+    tab.type(wanted, "dearei")
+    expect tab.is_visible("You've already chosen that.") and not tab.is_visible(unlisted)
+  })
+}
+
 test "a whole name comes first, and a retired kind is never offered" {
   play(() => {
     society = society_with_favorites()
@@ -203,7 +235,7 @@ test "whatever is typed and pressed, a plant is saved with just the kinds that w
       match step {
         :search(search) => tab.type(wanted, search.text())
         :press(key) => tab.press_in(wanted, key.name)
-        :leave => tab.click("Notes")
+        :leave => tab.focus("Plant's name")
         :reload => tab.reload()
       }
 
@@ -219,7 +251,8 @@ test "whatever is typed and pressed, a plant is saved with just the kinds that w
 
     (left, picked) = (tab.value(wanted), chips(tab))
     tab.click("Save")
-    expect tab.is_visible(unpicked) == not left.is_blank()
+    refusal = if matches_for(left).is_empty() { unlisted } else { unpicked }
+    expect tab.texts(css(".field-error")) == if left.is_blank() { [] } else { [Text(refusal)] }
     expect society.ann.send(Server.plants.one(id)).wanted
       == if left.is_blank() { picked } else { ["Vanda dearei"] }
   })

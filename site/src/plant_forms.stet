@@ -6,7 +6,7 @@ import ../../src/kinds { Kind }
 import ../../src/listings { PlantDetails }
 import ../../src/plants
 import ./layout { Field }
-import ./orchid { KindField, OrchidName, kind_options }
+import ./orchid { KindField, OrchidName, kind_options, not_listed }
 import ./shell { Shell }
 
 view NewPlantScreen() at "/plants/new" in Shell {
@@ -93,15 +93,21 @@ view WantedField(edit wanted: Draft<List<Text>>, kinds: [Kind]) {
     label: kinds.first_where(kind => kind.id == id)?.name else "",
   })
 
+  var typed = ""
+  live matches = kind_options(kinds, @typed)
+  live problem = if @matches.is_empty() { not_listed } else { "Pick that kind from the list, or clear what you've typed." }
+
   <div>
     <label for="wanted">"Kinds to cross it with"</label>
     <combobox.MultiSelect
       id="wanted"
       chosen={@chosen}
-      options={kind_options(kinds)}
+      options={@matches}
       placeholder="Type to search"
-      no_options="That isn't on the list."
+      no_options={if @matches.is_empty() { not_listed } else { "You've already chosen that." }}
       form-part={edit @wanted}
+      form-problem={if not @typed.is_blank() { @problem }}
+      on.search={@typed = value}
       on.change={@wanted.set(value.map(option => option.value))}
     />
   </div>
