@@ -17,11 +17,11 @@ import ./state { Message }
 
 with scenarios
 
-fn mail_count(name: Str, since: Checkpoint) -> Int {
+pub fn mail_count(name: Str, since: Checkpoint) -> Int {
   since.outgoing_calls("MAIL {name}@example.com").size
 }
 
-fn last_mail(name: Str, since: Checkpoint) -> Text {
+pub fn last_mail(name: Str, since: Checkpoint) -> Text {
   copy last_as_reply(since.outgoing_calls("MAIL {name}@example.com")).body
 }
 
