@@ -1,12 +1,13 @@
 // Telling both people when the dates of a cross that they've agreed on go wrong.
 import test_tabs { BrowserTab, css }
-import server/scenarios { Checkpoint, TestClient, checkpoint, wait }
+import server/scenarios { Checkpoint, TestClient, checkpoint, move_clock, wait }
 import ../share/calendar { date }
 import ./crosses
 import ./growers { ask, make_move, new_society, portions_left }
 import ./history
 import ./main { play }
 import ./news { last_mail, mail_count }
+import ./stages { Move }
 
 with scenarios, test_tabs
 
@@ -83,5 +84,74 @@ test "a donor is told when the flower is put off, unless it's been pollinated" {
     for member in [copy society.ann, copy society.bo] {
       expect_warnings(member, id, if is_pollinated { [] } else { [too_soon] })
     }
+  })
+}
+
+// ## Any edits, at any stage
+
+type Reached = offered | agreed | handed_over | pollinated | called_off
+
+table moves_to(reached: Reached) -> List<Move> {
+  :offered     => []
+  :agreed      => [:agree]
+  :handed_over => [:agree, :hand_over]
+  :pollinated  => [:agree, :hand_over, :pollinate(date("2027-03-01"))]
+  :called_off  => [:agree, :call_off]
+}
+
+// These count from today, so that the edit is never refused.
+type Days = Int where 0 <= it <= 3
+type Step = use_by(Days) | flowering(opens: Days, lasts: Days) | two_days_pass
+type Steps = List<Step> where it.size <= 5
+
+fn in_march(day: Int) -> Text { "2027-03-{day.zero_pad(2)}" }
+
+test "whatever becomes of the dates, just the two in an agreed cross are told" (steps: Steps) {
+  set_time_limit(5m)
+  play(() => {
+    society = new_society()
+    var today = 1, opens = 2, closes = 3, use_by = 2
+    lot = society.list_pollen(society.bo, in_march(use_by))
+    plant = society.post_plant(society.ann, in_march(opens), in_march(closes))
+    id = ask(society.ann, plant)
+    reached = each(Reached.offered, :agreed, :handed_over, :pollinated, :called_off)
+    for move in moves_to(reached) {
+      make_move(if move is :pollinate(_) { society.ann } else { society.bo }, id, move)
+    }
+
+    wait(16m)
+    is_watched = reached is :agreed | :handed_over
+    for step in steps {
+      (since, lasted) = (checkpoint(), opens <= use_by)
+      match step {
+        :use_by(days) => {
+          use_by = today + days
+          society.move_use_by(lot, in_march(use_by))
+        }
+        :flowering(days, lasts) => {
+          opens = today + days
+          closes = opens + lasts
+          society.move_flowering(plant, in_march(opens), in_march(closes))
+        }
+        :two_days_pass => {
+          move_clock(48h)
+          today += 2
+        }
+      }
+
+      told = if is_watched and lasted and use_by < opens { 1 } else { 0 }
+      expect mails_since(since) == if step is :use_by(_) { [told, 0, 0] } else { [0, told, 0] }
+
+      // The lists have whatever warning the cross's own screen has.
+      warning = society.ann.send(Server.crosses.one(id)).warning
+      if is_watched {
+        expect (warning is none) == (max(today, opens) <= min(closes, use_by))
+      }
+
+      expected: List<Text> = if is_watched and warning is some(it) { [it] } else { [] }
+      for member in [copy society.ann, copy society.bo] { expect_warnings(member, id, expected) }
+    }
+
+    expect society.cy.open_tab("/").is_visible(nothing_waiting)
   })
 }
