@@ -45,6 +45,7 @@ The *donor* is the member whose pollen it is. The *grower* is the member who has
 - Only I can list or edit my pollen and my plants. Disabling me takes them off the list.
 - Only the two people in a cross can see it, act on it, or read and write its messages. The secretary and admins can't.
 - Nobody but the two of us can learn of our pod, our batches or a correction to the day of the pollination.
+- Nobody but the two of us learns of our cross from its warning.
 - A cross's history is never rewritten.
 - Only the secretary or an admin can change the list of kinds. They also invite members and disable them, and can see their email addresses.
 - Only an admin can make someone the secretary.
@@ -63,7 +64,9 @@ The *donor* is the member whose pollen it is. The *grower* is the member who has
 - A cross shows its listings' dates until it's pollinated, or ends without that. It then keeps the dates that it had at that moment.
 - An offer or a cross from a release that didn't save its dates takes those that its listings have at the upgrade.
 - A plant and a lot of pollen have one cross under way at a time, though one that has had a batch never stops another. A plant can have crosses with several donors.
-- If the dates are edited after both have agreed, the agreement stands, and both are warned if the pollen will no longer last.
+- If the dates are edited after both have agreed, the agreement stands, and the history gains no line.
+- An agreed or handed-over cross has a warning while its pollen has expired or expires before the flower opens, or its flower is over. Both see that on Home and in their lists of crosses, and it counts as waiting for both.
+- An edit that puts such a cross's use-by date before its flower opens, when it wasn't before, is news for the other person. A warning that only comes with the passing days isn't mailed.
 - Either of the two can call off an agreed cross until the hand-over is recorded. The portion is then free again, and the shares stay on record as they were.
 - Others can tell from the number left that a portion was promised, and if only one plant wants that kind, they can guess to whom.
 - Only the donor records the hand-over, though one that a grower recorded in an earlier release stands. The grower then records the pollination, on a day from the first offer to today.

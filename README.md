@@ -37,6 +37,10 @@ These take the word of Stet's libraries that the store saves and finds rows corr
 
 There's one exception: when the server starts, it gives an older cross that has no saved dates those of its listings, and changes nothing else in it. These rules are about changes, so they don't vouch for what an earlier release saved. In that data, a start only checks that the portions add up.
 
+**For the news that's gathered for a member's next mail.** Writing and sending that mail is only tested.
+- When either person's change puts an agreed or handed-over cross's use-by date before its flower opens, and it wasn't before, that cross is in the other's news. That other edits bring no news is only tested.
+- Nobody is given news of a cross that they aren't in.
+
 **For what a member is sent:**
 - A grower is suggested all the saved pollen that suits their plant and no other, soonest to expire first. To suit, it has to be someone else's, still listed, of a wanted kind, with a portion left, and good today and when the flower opens. The plant has to be listed, and its flower not over. A donor is suggested plants by the same rule, soonest to open first.
 - A listing's number of matches is the number of its suggestions, given that no two listings share an id.
@@ -80,11 +84,12 @@ The names of people and kinds that are sent with these are only tested, and so a
 - That no suggestion comes twice, that a tie stays in the order that it was listed, and just which other moves are allowed at each stage, such as a correction to a pod's date or a batch, a removal or a late batch. src/model.tests compares those with a plain model, on generated steps.
 - That a listing is saved as it was entered, and what the pollen bank, the plants in flower and a member's own listings have in them.
 - That each move and message is put in its cross's history and is news for the partner, and who is shown as its author.
+- That Home and Crosses show both people a warning about an agreed cross's dates.
 - That mail has nothing in it that a member typed, and isn't sent once they've turned it off.
 - That names which only differ in capitals, extra spaces, width or most invisible marks count as the same, for kinds and for members. Also that a free name is accepted, and that someone joining needs the right code to hear that theirs is taken.
 - That an earlier release's data opens, with dates for every cross and a mark on each disabled member. Also that its counts become batches, its history reads as before, and its pollinations can be corrected. test/older_data.py and test/older_counts.py start on some.
 - That withdrawn listings take no memory in other members' requests.
-- That no mutation, including the password reset, tells an outsider of an offer, its shares, a message, a corrected pollination, a pod or a batch, and that members can't learn each other's email addresses. src/secrets.tests plays each scene with two different secrets.
+- That no mutation, including the password reset, tells an outsider of an offer, its shares, a message, a warning, a corrected pollination, a pod or a batch, and that members can't learn each other's email addresses. src/secrets.tests plays each scene with two different secrets.
 - That a visitor is refused, the rest of accounts and roles, mail, several people acting at once, lost replies, crashes and restarts.
 - The built server's suggestions with 2,000 lots of pollen and 200 plants, and a cross with 100 of the largest batches. A member who has listed all that they may can still be disabled. Lists are sent whole, which suits one society.
 

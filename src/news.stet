@@ -8,11 +8,13 @@ import server/backend { Tx, User }
 import server/jobs
 import server/mail
 import ../share/calendar
+import ./access
 import ./account_mail
 import ./kinds
 import ./listings { Plant, Pollen }
 import ./mail_settings { Mailer }
 import ./matching
+import ./rules
 import ./state { Digest, News, State, database }
 
 const gathering_time = 15m
@@ -26,10 +28,34 @@ export mutation set_wanted(user: User, edit db: State, is_wanted: Bool) {
 // ## Gathering
 
 pub fn tell(edit db: State, member_id: Str, news: News, now: Moment) {
+  claim every member: Text {
+    every id: Text {
+      rules.has_news_of(db, member, id)
+        == (rules.has_news_of(old db, member, id) or (member == member_id and news == :cross(id)))
+    }
+  }
+
   var digest = db.digests.get(member_id) else Digest { due: now + gathering_time }
   if digest.news.has(news) { return }
   digest.news.push(news)
   db.digests.put(member_id, digest)
+}
+
+// Call this after a member's edit to a listing. It tells the other person in each of their agreed
+// crosses whose pollen would have lasted until the flower opened, and now won't.
+pub fn warn_partners(before: State, edit db: State, user: User, now: Moment) {
+  ids = access.own_cross_ids(db, user)
+  for done, id in ids {
+    invariant every it in ids[..done] { rules.tells_of_lost_chance(before, db, it, user.id) }
+    invariant rules.tells_only_the_two(old db, db)
+
+    (cross, side) = access.cross(db, user, id)
+    if cross.stage is not :agreed | :handed_over { continue }
+    (was, new) = (before.listed_dates(cross), db.listed_dates(cross))
+    if was.use_by >= was.opens and new.use_by < new.opens {
+      tell(edit db, cross.partner_of(side), :cross(id), now)
+    }
+  }
 }
 
 // Tells the growers of the plants that some new pollen suits.

@@ -80,7 +80,9 @@ export mutation update(
     fail calls.invalid("You've already promised {saved.promised} portions.", field: "portions")
   }
 
+  before = copy db
   db.pollen.put(id, Pollen { ..saved, details })
+  if details.use_by < saved.details.use_by { news.warn_partners(before, edit db, user, tx.now) }
   details
 }
 

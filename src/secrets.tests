@@ -154,6 +154,25 @@ test "nobody else can tell what a message says, or that it was sent, even an adm
   })
 }
 
+test "nobody else can tell from a warning whose cross it's about, even an admin" {
+  set_time_limit(5m)
+  two_worlds.run(play, worlds => {
+    society = new_society()
+    (lot, ann, bo) = (society.list_pollen(society.bo), copy society.ann, copy society.bo)
+    early = ask(ann, society.post_plant(ann, "2027-03-03"))
+    late = ask(ann, society.post_plant(ann, "2027-03-10"))
+    _ = worlds.secretly_either(
+      owner: bo,
+      outsiders: society.outsiders(),
+      () => bo.post_call(move_call(bo, early, :agree)),
+      () => bo.post_call(move_call(bo, late, :agree)),
+    )
+
+    society.move_use_by(lot, "2027-03-05")
+    society.pry()
+  })
+}
+
 test "nobody else can tell how many seedlings came, or whether any did, even an admin" {
   set_time_limit(5m)
   two_worlds.run(play, worlds => {

@@ -363,9 +363,10 @@ pub State is saved_state.Stored {
     kept_dates = tx.keeps_rule("a cross that's pollinated or has ended keeps its dates", same_dates)
     proved require kept_dates
 
-    // This one is only proved, since a check would have to read every cross.
+    // These two are only proved, since a check would have to read every cross.
     if not tx.skips_proof {
       proved require every id: Text { rules.tells_of_lost_chance(before, after, id, tx.user_id) }
+      proved require rules.tells_only_the_two(before, after)
     }
 
     is_only_added_to = history.all_changes(before.history, (key, was, is_now) => {

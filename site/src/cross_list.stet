@@ -1,7 +1,7 @@
 // Lists of a member's crosses.
 import ../../src/crosses { ShownCross }
 import ./cross_screen { CrossName, Parents }
-import ./cross_words { headline, is_my_move, partner_notice, to_collect, whose }
+import ./cross_words { date_warning, headline, is_my_move, partner_notice, to_collect, whose }
 import ./share_views { own_first, own_percent }
 import ./shell { Shell }
 
@@ -48,6 +48,7 @@ view CrossRow(cross: ShownCross) {
       <p class="muted">"{whose(cross)} · {own_share(cross)}"</p>
     </div>
     if partner_notice(cross) is some(notice) { <span class="badge warning">{notice}</span> }
+    if date_warning(cross) is some(warning) { <span class="badge warning">{warning}</span> }
     <span class="badge" class.primary={is_my_move(cross)}>{headline(cross)}</span>
   </li>
 }

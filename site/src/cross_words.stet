@@ -16,7 +16,7 @@ pub fn whose(cross: ShownCross) -> Text {
   }
 }
 
-// Whether the cross is waiting for this member, and not for the other person or the plant.
+// Whether the next step is this member's, and not the other person's or the plant's.
 pub fn is_my_move(cross: ShownCross) -> Bool {
   match cross.terms.stage {
     :offered(_) => cross.actions.has(:agree)
@@ -25,6 +25,16 @@ pub fn is_my_move(cross: ShownCross) -> Bool {
     :counted(_) => cross.actions.has(:confirm_batch)
     else => false
   }
+}
+
+// What's wrong with the dates of a cross that's agreed, and is still to be pollinated.
+pub fn date_warning(cross: ShownCross) -> Text? {
+  if cross.terms.stage is :agreed | :handed_over { cross.warning } else { none }
+}
+
+// A warning is for both people, whoever's move it is.
+pub fn is_waiting_for_me(cross: ShownCross) -> Bool {
+  is_my_move(cross) or date_warning(cross) is not none
 }
 
 // Gives the oldest first.

@@ -7,7 +7,7 @@ import ../../src/plants
 import ../../src/pollen
 import ../../src/society
 import ./cross_list { CrossList }
-import ./cross_words { is_my_move }
+import ./cross_words { is_my_move, is_waiting_for_me }
 import ./plant_screens { PlantTiles, is_looking }
 import ./pollen_screens { PollenTiles }
 import ./shell { Shell }
@@ -19,7 +19,7 @@ view HomeScreen() at "/" in Shell {
   live my_crosses = await Server.crosses.mine()
   live my_plants = await Server.plants.mine()
   live my_pollen = await Server.pollen.mine()
-  live waiting = @my_crosses.filter(cross => is_my_move(cross))
+  live waiting = @my_crosses.filter(cross => is_waiting_for_me(cross))
   live looking = @my_plants.filter(listed => is_looking(listed))
   live available = @my_pollen.filter(listed => listed.status is :available)
 
@@ -40,7 +40,8 @@ view HomeScreen() at "/" in Shell {
     </div>
   </header>
   <NoKindsAlert/>
-  <CrossList title="Your move" crosses={@waiting}/>
+  <CrossList title="Your move" crosses={@waiting.filter(cross => is_my_move(cross))}/>
+  <CrossList title="Check the dates" crosses={@waiting.filter(cross => not is_my_move(cross))}/>
   if not @looking.is_empty() {
     <section><h2>"Your plants"</h2><PlantTiles plants={@looking} today={@today}/></section>
   }

@@ -52,8 +52,8 @@ pub view WithdrawButton(is_withdrawn: Bool, on.change: Bool) {
   </button>
 }
 
-// Gives the current kinds whose names contain what was typed. A whole name comes first, since that's
-// the one that Enter picks.
+// Gives the current kinds whose names contain what was typed. A whole name comes first, since
+// that's the one that Enter picks.
 pub fn kind_options(kinds: [Kind], typed: Str) -> List<Option> {
   sought = search_key(typed)
   kinds

@@ -95,7 +95,11 @@ view WantedField(edit wanted: Draft<List<Text>>, kinds: [Kind]) {
 
   var typed = ""
   live matches = kind_options(kinds, @typed)
-  live problem = if @matches.is_empty() { not_listed } else { "Pick that kind from the list, or clear what you've typed." }
+  live problem = if @matches.is_empty() {
+    not_listed
+  } else {
+    "Pick that kind from the list, or clear what you've typed."
+  }
 
   <div>
     <label for="wanted">"Kinds to cross it with"</label>

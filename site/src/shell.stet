@@ -5,14 +5,14 @@ import router
 import widgets/menus
 import ../../src/account
 import ../../src/crosses
-import ./cross_words { is_my_move }
+import ./cross_words { is_waiting_for_me }
 import ./layout { Brand, Layout }
 
 pub view Shell(children: view()) in Layout {
   live name = await Server.account.my_name()
   live is_staff = await Server.account.is_staff()
   live my_crosses = await Server.crosses.mine()
-  live waiting = @my_crosses.count(cross => is_my_move(cross))
+  live waiting = @my_crosses.count(cross => is_waiting_for_me(cross))
 
   // Pollen can be promised to someone else at any moment, so every screen keeps itself up to date.
   task live { await Server.follow_changes() }
