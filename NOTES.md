@@ -49,6 +49,7 @@ The *donor* is the member whose pollen it is. The *grower* is the member who has
 - A cross's history is never rewritten.
 - Only the secretary or an admin can change the list of kinds. They also invite members and disable them, and can see their email addresses.
 - Only an admin can make someone the secretary.
+- Once someone is disabled or demoted, no unused invitation that they were the last to send lets anyone in, apart from those that an earlier release sent.
 
 ### Allowances
 - A member can have at most 2,000 plants and 2,000 lots of pollen, counting those that are off the list. A plant can want at most 100 kinds.
@@ -93,5 +94,6 @@ The *donor* is the member whose pollen it is. The *grower* is the member who has
 - Members' names are compared as kinds' are, without their capitals, spacing, width or invisible marks. Letters from different alphabets count as different, even if they look alike. Invited and disabled accounts hold their names, and a name is free again once its owner changes it.
 - Someone joining only hears that a name is taken once their mailed code is right, and can then choose another.
 - Accounts that shared a name in an earlier release keep it. Anyone can change their own name's capitals, and an invitation can be sent again.
+- Disabling someone, or lowering their role by any amount, withdraws those invitations and frees their names and addresses. Enabling or promoting them brings none back.
 - An admin that the settings add is named "Admin", or if that's taken, "Admin 2" and so on.
 - A member's news is gathered for 15 minutes and sent as one email, which has links and the kinds' names, but nothing that a member has typed. They can turn that off.

@@ -11,6 +11,10 @@ It's written in Stet. The tests and `--watch` need Node 22.15 or later, a few te
 
 Open http://127.0.0.1:8081 and sign in as that admin. Under your name, **Kinds of orchid** starts the society's list, and **People** is where you make someone its secretary. Anyone else can join with a code that's mailed to them, which `stet run` prints. The built server also starts with no settings, but nobody can join until it can send mail, and nothing can be listed until an admin or a secretary has added a kind. Admins can demote or disable each other.
 
+Disabling or demoting someone withdraws every unused invitation that they were the last to send. That has two limits, so look through **People** when you remove someone:
+- An account that's already in use stays, even if they invited it.
+- So does an invitation that was sent before this release, since its sender wasn't saved. Sending it again saves that.
+
     stet prove --thorough
     stet test --thorough --scripts
     stet accept     # after a change to the saved types
@@ -64,6 +68,7 @@ The names of people and kinds that are sent with these are only tested, and so a
   - Each next step, by the person whose turn it is, even once the allowance is spent. Those are accepting (while the pollen suits and their own dates are the offer's), the hand-over, the first recording of the pollination, harvest or sowing on a day that's in order, the first batch, confirming the oldest batch, and saying that no more are coming.
 - Each correction of a date or a batch, each removal and each batch after the first takes one from the day's allowance.
 - Disabling a member takes all their listings off the list and marks them as disabled, and enabling them removes the mark.
+- Disabling or demoting a member leaves no invitation saved as last sent by them. That an invitation's sender is saved, and that a withdrawn link stops working, is only tested.
 - Apart from the admin in the settings, it takes an admin to make anyone more than a member.
 
 **For what's private:**
@@ -77,6 +82,7 @@ The names of people and kinds that are sent with these are only tested, and so a
 - A batch has 1 to 1,000,000 seedlings, and a cross has at most 100 batches.
 - A plant and a lot of pollen have one cross under way at a time, not counting any that has had a batch, and two kinds can't have the same name, whatever its capitals.
 - A member is only marked as disabled if their account is, and the mark is only removed if it isn't.
+- The sender that's saved with an invitation is whoever is sending it, and is only forgotten once it's used or withdrawn.
 
 ## What's only tested
 - Everything on the page, including its figures, the days to harvest, what's left to collect, its lists, the timeline, and which share it calls yours.

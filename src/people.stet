@@ -82,21 +82,54 @@ Invitation is backend.Change {
     member = password_reset.invite(edit tx, @email, members.as_staff(staff), database)
     members.set_role(edit tx, member.id, @role.rank(), members.as_staff(staff), database)
     account.save_name(edit db, member.id, @name)
+    db.inviters.put(member.id, staff.id)
   }
 }
 
 // Removes someone who hasn't accepted, which ends their link and frees their address.
 export mutation withdraw(staff: Staff, edit db: State, edit tx: Tx, id: Text) {
+  remove_invitee(staff, edit db, edit tx, id)
+}
+
+fn remove_invitee(staff: Staff, edit db: State, edit tx: Tx, id: Str) {
   members.withdraw_invitation(edit tx, id, members.as_staff(staff), database)
   db.names.remove(id)
   db.disabled.remove(id)
+  db.inviters.remove(id)
 }
 
-export mutation set_role(staff: Staff, edit _db: State, edit tx: Tx, id: Text, role: Role) {
+// So that someone who has been removed can't come back at another address.
+fn withdraw_invitations(staff: Staff, edit db: State, edit tx: Tx, sender_id: Str) {
+  claim if succeeds { has_no_invitations(db, sender_id) }
+
+  invitees = db.inviters.all_with_key(it => it.sender, sender_id).keys()
+  for done, id in invitees {
+    invariant every key: Text {
+      if db.inviters.row(key) == sender_id { invitees[done..].has(key) }
+    }
+
+    invariant every key: Text {
+      db.names.row(key) is none or db.names.row(key) == (old db).names.row(key)
+    }
+
+    remove_invitee(staff, edit db, edit tx, id)
+  }
+}
+
+spec fn has_no_invitations(db: State, sender_id: Str) -> Bool {
+  every id: Text { db.inviters.row(id) != sender_id }
+}
+
+export mutation set_role(staff: Staff, edit db: State, edit tx: Tx, id: Text, role: Role) {
   claim before members.set_role(_, _, _, _, _) { staff.role >= Role.admin.rank() }
+  claim if succeeds and (old tx).members.get(id) is some(was) and role.rank() < was.role {
+    has_no_invitations(db, id)
+  }
 
   roles.check_at_least(staff.role, :admin)
+  is_demotion = tx.members.get(id) is some(member) and role.rank() < member.role
   members.set_role(edit tx, id, role.rank(), members.as_staff(staff), database)
+  if is_demotion { withdraw_invitations(staff, edit db, edit tx, id) }
 }
 
 // For someone who has left. They're signed out and can't sign in, and their crosses stay.
@@ -107,11 +140,12 @@ export mutation set_disabled(
   id: Text,
   is_disabled: Bool,
 ) {
-  claim if succeeds and is_disabled { has_nothing_listed(db, id) }
+  claim if succeeds and is_disabled { has_nothing_listed(db, id) and has_no_invitations(db, id) }
   claim if succeeds { (db.disabled.row(id) is not none) == is_disabled }
 
   if is_disabled {
     members.disable(edit tx, id, members.as_staff(staff), database)
+    withdraw_invitations(staff, edit db, edit tx, id)
     db.disabled.put(id, true)
     withdraw_listings(edit db, id)
   } else {

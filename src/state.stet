@@ -95,6 +95,12 @@ pub DigestIndexes is store.Indexes<Text, Digest> {
 // How many entries a member has added on one day, apart from those that moved a cross forward.
 pub data Tally { day: Date, entries: Size }
 
+pub data InviterIndexes { sender: store.Index<Text> }
+
+pub InviterIndexes is store.Indexes<Text, Text> {
+  fn add_keys(edit self, _invitee_id: Text, sender_id: Text) { @sender.add(sender_id) }
+}
+
 // Each table's key is its rows' id, unless it says otherwise.
 pub type State {
   // By user id. Show these to others, and not email addresses.
@@ -111,6 +117,8 @@ pub type State {
   pub tallies: store.Table<Text, Tally> = store.Table(),
   // The ids of disabled accounts, since a query that's given the State can't read the accounts.
   pub disabled: store.Table<Text, Bool> = store.Table(),
+  // Who last sent each unused invitation, by the invited account's id. Earlier releases didn't say.
+  pub inviters: store.Table<Text, Text, store.InMemory, InviterIndexes> = store.Table(),
 }
 
 pub State is store.Tables
@@ -187,6 +195,7 @@ pub State is saved_state.Stored {
       wants_no_mail,
       tallies,
       disabled,
+      inviters,
     } = after
 
     (is_staff, today) = (tx.role >= Role.secretary.rank(), calendar.day_of(tx.now))
@@ -213,6 +222,13 @@ pub State is saved_state.Stored {
     })
 
     tx.guard_rule("a mark of being disabled follows the account", follows_accounts)
+
+    own_invitations = inviters.all_changes(before.inviters, (id, _, sender_id) => {
+      is_unused = tx.members.get(id)?.invited == true
+      if sender_id is none { not is_unused } else { is_unused and sender_id == tx.user_id }
+    })
+
+    tx.guard_rule("an invitation keeps its last sender until it's used or gone", own_invitations)
 
     kinds_kept = kinds.all_changes(before.kinds, (_, _, kind) => is_staff and kind is not none)
     kept_kinds = tx.keeps_rule("only staff change the kinds, and none is removed", kinds_kept)

@@ -59,6 +59,11 @@ test "a mark of being disabled follows the account" {
   expect not is_allowed("sec", :admin, db => db.disabled.put("ann", true))
 }
 
+test "an invitation's sender is only saved for an account that's invited" {
+  expect broken_rule(sample_state(), "sec", :admin, db => db.inviters.put("ann", "sec"))
+    == "an invitation keeps its last sender until it's used or gone"
+}
+
 test "only staff change the kinds, and none is removed" {
   (id, kind) = (each("vanda", "new"), Kind { name: "Vanda tessellata", color: :violet })
   expect is_allowed("sec", :secretary, db => db.kinds.put(id, kind))

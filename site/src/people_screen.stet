@@ -58,7 +58,7 @@ view PersonMenu(person: Person, is_admin: Bool) {
   fn disable() {
     is_sure = await dialog.confirm(
       "Disable {person.name}?",
-      detail: "They won't be able to sign in, and their plants and pollen are taken off the list.",
+      detail: "They won't be able to sign in, and their plants and pollen are taken off the list. Any unused invitations that they sent are withdrawn.",
       accept: "Disable them",
       is_destructive: true,
     )
