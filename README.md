@@ -5,7 +5,7 @@ A web app for orchid growers in Singapore. Members list the pollen that they've 
 [SPEC.md](SPEC.md) is the brief, and [NOTES.md](NOTES.md) has the rules.
 
 ## Starting it
-It's written in Stet. The tests and `--watch` need Node 22.15 or later, a few tests need Chromium, and three scripts need Python.
+It's written in Stet. The tests and `--watch` need Node 22.15 or later, a few tests need Chromium, and most of the scripts need Python.
 
     ADMIN_EMAIL=you@example.com ADMIN_PASSWORD=a-long-password stet run --watch
 
@@ -97,7 +97,7 @@ The names of people and kinds that are sent with these are only tested, and so a
 - That withdrawn listings take no memory in other members' requests.
 - That no mutation, including the password reset, tells an outsider of an offer, its shares, a message, a warning, a corrected pollination, a pod or a batch, and that members can't learn each other's email addresses. src/secrets.tests plays each scene with two different secrets.
 - That a visitor is refused, the rest of accounts and roles, mail, several people acting at once, lost replies, crashes and restarts.
-- The built server's suggestions with 2,000 lots of pollen and 200 plants, and a cross with 100 of the largest batches. A member who has listed all that they may can still be disabled. Lists are sent whole, which suits one society.
+- The built server's suggestions with 2,000 lots of pollen and 200 plants, and a cross with 100 of the largest batches. A member who has listed all that they may can still be disabled, and so can one who has sent thousands of invitations. Lists are sent whole, which suits one society.
 
 ## Finding your way
 - src/state.stet has the tables and names each rule, src/rules.stet spells those out, and src/access.stet says who may see what. When you add a query, add it to the proof in src/privacy.stet.

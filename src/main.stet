@@ -27,12 +27,12 @@ claim never uses private_rows.read_as except [access.history]
 claim never uses access.history except [history.list]
 
 // Each of these two claims that it takes an admin to make someone more than a member.
-claim never uses members.set_role except [people.set_role, people.Invitation.save]
+claim never uses members.set_role except [people.NewRole.save, people.Invitation.save]
 
-// That one claims that it takes all of the member's listings off the list, and keeps
-// `State.disabled` in step.
-claim never uses members.disable except [people.set_disabled]
-claim never uses members.enable except [people.set_disabled]
+// That one claims that it takes all of the member's listings off the list, withdraws their
+// invitations, and keeps `State.disabled` in step.
+claim never uses members.disable except [people.Standing.save]
+claim never uses members.enable except [people.Standing.save]
 
 fn main() {
   system.private_file_modes()  // so that this machine's other users can't read what it saves

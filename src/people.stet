@@ -7,6 +7,7 @@
 import server/backend { After, Staff, Tx }
 import server/members
 import server/password_reset
+import server/rules
 import ./account
 import ./account { UserName }
 import ./account_mail
@@ -57,9 +58,13 @@ export query list(staff: Staff) -> List<Person> {
     role: roles.with_rank(member.role),
     is_invited: member.invited,
     is_disabled: member.disabled,
-    may_change: member.role < staff.role
-      or (member.role == staff.role and staff.role >= Role.admin.rank() and member.id != staff.id),
+    may_change: may_change(staff, member),
   })
+}
+
+fn may_change(staff: Staff, member: members.Member) -> Bool {
+  member.role < staff.role
+    or (member.role == staff.role and staff.role >= Role.admin.rank() and member.id != staff.id)
 }
 
 // Adds a member, and mails them a link. Until they've used it, inviting them again sends a new one.
@@ -88,14 +93,24 @@ Invitation is backend.Change {
 
 // Removes someone who hasn't accepted, which ends their link and frees their address.
 export mutation withdraw(staff: Staff, edit db: State, edit tx: Tx, id: Text) {
-  remove_invitee(staff, edit db, edit tx, id)
+  remove_invitees(staff, edit db, edit tx, [id])
 }
 
-fn remove_invitee(staff: Staff, edit db: State, edit tx: Tx, id: Str) {
-  members.withdraw_invitation(edit tx, id, members.as_staff(staff), database)
-  db.names.remove(id)
-  db.disabled.remove(id)
-  db.inviters.remove(id)
+fn remove_invitees(staff: Staff, edit db: State, edit tx: Tx, ids: [Text]) {
+  for done, id in ids {
+    invariant every key: Text {
+      db.inviters.row(key) == if ids[..done].has(key) { none } else { (old db).inviters.row(key) }
+    }
+
+    invariant every key: Text {
+      db.names.row(key) is none or db.names.row(key) == (old db).names.row(key)
+    }
+
+    members.withdraw_invitation(edit tx, id, members.as_staff(staff), database)
+    db.names.remove(id)
+    db.disabled.remove(id)
+    db.inviters.remove(id)
+  }
 }
 
 // So that someone who has been removed can't come back at another address.
@@ -103,54 +118,81 @@ fn withdraw_invitations(staff: Staff, edit db: State, edit tx: Tx, sender_id: St
   claim if succeeds { has_no_invitations(db, sender_id) }
 
   invitees = db.inviters.all_with_key(it => it.sender, sender_id).keys()
-  for done, id in invitees {
-    invariant every key: Text {
-      if db.inviters.row(key) == sender_id { invitees[done..].has(key) }
-    }
-
-    invariant every key: Text {
-      db.names.row(key) is none or db.names.row(key) == (old db).names.row(key)
-    }
-
-    remove_invitee(staff, edit db, edit tx, id)
-  }
+  remove_invitees(staff, edit db, edit tx, invitees)
 }
 
 spec fn has_no_invitations(db: State, sender_id: Str) -> Bool {
   every id: Text { db.inviters.row(id) != sender_id }
 }
 
-export mutation set_role(staff: Staff, edit db: State, edit tx: Tx, id: Text, role: Role) {
-  claim before members.set_role(_, _, _, _, _) { staff.role >= Role.admin.rank() }
-  claim if succeeds and (old tx).members.get(id) is some(was) and role.rank() < was.role {
-    has_no_invitations(db, id)
-  }
+// One change can only do so much, and nobody may stay in office by sending more invitations than
+// that. So before they're disabled or demoted, all but the last few thousand go in batches.
+const invitations_per_change = 5_000
 
+fn withdraw_flood(staff: Staff, sender_id: Str) {
+  sender = database.members().get(sender_id) else return
+  if not may_change(staff, sender) { return }
+  while database.state().inviters.count_by(it => it.sender, sender_id) > invitations_per_change {
+    database.change(rules.staff(staff), (db, tx) => {
+      roles.check_at_least(tx.role, :secretary)
+      batch = db.inviters.all_with_key(it => it.sender, sender_id).limit(invitations_per_change)
+      remove_invitees(staff, edit db, edit tx, batch.keys())
+    })
+  }
+}
+
+export mutation set_role(staff: Staff, id: Text, role: Role) -> After<NewRole, ()> {
   roles.check_at_least(staff.role, :admin)
-  is_demotion = tx.members.get(id) is some(member) and role.rank() < member.role
-  members.set_role(edit tx, id, role.rank(), members.as_staff(staff), database)
-  if is_demotion { withdraw_invitations(staff, edit db, edit tx, id) }
+  change = NewRole { id, role }
+  if change.is_demotion(database.members()) { withdraw_flood(staff, id) }
+  After(change)
+}
+
+data NewRole { id: Text, role: Role }
+
+fn NewRole.is_demotion(self, accounts: members.Members) -> Bool {
+  accounts.get(@id) is some(member) and @role.rank() < member.role
+}
+
+NewRole is backend.Change {
+  fn save(self, staff: Staff, edit db: State, edit tx: Tx) {
+    claim before members.set_role(_, _, _, _, _) { staff.role >= Role.admin.rank() }
+    claim if succeeds and (old tx).members.get(@id) is some(was) and @role.rank() < was.role {
+      has_no_invitations(db, @id)
+    }
+
+    roles.check_at_least(staff.role, :admin)
+    is_demotion = @is_demotion(tx.members)
+    members.set_role(edit tx, @id, @role.rank(), members.as_staff(staff), database)
+    if is_demotion { withdraw_invitations(staff, edit db, edit tx, @id) }
+  }
 }
 
 // For someone who has left. They're signed out and can't sign in, and their crosses stay.
-export mutation set_disabled(
-  staff: Staff,
-  edit db: State,
-  edit tx: Tx,
-  id: Text,
-  is_disabled: Bool,
-) {
-  claim if succeeds and is_disabled { has_nothing_listed(db, id) and has_no_invitations(db, id) }
-  claim if succeeds { (db.disabled.row(id) is not none) == is_disabled }
+export mutation set_disabled(staff: Staff, id: Text, is_disabled: Bool) -> After<Standing, ()> {
+  if is_disabled { withdraw_flood(staff, id) }
+  After(Standing { id, is_disabled })
+}
 
-  if is_disabled {
-    members.disable(edit tx, id, members.as_staff(staff), database)
-    withdraw_invitations(staff, edit db, edit tx, id)
-    db.disabled.put(id, true)
-    withdraw_listings(edit db, id)
-  } else {
-    members.enable(edit tx, id, members.as_staff(staff), database)
-    db.disabled.remove(id)
+data Standing { id: Text, is_disabled: Bool }
+
+Standing is backend.Change {
+  fn save(self, staff: Staff, edit db: State, edit tx: Tx) {
+    claim if succeeds and @is_disabled {
+      has_nothing_listed(db, @id) and has_no_invitations(db, @id)
+    }
+
+    claim if succeeds { (db.disabled.row(@id) is not none) == @is_disabled }
+
+    if @is_disabled {
+      members.disable(edit tx, @id, members.as_staff(staff), database)
+      withdraw_invitations(staff, edit db, edit tx, @id)
+      db.disabled.put(@id, true)
+      withdraw_listings(edit db, @id)
+    } else {
+      members.enable(edit tx, @id, members.as_staff(staff), database)
+      db.disabled.remove(@id)
+    }
   }
 }
 
