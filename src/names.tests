@@ -11,7 +11,7 @@ with scenarios
 
 const taken = "That name is taken. Choose another."
 
-fn renaming(member: TestClient, name: UserName) -> ExportCall<UserName> {
+pub fn renaming(member: TestClient, name: UserName) -> ExportCall<UserName> {
   Server.account.rename(Edit.of(member.send(Server.account.my_name()), name))
 }
 
@@ -21,6 +21,64 @@ test "a member can't take another's name, but can change their own name's capita
     expect cy.send(renaming(cy, each("Admin", "bo", "B\u{200b}o"))) fails e
       and (e.field == "name" and e.message == taken)
     expect cy.send(renaming(cy, "CY")) == "CY"
+  })
+}
+
+const unfit = "A name needs a letter, and can only have visible letters, digits, punctuation and ordinary spaces."
+
+type Way = joining | renaming | inviting
+
+// Returns the reason that the name is refused at its field, or none if an account now has it.
+fn refusal_of(name: UserName, way: Way) -> Text? {
+  (admin, since) = (signed_in("admin"), checkpoint())
+  {
+    match way {
+      :joining => {
+        anonymous().send(Server.account.join(name, "di@example.com", "a-password", none))
+        code = mailed_code("di", since)
+        anonymous().send(Server.account.join(name, "di@example.com", "a-password", code))
+      }
+      :renaming => {
+        cy = signed_in("cy")
+        _ = cy.send(renaming(cy, name))
+      }
+      :inviting => admin.send(Server.people.invite(name, "di@example.com", :member))
+    }
+  } catch e {
+    expect e.field == "name"
+    return e.message
+  }
+
+  expect admin.send(Server.people.list()).size == if way is :renaming { 4 } else { 5 }
+  none
+}
+
+const chosen_names: List<(UserName, Text?)> = [
+  ("\u{202e}ob\u{202c}", unfit),
+  ("bo\u{202e}", unfit),
+  ("cy\u{202e}", unfit),
+  ("bo\u{1}", unfit),
+  ("Admin\u{2800}", unfit),
+  ("Admin\u{fffc}", unfit),
+  ("Admin\u{fff9}", unfit),
+  ("Ad\u{200a}min", unfit),
+  ("\u{3164}", unfit),
+  ("123", unfit),
+  ("Tan Mei Ling", none),
+  ("陈美玲", none),
+  ("முருகன்", none),
+  ("Siti Nur'ain", none),
+  ("Zoë d/o Raj", none),
+  ("Admin 2", none),
+  ("BO", taken),
+]
+
+test "wherever a name is chosen, one with hidden characters or no letter is refused" {
+  set_time_limit(2m)
+  play(() => {
+    _ = new_society()
+    (name, refusal) = copy chosen_names[each(0..chosen_names.size)]
+    expect refusal_of(name, each(Way.joining, :renaming, :inviting)) == refusal
   })
 }
 

@@ -1,0 +1,1 @@
+§Òf„ÂV+ŽùW«Q/•œÊK¹ñÙGømþ‡¡GÖÞúb‚
