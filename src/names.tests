@@ -82,6 +82,32 @@ test "wherever a name is chosen, one with hidden characters or no letter is refu
   })
 }
 
+test "no character that a name may have is blank, a control or a symbol" {
+  set_time_limit(2m)
+  for code in 0..0x32000 {
+    char = Char.of(u32(code)) else continue
+    if char != ' ' and is_fit_for_member("a{char}") {
+      expect unicode.is_printable(char) and not char.is_unsafe_to_print() and not char.is_space()
+      expect as_read("a{char}") != "a" and not unicode.category(char).label.starts_with("S")
+    }
+  }
+}
+
+test is_fit_for_member {
+  "Zoe\u{308}"       => true
+  "محمد بن علي"      => true
+  "สมชาย ใจดี"        => true
+  "O’Neil-Tan (Jr.)" => true
+  "\u{308}Zoe"       => false
+  "Zoe \u{308}"      => false
+  "Zoe\u{fe0f}"      => false
+  "Zoe\u{e0100}"     => false
+  "Zoe\u{13441}"     => false
+  "Tan\u{a0}Mei"     => false
+  "Tan 🌸"           => false
+  "1. 2."            => false
+}
+
 test "an invitation under another's name adds no account" {
   play(() => {
     (_, (secretary, _)) = (new_society(), invited("sec", :secretary))

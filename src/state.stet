@@ -8,7 +8,7 @@ import server/saved_state
 import server/store
 import ../share/calendar
 import ./listings { Plant, Pollen }
-import ./names { as_read }
+import ./names { as_read, is_fit_for_member }
 import ./roles { Role }
 import ./rules
 import ./stages { Cross, Dates, Move }
@@ -212,6 +212,10 @@ pub State is saved_state.Stored {
 
     kept_apart = tx.keeps_rule("nobody takes a name that reads like another's", are_distinct)
     proved require kept_apart
+
+    are_fit = names.all_new_values(before.names, name => name, name => is_fit_for_member(name))
+    kept_fit = tx.keeps_rule("a new name has a letter, and nothing hidden", are_fit)
+    proved require kept_fit
 
     own_choice = wants_no_mail.all_changes(before.wants_no_mail, (id, _, _) => id == tx.user_id)
     kept_choice = tx.keeps_rule("each member chooses whether they get mail", own_choice)

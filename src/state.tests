@@ -50,6 +50,14 @@ test "nobody takes a name that reads like another's" {
   expect broken_rule(before, "bo", role, db => db.names.put("bo", "BO")) is none
 }
 
+test "a new name has a letter, and nothing hidden, but an older one may stay" {
+  var before = sample_state()
+  before.names.put("bo", "bo\u{202e}")
+  expect broken_rule(before, "cy", :admin, db => db.names.put(each("bo", "cy"), "123"))
+    == "a new name has a letter, and nothing hidden"
+  expect broken_rule(before, "bo", :member, db => db.names.put("bo", "bo\u{202e}")) is none
+}
+
 test "each member chooses whether they get mail" {
   expect is_allowed("ann", db => db.wants_no_mail.put("ann", true))
   expect not is_allowed("bo", :admin, db => db.wants_no_mail.put("ann", true))
