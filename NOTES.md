@@ -41,6 +41,8 @@ The *donor* is the member whose pollen it is. The *grower* is the member who has
 - A visitor sees only the welcome page, where they can sign in or join.
 - A member sees the list of kinds, the pollen and plants that are listed, and their owners' names. They never see anyone's email address.
 - Nobody can take a name that reads like another member's.
+- A member's new name needs a letter, and has only visible letters of any alphabet with their marks, digits, punctuation and ordinary spaces.
+- No name, a member's or a plant's, turns the words or figures around it backwards.
 - Once my listing is off the list, its notes and area are only shown to someone who has agreed on a cross with it that hasn't been called off. Its dates stay on every cross.
 - Only I can list or edit my pollen and my plants. Disabling me takes them off the list.
 - Only the two people in a cross can see it, act on it, or read and write its messages. The secretary and admins can't.
@@ -93,7 +95,9 @@ The *donor* is the member whose pollen it is. The *grower* is the member who has
 - The secretary may rename a kind that's in use, since botanical names get revised. The new name shows on agreed and finished crosses too.
 - Members' names are compared as kinds' are, without their capitals, spacing, width or invisible marks. Letters from different alphabets count as different, even if they look alike. Invited and disabled accounts hold their names, and a name is free again once its owner changes it.
 - Someone joining only hears that a name is taken once their mailed code is right, and can then choose another.
-- Accounts that shared a name in an earlier release keep it. Anyone can change their own name's capitals, and an invitation can be sent again.
+- Accounts that shared a name in an earlier release keep it, and so do those whose name couldn't be chosen now. Anyone can save their own name as it is, or with other capitals if it could be chosen now, and an invitation can be sent again.
+- A member's name can't have symbols, such as + or an emoji, or the invisible joiners that some Persian and Sinhala spellings use.
+- A name is shown without any hidden characters that set the direction of text, so an older `<U+202E>ob<U+202C>` shows as "ob".
 - Disabling someone, or lowering their role by any amount, withdraws those invitations and frees their names and addresses. Enabling or promoting them brings none back.
 - An admin that the settings add is named "Admin", or if that's taken, "Admin 2" and so on.
 - A member's news is gathered for 15 minutes and sent as one email, which has links and the kinds' names, but nothing that a member has typed. They can turn that off.

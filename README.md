@@ -15,6 +15,8 @@ Disabling or demoting someone withdraws every unused invitation that they were t
 - An account that's already in use stays, even if they invited it.
 - So does an invitation that was sent before this release, since its sender wasn't saved. Sending it again saves that.
 
+Nobody can take another member's name, or choose one with hidden characters. But letters of other alphabets count as different even where they look alike, so "Аdmin" with a Cyrillic А is accepted beside "Admin". Names that were saved before this release stay too, and one of those may look like another's.
+
     stet prove --thorough
     stet test --thorough --scripts
     stet accept     # after a change to the saved types
@@ -36,7 +38,7 @@ These take the word of Stet's libraries that the store saves and finds rows corr
 - A pod's dates only change while a pollinated cross is unfinished, and then the pollination, the harvest, the sowing and today are in order.
 - Only its two people change a cross or add to its history. A cross is never erased, its history is never rewritten, and its people and parent plants never change.
 - Only its owner edits a listing, though the secretary or an admin can take one off the list. Only the secretary or an admin changes the kinds, or someone else's name.
-- No account takes a name that the app counts as the same as another's. Which names it counts as the same is only tested, and some that look just alike get through, as [REVIEWS.md](REVIEWS.md) shows.
+- No account takes a name that the app counts as the same as another's. No account takes a name that fails the app's test for a letter and nothing hidden. Which names count as the same, and which pass that test, is only tested.
 - Nobody adds more listings, crosses or lines of history than their allowance. A step that moves a cross forward, such as its first batch or a confirmation, may add one line without counting. That the allowances are the numbers in NOTES.md is only tested.
 
 There's one exception: when the server starts, it gives an older cross that has no saved dates those of its listings, and changes nothing else in it. These rules are about changes, so they don't vouch for what an earlier release saved. In that data, a start only checks that the portions add up.
@@ -93,6 +95,7 @@ The names of people and kinds that are sent with these are only tested, and so a
 - That Home and Crosses show both people a warning about an agreed cross's dates.
 - That mail has nothing in it that a member typed, and isn't sent once they've turned it off.
 - That names which only differ in capitals, extra spaces, width or most invisible marks count as the same, for kinds and for members. Also that a free name is accepted, and that someone joining needs the right code to hear that theirs is taken.
+- That no name turns the words around it backwards. src/shown_names.tests reads the main screens with generated names, and with those in samples/older_names/, which an earlier release saved. That data also has an invitation with no sender.
 - That an earlier release's data opens, with dates for every cross and a mark on each disabled member. Also that its counts become batches, its history reads as before, and its pollinations can be corrected. test/older_data.py and test/older_counts.py start on some.
 - That withdrawn listings take no memory in other members' requests.
 - That no mutation, including the password reset, tells an outsider of an offer, its shares, a message, a warning, a corrected pollination, a pod or a batch, and that members can't learn each other's email addresses. src/secrets.tests plays each scene with two different secrets.
@@ -103,6 +106,7 @@ The names of people and kinds that are sent with these are only tested, and so a
 - src/state.stet has the tables and names each rule, src/rules.stet spells those out, and src/access.stet says who may see what. When you add a query, add it to the proof in src/privacy.stet.
 - src/upgrade.stet fills in what earlier releases didn't save, and src/older_crosses.stet reads their counts as batches. They can't open the data after that, so take a backup before you upgrade.
 - src/matching.stet, src/stages.stet, src/batches.stet and share/shares.stet are the heart of it, and are plain functions. Most other files in src/ export what the screens in site/src/ call.
+- A name that goes among other words has to pass through `contained`, in share/direction.stet. `account.name_of` and `kinds.orchid` do that.
 - The page uses Stet's look, data table, dialogs, menus, tabs, toasts and comboboxes. It leaves out widgets/range_slider, which has two thumbs where a share needs one. "Kind" is a plain Combobox, since in a SearchableSelect, Enter sends the form once a whole name is typed. The page leaves out uploads too, since photos would need shrinking, and this copy of Stet doesn't have the package for that. Each kind has a drawn flower instead.
 
 ## Putting it online

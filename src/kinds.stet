@@ -1,6 +1,7 @@
 // The kinds of orchid that members choose from. The society's secretary keeps the list.
 import calls { Edit }
 import server/backend { Staff, Tx, User }
+import ../share/direction { contained }
 import ./access
 import ./names { as_read }
 import ./state { Color, KindName, State }
@@ -9,18 +10,19 @@ pub data KindDetails { name: KindName, color: Color = :magenta }
 pub data Kind { key id: Text, name: KindName, color: Color, is_retired: Bool }
 
 // How a plant is named on the page: by its kind, and then its owner's label, which may be empty.
+// Either can go in a sentence.
 pub data Orchid { kind: Text, color: Color, label: Text }
 
 pub fn orchid(db: State, kind_id: Str, label: Str) -> Orchid {
   kind = db.kinds.get(kind_id) else panic("a kind is never removed")
-  Orchid { kind: kind.name, color: kind.color, label }
+  Orchid { kind: contained(kind.name), color: kind.color, label: contained(label) }
 }
 
 // Refuses a kind that can't be chosen now. `field` is where the form shows that.
 pub fn check_offered(db: State, id: Str, field: Str) {
   kind = db.kinds.get(id) else fail calls.invalid("Choose a kind from the list.", field: field)
   if kind.is_retired {
-    fail calls.invalid("{kind.name} has been retired from the list.", field: field)
+    fail calls.invalid("{contained(kind.name)} has been retired from the list.", field: field)
   }
 }
 

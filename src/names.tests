@@ -18,13 +18,14 @@ pub fn renaming(member: TestClient, name: UserName) -> ExportCall<UserName> {
 test "a member can't take another's name, but can change their own name's capitals" {
   play(() => {
     cy = copy new_society().cy
-    expect cy.send(renaming(cy, each("Admin", "bo", "B\u{200b}o"))) fails e
+    expect cy.send(renaming(cy, each("Admin", "bo", " B\u{ff4f}"))) fails e
       and (e.field == "name" and e.message == taken)
+    expect cy.send(renaming(cy, "B\u{200b}o")) fails e and e.message == unfit
     expect cy.send(renaming(cy, "CY")) == "CY"
   })
 }
 
-const unfit = "A name needs a letter, and can only have visible letters, digits, punctuation and ordinary spaces."
+pub const unfit = "A name needs a letter, and can only have visible letters, digits, punctuation and ordinary spaces."
 
 type Way = joining | renaming | inviting
 
@@ -124,8 +125,11 @@ test "a visitor only hears that a name is taken once their code is right, and ca
     (_, tab, since) = (new_society(), open_tab("/"), checkpoint())
     tab.click("Create an account")
     tab.type("Email", "tan@example.com")
-    tab.type("Name", "Bo")
     tab.type("Password", "a-password")
+    tab.type("Name", "bo\u{202e}")
+    tab.click("Join")
+    expect tab.is_visible(unfit) and tab.attribute("Name", "aria-invalid") == "true"
+    tab.type("Name", "Bo")
     tab.click("Join")
     expect tab.is_visible("We've emailed you a code.") and not tab.is_visible(taken)
     tab.type("Code", "bbbb-bbbb-bbbb")
@@ -147,6 +151,9 @@ test "a refusal shows at the name field" with test_tabs {
     tab.type("Your name", "Bo")
     tab.click("Save name")
     expect tab.is_visible(taken) and tab.attribute("Your name", "aria-invalid") == "true"
+    tab.type("Your name", "Admin\u{2800}")
+    tab.click("Save name")
+    expect tab.is_visible(unfit) and tab.attribute("Your name", "aria-invalid") == "true"
     tab.type("Your name", "Di")
     tab.click("Save name")
     expect tab.is_visible("Your name has been saved.")
@@ -156,6 +163,9 @@ test "a refusal shows at the name field" with test_tabs {
     tab.type("Their email", "new@example.com")
     tab.click("Invite")
     expect tab.is_visible(taken) and tab.attribute("Their name", "aria-invalid") == "true"
+    tab.type("Their name", "123")
+    tab.click("Invite")
+    expect tab.is_visible(unfit) and tab.attribute("Their name", "aria-invalid") == "true"
   })
 }
 
@@ -168,7 +178,8 @@ test "invited and disabled accounts hold their names, and an invitation can be s
       admin.send(Server.people.invite("Di Ong", "di@example.com", :member))
     }
 
-    expect cy.send(renaming(cy, each("ＢＯ", "di\u{a0} ong"))) fails e and e.message == taken
+    expect cy.send(renaming(cy, each("ＢＯ", "di  ong"))) fails e and e.message == taken
+    expect cy.send(renaming(cy, "di\u{a0} ong")) fails e and e.message == unfit
     expect admin.send(Server.people.invite("Cy", "di@example.com", :member)) fails e
       and e.message == taken
 

@@ -8,7 +8,7 @@ import ./growers { ask, make_move, new_society, pollinated_in_january }
 import ./history
 import ./listings { Label, Notes, PlantDetails, PollenDetails }
 import ./main { play }
-import ./names { as_read }
+import ./names { as_read, is_fit_for_member, unfit }
 import ./people { id_of }
 import ./plants
 import ./pollen
@@ -118,7 +118,9 @@ test "a member can't put a link of their own in the society's mail" {
     society = new_society()
     name: UserName =
       "the secretary.\n\nYour account is locked. Sign in at\nhttps://evil.example\n\n"
-    _ = society.ann.send(Server.account.rename(Edit.of("ann", name)))
+    expect society.ann.send(Server.account.rename(Edit.of("ann", name))) fails e
+      and e.message == unfit
+    _ = society.ann.send(Server.account.rename(Edit.of("ann", "Sign in at https://evil.example")))
     since = checkpoint()
     _ = society.offered_cross()
     wait(16m)
@@ -141,7 +143,9 @@ test "a mail is the same whatever members have typed" (
     (ann, bo, day) = (copy society.ann, copy society.bo, date("2027-03-10"))
     new_name: UserName = each(name, "admin")
     renaming = Server.account.rename(Edit.of("bo", new_name))
-    if as_read(new_name) is "admin" | "ann" | "cy" {
+    if not is_fit_for_member(new_name) {
+      expect bo.send(renaming) fails e and e.message == unfit
+    } else if as_read(new_name) is "admin" | "ann" | "cy" {
       expect bo.send(renaming) fails e and e.message == "That name is taken. Choose another."
     } else {
       _ = bo.send(renaming)

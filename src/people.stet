@@ -24,7 +24,7 @@ pub fn add_first_admin() {
     database,
     Role.admin.rank(),
     (draft, admin) => {
-      draft.state.names.insert(admin.id, name_for_admin(draft.state))
+      account.save_name(edit draft.state, admin.id, name_for_admin(draft.state))
     },
   )
 }
@@ -53,7 +53,7 @@ pub data Person {
 export query list(staff: Staff) -> List<Person> {
   database.members().list().items.map(member => Person {
     id: member.id,
-    name: account.name_of(database.state(), member.id),
+    name: database.state().names.get(member.id) else "",
     email: member.name,
     role: roles.with_rank(member.role),
     is_invited: member.invited,

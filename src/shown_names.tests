@@ -9,6 +9,7 @@ import ./kinds { KindDetails }
 import ./listings { Label, PlantDetails, PollenDetails }
 import ./main { play, play_on }
 import ./names { renaming }
+import ./people { id_of }
 import ./plants
 import ./pollen
 import ./reset
@@ -43,6 +44,23 @@ test "names that an earlier release saved stay, and don't turn the words around 
     for tab in [anns, bos] {
       expect tab.texts(css("h1")) == ["Aerides odorata ‘Pet’ × Vanda dearei"]
     }
+  })
+}
+
+test "an older name can be kept, and an older invitation outlasts its sender until it's sent again" {
+  play_on(older_data, () => {
+    (admin, bo, cy) = (returning("admin"), returning("bo"), returning("cy"))
+    expect bo.send(renaming(bo, "bo\u{202e}")) == "bo\u{202e}"
+    expect bo.send(renaming(bo, "Bo\u{202e}")) fails e and e.field == "name"
+    expect bo.send(renaming(bo, "bo")) == "bo"
+
+    is_sent_again = each(false, true)
+    if is_sent_again {
+      cy.send(Server.people.invite("123", "di@example.com", :member))
+    }
+
+    admin.send(Server.people.set_disabled(id_of(admin, "cy"), true))
+    expect admin.send(Server.people.list()).any(it => it.is_invited) == not is_sent_again
   })
 }
 

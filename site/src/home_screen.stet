@@ -1,5 +1,6 @@
 // A member's first screen: what's waiting for them, and what they have listed.
 import icons { Icon }
+import ../../share/direction { contained }
 import ../../src/account
 import ../../src/crosses
 import ../../src/kinds
@@ -25,7 +26,7 @@ view HomeScreen() at "/" in Shell {
 
   <header>
     <hgroup>
-      <h1>"Hello, {@name}"</h1>
+      <h1>"Hello, {contained(@name)}"</h1>
       <p>
         match @waiting.size {
           0 => "Nothing is waiting for you today."

@@ -3,6 +3,7 @@ import avatar { Avatar }
 import icons { Icon }
 import widgets/dialog
 import widgets/menus
+import ../../share/direction { contained }
 import ../../src/account
 import ../../src/people { Person }
 import ../../src/roles { Role }
@@ -46,7 +47,7 @@ view PeopleScreen() at "/people" in Shell {
 view PersonRow(person: Person, is_admin: Bool) {
   <li tabindex="-1">
     <Avatar name={person.name}/>
-    <div>{person.name}<small>{person.email}</small></div>
+    <div>{contained(person.name)}<small>{person.email}</small></div>
     if person.role is not :member { <span class="badge primary">{person.role.name}</span> }
     if person.is_invited { <span class="badge">"invited"</span> }
     if person.is_disabled { <span class="badge warning">"disabled"</span> }
@@ -57,7 +58,7 @@ view PersonRow(person: Person, is_admin: Bool) {
 view PersonMenu(person: Person, is_admin: Bool) {
   fn disable() {
     is_sure = await dialog.confirm(
-      "Disable {person.name}?",
+      "Disable {contained(person.name)}?",
       detail: "They won't be able to sign in, and their plants and pollen are taken off the list. Any unused invitations that they sent are withdrawn.",
       accept: "Disable them",
       is_destructive: true,

@@ -3,6 +3,7 @@ import avatar { Avatar }
 import icons { Icon }
 import router
 import widgets/menus
+import ../../share/direction { contained }
 import ../../src/account
 import ../../src/crosses
 import ./cross_words { is_waiting_for_me }
@@ -50,7 +51,7 @@ fn current(section: Str) -> Str? {
 view AccountMenu(name: Str, is_staff: Bool) {
   <menus.Menu class="ghost" aria-label="Menu for {name}">
     view label() {
-      <Avatar name={name}/><span class="member-name">{name}</span>
+      <Avatar name={name}/><span class="member-name">{contained(name)}</span>
     }
     <menus.MenuLink href="/account">"Your account"</menus.MenuLink>
     <menus.MenuLink href="/kinds">"Kinds of orchid"</menus.MenuLink>

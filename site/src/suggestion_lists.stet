@@ -3,6 +3,7 @@ import calls
 import router
 import time { Date }
 import ../../share/calendar
+import ../../share/direction { contained }
 import ../../src/moves
 import ../../src/stages { Side }
 import ../../src/suggestions { Suggestion }
@@ -22,7 +23,7 @@ pub view SuggestedDonors(found: [Suggestion], today: Date) {
   >
     for it in found key it.pollen.id {
       details = it.pollen.details
-      place = if details.area.is_blank() { "" } else { ", {details.area}" }
+      place = if details.area.is_blank() { "" } else { ", {contained(details.area)}" }
       <SuggestionRow suggestion={it} side={:grower} axis={Axis(today, it.plant.details.closes)}>
         <p class="when">
           <span class="use-by">"Use by {calendar.written(details.use_by)}"</span>
