@@ -3,7 +3,7 @@ import test_tabs { BrowserTab, css }
 import server/scenarios
 import ../share/shares { most_batches }
 import ./crosses { shows_headline }
-import ./growers { add_batch, make_move, pollinated_in_january }
+import ./growers { Society, add_batch, make_move, pollinated_in_january }
 import ./main { play }
 
 with scenarios, test_tabs
@@ -35,5 +35,61 @@ test "after the 100th batch nobody is told of another, and the grower still fini
     ann.click("No more are coming")
     ann.click("Record it")
     for tab in [ann, bo] { expect shows_headline(tab, "The seedlings have been shared") }
+  })
+}
+
+// Each of these tells of a batch that's still to come, or asks for one.
+const promises: List<Text> = [
+  "may follow",
+  "next batch",
+  "late batch",
+  "record batch",
+  "record each batch",
+  "for more",
+  "so far",
+  "can still be",
+]
+
+fn promises_on(tab: BrowserTab) -> List<Text> {
+  screen = tab.screen().lower_ascii()
+  promises.filter(words => screen.contains(words))
+}
+
+fn expect_no_promises(society: Society, id: Str) {
+  for member in [copy society.ann, copy society.bo] {
+    tab = member.open_tab("/crosses")
+    expect promises_on(tab) == []
+    tab.visit("/crosses/{id}")
+    expect promises_on(tab) == []
+    if tab.is_visible("No more are coming") {
+      tab.click("No more are coming")
+      expect promises_on(tab) == []
+    }
+
+    tab.close()
+  }
+}
+
+test "however a full cross goes on, no screen or question tells of another batch" {
+  set_time_limit(5m)
+  play(() => {
+    (society, id) = pollinated_in_january()
+    (removed, ends_first) = (each(0, most_batches), each(false, true))
+    for _ in 1..=most_batches { add_batch(society.ann, id, 3) }
+    expect_no_promises(society, id)
+    if ends_first {
+      make_move(society.ann, id, :end_batches)
+      expect_no_promises(society, id)
+    }
+
+    for number in 1..=removed { make_move(society.ann, id, :remove_batch(number)) }
+    for number in removed + 1..=most_batches { make_move(society.bo, id, :confirm_batch(number)) }
+    expect_no_promises(society, id)
+    if not ends_first {
+      make_move(society.ann, id, :end_batches)
+      expect_no_promises(society, id)
+    }
+
+    expect society.bo.send(Server.crosses.one(id)).is_finished
   })
 }
