@@ -80,6 +80,7 @@ The *donor* is the member whose pollen it is. The *grower* is the member who has
 - The donor confirms each batch, even when their part is none, and it's their move while any is waiting. Until then the grower can correct or remove it, and the later ones are divided afresh.
 - With each batch, the grower says whether it's the last, and they can also say later that no more are coming. Only a further batch that isn't the last takes that back.
 - A cross is finished once no more are coming and no batch is waiting. If no batch stands, it says that no seedlings came.
+- Once a cross has had 100 batches, both are told so, and neither is told of a further or a late one. The grower still has to say that no more are coming.
 - A removal counts toward the day's allowance even if it finishes the cross, and so does a later batch that's the last.
 - A count from an earlier release is batch 1, and the last. It's confirmed if the count was.
 - A donor disputes a batch by not confirming it, and by message. Every batch, correction and removal stays in the history.

@@ -3,7 +3,7 @@ import time { Date }
 import ../../share/shares { Seedlings, most_batches }
 import ../../src/crosses { ShownCross }
 import ../../src/stages { Action, Move }
-import ./cross_words { advice, headline, waiting_batches, warnings }
+import ./cross_words { advice, headline, is_full, waiting_batches, warnings }
 import ./layout { Field }
 import ./share_views { OfferDialog }
 
@@ -45,7 +45,7 @@ pub view NextStep(cross: ShownCross, today: Date, on.move: Move) {
         </label>
         <button class.primary={not cross.is_finished}>"Record batch {@next_number}"</button>
       </form>
-    } else if cross.side is :grower and cross.batches.size == most_batches {
+    } else if is_full(cross) {
       <p class="muted">"This cross has had {most_batches} batches, which is the most."</p>
     }
     if not cross.actions.is_empty() {

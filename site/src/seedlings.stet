@@ -6,7 +6,7 @@ import ../../share/shares { Division, Seedlings, most_batches }
 import ../../src/batches { DividedBatch, Status }
 import ../../src/crosses { ShownCross }
 import ../../src/stages { Move }
-import ./cross_words { to_collect }
+import ./cross_words { is_full, to_collect }
 import ./layout { Field }
 import ./share_views { SeedlingShares, own_first }
 
@@ -17,13 +17,11 @@ pub view SeedlingsCard(cross: ShownCross, on.move: Move) {
     <hgroup>
       <h2>"Seedlings"</h2>
       if cross.terms.stage is :counted(batches) {
-        <p>
-          if batches.are_more_coming {
-            "More batches may follow."
-          } else {
-            "No more batches are coming."
-          }
-        </p>
+        if not batches.are_more_coming {
+          <p>"No more batches are coming."</p>
+        } else if not is_full(cross) {
+          <p>"More batches may follow."</p>
+        }
       }
     </hgroup>
     <BatchTable
