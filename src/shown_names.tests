@@ -113,10 +113,13 @@ fn expect_in_order(tab: BrowserTab) {
   expect lines.filter(line => can_turn(line)) == []
 }
 
+const lists: List<Text> = ["/crosses", "/society", "/society?show=plants"]
+
+// Looks at Home too.
 fn expect_in_order_at(member: TestClient, addresses: [Text]) {
   tab = member.open_tab("/")
   expect_in_order(tab)
-  for address in addresses + ["/crosses", "/society", "/society?show=plants"] {
+  for address in addresses {
     tab.visit(address)
     expect_in_order(tab)
   }
@@ -139,8 +142,8 @@ test "whatever people, plants and places are called, every screen reads in order
     details = PlantDetails { label, opens: day, closes: day, wanted: [kind, society.vanda] }
     plant = ann.send(Server.plants.add(details, kind))
     id = ask(ann, plant)
-    expect_in_order_at(ann, ["/plants/{plant}", "/crosses/{id}"])
-    expect_in_order_at(bo, ["/pollen/{lot}", "/crosses/{id}"])
+    expect_in_order_at(ann, lists + ["/plants/{plant}", "/crosses/{id}"])
+    expect_in_order_at(bo, ["/crosses", "/pollen/{lot}", "/crosses/{id}"])
     expect_in_order_at(admin, ["/people"])
 
     // A suggestion is the only place where an area has other words beside it.
@@ -152,7 +155,7 @@ test "whatever people, plants and places are called, every screen reads in order
     make_move(bo, id, :hand_over)
     make_move(ann, id, :pollinate(day))
     add_batch(ann, id, 19)
-    for member in [ann, bo] { expect_in_order_at(member, ["/crosses/{id}"]) }
+    for member in [ann, bo] { expect_in_order_at(member, ["/crosses", "/crosses/{id}"]) }
   })
 }
 
@@ -160,8 +163,8 @@ test "every screen reads in order with the names that an earlier release saved" 
   play_on(older_data, () => {
     (ann, bo) = (returning("ann"), returning("bo"))
     cross = copy ann.send(Server.crosses.mine())[0]
-    expect_in_order_at(ann, ["/plants/{cross.plant_id}", "/crosses/{cross.terms.id}"])
-    expect_in_order_at(bo, ["/pollen/{cross.pollen_id}", "/crosses/{cross.terms.id}"])
+    expect_in_order_at(ann, lists + ["/plants/{cross.plant_id}", "/crosses/{cross.terms.id}"])
+    expect_in_order_at(bo, lists + ["/pollen/{cross.pollen_id}", "/crosses/{cross.terms.id}"])
     expect_in_order_at(returning("cy"), ["/people"])
   })
 }

@@ -89,7 +89,7 @@ test "a donor is told when the flower is put off, unless it's been pollinated" {
 
 // ## Any edits, at any stage
 
-type Reached = offered | agreed | handed_over | pollinated | called_off
+type Reached = agreed | handed_over | offered | pollinated | called_off
 
 table moves_to(reached: Reached) -> List<Move> {
   :offered     => []
@@ -106,7 +106,10 @@ type Steps = List<Step> where it.size <= 5
 
 fn in_march(day: Int) -> Text { "2027-03-{day.zero_pad(2)}" }
 
-test "whatever becomes of the dates, just the two in an agreed cross are told" (steps: Steps) {
+test "whatever becomes of the dates, just the two in an agreed cross are told" (
+  reached: Reached,
+  steps: Steps,
+) {
   set_time_limit(5m)
   play(() => {
     society = new_society()
@@ -114,7 +117,6 @@ test "whatever becomes of the dates, just the two in an agreed cross are told" (
     lot = society.list_pollen(society.bo, in_march(use_by))
     plant = society.post_plant(society.ann, in_march(opens), in_march(closes))
     id = ask(society.ann, plant)
-    reached = each(Reached.offered, :agreed, :handed_over, :pollinated, :called_off)
     for move in moves_to(reached) {
       make_move(if move is :pollinate(_) { society.ann } else { society.bo }, id, move)
     }
