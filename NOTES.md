@@ -99,6 +99,6 @@ The *donor* is the member whose pollen it is. The *grower* is the member who has
 - Accounts that shared a name in an earlier release keep it, and so do those whose name couldn't be chosen now. Anyone can save their own name as it is, or with other capitals if it could be chosen now, and an invitation can be sent again.
 - A member's name can't have symbols, such as + or an emoji, or the invisible joiners that some Persian and Sinhala spellings use.
 - A name is shown without any hidden characters that set the direction of text, so an older `<U+202E>ob<U+202C>` shows as "ob".
-- Disabling someone, or lowering their role by any amount, withdraws those invitations and frees their names and addresses. Enabling or promoting them brings none back.
+- Disabling someone, or lowering their role by any amount, withdraws the unused invitations that they last sent, which frees those names and addresses. Enabling or promoting them brings none back.
 - An admin that the settings add is named "Admin", or if that's taken, "Admin 2" and so on.
 - A member's news is gathered for 15 minutes and sent as one email, which has links and the kinds' names, but nothing that a member has typed. They can turn that off.

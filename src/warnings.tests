@@ -87,6 +87,23 @@ test "a donor is told when the flower is put off, unless it's been pollinated" {
   })
 }
 
+test "pollen that expires as the days pass brings a warning for both, but no mail" {
+  play(() => {
+    society = new_society()
+    _ = society.list_pollen(society.bo, "2027-03-02")
+    id = ask(society.ann, society.post_plant(society.ann, "2027-03-02"))
+    make_move(society.bo, id, :agree)
+    wait(16m)
+
+    since = checkpoint()
+    move_clock(48h)
+    expect mails_since(since) == [0, 0, 0]
+    for member in [copy society.ann, copy society.bo] {
+      expect_warnings(member, id, ["The pollen is past its use-by date."])
+    }
+  })
+}
+
 // ## Any edits, at any stage
 
 type Reached = agreed | handed_over | offered | pollinated | called_off
