@@ -2,13 +2,13 @@ import calls { Edit }
 import server/access_test { Customer }
 import server/scenarios { TestClient }
 import ../share/calendar { date }
-import ./account { joined, signed_in }
-import ./growers { ask, make_move }
+import ./helpers/accounts { invited, joined, signed_in }
+import ./helpers/growers { ask, make_move }
 import ./history
 import ./kinds { KindDetails }
 import ./listings { Label, PlantDetails, PollenDetails }
 import ./main { play }
-import ./people { invited }
+import ./people
 import ./plants
 import ./pollen
 import ./stages { Move }

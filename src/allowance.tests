@@ -5,7 +5,7 @@ import test_tabs { css }
 import server/scenarios { move_clock, wait }
 import ../share/calendar { date }
 import ./crosses
-import ./growers { add_batch, ask, make_move, new_society, pollinated_in_january }
+import ./helpers/growers { add_batch, ask, make_move, new_society, pollinated_in_january }
 import ./history
 import ./main { play }
 import ./stages { Move }

@@ -2,8 +2,8 @@
 import tasks
 import server/backend { fake_user }
 import ../share/calendar { date }
+import ./helpers/rows { anns_plant, bos_pollen }
 import ./listings { Notes, Plant, PlantDetails, Pollen }
-import ./matching { anns_plant, bos_pollen }
 import ./news
 import ./society
 import ./state { Kind, News, State }

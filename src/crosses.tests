@@ -1,9 +1,10 @@
 // Two people take a cross through its stages, each on their own page.
 import calls { Edit }
 import test_tabs { BrowserTab, css }
-import server/scenarios { becomes_true, wait }
+import server/scenarios { wait }
 import ../share/calendar { date }
-import ./growers { ask, make_move, new_society, stage_of }
+import ./helpers/growers { ask, make_move, new_society, stage_of }
+import ./helpers/screens { shows_headline }
 import ./listings { PollenDetails }
 import ./main { play }
 import ./plants
@@ -11,10 +12,6 @@ import ./pollen
 import ./stages { Move }
 
 with scenarios, test_tabs
-
-pub fn shows_headline(tab: BrowserTab, text: Str) -> Bool {
-  becomes_true(20s, () => tab.texts(css(".next-step > hgroup h2")) == [Text(text)])
-}
 
 fn shares_on(tab: BrowserTab) -> List<Text> { tab.texts(css(".card > .shares .share")) }
 
@@ -70,7 +67,7 @@ test "the seedlings are counted, corrected and divided, with the odd one for the
   play(() => {
     society = new_society()
     id = society.agreed_cross(donor_percent: 50)
-    (ann, bo) = (society.ann.open_tab("/crosses/{id}"), society.bo.open_tab("/crosses/{id}"))
+    [ann, bo] = society.tabs_on(id)
     bo.click("Pollen handed over")
     bo.click("Yes, it has")
     expect shows_headline(ann, "Pollinate the flower when it opens")

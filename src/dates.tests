@@ -4,20 +4,16 @@ import tasks
 import test_tabs { BrowserTab, css }
 import server/scenarios { move_clock, wait }
 import ../share/calendar { date }
-import ./crosses { shows_headline }
-import ./growers {
-  Society, ask, make_move, move_call, offer, portions_left, society_in_january, stage_of,
+import ./crosses
+import ./helpers/growers {
+  ask, make_move, move_call, offer, portions_left, society_in_january, stage_of,
 }
+import ./helpers/screens { shows_headline }
 import ./listings { PlantDetails }
-import ./plants
 import ./main { play }
+import ./plants
 
 with scenarios, test_tabs
-
-// Opens the cross for Ann, and for Bo.
-fn Society.tabs_on(self, id: Str) -> List<BrowserTab> {
-  [@ann.open_tab("/crosses/{id}"), @bo.open_tab("/crosses/{id}")]
-}
 
 fn dates_on(tab: BrowserTab) -> List<Text> { tab.texts(css(".facts dd"))[..2] }
 

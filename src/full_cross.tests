@@ -1,9 +1,10 @@
 // A cross that has had all the batches that it may.
-import test_tabs { BrowserTab, css }
+import test_tabs { BrowserTab }
 import server/scenarios
 import ../share/shares { most_batches }
-import ./crosses { shows_headline }
-import ./growers { Society, add_batch, make_move, pollinated_in_january }
+import ./crosses
+import ./helpers/growers { Society, add_batch, make_move, pollinated_in_january }
+import ./helpers/screens { shows_headline }
 import ./main { play }
 
 with scenarios, test_tabs
@@ -24,7 +25,7 @@ test "after the 100th batch nobody is told of another, and the grower still fini
 
     add_batch(society.ann, id, 3)
     for number in 1..=100 { make_move(society.bo, id, :confirm_batch(number)) }
-    (ann, bo) = (society.ann.open_tab("/crosses/{id}"), society.bo.open_tab("/crosses/{id}"))
+    [ann, bo] = society.tabs_on(id)
     for tab in [ann, bo] {
       expect not tab.is_visible(may_follow) and not tab.screen().contains("next batch")
       expect tab.is_visible(is_full)

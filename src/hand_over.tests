@@ -2,7 +2,7 @@
 import test_tabs { css }
 import server/scenarios
 import ../share/calendar { date }
-import ./growers { make_move, new_society, offer, portions_left, society_in_january }
+import ./helpers/growers { make_move, new_society, offer, portions_left, society_in_january }
 import ./main { play }
 
 with scenarios
@@ -34,8 +34,7 @@ test "the grower can't record the hand-over, so the donor can call off until the
 test "the grower waits for the hand-over, and the donor is told when to record it" with test_tabs {
   play(() => {
     society = new_society()
-    address = "/crosses/{society.agreed_cross()}"
-    (ann, bo) = (society.ann.open_tab(address), society.bo.open_tab(address))
+    [ann, bo] = society.tabs_on(society.agreed_cross())
     expect ann.is_visible("Waiting for bo to record the hand-over")
     expect ann.texts(css(".moves button")) == ["Call it off"]
       and ann.count(css("nav .waiting")) == 0

@@ -1,7 +1,7 @@
 import test_tabs { css }
 import server/scenarios { becomes_true }
 import ../share/calendar { date }
-import ./growers { make_move, new_society }
+import ./helpers/growers { make_move, new_society }
 import ./main { play }
 import ./stages { Move }
 
@@ -11,7 +11,7 @@ test "the two arrange the hand-over by message" with test_tabs {
   play(() => {
     society = new_society()
     id = society.agreed_cross()
-    (ann, bo) = (society.ann.open_tab("/crosses/{id}"), society.bo.open_tab("/crosses/{id}"))
+    [ann, bo] = society.tabs_on(id)
     ann.type("Message", " ")
     ann.click("Send")
     expect ann.is_visible("Write a message of up to 1,000 characters.")

@@ -1,21 +1,15 @@
 // What becomes of someone's invitations when they're disabled or demoted.
 import tasks
 import server/scenarios { TestClient, anonymous, checkpoint, kill, start, wait }
-import ./account { UserName, joined, mailed_code, signed_in }
+import ./account { UserName }
+import ./helpers/accounts { id_of, invite, invited, joined, signed_in }
+import ./helpers/inbox { mail_count }
 import ./main { play }
-import ./news { mail_count }
-import ./people { id_of, invited }
+import ./people
 import ./reset
 import ./roles { Role }
 
 with scenarios
-
-// Returns the code in the link that's mailed.
-fn invite(sender: TestClient, name: UserName, role: Role) -> Text {
-  since = checkpoint()
-  sender.send(Server.people.invite(name, "{name}@example.com", role))
-  mailed_code(name, since)
-}
 
 fn lets_in(code: Str) -> Bool {
   anonymous().post_call(Server.reset.set_password(code, "a-password")).status() == 200

@@ -3,7 +3,7 @@ import test_tabs { BrowserTab, css, role }
 import unicode
 import server/scenarios { TestClient }
 import ../share/calendar { date }
-import ./growers { Society, new_society }
+import ./helpers/growers { Society, new_society }
 import ./kinds { KindDetails }
 import ./listings { PollenDetails }
 import ./main { play }

@@ -1,20 +1,5 @@
 import ../share/calendar { date }
-import ./listings { PlantDetails, PollenDetails }
-
-// Ann's plant flowers from the 10th to the 20th of March, and she wants Vanda pollen for it.
-pub fn anns_plant() -> Plant {
-  details = PlantDetails {
-    opens: date("2027-03-10"),
-    closes: date("2027-03-20"),
-    wanted: ["vanda"],
-  }
-
-  Plant { grower_id: "ann", kind_id: "aerides", details }
-}
-
-pub fn bos_pollen(use_by: Str = "2027-04-01") -> Pollen {
-  Pollen { donor_id: "bo", kind_id: "vanda", details: PollenDetails { use_by: date(use_by) } }
-}
+import ./helpers/rows { anns_plant, bos_pollen }
 
 fn suggested(use_by_dates: [Str], today: Str) -> List<Text> {
   var stock = List<(Text, Pollen)>()

@@ -8,7 +8,7 @@ import ../share/calendar { date }
 import ../share/shares { Percent, Seedlings }
 import ./batches { Batches }
 import ./crosses
-import ./growers { Society, move_call, new_society }
+import ./helpers/growers { Society, move_call, new_society }
 import ./listings { PlantDetails, PollenDetails }
 import ./main { play }
 import ./moves

@@ -3,12 +3,13 @@ import calls { Edit }
 import tasks
 import server/scenarios { Reply, TestClient, anonymous, kill, start, wait }
 import ../share/calendar { date }
-import ./account { joined }
-import ./growers { ask, make_move, move_call, new_society, portions_left, stage_of }
+import ./helpers/accounts { joined }
+import ./helpers/growers { ask, make_move, move_call, new_society, portions_left, stage_of }
+import ./helpers/rows { confirmed, counted }
 import ./listings { PollenDetails }
 import ./main { play }
 import ./pollen
-import ./stages { Stage, counted, settled }
+import ./stages { Stage }
 
 with scenarios
 
@@ -101,7 +102,7 @@ test "if a batch is corrected just as the donor confirms it, they confirm only w
     ]
     simulate(only: [], () => {
       is_corrected = first_wins(members, (i, member) => member.post_call(racing[i]))
-      expect stage_of(society.bo, id) == if is_corrected { counted(4) } else { settled(40) }
+      expect stage_of(society.bo, id) == if is_corrected { counted(4) } else { confirmed(40) }
     })
   })
 }
@@ -228,7 +229,7 @@ test "each move that the page doesn't offer is refused, and so is an outsider's"
       make_move(mover, id, step)
     }
 
-    expect stage_of(ann, id) == settled(5) and portions_left(bo) == 0
+    expect stage_of(ann, id) == confirmed(5) and portions_left(bo) == 0
   })
 }
 

@@ -1,19 +1,16 @@
-import calls { Edit, ExportCall }
 import tasks
 import test_tabs { open_tab }
-import server/scenarios { TestClient, anonymous, checkpoint, kill, start }
-import ./account { UserName, mailed_code, signed_in }
-import ./growers { new_society }
+import server/scenarios { anonymous, checkpoint, kill, start }
+import ./account { UserName }
+import ./helpers/accounts { id_of, invited, renaming, signed_in, unfit }
+import ./helpers/growers { new_society }
+import ./helpers/inbox { mailed_code }
 import ./main { play }
-import ./people { id_of, invited }
+import ./people
 
 with scenarios
 
 const taken = "That name is taken. Choose another."
-
-pub fn renaming(member: TestClient, name: UserName) -> ExportCall<UserName> {
-  Server.account.rename(Edit.of(member.send(Server.account.my_name()), name))
-}
 
 test "a member can't take another's name, but can change their own name's capitals" {
   play(() => {
@@ -24,8 +21,6 @@ test "a member can't take another's name, but can change their own name's capita
     expect cy.send(renaming(cy, "CY")) == "CY"
   })
 }
-
-pub const unfit = "A name needs a letter, and can only have visible letters, digits, punctuation and ordinary spaces."
 
 type Way = joining | renaming | inviting
 

@@ -1,29 +1,23 @@
 import calls { Edit }
 import test_tabs
-import server/scenarios { Checkpoint, checkpoint, kill, last_as_reply, set_peer, start, wait }
+import server/scenarios { checkpoint, kill, set_peer, start, wait }
 import ../share/calendar { date }
 import ../share/shares { Percent }
 import ./account { UserName }
-import ./growers { ask, make_move, new_society, pollinated_in_january }
+import ./helpers/accounts { id_of, unfit }
+import ./helpers/growers { ask, make_move, new_society, pollinated_in_january }
+import ./helpers/inbox { last_mail, mail_count }
 import ./history
 import ./listings { Label, Notes, PlantDetails, PollenDetails }
 import ./main { play }
-import ./names { as_read, is_fit_for_member, unfit }
-import ./people { id_of }
+import ./names { as_read, is_fit_for_member }
+import ./people
 import ./plants
 import ./pollen
 import ./stages { Move }
 import ./state { Message }
 
 with scenarios
-
-pub fn mail_count(name: Str, since: Checkpoint) -> Int {
-  since.outgoing_calls("MAIL {name}@example.com").size
-}
-
-pub fn last_mail(name: Str, since: Checkpoint) -> Text {
-  copy last_as_reply(since.outgoing_calls("MAIL {name}@example.com")).body
-}
 
 test "an offer and its messages reach the other person as one mail, even after a restart" {
   play(() => {

@@ -1,31 +1,18 @@
 import tasks
-import test_tabs { css, open_tab }
-import server/scenarios { TestClient, anonymous, becomes_true, checkpoint, stored_rows, wait }
+import test_tabs { css }
+import server/scenarios { anonymous, becomes_true, checkpoint, stored_rows, wait }
 import ../share/calendar { date }
-import ./account { mailed_code, signed_in }
-import ./growers { make_move, new_society }
+import ./crosses
+import ./helpers/accounts { id_of, invited, signed_in }
+import ./helpers/growers { make_move, new_society }
+import ./helpers/inbox { mailed_code }
 import ./listings { PollenDetails }
 import ./main { play }
 import ./people
 import ./pollen
 import ./reset
-import ./roles { Role }
 import ./society
 import ./stages { Move }
-import ./crosses
-
-// Returns someone whom the admin has invited, and their account's id.
-pub fn invited(name: Str, role: Role = :member) -> (TestClient, Text) {
-  (admin, since) = (signed_in("admin"), checkpoint())
-  admin.send(Server.people.invite(name, "{name}@example.com", role))
-  anonymous().send(Server.reset.set_password(mailed_code(name, since), "a-password"))
-  (signed_in(name), id_of(admin, name))
-}
-
-pub fn id_of(staff: TestClient, name: Str) -> Text {
-  everyone = staff.send(Server.people.list())
-  copy (everyone.first_where(it => it.email == "{name}@example.com") else panic("not listed")).id
-}
 
 test "an admin invites someone as secretary, demotes them, and disables them"
     with scenarios, test_tabs {

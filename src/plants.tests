@@ -1,7 +1,7 @@
 import test_tabs { css, role }
 import server/scenarios { wait }
 import ../share/calendar { date }
-import ./growers { new_society }
+import ./helpers/growers { new_society }
 import ./main { play }
 
 with scenarios

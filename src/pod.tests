@@ -1,21 +1,15 @@
 // The pod of a cross that Ann pollinated on 21 January. Today is 1 December.
-import test_tabs { BrowserTab, css }
+import test_tabs { css }
 import server/scenarios { wait }
 import ../share/calendar { date }
-import ./crosses { shows_headline }
-import ./growers { add_batch, make_move, new_society, pollinated_in_january }
+import ./crosses
+import ./helpers/growers { add_batch, make_move, new_society, pollinated_in_january }
+import ./helpers/screens { pod_on, save_day, shows_headline }
+import ./history
 import ./main { play }
 import ./stages { Move }
-import ./history
 
 with scenarios, test_tabs
-
-pub fn save_day(tab: BrowserTab, label: Str, day: Str) {
-  tab.type(label, day)
-  tab.click("Save date")
-}
-
-pub fn pod_on(tab: BrowserTab) -> List<Text> { tab.texts(css(".pod .day, .pod .note")) }
 
 test "the harvest and the sowing are recorded and corrected, in order" {
   play(() => {

@@ -1,7 +1,7 @@
 import test_tabs { css, role }
 import server/scenarios { anonymous, kill, start, wait }
 import ../share/calendar { date }
-import ./growers { new_society }
+import ./helpers/growers { new_society }
 import ./main { play }
 
 with scenarios

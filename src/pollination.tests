@@ -5,10 +5,12 @@ import time { Date }
 import server/scenarios { TestClient, wait }
 import ../share/calendar { date }
 import ./crosses { ShownCross, Terms }
-import ./growers { Society, add_batch, ask, make_move, move_call, new_society, society_in_january }
+import ./helpers/growers {
+  Society, add_batch, ask, make_move, move_call, new_society, society_in_january,
+}
+import ./helpers/screens { pod_on, save_day }
 import ./history
 import ./main { play }
-import ./pod { pod_on, save_day }
 import ./stages { Move }
 
 with scenarios, test_tabs
@@ -79,7 +81,7 @@ test "the days to harvest follow a correction, which can't come after the harves
   play(() => {
     (society, id) = misdated_cross()
     make_move(society.ann, id, :harvest(date("2027-05-21")))
-    (ann, bo) = (society.ann.open_tab("/crosses/{id}"), society.bo.open_tab("/crosses/{id}"))
+    [ann, bo] = society.tabs_on(id)
     for tab in [ann, bo] { expect pod_on(tab)[1] == "116 days after pollination" }
     correct(ann, "2027-05-22")
     expect ann.is_visible("That's after the pod was harvested.")

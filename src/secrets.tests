@@ -4,15 +4,17 @@ import calls { Seen }
 import server/scenarios { Reply, TestClient, anonymous, as_user, checkpoint, wait }
 import server/two_worlds
 import ../share/calendar { date }
-import ./account { joined, mailed_code }
-import ./growers { Society, ask, make_move, move_call, new_society }
+import ./account
+import ./helpers/accounts { joined }
+import ./helpers/growers { Society, ask, make_move, move_call, new_society }
+import ./helpers/inbox { mailed_code }
 import ./history
 import ./main { play }
+import ./moves
 import ./people
 import ./reset
 import ./stages { Move }
 import ./suggestions
-import ./moves
 
 with scenarios
 

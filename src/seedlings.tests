@@ -3,11 +3,14 @@ import tasks
 import test_tabs { BrowserTab, css }
 import server/scenarios { TestClient, wait }
 import ../share/calendar { date }
-import ./account { signed_in }
-import ./crosses { shows_headline }
-import ./growers { add_batch, ask, make_move, move_call, pollinated_in_january, portions_left }
+import ./crosses
+import ./helpers/accounts { id_of, signed_in }
+import ./helpers/growers {
+  add_batch, ask, make_move, move_call, pollinated_in_january, portions_left,
+}
+import ./helpers/screens { shows_headline }
 import ./main { play }
-import ./people { id_of }
+import ./people
 import ./stages { Move }
 
 with scenarios, test_tabs
@@ -25,7 +28,7 @@ test "both see a batch's parts, the totals and what's left to collect" {
   play(() => {
     (society, id) = pollinated_in_january()
     add_batch(society.ann, id, 7)
-    (ann, bo) = (society.ann.open_tab("/crosses/{id}"), society.bo.open_tab("/crosses/{id}"))
+    [ann, bo] = society.tabs_on(id)
     expect batches_on(ann) == ["Batch 1 7 seedlings, 5, 2, Waiting"]
     expect batches_on(bo) == ["Batch 1 7 seedlings, 2, 5, Waiting"]
     expect ann.texts(css(".batches th")) == ["Batch", "You", "bo"]

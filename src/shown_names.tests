@@ -2,14 +2,15 @@
 import test_tabs { BrowserTab, css }
 import server/scenarios { TestClient, anonymous, checkpoint }
 import ../share/calendar { date }
-import ./account { UserName, mailed_code, signed_in }
+import ./account { UserName }
 import ./crosses
-import ./growers { add_batch, ask, make_move, new_society }
+import ./helpers/accounts { id_of, renaming, signed_in }
+import ./helpers/growers { add_batch, ask, make_move, new_society }
+import ./helpers/inbox { mailed_code }
 import ./kinds { KindDetails }
 import ./listings { Label, PlantDetails, PollenDetails }
 import ./main { play, play_on }
-import ./names { renaming }
-import ./people { id_of }
+import ./people
 import ./plants
 import ./pollen
 import ./reset

@@ -1,6 +1,6 @@
 import test_tabs { css }
 import server/scenarios { wait }
-import ./growers { ask, make_move, new_society }
+import ./helpers/growers { ask, make_move, new_society }
 import ./main { play }
 
 with scenarios, test_tabs

@@ -1,30 +1,5 @@
 import ../share/calendar { date }
-
-// Ann's plant and Bo's pollen, with 30% for Bo.
-pub fn cross_at(stage: Stage) -> Cross {
-  Cross {
-    mother: Parent { listing_id: "plant", owner_id: "ann", kind_id: "aerides", label: "" },
-    father: Parent { listing_id: "pollen", owner_id: "bo", kind_id: "vanda", label: "" },
-    began_on: date("2027-03-01"),
-    donor_percent: 30,
-    stage,
-    dates: Dates {
-      opens: date("2027-03-10"),
-      closes: date("2027-03-20"),
-      use_by: date("2027-04-01"),
-    },
-  }
-}
-
-// A cross that has had one batch, which is the last and is waiting.
-pub fn counted(seedlings: Seedlings) -> Stage {
-  :counted(Batches { counts: [seedlings], are_more_coming: false })
-}
-
-// The same, once the donor has confirmed it.
-pub fn settled(seedlings: Seedlings) -> Stage {
-  :counted(Batches { counts: [seedlings], confirmed_through: 1, are_more_coming: false })
-}
+import ./helpers/rows { confirmed, counted, cross_at }
 
 fn allowed(side: Side, stage: Stage) -> Text {
   cross = Cross { ..cross_at(stage), pollinated_on: date("2027-03-10") }
@@ -46,7 +21,7 @@ test "at each stage, each side may do just these things" {
       "correct_pollination harvest sow add_batch correct_batch remove_batch",
       "confirm_batch",
     ),
-    (settled(9), "add_batch", ""),
+    (confirmed(9), "add_batch", ""),
     (
       :counted(Batches { counts: [9] }),
       "correct_pollination harvest sow add_batch correct_batch remove_batch end_batches",

@@ -2,8 +2,8 @@
 // a rule were weakened or removed.
 import ../share/shares { Seedlings }
 import ./batches { Batches }
-import ./matching { anns_plant, bos_pollen }
-import ./stages { Pod, Side, Stage, counted, cross_at, settled }
+import ./helpers/rows { anns_plant, bos_pollen, confirmed, counted, cross_at }
+import ./stages { Pod, Side, Stage }
 
 fn sample_state() -> State {
   var sample = State {}
@@ -226,7 +226,7 @@ test "a pod's dates are in order, on an unfinished cross" {
     expect stops_change("ann", bare, Cross { ..bare, pod }) == rule
   }
 
-  for stage in [Stage.failed, settled(5)] {
+  for stage in [Stage.failed, confirmed(5)] {
     expect stops_change("ann", with_pod(stage, 0, 0), with_pod(stage, 12, 0)) == rule
   }
 
@@ -264,7 +264,7 @@ test "a pollination's day is only corrected alone, and in order" {
 
   for other in [
     Cross { ..was, stage: :failed },
-    Cross { ..was, stage: settled(5) },
+    Cross { ..was, stage: confirmed(5) },
     Cross { ..was, pollinated_on: none },
   ] {
     expect stops_change("ann", other, corrected(other, latest)) == rule
@@ -309,7 +309,7 @@ test "only the donor confirms batches, oldest first" {
   expect stops("ann", stage, with_batches([none, 7, 4], 2)) == rule
   expect stops("bo", stage, with_batches([none, 7, 4], each(1, 3))) == rule
   expect stops("bo", stage, with_batches([none, 8, 4], 2)) == rule
-  expect stops(each("ann", "bo"), :pollinated, cross_at(settled(5))) == rule
+  expect stops(each("ann", "bo"), :pollinated, cross_at(confirmed(5))) == rule
 }
 
 test "a batch's number is never reused" {
@@ -320,8 +320,8 @@ test "a batch's number is never reused" {
 
 test "only a late batch reopens a cross" {
   rule = "only a late batch reopens a cross"
-  expect stops("ann", settled(5), with_batches([5, 3], 1)) is none
-  expect stops("ann", settled(5), with_batches([5], 1)) == rule
+  expect stops("ann", confirmed(5), with_batches([5, 3], 1)) is none
+  expect stops("ann", confirmed(5), with_batches([5], 1)) == rule
   expect stops("ann", counted(5), with_batches([6])) == rule
   expect stops("ann", :failed, with_batches([])) == rule
 }
@@ -358,7 +358,7 @@ test "only the grower records what comes of the pollen" {
   expect stops("ann", stage, recorded) is none
   expect stops("bo", stage, recorded) == rule
   expect stops("bo", :handed_over, cross_at(each(:pollinated, :failed))) == rule
-  redated = Cross { ..cross_at(settled(5)), pollinated_on: calendar.date("2027-03-01") }
+  redated = Cross { ..cross_at(confirmed(5)), pollinated_on: calendar.date("2027-03-01") }
   expect stops("bo", counted(5), redated) == rule
 }
 
@@ -406,7 +406,7 @@ test "a cross that's pollinated or has ended keeps its dates" {
 }
 
 test "an upgrade may give an older cross its listings' dates, and do nothing else to it" {
-  cross = cross_at(each(:offered(:grower), :dropped, :agreed, counted(5), settled(5)))
+  cross = cross_at(each(:offered(:grower), :dropped, :agreed, counted(5), confirmed(5)))
   var before = sample_state()
   force(edit before, Cross { ..cross, dates: none })
   expect broken_rule(before, "", :member, db => force(edit db, cross)) is none
@@ -430,8 +430,8 @@ const named_stages: List<(Text, Stage)> = [
   ("failed", :failed),
   ("counted_5", counted(5)),
   ("counted_6", counted(6)),
-  ("settled_5", settled(5)),
-  ("settled_6", settled(6)),
+  ("confirmed_5", confirmed(5)),
+  ("confirmed_6", confirmed(6)),
 ]
 
 fn reachable(user_id: Str, from: Stage) -> Text {
@@ -453,8 +453,8 @@ test "together, the rules let each person move a cross to just these stages" {
     (:handed_over, "pollinated failed counted_5 counted_6", ""),
     (:pollinated, "failed counted_5 counted_6", ""),
     (:failed, "counted_5 counted_6", ""),
-    (counted(5), "counted_6", "settled_5"),
-    (settled(5), "", ""),
+    (counted(5), "counted_6", "confirmed_5"),
+    (confirmed(5), "", ""),
   ]
 
   for (stage, growers, donors) in cases {

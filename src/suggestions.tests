@@ -1,7 +1,7 @@
 import test_tabs { BrowserTab, css }
 import server/scenarios { becomes_true, wait }
 import ../share/calendar { date }
-import ./growers { ask, make_move, new_society }
+import ./helpers/growers { ask, make_move, new_society }
 import ./listings { PollenDetails }
 import ./main { play }
 

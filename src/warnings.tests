@@ -3,10 +3,10 @@ import test_tabs { BrowserTab, css }
 import server/scenarios { Checkpoint, TestClient, checkpoint, move_clock, wait }
 import ../share/calendar { date }
 import ./crosses
-import ./growers { ask, make_move, new_society, portions_left }
+import ./helpers/growers { ask, make_move, new_society, portions_left }
+import ./helpers/inbox { last_mail, mail_count }
 import ./history
 import ./main { play }
-import ./news { last_mail, mail_count }
 import ./stages { Move }
 
 with scenarios, test_tabs

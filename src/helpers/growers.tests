@@ -1,18 +1,19 @@
 // The people and listings that scenes start from. Every scene begins on 1 March 2027, at about
 // 17:00 in Singapore.
 import calls { Edit, ExportCall, Seen }
+import test_tabs { BrowserTab }
 import server/scenarios { TestClient, move_clock }
-import ../share/calendar { date }
-import ../share/shares { Percent, Seedlings }
-import ./account { joined, signed_in }
-import ./crosses
-import ./kinds { KindDetails }
-import ./listings { Notes, PlantDetails, PollenDetails, Portions }
-import ./moves
-import ./plants
-import ./pollen
-import ./stages { Move, Stage }
-import ./suggestions
+import ../../share/calendar { date }
+import ../../share/shares { Percent, Seedlings }
+import ../crosses
+import ../kinds { KindDetails }
+import ../listings { Notes, PlantDetails, PollenDetails, Portions }
+import ../moves
+import ../plants
+import ../pollen
+import ../stages { Move, Stage }
+import ../suggestions
+import ./accounts { joined, signed_in }
 
 // Three members, and the ids of the kinds on the list.
 pub data Society {
@@ -114,6 +115,11 @@ pub fn add_batch(grower: TestClient, cross_id: Str, seedlings: Seedlings, is_las
 
 pub fn stage_of(member: TestClient, cross_id: Str) -> Stage {
   member.send(Server.crosses.one(cross_id)).terms.stage
+}
+
+// Opens the cross for Ann, and for Bo.
+pub fn Society.tabs_on(self, cross_id: Str) -> [BrowserTab; 2] {
+  [@ann.open_tab("/crosses/{cross_id}"), @bo.open_tab("/crosses/{cross_id}")]
 }
 
 // Ann asks for Bo's only portion. Returns the cross's id.
