@@ -3,7 +3,7 @@ import server/access_test { Customer }
 import server/scenarios { TestClient }
 import ../share/calendar { date }
 import ./helpers/accounts { invited, joined, signed_in }
-import ./helpers/growers { ask, make_move }
+import ./helpers/growers { ask, make_move, make_moves }
 import ./history
 import ./kinds { KindDetails }
 import ./listings { Label, PlantDetails, PollenDetails }
@@ -110,10 +110,6 @@ fn make_each_move(grower: TestClient, donor: TestClient, plant_id: Str) {
   ]
 
   for ending in endings {
-    id = ask(grower, plant_id)
-    make_move(donor, id, :agree)
-    for move in ending {
-      make_move(if move is :hand_over | :confirm_batch(_) { donor } else { grower }, id, move)
-    }
+    make_moves(grower, donor, ask(grower, plant_id), [Move.agree] + ending)
   }
 }

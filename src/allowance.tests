@@ -5,7 +5,7 @@ import test_tabs { css }
 import server/scenarios { move_clock, wait }
 import ../share/calendar { date }
 import ./crosses
-import ./helpers/growers { add_batch, ask, make_move, new_society, pollinated_in_january }
+import ./helpers/growers { add_batch, ask, make_move, moves_to, new_society, pollinated_in_january }
 import ./history
 import ./main { play }
 import ./stages { Move }
@@ -49,15 +49,7 @@ test "repeated offers and corrections come out of the allowance, but a step forw
     (id, ann) = (society.offered_cross(), copy society.ann)
     expect flood(210, i => make_move(ann, id, :offer(if i % 2 == 0 { 40 } else { 60 }))) == 199
     make_move(society.bo, id, :offer(50))
-    for move in [
-      Move.agree,
-      Move.hand_over,
-      Move.pollinate(date("2027-03-01")),
-      Move.add_batch(1, 9, true),
-    ] {
-      make_move(if move is :hand_over { society.bo } else { ann }, id, move)
-    }
-
+    society.make_moves(id, moves_to(:last_batch_waiting))
     expect make_move(ann, id, :correct_batch(1, 8)) fails e
       and e.message
         == "You've sent 200 offers, messages, batches and corrections today. You can send more tomorrow."
@@ -76,7 +68,7 @@ test "only corrections, removals and later batches are refused once the allowanc
     }
 
     day = date("2027-05-21")
-    for move in [Move.harvest(day), :sow(day), :add_batch(1, 6, false)] { make_move(ann, id, move) }
+    society.make_moves(id, [:harvest(day), :sow(day), :add_batch(1, 6, false)])
     costly: List<Move> = [
       :correct_pollination(date("2027-01-22")),
       :harvest(date("2027-05-20")),

@@ -9,7 +9,6 @@ import ./listings { PollenDetails }
 import ./main { play }
 import ./plants
 import ./pollen
-import ./stages { Move }
 
 with scenarios, test_tabs
 
@@ -236,10 +235,7 @@ test "each person's crosses are sorted by whose move it is" {
     society = new_society()
     (ann, bo) = (copy society.ann, copy society.bo)
     counted = society.handed_over_cross(donor_percent: 30)
-    for move in [Move.pollinate(date("2027-03-01")), Move.add_batch(1, 11, true)] {
-      make_move(ann, counted, move)
-    }
-
+    society.make_moves(counted, [:pollinate(date("2027-03-01")), :add_batch(1, 11, true)])
     _ = society.handed_over_cross()
     make_move(ann, society.agreed_cross(), :call_off)
     _ = ask(ann, society.post_plant(ann), donor_percent: 10)

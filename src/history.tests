@@ -3,7 +3,6 @@ import server/scenarios { becomes_true }
 import ../share/calendar { date }
 import ./helpers/growers { make_move, new_society }
 import ./main { play }
-import ./stages { Move }
 
 with scenarios
 
@@ -32,15 +31,13 @@ test "every offer and every batch stays on record" with test_tabs {
     society = new_society()
     id = society.offered_cross(donor_percent: 20)
     make_move(society.bo, id, :offer(45))
-    for move in [
-      Move.agree,
-      Move.hand_over,
-      Move.pollinate(date("2027-03-01")),
-      Move.add_batch(1, 40, true),
-      Move.correct_batch(1, 1),
-    ] {
-      make_move(if move is :hand_over { society.bo } else { society.ann }, id, move)
-    }
+    society.make_moves(id, [
+      :agree,
+      :hand_over,
+      :pollinate(date("2027-03-01")),
+      :add_batch(1, 40, true),
+      :correct_batch(1, 1),
+    ])
 
     expect society.bo.open_tab("/crosses/{id}").texts(css(".event p")) == [
       "ann offered 20% for you and 80% for ann.",

@@ -92,10 +92,7 @@ test "if a batch is corrected just as the donor confirms it, they confirm only w
   play(() => {
     society = new_society()
     (id, members) = (society.handed_over_cross(), [copy society.ann, copy society.bo])
-    for move in [Move.pollinate(date("2027-03-01")), Move.add_batch(1, 40, true)] {
-      make_move(society.ann, id, move)
-    }
-
+    society.make_moves(id, [:pollinate(date("2027-03-01")), :add_batch(1, 40, true)])
     racing = [
       move_call(society.ann, id, :correct_batch(1, 4)),
       move_call(society.bo, id, :confirm_batch(1)),

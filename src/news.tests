@@ -58,11 +58,11 @@ test "each step with the pod or a batch is news for the other person" {
 
     wait(16m)
     for move in moves {
-      (since, is_bos) = (checkpoint(), move is :confirm_batch(_))
-      make_move(if is_bos { society.bo } else { society.ann }, id, move)
+      since = checkpoint()
+      society.make_moves(id, [move])
       wait(16m)
       expect (mail_count("ann", since), mail_count("bo", since))
-        == if is_bos { (1, 0) } else { (0, 1) }
+        == if move is :confirm_batch(_) { (1, 0) } else { (0, 1) }
     }
   })
 }

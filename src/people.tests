@@ -4,7 +4,7 @@ import server/scenarios { anonymous, becomes_true, checkpoint, stored_rows, wait
 import ../share/calendar { date }
 import ./crosses
 import ./helpers/accounts { id_of, invited, signed_in }
-import ./helpers/growers { make_move, new_society }
+import ./helpers/growers { Reached, make_move, moves_to, new_society }
 import ./helpers/inbox { mailed_code }
 import ./listings { PollenDetails }
 import ./main { play }
@@ -12,7 +12,6 @@ import ./people
 import ./pollen
 import ./reset
 import ./society
-import ./stages { Move }
 
 test "an admin invites someone as secretary, demotes them, and disables them"
     with scenarios, test_tabs {
@@ -119,36 +118,14 @@ test "an invitation can be withdrawn after its account is disabled" with scenari
   })
 }
 
-const pollinate = Move.pollinate(date("2027-03-01"))
-
-// The moves that take an offer to each stage, and whether the cross is then unfinished.
-const ways_to_each_stage: List<(List<Move>, Bool)> = [
-  ([], true),
-  ([:drop], false),
-  ([:agree], true),
-  ([:agree, :call_off], false),
-  ([:agree, :hand_over], true),
-  ([:agree, :hand_over, :give_up], false),
-  ([:agree, :hand_over, pollinate], true),
-  ([:agree, :hand_over, pollinate, :add_batch(1, 7, true)], true),
-  ([:agree, :hand_over, pollinate, :add_batch(1, 7, true), :confirm_batch(1)], false),
-  ([:agree, :hand_over, pollinate, :add_batch(1, 7, false), :confirm_batch(1)], true),
-]
-
 test "just the unfinished crosses tell of a disabled partner, on either side"
     with scenarios, test_tabs {
   set_time_limit(2m)
   play(() => {
     society = new_society()
-    (moves, is_unfinished) = copy ways_to_each_stage[each(0..ways_to_each_stage.size)]
-    id = society.offered_cross()
-    for move in moves {
-      make_move(
-        if move is :agree | :hand_over | :confirm_batch(_) { society.bo } else { society.ann },
-        id,
-        move,
-      )
-    }
+    (id, reached) = (society.offered_cross(), Reached.all[each(0..Reached.all.size)])
+    society.make_moves(id, moves_to(reached))
+    is_unfinished = reached is not :dropped | :called_off | :failed | :last_batch_confirmed
 
     partner = each("ann", "bo")
     member = if partner == "ann" { society.bo } else { society.ann }
@@ -161,6 +138,6 @@ test "just the unfinished crosses tell of a disabled partner, on either side"
 
     // An offer can only be ended, since one of its listings is now off the list.
     expect member.send(Server.crosses.one(id)).actions
-      == if moves.is_empty() { [:drop] } else { actions }
+      == if reached is :offered { [:drop] } else { actions }
   })
 }

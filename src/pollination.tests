@@ -21,7 +21,7 @@ fn misdated_cross() -> (Society, Text) {
   (on_the_9th, plant_id, _) = society_in_january()
   on_the_20th = on_the_9th.after_days(11)
   id = ask(on_the_20th.ann, plant_id, 40)
-  for move in [Move.agree, Move.hand_over] { make_move(on_the_20th.bo, id, move) }
+  on_the_20th.make_moves(id, [:agree, :hand_over])
   society = on_the_20th.after_days(315)
   make_move(society.ann, id, :pollinate(date("2027-01-25")))
   (society, id)

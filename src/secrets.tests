@@ -13,7 +13,6 @@ import ./main { play }
 import ./moves
 import ./people
 import ./reset
-import ./stages { Move }
 import ./suggestions
 
 with scenarios
@@ -199,16 +198,14 @@ test "nobody else can tell how far a pod has got, or that it had a batch, even a
     (id, ann, today) = (society.handed_over_cross(), copy society.ann, date("2027-03-01"))
     make_move(ann, id, :pollinate(today))
     _ = worlds.secretly(owner: ann, outsiders: society.outsiders(), () => {
-      for move in [
-        Move.harvest(today),
+      society.make_moves(id, [
+        :harvest(today),
         :sow(today),
         :add_batch(1, 7, false),
         :add_batch(2, 4, true),
-      ] {
-        make_move(ann, id, move)
-      }
+        :confirm_batch(1),
+      ])
 
-      make_move(society.bo, id, :confirm_batch(1))
       ann.post_call(move_call(ann, id, :remove_batch(2)))
     })
 

@@ -134,9 +134,16 @@ fn state_at(stage: Stage) -> State {
   db
 }
 
-// Returns the name of the rule that stops this person from turning a cross at `stage` into `next`.
+// Returns the name of the first rule that stops this person from turning `was` into `next`.
+fn stops_change(user_id: Str, was: Cross, next: Cross) -> Text? {
+  var before = sample_state()
+  force(edit before, was)
+  broken_rule(before, user_id, :admin, db => force(edit db, next))
+}
+
+// The same, from the plain cross at that stage.
 fn stops(user_id: Str, stage: Stage, next: Cross) -> Text? {
-  broken_rule(state_at(stage), user_id, :admin, db => force(edit db, next))
+  stops_change(user_id, cross_at(stage), next)
 }
 
 test "only its two people change a cross, and its parents stay" {
@@ -202,12 +209,6 @@ fn with_pod(stage: Stage, harvested: Int, sown: Int) -> Cross {
     pollinated_on: days[0],
     pod: Pod { harvested_on: days[1], sown_on: days[2] },
   }
-}
-
-fn stops_change(user_id: Str, was: Cross, next: Cross) -> Text? {
-  var before = sample_state()
-  force(edit before, was)
-  broken_rule(before, user_id, :admin, db => force(edit db, next))
 }
 
 test "a pod's dates are in order, on an unfinished cross" {

@@ -3,11 +3,10 @@ import test_tabs { BrowserTab, css }
 import server/scenarios { Checkpoint, TestClient, checkpoint, move_clock, wait }
 import ../share/calendar { date }
 import ./crosses
-import ./helpers/growers { ask, make_move, new_society, portions_left }
+import ./helpers/growers { Reached, ask, make_move, moves_to, new_society, portions_left }
 import ./helpers/inbox { last_mail, mail_count }
 import ./history
 import ./main { play }
-import ./stages { Move }
 
 with scenarios, test_tabs
 
@@ -106,15 +105,8 @@ test "pollen that expires as the days pass brings a warning for both, but no mai
 
 // ## Any edits, at any stage
 
-type Reached = agreed | handed_over | offered | pollinated | called_off
-
-table moves_to(reached: Reached) -> List<Move> {
-  :offered     => []
-  :agreed      => [:agree]
-  :handed_over => [:agree, :hand_over]
-  :pollinated  => [:agree, :hand_over, :pollinate(date("2027-03-01"))]
-  :called_off  => [:agree, :call_off]
-}
+// Leaving out the rest has more of the runs begin at a stage that can have a warning.
+type Start = Reached where it is :agreed | :handed_over | :offered | :pollinated | :called_off
 
 // These count from today, so that the edit is never refused.
 type Days = Int where 0 <= it <= 3
@@ -124,7 +116,7 @@ type Steps = List<Step> where it.size <= 5
 fn in_march(day: Int) -> Text { "2027-03-{day.zero_pad(2)}" }
 
 test "whatever becomes of the dates, just the two in an agreed cross are told" (
-  reached: Reached,
+  reached: Start,
   steps: Steps,
 ) {
   set_time_limit(5m)
@@ -134,10 +126,7 @@ test "whatever becomes of the dates, just the two in an agreed cross are told" (
     lot = society.list_pollen(society.bo, in_march(use_by))
     plant = society.post_plant(society.ann, in_march(opens), in_march(closes))
     id = ask(society.ann, plant)
-    for move in moves_to(reached) {
-      make_move(if move is :pollinate(_) { society.ann } else { society.bo }, id, move)
-    }
-
+    society.make_moves(id, moves_to(reached))
     wait(16m)
     is_watched = reached is :agreed | :handed_over
     for step in steps {

@@ -107,6 +107,53 @@ pub fn make_move(member: TestClient, cross_id: Str, move: Move) {
   member.send(move_call(member, cross_id, move))
 }
 
+// Makes each move as the person whose move it is. The grower makes any that either could.
+pub fn make_moves(grower: TestClient, donor: TestClient, cross_id: Str, moves: [Move]) {
+  for move in moves {
+    is_donors = match move {
+      :agree => stage_of(grower, cross_id) == :offered(:grower)
+      :hand_over | :confirm_batch(_) => true
+      else => false
+    }
+
+    make_move(if is_donors { donor } else { grower }, cross_id, move)
+  }
+}
+
+// The same, for a cross of Ann's plant and Bo's pollen.
+pub fn Society.make_moves(self, cross_id: Str, moves: [Move]) {
+  make_moves(@ann, @bo, cross_id, moves)
+}
+
+// How far a cross has got.
+pub type Reached =
+  | agreed
+  | handed_over
+  | offered
+  | pollinated
+  | called_off
+  | dropped
+  | failed
+  | last_batch_waiting
+  | last_batch_confirmed
+  | more_batches_coming
+
+const pollinate = Move.pollinate(date("2027-03-01"))
+
+// The moves that take a first offer that far, on 1 March.
+pub table moves_to(reached: Reached) -> List<Move> {
+  :offered              => []
+  :dropped              => [:drop]
+  :agreed               => [:agree]
+  :called_off           => [:agree, :call_off]
+  :handed_over          => [:agree, :hand_over]
+  :failed               => [:agree, :hand_over, :give_up]
+  :pollinated           => [:agree, :hand_over, pollinate]
+  :last_batch_waiting   => [:agree, :hand_over, pollinate, :add_batch(1, 7, true)]
+  :last_batch_confirmed => [:agree, :hand_over, pollinate, :add_batch(1, 7, true), :confirm_batch(1)]
+  :more_batches_coming  => [:agree, :hand_over, pollinate, :add_batch(1, 7, false), :confirm_batch(1)]
+}
+
 // The grower records the next batch.
 pub fn add_batch(grower: TestClient, cross_id: Str, seedlings: Seedlings, is_last: Bool = false) {
   number = grower.send(Server.crosses.one(cross_id)).batches.size + 1
@@ -147,9 +194,7 @@ pub fn pollinated_in_january(days_later: Int = 314, portions: Portions = 1) -> (
   society = new_society()
   _ = society.list_pollen(society.bo, "2027-12-31", portions)
   id = ask(society.ann, society.post_plant(society.ann, "2027-01-20", "2027-01-27"), 40)
-  make_move(society.bo, id, :agree)
-  make_move(society.bo, id, :hand_over)
-  make_move(society.ann, id, :pollinate(date("2027-01-21")))
+  society.make_moves(id, [:agree, :hand_over, :pollinate(date("2027-01-21"))])
   (society.after_days(days_later), id)
 }
 
