@@ -2,7 +2,7 @@
 import calls { Edit }
 import tasks
 import test_tabs { BrowserTab, css }
-import server/scenarios { move_clock, wait }
+import server/scenarios { wait }
 import ../share/calendar { date }
 import ./crosses
 import ./helpers/growers {
@@ -109,11 +109,10 @@ test "a flowering that's moved just as an offer is sent doesn't become what was 
 
 test "last year's cross keeps its dates when its listings are used again" {
   play(() => {
-    (society, plant, lot) = society_in_january()
-    id = offer(society.bo, lot, 40)
-    make_move(society.ann, id, :agree)
-    make_move(society.bo, id, :hand_over)
-    move_clock(24h * 12)
+    (on_the_9th, plant, lot) = society_in_january()
+    id = offer(on_the_9th.bo, lot, 40)
+    on_the_9th.make_moves(id, [:agree, :hand_over])
+    society = on_the_9th.on("2027-01-21")
     make_move(society.ann, id, :pollinate(date("2027-01-21")))
     society.move_flowering(plant, "2028-01-20", "2028-01-27")
     society.move_use_by(lot, "2028-06-30")

@@ -6,7 +6,7 @@ import ../share/shares { Percent }
 import ./account { UserName }
 import ./helpers/accounts { id_of, unfit }
 import ./helpers/growers { ask, make_move, new_society, pollinated_in_january }
-import ./helpers/inbox { last_mail, mail_count }
+import ./helpers/inbox { last_mail, mail_count, time_for_news, wait_for_news }
 import ./history
 import ./listings { Label, Notes, PlantDetails, PollenDetails }
 import ./main { play }
@@ -27,7 +27,7 @@ test "an offer and its messages reach the other person as one mail, even after a
     society.ann.send(Server.history.say(id, "Call me on 9123 4567"))
     kill()
     start([])
-    wait(16m)
+    wait_for_news()
     expect (mail_count("ann", since), mail_count("bo", since), mail_count("cy", since)) == (0, 1, 0)
     expect last_mail("bo", since).lines()[..2] == [
       "There's news about your cross of Aerides odorata with Vanda dearei.",
@@ -36,7 +36,7 @@ test "an offer and its messages reach the other person as one mail, even after a
     expect not last_mail("bo", since).contains("9123")
 
     make_move(society.bo, id, :agree)
-    wait(16m)
+    wait_for_news()
     expect (mail_count("ann", since), mail_count("bo", since)) == (1, 1)
   })
 }
@@ -56,11 +56,11 @@ test "each step with the pod or a batch is news for the other person" {
       :confirm_batch(1),
     ]
 
-    wait(16m)
+    wait_for_news()
     for move in moves {
       since = checkpoint()
       society.make_moves(id, [move])
-      wait(16m)
+      wait_for_news()
       expect (mail_count("ann", since), mail_count("bo", since))
         == if move is :confirm_batch(_) { (1, 0) } else { (0, 1) }
     }
@@ -74,11 +74,11 @@ test "a grower is told of new pollen, unless it expires too soon or has gone by 
     since = checkpoint()
     _ = society.list_pollen(society.bo, "2027-03-09")
     society.bo.send(Server.pollen.set_withdrawn(society.list_pollen(society.bo), true))
-    wait(16m)
+    wait_for_news()
     expect mail_count("ann", since) == 0
 
     _ = (society.list_pollen(society.bo), society.list_pollen(society.cy))
-    wait(16m)
+    wait_for_news()
     expect mail_count("ann", since) == 1
     expect last_mail("ann", since).lines()[..4] == [
       "There's pollen for your Aerides odorata.",
@@ -102,7 +102,7 @@ test "nobody is mailed once they've turned that off, or been disabled" with test
       society.admin.send(Server.people.set_disabled(id_of(society.admin, "bo"), true))
     }
 
-    wait(16m)
+    wait_for_news()
     expect mail_count("bo", since) == 0
   })
 }
@@ -117,7 +117,7 @@ test "a member can't put a link of their own in the society's mail" {
     _ = society.ann.send(Server.account.rename(Edit.of("ann", "Sign in at https://evil.example")))
     since = checkpoint()
     _ = society.offered_cross()
-    wait(16m)
+    wait_for_news()
     expect mail_count("bo", since) == 1 and not last_mail("bo", since).contains("evil.example")
   })
 }
@@ -152,7 +152,7 @@ test "a mail is the same whatever members have typed" (
     id = ask(ann, plant)
     make_move(bo, id, :offer(percent))
     bo.send(Server.history.say(id, message))
-    wait(16m)
+    wait_for_news()
     expect last_mail("ann", since).lines() == [
       "There's pollen for your Aerides odorata.",
       "https://app.example/plants/{plant}",
@@ -183,7 +183,7 @@ type Wish = mail | no_mail | disabled
 
 test "a mail goes out only if it's wanted when the relay is back" {
   set_time_limit(2m)
-  (wish, delay) = (each(Wish.mail, Wish.no_mail, Wish.disabled), each(1m, 16m, 48h))
+  (wish, delay) = (each(Wish.mail, Wish.no_mail, Wish.disabled), each(1m, time_for_news, 48h))
   play(() => {
     society = new_society()
     set_peer("smtp", :down, optional: true)

@@ -64,7 +64,7 @@ test "the harvest and the sowing are recorded and corrected, in order" {
 
 test "the harvest may be skipped, and then recorded on the day of the sowing" {
   play(() => {
-    (society, id) = pollinated_in_january(days_later: 0)
+    (society, id) = pollinated_in_january(today: "2027-01-21")
     make_move(society.ann, id, :sow(date("2027-01-21")))
     bo = society.bo.open_tab("/crosses/{id}")
     expect shows_headline(bo, "The seed is sown") and pod_on(bo) == ["Not recorded", "21 Jan 2027"]

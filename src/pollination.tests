@@ -19,10 +19,10 @@ with scenarios, test_tabs
 // pollination as the 25th, and today is 1 December.
 fn misdated_cross() -> (Society, Text) {
   (on_the_9th, plant_id, _) = society_in_january()
-  on_the_20th = on_the_9th.after_days(11)
+  on_the_20th = on_the_9th.on("2027-01-20")
   id = ask(on_the_20th.ann, plant_id, 40)
   on_the_20th.make_moves(id, [:agree, :hand_over])
-  society = on_the_20th.after_days(315)
+  society = on_the_20th.on("2027-12-01")
   make_move(society.ann, id, :pollinate(date("2027-01-25")))
   (society, id)
 }

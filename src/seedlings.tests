@@ -110,7 +110,7 @@ test "batches are corrected and removed until they're confirmed, which is oldest
 
 test "a cross whose only batch is removed doesn't go back, or get in another's way" {
   play(() => {
-    (society, first) = pollinated_in_january(days_later: 1, portions: 2)
+    (society, first) = pollinated_in_january(today: "2027-01-22", portions: 2)
     (ann, bo) = (copy society.ann, copy society.bo)
     add_batch(ann, first, 5)
     second = ask(ann, ann.send(Server.crosses.one(first)).plant_id)

@@ -1,10 +1,10 @@
 // Telling both people when the dates of a cross that they've agreed on go wrong.
 import test_tabs { BrowserTab, css }
-import server/scenarios { Checkpoint, TestClient, checkpoint, move_clock, wait }
+import server/scenarios { Checkpoint, TestClient, checkpoint, move_clock }
 import ../share/calendar { date }
 import ./crosses
 import ./helpers/growers { Reached, ask, make_move, moves_to, new_society, portions_left }
-import ./helpers/inbox { last_mail, mail_count }
+import ./helpers/inbox { last_mail, mail_count, wait_for_news }
 import ./history
 import ./main { play }
 
@@ -15,7 +15,7 @@ const nothing_waiting = "Nothing is waiting for you today."
 
 // Ann's, Bo's and Cy's, once the news has been gathered.
 fn mails_since(since: Checkpoint) -> List<Int> {
-  wait(16m)
+  wait_for_news()
   ["ann", "bo", "cy"].map(name => mail_count(name, since))
 }
 
@@ -41,7 +41,7 @@ test "a grower is told when her agreed pollen's use-by date moves to before her 
     anns = ask(ann, society.post_plant(ann), 40)
     cys = ask(cy, society.post_plant(cy, "2027-03-03", "2027-03-08"))
     for id in [copy anns, copy cys] { make_move(bo, id, :agree) }
-    wait(16m)
+    wait_for_news()
 
     since = checkpoint()
     society.move_use_by(lot, "2027-03-05")
@@ -74,7 +74,7 @@ test "a donor is told when the flower is put off, unless it's been pollinated" {
     society = new_society()
     (id, is_pollinated) = (society.handed_over_cross(), each(false, true))
     if is_pollinated { make_move(society.ann, id, :pollinate(date("2027-03-01"))) }
-    wait(16m)
+    wait_for_news()
 
     since = checkpoint()
     plant = society.ann.send(Server.crosses.one(id)).plant_id
@@ -92,7 +92,7 @@ test "pollen that expires as the days pass brings a warning for both, but no mai
     _ = society.list_pollen(society.bo, "2027-03-02")
     id = ask(society.ann, society.post_plant(society.ann, "2027-03-02"))
     make_move(society.bo, id, :agree)
-    wait(16m)
+    wait_for_news()
 
     since = checkpoint()
     move_clock(48h)
@@ -127,7 +127,7 @@ test "whatever becomes of the dates, just the two in an agreed cross are told" (
     plant = society.post_plant(society.ann, in_march(opens), in_march(closes))
     id = ask(society.ann, plant)
     society.make_moves(id, moves_to(reached))
-    wait(16m)
+    wait_for_news()
     is_watched = reached is :agreed | :handed_over
     for step in steps {
       (since, lasted) = (checkpoint(), opens <= use_by)

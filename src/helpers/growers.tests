@@ -2,6 +2,7 @@
 // 17:00 in Singapore.
 import calls { Edit, ExportCall, Seen }
 import test_tabs { BrowserTab }
+import time { Date }
 import server/scenarios { TestClient, move_clock }
 import ../../share/calendar { date }
 import ../../share/shares { Percent, Seedlings }
@@ -11,9 +12,12 @@ import ../listings { Notes, PlantDetails, PollenDetails, Portions }
 import ../moves
 import ../plants
 import ../pollen
+import ../society
 import ../stages { Move, Stage }
 import ../suggestions
 import ./accounts { joined, signed_in }
+
+const first_day = date("2027-03-01")
 
 // Three members, and the ids of the kinds on the list.
 pub data Society {
@@ -39,11 +43,30 @@ pub fn new_society() -> Society {
   }
 }
 
-// Sets the clock back to 9 January. Also returns the ids of Ann's plant, which flowers from the
+// The same, in a scene that begins on another day.
+fn new_society_on(day: Str) -> Society {
+  move_calendar(first_day, date(day))
+  new_society()
+}
+
+// Moves the clock on to that day, and signs everyone in again.
+pub fn Society.on(self, day: Str) -> Society {
+  move_calendar(@ann.send(Server.society.today()), date(day))
+  Society {
+    ..self,
+    admin: signed_in("admin"),
+    ann: signed_in("ann"),
+    bo: signed_in("bo"),
+    cy: signed_in("cy"),
+  }
+}
+
+fn move_calendar(from: Date, to: Date) { move_clock(24h * time.days_between(from, to)) }
+
+// Begins on 9 January. Also returns the ids of Ann's plant, which flowers from the
 // 20th to the 27th, and of Bo's only portion, which is good until 31 December.
 pub fn society_in_january() -> (Society, Text, Text) {
-  move_clock(24h * -51)
-  society = new_society()
+  society = new_society_on("2027-01-09")
   plant_id = society.post_plant(society.ann, "2027-01-20", "2027-01-27")
   pollen_id = society.list_pollen(society.bo, "2027-12-31")
   (society, plant_id, pollen_id)
@@ -138,7 +161,7 @@ pub type Reached =
   | last_batch_confirmed
   | more_batches_coming
 
-const pollinate = Move.pollinate(date("2027-03-01"))
+const pollinate = Move.pollinate(first_day)
 
 // The moves that take a first offer that far, on 1 March.
 pub table moves_to(reached: Reached) -> List<Move> {
@@ -187,25 +210,12 @@ pub fn Society.handed_over_cross(self, donor_percent: Percent = 50) -> Text {
   id
 }
 
-// Returns the id of a cross at 40% for Bo, which Ann pollinated on 21 January. It's then the
-// `days_later`th day after that, which unless you say otherwise is 1 December.
-pub fn pollinated_in_january(days_later: Int = 314, portions: Portions = 1) -> (Society, Text) {
-  move_clock(24h * -39)
-  society = new_society()
+// Returns the id of a cross at 40% for Bo, which Ann pollinated on 21 January. The clock then moves
+// on to `today`.
+pub fn pollinated_in_january(today: Str = "2027-12-01", portions: Portions = 1) -> (Society, Text) {
+  society = new_society_on("2027-01-21")
   _ = society.list_pollen(society.bo, "2027-12-31", portions)
   id = ask(society.ann, society.post_plant(society.ann, "2027-01-20", "2027-01-27"), 40)
   society.make_moves(id, [:agree, :hand_over, :pollinate(date("2027-01-21"))])
-  (society.after_days(days_later), id)
-}
-
-// Moves the clock on, and signs everyone in again.
-pub fn Society.after_days(self, days: Int) -> Society {
-  move_clock(24h * days)
-  Society {
-    ..self,
-    admin: signed_in("admin"),
-    ann: signed_in("ann"),
-    bo: signed_in("bo"),
-    cy: signed_in("cy"),
-  }
+  (society.on(today), id)
 }

@@ -1,5 +1,11 @@
 // Reading the mail that the server has sent.
-import server/scenarios { Checkpoint, becomes_true, last_as_reply }
+import server/scenarios { Checkpoint, becomes_true, last_as_reply, wait }
+
+// A minute more than the 15 that news is gathered for.
+pub const time_for_news = 16m
+
+// Afterwards, all the news so far has been mailed.
+pub fn wait_for_news() { wait(time_for_news) }
 
 pub fn mail_count(name: Str, since: Checkpoint) -> Int {
   since.outgoing_calls("MAIL {name}@example.com").size
