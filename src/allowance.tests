@@ -1,11 +1,10 @@
 // Anyone can join, and nothing that they add is ever erased. Each of these has one member add as
 // much as they can in a day, and looks at what that leaves on other people's screens.
 // test/large_society.py does the same with listings.
-import test_tabs { css }
-import server/scenarios { move_clock, wait }
+import server/scenarios { wait }
 import ../share/calendar { date }
 import ./crosses
-import ./helpers/growers { add_batch, ask, make_move, moves_to, new_society, pollinated_in_january }
+import ./helpers/growers { ask, make_move, moves_to, new_society, pollinated_in_january }
 import ./history
 import ./main { play }
 import ./stages { Move }
@@ -90,30 +89,16 @@ test "only corrections, removals and later batches are refused once the allowanc
   })
 }
 
-test "a cross can have 100 batches, counting removed ones" with test_tabs {
+test "each correction of the pollination takes one from the day's allowance" {
   set_time_limit(2m)
   play(() => {
     (society, id) = pollinated_in_january()
     ann = copy society.ann
-    add_batch(ann, id, 6, is_last: true)
-    make_move(society.bo, id, :confirm_batch(1))
-    move_clock(24h)
-    tab = ann.open_tab("/crosses/{id}")
-    for typed in ["0", "1000001"] {
-      tab.type("Number of seedlings", typed)
-      tab.click("Record batch 2")
-      expect tab.is_visible("Enter a number from 1 to 1,000,000.")
-    }
-
-    tab.close()
-    expect flood(105, _ => add_batch(ann, id, 1_000_000)) == 99
-    full = ann.open_tab("/crosses/{id}")
-    expect full.texts(css(".count, .tray small"))
-      == ["59,400,004 for you", "That includes the odd one.", "39,600,002 for bo"]
-    expect full.count(css(".batches .badge")) == 100
-    expect full.is_visible("This cross has had 100 batches, which is the most.")
-    make_move(ann, id, :remove_batch(100))
-    expect add_batch(ann, id, 1) fails e
-      and e.message == "A cross can have 100 batches, counting any that were removed."
+    for _ in 0..199 { ann.send(Server.history.say(id, "Hello")) }
+    make_move(ann, id, :correct_pollination(date("2027-01-22")))
+    expect make_move(ann, id, :correct_pollination(date("2027-01-23"))) fails e
+      and e.message.contains("You can send more tomorrow.")
+    wait(7h)
+    make_move(ann, id, :correct_pollination(date("2027-01-23")))
   })
 }

@@ -157,22 +157,6 @@ test "an offer is made once, whatever the network does" {
   })
 }
 
-test "both are warned if the flower is put off past the pollen's date, and can call it off" {
-  play(() => {
-    society = new_society()
-    _ = society.list_pollen(society.bo, "2027-03-12")
-    plant = society.post_plant(society.ann)
-    id = ask(society.ann, plant)
-    make_move(society.bo, id, :agree)
-    society.move_flowering(plant, "2027-03-13")
-    tab = each(society.ann, society.bo).open_tab("/crosses/{id}")
-    expect tab.texts(css(".alert")) == ["The pollen expires before the flower opens."]
-    tab.click("Call it off")
-    tab.click("Call off")
-    expect shows_headline(tab, "Called off")
-  })
-}
-
 test "seedlings that come up after the grower gave up are still shared" {
   play(() => {
     society = new_society()

@@ -1,10 +1,10 @@
 // What becomes of someone's invitations when they're disabled or demoted.
 import tasks
-import server/scenarios { TestClient, anonymous, checkpoint, kill, start, wait }
+import server/scenarios { TestClient, anonymous, checkpoint, kill, start, stored_rows, wait }
 import ./account { UserName }
-import ./helpers/accounts { id_of, invite, invited, joined, signed_in }
+import ./helpers/accounts { id_of, invite, invited, joined, older_names, returning, signed_in }
 import ./helpers/inbox { mail_count }
-import ./main { play }
+import ./main { play, play_on }
 import ./people
 import ./reset
 import ./roles { Role }
@@ -58,6 +58,29 @@ test "a secretary's invitations end with her too" {
     code = invite(secretary, "di", :member)
     remove(signed_in("admin"), id, each(Removal.disable, :demote(:member)))
     expect not lets_in(code)
+  })
+}
+
+test "an invitation can be withdrawn after its account is disabled" {
+  play(() => {
+    admin = signed_in("admin")
+    admin.send(Server.people.invite("Di", "di@example.com", :member))
+    admin.send(Server.people.set_disabled(id_of(admin, "di"), true))
+    expect stored_rows("disabled").size == 1
+    admin.send(Server.people.withdraw(id_of(admin, "di")))
+    expect stored_rows("disabled").is_empty()
+  })
+}
+
+test "an older invitation outlasts its sender until it's sent again" {
+  play_on(older_names, () => {
+    (admin, cy, is_sent_again) = (returning("admin"), returning("cy"), each(false, true))
+    if is_sent_again {
+      cy.send(Server.people.invite("123", "di@example.com", :member))
+    }
+
+    admin.send(Server.people.set_disabled(id_of(admin, "cy"), true))
+    expect admin.send(Server.people.list()).any(it => it.is_invited) == not is_sent_again
   })
 }
 

@@ -2,10 +2,10 @@ import tasks
 import test_tabs { open_tab }
 import server/scenarios { anonymous, checkpoint, kill, start }
 import ./account { UserName }
-import ./helpers/accounts { id_of, invited, renaming, signed_in, unfit }
+import ./helpers/accounts { id_of, invited, older_names, renaming, returning, signed_in, unfit }
 import ./helpers/growers { new_society }
 import ./helpers/inbox { mailed_code }
-import ./main { play }
+import ./main { play, play_on }
 import ./people
 
 with scenarios
@@ -181,6 +181,15 @@ test "invited and disabled accounts hold their names, and an invitation can be s
     admin.send(Server.people.withdraw(id_of(admin, "di")))
     expect cy.send(renaming(cy, "Di Ong")) == "Di Ong"
     expect admin.send(renaming(admin, "Cy")) == "Cy"
+  })
+}
+
+test "an older name that couldn't be chosen now can be kept as it is, or given up" {
+  play_on(older_names, () => {
+    bo = returning("bo")
+    expect bo.send(renaming(bo, "bo\u{202e}")) == "bo\u{202e}"
+    expect bo.send(renaming(bo, "Bo\u{202e}")) fails e and e.field == "name"
+    expect bo.send(renaming(bo, "bo")) == "bo"
   })
 }
 

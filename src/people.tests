@@ -1,6 +1,6 @@
 import tasks
 import test_tabs { css }
-import server/scenarios { anonymous, becomes_true, checkpoint, stored_rows, wait }
+import server/scenarios { anonymous, becomes_true, checkpoint, wait }
 import ../share/calendar { date }
 import ./crosses
 import ./helpers/accounts { id_of, invited, signed_in }
@@ -104,17 +104,6 @@ test "a member is told while their partner is disabled, and can still call off"
     ann.click("Call it off")
     ann.click("Call off")
     expect ann.is_visible("Called off") and ann.count(css(".alert")) == 0
-  })
-}
-
-test "an invitation can be withdrawn after its account is disabled" with scenarios {
-  play(() => {
-    admin = signed_in("admin")
-    admin.send(Server.people.invite("Di", "di@example.com", :member))
-    admin.send(Server.people.set_disabled(id_of(admin, "di"), true))
-    expect stored_rows("disabled").size == 1
-    admin.send(Server.people.withdraw(id_of(admin, "di")))
-    expect stored_rows("disabled").is_empty()
   })
 }
 

@@ -9,7 +9,6 @@ import ./helpers/growers {
   Society, add_batch, ask, make_move, move_call, new_society, society_in_january,
 }
 import ./helpers/screens { pod_on, save_day }
-import ./history
 import ./main { play }
 import ./stages { Move }
 
@@ -205,19 +204,5 @@ test "of two corrections and a harvest that are sent at once, just one is saved"
       expect (terms.pollinated_on, terms.pod.harvested_on)
         == outcomes[statuses.find(200) else panic("one was saved")]
     })
-  })
-}
-
-test "each correction takes one from the day's allowance" {
-  set_time_limit(2m)
-  play(() => {
-    (society, id) = misdated_cross()
-    ann = copy society.ann
-    for _ in 0..199 { ann.send(Server.history.say(id, "Hello")) }
-    make_move(ann, id, correction("2027-01-22"))
-    expect make_move(ann, id, correction("2027-01-23")) fails e
-      and e.message.contains("You can send more tomorrow.")
-    wait(7h)
-    make_move(ann, id, correction("2027-01-23"))
   })
 }

@@ -1,37 +1,22 @@
 // No name may turn the words around it backwards, whenever it was saved.
 import test_tabs { BrowserTab, css }
-import server/scenarios { TestClient, anonymous, checkpoint }
+import server/scenarios { TestClient }
 import ../share/calendar { date }
 import ./account { UserName }
 import ./crosses
-import ./helpers/accounts { id_of, renaming, signed_in }
+import ./helpers/accounts { older_names, renaming, returning }
 import ./helpers/growers { add_batch, ask, make_move, new_society }
-import ./helpers/inbox { mailed_code }
 import ./kinds { KindDetails }
 import ./listings { Label, PlantDetails, PollenDetails }
 import ./main { play, play_on }
-import ./people
 import ./plants
 import ./pollen
-import ./reset
 import ./state { KindName }
 
 with scenarios, test_tabs
 
-// The build of commit 6f0b2d5 saved this. Bo is named "bo<U+202E>", and Ann has offered him 40% for
-// her plant "Pet<U+202E>". Cy is an admin named "<U+202E>ob<U+202C>", and has invited Di as "123".
-const older_data = embed "../samples/older_names/"
-
-// A scene can't check a password that a real server saved, so this sets it again.
-fn returning(name: Str) -> TestClient {
-  since = checkpoint()
-  anonymous().send(Server.reset.send_link("{name}@example.com"))
-  anonymous().send(Server.reset.set_password(mailed_code(name, since), "a-password"))
-  signed_in(name)
-}
-
 test "names that an earlier release saved stay, and don't turn the words around them" {
-  play_on(older_data, () => {
+  play_on(older_names, () => {
     (ann, bo) = (returning("ann"), returning("bo"))
     expect bo.send(Server.account.my_name()) == "bo\u{202e}"
     address = "/crosses/{bo.send(Server.crosses.mine())[0].terms.id}"
@@ -45,23 +30,6 @@ test "names that an earlier release saved stay, and don't turn the words around 
     for tab in [anns, bos] {
       expect tab.texts(css("h1")) == ["Aerides odorata ‘Pet’ × Vanda dearei"]
     }
-  })
-}
-
-test "an older name can be kept, and an older invitation outlasts its sender until it's sent again" {
-  play_on(older_data, () => {
-    (admin, bo, cy) = (returning("admin"), returning("bo"), returning("cy"))
-    expect bo.send(renaming(bo, "bo\u{202e}")) == "bo\u{202e}"
-    expect bo.send(renaming(bo, "Bo\u{202e}")) fails e and e.field == "name"
-    expect bo.send(renaming(bo, "bo")) == "bo"
-
-    is_sent_again = each(false, true)
-    if is_sent_again {
-      cy.send(Server.people.invite("123", "di@example.com", :member))
-    }
-
-    admin.send(Server.people.set_disabled(id_of(admin, "cy"), true))
-    expect admin.send(Server.people.list()).any(it => it.is_invited) == not is_sent_again
   })
 }
 
@@ -161,7 +129,7 @@ test "whatever people, plants and places are called, every screen reads in order
 }
 
 test "every screen reads in order with the names that an earlier release saved" {
-  play_on(older_data, () => {
+  play_on(older_names, () => {
     (ann, bo) = (returning("ann"), returning("bo"))
     cross = copy ann.send(Server.crosses.mine())[0]
     expect_in_order_at(ann, lists + ["/plants/{cross.plant_id}", "/crosses/{cross.terms.id}"])

@@ -5,6 +5,7 @@ import ../share/calendar { date }
 import ./crosses
 import ./helpers/growers { Reached, ask, make_move, moves_to, new_society, portions_left }
 import ./helpers/inbox { last_mail, mail_count, wait_for_news }
+import ./helpers/screens { shows_headline }
 import ./history
 import ./main { play }
 
@@ -83,6 +84,22 @@ test "a donor is told when the flower is put off, unless it's been pollinated" {
     for member in [copy society.ann, copy society.bo] {
       expect_warnings(member, id, if is_pollinated { [] } else { [too_soon] })
     }
+  })
+}
+
+test "both are warned if the flower is put off past the pollen's date, and can call it off" {
+  play(() => {
+    society = new_society()
+    _ = society.list_pollen(society.bo, "2027-03-12")
+    plant = society.post_plant(society.ann)
+    id = ask(society.ann, plant)
+    make_move(society.bo, id, :agree)
+    society.move_flowering(plant, "2027-03-13")
+    tab = each(society.ann, society.bo).open_tab("/crosses/{id}")
+    expect tab.texts(css(".alert")) == ["The pollen expires before the flower opens."]
+    tab.click("Call it off")
+    tab.click("Call off")
+    expect shows_headline(tab, "Called off")
   })
 }
 

@@ -5,6 +5,7 @@ import json
 import os
 import pathlib
 import re
+import shutil
 import subprocess
 import time
 import urllib.error
@@ -73,6 +74,11 @@ def is_saved(member, export, **arguments):
         assert refusal.code == 400, refusal
         return False
     return True
+
+
+def copy_sample(name, folder):
+    """Fills the folder with data that an earlier release saved."""
+    shutil.copytree(pathlib.Path(__file__).parent.parent / "samples" / name, folder, dirs_exist_ok=True)
 
 
 @contextlib.contextmanager

@@ -1,14 +1,12 @@
 #!/usr/bin/env python3
-"""Starts the built server on older_counts.zip, which the build of commit f4b7d72 saved.
+"""Starts the built server on samples/older_counts, which the build of commit f4b7d72 saved.
 
 Ann has four crosses with Bo, at 40% for him, and each plant is named after what became of it.
 "confirmed" had a count of 40, which she corrected to 37 before he confirmed it. "unconfirmed" has a
 count of 7. "none came" had a count of 2, which she took back. "pollinated" has had no count."""
-import pathlib
-import shutil
 import tempfile
 
-from built_server import running, signed_in
+from built_server import copy_sample, running, signed_in
 
 
 def crosses_of(member):
@@ -84,7 +82,7 @@ def check_as_left(member):
 
 
 with tempfile.TemporaryDirectory() as folder:
-    shutil.unpack_archive(pathlib.Path(__file__).with_suffix(".zip"), folder)
+    copy_sample("older_counts", folder)
     with running(folder):
         ann, bo = signed_in("ann"), signed_in("bo")
         for member in ann, bo:

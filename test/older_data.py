@@ -1,15 +1,13 @@
 #!/usr/bin/env python3
-"""Starts the built server on older_data.zip, which the build of commit 2a52b11 saved.
+"""Starts the built server on samples/older_data, which the build of commit 2a52b11 saved.
 
 Ann has five plants, each with one cross and named after its stage: "offered", "declined", "handed
 over" and "shared" with Bo, and "agreed" with Cy. The donors offered 40% for January 2097, and Ann
 recorded the hand-overs herself. She then moved every flowering to February. Cy has been disabled,
 and Di has renamed herself "Bo"."""
-import pathlib
-import shutil
 import tempfile
 
-from built_server import is_saved, running, signed_in
+from built_server import copy_sample, is_saved, running, signed_in
 
 
 def crosses_of(member):
@@ -54,7 +52,7 @@ def check_names(ann, di):
 
 
 with tempfile.TemporaryDirectory() as folder:
-    shutil.unpack_archive(pathlib.Path(__file__).with_suffix(".zip"), folder)
+    copy_sample("older_data", folder)
     with running(folder):
         signed_in("ann").move_all_flowerings("2097-07-20", "2097-07-27")
 

@@ -52,3 +52,17 @@ pub fn renaming(member: TestClient, name: UserName) -> ExportCall<UserName> {
 
 // Why a name with hidden characters or no letter is refused.
 pub const unfit = "A name needs a letter, and can only have visible letters, digits, punctuation and ordinary spaces."
+
+// ## Accounts that an earlier release saved
+
+// The build of commit 6f0b2d5 saved this. Bo is named "bo<U+202E>", and Ann has offered him 40% for
+// her plant "Pet<U+202E>". Cy is an admin named "<U+202E>ob<U+202C>", and has invited Di as "123".
+pub const older_names = embed "../../samples/older_names/"
+
+// A scene can't check a password that a real server saved, so this sets it again.
+pub fn returning(name: Str) -> TestClient {
+  since = checkpoint()
+  anonymous().send(Server.reset.send_link("{name}@example.com"))
+  anonymous().send(Server.reset.set_password(mailed_code(name, since), "a-password"))
+  signed_in(name)
+}

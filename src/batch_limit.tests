@@ -1,6 +1,6 @@
-// A cross that has had all the batches that it may.
-import test_tabs { BrowserTab }
-import server/scenarios
+// The limit of 100 batches, and what a cross says once it has had them all.
+import test_tabs { BrowserTab, css }
+import server/scenarios { move_clock }
 import ../share/shares { most_batches }
 import ./crosses
 import ./helpers/growers { Society, add_batch, make_move, pollinated_in_january }
@@ -11,6 +11,35 @@ with scenarios, test_tabs
 
 const may_follow = "More batches may follow."
 const is_full = "This cross has had 100 batches, which is the most."
+const no_room = "A cross can have 100 batches, counting any that were removed."
+
+test "a cross can have 100 batches, counting removed ones" {
+  set_time_limit(2m)
+  play(() => {
+    (society, id) = pollinated_in_january()
+    ann = copy society.ann
+    add_batch(ann, id, 6, is_last: true)
+    make_move(society.bo, id, :confirm_batch(1))
+    move_clock(24h)
+    tab = ann.open_tab("/crosses/{id}")
+    for typed in ["0", "1000001"] {
+      tab.type("Number of seedlings", typed)
+      tab.click("Record batch 2")
+      expect tab.is_visible("Enter a number from 1 to 1,000,000.")
+    }
+
+    tab.close()
+    for _ in 2..=100 { add_batch(ann, id, 1_000_000) }
+    expect add_batch(ann, id, 1_000_000) fails e and e.message == no_room
+    full = ann.open_tab("/crosses/{id}")
+    expect full.texts(css(".count, .tray small"))
+      == ["59,400,004 for you", "That includes the odd one.", "39,600,002 for bo"]
+    expect full.count(css(".batches .badge")) == 100
+    expect full.is_visible(is_full)
+    make_move(ann, id, :remove_batch(100))
+    expect add_batch(ann, id, 1) fails e and e.message == no_room
+  })
+}
 
 test "after the 100th batch nobody is told of another, and the grower still finishes the cross" {
   set_time_limit(2m)

@@ -1,0 +1,2 @@
+
+2052964957 34755 43 2 6235

@@ -1,0 +1,2 @@
+of˜“bÌÅ Å¸ÜáÍð][ç¶¸+üàeñ_
+æ*?ÐÒ}ÔßY

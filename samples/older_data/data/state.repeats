@@ -1,0 +1,1 @@
+‹EoœIûÐ´ž€õ}ì·šâ¦OYJj\×Û˜m£-ó=
