@@ -4,8 +4,8 @@ import test_tabs { BrowserTab, css }
 import server/scenarios { wait }
 import ../share/calendar { date }
 import ./helpers/growers { ask, make_move, new_society, stage_of }
-import ./helpers/screens { shows_headline }
-import ./listings { PollenDetails }
+import ./helpers/screens { badges_under, moves_on, nothing_waiting, shows_headline }
+import ./listings { PlantDetails, PollenDetails }
 import ./main { play }
 import ./plants
 import ./pollen
@@ -143,6 +143,47 @@ test "whoever accepts second is told that the last portion has gone" {
   })
 }
 
+test "an offer can only be ended while its pollen is off the list" {
+  play(() => {
+    society = new_society()
+    id = society.offered_cross(donor_percent: 40)
+    lot = society.bo.send(Server.crosses.one(id)).pollen_id
+    society.bo.send(Server.pollen.set_withdrawn(lot, true))
+    [ann, bo] = society.tabs_on(id)
+    for tab in [ann, bo] {
+      expect shows_headline(tab, "This can't be agreed now")
+      expect tab.texts(css(".alert")) == ["The pollen has been taken off the list."]
+    }
+
+    expect moves_on(ann) == ["Withdraw"] and moves_on(bo) == ["Decline"]
+    expect society.bo.open_tab("/").is_visible(nothing_waiting)
+    society.bo.send(Server.pollen.set_withdrawn(lot, false))
+    bo.reload()
+    expect moves_on(bo) == ["Accept", "Offer other shares", "Decline"]
+  })
+}
+
+test "both are told if an offer's plant is taken off the list, or wants another kind" {
+  play(() => {
+    society = new_society()
+    (id, ann) = (society.offered_cross(donor_percent: 40), copy society.ann)
+    plant = ann.send(Server.plants.one(society.plant_in(id)))
+    reason = if each(true, false) {
+      ann.send(Server.plants.set_withdrawn(plant.id, true))
+      "The plant has been taken off the list."
+    } else {
+      edited = PlantDetails { ..plant.details, wanted: [society.renanthera] }
+      _ = ann.send(Server.plants.update(plant.id, Edit.of(plant.details, edited)))
+      "The grower isn't looking for this kind of pollen."
+    }
+
+    for tab in society.tabs_on(id) {
+      expect shows_headline(tab, "This can't be agreed now")
+      expect tab.texts(css(".alert")) == [Text(reason)]
+    }
+  })
+}
+
 test "an offer is made once, whatever the network does" {
   play(() => {
     society = new_society()
@@ -210,10 +251,6 @@ test "clicking about at random never breaks a screen" {
 
 // ## Lists
 
-fn headlines_under(tab: BrowserTab, title: Str) -> List<Text> {
-  tab.texts(css("section[aria-label='{title}'] .cross .badge"))
-}
-
 test "each person's crosses are sorted by whose move it is" {
   play(() => {
     society = new_society()
@@ -225,9 +262,9 @@ test "each person's crosses are sorted by whose move it is" {
     _ = ask(ann, society.post_plant(ann), donor_percent: 10)
 
     tab = bo.open_tab("/crosses")
-    expect headlines_under(tab, "Your move") == ["ann has made you an offer", "Batch 1 is ready"]
-    expect headlines_under(tab, "Under way") == ["Waiting for ann to pollinate"]
-    expect headlines_under(tab, "Finished") == ["Called off"]
+    expect badges_under(tab, "Your move") == ["ann has made you an offer", "Batch 1 is ready"]
+    expect badges_under(tab, "Under way") == ["Waiting for ann to pollinate"]
+    expect badges_under(tab, "Finished") == ["Called off"]
     expect tab.texts(css("section[aria-label='Your move'] .cross p")) == [
       "Your pollen, on ann's plant · 10% for you",
       "Your pollen, on ann's plant · 3 seedlings for you, 3 still to collect",
@@ -235,7 +272,7 @@ test "each person's crosses are sorted by whose move it is" {
     expect tab.texts(css("nav .waiting")) == ["2"]
 
     home = ann.open_tab("/")
-    expect headlines_under(home, "Your move") == ["Pollinate the flower when it opens"]
+    expect badges_under(home, "Your move") == ["Pollinate the flower when it opens"]
     expect home.is_visible("One cross is waiting for you.")
     expect society.cy.open_tab("/crosses").count(css(".cross, nav .waiting")) == 0
   })
@@ -247,9 +284,9 @@ test "a listing's screen has just its own crosses" {
     first = society.ann.send(Server.crosses.one(society.agreed_cross()))
     _ = society.offered_cross()
     ann = society.ann.open_tab("/plants/{first.plant_id}")
-    expect headlines_under(ann, "Its crosses") == ["Waiting for bo to record the hand-over"]
+    expect badges_under(ann, "Its crosses") == ["Waiting for bo to record the hand-over"]
     bo = society.bo.open_tab("/pollen/{first.pollen_id}")
-    expect headlines_under(bo, "Its crosses") == ["Arrange the hand-over"]
+    expect badges_under(bo, "Its crosses") == ["Arrange the hand-over"]
     expect bo.is_visible("All promised") and bo.is_visible("0 of 1")
   })
 }

@@ -6,9 +6,9 @@ import server/scenarios { wait }
 import ../share/calendar { date }
 import ./crosses
 import ./helpers/growers {
-  ask, make_move, move_call, offer, portions_left, society_in_january, stage_of,
+  ask, make_move, move_call, new_society, offer, portions_left, society_in_january, stage_of,
 }
-import ./helpers/screens { shows_headline }
+import ./helpers/screens { moves_on, shows_headline }
 import ./listings { PlantDetails }
 import ./main { play }
 import ./plants
@@ -35,7 +35,7 @@ test "an offer for January can't be accepted for July, until it's made again" {
       expect dates_on(tab) == ["20 to 27 Jul 2027", "31 Dec 2027"]
     }
 
-    expect tabs.map(tab => tab.texts(css(".moves button")).join(", "))
+    expect tabs.map(tab => moves_on(tab).join(", "))
       == ["Offer again, Decline", "Offer again, Withdraw"]
     tabs[1].click("Offer again")
     tabs[1].click("Send offer")
@@ -82,6 +82,26 @@ test "dates that change while someone is choosing shares aren't offered for unse
     bo.click("Send offer")
     expect bo.has_text(css("body"), "has changed since")
     expect not society.ann.send(Server.crosses.mine()).any(it => it.actions.has(:agree))
+  })
+}
+
+test "a flowering that's moved while the donor is deciding isn't agreed to unseen" {
+  play(() => {
+    society = new_society()
+    id = society.offered_cross(donor_percent: 40)
+    bo = society.bo.open_tab("/crosses/{id}")
+    bo.click("Accept")
+    expect bo.is_visible("Agree to these shares?")
+    society.move_flowering(society.plant_in(id), "2027-03-12", "2027-03-22")
+    wait(each(0s, 20s))
+    bo.click("Agree")
+    expect bo.has_text(css("body"), "has changed since")
+    expect portions_left(society.bo) == 1 and dates_on(bo)[0] == "12 to 22 Mar 2027"
+
+    bo.click("Accept")
+    bo.click("Agree")
+    terms = society.bo.send(Server.crosses.one(id)).terms
+    expect (terms.stage, terms.donor_percent) is (:agreed, 40) and portions_left(society.bo) == 0
   })
 }
 

@@ -3,6 +3,7 @@ import test_tabs { css }
 import server/scenarios
 import ../share/calendar { date }
 import ./helpers/growers { make_move, new_society, offer, portions_left, society_in_january }
+import ./helpers/screens { moves_on }
 import ./main { play }
 
 with scenarios
@@ -36,13 +37,12 @@ test "the grower waits for the hand-over, and the donor is told when to record i
     society = new_society()
     [ann, bo] = society.tabs_on(society.agreed_cross())
     expect ann.is_visible("Waiting for bo to record the hand-over")
-    expect ann.texts(css(".moves button")) == ["Call it off"]
-      and ann.count(css("nav .waiting")) == 0
+    expect moves_on(ann) == ["Call it off"] and ann.count(css("nav .waiting")) == 0
     expect bo.has_text(
       css(".next-step"),
       "Record the hand-over as the pollen changes hands, since either of you can call off until then.",
     )
-    expect bo.texts(css(".moves button")) == ["Pollen handed over", "Call it off"]
+    expect moves_on(bo) == ["Pollen handed over", "Call it off"]
     expect bo.texts(css("nav .waiting")) == ["1"]
   })
 }

@@ -1,5 +1,5 @@
 import test_tabs { css }
-import server/scenarios { anonymous }
+import server/scenarios { anonymous, becomes_true }
 import ./helpers/accounts { invited, joined, signed_in }
 import ./main { play }
 
@@ -26,6 +26,18 @@ test "the secretary adds, renames and retires kinds, and members see the list" w
     expect not members_tab.is_visible("Add a kind")
     tab.click("Bring back aerides odorata")
     expect not tab.is_visible("Retired")
+  })
+}
+
+test "Home says that nothing can be listed while there's no kind to choose" with test_tabs {
+  play(() => {
+    (admin, home) = (signed_in("admin"), joined("ann").open_tab("/"))
+    notice = "Nothing can be listed until the secretary adds to the kinds of orchid."
+    expect home.texts(css(".alert")) == [notice]
+    id = admin.send(Server.kinds.add(KindDetails { name: "Vanda dearei" }))
+    expect becomes_true(20s, () => home.count(css(".alert")) == 0)
+    admin.send(Server.kinds.set_retired(id, true))
+    expect becomes_true(20s, () => home.texts(css(".alert")) == [notice])
   })
 }
 

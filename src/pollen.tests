@@ -1,7 +1,7 @@
 import test_tabs { css, role }
 import server/scenarios { anonymous, kill, start, wait }
 import ../share/calendar { date }
-import ./helpers/growers { new_society }
+import ./helpers/growers { new_society, portions_left }
 import ./main { play }
 
 with scenarios
@@ -34,6 +34,33 @@ test "a donor lists pollen, edits it, takes it off the list and puts it back" wi
     expect tab.is_visible("Off the list")
     tab.click("Put back on the list")
     expect not tab.is_visible("Off the list")
+  })
+}
+
+test "a name, the portions and the notes are refused just past their limits" with test_tabs {
+  play(() => {
+    society = new_society()
+    id = society.list_pollen(society.bo)
+    tab = society.bo.open_tab("/pollen/{id}/edit")
+    tab.type("Plant's name", "a".repeat(61))
+    tab.type("Portions", "1000")
+    tab.type(css("textarea"), "b".repeat(601))
+    tab.click("Save")
+    expect tab.texts(css(".field-error")) == [
+      "Keep this to 60 characters.",
+      "Enter a number from 1 to 999.",
+      "Keep the notes to 600 characters.",
+    ]
+    expect portions_left(society.bo) == 1
+
+    tab.type("Plant's name", "a".repeat(60))
+    tab.type("Portions", "999")
+    tab.type(css("textarea"), "b".repeat(600))
+    tab.click("Save")
+    saved = society.bo.send(Server.pollen.one(id)).details
+    expect saved.label == "a".repeat(60)
+      and saved.portions == 999
+      and saved.notes == "b".repeat(600)
   })
 }
 

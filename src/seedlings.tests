@@ -108,12 +108,33 @@ test "batches are corrected and removed until they're confirmed, which is oldest
   })
 }
 
+test "each move that doesn't fit the batches so far is refused, with its reason" {
+  play(() => {
+    (society, id) = pollinated_in_january()
+    society.make_moves(id, [:add_batch(1, 7, false), :add_batch(2, 4, false), :remove_batch(1)])
+    refusals: List<(Move, Text)> = [
+      (:add_batch(2, 5, false), "The next batch is number 3."),
+      (:correct_batch(1, 5), "Batch 1 has been removed."),
+      (:correct_batch(3, 5), "There's no batch 3."),
+      (:give_up, "There has been a batch, so say that no more are coming."),
+      (:pollinate(date("2027-01-21")), "It's too late to record a pollination."),
+    ]
+
+    for (move, reason) in refusals {
+      expect make_move(society.ann, id, move) fails e and e.message == reason
+    }
+
+    expect batches_on(society.ann.open_tab("/crosses/{id}"))
+      == ["Batch 1, –, –, Removed", "Batch 2 4 seedlings, 3, 1, Waiting"]
+  })
+}
+
 test "a cross whose only batch is removed doesn't go back, or get in another's way" {
   play(() => {
     (society, first) = pollinated_in_january(today: "2027-01-22", portions: 2)
     (ann, bo) = (copy society.ann, copy society.bo)
     add_batch(ann, first, 5)
-    second = ask(ann, ann.send(Server.crosses.one(first)).plant_id)
+    second = ask(ann, society.plant_in(first))
     make_move(bo, second, :agree)
     as_agreed = ann.send(Server.crosses.one(second))
     make_move(ann, first, :remove_batch(1))

@@ -5,14 +5,13 @@ import ../share/calendar { date }
 import ./crosses
 import ./helpers/growers { Reached, ask, make_move, moves_to, new_society, portions_left }
 import ./helpers/inbox { last_mail, mail_count, wait_for_news }
-import ./helpers/screens { shows_headline }
+import ./helpers/screens { badges_under, nothing_waiting, shows_headline }
 import ./history
 import ./main { play }
 
 with scenarios, test_tabs
 
 const too_soon = "The pollen expires before the flower opens."
-const nothing_waiting = "Nothing is waiting for you today."
 
 // Ann's, Bo's and Cy's, once the news has been gathered.
 fn mails_since(since: Checkpoint) -> List<Int> {
@@ -78,8 +77,7 @@ test "a donor is told when the flower is put off, unless it's been pollinated" {
     wait_for_news()
 
     since = checkpoint()
-    plant = society.ann.send(Server.crosses.one(id)).plant_id
-    society.move_flowering(plant, "2027-04-05", "2027-04-10")
+    society.move_flowering(society.plant_in(id), "2027-04-05", "2027-04-10")
     expect mails_since(since) == if is_pollinated { [0, 0, 0] } else { [0, 1, 0] }
     for member in [copy society.ann, copy society.bo] {
       expect_warnings(member, id, if is_pollinated { [] } else { [too_soon] })
@@ -117,6 +115,22 @@ test "pollen that expires as the days pass brings a warning for both, but no mai
     for member in [copy society.ann, copy society.bo] {
       expect_warnings(member, id, ["The pollen is past its use-by date."])
     }
+  })
+}
+
+test "an agreed cross waits for both from the day after its flower's last" {
+  play(() => {
+    society = new_society()
+    id = society.agreed_cross(donor_percent: 40)
+    last_day = society.on("2027-03-20")
+    for member in [copy last_day.ann, copy last_day.bo] { expect_warnings(member, id, []) }
+    expect last_day.ann.open_tab("/").is_visible(nothing_waiting)
+
+    (day_after, over) = (last_day.on("2027-03-21"), "The plant has finished flowering.")
+    for member in [copy day_after.ann, copy day_after.bo] { expect_warnings(member, id, [over]) }
+    expect badges_under(day_after.ann.open_tab("/"), "Check the dates")
+      == [over, "Waiting for bo to record the hand-over"]
+    expect badges_under(day_after.bo.open_tab("/"), "Your move") == [over, "Arrange the hand-over"]
   })
 }
 

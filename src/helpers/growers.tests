@@ -187,6 +187,11 @@ pub fn stage_of(member: TestClient, cross_id: Str) -> Stage {
   member.send(Server.crosses.one(cross_id)).terms.stage
 }
 
+// Returns the id of Ann's plant in that cross.
+pub fn Society.plant_in(self, cross_id: Str) -> Text {
+  @ann.send(Server.crosses.one(cross_id)).plant_id
+}
+
 // Opens the cross for Ann, and for Bo.
 pub fn Society.tabs_on(self, cross_id: Str) -> [BrowserTab; 2] {
   [@ann.open_tab("/crosses/{cross_id}"), @bo.open_tab("/crosses/{cross_id}")]

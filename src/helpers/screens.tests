@@ -2,9 +2,18 @@
 import test_tabs { BrowserTab, css }
 import server/scenarios { becomes_true }
 
+pub const nothing_waiting = "Nothing is waiting for you today."
+
 pub fn shows_headline(tab: BrowserTab, text: Str) -> Bool {
   becomes_true(20s, () => tab.texts(css(".next-step > hgroup h2")) == [Text(text)])
 }
+
+// The headlines, and any warnings, of the crosses in one of a screen's lists.
+pub fn badges_under(tab: BrowserTab, title: Str) -> List<Text> {
+  tab.texts(css("section[aria-label='{title}'] .cross .badge"))
+}
+
+pub fn moves_on(tab: BrowserTab) -> List<Text> { tab.texts(css(".moves button")) }
 
 pub fn pod_on(tab: BrowserTab) -> List<Text> { tab.texts(css(".pod .day, .pod .note")) }
 
