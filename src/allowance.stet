@@ -1,4 +1,4 @@
-// Refuses a member who has added as much as they may. rules.stet has the limits, and says why.
+// Refuses a member who has added as much as they may. rules/allowances.stet has the limits.
 import calls
 import time { Date }
 import ./rules { entries_per_day, most_listings }

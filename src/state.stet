@@ -6,9 +6,8 @@ import server/members
 import server/private_rows { Private }
 import server/saved_state
 import server/store
-import ../share/calendar
 import ./listings { Plant, Pollen }
-import ./names { as_read, is_fit_for_member }
+import ./names { as_read }
 import ./roles { Role }
 import ./rules
 import ./stages { Cross, Dates, Move }
@@ -182,229 +181,41 @@ pub State is saved_state.Stored {
   staff_role = Role.secretary.rank()  // The lowest rank for an export that takes `Staff`.
 
   // This runs after every change, whichever mutation, job or sign-up made it. If a rule is broken,
-  // nothing is saved. `stet prove` shows that no mutation breaks one that has a `proved require`.
+  // nothing is saved, and the log names the first. Each subject's rules are in a file in rules/.
   fn rules(before: State, after: State, edit tx: saved_state.Tx) {
+    // A new table won't compile until it's listed here, so that its rules aren't forgotten.
     State {
-      names,
-      kinds,
-      pollen,
-      plants,
-      crosses,
-      history,
+      names: _,
+      kinds: _,
+      pollen: _,
+      plants: _,
+      crosses: _,
+      history: _,
       digests: _,
-      wants_no_mail,
-      tallies,
-      disabled,
-      inviters,
+      wants_no_mail: _,
+      tallies: _,
+      disabled: _,
+      inviters: _,
     } = after
 
-    (is_staff, today) = (tx.role >= Role.secretary.rank(), calendar.day_of(tx.now))
+    is_upgrade = rules.is_upgrade(before, after)
+    rules.check_accounts(before, after, edit tx)
+    rules.check_listings(before, after, edit tx)
+    rules.check_partners(before, after, edit tx, is_upgrade)
+    rules.check_agreement(before, after, edit tx, is_upgrade)
+    rules.check_stages(before, after, edit tx, is_upgrade)
+    rules.check_batches(before, after, edit tx)
+    rules.check_pod(before, after, edit tx, is_upgrade)
+    rules.check_dates(before, after, edit tx, is_upgrade)
+    rules.check_allowances(before, after, edit tx)
 
-    only_own_name = names.all_changes(before.names, (member_id, _, _) => member_id == tx.user_id)
-    kept_names = tx.keeps_rule("only staff can set someone else's name", only_own_name or is_staff)
-    proved require kept_names
-
-    are_distinct = names.all_new_values(
-      before.names,
-      name => as_read(name),
-      reading => names.count_by(it => it.reading, reading) == 1,
-    )
-
-    kept_apart = tx.keeps_rule("nobody takes a name that reads like another's", are_distinct)
-    proved require kept_apart
-
-    are_fit = names.all_new_values(before.names, name => name, name => is_fit_for_member(name))
-    kept_fit = tx.keeps_rule("a new name has a letter, and nothing hidden", are_fit)
-    proved require kept_fit
-
-    own_choice = wants_no_mail.all_changes(before.wants_no_mail, (id, _, _) => id == tx.user_id)
-    kept_choice = tx.keeps_rule("each member chooses whether they get mail", own_choice)
-    proved require kept_choice
-
-    follows_accounts = disabled.all_changes(before.disabled, (id, _, mark) => {
-      (mark is not none) == (tx.members.get(id)?.disabled == true)
-    })
-
-    tx.guard_rule("a mark of being disabled follows the account", follows_accounts)
-
-    own_invitations = inviters.all_changes(before.inviters, (id, _, sender_id) => {
-      is_unused = tx.members.get(id)?.invited == true
-      if sender_id is none { not is_unused } else { is_unused and sender_id == tx.user_id }
-    })
-
-    tx.guard_rule("an invitation keeps its last sender until it's used or gone", own_invitations)
-
-    kinds_kept = kinds.all_changes(before.kinds, (_, _, kind) => is_staff and kind is not none)
-    kept_kinds = tx.keeps_rule("only staff change the kinds, and none is removed", kinds_kept)
-    proved require kept_kinds
-
-    own_pollen = pollen.all_changes(before.pollen, (_, was, is_now) => {
-      rules.may_change_pollen(was, is_now, tx.user_id, is_staff)
-    })
-
-    kept_pollen = tx.keeps_rule("only its donor lists or edits pollen", own_pollen)
-    proved require kept_pollen
-
-    own_plants = plants.all_changes(before.plants, (_, was, is_now) => {
-      rules.may_change_plant(was, is_now, tx.user_id, is_staff)
-    })
-
-    kept_plants = tx.keeps_rule("only its grower posts or edits a plant", own_plants)
-    proved require kept_plants
-
-    // An upgrade is made by nobody, and gives dates even to crosses that have ended.
-    is_upgrade = crosses.all_changes(before.crosses, (_, was, is_now) => {
-      rules.only_gains_its_dates(before, was, is_now)
-    })
-
-    own_crosses = is_upgrade or crosses.all_changes(before.crosses, (_, was, is_now) => {
-      rules.may_change_cross(was, is_now, tx.user_id)
-    })
-
-    kept_crosses = tx.keeps_rule("only its two people change a cross", own_crosses)
-    proved require kept_crosses
-
-    real_parents = crosses.all_changes(before.crosses, (_, was, is_now) => {
-      was is not none or (is_now is some(cross) and rules.has_real_parents(after, cross))
-    })
-
-    kept_parents = tx.keeps_rule("a cross is between its listings' owners", real_parents)
-    proved require kept_parents
-
-    has_consent = is_upgrade or crosses.all_changes(before.crosses, (_, was, is_now) => {
-      rules.has_consent(was, is_now, tx.user_id)
-    })
-
-    kept_consent = tx.keeps_rule("it takes both people to agree on shares", has_consent)
-    proved require kept_consent
-
-    same_shares = crosses.all_changes(before.crosses, (_, was, is_now) => {
-      rules.keeps_agreed_shares(was, is_now)
-    })
-
-    kept_shares = tx.keeps_rule("shares can't change after both agree", same_shares)
-    proved require kept_shares
-
-    stays_given = crosses.all_changes(before.crosses, (_, was, is_now) => {
-      rules.stays_handed_over(was, is_now)
-    })
-
-    kept_given = tx.keeps_rule("a portion that's been handed over stays used", stays_given)
-    proved require kept_given
-
-    is_in_time = crosses.all_changes(before.crosses, (_, was, is_now) => {
-      rules.is_agreed_in_time(after, was, is_now, today)
-    })
-
-    kept_in_time = tx.keeps_rule("nobody agrees on pollen that won't last", is_in_time)
-    proved require kept_in_time
-
-    stay_confirmed = crosses.all_changes(before.crosses, (_, was, is_now) => {
-      rules.keeps_confirmed_batches(was, is_now)
-    })
-
-    kept_confirmed = tx.keeps_rule("a confirmed batch never changes", stay_confirmed)
-    proved require kept_confirmed
-
-    donor_confirms = crosses.all_changes(before.crosses, (_, was, is_now) => {
-      rules.is_confirmed_by_donor(was, is_now, tx.user_id)
-    })
-
-    kept_turns = tx.keeps_rule("only the donor confirms batches, oldest first", donor_confirms)
-    proved require kept_turns
-
-    stays_ended = is_upgrade
-      or crosses.all_changes(before.crosses, (_, was, is_now) => { rules.stays_ended(was, is_now) })
-
-    kept_ended = tx.keeps_rule("a cross that has ended stays as it is", stays_ended)
-    proved require kept_ended
-
-    goes_forward = crosses.all_changes(before.crosses, (_, was, is_now) => {
-      rules.never_goes_back(was, is_now)
-    })
-
-    kept_order = tx.keeps_rule("a cross never goes back to an earlier stage", goes_forward)
-    proved require kept_order
-
-    same_numbers = crosses.all_changes(before.crosses, (_, was, is_now) => {
-      rules.keeps_batch_numbers(was, is_now)
-    })
-
-    kept_numbers = tx.keeps_rule("a batch's number is never reused", same_numbers)
-    proved require kept_numbers
-
-    stays_finished = crosses.all_changes(before.crosses, (_, was, is_now) => {
-      rules.reopens_only_for_a_batch(was, is_now)
-    })
-
-    kept_finished = tx.keeps_rule("only a late batch reopens a cross", stays_finished)
-    proved require kept_finished
-
-    by_grower = is_upgrade or crosses.all_changes(before.crosses, (_, was, is_now) => {
-      rules.is_growers_record(was, is_now, tx.user_id)
-    })
-
-    kept_record = tx.keeps_rule("only the grower records what comes of the pollen", by_grower)
-    proved require kept_record
-
-    is_in_order = crosses.all_changes(before.crosses, (_, was, is_now) => {
-      rules.has_pod_in_order(was, is_now, today)
-    })
-
-    kept_pod = tx.keeps_rule("a pod's dates are in order, on an unfinished cross", is_in_order)
-    proved require kept_pod
-
-    is_fair = crosses.all_changes(before.crosses, (_, was, is_now) => {
-      rules.is_fair_correction(was, is_now, today)
-    })
-
-    kept_day = tx.keeps_rule("a pollination's day is only corrected alone, and in order", is_fair)
-    proved require kept_day
-
-    by_donor = crosses.all_changes(before.crosses, (_, was, is_now) => {
-      rules.is_given_by_donor(was, is_now, tx.user_id)
-    })
-
-    kept_portion = tx.keeps_rule("a portion is only used for good on its donor's word", by_donor)
-    proved require kept_portion
-
-    has_seen_dates = crosses.all_changes(before.crosses, (_, was, is_now) => {
-      rules.is_offered_for_listed_dates(before, is_now)
-        and rules.is_agreed_for_offered_dates(after, was, is_now, tx.user_id)
-    })
-
-    kept_offer = tx.keeps_rule("an offer is for the dates that its maker saw", has_seen_dates)
-    proved require kept_offer
-
-    same_dates = is_upgrade or crosses.all_changes(before.crosses, (_, was, is_now) => {
-      rules.keeps_its_dates(before, was, is_now)
-    })
-
-    kept_dates = tx.keeps_rule("a cross that's pollinated or has ended keeps its dates", same_dates)
-    proved require kept_dates
-
-    // These two are only proved, since a check would have to read every cross.
+    // The rules on news are only proved, since a check would have to read every cross. They stay
+    // here because this function needs a `proved require` of its own to pass the others on to each
+    // change's proof.
     if not tx.skips_proof {
       proved require every id: Text { rules.tells_of_lost_chance(before, after, id, tx.user_id) }
       proved require rules.tells_only_the_two(before, after)
     }
-
-    is_only_added_to = history.all_changes(before.history, (key, was, is_now) => {
-      was is none and is_now?.owner == key.0 and crosses.get(key.0)?.side_of(tx.user_id) is not none
-    })
-
-    kept_history = tx.keeps_rule("only its two people add to a cross's history", is_only_added_to)
-    proved require kept_history
-
-    has_room = rules.has_room_for_listings(before, after, tx.user_id)
-      and plants.all_changes(before.plants, (_, was, is_now) => rules.wants_few_enough(was, is_now))
-    kept_room = tx.keeps_rule("nobody lists more than their allowance", has_room)
-    proved require kept_room
-
-    is_allowed = tallies.all_changes(before.tallies, (id, _, _) => id == tx.user_id)
-      and rules.is_within_allowance(before, after, tx.user_id, today)
-    kept_allowance = tx.keeps_rule("nobody sends more in a day than their allowance", is_allowed)
-    proved require kept_allowance
   }
 
   // Pollen's own type keeps `promised` within its portions. With this, that limits the crosses.

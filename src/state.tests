@@ -1,5 +1,6 @@
 // These tests break each rule on purpose. The mutations never do, so nothing else would notice if
 // a rule were weakened or removed.
+import ../share/calendar
 import ../share/shares { Seedlings }
 import ./batches { Batches }
 import ./helpers/rows { anns_plant, bos_pollen, confirmed, counted, cross_at }
@@ -297,10 +298,14 @@ test "a confirmed batch never changes" {
     with_batches([none, none, 4], 2),
     with_batches([1, 7, 4], 2),
     with_batches([none, 7, 4], 0),
-    cross_at(:failed),
   )
 
-  expect stops(each("ann", "bo"), stage, changed) == rule
+  user_id = each("ann", "bo")
+  expect stops(user_id, stage, changed) == rule
+
+  // An earlier rule refuses this first, but this one doesn't count on that.
+  expect stops(user_id, stage, cross_at(:failed)) == "a cross never goes back to an earlier stage"
+  expect not rules.keeps_confirmed_batches(cross_at(stage), cross_at(:failed))
 }
 
 test "only the donor confirms batches, oldest first" {
