@@ -1,4 +1,4 @@
-// What becomes of someone's invitations when they're disabled or demoted.
+// Invitations, and what becomes of them when their sender is disabled or demoted.
 import tasks
 import server/scenarios { TestClient, anonymous, checkpoint, kill, start, stored_rows, wait }
 import ./account { UserName }

@@ -15,6 +15,7 @@ import server/private_rows
 import server/saved_state
 import ./access
 import ./history
+import ./invitations
 import ./people
 import ./privacy
 import ./routes
@@ -27,12 +28,12 @@ claim never uses private_rows.read_as except [access.history]
 claim never uses access.history except [history.list]
 
 // Each of these two claims that it takes an admin to make someone more than a member.
-claim never uses members.set_role except [people.NewRole.save, people.Invitation.save]
+claim never uses members.set_role except [people.NewRole.save, invitations.Invitation.save]
 
 // That one claims that it takes all of the member's listings off the list, withdraws their
 // invitations, and keeps `State.disabled` in step.
-claim never uses members.disable except [people.Standing.save]
-claim never uses members.enable except [people.Standing.save]
+claim never uses members.disable except [people.DisableOrEnable.save]
+claim never uses members.enable except [people.DisableOrEnable.save]
 
 fn main() {
   system.private_file_modes()  // so that this machine's other users can't read what it saves

@@ -2,6 +2,7 @@
 import server/backend { Password, Session }
 import server/backend_password_reset
 import ./account_mail
+import ./invitations
 import ./state { database }
 
 // This succeeds whether or not the address has an account, so it can't be used to look for members.
@@ -13,6 +14,7 @@ export mutation send_link(edit session: Session, email: Text) by anyone {
 // A link works once. This signs the member out everywhere, and doesn't sign them in.
 export mutation set_password(edit session: Session, code: Text, password: Password) by anyone {
   backend_password_reset.finish(session, code, password, database, (draft, member) => {
-    draft.state.inviters.remove(member.id)
+    // Choosing a first password is how someone who was invited accepts.
+    invitations.accept(edit draft.state, member.id)
   })
 }
