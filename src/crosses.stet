@@ -27,7 +27,8 @@ pub data Terms {
 // `side` is the member's own, `partner` is the other person's name, and `actions` are what the
 // member can do now. If changed dates stop an offer from being accepted, `offered_for` has the ones
 // that it was made for. `has_lost_partner` says that it's unfinished, and the partner is disabled.
-// `division` is of all the batches together.
+// `division` is of all the batches together. `warning` says why an offer can't be agreed now, or
+// what has gone wrong with an agreed cross's dates.
 pub data ShownCross {
   terms: Terms,
   side: Side,
@@ -140,7 +141,7 @@ fn shown(db: State, user: User, id: Str, today: Date) -> ShownCross {
   (mother, father, obstacle) = (cross.mother, cross.father, obstacle_to(db, cross, today))
   (plant, pollen) = (db.plant_of(cross), db.pollen_of(cross))
   partners_listing_is_off = if side is :grower { pollen.is_withdrawn } else { plant.is_withdrawn }
-  may_read = cross.portions() > 0 or not partners_listing_is_off
+  may_read = cross.stage.has_agreement() or not partners_listing_is_off
   partners_notes = if side is :grower { pollen.details.notes } else { plant.details.notes }
   is_outdated = cross.is_outdated_offer(db.listed_dates(cross))
   ShownCross {
@@ -184,9 +185,10 @@ pub fn terms_of(db: State, id: Str, cross: Cross) -> Terms {
 // Once they've agreed, the portion is theirs, and only the dates can still go wrong.
 fn obstacle_to(db: State, cross: Cross, today: Date) -> Obstacle? {
   (plant, pollen) = (db.plant_of(cross), db.pollen_of(cross))
-  match cross.stage {
-    :offered(_) => matching.obstacle(pollen, plant, today)
-    :agreed | :handed_over => matching.timing_obstacle(pollen, plant, today)
-    else => none
+  if cross.stage is :offered(_) { return matching.obstacle(pollen, plant, today) }
+  if cross.stage.awaits_pollination() {
+    matching.timing_obstacle(pollen, plant, today)
+  } else {
+    none
   }
 }

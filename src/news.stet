@@ -15,6 +15,7 @@ import ./listings { Plant, Pollen }
 import ./mail_settings { Mailer }
 import ./matching
 import ./rules
+import ./stages { Cross }
 import ./state { Digest, News, State, database }
 
 const gathering_time = 15m
@@ -41,20 +42,51 @@ pub fn tell(edit db: State, member_id: Str, news: News, now: Moment) {
   db.digests.put(member_id, digest)
 }
 
-// Call this after a member's edit to a listing. It tells the other person in each of their agreed
-// crosses whose pollen would have lasted until the flower opened, and now won't.
-pub fn warn_partners(before: State, edit db: State, user: User, now: Moment) {
+// What an edit has done to one of the two dates that decide whether pollen lasts until a flower
+// opens.
+pub type DateEdit =
+  | opening(plant_id: Text, was: Date, new: Date)
+  | use_by(pollen_id: Text, was: Date, new: Date)
+
+// Only a later flower or an earlier use-by date can spoil a cross.
+fn DateEdit.can_spoil(self) -> Bool {
+  match self {
+    :opening(_, was, new) => new > was
+    :use_by(_, was, new) => new < was
+  }
+}
+
+// Whether this cross's pollen would have lasted until its flower opened, and now won't.
+fn DateEdit.spoils(self, db: State, cross: Cross) -> Bool {
+  match self {
+    :opening(plant_id, was, new) =>
+      cross.mother.listing_id == plant_id and was <= db.pollen_of(cross).details.use_by < new
+    :use_by(pollen_id, was, new) =>
+      cross.father.listing_id == pollen_id and new < db.plant_of(cross).details.opens <= was
+  }
+}
+
+// Tells the other person in each of the member's agreed crosses that their edit has spoiled.
+pub fn warn_partners(edit db: State, user: User, change: DateEdit, now: Moment) {
+  if not change.can_spoil() { return }  // This spares most edits the walk through the crosses.
   ids = access.own_cross_ids(db, user)
   for done, id in ids {
-    invariant every it in ids[..done] { rules.tells_of_lost_chance(before, db, it, user.id) }
+    invariant every it in ids[..done] { is_told_if_spoiled(db, user, change, it) }
     invariant rules.tells_only_the_two(old db, db)
 
     (cross, side) = access.cross(db, user, id)
-    if cross.stage is not :agreed | :handed_over { continue }
-    (was, new) = (before.listed_dates(cross), db.listed_dates(cross))
-    if was.use_by >= was.opens and new.use_by < new.opens {
+    if cross.stage.awaits_pollination() and change.spoils(db, cross) {
       tell(edit db, cross.partner_of(side), :cross(id), now)
     }
+  }
+}
+
+// This is only a step towards `rules.tells_of_lost_chance`, which calls none of this code.
+spec fn is_told_if_spoiled(db: State, user: User, change: DateEdit, id: Str) -> Bool {
+  cross = db.crosses.row(id) else return true
+  side = cross.side_of(user.id) else return true
+  if cross.stage.awaits_pollination() and change.spoils(db, cross) {
+    rules.has_news_of(db, cross.partner_of(side), id)
   }
 }
 

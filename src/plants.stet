@@ -80,9 +80,8 @@ export mutation update(
   if details.closes != saved.details.closes { check_not_over(details.closes, tx.now) }
   check_wanted(db, details.wanted, already_wanted: saved.details.wanted)
   edited = plant_with(saved.grower_id, saved.kind_id, details)
-  before = copy db
   db.plants.put(id, Plant { ..edited, is_withdrawn: saved.is_withdrawn })
-  if details.opens > saved.details.opens { news.warn_partners(before, edit db, user, tx.now) }
+  news.warn_partners(edit db, user, :opening(id, saved.details.opens, details.opens), tx.now)
   details
 }
 

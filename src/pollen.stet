@@ -80,9 +80,8 @@ export mutation update(
     fail calls.invalid("You've already promised {saved.promised} portions.", field: "portions")
   }
 
-  before = copy db
   db.pollen.put(id, Pollen { ..saved, details })
-  if details.use_by < saved.details.use_by { news.warn_partners(before, edit db, user, tx.now) }
+  news.warn_partners(edit db, user, :use_by(id, saved.details.use_by, details.use_by), tx.now)
   details
 }
 

@@ -27,6 +27,12 @@ pub fn Stage.was_agreed(self) -> Bool {
   self is not :offered(_) | :dropped
 }
 
+// Whether it was agreed, and hasn't been called off.
+pub fn Stage.has_agreement(self) -> Bool { self is not :offered(_) | :dropped | :called_off }
+
+// Whether it's agreed and still to be pollinated, which is when its dates can bring a warning.
+pub fn Stage.awaits_pollination(self) -> Bool { self is :agreed | :handed_over }
+
 pub fn Stage.was_handed_over(self) -> Bool {
   self is :handed_over | :pollinated | :failed | :counted(_)
 }
@@ -92,7 +98,7 @@ pub fn Cross.partner_of(self, side: Side) -> Text {
 pub fn Cross.portions(self) -> Int {
   claim result == (if @stage is :agreed or @stage.was_handed_over() { 1 } else { 0 })
 
-  if @stage is :offered(_) | :dropped | :called_off { 0 } else { 1 }
+  if @stage.has_agreement() { 1 } else { 0 }
 }
 
 pub fn Cross.saved_dates(self) -> Dates { @dates else panic("a start gives every cross its dates") }

@@ -1,7 +1,7 @@
 // Lists of a member's crosses.
 import ../../src/crosses { ShownCross }
 import ./cross_screen { CrossName, Parents }
-import ./cross_words { date_warning, headline, is_my_move, partner_notice, to_collect, whose }
+import ./cross_words { has_bad_dates, headline, is_my_move, partner_notice, to_collect, whose }
 import ./share_views { own_first, own_percent }
 import ./shell { Shell }
 
@@ -48,7 +48,9 @@ view CrossRow(cross: ShownCross) {
       <p class="muted">"{whose(cross)} · {own_share(cross)}"</p>
     </div>
     if partner_notice(cross) is some(notice) { <span class="badge warning">{notice}</span> }
-    if date_warning(cross) is some(warning) { <span class="badge warning">{warning}</span> }
+    if has_bad_dates(cross) and cross.warning is some(warning) {
+      <span class="badge warning">{warning}</span>
+    }
     <span class="badge" class.primary={is_my_move(cross)}>{headline(cross)}</span>
   </li>
 }

@@ -28,15 +28,14 @@ pub fn is_my_move(cross: ShownCross) -> Bool {
   }
 }
 
-// What's wrong with the dates of a cross that's agreed, and is still to be pollinated.
-pub fn date_warning(cross: ShownCross) -> Text? {
-  if cross.terms.stage is :agreed | :handed_over { cross.warning } else { none }
+// Whether it's agreed, and its dates have gone wrong. Only an offer has a warning for any other
+// reason.
+pub fn has_bad_dates(cross: ShownCross) -> Bool {
+  cross.warning is not none and cross.terms.stage is not :offered(_)
 }
 
-// A warning is for both people, whoever's move it is.
-pub fn is_waiting_for_me(cross: ShownCross) -> Bool {
-  is_my_move(cross) or date_warning(cross) is not none
-}
+// Bad dates are for both people to look at, whoever's move it is.
+pub fn is_waiting_for_me(cross: ShownCross) -> Bool { is_my_move(cross) or has_bad_dates(cross) }
 
 // Gives the oldest first.
 pub fn waiting_batches(cross: ShownCross) -> List<DividedBatch> {
@@ -116,8 +115,8 @@ pub fn partner_notice(cross: ShownCross) -> Text? {
   if cross.has_lost_partner { "{cross.partner} is no longer an active member." } else { none }
 }
 
-// All that's in the cross's way.
-pub fn warnings(cross: ShownCross) -> List<Text> {
+// All that's in the cross's way, for its own screen.
+pub fn alerts(cross: ShownCross) -> List<Text> {
   var found = List<Text>()
   if partner_notice(cross) is some(notice) { found.push(notice) }
   if cross.warning is some(warning) { found.push(warning) }

@@ -3,7 +3,7 @@ import time { Date }
 import ../../share/shares { Seedlings, most_batches }
 import ../../src/crosses { ShownCross }
 import ../../src/stages { Action, Move }
-import ./cross_words { advice, headline, is_full, waiting_batches, warnings }
+import ./cross_words { advice, alerts, headline, is_full, waiting_batches }
 import ./layout { Field }
 import ./share_views { OfferDialog }
 
@@ -23,7 +23,7 @@ pub view NextStep(cross: ShownCross, today: Date, on.move: Move) {
       <h2>{headline(cross)}</h2>
       <p>{advice(cross)}</p>
     </hgroup>
-    for warning in warnings(cross) { <p class="alert warning" role="status">{warning}</p> }
+    for alert in alerts(cross) { <p class="alert warning" role="status">{alert}</p> }
     if cross.actions.has(:pollinate) {
       // allow(unchecked-edit): today's date is only a suggestion, and replaces nothing.
       <form class="entry" on.submit={await pollinate(form)}>
