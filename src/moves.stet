@@ -67,25 +67,6 @@ export mutation propose(
   id
 }
 
-// Whether the member owns one of two listings that suit each other, has seen them as they are, has
-// no cross of them under way, and has some of the day's allowance left.
-spec fn may_propose(db: State, user_id: Str, seen: Pairing, now: Moment) -> Bool {
-  db.pollen.row(seen.pollen_id) is some(pollen)
-    and db.plants.row(seen.plant_id) is some(plant)
-    and (user_id == plant.grower_id or user_id == pollen.donor_id)
-    and matching.is_suitable(pollen, plant, calendar.day_of(now))
-    and seen == Pairing(seen.plant_id, plant, seen.pollen_id, pollen)
-    and db.cross_under_way(seen.plant_id, seen.pollen_id) is none
-    and db.entries_sent(user_id, calendar.day_of(now)) < rules.entries_per_day
-}
-
-spec fn names_its_parents(db: State, cross: Cross) -> Bool {
-  db.plants.row(cross.mother.listing_id) is some(plant)
-    and db.pollen.row(cross.father.listing_id) is some(pollen)
-    and (cross.mother.kind_id, cross.mother.label) == (plant.kind_id, plant.details.label)
-    and (cross.father.kind_id, cross.father.label) == (pollen.kind_id, pollen.details.label)
-}
-
 fn mother(listing_id: Str, plant: Plant) -> Parent {
   Parent {
     listing_id,
@@ -171,6 +152,48 @@ export mutation make(user: User, edit db: State, edit tx: Tx, seen: Seen<Terms>,
   if next.portions() < cross.portions() { return_portion(edit db, cross) }
   db.crosses.put(id, next)
   history.record(edit db, edit tx, user, id, :moved(move))
+}
+
+fn take_portion(edit db: State, cross: Cross) {
+  // Pollen's type would stop the request if there were none left. This shows that it never has to.
+  proved require db.pollen.row(cross.father.listing_id) is some(it)
+    and it.promised < it.details.portions
+
+  var pollen = db.pollen_of(cross)
+  pollen.promised += 1
+  db.pollen.put(cross.father.listing_id, pollen)
+}
+
+fn return_portion(edit db: State, cross: Cross) {
+  var pollen = db.pollen_of(cross)
+  pollen.promised -= 1
+  db.pollen.put(cross.father.listing_id, pollen)
+}
+
+fn check_suitable(pollen: Pollen, plant: Plant, today: Date) {
+  if matching.obstacle(pollen, plant, today) is some(it) { fail calls.invalid(it.message) }
+}
+
+// ## What the claims above mean
+// These repeat the code on purpose, so that one slip can't change both.
+
+// Whether the member owns one of two listings that suit each other, has seen them as they are, has
+// no cross of them under way, and has some of the day's allowance left.
+spec fn may_propose(db: State, user_id: Str, seen: Pairing, now: Moment) -> Bool {
+  db.pollen.row(seen.pollen_id) is some(pollen)
+    and db.plants.row(seen.plant_id) is some(plant)
+    and (user_id == plant.grower_id or user_id == pollen.donor_id)
+    and matching.is_suitable(pollen, plant, calendar.day_of(now))
+    and seen == Pairing(seen.plant_id, plant, seen.pollen_id, pollen)
+    and db.cross_under_way(seen.plant_id, seen.pollen_id) is none
+    and db.entries_sent(user_id, calendar.day_of(now)) < rules.entries_per_day
+}
+
+spec fn names_its_parents(db: State, cross: Cross) -> Bool {
+  db.plants.row(cross.mother.listing_id) is some(plant)
+    and db.pollen.row(cross.father.listing_id) is some(pollen)
+    and (cross.mother.kind_id, cross.mother.label) == (plant.kind_id, plant.details.label)
+    and (cross.father.kind_id, cross.father.label) == (pollen.kind_id, pollen.details.label)
 }
 
 spec fn is_repeat(seen: Terms, move: Move) -> Bool {
@@ -293,24 +316,4 @@ spec fn may_have_pod(cross: Cross, pod: Pod, today: Date) -> Bool {
   cross.stage is :pollinated | :counted(_)
     and crosses.is_unfinished(cross.stage)
     and rules.is_in_order(cross.pollinated_on, pod, today)
-}
-
-fn take_portion(edit db: State, cross: Cross) {
-  // Pollen's type would stop the request if there were none left. This shows that it never has to.
-  proved require db.pollen.row(cross.father.listing_id) is some(it)
-    and it.promised < it.details.portions
-
-  var pollen = db.pollen_of(cross)
-  pollen.promised += 1
-  db.pollen.put(cross.father.listing_id, pollen)
-}
-
-fn return_portion(edit db: State, cross: Cross) {
-  var pollen = db.pollen_of(cross)
-  pollen.promised -= 1
-  db.pollen.put(cross.father.listing_id, pollen)
-}
-
-fn check_suitable(pollen: Pollen, plant: Plant, today: Date) {
-  if matching.obstacle(pollen, plant, today) is some(it) { fail calls.invalid(it.message) }
 }

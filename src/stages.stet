@@ -245,23 +245,12 @@ pub fn Cross.after(self, side: Side, move: Move, today: Date) -> Cross {
     :call_off => next.stage = :called_off
     :hand_over => next.stage = :handed_over
     :pollinate(day) => {
-      @check_pollination(day, today)
       next.stage = :pollinated
       next.pollinated_on = day
     }
-    :correct_pollination(day) => {
-      @check_pollination(day, today)
-      @check_not_after_pod(day)
-      next.pollinated_on = day
-    }
-    :harvest(day) => {
-      next.pod.harvested_on = day
-      next.check_pod(today)
-    }
-    :sow(day) => {
-      next.pod.sown_on = day
-      next.check_pod(today)
-    }
+    :correct_pollination(day) => next.pollinated_on = day
+    :harvest(day) => next.pod.harvested_on = day
+    :sow(day) => next.pod.sown_on = day
     :give_up => next.stage = :failed
     :count(_) | :settle => panic("it has no action, so it was refused")
     :add_batch(number, seedlings, is_last) =>
@@ -273,42 +262,38 @@ pub fn Cross.after(self, side: Side, move: Move, today: Date) -> Cross {
     :end_batches => next.stage = :counted(Batches { ..@stage.batches(), are_more_coming: false })
   }
 
+  next.check_days(move, today)
   next
 }
 
-fn Cross.check_pollination(self, day: Date, today: Date) {
-  if day > today {
-    fail calls.invalid("That day hasn't come yet.", field: "day")
-  }
+// The first offer, the pollination, the harvest, the sowing and today come in that order, and may
+// share a day. This checks the cross as the move has left it, and words a refusal to suit that
+// move.
+fn Cross.check_days(self, move: Move, today: Date) {
+  (harvested, sown, not_yet) = (@pod.harvested_on, @pod.sown_on, "That day hasn't come yet.")
+  match move {
+    :pollinate(day) | :correct_pollination(day) => {
+      check_order(day, today, not_yet)
+      check_order(@began_on, day, "That's before the first offer was made.")
+      if move is :pollinate(_) { return }  // There's no pod yet.
+      check_order(day, harvested, "That's after the pod was harvested.")
+      check_order(day, sown, "That's after the seed was sown.")
+    }
+    :harvest(_) | :sow(_) => {
+      for day in [harvested, sown] {
+        check_order(day, today, not_yet)
+        check_order(@pollinated_on, day, "That's before the flower was pollinated.")
+      }
 
-  if day < @began_on {
-    fail calls.invalid("That's before the first offer was made.", field: "day")
+      check_order(harvested, sown, "The sowing can't come before the harvest.")
+    }
+    else => {}
   }
 }
 
-fn Cross.check_not_after_pod(self, day: Date) {
-  if @pod.harvested_on is some(harvested) and day > harvested {
-    fail calls.invalid("That's after the pod was harvested.", field: "day")
-  }
-
-  if @pod.sown_on is some(sown) and day > sown {
-    fail calls.invalid("That's after the seed was sown.", field: "day")
-  }
-}
-
-fn Cross.check_pod(self, today: Date) {
-  for recorded in [@pod.harvested_on, @pod.sown_on] {
-    day = recorded else continue
-    if day > today {
-      fail calls.invalid("That day hasn't come yet.", field: "day")
-    }
-
-    if @pollinated_on is some(pollinated) and day < pollinated {
-      fail calls.invalid("That's before the flower was pollinated.", field: "day")
-    }
-  }
-
-  if @pod.harvested_on is some(harvested) and @pod.sown_on is some(sown) and sown < harvested {
-    fail calls.invalid("The sowing can't come before the harvest.", field: "day")
+// A day that wasn't recorded is never out of order.
+fn check_order(earlier: Date?, later: Date?, refusal: Str) {
+  if earlier is some(first) and later is some(second) and second < first {
+    fail calls.invalid(refusal, field: "day")
   }
 }
