@@ -4,13 +4,14 @@ import server/scenarios { move_clock }
 import ../share/shares { most_batches }
 import ./crosses
 import ./helpers/growers { Society, add_batch, make_move, pollinated_in_january }
-import ./helpers/screens { shows_headline }
+import ./helpers/screens { next_step_on, shows_headline }
 import ./main { play }
 
 with scenarios, test_tabs
 
 const may_follow = "More batches may follow."
 const is_full = "This cross has had 100 batches, which is the most."
+const none_waiting = "No batch is waiting to be confirmed."
 const no_room = "A cross can have 100 batches, counting any that were removed."
 
 test "a cross can have 100 batches, counting removed ones" {
@@ -62,7 +63,9 @@ test "after the 100th batch nobody is told of another, and the grower still fini
 
     expect shows_headline(ann, "Say that no more are coming")
     expect shows_headline(bo, "Waiting for ann to finish the cross")
+    for tab in [ann, bo] { expect next_step_on(tab)[1] == none_waiting }
     ann.click("No more are coming")
+    expect ann.is_visible("The cross is finished once no batch is waiting.")
     ann.click("Record it")
     for tab in [ann, bo] { expect shows_headline(tab, "The seedlings have been shared") }
   })
@@ -121,5 +124,12 @@ test "however a full cross goes on, no screen or question tells of another batch
     }
 
     expect society.bo.send(Server.crosses.one(id)).is_finished
+    outcome = if removed == 0 {
+      "The seedlings have been shared"
+    } else {
+      "No seedlings came of it"
+    }
+
+    expect next_step_on(society.bo.open_tab("/crosses/{id}")) == [outcome, none_waiting]
   })
 }

@@ -8,7 +8,7 @@ import ./helpers/accounts { id_of, signed_in }
 import ./helpers/growers {
   add_batch, ask, make_move, move_call, pollinated_in_january, portions_left,
 }
-import ./helpers/screens { shows_headline }
+import ./helpers/screens { next_step_on, shows_headline }
 import ./main { play }
 import ./people
 import ./stages { Move }
@@ -146,6 +146,9 @@ test "a cross whose only batch is removed doesn't go back, or get in another's w
     expect shows_headline(tab, "No seedlings so far") and totals_on(tab).is_empty()
     expect tab.texts(css("[aria-current=step]")) == ["Counted"] and lists_of(ann) == ["Under way"]
     tab.click("No more are coming")
+    expect tab.is_visible(
+      "The cross is finished once no batch is waiting. A late batch can still be shared."
+    )
     tab.click("Record it")
     expect shows_headline(tab, "No seedlings came of it")
       and lists_of(ann) == ["Under way", "Finished"]
@@ -241,6 +244,50 @@ test "the donor confirms a batch that has none for them" {
     expect bo.is_visible("Confirm batch 1, which has none for you?")
     bo.click("Confirm it")
     expect lists_of(society.bo) == ["Finished"]
+  })
+}
+
+// ## What each is told
+
+const give = "Give them their part. You can correct or remove a batch until they confirm it."
+
+const confirm =
+  "Confirm each batch when you have your part, even if that's none. That makes the batch final."
+
+const record_next = "Record the next batch when it's ready, or say that no more are coming."
+const see_next = "You'll see your part of the next batch here."
+const happy = "Happy growing! A late batch can still be shared."
+const if_some_come = "If some come up after all, they can still be counted and shared."
+
+// The moves that follow a first batch, and then the headline and the advice for Ann and for Bo.
+const words_after: List<(List<Move>, List<Text>, List<Text>)> = [
+  ([], ["Waiting for bo to confirm", give], ["Batch 1 is ready", confirm]),
+  ([:add_batch(2, 4, true)], ["Waiting for bo to confirm", give], ["2 batches are ready", confirm]),
+  (
+    [:confirm_batch(1)],
+    ["Waiting for more seedlings", record_next],
+    ["Waiting for more seedlings", see_next],
+  ),
+  ([:remove_batch(1)], ["No seedlings so far", record_next], ["No seedlings so far", see_next]),
+  (
+    [:confirm_batch(1), :end_batches],
+    ["The seedlings have been shared", happy],
+    ["The seedlings have been shared", happy],
+  ),
+  (
+    [:remove_batch(1), :end_batches],
+    ["No seedlings came of it", if_some_come],
+    ["No seedlings came of it", if_some_come],
+  ),
+]
+
+test "the headline and the advice follow the batches" {
+  play(() => {
+    (society, id) = pollinated_in_january()
+    (moves, anns, bos) = copy words_after[each(0..words_after.size)]
+    add_batch(society.ann, id, 7)
+    society.make_moves(id, moves)
+    expect society.tabs_on(id).map(tab => next_step_on(tab)) == [anns, bos]
   })
 }
 

@@ -8,6 +8,9 @@ pub fn shows_headline(tab: BrowserTab, text: Str) -> Bool {
   becomes_true(20s, () => tab.texts(css(".next-step > hgroup h2")) == [Text(text)])
 }
 
+// A cross's headline, and the advice below it.
+pub fn next_step_on(tab: BrowserTab) -> List<Text> { tab.texts(css(".next-step > hgroup > *")) }
+
 // The headlines, and any warnings, of the crosses in one of a screen's lists.
 pub fn badges_under(tab: BrowserTab, title: Str) -> List<Text> {
   tab.texts(css("section[aria-label='{title}'] .cross .badge"))
