@@ -1,7 +1,8 @@
 // Lists of a member's crosses.
 import ../../src/crosses { ShownCross }
+import ./batch_words { to_collect }
 import ./cross_screen { CrossName, Parents }
-import ./cross_words { has_bad_dates, headline, is_my_move, partner_notice, to_collect, whose }
+import ./cross_words { has_bad_dates, headline, is_my_move, partner_notice, whose }
 import ./share_views { own_first, own_percent }
 import ./shell { Shell }
 

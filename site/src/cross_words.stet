@@ -1,8 +1,7 @@
 // How a cross is described to one of the two people in it.
 import ../../share/calendar
-import ../../share/shares { most_batches }
-import ../../src/batches { DividedBatch }
 import ../../src/crosses { ShownCross }
+import ./batch_words
 import ./orchid { full_name }
 
 // By custom, the mother plant is named first.
@@ -37,16 +36,6 @@ pub fn has_bad_dates(cross: ShownCross) -> Bool {
 // Bad dates are for both people to look at, whoever's move it is.
 pub fn is_waiting_for_me(cross: ShownCross) -> Bool { is_my_move(cross) or has_bad_dates(cross) }
 
-// Gives the oldest first.
-pub fn waiting_batches(cross: ShownCross) -> List<DividedBatch> {
-  cross.batches.filter(batch => batch.status is :waiting)
-}
-
-pub fn to_collect(cross: ShownCross) -> Int { waiting_batches(cross).sum(batch => batch.donor) }
-
-// Whether it can't have another batch, even a late one.
-pub fn is_full(cross: ShownCross) -> Bool { cross.batches.size == most_batches }
-
 // Where the cross has got to, in a few words.
 pub fn headline(cross: ShownCross) -> Text {
   (partner, is_grower) = (copy cross.partner, cross.side is :grower)
@@ -64,22 +53,10 @@ pub fn headline(cross: ShownCross) -> Text {
     :pollinated if cross.terms.pod.sown_on is not none => "The seed is sown"
     :pollinated if cross.terms.pod.harvested_on is not none => "The pod is harvested"
     :pollinated => "The flower is pollinated"
-    :failed => "No seedlings came of it"
-    :counted(_) if cross.is_finished and cross.division is none => "No seedlings came of it"
-    :counted(_) if cross.is_finished => "The seedlings have been shared"
-    :counted(_) => match waiting_batches(cross) {
-      [] if is_full(cross) and is_grower => "Say that no more are coming"
-      [] if is_full(cross) => "Waiting for {partner} to finish the cross"
-      [] if cross.division is none => "No seedlings so far"
-      [] => "Waiting for more seedlings"
-      _ if is_grower => "Waiting for {partner} to confirm"
-      [batch] => "Batch {batch.number} is ready"
-      several => "{several.size} batches are ready"
-    }
+    :failed => batch_words.none_came
+    :counted(_) => batch_words.headline(cross)
   }
 }
-
-const none_came = "If some come up after all, they can still be counted and shared."
 
 // What happens next, if anything does.
 pub fn advice(cross: ShownCross) -> Str {
@@ -96,18 +73,8 @@ pub fn advice(cross: ShownCross) -> Str {
     (:handed_over, _) => "Keep the pollen cool and dry until then."
     (:pollinated, :grower) => "Note the pod's dates below as they come. Record each batch of seedlings when it's ready, and it'll be divided as you agreed."
     (:pollinated, :donor) => "You'll see your part of each batch of seedlings here."
-    (:counted(_), :grower) if cross.actions.has(:correct_batch) =>
-      "Give them their part. You can correct or remove a batch until they confirm it."
-    (:counted(_), :donor) if cross.actions.has(:confirm_batch) =>
-      "Confirm each batch when you have your part, even if that's none. That makes the batch final."
-    (:counted(_), _) if is_full(cross) => "No batch is waiting to be confirmed."
-    (:counted(_), _) if cross.is_finished and cross.division is not none =>
-      "Happy growing! A late batch can still be shared."
-    (:failed, _) => none_came
-    (:counted(_), _) if cross.is_finished => none_came
-    (:counted(_), :grower) =>
-      "Record the next batch when it's ready, or say that no more are coming."
-    (:counted(_), :donor) => "You'll see your part of the next batch here."
+    (:failed, _) => batch_words.some_may_come
+    (:counted(_), _) => batch_words.advice(cross)
   }
 }
 

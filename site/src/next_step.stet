@@ -1,9 +1,10 @@
 // What's to be done next in a cross, with a control for each move that the server allows.
 import time { Date }
-import ../../share/shares { Seedlings, most_batches }
+import ../../share/shares { Seedlings }
 import ../../src/crosses { ShownCross }
 import ../../src/stages { Action, Move }
-import ./cross_words { advice, alerts, headline, is_full, waiting_batches }
+import ./batch_words { further_batch, waiting_batches }
+import ./cross_words { advice, alerts, headline }
 import ./layout { Field }
 import ./share_views { OfferDialog }
 
@@ -45,8 +46,8 @@ pub view NextStep(cross: ShownCross, today: Date, on.move: Move) {
         </label>
         <button class.primary={not cross.is_finished}>"Record batch {@next_number}"</button>
       </form>
-    } else if is_full(cross) {
-      <p class="muted">"This cross has had {most_batches} batches, which is the most."</p>
+    } else if further_batch(cross).limit is some(limit) {
+      <p class="muted">{limit}</p>
     }
     if not cross.actions.is_empty() {
       <div class="row moves">

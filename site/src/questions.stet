@@ -4,7 +4,7 @@ import ../../share/calendar
 import ../../src/batches { DividedBatch }
 import ../../src/crosses { ShownCross }
 import ../../src/stages { Move }
-import ./cross_words { is_full }
+import ./batch_words { further_batch }
 import ./share_views { own_percent }
 
 pub fn is_sure(cross: ShownCross, move: Move) -> Bool {
@@ -62,7 +62,7 @@ fn question(cross: ShownCross, move: Move) -> Question? {
     :confirm_batch(number) => question_about(cross.batches[number - 1], cross.partner)
     :end_batches => Question {
       title: "Are no more seedlings coming?",
-      detail: "The cross is finished once no batch is waiting.{if is_full(cross) { "" } else { " A late batch can still be shared." }}",
+      detail: further_batch(cross).closing,
       accept: "Record it",
     }
     :offer(_)

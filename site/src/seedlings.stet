@@ -6,7 +6,7 @@ import ../../share/shares { Division, Seedlings, most_batches }
 import ../../src/batches { DividedBatch, Status }
 import ../../src/crosses { ShownCross }
 import ../../src/stages { Move }
-import ./cross_words { is_full, to_collect }
+import ./batch_words { further_batch, to_collect }
 import ./layout { Field }
 import ./share_views { SeedlingShares, own_first }
 
@@ -19,8 +19,8 @@ pub view SeedlingsCard(cross: ShownCross, on.move: Move) {
       if cross.terms.stage is :counted(batches) {
         if not batches.are_more_coming {
           <p>"No more batches are coming."</p>
-        } else if not is_full(cross) {
-          <p>"More batches may follow."</p>
+        } else if further_batch(cross).outlook is some(outlook) {
+          <p>{outlook}</p>
         }
       }
     </hgroup>
