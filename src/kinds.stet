@@ -4,19 +4,24 @@ import server/backend { Staff, Tx, User }
 import ../share/direction { contained }
 import ./access
 import ./names { as_read }
-import ./state { Color, KindName, State }
+import ./state { Color, Kind, KindName, State }
 
 pub data KindDetails { name: KindName, color: Color = :magenta }
-pub data Kind { key id: Text, name: KindName, color: Color, is_retired: Bool }
+pub data ListedKind { key id: Text, name: KindName, color: Color, is_retired: Bool }
 
 // How a plant is named on the page: by its kind, and then its owner's label, which may be empty.
 // Either can go in a sentence.
 pub data Orchid { kind: Text, color: Color, label: Text }
 
 pub fn orchid(db: State, kind_id: Str, label: Str) -> Orchid {
-  kind = db.kinds.get(kind_id) else panic("a kind is never removed")
+  kind = saved_kind(db, kind_id)
   Orchid { kind: contained(kind.name), color: kind.color, label: contained(label) }
 }
+
+// Gives the name as it's shown, which can go in a sentence.
+pub fn name_of(db: State, kind_id: Str) -> Text { contained(saved_kind(db, kind_id).name) }
+
+fn saved_kind(db: State, id: Str) -> Kind { db.kinds.get(id) else panic("a kind is never removed") }
 
 // Refuses a kind that can't be chosen now. `field` is where the form shows that.
 pub fn check_offered(db: State, id: Str, field: Str) {
@@ -27,18 +32,18 @@ pub fn check_offered(db: State, id: Str, field: Str) {
 }
 
 // Gives every kind in alphabetical order, including the retired ones.
-export query list(_user: User, db: State) -> List<Kind> {
+export query list(_user: User, db: State) -> List<ListedKind> {
   db.kinds.all_by(it => it.name).map(row => shown(row.key(), row.value()))
 }
 
-fn shown(id: Str, saved: state.Kind) -> Kind {
-  Kind { id, name: saved.name, color: saved.color, is_retired: saved.is_retired }
+fn shown(id: Str, saved: Kind) -> ListedKind {
+  ListedKind { id, name: saved.name, color: saved.color, is_retired: saved.is_retired }
 }
 
 export mutation add(_staff: Staff, edit db: State, edit tx: Tx, details: KindDetails) -> Text {
   id = tx.new_id()
   check_name_is_free(db, details.name, id)
-  db.kinds.insert(id, state.Kind { name: details.name, color: details.color })
+  db.kinds.insert(id, Kind { name: details.name, color: details.color })
   id
 }
 
@@ -51,18 +56,18 @@ export mutation update(
   saved = access.kind_to_change(db, staff, id)
   details = change.over(KindDetails { name: saved.name, color: saved.color })
   check_name_is_free(db, details.name, id)
-  db.kinds.put(id, state.Kind { ..saved, name: details.name, color: details.color })
+  db.kinds.put(id, Kind { ..saved, name: details.name, color: details.color })
   details
 }
 
 export mutation set_retired(staff: Staff, edit db: State, id: Text, is_retired: Bool) {
-  db.kinds.put(id, state.Kind { ..access.kind_to_change(db, staff, id), is_retired })
+  db.kinds.put(id, Kind { ..access.kind_to_change(db, staff, id), is_retired })
 }
 
 // Gives a new society's secretary something to start from. A kind that's there already is skipped.
 export mutation add_favorites(_staff: Staff, edit db: State, edit tx: Tx) {
   for (name, color) in favorites {
-    if ids_named(db, name).is_empty() { db.kinds.insert(tx.new_id(), state.Kind { name, color }) }
+    if ids_named(db, name).is_empty() { db.kinds.insert(tx.new_id(), Kind { name, color }) }
   }
 }
 

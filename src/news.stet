@@ -143,7 +143,8 @@ fn line_for(db: State, news: News, stock: [Pollen], today: Date) -> Line? {
   match news {
     :cross(id) => {
       cross = try db.crosses.get(id)
-      (mother, father) = (kind_name(db, cross.mother.kind_id), kind_name(db, cross.father.kind_id))
+      (mother, father) =
+        (kinds.name_of(db, cross.mother.kind_id), kinds.name_of(db, cross.father.kind_id))
       Line {
         text: "There's news about your cross of {mother} with {father}.",
         section: "crosses",
@@ -153,13 +154,11 @@ fn line_for(db: State, news: News, stock: [Pollen], today: Date) -> Line? {
     :new_pollen(plant_id) => {
       plant = try db.plants.get(plant_id)
       if not stock.any(pollen => matching.obstacle(pollen, plant, today) is none) { return none }
-      kind = kind_name(db, plant.kind_id)
+      kind = kinds.name_of(db, plant.kind_id)
       Line { text: "There's pollen for your {kind}.", section: "plants", id: plant_id }
     }
   }
 }
-
-fn kind_name(db: State, id: Str) -> Text { kinds.orchid(db, id, "").kind }
 
 // Sends the letters until the server stops. account_mail logs what's wrong with the settings.
 pub fn send_letters() {

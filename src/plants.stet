@@ -30,7 +30,7 @@ pub fn shown(db: State, id: Str, saved: Plant, today: Date) -> ListedPlant {
     orchid: kinds.orchid(db, saved.kind_id, saved.details.label),
     grower: account.name_of(db, saved.grower_id),
     details: saved.details,
-    wanted: saved.details.wanted.map(kind_id => kinds.orchid(db, kind_id, "").kind),
+    wanted: saved.details.wanted.map(kind_id => kinds.name_of(db, kind_id)),
     status: status_of(saved, today),
   }
 }

@@ -3,7 +3,7 @@ import editing { Draft }
 import icons { Icon }
 import widgets/dialog
 import ../../src/account
-import ../../src/kinds { Kind, KindDetails }
+import ../../src/kinds { KindDetails, ListedKind }
 import ../../src/state { Color }
 import ./bloom { Bloom }
 import ./layout { Field }
@@ -44,7 +44,7 @@ view KindsScreen() at "/kinds" in Shell {
   if @is_adding { <NewKindDialog on.close={@is_adding = false}/> }
 }
 
-view KindRow(kind: Kind, may_change: Bool) {
+view KindRow(kind: ListedKind, may_change: Bool) {
   var is_editing = false
   live verb = if kind.is_retired { "Bring back" } else { "Retire" }
 
@@ -88,7 +88,7 @@ view NewKindDialog(on.close) {
   </dialog.Dialog>
 }
 
-view EditKindDialog(kind: Kind, on.close) {
+view EditKindDialog(kind: ListedKind, on.close) {
   var draft = Draft.of(KindDetails { name: kind.name, color: kind.color })
 
   <dialog.Dialog aria-label="Edit this kind" on.close={on.close()}>

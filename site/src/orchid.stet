@@ -1,7 +1,5 @@
 // The pieces that show an orchid, whether it's listed for its pollen or its flower.
-import unicode
-import widgets/combobox { Option }
-import ../../src/kinds { Kind, Orchid }
+import ../../src/kinds { Orchid }
 import ./bloom { Bloom }
 
 pub fn full_name(orchid: Orchid) -> Text {
@@ -50,50 +48,4 @@ pub view WithdrawButton(is_withdrawn: Bool, on.change: Bool) {
   <button on.click={await on.change(not is_withdrawn)}>
     if is_withdrawn { "Put back on the list" } else { "Take off the list" }
   </button>
-}
-
-// Gives the current kinds whose names contain what was typed. A whole name comes first, since
-// that's the one that Enter picks.
-pub fn kind_options(kinds: [Kind], typed: Str) -> List<Option> {
-  sought = search_key(typed)
-  kinds
-    .filter(kind => not kind.is_retired and search_key(kind.name).contains(sought))
-    .sorted_by(kind => search_key(kind.name) != sought)
-    .map(kind => Option { value: kind.id, label: kind.name })
-}
-
-fn search_key(text: Str) -> Text { unicode.fold_simple(unicode.trim(text)) }
-
-pub const not_listed = "That isn't on the list."
-
-// A SearchableSelect highlights nothing once a whole name is typed, so Enter would send the form.
-pub view KindField(kinds: [Kind]) {
-  var typed = ""
-  live matches = kind_options(kinds, @typed)
-  live chosen_id = @matches.first_where(it => search_key(it.label) == search_key(@typed))?.value
-  live problem = if @matches.is_empty() { not_listed } else { "Choose a kind from the list." }
-
-  <div>
-    <label>
-      "Kind"
-      <combobox.Combobox
-        name="kind_id"
-        text={@typed}
-        options={@matches}
-        mode={:auto_highlight}
-        placeholder="Type to search"
-        no_options={not_listed}
-        required
-        form-value={@chosen_id else ""}
-        form-problem={if @chosen_id is none and not @typed.is_empty() { @problem }}
-        on.input={@typed = value}
-        on.pick={@typed = value.label}
-      >
-        view row(option) { {option.label} }
-      </combobox.Combobox>
-    </label>
-    <small class="hint">
-      "This can't be changed later. If yours is missing, ask the secretary."
-    </small>
-  </div>
 }

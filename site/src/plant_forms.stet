@@ -1,12 +1,12 @@
 // The screens that post a plant and edit it.
 import editing { Draft }
 import router
-import widgets/combobox { Option }
-import ../../src/kinds { Kind }
+import ../../src/kinds { ListedKind }
 import ../../src/listings { PlantDetails }
 import ../../src/plants
+import ./kind_fields { KindField, WantedField }
 import ./layout { Field }
-import ./orchid { KindField, OrchidName, kind_options, not_listed }
+import ./orchid { OrchidName }
 import ./shell { Shell }
 
 view NewPlantScreen() at "/plants/new" in Shell {
@@ -57,7 +57,7 @@ view EditPlantScreen(id: Text) at "/plants/{id}/edit" in Shell {
   </form>
 }
 
-view PlantFields(edit details: Draft<PlantDetails>, kinds: [Kind]) {
+view PlantFields(edit details: Draft<PlantDetails>, kinds: [ListedKind]) {
   <Field
     label="Plant's name"
     hint="Optional: its clone, or what you call it."
@@ -85,34 +85,4 @@ view PlantFields(edit details: Draft<PlantDetails>, kinds: [Kind]) {
     <textarea value={edit @details.notes}></textarea>
     <small>"Other members can read these."</small>
   </label>
-}
-
-view WantedField(edit wanted: Draft<List<Text>>, kinds: [Kind]) {
-  live chosen = (@wanted.value() else []).map(id => Option {
-    value: id,
-    label: kinds.first_where(kind => kind.id == id)?.name else "",
-  })
-
-  var typed = ""
-  live matches = kind_options(kinds, @typed)
-  live problem = if @matches.is_empty() {
-    not_listed
-  } else {
-    "Pick that kind from the list, or clear what you've typed."
-  }
-
-  <div>
-    <label for="wanted">"Kinds to cross it with"</label>
-    <combobox.MultiSelect
-      id="wanted"
-      chosen={@chosen}
-      options={@matches}
-      placeholder="Type to search"
-      no_options={if @matches.is_empty() { not_listed } else { "You've already chosen that." }}
-      form-part={edit @wanted}
-      form-problem={if not @typed.is_blank() { @problem }}
-      on.search={@typed = value}
-      on.change={@wanted.set(value.map(option => option.value))}
-    />
-  </div>
 }

@@ -4,8 +4,9 @@ import router
 import ../../src/kinds
 import ../../src/listings { PollenDetails, Storage }
 import ../../src/pollen
+import ./kind_fields { KindField }
 import ./layout { Field }
-import ./orchid { KindField, OrchidName }
+import ./orchid { OrchidName }
 import ./pollen_screens { storage_name }
 import ./shell { Shell }
 
