@@ -30,14 +30,14 @@ test "each route keeps users apart" with scenarios {
   ])
 }
 
-// List what a lower role may use after `except`, so that a route that's added later is refused too.
+// What a secretary may use follows `except`, so a route that's added later has to refuse them.
 const only_for_admins = """
   /_calls/people/* except /_calls/people/list /_calls/people/invite /_calls/people/withdraw
   /_calls/people/set_disabled
   """
 
-// This is called for each of two users, on one server. If the test can't make an export work, it
-// prints a line to add here, and a release waits for that.
+// This is called for each of two users, on one server. It has to use any export that the test can't
+// make work by itself.
 fn set_up_users(name: Str) -> Customer {
   (user, signed_out, admin) = (joined(name), joined("old-{name}"), signed_in("admin"))
   expect signed_out.post("/_calls/sign_out", "").status() == 204

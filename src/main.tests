@@ -1,7 +1,8 @@
 // Scenes run the real main on a simulated network, disk and clock.
 import server/scenarios
 
-// Starts the server and runs a scene. Put any settings that the server needs here, as in "LIMIT=5".
+// Starts the server with an admin and a mail relay, and runs a scene. helpers/ has what scenes
+// share.
 pub fn play(scene: fn()) { play_on([], scene) }
 
 // The same, on a disk that starts with these files.

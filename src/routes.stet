@@ -16,7 +16,7 @@ import ./society
 import ./state { database }
 import ./suggestions
 
-// allowance.stet limits what one member can save. To limit their calls too, add `calls_per_tenant`.
+// This sets no limit on one member's calls. allowance.stet limits what they can save.
 pub fn config() -> http.Config {
   http.Config {
     logged_params: ["id"],  // The log shows each mutation's id, so it mustn't be a secret.
